@@ -1,0 +1,3 @@
+module replayorder
+
+go 1.23

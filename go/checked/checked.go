@@ -1,0 +1,70 @@
+// Package checked parses and type-checks one self-contained package.
+package checked
+
+import (
+	"bytes"
+	"errors"
+	"go/ast"
+	"go/build"
+	"go/parser"
+	"go/token"
+	"go/types"
+	"io"
+	"strings"
+)
+
+type Source struct {
+	Name     string
+	Contents []byte
+}
+
+type Package struct {
+	Positions *token.FileSet
+	Files     []*ast.File
+	Types     *types.Package
+	Info      *types.Info
+	Skipped   []string // The files that build constraints leave out on this system.
+}
+
+// Read fails with the first mistake in the sources. goroot is where Go is installed.
+func Read(sources []Source, goroot string) (*Package, error) {
+	p := &Package{Positions: token.NewFileSet(), Info: &types.Info{
+		Types:      map[ast.Expr]types.TypeAndValue{},
+		Defs:       map[*ast.Ident]types.Object{},
+		Uses:       map[*ast.Ident]types.Object{},
+		Implicits:  map[ast.Node]types.Object{},
+		Selections: map[*ast.SelectorExpr]*types.Selection{},
+	}}
+	for _, source := range sources {
+		if !isBuilt(source) {
+			p.Skipped = append(p.Skipped, source.Name)
+			continue
+		}
+		file, err := parser.ParseFile(p.Positions, source.Name, source.Contents, parser.SkipObjectResolution)
+		if err != nil {
+			return nil, err
+		}
+		p.Files = append(p.Files, file)
+	}
+	if len(p.Files) == 0 {
+		return nil, errors.New("build constraints leave out all of the Go files")
+	}
+
+	config := types.Config{Importer: standardLibrary{goroot: goroot}}
+	var err error
+	if p.Types, err = config.Check(p.Files[0].Name.Name, p.Positions, p.Files, p.Info); err != nil {
+		message, _, _ := strings.Cut(err.Error(), "\n")
+		return nil, errors.New(message)
+	}
+	return p, nil
+}
+
+// isBuilt keeps a file whose constraints can't be read, so that the parser reports the mistake.
+func isBuilt(source Source) bool {
+	context := build.Default
+	context.OpenFile = func(string) (io.ReadCloser, error) {
+		return io.NopCloser(bytes.NewReader(source.Contents)), nil
+	}
+	matches, err := context.MatchFile(".", source.Name)
+	return matches || err != nil
+}

@@ -1,0 +1,95 @@
+package checked
+
+import (
+	"errors"
+	"go/ast"
+	"go/build"
+	"go/parser"
+	"go/token"
+	"go/types"
+	"io/fs"
+	"os"
+	"path/filepath"
+	"strings"
+	"sync"
+)
+
+// standardLibrary imports packages from Go's own sources. The importers in go/importer would run
+// the go command, and the sandbox can't start programs.
+type standardLibrary struct {
+	goroot   string
+	isNested bool // The library itself is importing, so it may use the packages that it vendors.
+}
+
+var (
+	importing sync.Mutex
+	imported  = map[string]*types.Package{} // By folder.
+)
+
+// Where Go's installer and Linux distributions put it.
+var usualRoots = []string{"/usr/local/go", "/usr/lib/go", "/usr/lib/golang"}
+
+func (l standardLibrary) Import(path string) (*types.Package, error) {
+	if path == "unsafe" {
+		return types.Unsafe, nil
+	}
+	if !l.isNested {
+		importing.Lock()
+		defer importing.Unlock()
+	}
+	folder, err := l.find(path)
+	if err != nil {
+		return nil, err
+	}
+	if imported[folder] == nil {
+		p, err := l.declarations(path, folder)
+		if err != nil {
+			return nil, err
+		}
+		imported[folder] = p
+	}
+	return imported[folder], nil
+}
+
+func (l standardLibrary) find(path string) (string, error) {
+	for _, root := range append([]string{l.goroot}, usualRoots...) {
+		if !isFolder(filepath.Join(root, "src", "runtime")) {
+			continue
+		}
+		folder := filepath.Join(root, "src", path)
+		if l.isNested && strings.HasPrefix(path, "golang.org/") {
+			folder = filepath.Join(root, "src", "vendor", path)
+		}
+		if !fs.ValidPath(path) || !isFolder(folder) {
+			return "", errors.New("a self-contained package imports only the standard library")
+		}
+		return folder, nil
+	}
+	return "", errors.New("the standard library wasn't found, so set GOROOT to where Go is installed")
+}
+
+// declarations checks a package without its functions' bodies.
+func (l standardLibrary) declarations(path, folder string) (*types.Package, error) {
+	context := build.Default
+	context.CgoEnabled = false
+	listing, err := context.ImportDir(folder, 0)
+	if err != nil {
+		return nil, err
+	}
+	positions := token.NewFileSet()
+	var files []*ast.File
+	for _, name := range listing.GoFiles {
+		file, err := parser.ParseFile(positions, filepath.Join(folder, name), nil, parser.SkipObjectResolution)
+		if err != nil {
+			return nil, err
+		}
+		files = append(files, file)
+	}
+	config := types.Config{Importer: standardLibrary{l.goroot, true}, IgnoreFuncBodies: true}
+	return config.Check(path, positions, files, nil)
+}
+
+func isFolder(path string) bool {
+	info, err := os.Stat(path)
+	return err == nil && info.IsDir()
+}

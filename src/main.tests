@@ -1,0 +1,39 @@
+// These tests run the real main on a simulated machine.
+import server/scenarios { CommandResult, run_command }
+
+fn refusal(message: Str) -> CommandResult {
+  CommandResult { exit_code: 2, stderr: "replay-order: {message}\n" }
+}
+
+test "a package that can't be checked is refused" with scenarios {
+  files = [
+    ("syntax/a.go", "package a\nfunc f() \{"),
+    ("types/a.go", "package a\nvar x int = y"),
+    ("imports/a.go", "package a\nimport _ \"example.com/dice\""),
+    ("empty/a_test.go", "package a"),
+  ]
+  scenarios.run(main, autostart: false, files: files.map(x => (x.0, x.1.bytes)), () => {
+    expect run_command("syntax") == refusal("a.go:2:11: expected '}', found 'EOF'")
+    expect run_command("types") == refusal("a.go:2:13: undefined: y")
+    expect run_command("imports") == refusal(
+      "a.go:2:10: could not import example.com/dice "
+        + "(a self-contained package imports only the standard library)"
+    )
+    expect run_command("empty") == refusal("empty has no Go files")
+    expect run_command("missing") == refusal("\"missing\": no such file or folder")
+  })
+}
+
+test "a package's files are checked together, apart from those that aren't built" with scenarios {
+  files = [
+    ("game/a.go", "package a\nimport \"math/rand\"\nvar x = rand.Intn(faces)"),
+    ("game/b.go", "package a\nconst faces = 6"),
+    ("game/b_test.go", "not Go"),
+    ("game/tool.go", "//go:build ignore\n\npackage main"),
+  ]
+  scenarios.run(main, autostart: false, files: files.map(x => (x.0, x.1.bytes)), () => {
+    expect run_command("game") == CommandResult {
+      stderr: "replay-order: build constraints leave out tool.go, so it wasn't checked\n",
+    }
+  })
+}
