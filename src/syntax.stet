@@ -12,5 +12,73 @@ pub port Go {
 }
 
 pub data Package {
+  types: List<Type>,
+  variables: List<Variable>,
+  initial_values: List<Expr>,
   skipped: List<Text>,  // The files that build constraints leave out.
+}
+
+// These are positions in the Package's lists.
+pub type TypeId = Int
+pub type VariableId = Int
+pub type FunctionId = Int
+
+pub type Kind = integer | float | string | boolean | pointer | slice | map | array | record | other
+
+// Types that can describe the same memory share an id. So a type's name, its tags and an array's
+// length are left out. Complex numbers count as floats.
+pub data Type {
+  kind: Kind,
+  is_generic: Bool,      // It mentions a type parameter.
+  may_hold_float: Bool,  // It, a field or an item is a float, an interface or a type parameter.
+  key: TypeId?,
+  element: TypeId?,
+  fields: List<Field>,
+}
+
+pub data Field { name: Text, type_id: TypeId, is_imported: Bool }
+
+pub type Origin = global | imported | parameter | result | local
+
+pub data Variable {
+  name: Text,
+  type_id: TypeId,
+  origin: Origin,
+  is_captured: Bool,  // A function literal uses it, and doesn't declare it.
+}
+
+// All that Go leaves implicit is spelled out, so `p.runs` is a field of a dereference of p.
+pub data Expr { form: Form, type_id: TypeId, operands: List<Expr> }
+
+pub type Form =
+  | constant(Text)  // Also "nil", "zero" for a zero value, and "_".
+  | variable(VariableId)
+  | field(Field)  // of a struct
+  | item          // of an array, then the index
+  | element       // of a slice, then the index
+  | entry         // of a map, then the key
+  | dereference
+  | address
+  | contents              // All of a slice's elements, as in `xs...` and `string(xs)`.
+  | operator(Text)        // It only computes. A chain such as `a + b + c` is one Expr.
+  | literal(List<Field>)  // A struct's has the field of each operand.
+  | builtin(Text)
+  | call(FunctionId)  // The receiver is the first operand.
+  | function(FunctionId)  // A function of this package as a value.
+  | library(Text)  // A call such as "math/rand.Rand.Intn", or with no operands the function itself.
+  | unknown(Text)  // What it does, as in "starts a goroutine".
+
+pub fn Package.kind(self, type_id: TypeId) -> Kind { @types[type_id].kind }
+
+// Spells an expression for a report. It leaves out & and *, as Go does in `p.runs`.
+pub fn Package.spell(self, expr: Expr) -> Text {
+  match (expr.form, expr.operands[..]) {
+    (:constant(value), _) => value
+    (:variable(id), _) => @variables[id].name
+    (:field(field), [base]) => "{@spell(base)}.{field.name}"
+    (:item | :element | :entry, [base, index]) => "{@spell(base)}[{@spell(index)}]"
+    (:dereference | :address | :contents, [inner]) => @spell(inner)
+    (:library(name) | :builtin(name), _) => "{name}(...)"
+    else => "..."
+  }
 }

@@ -1,0 +1,159 @@
+package checked
+
+import (
+	"go/types"
+	"slices"
+	"strconv"
+)
+
+// Shapes numbers types, so that those that can describe the same memory get the same number.
+type Shapes struct {
+	buckets map[string][]shape
+	count   int
+}
+
+type shape struct {
+	of types.Type
+	id int
+}
+
+func (s *Shapes) ID(t types.Type) (id int, isNew bool) {
+	t = types.Unalias(t)
+	if _, ok := t.(*types.TypeParam); !ok {
+		t = t.Underlying()
+	}
+	// One slice converts to pointers to arrays of different lengths.
+	if array, ok := t.(*types.Array); ok {
+		t = types.NewArray(array.Elem(), 0)
+	}
+	key := bucket(t)
+	for _, known := range s.buckets[key] {
+		if types.IdenticalIgnoreTags(known.of, t) {
+			return known.id, false
+		}
+	}
+	if s.buckets == nil {
+		s.buckets = map[string][]shape{}
+	}
+	s.buckets[key] = append(s.buckets[key], shape{t, s.count})
+	s.count++
+	return s.count - 1, true
+}
+
+// bucket is the same for identical types.
+func bucket(t types.Type) string {
+	switch t := types.Unalias(t).(type) {
+	case *types.Basic:
+		return strconv.Itoa(int(t.Kind()))
+	case *types.Named:
+		return t.Obj().Name()
+	case *types.Struct:
+		names := ""
+		for i := range t.NumFields() {
+			names += t.Field(i).Name() + ","
+		}
+		return names
+	case interface{ Elem() types.Type }:
+		return "*" + bucket(t.Elem())
+	}
+	return ""
+}
+
+// Core is the underlying type. For a type parameter, it's the one that all of its possible types
+// share, or nil.
+func Core(t types.Type) types.Type {
+	if _, ok := types.Unalias(t).(*types.TypeParam); !ok {
+		return t.Underlying()
+	}
+	allowed, _ := allowedTypes(t)
+	if len(allowed) == 0 || slices.ContainsFunc(allowed, func(other types.Type) bool {
+		return !types.Identical(other, allowed[0])
+	}) {
+		return nil
+	}
+	return allowed[0]
+}
+
+// allowedTypes lists the underlying types that a constraint allows, unless it allows any.
+func allowedTypes(constraint types.Type) (allowed []types.Type, isAny bool) {
+	switch t := constraint.Underlying().(type) {
+	case *types.Union:
+		for i := range t.Len() {
+			more, isAny := allowedTypes(t.Term(i).Type())
+			if isAny {
+				return nil, true
+			}
+			allowed = append(allowed, more...)
+		}
+		return allowed, false
+	case *types.Interface:
+		isAny = true
+		for i := range t.NumEmbeddeds() {
+			limit, isOpen := allowedTypes(t.EmbeddedType(i))
+			if isAny {
+				allowed, isAny = limit, isOpen
+			} else if !isOpen {
+				allowed = slices.DeleteFunc(allowed, func(a types.Type) bool {
+					return !slices.ContainsFunc(limit, func(b types.Type) bool { return types.Identical(a, b) })
+				})
+			}
+		}
+		return allowed, isAny
+	default:
+		return []types.Type{t}, false
+	}
+}
+
+// IsGeneric reports whether a type parameter may appear in t's underlying type.
+func IsGeneric(t types.Type) bool {
+	_, isParameter := types.Unalias(t).(*types.TypeParam)
+	return isParameter || mentionsParameter(t.Underlying())
+}
+
+func mentionsParameter(t types.Type) bool {
+	var parts []types.Type
+	switch t := types.Unalias(t).(type) {
+	case *types.TypeParam:
+		return true
+	case *types.Named:
+		parts = slices.Collect(t.TypeArgs().Types())
+	case *types.Map:
+		parts = append(parts, t.Key(), t.Elem())
+	case interface{ Elem() types.Type }:
+		parts = append(parts, t.Elem())
+	case *types.Struct:
+		for field := range t.Fields() {
+			parts = append(parts, field.Type())
+		}
+	case *types.Signature:
+		parts = append(parts, t.Params(), t.Results())
+	case *types.Tuple:
+		for variable := range t.Variables() {
+			parts = append(parts, variable.Type())
+		}
+	case *types.Interface:
+		for method := range t.Methods() {
+			parts = append(parts, method.Type())
+		}
+	}
+	return slices.ContainsFunc(parts, mentionsParameter)
+}
+
+// MayHoldFloat reports whether == on t may compare floats.
+func MayHoldFloat(t types.Type) bool {
+	switch t := t.Underlying().(type) {
+	case *types.Basic:
+		return t.Info()&(types.IsFloat|types.IsComplex) != 0
+	case *types.Array:
+		return MayHoldFloat(t.Elem())
+	case *types.Struct:
+		for field := range t.Fields() {
+			if MayHoldFloat(field.Type()) {
+				return true
+			}
+		}
+	case *types.Interface:
+		return true
+	}
+	return false
+}
