@@ -5,6 +5,8 @@ import (
 	"go/ast"
 	"go/token"
 	"go/types"
+	"reflect"
+	"slices"
 	"strings"
 
 	"replayorder/go/checked"
@@ -26,10 +28,34 @@ func Read(sources []Source, goroot string) (Package, error) {
 		variableIDs: map[*types.Var]Int{},
 		functionIDs: map[*types.Func]Int{},
 	}
-	for _, initializer := range p.Info.InitOrder {
-		t.out.InitialValues = append(t.out.InitialValues, t.expr(initializer.Rhs))
+	t.out.UsesUnsafe = slices.Contains(p.Types.Imports(), types.Unsafe)
+	t.declarations()
+	for _, function := range t.out.Functions {
+		if depth(reflect.ValueOf(function)) > maxDepth {
+			return Package{}, Rejected{Message: function.File + ": " + function.Name + " is nested too deeply to check"}
+		}
 	}
 	return t.out, nil
+}
+
+// Stet refuses a result in which values nest more than 256 deep.
+const maxDepth = 250
+
+func depth(value reflect.Value) (deepest int) {
+	switch value.Kind() {
+	case reflect.Interface:
+		return depth(value.Elem())
+	case reflect.Slice:
+		for i := range value.Len() {
+			deepest = max(deepest, depth(value.Index(i)))
+		}
+	case reflect.Struct:
+		for i := range value.NumField() {
+			deepest = max(deepest, depth(value.Field(i)))
+		}
+		deepest++
+	}
+	return deepest
 }
 
 type translator struct {
@@ -39,6 +65,8 @@ type translator struct {
 	shapes      checked.Shapes
 	variableIDs map[*types.Var]Int
 	functionIDs map[*types.Func]Int
+	statements  Int      // How many have been numbered.
+	function    Function // The one that's being translated.
 }
 
 // Types and variables
@@ -100,6 +128,9 @@ func (t *translator) variable(v *types.Var) Expr {
 			origin = OriginImported
 		}
 		id = t.declare(v, origin)
+	}
+	if variable := &t.out.Variables[id]; id < t.function.Locals.First {
+		variable.IsCaptured = variable.Origin != OriginGlobal && variable.Origin != OriginImported
 	}
 	return t.node(FormVariable{id}, v.Type())
 }
@@ -185,13 +216,31 @@ func (t *translator) expr(e ast.Expr) Expr {
 		return t.node(FormOperator{"assert " + of.String()}, of, t.expr(e.X))
 	case *ast.CompositeLit:
 		return t.literal(e, of)
+	case *ast.CallExpr:
+		return t.call(e, of)
+	case *ast.FuncLit:
+		id := t.newFunction()
+		t.define(id, strings.TrimSuffix(t.function.Name, ".func")+".func", e, t.typeOf(e).(*types.Signature), e.Body)
+		return t.node(FormFunction{id}, of)
 	}
 	return t.node(FormUnknown{"uses syntax that isn't understood"}, of)
 }
 
 func (t *translator) name(e *ast.Ident, of types.Type) Expr {
-	if v, ok := t.info.ObjectOf(e).(*types.Var); ok && e.Name != "_" {
-		return t.variable(v)
+	switch object := t.info.ObjectOf(e).(type) {
+	case *types.Var:
+		if e.Name == "_" {
+			break
+		}
+		if _, isDeclared := t.variableIDs[object]; !isDeclared && t.info.Defs[e] != nil && object.Parent() != t.source.Types.Scope() {
+			t.declare(object, OriginLocal)
+		}
+		return t.variable(object)
+	case *types.Func:
+		if id, ok := t.functionIDs[object.Origin()]; ok {
+			return t.node(FormFunction{id}, of)
+		}
+		return t.node(FormLibrary{libraryName(object)}, of)
 	}
 	return t.node(FormConstant{e.Name}, of)
 }
@@ -231,7 +280,25 @@ func (t *translator) selector(e *ast.SelectorExpr, of types.Type) Expr {
 		out, _ := t.fields(e.X, selection.Index())
 		return out
 	}
-	return t.node(FormUnknown{"uses a method as a value"}, of)
+	if selection.Kind() == types.MethodVal {
+		return t.node(FormOperator{"method " + e.Sel.Name}, of, t.receiver(e))
+	}
+	return t.node(FormOperator{"method " + selection.String()}, of)
+}
+
+// receiver gives the value that the method is really passed.
+func (t *translator) receiver(e *ast.SelectorExpr) Expr {
+	selection := t.info.Selections[e]
+	path := selection.Index()
+	out, of := t.fields(e.X, path[:len(path)-1])
+	if types.IsInterface(of) {
+		return out
+	}
+	out, of = t.throughPointer(out, of)
+	if _, ok := types.Unalias(selection.Obj().(*types.Func).Signature().Recv().Type()).(*types.Pointer); ok {
+		return t.address(out, of)
+	}
+	return out
 }
 
 func (t *translator) index(e *ast.IndexExpr, of types.Type) Expr {
@@ -276,4 +343,224 @@ func (t *translator) literal(e *ast.CompositeLit, of types.Type) Expr {
 		operands = append(operands, t.expr(value))
 	}
 	return t.node(FormLiteral{fields}, of, operands...)
+}
+
+// Calls
+
+func (t *translator) call(e *ast.CallExpr, of types.Type) Expr {
+	if t.info.Types[e.Fun].IsType() {
+		return t.conversion(e.Args[0], of)
+	}
+	name, selector := t.calleeName(e.Fun)
+	switch callee := t.info.Uses[name].(type) {
+	case *types.Builtin:
+		operands := t.exprs(e.Args...)
+		if e.Ellipsis.IsValid() {
+			operands[1] = Expr{Form: FormContents{}, TypeID: operands[1].TypeID, Operands: []Expr{operands[1]}}
+		}
+		return t.node(FormBuiltin{callee.Name()}, of, operands...)
+	case *types.Func:
+		if selection := t.info.Selections[selector]; selection == nil {
+			return t.functionCall(e, callee, of, nil)
+		} else if selection.Kind() == types.MethodVal && !types.IsInterface(callee.Signature().Recv().Type()) {
+			return t.functionCall(e, callee, of, []Expr{t.receiver(selector)})
+		}
+	}
+	what := "calls " + types.ExprString(e.Fun) + ", which could be any function"
+	return t.node(FormUnknown{what}, of, append(t.exprs(e.Fun), t.exprs(e.Args...)...)...)
+}
+
+func (t *translator) calleeName(callee ast.Expr) (*ast.Ident, *ast.SelectorExpr) {
+	switch e := ast.Unparen(callee).(type) {
+	case *ast.Ident:
+		return e, nil
+	case *ast.SelectorExpr:
+		return e.Sel, e
+	case *ast.IndexExpr:
+		return t.calleeName(e.X)
+	case *ast.IndexListExpr:
+		return t.calleeName(e.X)
+	}
+	return nil, nil
+}
+
+func (t *translator) functionCall(e *ast.CallExpr, callee *types.Func, of types.Type, receiver []Expr) Expr {
+	arguments := t.exprs(e.Args...)
+	if id, ok := t.functionIDs[callee.Origin()]; ok {
+		parameters := callee.Signature().Params()
+		if last := parameters.Len() - 1; callee.Signature().Variadic() && !e.Ellipsis.IsValid() && len(arguments) >= last {
+			arguments = append(arguments[:last:last], t.node(FormLiteral{}, parameters.At(last).Type(), arguments[last:]...))
+		}
+		return t.node(FormCall{id}, of, append(receiver, arguments...)...)
+	}
+	// fmt calls a value's String method, which a type id doesn't tell of.
+	for i, argument := range e.Args {
+		_, isSeveral := t.info.TypeOf(argument).(*types.Tuple)
+		if callee.Pkg().Path() == "fmt" && (isSeveral || types.NewMethodSet(t.typeOf(argument)).Len() > 0) {
+			arguments[i] = t.node(FormOperator{"as any"}, types.NewInterfaceType(nil, nil), arguments[i])
+		}
+	}
+	return t.node(FormLibrary{libraryName(callee)}, of, append(receiver, arguments...)...)
+}
+
+func libraryName(function *types.Func) string {
+	name := function.Name()
+	if receiver := function.Signature().Recv(); receiver != nil {
+		of := types.Unalias(receiver.Type())
+		if pointer, ok := of.(*types.Pointer); ok {
+			of = types.Unalias(pointer.Elem())
+		}
+		if named, ok := of.(*types.Named); ok {
+			name = named.Obj().Name() + "." + name
+		}
+	}
+	return function.Pkg().Path() + "." + name
+}
+
+func (t *translator) conversion(value ast.Expr, to types.Type) Expr {
+	operand := t.expr(value)
+	from, into := t.out.Types[operand.TypeID], t.out.Types[t.typeID(to)]
+	mayCopy := into.Kind == KindString || into.Kind == KindArray || checked.Core(to) == nil
+	if mayCopy && from.Kind == KindSlice {
+		operand = Expr{Form: FormContents{}, TypeID: operand.TypeID, Operands: []Expr{operand}}
+	} else if mayCopy && checked.Core(t.typeOf(value)) == nil {
+		return t.node(FormUnknown{"converts a value of a type parameter"}, to, operand)
+	}
+	return t.node(FormOperator{"as " + to.String()}, to, operand)
+}
+
+// Functions
+
+func (t *translator) declarations() {
+	// The functions are numbered first, since a call may come before its function.
+	for _, file := range t.source.Files {
+		for _, declaration := range file.Decls {
+			if d, ok := declaration.(*ast.FuncDecl); ok && d.Body != nil {
+				t.functionIDs[t.info.Defs[d.Name].(*types.Func)] = t.newFunction()
+			}
+		}
+	}
+	for _, file := range t.source.Files {
+		for _, declaration := range file.Decls {
+			if d, ok := declaration.(*ast.FuncDecl); ok && d.Body != nil {
+				function := t.info.Defs[d.Name].(*types.Func)
+				name := strings.TrimPrefix(libraryName(function), function.Pkg().Path()+".")
+				t.define(t.functionIDs[function], name, d, function.Signature(), d.Body)
+			} else if d, ok := declaration.(*ast.GenDecl); ok && d.Tok == token.VAR {
+				body := &ast.BlockStmt{List: []ast.Stmt{&ast.DeclStmt{Decl: d}}}
+				t.define(t.newFunction(), "var", d, &types.Signature{}, body)
+			}
+		}
+	}
+}
+
+func (t *translator) newFunction() Int {
+	t.out.Functions = append(t.out.Functions, Function{})
+	return len(t.out.Functions) - 1
+}
+
+func (t *translator) define(id Int, name string, at ast.Node, signature *types.Signature, body *ast.BlockStmt) {
+	outer := t.function
+	out := Function{Name: name, File: t.position(at).Filename, Locals: Span{First: len(t.out.Variables)}}
+	t.function = out
+	if signature.Recv() != nil {
+		out.Parameters = append(out.Parameters, t.declare(signature.Recv(), OriginParameter))
+	}
+	for parameter := range signature.Params().Variables() {
+		out.Parameters = append(out.Parameters, t.declare(parameter, OriginParameter))
+	}
+	for result := range signature.Results().Variables() {
+		t.declare(result, OriginResult)
+	}
+	out.Body = t.block(body.List...)
+	out.Locals.End = len(t.out.Variables)
+	t.out.Functions[id] = out
+	t.function = outer
+}
+
+// position ignores //line comments, so that lines rise through a file.
+func (t *translator) position(at ast.Node) token.Position {
+	return t.source.Positions.PositionFor(at.Pos(), false)
+}
+
+// Statements
+
+// statement takes its number before the statements inside it are made.
+func (t *translator) statement(at ast.Node, action func(id Int) Action) []Statement {
+	t.statements++
+	id := t.statements
+	return []Statement{{ID: id, Line: t.position(at).Line, Action: action(id)}}
+}
+
+func (t *translator) simple(at ast.Node, action Action) []Statement {
+	return t.statement(at, func(Int) Action { return action })
+}
+
+func (t *translator) assign(at ast.Node, target, value Expr) []Statement {
+	return t.simple(at, ActionAssign{Targets: []Expr{target}, Values: []Expr{value}})
+}
+
+func (t *translator) unknown(at ast.Node, what string, operands ...ast.Expr) []Statement {
+	return t.simple(at, ActionEvaluate{t.node(FormUnknown{what}, types.Typ[types.Invalid], t.exprs(operands...)...)})
+}
+
+func (t *translator) block(list ...ast.Stmt) (out []Statement) {
+	for _, s := range list {
+		out = append(out, t.stmt(s)...)
+	}
+	return out
+}
+
+func (t *translator) stmt(s ast.Stmt) []Statement {
+	switch s := s.(type) {
+	case nil, *ast.EmptyStmt:
+		return nil
+	case *ast.BlockStmt:
+		return t.block(s.List...)
+	case *ast.LabeledStmt:
+		return t.stmt(s.Stmt)
+	case *ast.ExprStmt:
+		return t.simple(s, ActionEvaluate{t.expr(s.X)})
+	case *ast.DeclStmt:
+		return t.variables(s.Decl.(*ast.GenDecl))
+	case *ast.AssignStmt:
+		if s.Tok != token.ASSIGN && s.Tok != token.DEFINE {
+			return t.update(s, s.Lhs[0], strings.TrimSuffix(s.Tok.String(), "="), t.expr(s.Rhs[0]))
+		}
+		return t.simple(s, ActionAssign{Values: t.exprs(s.Rhs...), Targets: t.exprs(s.Lhs...)})
+	case *ast.IncDecStmt:
+		return t.update(s, s.X, s.Tok.String()[:1], t.node(FormConstant{"1"}, t.typeOf(s.X)))
+	case *ast.ReturnStmt:
+		return t.simple(s, ActionGiveBack{t.exprs(s.Results...)})
+	case *ast.GoStmt:
+		return t.unknown(s, "starts a goroutine", s.Call)
+	case *ast.DeferStmt:
+		return t.unknown(s, "defers a call", s.Call)
+	case *ast.SendStmt:
+		return t.unknown(s, "sends on a channel", s.Chan, s.Value)
+	}
+	return t.unknown(s, "uses syntax that isn't understood")
+}
+
+func (t *translator) update(at ast.Node, target ast.Expr, operator string, amount Expr) []Statement {
+	place := t.expr(target)
+	return t.assign(at, place, t.node(FormOperator{operator}, t.typeOf(target), place, amount))
+}
+
+func (t *translator) variables(d *ast.GenDecl) (out []Statement) {
+	if d.Tok != token.VAR {
+		return nil
+	}
+	for _, spec := range d.Specs {
+		spec := spec.(*ast.ValueSpec)
+		assign := ActionAssign{Values: t.exprs(spec.Values...)}
+		for _, name := range spec.Names {
+			assign.Targets = append(assign.Targets, t.expr(name))
+			if spec.Values == nil {
+				assign.Values = append(assign.Values, t.node(FormConstant{"zero"}, t.typeOf(name)))
+			}
+		}
+		out = append(out, t.simple(spec, assign)...)
+	}
+	return out
 }

@@ -14,7 +14,8 @@ pub port Go {
 pub data Package {
   types: List<Type>,
   variables: List<Variable>,
-  initial_values: List<Expr>,
+  functions: List<Function>,
+  uses_unsafe: Bool,
   skipped: List<Text>,  // The files that build constraints leave out.
 }
 
@@ -67,6 +68,66 @@ pub type Form =
   | function(FunctionId)  // A function of this package as a value.
   | library(Text)  // A call such as "math/rand.Rand.Intn", or with no operands the function itself.
   | unknown(Text)  // What it does, as in "starts a goroutine".
+
+// A function, a method, a function literal, or a declaration of package variables.
+pub data Function {
+  name: Text,
+  file: Text,
+  parameters: List<VariableId>,
+  locals: Span,
+  body: List<Statement>,
+}
+
+// Variables are numbered as they first appear, so a piece of code declares a run of them.
+pub data Span { first: VariableId, end: VariableId }
+
+// Statements are numbered in the order that they begin, so an inner one has a larger id.
+pub type StatementId = Int
+pub data Statement { id: StatementId, line: Int, action: Action }
+
+pub type Action =
+  | assign(targets: List<Expr>, values: List<Expr>)  // Also `var x T`, `x++` and `x += y`.
+  | evaluate(Expr)
+  | branch(List<Arm>)           // The first arm that holds runs. An else has the condition "true".
+  | breakable(List<Statement>)  // It's around a switch's branch.
+  | repeat(List<Statement>)     // It may run any number of times.
+  | range(Range)
+  | jump(Jump)
+  | give_back(List<Expr>)  // A return.
+
+pub data Arm { condition: Expr, body: List<Statement> }
+pub type Jump = out_of(StatementId) | next_of(StatementId) | to_label
+
+// A range over maps.Keys(m), maps.Values(m) or maps.All(m) is given as one over m.
+pub data Range {
+  over: Expr,
+  key: VariableId?,
+  value: VariableId?,
+  locals: Span,
+  body: List<Statement>,
+}
+
+// Calls visit on each block that's directly inside the statement.
+pub fn Statement.each_block(self, visit: fn([Statement])) {
+  match @action {
+    :branch(arms) => for arm in arms { visit(arm.body) }
+    :breakable(body) | :repeat(body) => visit(body)
+    :range(range) => visit(range.body)
+    :assign(_, _) | :evaluate(_) | :jump(_) | :give_back(_) => {}
+  }
+}
+
+// Returns the statement's own expressions, without those of its blocks.
+pub fn Statement.exprs(self) -> List<Expr> {
+  match @action {
+    :assign(targets, values) => targets + values
+    :evaluate(expr) => [expr]
+    :branch(arms) => arms.map(arm => arm.condition)
+    :range(range) => [range.over]
+    :give_back(values) => values
+    :breakable(_) | :repeat(_) | :jump(_) => []
+  }
+}
 
 pub fn Package.kind(self, type_id: TypeId) -> Kind { @types[type_id].kind }
 

@@ -1,9 +1,14 @@
 import ./samples
 
-// Spells out the last initial value, with every form.
+fn last_value(package: Package) -> Expr {
+  declaration = package.functions.last_where(f => f.name == "var") else panic("there's a var")
+  declaration.body[0].exprs()[1]
+}
+
+// Spells out the last variable's initial value, with every form.
 fn tree_of(declarations: Str) -> Text {
   package = samples.read(declarations)
-  tree(package, package.initial_values.last() else panic("the sample has a value"))
+  tree(package, last_value(package))
 }
 
 fn tree(package: Package, expr: Expr) -> Text {
@@ -43,7 +48,31 @@ test "constants are folded, and a chain is one expression" {
 test "types that can describe the same memory share an id" {
   package = samples.read(`type R int; var a [1]R; var b [2]R; var x = []any{R(1), 1, 1.0, a, b}`)
   [runs, whole, float, short, long] =
-    package.initial_values[0].operands.map(e => e.type_id) else panic("there are five")
+    last_value(package).operands.map(e => e.type_id) else panic("there are five")
   expect runs == whole and whole != float and short == long
   expect package.kind(runs) == :integer and package.kind(float) == :float
+}
+
+test "a call says what it calls, and passes the receiver first" {
+  methods = `type A struct{}; func (*A) f(n ...int) int { return 0 }; var b struct{ A }; `
+  expect tree_of(methods + `var x = b.f(1, 2)`) == "(call (& (.A b)) (literal 1 2))"
+  expect tree_of(`var r *rand.Rand; var x = r.Intn(6)`) == "(math/rand.Rand.Intn r 6)"
+  expect tree_of(`var s []byte; var x = string(append(s, s...))`)
+    == "(as string (contents (append s (contents s))))"
+  expect tree_of(`var e error; var x = e.Error()`)
+    == "(calls e.Error, which could be any function (method Error e))"
+}
+
+test "a function literal is a function of its own, and marks what it captures" {
+  package = samples.read(`var g int; func f(a, b int) { c := func(d int) { a += d + g }; c(b) }`)
+  expect package.functions.map(function => function.name) == ["f", "var", "f.func"]
+  expect package.variables.filter(v => v.is_captured).map(v => v.name) == ["a"]
+}
+
+test "a long chain is read, and code that nests too deeply is refused" {
+  _ = samples.read("var n int; var x = n{" + n".repeat(5000)}")
+  _ = samples.read("var n int; var x = {"-(".repeat(240)}n{")".repeat(240)}")
+  expect samples.read("var n int; var x = {"-(".repeat(300)}n{")".repeat(300)}") fails Rejected {
+    message: "game.go: var is nested too deeply to check",
+  }
 }
