@@ -67,6 +67,13 @@ type translator struct {
 	functionIDs map[*types.Func]Int
 	statements  Int      // How many have been numbered.
 	function    Function // The one that's being translated.
+	targets     []target // The statements that a break or a continue can name, outermost first.
+}
+
+type target struct {
+	id     Int
+	label  string
+	isLoop bool
 }
 
 // Types and variables
@@ -460,9 +467,9 @@ func (t *translator) newFunction() Int {
 }
 
 func (t *translator) define(id Int, name string, at ast.Node, signature *types.Signature, body *ast.BlockStmt) {
-	outer := t.function
+	outer, outerTargets := t.function, t.targets
 	out := Function{Name: name, File: t.position(at).Filename, Locals: Span{First: len(t.out.Variables)}}
-	t.function = out
+	t.function, t.targets = out, nil
 	if signature.Recv() != nil {
 		out.Parameters = append(out.Parameters, t.declare(signature.Recv(), OriginParameter))
 	}
@@ -475,7 +482,7 @@ func (t *translator) define(id Int, name string, at ast.Node, signature *types.S
 	out.Body = t.block(body.List...)
 	out.Locals.End = len(t.out.Variables)
 	t.out.Functions[id] = out
-	t.function = outer
+	t.function, t.targets = outer, outerTargets
 }
 
 // position ignores //line comments, so that lines rise through a file.
@@ -506,19 +513,19 @@ func (t *translator) unknown(at ast.Node, what string, operands ...ast.Expr) []S
 
 func (t *translator) block(list ...ast.Stmt) (out []Statement) {
 	for _, s := range list {
-		out = append(out, t.stmt(s)...)
+		out = append(out, t.stmt(s, "")...)
 	}
 	return out
 }
 
-func (t *translator) stmt(s ast.Stmt) []Statement {
+func (t *translator) stmt(s ast.Stmt, label string) []Statement {
 	switch s := s.(type) {
 	case nil, *ast.EmptyStmt:
 		return nil
 	case *ast.BlockStmt:
 		return t.block(s.List...)
 	case *ast.LabeledStmt:
-		return t.stmt(s.Stmt)
+		return t.stmt(s.Stmt, s.Label.Name)
 	case *ast.ExprStmt:
 		return t.simple(s, ActionEvaluate{t.expr(s.X)})
 	case *ast.DeclStmt:
@@ -538,6 +545,20 @@ func (t *translator) stmt(s ast.Stmt) []Statement {
 		return t.unknown(s, "defers a call", s.Call)
 	case *ast.SendStmt:
 		return t.unknown(s, "sends on a channel", s.Chan, s.Value)
+	case *ast.BranchStmt:
+		return t.jump(s)
+	case *ast.IfStmt:
+		return append(t.block(s.Init), t.statement(s, func(Int) Action { return ActionBranch{t.ifArms(s)} })...)
+	case *ast.ForStmt:
+		return t.forLoop(s, label)
+	case *ast.RangeStmt:
+		return t.rangeLoop(s, label)
+	case *ast.SwitchStmt:
+		return t.valueSwitch(s, label)
+	case *ast.TypeSwitchStmt:
+		return t.typeSwitch(s, label)
+	case *ast.SelectStmt:
+		return t.selectCases(s, label)
 	}
 	return t.unknown(s, "uses syntax that isn't understood")
 }
@@ -563,4 +584,188 @@ func (t *translator) variables(d *ast.GenDecl) (out []Statement) {
 		out = append(out, t.simple(spec, assign)...)
 	}
 	return out
+}
+
+// Branches and loops
+
+func (t *translator) condition(form Form, operands ...Expr) Expr {
+	return t.node(form, types.Typ[types.Bool], operands...)
+}
+
+func (t *translator) ifArms(s *ast.IfStmt) []Arm {
+	arms := []Arm{{Condition: t.expr(s.Cond), Body: t.block(s.Body)}}
+	if next, ok := s.Else.(*ast.IfStmt); ok && next.Init == nil {
+		return append(arms, t.ifArms(next)...)
+	} else if s.Else != nil {
+		return append(arms, Arm{Condition: t.condition(FormConstant{"true"}), Body: t.block(s.Else)})
+	}
+	return arms
+}
+
+// jumpTarget makes a statement that a break, and in a loop a continue, can name.
+func (t *translator) jumpTarget(at ast.Node, label string, isLoop bool, action func(id Int) Action) []Statement {
+	return t.statement(at, func(id Int) Action {
+		t.targets = append(t.targets, target{id, label, isLoop})
+		defer func() { t.targets = t.targets[:len(t.targets)-1] }()
+		return action(id)
+	})
+}
+
+func (t *translator) jump(s *ast.BranchStmt) []Statement {
+	switch s.Tok {
+	case token.FALLTHROUGH:
+		return nil // valueSwitch deals with it.
+	case token.GOTO:
+		return t.simple(s, ActionJump{JumpToLabel{}})
+	}
+	for _, target := range slices.Backward(t.targets) {
+		if s.Label != nil && s.Label.Name != target.label {
+			continue
+		}
+		if s.Tok == token.BREAK {
+			return t.simple(s, ActionJump{JumpOutOf{target.id}})
+		} else if target.isLoop {
+			return t.simple(s, ActionJump{JumpNextOf{target.id}})
+		}
+	}
+	panic("go/types accepted a jump with no target")
+}
+
+func (t *translator) forLoop(s *ast.ForStmt, label string) []Statement {
+	return append(t.block(s.Init), t.jumpTarget(s, label, true, func(id Int) Action {
+		var test []Statement
+		if s.Cond != nil {
+			test = t.statement(s, func(Int) Action {
+				isDone := t.condition(FormOperator{"unary !"}, t.expr(s.Cond))
+				return ActionBranch{[]Arm{{isDone, t.simple(s, ActionJump{JumpOutOf{id}})}}}
+			})
+		}
+		return ActionRepeat{append(test, t.block(s.Body, s.Post)...)}
+	})...)
+}
+
+// mapIterator recognizes maps.Keys(m), maps.Values(m) and maps.All(m).
+func mapIterator(e Expr) (over Expr, isValues, ok bool) {
+	switch e.Form {
+	case FormLibrary{"maps.Keys"}, FormLibrary{"maps.Values"}, FormLibrary{"maps.All"}:
+		return e.Operands[0], e.Form == FormLibrary{"maps.Values"}, true
+	}
+	return e, false, false
+}
+
+func (t *translator) rangeLoop(s *ast.RangeStmt, label string) []Statement {
+	return t.jumpTarget(s, label, true, func(Int) Action {
+		over, isValues, _ := mapIterator(t.expr(s.X))
+		out := Range{Over: over, Locals: Span{First: len(t.out.Variables)}}
+		out.Key = t.rangeVariable(s, s.Key, &out.Body)
+		out.Value = t.rangeVariable(s, s.Value, &out.Body)
+		if isValues {
+			out.Key, out.Value = nil, out.Key
+		}
+		out.Body = append(out.Body, t.block(s.Body)...)
+		out.Locals.End = len(t.out.Variables)
+		return ActionRange{out}
+	})
+}
+
+// rangeVariable turns `for x = range` into `for item := range` with a body that assigns to x.
+func (t *translator) rangeVariable(s *ast.RangeStmt, e ast.Expr, body *[]Statement) *Int {
+	name, isName := e.(*ast.Ident)
+	if e == nil || isName && name.Name == "_" {
+		return nil
+	}
+	if s.Tok == token.DEFINE {
+		return pointerTo(t.declare(t.info.Defs[name].(*types.Var), OriginLocal))
+	}
+	item := types.NewVar(token.NoPos, t.source.Types, "item", t.typeOf(e))
+	id := t.declare(item, OriginLocal)
+	*body = append(*body, t.assign(s, t.expr(e), t.variable(item))...)
+	return &id
+}
+
+func (t *translator) cases(at ast.Node, label string, mayFallThrough bool, arms func() []Arm) []Statement {
+	return t.jumpTarget(at, label, false, func(Int) Action {
+		branch := t.statement(at, func(Int) Action {
+			// The default is tried last, wherever it's written.
+			all := arms()
+			if i := slices.IndexFunc(all, func(arm Arm) bool { return arm.Condition.Form == nil }); i >= 0 {
+				otherwise := Arm{t.condition(FormConstant{"true"}), all[i].Body}
+				all = append(slices.Delete(all, i, i+1), otherwise)
+			}
+			return ActionBranch{all}
+		})
+		if mayFallThrough {
+			return ActionRepeat{branch} // Any case may follow any other.
+		}
+		return ActionBreakable{branch}
+	})
+}
+
+func (t *translator) valueSwitch(s *ast.SwitchStmt, label string) []Statement {
+	out, tag := t.block(s.Init), t.exprs(s.Tag)
+	if tag != nil {
+		out = append(out, t.simple(s, ActionEvaluate{tag[0]})...)
+	}
+	mayFallThrough := false
+	ast.Inspect(s.Body, func(node ast.Node) bool {
+		jump, ok := node.(*ast.BranchStmt)
+		mayFallThrough = mayFallThrough || ok && jump.Tok == token.FALLTHROUGH
+		return true
+	})
+	return append(out, t.cases(s, label, mayFallThrough, func() (arms []Arm) {
+		for _, clause := range s.Body.List {
+			clause := clause.(*ast.CaseClause)
+			tests := t.exprs(clause.List...)
+			for i := range tests {
+				if tag != nil {
+					tests[i] = t.condition(FormOperator{"=="}, tag[0], tests[i])
+				}
+			}
+			arm := Arm{Body: t.block(clause.Body...)}
+			if mayFallThrough && tests != nil {
+				arm.Condition = t.condition(FormOperator{"case"}, tests...)
+			} else if len(tests) == 1 {
+				arm.Condition = tests[0]
+			} else if tests != nil {
+				arm.Condition = t.condition(FormOperator{"||"}, tests...)
+			}
+			arms = append(arms, arm)
+		}
+		return arms
+	})...)
+}
+
+func (t *translator) typeSwitch(s *ast.TypeSwitchStmt, label string) []Statement {
+	out := t.block(s.Init)
+	var assertion ast.Expr
+	if assign, ok := s.Assign.(*ast.AssignStmt); ok {
+		assertion = assign.Rhs[0]
+	} else {
+		assertion = s.Assign.(*ast.ExprStmt).X
+	}
+	value := t.expr(ast.Unparen(assertion).(*ast.TypeAssertExpr).X)
+	out = append(out, t.simple(s, ActionEvaluate{value})...)
+	return append(out, t.cases(s, label, false, func() (arms []Arm) {
+		for _, clause := range s.Body.List {
+			arm := Arm{Condition: t.condition(FormOperator{"case"}, value)}
+			if v, ok := t.info.Implicits[clause].(*types.Var); ok {
+				t.declare(v, OriginLocal)
+				arm.Body = t.assign(clause, t.variable(v), t.node(FormOperator{"assert"}, v.Type(), value))
+			}
+			arm.Body = append(arm.Body, t.block(clause.(*ast.CaseClause).Body...)...)
+			arms = append(arms, arm)
+		}
+		return arms
+	})...)
+}
+
+func (t *translator) selectCases(s *ast.SelectStmt, label string) []Statement {
+	return t.cases(s, label, false, func() (arms []Arm) {
+		for _, clause := range s.Body.List {
+			clause := clause.(*ast.CommClause)
+			body := append(t.block(clause.Comm), t.block(clause.Body...)...)
+			arms = append(arms, Arm{t.condition(FormUnknown{"waits on channels"}), body})
+		}
+		return arms
+	})
 }

@@ -76,3 +76,52 @@ test "a long chain is read, and code that nests too deeply is refused" {
     message: "game.go: var is nested too deeply to check",
   }
 }
+
+// Spells out the body of a function, with the ids of the statements that can be jumped to.
+fn outline_of(body: Str) -> Text {
+  package = samples.read("func f(m map[int]int, a any, n int) \{ {body} }")
+  outline(package, package.functions[0].body)
+}
+
+fn outline(package: Package, block: [Statement]) -> Text {
+  block
+    .map(statement => match statement.action {
+      :assign(targets, values) => "{tree(package, targets[0])} = {tree(package, values[0])}"
+      :evaluate(expr) => tree(package, expr)
+      :branch(arms) => arms
+        .map(arm => "if {tree(package, arm.condition)} [{outline(package, arm.body)}]")
+        .join(" else ")
+      :breakable(body) => "#{statement.id} [{outline(package, body)}]"
+      :repeat(body) => "#{statement.id} repeat [{outline(package, body)}]"
+      :range(range) =>
+        "#{statement.id} range {tree(package, range.over)} [{outline(package, range.body)}]"
+      :jump(:out_of(id)) => "break #{id}"
+      :jump(:next_of(id)) => "continue #{id}"
+      :jump(:to_label) => "goto"
+      :give_back(_) => "return"
+    })
+    .join("; ")
+}
+
+test "a jump names the statement that it leaves" {
+  expect outline_of(`all: for range m { for { break; break all } }`)
+    == "#1 range m [#2 repeat [break #2; break #1]]"
+  expect outline_of(`for range m { switch { case n > 0: break; case n < 0: continue } }`)
+    == "#1 range m [#2 [if (> n 0) [break #2] else if (< n 0) [continue #1]]]"
+  expect outline_of(`for i := 0; i < n; i++ { return }`)
+    == "i = 0; #2 repeat [if (unary ! (< i n)) [break #2]; return; i = (+ i 1)]"
+}
+
+test "a switch becomes a branch" {
+  expect outline_of(`switch n { default: n--; case 1, 2: }`)
+    == "n; #2 [if (|| (== n 1) (== n 2)) [] else if true [n = (- n 1)]]"
+  expect outline_of(`switch { case n > 0: fallthrough; default: n-- }`)
+    == "#1 repeat [if (case (> n 0)) [] else if true [n = (- n 1)]]"
+  expect outline_of(`switch v := a.(type) { case int: n = v }`)
+    == "a; #2 [if (case a) [v = (assert a); n = v]]"
+}
+
+test "other ways to range over a map become the plain one" {
+  expect outline_of(`for n = range m {}`) == "#1 range m [n = item]"
+  expect outline_of(`for v := range maps.Values(m) { n = v }`) == "#1 range m [n = v]"
+}
