@@ -4,9 +4,13 @@ import grants
 import io
 import settings
 import system
+import ./findings { verdict }
+import ./loops
+import ./report { report }
 import ./syntax { Go, Source }
 
-// Reports which loops over maps in a Go package depend on the order of the entries.
+// Reports which loops over maps in a Go package depend on the order of the entries. Exits with 0 if
+// all are harmless, 1 if any isn't, and 2 if the package can't be checked.
 data Options {
   package: cli.File,  // the package's folder
 }
@@ -36,7 +40,9 @@ fn run(folder: Path) -> u8 {
     io.print_error("replay-order: build constraints leave out {name}, so it wasn't checked")
   }
 
-  0
+  checked = loops.check(package)
+  io.write_stdout(report(checked))
+  if checked.all(found => verdict(found.findings) == :harmless) { 0 } else { 1 }
 }
 
 fn main() -> u8 {

@@ -33,7 +33,24 @@ test "a package's files are checked together, apart from those that aren't built
   ]
   scenarios.run(main, autostart: false, files: files.map(x => (x.0, x.1.bytes)), () => {
     expect run_command("game") == CommandResult {
+      stdout: "0 loops over maps: 0 order-dependent, 0 unknown, 0 harmless\n",
       stderr: "replay-order: build constraints leave out tool.go, so it wasn't checked\n",
+    }
+  })
+}
+
+test "a loop with an unknown effect is reported, and the exit code is 1" with scenarios {
+  source = "package a\nimport \"maps\"\nvar m map[int]int\nvar keys = maps.Keys(m)"
+  scenarios.run(main, autostart: false, files: [("game/a.go", source.bytes)], () => {
+    expect run_command("game") == CommandResult {
+      exit_code: 1,
+      stdout: """
+        a.go:4: unknown (over m, in var)
+          line 4, unknown effect: it calls maps.Keys, and where the entries go isn't followed
+
+        1 loop over maps: 0 order-dependent, 1 unknown, 0 harmless
+
+        """,
     }
   })
 }

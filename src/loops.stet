@@ -1,0 +1,47 @@
+// Finds every loop over a map, and has each one judged.
+import ./findings { Finding }
+import ./syntax { Expr, Function, Package, Statement }
+
+pub data Loop { file: Text, line: Int, function: Text, over: Text, findings: List<Finding> }
+
+// These hand out a map's entries in no fixed order, with no range statement in the package.
+const hidden_loops: List<Text> = [
+  "maps.All", "maps.Keys", "maps.Values", "maps.DeleteFunc", "maps.EqualFunc", "sync.Map.Range",
+  "reflect.Value.MapKeys", "reflect.Value.MapRange", "reflect.Value.Seq", "reflect.Value.Seq2",
+]
+
+// Returns the loops in the order of their files and lines.
+pub fn check(package: Package) -> List<Loop> {
+  var loops = List<Loop>()
+  for function in package.functions { check_block(package, function, function.body, edit loops) }
+  loops.sort_by(found => (found.file[..], found.line))
+  loops
+}
+
+fn check_block(package: Package, function: Function, block: [Statement], edit loops: List<Loop>) {
+  for statement in block {
+    line = statement.line
+    var found = List<(Text, List<Finding>)>()
+    for expr in statement.exprs() { check_hidden(package, expr, line, edit found) }
+    if statement.action is :range(range) and package.kind(range.over.type_id) == :map {
+      finding = Finding { line, class: :unknown, reason: :unknown_effect, detail: "isn't examined" }
+      found.push((package.spell(range.over), [finding]))
+    }
+
+    for (over, findings) in take found {
+      loops.push(Loop { file: function.file, line, function: function.name, over, findings })
+    }
+
+    statement.each_block(inner => check_block(package, function, inner, edit loops))
+  }
+}
+
+fn check_hidden(package: Package, expr: Expr, line: Int, edit found: List<(Text, List<Finding>)>) {
+  if expr.form is :library(name) and hidden_loops.has(name) {
+    detail = "calls {name}, and where the entries go isn't followed"
+    finding = Finding { line, class: :unknown, reason: :unknown_effect, detail }
+    found.push((package.spell(expr.operands.first() else expr), [finding]))
+  }
+
+  for operand in expr.operands { check_hidden(package, operand, line, edit found) }
+}

@@ -1,0 +1,25 @@
+import ./samples
+
+test "every loop over a map is found, wherever it is" {
+  loops = check(samples.read(`
+    type Scores map[string]int
+    var start = func(s Scores) { for range s {} }
+    func (s Scores) each(xs []int, a any) {
+      for range xs { switch a.(type) { default: for range s { for range s {} } } }
+      defer func() { for k := range maps.Keys(s) { _ = k } }()
+    }
+    func size[M ~map[K]int, K comparable](m M) { for range m {} }
+    func both[M interface{ ~[]int | ~map[int]int; ~map[int]int }](m M) { for range m {} }
+    func hidden(cache *sync.Map, s Scores) { cache.Range(nil); _ = maps.Values(s) }
+    `))
+  expect loops.map(found => "{found.line} {found.function} {found.over}") == [
+    "2 var.func s",
+    "4 Scores.each s",
+    "4 Scores.each s",
+    "5 Scores.each.func s",
+    "7 size m",
+    "8 both m",
+    "9 hidden cache",
+    "9 hidden s",
+  ]
+}

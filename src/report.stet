@@ -1,0 +1,32 @@
+// Words the loops for a reader, with those that depend on order first.
+import ./findings { Finding, Verdict, verdict }
+import ./loops { Loop }
+
+pub fn report(loops: [Loop]) -> Text {
+  var text = "", counts = List<Text>()
+  for wanted in Verdict.all {
+    group = loops.filter(found => verdict(found.findings) == wanted)
+    for found in group { text.add(describe(found, wanted)) }
+    if not group.is_empty() { text.add("\n") }
+    counts.push("{group.size} {wanted.adjective}")
+  }
+
+  text + "{loops.size.with_noun("loop", "loops")} over maps: {counts.join(", ")}\n"
+}
+
+fn describe(found: Loop, verdict: Verdict) -> Text {
+  var text = "{found.file}:{found.line}: {verdict.label}"
+  text.add(" (over {found.over}, in {found.function})\n")
+  for finding in found.findings {
+    text.add("  line {finding.line}, {finding.class.label}: {explain(finding)}\n")
+  }
+
+  text
+}
+
+// The name and the detail are source text, which may itself contain NAME or OTHER.
+fn explain(finding: Finding) -> Text {
+  finding.reason.explanation.split_text("NAME")
+    .map(part => part.replace("OTHER", finding.detail))
+    .join(finding.name)
+}
