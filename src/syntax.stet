@@ -143,3 +143,19 @@ pub fn Package.spell(self, expr: Expr) -> Text {
     else => "..."
   }
 }
+
+// Returns the value that this one is stored inside: for `g.team.runs[2]` with arrays, that's `*g`.
+pub fn Expr.root(self) -> read Expr {
+  if @form is :field(_) | :item { @operands[0].root() } else { self }
+}
+
+// Returns the pointer, the slice or the map that this place is reached through.
+pub fn Expr.container(self) -> read Expr? {
+  root = @root()
+  if root.form is :dereference | :element | :entry { root.operands[0] } else { none }
+}
+
+// Returns what's added, if this is `append(list, ...)`.
+pub fn Expr.appended_to(self, list: Expr) -> [Expr]? {
+  if @form == :builtin("append") and @operands[0] == list { @operands[1..] } else { none }
+}

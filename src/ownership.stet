@@ -1,0 +1,170 @@
+// Works out which variables and fields own the map, the slice or the object that they refer to.
+// Two owners never refer to the same one, which tells apart two maps of the same type.
+import ./syntax { Expr, Package, Statement, VariableId }
+
+// Fields go by their names alone, since one struct type can be converted to another.
+pub type Holder = variable(VariableId) | field(Text)
+
+pub type Ownership {
+  borrowers: Set<Holder> = Set(),  // They may be given a reference that something else has too.
+  // From which line something else may have their reference.
+  first_leaks: Map<Holder, Int> = Map(),
+  addressed: Set<VariableId> = Set(),
+  assigned: Set<VariableId> = Set(),
+}
+
+// These only look inside their first operand, and keep no reference to it.
+const inspectors: List<Text> = ["len", "cap", "delete", "clear", "copy"]
+const allocators: List<Text> = ["maps.Clone", "slices.Clone", "slices.Collect", "slices.Sorted"]
+
+pub fn Ownership.new(package: Package) -> Ownership {
+  var ownership = Ownership {}
+  for id, variable in package.variables {
+    if variable.origin == :imported { ownership.addressed.add(id) }
+
+    // A deferred function can see what a return statement puts in a result.
+    is_given = variable.origin is :imported | :parameter
+    if is_given or (variable.origin == :result and variable.is_captured) {
+      ownership.borrowers.add(:variable(id))
+    }
+  }
+
+  for function in package.functions {
+    ownership.scan_block(package, function.body, if has_goto(function.body) { 0 } else { none })
+  }
+
+  ownership
+}
+
+// Returns the holder that expr names, if it's only ever given references that are new.
+pub fn Ownership.owner(self, expr: Expr) -> Holder? {
+  holder = try holder_of(expr)
+  if @borrowers.has(holder) { none } else { holder }
+}
+
+// Says whether nothing else can have the owner's reference until the statement at line has ended.
+pub fn Ownership.is_sealed(self, owner: Holder, line: Int) -> Bool {
+  if @first_leaks.get(owner) is some(leak) { leak > line } else { true }
+}
+
+pub fn Ownership.is_addressed(self, id: VariableId) -> Bool { @addressed.has(id) }
+
+// Says whether a parameter or a range's variable keeps the value that it began with.
+pub fn Ownership.never_changes(self, id: VariableId) -> Bool {
+  not @assigned.has(id) and not @addressed.has(id)
+}
+
+// Says whether expr gives nil, or a reference that nothing else has.
+pub fn is_fresh(expr: Expr) -> Bool {
+  match (expr.form, expr.operands[..]) {
+    (:constant(_) | :literal(_) | :builtin("make" | "new"), _) => true
+    (:address, [inner]) => inner.form is :literal(_)
+    (:builtin("append"), [list, ..]) => is_fresh(list)
+    (:operator(name), [inner]) => name.starts_with("as ") and is_fresh(inner)
+    (:library(name), _) => allocators.has(name)
+    else => false
+  }
+}
+
+fn holder_of(expr: Expr) -> Holder? {
+  match expr.form {
+    :variable(id) => :variable(id)
+    :field(field) if not field.is_imported => :field(field.name)
+    else => none
+  }
+}
+
+fn has_goto(block: [Statement]) -> Bool {
+  var is_found = false
+  for statement in block {
+    if statement.action is :jump(:to_label) { return true }
+    statement.each_block(inner => is_found = is_found or has_goto(inner))
+  }
+
+  is_found
+}
+
+// What a loop leaks has leaked before its next iteration, so it counts from `repeats_from`.
+fn Ownership.scan_block(edit self, package: Package, block: [Statement], repeats_from: Int?) {
+  for statement in block {
+    line = repeats_from else statement.line
+    match statement.action {
+      :assign(targets, values) => @scan_assignment(package, targets, values, line)
+      :range(range) => {
+        @scan_operands(package, range.over, line)
+        for id in [range.key, range.value].filter_map(id => id) { @borrowers.add(:variable(id)) }
+      }
+      else => for expr in statement.exprs() { @scan_value(package, expr, line) }
+    }
+
+    inner_from = if statement.action is :repeat(_) | :range(_) { some(line) } else { repeats_from }
+    statement.each_block(inner => @scan_block(package, inner, inner_from))
+  }
+}
+
+fn Ownership.scan_assignment(
+  edit self,
+  package: Package,
+  targets: [Expr],
+  values: [Expr],
+  line: Int,
+) {
+  is_paired = targets.size == values.size
+  if not is_paired { @scan_value(package, values[0], line) }
+  for index, target in targets {
+    @scan_operands(package, target, line)
+    if target.root().form is :variable(id) { @assigned.add(id) }
+    if is_paired and values[index].appended_to(target) is some(items) {
+      for item in items { @scan_value(package, item, line) }
+      continue
+    }
+
+    if is_paired { @scan_value(package, values[index], line) }
+    if holder_of(target) is some(holder) and not (is_paired and is_fresh(values[index])) {
+      @borrowers.add(holder)
+    }
+  }
+}
+
+// Scans an expression whose value may be kept.
+fn Ownership.scan_value(edit self, package: Package, expr: Expr, line: Int) {
+  @leak(package, expr, line)
+  @scan_operands(package, expr, line)
+}
+
+fn Ownership.scan_operands(edit self, package: Package, expr: Expr, line: Int) {
+  match expr.form {
+    :address => {
+      place = expr.operands[0]
+      if place.root().form is :variable(id) { @addressed.add(id) }
+      if holder_of(place) is some(holder) { @borrowers.add(holder) }
+      if place.container() is some(container) { @leak(package, container, line) }
+    }
+    :literal(fields) => for index, field in fields {
+      if not is_fresh(expr.operands[index]) { @borrowers.add(:field(field.name)) }
+    }
+    else => {}
+  }
+
+  is_inspecting = match expr.form {
+    :dereference | :element | :entry | :contents | :operator("==" | "!=") => true
+    :builtin(name) => inspectors.has(name)
+    else => false
+  }
+
+  for index, operand in expr.operands {
+    if index > 0 or not is_inspecting { @leak(package, operand, line) }
+    @scan_operands(package, operand, line)
+  }
+}
+
+fn Ownership.leak(edit self, package: Package, expr: Expr, line: Int) {
+  holder = holder_of(expr) else return
+
+  // Lines only tell what comes first within one call of one function.
+  is_in_one_call = holder is :variable(id)
+    and package.variables[id].origin is :local | :result
+    and not package.variables[id].is_captured
+  from = if is_in_one_call { line } else { 0 }
+  @first_leaks[holder] = min(from, @first_leaks.get(holder) else from)
+}

@@ -1,0 +1,30 @@
+import ./samples
+
+// Says how the variable m stands at line 2.
+fn standing(line_1: Str, line_2: Str = "", line_3: Str = "") -> Str {
+  package =
+    samples.read("func f(p []int, g func(any)) \{ {line_1}\n{line_2}\n{line_3}; _ = len(m) }")
+  ownership = Ownership.new(package)
+  id = package.variables.find_where(variable => variable.name == "m") else panic("there's an m")
+  expr = Expr { form: :variable(id), type_id: package.variables[id].type_id, operands: [] }
+  owner = ownership.owner(expr) else return "borrower"
+  if ownership.is_sealed(owner, 2) { "sealed" } else { "leaked" }
+}
+
+test "a variable owns what's made for it, while it's given nothing else" {
+  expect standing("var m []int", "m = append(m, p...)", "m = make([]int, 3)") == "sealed"
+  expect standing("m := p") == "borrower"
+  expect standing("var m []int", "", "m = append(p, 1)") == "borrower"
+  expect standing("var m []int", "", "m = m[:0]") == "borrower"
+  expect standing("var m []int", "", "g(&m)") == "borrower"
+  expect standing("m, _ := any(p).([]int)") == "borrower"
+}
+
+test "an owner is sealed until its reference may have been copied" {
+  expect standing("m := []int\{1}; m[0] = len(m); for range m \{}", "", "g(m)") == "sealed"
+  expect standing("m := []int\{1}; " + each("g(m)", "p = m[1:]", "g(&m[0])", "p = append(m, 1)"))
+    == "leaked"
+  expect standing("m := []int\{1}; for range p \{", "", "g(m) }") == "leaked"
+  expect standing("m := []int\{1}; again:", "g(0)", "g(m); goto again") == "leaked"
+  expect standing("m := []int\{1}", "", "g(func() \{ p = m })") == "leaked"
+}
