@@ -7,12 +7,28 @@ pub table Verdict | label: Str         | adjective: Str {
 }
 
 pub table Class | label: Str {
+  counting      | "counting"
+  collecting    | "collecting"
+  choosing      | "choosing a winner"
+  updating      | "updating"
   unknown       | "unknown effect"
 }
 
 // In an explanation, NAME is the finding's name and OTHER is its detail.
-pub table Reason | verdict: Verdict | explanation: Str {
-  unknown_effect | :unknown         | "it OTHER"
+pub table Reason  | verdict: Verdict | explanation: Str {
+  whole_total     | :harmless        | "NAME is a whole-number total or a flag"
+  extreme         | :harmless        | "NAME only keeps the smallest or the largest value"
+  same_value      | :harmless        | "NAME is only ever given one value"
+  removal         | :harmless        | "NAME only has entries deleted"
+  float_total     | :depends         | "NAME is a floating-point total, which rounds differently in each order"
+  joined_text     | :depends         | "NAME is joined together in the order of the entries"
+  running_value   | :depends         | "NAME is worked out from its earlier value, one entry after another"
+  last_wins       | :depends         | "NAME keeps the value from whichever entry sets it last"
+  read_midway     | :depends         | "NAME is read while other entries are still changing it"
+  mixed_changes   | :depends         | "NAME is changed in two ways, and it matters which comes first"
+  changes_own_map | :depends         | "NAME has other entries changed while the loop goes through it"
+  may_alias       | :unknown         | "NAME may be the same memory as OTHER, which the loop also uses"
+  unknown_effect  | :unknown         | "it OTHER"
 }
 
 pub data Finding {
@@ -29,4 +45,19 @@ pub fn verdict(findings: [Finding]) -> Verdict {
   if findings.any(finding => finding.reason.verdict == :depends) { return :depends }
   if findings.any(finding => finding.reason.verdict == :unknown) { return :unknown }
   :harmless
+}
+
+// Keeps one finding for each name, with the gravest first.
+pub fn principal(findings: [Finding]) -> List<Finding> {
+  var seen = Set<Text>()
+  findings.sorted_by(finding => Int(finding.reason.verdict)).filter(finding => {
+    seen.add(if finding.name.is_empty() { finding.detail } else { finding.name })
+  })
+}
+
+// Returns the names of what carries the difference out of the loop.
+pub fn carriers(findings: [Finding]) -> List<Text> {
+  principal(findings)
+    .filter(finding => finding.reason.verdict == :depends)
+    .map(finding => finding.name)
 }

@@ -1,5 +1,8 @@
 // Finds every loop over a map, and has each one judged.
 import ./findings { Finding }
+import ./memory { Memory }
+import ./rules
+import ./walker { Walker }
 import ./syntax { Expr, Function, Package, Statement }
 
 pub data Loop { file: Text, line: Int, function: Text, over: Text, findings: List<Finding> }
@@ -11,28 +14,39 @@ const hidden_loops: List<Text> = [
 ]
 
 // Returns the loops in the order of their files and lines.
-pub fn check(package: Package) -> List<Loop> {
+pub fn check(take package: Package) -> List<Loop> {
   var loops = List<Loop>()
-  for function in package.functions { check_block(package, function, function.body, edit loops) }
+  memory = Memory.new(package)
+  var walker = Walker.new(memory)
+  for function in memory.package.functions {
+    check_block(edit walker, function, function.body, edit loops)
+  }
+
   loops.sort_by(found => (found.file[..], found.line))
   loops
 }
 
-fn check_block(package: Package, function: Function, block: [Statement], edit loops: List<Loop>) {
+fn check_block(
+  edit walker: Walker,
+  function: Function,
+  block: [Statement],
+  edit loops: List<Loop>,
+) {
+  package = walker.memory.package
   for statement in block {
     line = statement.line
     var found = List<(Text, List<Finding>)>()
     for expr in statement.exprs() { check_hidden(package, expr, line, edit found) }
     if statement.action is :range(range) and package.kind(range.over.type_id) == :map {
-      finding = Finding { line, class: :unknown, reason: :unknown_effect, detail: "isn't examined" }
-      found.push((package.spell(range.over), [finding]))
+      effects = walker.loop_effects(statement, range)
+      found.push((package.spell(range.over), rules.judge(walker.memory, effects)))
     }
 
     for (over, findings) in take found {
       loops.push(Loop { file: function.file, line, function: function.name, over, findings })
     }
 
-    statement.each_block(inner => check_block(package, function, inner, edit loops))
+    statement.each_block(inner => check_block(edit walker, function, inner, edit loops))
   }
 }
 

@@ -57,8 +57,8 @@ pub fn Ownership.never_changes(self, id: VariableId) -> Bool {
 // Says whether expr gives nil, or a reference that nothing else has.
 pub fn is_fresh(expr: Expr) -> Bool {
   match (expr.form, expr.operands[..]) {
-    (:constant(_) | :literal(_) | :builtin("make" | "new"), _) => true
-    (:address, [inner]) => inner.form is :literal(_)
+    (:constant(_) | :literal(_, _) | :builtin("make" | "new"), _) => true
+    (:address, [inner]) => inner.form is :literal(_, _)
     (:builtin("append"), [list, ..]) => is_fresh(list)
     (:operator(name), [inner]) => name.starts_with("as ") and is_fresh(inner)
     (:library(name), _) => allocators.has(name)
@@ -140,7 +140,7 @@ fn Ownership.scan_operands(edit self, package: Package, expr: Expr, line: Int) {
       if holder_of(place) is some(holder) { @borrowers.add(holder) }
       if place.container() is some(container) { @leak(package, container, line) }
     }
-    :literal(fields) => for index, field in fields {
+    :literal(_, fields) => for index, field in fields {
       if not is_fresh(expr.operands[index]) { @borrowers.add(:field(field.name)) }
     }
     else => {}

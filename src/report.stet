@@ -1,5 +1,5 @@
 // Words the loops for a reader, with those that depend on order first.
-import ./findings { Finding, Verdict, verdict }
+import ./findings { Finding, Verdict, carriers, principal, verdict }
 import ./loops { Loop }
 
 pub fn report(loops: [Loop]) -> Text {
@@ -16,8 +16,12 @@ pub fn report(loops: [Loop]) -> Text {
 
 fn describe(found: Loop, verdict: Verdict) -> Text {
   var text = "{found.file}:{found.line}: {verdict.label}"
+  if verdict == :depends {
+    text.add(", carried out by {carriers(found.findings).join(", ")}")
+  }
+
   text.add(" (over {found.over}, in {found.function})\n")
-  for finding in found.findings {
+  for finding in principal(found.findings) {
     text.add("  line {finding.line}, {finding.class.label}: {explain(finding)}\n")
   }
 

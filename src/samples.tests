@@ -1,5 +1,7 @@
 // Builds the Go packages that the tests check.
 import grants
+import ./findings { principal }
+import ./loops
 import ./syntax { Go, Package, Source }
 
 const usable_imports: List<Text> = [
@@ -13,4 +15,35 @@ pub fn read(declarations: Str) -> Package {
     .map(path => "import \"{path}\"; ")
   contents = "package game; {imports.join("")}{declarations}"
   Go.read([Source { name: "game.go", contents: contents.into_bytes() }], grants.readable("go"))
+}
+
+const game = `
+  type Player struct { name string; runs, balls int; x, speed float64; isOut bool; shots []int }
+  type Game struct { total, best int; catcher string; names []string; runs map[string]int }
+  var (
+    n, total, best int; sum, nearest float64; who, text string; found bool
+  )
+  `
+
+// Checks a function's body, and sums up the first loop's findings as "NAME reason, ...".
+pub fn findings_in(body: Str, helpers: Str = "") -> Text {
+  package = read(
+    "{game}\nfunc f(runs map[string]int, gaps map[string]float64, players map[string]*Player, "
+      + "g *Game) (result any) \{\n{body}\nreturn }\n{helpers}"
+  )
+  first = loops.check(package).remove(0)
+  principal(first.findings)
+    .map(finding => {
+      if finding.name.is_empty() {
+        "{finding.reason.name}"
+      } else {
+        "{finding.name} {finding.reason.name}"
+      }
+    })
+    .join(", ")
+}
+
+// The same, for the body of a loop over a map[string]int.
+pub fn findings_of(body: Str, helpers: Str = "") -> Text {
+  findings_in("for k, v := range runs \{ _, _ = k, v; {body} }", helpers)
 }

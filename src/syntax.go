@@ -86,6 +86,10 @@ func (t *translator) typeID(of types.Type) Int {
 	t.out.Types = append(t.out.Types, Type{})
 	out := Type{Kind: KindOther, IsGeneric: checked.IsGeneric(of), MayHoldFloat: checked.MayHoldFloat(of)}
 	switch core := checked.Core(of).(type) {
+	case nil:
+		if checked.IsAlwaysInteger(of) {
+			out.Kind = KindInteger
+		}
 	case *types.Basic:
 		out.Kind = basicKind(core.Info())
 	case *types.Pointer:
@@ -349,7 +353,7 @@ func (t *translator) literal(e *ast.CompositeLit, of types.Type) Expr {
 		}
 		operands = append(operands, t.expr(value))
 	}
-	return t.node(FormLiteral{fields}, of, operands...)
+	return t.node(FormLiteral{of.String(), fields}, of, operands...)
 }
 
 // Calls
@@ -397,6 +401,10 @@ func (t *translator) functionCall(e *ast.CallExpr, callee *types.Func, of types.
 		parameters := callee.Signature().Params()
 		if last := parameters.Len() - 1; callee.Signature().Variadic() && !e.Ellipsis.IsValid() && len(arguments) >= last {
 			arguments = append(arguments[:last:last], t.node(FormLiteral{}, parameters.At(last).Type(), arguments[last:]...))
+		}
+		// This tells f[A]() from f[B]().
+		if callee.Origin().Signature().TypeParams().Len() > 0 {
+			arguments = append(arguments, t.node(FormConstant{types.ExprString(e.Fun)}, types.Typ[types.String]))
 		}
 		return t.node(FormCall{id}, of, append(receiver, arguments...)...)
 	}
@@ -760,12 +768,12 @@ func (t *translator) typeSwitch(s *ast.TypeSwitchStmt, label string) []Statement
 }
 
 func (t *translator) selectCases(s *ast.SelectStmt, label string) []Statement {
-	return t.cases(s, label, false, func() (arms []Arm) {
+	return append(t.unknown(s, "waits on channels"), t.cases(s, label, false, func() (arms []Arm) {
 		for _, clause := range s.Body.List {
 			clause := clause.(*ast.CommClause)
 			body := append(t.block(clause.Comm), t.block(clause.Body...)...)
-			arms = append(arms, Arm{t.condition(FormUnknown{"waits on channels"}), body})
+			arms = append(arms, Arm{t.condition(FormOperator{"case"}), body})
 		}
 		return arms
-	})
+	})...)
 }

@@ -60,9 +60,9 @@ pub type Form =
   | entry         // of a map, then the key
   | dereference
   | address
-  | contents              // All of a slice's elements, as in `xs...` and `string(xs)`.
-  | operator(Text)        // It only computes. A chain such as `a + b + c` is one Expr.
-  | literal(List<Field>)  // A struct's has the field of each operand.
+  | contents  // All of a slice's elements, as in `xs...` and `string(xs)`.
+  | operator(Text)  // It only computes. A chain such as `a + b + c` is one Expr.
+  | literal(type_name: Text, fields: List<Field>)  // A struct's has the field of each operand.
   | builtin(Text)
   | call(FunctionId)  // The receiver is the first operand.
   | function(FunctionId)  // A function of this package as a value.
@@ -158,4 +158,8 @@ pub fn Expr.container(self) -> read Expr? {
 // Returns what's added, if this is `append(list, ...)`.
 pub fn Expr.appended_to(self, list: Expr) -> [Expr]? {
   if @form == :builtin("append") and @operands[0] == list { @operands[1..] } else { none }
+}
+
+pub fn Expr.mentions(self, part: Expr) -> Bool {
+  self == part or @operands.any(operand => operand.mentions(part))
 }

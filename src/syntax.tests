@@ -16,7 +16,7 @@ fn tree(package: Package, expr: Expr) -> Text {
     :variable(_) | :constant(_) => return package.spell(expr)
     :field(field) => ".{field.name}"
     :operator(name) | :builtin(name) | :library(name) | :unknown(name) => name
-    :literal(fields) => "literal{fields.map(field => " {field.name}").join("")}"
+    :literal(_, fields) => "literal{fields.map(field => " {field.name}").join("")}"
     :call(_) => "call"
     :function(_) => "function"
     :item => "item"

@@ -74,6 +74,15 @@ func Core(t types.Type) types.Type {
 	return allowed[0]
 }
 
+// IsAlwaysInteger reports whether a type parameter can only stand for integers.
+func IsAlwaysInteger(t types.Type) bool {
+	allowed, isAny := allowedTypes(t)
+	return !isAny && !slices.ContainsFunc(allowed, func(one types.Type) bool {
+		basic, ok := one.(*types.Basic)
+		return !ok || basic.Info()&types.IsInteger == 0
+	})
+}
+
 // allowedTypes lists the underlying types that a constraint allows, unless it allows any.
 func allowedTypes(constraint types.Type) (allowed []types.Type, isAny bool) {
 	switch t := constraint.Underlying().(type) {

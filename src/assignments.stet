@@ -1,0 +1,94 @@
+// Tells what kind of change an assignment makes.
+part of walker
+
+fn Walker.walk_assignment(edit self, targets: [Expr], values: [Expr]) {
+  if targets.size == values.size {
+    for index, target in targets { @walk_pair(target, values[index]) }
+    return
+  }
+
+  @walk_all(values)
+  for target in targets { @write(:store, target) }
+}
+
+fn Walker.walk_pair(edit self, target: Expr, value: Expr) {
+  if @combination(target, value) is some((operator, amounts)) {
+    @walk_all(amounts)
+    return @combine(operator, target)
+  }
+
+  @walk(value)
+  act: Act = if not value.mentions(target) {
+    if @is_fixed(value) { :set(value) } else { :store }
+  } else if @memory.package.kind(target.type_id) == :float {
+    :float_total
+  } else {
+    :fold
+  }
+
+  @write(act, target)
+}
+
+fn Walker.combine(edit self, operator: Operator, target: Expr) {
+  if operator.is_extreme { return @write(:combine(operator), target) }
+  match @memory.package.kind(target.type_id) {
+    :integer | :boolean => @write(:combine(operator), target)
+    :string => @write(:join_text, target)
+    else => @write(:float_total, target)  // A type parameter may be a float.
+  }
+}
+
+fn Walker.write(edit self, act: Act, target: Expr) {
+  @touch(act, target)
+  if target.form == :entry and @has_float_keys(target.operands[0]) and not @is_private(target) {
+    name = @memory.package.spell(target.operands[0])
+    @unknown("adds keys to {name} that may be floats, where 0 and -0 replace each other")
+  }
+}
+
+fn Walker.has_float_keys(self, map: Expr) -> Bool {
+  types = @memory.package.types
+  types[map.type_id].key is some(key) and types[key].may_hold_float
+}
+
+// Recognizes `x = x + a - b` and the like, and returns the operator and the other operands.
+fn Walker.combination(edit self, target: Expr, value: Expr) -> (Operator, List<Expr>)? {
+  (operator, _) = try operator_of(value)
+  amounts = try amounts_in(value, target, operator)
+
+  // In `x = x || f()`, whether f is called depends on the iterations before.
+  may_skip = @memory.package.kind(target.type_id) == :boolean
+  if not @is_pure(if may_skip { value } else { target }) { return none }
+  (operator, amounts)
+}
+
+// Also says whether the operands can be swapped.
+fn operator_of(expr: Expr) -> (Operator, Bool)? {
+  match expr.form {
+    :operator("+") => (:add, true)
+    :operator("-") => (:add, false)
+    :operator("*") => (:multiply, true)
+    :operator("|" | "||") => (:bit_or, true)
+    :operator("&" | "&&") => (:bit_and, true)
+    :operator("&^") => (:bit_and, false)
+    :operator("^") => (:bit_xor, true)
+    :builtin("min") => (:min, true)
+    :builtin("max") => (:max, true)
+    :library("math.Min") => (:math_min, true)
+    :library("math.Max") => (:math_max, true)
+    else => none
+  }
+}
+
+fn amounts_in(value: Expr, target: Expr, operator: Operator) -> List<Expr>? {
+  if value == target { return [] }
+  (found, is_symmetric) = try operator_of(value)
+  if found != operator { return none }
+  for index, operand in value.operands {
+    if (index == 0 or is_symmetric) and amounts_in(operand, target, operator) is some(amounts) {
+      return amounts + value.operands[..index] + value.operands[index + 1..]
+    }
+  }
+
+  none
+}

@@ -1,0 +1,52 @@
+// What one iteration of a loop may do that outlasts it, or that another iteration could affect.
+import ./memory { Spot }
+import ./syntax { Expr, StatementId, VariableId }
+
+// math.Min and math.Max differ from the built-in ones where NaN meets an infinity.
+pub table Operator | is_extreme: Bool {
+  add              | false
+  multiply         | false
+  bit_or           | false
+  bit_and          | false
+  bit_xor          | false
+  min              | true
+  max              | true
+  math_min         | true
+  math_max         | true
+}
+
+pub type Act =
+  | look
+  | visit              // The loop itself goes through the map's entries.
+  | combine(Operator)  // `x += e` on whole numbers, `x = max(x, e)` and the like.
+  | float_total
+  | join_text
+  | fold       // Any other value that's worked out from the old one.
+  | set(Expr)  // A value that's the same in every iteration.
+  | store      // Any other value.
+  | remove     // It deletes a map's entry.
+
+pub data Access { act: Act, spot: Spot }
+
+pub type Deed = access(Access) | unknown(Text)
+
+pub data Effect {
+  deed: Deed,
+  statement: StatementId,
+  line: Int,
+  name: Text = "",
+  root: VariableId? = none,  // The variable that the name begins with.
+}
+
+pub fn Act.is_write(self) -> Bool { self is not (:look | :visit) }
+
+pub fn Effect.only_looks(self) -> Bool { @deed is :access(access) and not access.act.is_write() }
+
+// Says whether two iterations can do these to one place in either order.
+pub fn commute(a: Act, b: Act) -> Bool {
+  match a {
+    :look | :visit => not b.is_write()
+    :combine(_) | :set(_) | :remove => a == b
+    :float_total | :join_text | :fold | :store => false
+  }
+}

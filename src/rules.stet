@@ -1,0 +1,70 @@
+// Judges a loop by its effects. The order can't matter if any two iterations can be swapped, and
+// they can if no write of one clashes with what the other does.
+import ./effects { Access, Act, Effect, commute }
+import ./findings { Class, Finding, Reason }
+import ./memory { Memory }
+
+pub fn judge(memory: Memory, effects: [Effect]) -> List<Finding> {
+  effects.filter_map(effect => finding_for(memory, effect, effects))
+}
+
+// A read has no finding of its own, since the write that it clashes with has one.
+fn finding_for(memory: Memory, effect: Effect, effects: [Effect]) -> Finding? {
+  Effect { line, name, .. } = effect
+  match effect.deed {
+    :unknown(what) => Finding { line, class: :unknown, reason: :unknown_effect, detail: what }
+    :access(access) => {
+      alone = try reason_alone(access)
+      finding = Finding { line, class: class_of(access), reason: alone, name }
+      if alone.verdict != :harmless { return finding }
+      other = effects.first_where(other => clashes(memory, access, other)) else return finding
+      Finding { ..finding, reason: reason_for_clash(effect, other), detail: other.name }
+    }
+  }
+}
+
+// Judges a write as if the loop did nothing else.
+fn reason_alone(access: Access) -> Reason? {
+  match access.act {
+    :look | :visit => none
+    :combine(operator) => if operator.is_extreme { :extreme } else { :whole_total }
+    :float_total => :float_total
+    :join_text => :joined_text
+    :fold => :running_value
+    :set(_) => :same_value
+    :store => :last_wins
+    :remove => :removal
+  }
+}
+
+fn class_of(access: Access) -> Class {
+  match access.act {
+    :combine(operator) if operator.is_extreme => :choosing
+    :combine(_) | :float_total | :fold => :counting
+    :set(_) if access.spot.base == :entry => :collecting
+    :join_text => :collecting
+    :store => :choosing
+    :set(_) | :remove | :look | :visit => :updating
+  }
+}
+
+// Says whether it can matter which comes first, of one iteration's access and another's effect.
+pub fn clashes(memory: Memory, access: Access, effect: Effect) -> Bool {
+  :access(other) = effect.deed else return false
+  is_alike = commute(access.act, other.act) and access.spot.value_type() == other.spot.value_type()
+  (access.act.is_write() or other.act.is_write())
+    and not is_alike
+    and memory.may_overlap(access.spot, other.spot)
+}
+
+fn reason_for_clash(write: Effect, other: Effect) -> Reason {
+  if write.name != other.name and (write.root is none or write.root != other.root) {
+    return :may_alias
+  }
+
+  match other.deed {
+    :access(Access { act: :visit, .. }) => :changes_own_map
+    :access(Access { act: :look, .. }) => :read_midway
+    else => :mixed_changes
+  }
+}

@@ -1,0 +1,220 @@
+// Goes through a loop's body, and lists its effects.
+part assignments
+
+import ./effects { Access, Act, Deed, Effect, Operator }
+import ./memory { Memory, Spot }
+import ./ownership { is_fresh }
+import ./syntax { Expr, Range, Span, Statement, StatementId, VariableId }
+
+pub type Walker { pub readonly memory: read Memory, frame: Frame = Frame {} }
+
+// The piece of code that's being walked.
+type Frame {
+  locals: Span = Span { first: 0, end: 0 },  // No other iteration can see these variables.
+  first_statement: StatementId = 0,
+  sealed_until: Int = Int.max_value(),  // The line after which an owner's leaks don't matter.
+  statement: StatementId = 0,
+  line: Int = 0,
+  effects: List<Effect> = [],
+}
+
+pub fn Walker.new(memory: Memory) -> Walker { Walker { memory } }
+
+pub fn Walker.loop_effects(edit self, statement: Statement, range: Range) -> List<Effect> {
+  Statement { id, line, .. } = statement
+  frame = Frame {
+    locals: range.locals,
+    first_statement: id,
+    sealed_until: line,
+    statement: id,
+    line,
+  }
+
+  outer = replace(edit @frame, frame)
+  @touch_inside(:visit, range.over)
+  @walk_block(range.body)
+  @leave(outer)
+}
+
+// Lists all that an expression does, even to local variables.
+pub fn Walker.expr_effects(edit self, expr: Expr) -> List<Effect> {
+  outer = replace(edit @frame, Frame {})
+  @walk(expr)
+  @leave(outer)
+}
+
+fn Walker.leave(edit self, take outer: Frame) -> List<Effect> {
+  inner = replace(edit @frame, outer)
+  inner.effects
+}
+
+// Says whether it makes no difference how many times expr is evaluated.
+pub fn Walker.is_pure(edit self, expr: Expr) -> Bool {
+  @expr_effects(expr).all(effect => effect.only_looks())
+}
+
+fn Walker.walk_block(edit self, block: [Statement]) {
+  for statement in block { @walk_statement(statement) }
+}
+
+fn Walker.walk_statement(edit self, statement: Statement) {
+  @frame.statement = statement.id
+  @frame.line = statement.line
+  match statement.action {
+    :assign(targets, values) => @walk_assignment(targets, values)
+    :evaluate(expr) => @walk(expr)
+    :branch(arms) => for arm in arms { @walk(arm.condition) }
+    :range(range) => @walk_inner_range(range)
+    :breakable(_) | :repeat(_) => {}
+    :jump(:to_label) => @unknown("uses goto")
+    :jump(:out_of(id)) => if id <= @frame.first_statement { @unknown("leaves the loop") }
+    :jump(:next_of(id)) => if id < @frame.first_statement { @unknown("leaves the loop") }
+    :give_back(_) => @unknown("leaves the loop")
+  }
+
+  statement.each_block(block => @walk_block(block))
+}
+
+fn Walker.walk_inner_range(edit self, range: Range) {
+  @walk(range.over)
+  match @memory.package.kind(range.over.type_id) {
+    :map => @touch_inside(:look, range.over)
+    :slice | :pointer => if range.value is not none { @touch_inside(:look, range.over) }
+    :other => @unknown("ranges over a channel or a function")
+    else => {}
+  }
+}
+
+fn Walker.walk_all(edit self, exprs: [Expr]) {
+  for expr in exprs { @walk(expr) }
+}
+
+fn Walker.walk(edit self, expr: Expr) {
+  match expr.form {
+    :variable(_) | :field(_) | :item | :element | :entry | :dereference => @touch(:look, expr)
+    :address => @locate(expr.operands[0])
+    :contents => {
+      @walk_all(expr.operands)
+      @touch_inside(:look, expr.operands[0])
+    }
+    :constant(_) | :operator(_) | :literal(_, _) | :function(_) => @walk_all(expr.operands)
+    :builtin(name) => @walk_builtin(name, expr.operands)
+    :call(_) | :library(_) => {
+      @walk_all(expr.operands)
+      @unknown("calls a function")
+    }
+    :unknown(what) => {
+      @walk_all(expr.operands)
+      @unknown(what)
+    }
+  }
+}
+
+fn Walker.walk_builtin(edit self, name: Str, operands: [Expr]) {
+  @walk_all(operands)
+  match (name, operands) {
+    ("len" | "cap", [container]) => match @memory.package.kind(container.type_id) {
+      :map => @touch_inside(:look, container)
+      :other => @unknown("measures a channel or a value of a type parameter")
+      else => {}
+    }
+    ("append", [list, ..]) => if not @is_private_reference(list) { @shared_array(list) }
+    ("delete", [map, _]) => @touch_inside(:remove, map)
+    ("clear", [container]) => @touch_inside(:store, container)
+    ("copy", [to, from]) => {
+      @touch_inside(:look, from)
+      @touch_inside(:store, to)
+    }
+    ("make" | "new" | "min" | "max" | "complex" | "real" | "imag", _) => {}
+    else => @unknown("calls {name}")
+  }
+}
+
+fn Walker.shared_array(edit self, list: Expr) {
+  @unknown("appends to {@memory.package.spell(list)}, which may share its array with another slice")
+}
+
+// Walks what's evaluated to find a place.
+fn Walker.locate(edit self, place: Expr) {
+  match place.form {
+    :variable(_) => {}
+    :field(_) | :item => {
+      @locate(place.operands[0])
+      @walk_all(place.operands[1..])
+    }
+    :element | :entry | :dereference => @walk_all(place.operands)
+    else => @walk(place)
+  }
+}
+
+fn Walker.touch(edit self, act: Act, place: Expr) {
+  @locate(place)
+  if @is_private(place) { return }
+  spot = @memory.spot(place, @frame.sealed_until) else return
+  @record(:access(Access { act, spot }), place)
+}
+
+// Touches any part of what a pointer, a slice or a map refers to. The caller walks the container.
+fn Walker.touch_inside(edit self, act: Act, container: Expr) {
+  if @is_private_reference(container) { return }
+  if @memory.spot_inside(container, @frame.sealed_until) is some(spot) {
+    @record(:access(Access { act, spot }), container)
+  } else if @memory.package.kind(container.type_id) != :string {
+    @unknown("reaches into a value of a type parameter")
+  }
+}
+
+// An entry or an element goes by the name of its map or slice.
+fn Walker.record(edit self, take deed: Deed, place: Expr) {
+  if place.form is :item | :element | :entry { return @record(deed, place.operands[0]) }
+  name = @memory.package.spell(place)
+  root = first_variable(place)
+  @frame.effects.push(Effect { deed, statement: @frame.statement, line: @frame.line, name, root })
+}
+
+fn first_variable(place: Expr) -> VariableId? {
+  match place.form {
+    :variable(id) => id
+    :field(_) | :item | :element | :entry | :dereference | :address =>
+      first_variable(place.operands[0])
+    else => none
+  }
+}
+
+fn Walker.unknown(edit self, what: Str) {
+  @frame.effects.push(Effect {
+    deed: :unknown(what),
+    statement: @frame.statement,
+    line: @frame.line,
+  })
+}
+
+fn Walker.is_local(self, id: VariableId) -> Bool {
+  @frame.locals.first <= id < @frame.locals.end
+    and @memory.package.variables[id].origin is not (:global | :imported)
+}
+
+// Says whether the place is made anew in each iteration. Another could only reach it by way of
+// shared memory that this one wrote, and that write and that read are effects themselves.
+fn Walker.is_private(self, place: Expr) -> Bool {
+  if place.root().form is :variable(id) { return @is_local(id) }
+  place.container() is some(container) and @is_private_reference(container)
+}
+
+fn Walker.is_private_reference(self, expr: Expr) -> Bool {
+  match expr.form {
+    :variable(id) => @is_local(id) and @memory.ownership.owner(expr) is not none
+    :address => @is_private(expr.operands[0]) or is_fresh(expr)
+    :operator("[:]") | :builtin("append") => @is_private_reference(expr.operands[0])
+    else => is_fresh(expr)
+  }
+}
+
+// Says whether expr has the same value in every iteration, so long as none changes what it reads.
+fn Walker.is_fixed(self, expr: Expr) -> Bool {
+  match expr.form {
+    :variable(id) => not @is_local(id)
+    :function(_) | :unknown(_) => false
+    else => expr.operands.all(operand => @is_fixed(operand))
+  }
+}
