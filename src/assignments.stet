@@ -40,7 +40,8 @@ fn Walker.combine(edit self, operator: Operator, target: Expr) {
 
 fn Walker.write(edit self, act: Act, target: Expr) {
   @touch(act, target)
-  if target.form == :entry and @has_float_keys(target.operands[0]) and not @is_private(target) {
+  is_shared_entry = target.form == :entry and not @is_private(target) and @pin(target) is none
+  if is_shared_entry and @has_float_keys(target.operands[0]) {
     name = @memory.package.spell(target.operands[0])
     @unknown("adds keys to {name} that may be floats, where 0 and -0 replace each other")
   }

@@ -26,7 +26,16 @@ pub type Act =
   | store      // Any other value.
   | remove     // It deletes a map's entry.
 
-pub data Access { act: Act, spot: Spot }
+// How an access is tied to the iteration's own entry.
+pub type Pin =
+  | key         // It's a map's entry at the loop's key.
+  | slot(Expr)  // It's this slice's or array's item at the loop's key.
+  // It's inside what the loop's value points to, and the loop ignores the key. Two entries may hold
+  // one pointer, but then nothing tells their iterations apart.
+  | pointer
+  | shared_pointer  // The same, in a loop that uses the key.
+
+pub data Access { act: Act, spot: Spot, pin: Pin? = none }
 
 pub type Deed = access(Access) | unknown(Text)
 
@@ -39,6 +48,8 @@ pub data Effect {
 }
 
 pub fn Act.is_write(self) -> Bool { self is not (:look | :visit) }
+
+pub fn Access.is_own(self) -> Bool { @pin is some(pin) and pin != :shared_pointer }
 
 pub fn Effect.only_looks(self) -> Bool { @deed is :access(access) and not access.act.is_write() }
 

@@ -20,14 +20,16 @@ pub table Reason  | verdict: Verdict | explanation: Str {
   extreme         | :harmless        | "NAME only keeps the smallest or the largest value"
   same_value      | :harmless        | "NAME is only ever given one value"
   removal         | :harmless        | "NAME only has entries deleted"
+  own_entry       | :harmless        | "NAME is only changed in each entry's own place"
   float_total     | :depends         | "NAME is a floating-point total, which rounds differently in each order"
   joined_text     | :depends         | "NAME is joined together in the order of the entries"
   running_value   | :depends         | "NAME is worked out from its earlier value, one entry after another"
   last_wins       | :depends         | "NAME keeps the value from whichever entry sets it last"
   read_midway     | :depends         | "NAME is read while other entries are still changing it"
   mixed_changes   | :depends         | "NAME is changed in two ways, and it matters which comes first"
-  changes_own_map | :depends         | "NAME has other entries changed while the loop goes through it"
+  changes_own_map | :depends         | "NAME may gain entries, or have later ones changed, during the loop"
   may_alias       | :unknown         | "NAME may be the same memory as OTHER, which the loop also uses"
+  shared_pointer  | :unknown         | "NAME is changed through a pointer that two keys may share"
   unknown_effect  | :unknown         | "it OTHER"
 }
 

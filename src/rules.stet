@@ -25,6 +25,11 @@ fn finding_for(memory: Memory, effect: Effect, effects: [Effect]) -> Finding? {
 
 // Judges a write as if the loop did nothing else.
 fn reason_alone(access: Access) -> Reason? {
+  if access.act.is_write() and access.is_own() { return :own_entry }
+  if access.pin == :shared_pointer and not commute(access.act, access.act) {
+    return :shared_pointer
+  }
+
   match access.act {
     :look | :visit => none
     :combine(operator) => if operator.is_extreme { :extreme } else { :whole_total }
@@ -39,7 +44,13 @@ fn reason_alone(access: Access) -> Reason? {
 
 fn class_of(access: Access) -> Class {
   match access.act {
+    :store if access.pin is not none => if access.pin == :pointer or access.pin == :shared_pointer {
+      :updating
+    } else {
+      :collecting
+    }
     :combine(operator) if operator.is_extreme => :choosing
+    :float_total | :fold if access.pin is not none => :updating
     :combine(_) | :float_total | :fold => :counting
     :set(_) if access.spot.base == :entry => :collecting
     :join_text => :collecting
@@ -51,6 +62,7 @@ fn class_of(access: Access) -> Class {
 // Says whether it can matter which comes first, of one iteration's access and another's effect.
 pub fn clashes(memory: Memory, access: Access, effect: Effect) -> Bool {
   :access(other) = effect.deed else return false
+  if access.is_own() and access.pin == other.pin { return false }
   is_alike = commute(access.act, other.act) and access.spot.value_type() == other.spot.value_type()
   (access.act.is_write() or other.act.is_write())
     and not is_alike
@@ -63,6 +75,7 @@ fn reason_for_clash(write: Effect, other: Effect) -> Reason {
   }
 
   match other.deed {
+    :access(Access { pin: some(:shared_pointer), .. }) => :shared_pointer
     :access(Access { act: :visit, .. }) => :changes_own_map
     :access(Access { act: :look, .. }) => :read_midway
     else => :mixed_changes

@@ -1,7 +1,7 @@
 // Goes through a loop's body, and lists its effects.
-part assignments
+part assignments, entries
 
-import ./effects { Access, Act, Deed, Effect, Operator }
+import ./effects { Access, Act, Deed, Effect, Operator, Pin }
 import ./memory { Memory, Spot }
 import ./ownership { is_fresh }
 import ./syntax { Expr, Range, Span, Statement, StatementId, VariableId }
@@ -11,6 +11,7 @@ pub type Walker { pub readonly memory: read Memory, frame: Frame = Frame {} }
 // The piece of code that's being walked.
 type Frame {
   locals: Span = Span { first: 0, end: 0 },  // No other iteration can see these variables.
+  roles: Map<VariableId, Role> = Map(),
   first_statement: StatementId = 0,
   sealed_until: Int = Int.max_value(),  // The line after which an owner's leaks don't matter.
   statement: StatementId = 0,
@@ -24,6 +25,7 @@ pub fn Walker.loop_effects(edit self, statement: Statement, range: Range) -> Lis
   Statement { id, line, .. } = statement
   frame = Frame {
     locals: range.locals,
+    roles: @range_roles(range),
     first_statement: id,
     sealed_until: line,
     statement: id,
@@ -31,8 +33,8 @@ pub fn Walker.loop_effects(edit self, statement: Statement, range: Range) -> Lis
   }
 
   outer = replace(edit @frame, frame)
-  @touch_inside(:visit, range.over)
   @walk_block(range.body)
+  @visit_map(id, line, range)
   @leave(outer)
 }
 
@@ -119,7 +121,7 @@ fn Walker.walk_builtin(edit self, name: Str, operands: [Expr]) {
       else => {}
     }
     ("append", [list, ..]) => if not @is_private_reference(list) { @shared_array(list) }
-    ("delete", [map, _]) => @touch_inside(:remove, map)
+    ("delete", [map, key]) => @touch_inside(:remove, map, @key_pin(key))
     ("clear", [container]) => @touch_inside(:store, container)
     ("copy", [to, from]) => {
       @touch_inside(:look, from)
@@ -151,14 +153,14 @@ fn Walker.touch(edit self, act: Act, place: Expr) {
   @locate(place)
   if @is_private(place) { return }
   spot = @memory.spot(place, @frame.sealed_until) else return
-  @record(:access(Access { act, spot }), place)
+  @record(:access(Access { act, spot, pin: @pin(place) }), place)
 }
 
 // Touches any part of what a pointer, a slice or a map refers to. The caller walks the container.
-fn Walker.touch_inside(edit self, act: Act, container: Expr) {
+fn Walker.touch_inside(edit self, act: Act, container: Expr, pin: Pin? = none) {
   if @is_private_reference(container) { return }
   if @memory.spot_inside(container, @frame.sealed_until) is some(spot) {
-    @record(:access(Access { act, spot }), container)
+    @record(:access(Access { act, spot, pin }), container)
   } else if @memory.package.kind(container.type_id) != :string {
     @unknown("reaches into a value of a type parameter")
   }
