@@ -44,6 +44,7 @@ pub data Effect {
   statement: StatementId,
   line: Int,
   name: Text = "",
+  inside: Text = "",         // The function that does it, if the loop only calls for it.
   root: VariableId? = none,  // The variable that the name begins with.
 }
 

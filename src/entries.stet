@@ -2,7 +2,10 @@
 part of walker
 
 // What a variable is known to hold.
-type Role = key | value(Pin)
+type Role =
+  | key
+  | value(Pin)
+  | private  // A reference to memory that the iteration made.
 
 fn Walker.range_roles(self, range: Range) -> Map<VariableId, Role> {
   Memory { package, ownership } = @memory

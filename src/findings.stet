@@ -39,6 +39,7 @@ pub data Finding {
   reason: Reason,
   name: Text = "",  // What's changed, such as `total` or `game.catcher`.
   detail: Text = "",
+  inside: Text = "",  // The function that does it, if the line only calls for it.
 }
 
 pub fn verdict(findings: [Finding]) -> Verdict {

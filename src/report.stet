@@ -22,7 +22,8 @@ fn describe(found: Loop, verdict: Verdict) -> Text {
 
   text.add(" (over {found.over}, in {found.function})\n")
   for finding in principal(found.findings) {
-    text.add("  line {finding.line}, {finding.class.label}: {explain(finding)}\n")
+    inside = if finding.inside.is_empty() { "" } else { " (in {finding.inside})" }
+    text.add("  line {finding.line}{inside}, {finding.class.label}: {explain(finding)}\n")
   }
 
   text

@@ -10,12 +10,18 @@ pub fn judge(memory: Memory, effects: [Effect]) -> List<Finding> {
 
 // A read has no finding of its own, since the write that it clashes with has one.
 fn finding_for(memory: Memory, effect: Effect, effects: [Effect]) -> Finding? {
-  Effect { line, name, .. } = effect
+  Effect { line, name, inside, .. } = effect
   match effect.deed {
-    :unknown(what) => Finding { line, class: :unknown, reason: :unknown_effect, detail: what }
+    :unknown(what) => Finding {
+      line,
+      class: :unknown,
+      reason: :unknown_effect,
+      detail: what,
+      inside,
+    }
     :access(access) => {
       alone = try reason_alone(access)
-      finding = Finding { line, class: class_of(access), reason: alone, name }
+      finding = Finding { line, class: class_of(access), reason: alone, name, inside }
       if alone.verdict != :harmless { return finding }
       other = effects.first_where(other => clashes(memory, access, other)) else return finding
       Finding { ..finding, reason: reason_for_clash(effect, other), detail: other.name }

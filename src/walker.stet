@@ -1,17 +1,23 @@
 // Goes through a loop's body, and lists its effects.
-part assignments, entries
+part assignments, calls, entries
 
 import ./effects { Access, Act, Deed, Effect, Operator, Pin }
+import ./library
 import ./memory { Memory, Spot }
 import ./ownership { is_fresh }
-import ./syntax { Expr, Range, Span, Statement, StatementId, VariableId }
+import ./syntax { Expr, FunctionId, Range, Span, Statement, StatementId, VariableId }
 
-pub type Walker { pub readonly memory: read Memory, frame: Frame = Frame {} }
+pub type Walker {
+  pub readonly memory: read Memory,
+  frame: Frame = Frame {},
+  summaries: Map<Call, List<Effect>> = Map(),
+}
 
 // The piece of code that's being walked.
 type Frame {
   locals: Span = Span { first: 0, end: 0 },  // No other iteration can see these variables.
   roles: Map<VariableId, Role> = Map(),
+  call: Call? = none,  // It's set in a function that the loop calls.
   first_statement: StatementId = 0,
   sealed_until: Int = Int.max_value(),  // The line after which an owner's leaks don't matter.
   statement: StatementId = 0,
@@ -71,7 +77,10 @@ fn Walker.walk_statement(edit self, statement: Statement) {
     :jump(:to_label) => @unknown("uses goto")
     :jump(:out_of(id)) => if id <= @frame.first_statement { @unknown("leaves the loop") }
     :jump(:next_of(id)) => if id < @frame.first_statement { @unknown("leaves the loop") }
-    :give_back(_) => @unknown("leaves the loop")
+    :give_back(values) => {
+      @walk_all(values)
+      if @frame.call is none { @unknown("leaves the loop") }
+    }
   }
 
   statement.each_block(block => @walk_block(block))
@@ -101,10 +110,8 @@ fn Walker.walk(edit self, expr: Expr) {
     }
     :constant(_) | :operator(_) | :literal(_, _) | :function(_) => @walk_all(expr.operands)
     :builtin(name) => @walk_builtin(name, expr.operands)
-    :call(_) | :library(_) => {
-      @walk_all(expr.operands)
-      @unknown("calls a function")
-    }
+    :call(id) => @walk_call(id, expr.operands)
+    :library(name) => @walk_library(name, expr.operands)
     :unknown(what) => {
       @walk_all(expr.operands)
       @unknown(what)
@@ -205,6 +212,7 @@ fn Walker.is_private(self, place: Expr) -> Bool {
 
 fn Walker.is_private_reference(self, expr: Expr) -> Bool {
   match expr.form {
+    :variable(_) if @role(expr) == :private => true
     :variable(id) => @is_local(id) and @memory.ownership.owner(expr) is not none
     :address => @is_private(expr.operands[0]) or is_fresh(expr)
     :operator("[:]") | :builtin("append") => @is_private_reference(expr.operands[0])

@@ -1,0 +1,76 @@
+// Follows calls. A function's effects are listed once for each way that it's called.
+part of walker
+
+// A function, and what's known about each of its parameters.
+type Call { function: FunctionId, roles: List<Role?> }
+
+fn Walker.walk_call(edit self, id: FunctionId, arguments: [Expr]) {
+  @walk_all(arguments)
+  package = @memory.package
+  function = package.functions[id]
+  call = Call { function: id, roles: arguments.map(argument => @argument_role(argument)) }
+
+  // A function that calls itself in the same way adds nothing to its own effects.
+  if @frame.call == call { return }
+  if not @summaries.has(call) { @summarize(call) }
+  for effect in @summaries[call] {
+    var seen = Effect { ..effect, statement: @frame.statement, line: @frame.line }
+    if seen.inside.is_empty() { seen.inside = function.name }
+
+    // The callee's t.total is the caller's team.total.
+    if effect.root is some(root)
+        and function.parameters.find(root) is some(position)
+        and arguments.get(position) is some(argument) {
+      seen.name = package.spell(argument) + effect.name[package.variables[root].name.size..]
+      seen.root = first_variable(argument)
+    }
+
+    @frame.effects.push(seen)
+  }
+}
+
+fn Walker.argument_role(self, argument: Expr) -> Role? {
+  is_reference = @memory.package.kind(argument.type_id) is :pointer | :slice | :map
+  if is_reference and @is_private_reference(argument) { :private } else { @role(argument) }
+}
+
+fn Walker.summarize(edit self, call: Call) {
+  function = @memory.package.functions[call.function]
+  var roles = Map<VariableId, Role>()
+  for position, parameter in function.parameters {
+    if call.roles.get(position) is some(some(role)) and @memory.ownership.never_changes(parameter) {
+      roles[parameter] = role
+    }
+  }
+
+  // This is what a call gets that comes back here before the summary is finished.
+  @summaries[call] = [
+    Effect { deed: :unknown("is part of a cycle of calls"), statement: 0, line: 0 },
+  ]
+  outer = replace(edit @frame, Frame { locals: function.locals, roles, call })
+  @walk_block(function.body)
+
+  // One unknown effect says as much as many.
+  var effects = @leave(outer), seen = Set<Deed>()
+  effects.retain(
+    effect => seen.add(if effect.deed is :unknown(_) { :unknown("") } else { effect.deed })
+  )
+  @summaries[call] = effects
+}
+
+fn Walker.walk_library(edit self, name: Str, operands: [Expr]) {
+  @walk_all(operands)
+  match library.behavior(name) {
+    :computes if operands.all(operand => @is_plain(operand)) => {}
+    :inspects => for operand in operands {
+      if @memory.package.kind(operand.type_id) is :slice | :map { @touch_inside(:look, operand) }
+    }
+    :rearranges if operands.all(operand => @is_private_reference(operand)) => {}
+    :computes | :rearranges | :unknown => @unknown("calls {name}, whose effect isn't known here")
+  }
+}
+
+fn Walker.is_plain(self, expr: Expr) -> Bool {
+  type = @memory.package.types[expr.type_id]
+  type.kind is :integer | :float | :string | :boolean and not type.is_generic
+}

@@ -1,0 +1,58 @@
+import ./samples { findings_in, findings_of }
+
+const helpers = `
+  func (g *Game) add(runs int) { g.total += runs }
+  func (g *Game) addTwice(runs int) { g.add(runs); g.add(runs) }
+  func (p *Player) move() { p.x += p.speed }
+  func share(runs int) float64 { return float64(runs) / float64(total) }
+  func put(m map[string]float64, name string, gap float64) { m[name] = gap }
+  func putInitial(m map[string]float64, name string, gap float64) { name = name[:1]; m[name] = gap }
+  func gcd(a, b int) int { if b == 0 { return a }; return gcd(b, a%b) }
+  func ping(a int) { if a > 0 { pong(a - 1) } }
+  func pong(a int) { who = text; ping(a) }
+  type Side int
+  func (Side) String() string { n = n*2 + 1; return "" }
+  `
+
+test "a callee's effects are the loop's, under the caller's names" {
+  expect findings_of(`g.addTwice(v)`, helpers) == "g.total whole_total"
+  expect findings_of(`other := g; other.add(v); _ = g.total`, helpers) == "other.total may_alias"
+  expect findings_of(`total += v; gaps[k] = share(v)`, helpers)
+    == "total read_midway, gaps own_entry"
+  expect findings_of(`players[who].move()`, helpers) == "players[who].x float_total"
+}
+
+test "a callee knows the key, the value and the iteration's own memory" {
+  expect findings_of(`put(gaps, k, 1.5)`, helpers) == "gaps own_entry"
+  expect findings_of(`putInitial(gaps, k, 1.5)`, helpers) == "gaps last_wins"
+  expect findings_in(`for _, p := range players { p.move() }`, helpers) == "p.x own_entry"
+  expect findings_of(`var p Player; p.move(); q := &Player{}; q.move()`, helpers) == ""
+}
+
+test "a function may call itself, and a longer cycle is unknown" {
+  expect findings_of(`total += gcd(v, 6)`, helpers) == "total whole_total"
+  expect findings_of(`ping(v)`, helpers).starts_with("unknown_effect")
+}
+
+test "a call that may be skipped for what came before isn't part of a plain total" {
+  expect findings_of(`found = found || mark(v)`, `func mark(v int) bool { n++; return v > 0 }`)
+    == "found running_value, n whole_total"
+}
+
+test "only the library's functions that are known to be harmless are" {
+  expect findings_of(`total += len(fmt.Sprintf("%s %d", strings.ToUpper(k), v))`)
+    == "total whole_total"
+  expect findings_of(`xs := []int{v, n}; sort.Ints(xs); total += slices.Max(xs)`)
+    == "total whole_total"
+  expect findings_of(`g.names[v] = ""; found = found || slices.Contains(g.names, k)`)
+    == "g.names read_midway, found whole_total"
+  expect findings_of(
+    each(
+      "fmt.Println(k)",
+      "_ = fmt.Sprint(Side(v))",
+      "sort.Strings(g.names)",
+      "_ = strings.Map(nil, k)",
+    ),
+    helpers,
+  ) == "unknown_effect"
+}
