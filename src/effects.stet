@@ -1,6 +1,6 @@
 // What one iteration of a loop may do that outlasts it, or that another iteration could affect.
 import ./memory { Spot }
-import ./syntax { Expr, StatementId, VariableId }
+import ./syntax { Action, Expr, StatementId, VariableId }
 
 // math.Min and math.Max differ from the built-in ones where NaN meets an infinity.
 pub table Operator | is_extreme: Bool {
@@ -37,7 +37,10 @@ pub type Pin =
 
 pub data Access { act: Act, spot: Spot, pin: Pin? = none }
 
-pub type Deed = access(Access) | unknown(Text)
+pub type Deed =
+  | access(Access)
+  | exit(List<Action>?)  // How it ends the loop, or none if that differs from entry to entry.
+  | unknown(Text)
 
 pub data Effect {
   deed: Deed,
@@ -51,6 +54,8 @@ pub data Effect {
 pub fn Act.is_write(self) -> Bool { self is not (:look | :visit) }
 
 pub fn Access.is_own(self) -> Bool { @pin is some(pin) and pin != :shared_pointer }
+
+pub fn Effect.is_write(self) -> Bool { @deed is :access(access) and access.act.is_write() }
 
 pub fn Effect.only_looks(self) -> Bool { @deed is :access(access) and not access.act.is_write() }
 

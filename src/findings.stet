@@ -21,10 +21,13 @@ pub table Reason  | verdict: Verdict | explanation: Str {
   same_value      | :harmless        | "NAME is only ever given one value"
   removal         | :harmless        | "NAME only has entries deleted"
   own_entry       | :harmless        | "NAME is only changed in each entry's own place"
+  same_exit       | :harmless        | "NAME is the same, whichever entry ends the loop"
   float_total     | :depends         | "NAME is a floating-point total, which rounds differently in each order"
   joined_text     | :depends         | "NAME is joined together in the order of the entries"
   running_value   | :depends         | "NAME is worked out from its earlier value, one entry after another"
   last_wins       | :depends         | "NAME keeps the value from whichever entry sets it last"
+  first_match     | :depends         | "NAME comes from whichever matching entry is reached first"
+  cut_short       | :depends         | "NAME only takes in the entries that come before the loop ends early"
   read_midway     | :depends         | "NAME is read while other entries are still changing it"
   mixed_changes   | :depends         | "NAME is changed in two ways, and it matters which comes first"
   changes_own_map | :depends         | "NAME may gain entries, or have later ones changed, during the loop"

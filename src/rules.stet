@@ -3,6 +3,7 @@
 import ./effects { Access, Act, Effect, commute }
 import ./findings { Class, Finding, Reason }
 import ./memory { Memory }
+import ./syntax { Action }
 
 pub fn judge(memory: Memory, effects: [Effect]) -> List<Finding> {
   effects.filter_map(effect => finding_for(memory, effect, effects))
@@ -19,14 +20,30 @@ fn finding_for(memory: Memory, effect: Effect, effects: [Effect]) -> Finding? {
       detail: what,
       inside,
     }
+    :exit(ending) => {
+      reason = try reason_for_exit(ending, effects)
+      Finding { line, class: :choosing, reason, name }
+    }
     :access(access) => {
       alone = try reason_alone(access)
       finding = Finding { line, class: class_of(access), reason: alone, name, inside }
+      ends_early = effects.any(other => other.deed is :exit(_))
+      if ends_early and alone == :last_wins { return Finding { ..finding, reason: :first_match } }
       if alone.verdict != :harmless { return finding }
+      if ends_early { return Finding { ..finding, reason: :cut_short } }
       other = effects.first_where(other => clashes(memory, access, other)) else return finding
       Finding { ..finding, reason: reason_for_clash(effect, other), detail: other.name }
     }
   }
+}
+
+// An exit that cuts writes short has no finding, since each of those writes has one.
+fn reason_for_exit(ending: List<Action>?, effects: [Effect]) -> Reason? {
+  if ending is none or effects.any(other => other.deed is :exit(its) and its != ending) {
+    return :first_match
+  }
+
+  if effects.any(other => other.is_write()) { none } else { :same_exit }
 }
 
 // Judges a write as if the loop did nothing else.

@@ -1,5 +1,5 @@
 // Goes through a loop's body, and lists its effects.
-part assignments, calls, entries
+part assignments, calls, entries, exits
 
 import ./effects { Access, Act, Deed, Effect, Operator, Pin }
 import ./library
@@ -18,6 +18,7 @@ type Frame {
   locals: Span = Span { first: 0, end: 0 },  // No other iteration can see these variables.
   roles: Map<VariableId, Role> = Map(),
   call: Call? = none,  // It's set in a function that the loop calls.
+  is_loop: Bool = false,
   first_statement: StatementId = 0,
   sealed_until: Int = Int.max_value(),  // The line after which an owner's leaks don't matter.
   statement: StatementId = 0,
@@ -32,6 +33,7 @@ pub fn Walker.loop_effects(edit self, statement: Statement, range: Range) -> Lis
   frame = Frame {
     locals: range.locals,
     roles: @range_roles(range),
+    is_loop: true,
     first_statement: id,
     sealed_until: line,
     statement: id,
@@ -62,25 +64,27 @@ pub fn Walker.is_pure(edit self, expr: Expr) -> Bool {
 }
 
 fn Walker.walk_block(edit self, block: [Statement]) {
-  for statement in block { @walk_statement(statement) }
+  start = @ending_start(block)
+  for statement in block[..start] { @walk_statement(statement) }
+  @walk_ending(block[start..])
+}
+
+fn Walker.enter(edit self, statement: Statement) {
+  @frame.statement = statement.id
+  @frame.line = statement.line
 }
 
 fn Walker.walk_statement(edit self, statement: Statement) {
-  @frame.statement = statement.id
-  @frame.line = statement.line
+  if @is_exit(statement) { return @walk_ending([statement]) }
+  @enter(statement)
   match statement.action {
     :assign(targets, values) => @walk_assignment(targets, values)
     :evaluate(expr) => @walk(expr)
     :branch(arms) => for arm in arms { @walk(arm.condition) }
     :range(range) => @walk_inner_range(range)
-    :breakable(_) | :repeat(_) => {}
+    :give_back(values) => @walk_all(values)
     :jump(:to_label) => @unknown("uses goto")
-    :jump(:out_of(id)) => if id <= @frame.first_statement { @unknown("leaves the loop") }
-    :jump(:next_of(id)) => if id < @frame.first_statement { @unknown("leaves the loop") }
-    :give_back(values) => {
-      @walk_all(values)
-      if @frame.call is none { @unknown("leaves the loop") }
-    }
+    :breakable(_) | :repeat(_) | :jump(_) => {}
   }
 
   statement.each_block(block => @walk_block(block))
