@@ -22,7 +22,7 @@ fn Walker.walk_call(edit self, id: FunctionId, arguments: [Expr]) {
         and function.parameters.find(root) is some(position)
         and arguments.get(position) is some(argument) {
       seen.name = package.spell(argument) + effect.name[package.variables[root].name.size..]
-      seen.root = first_variable(argument)
+      seen.root = argument.first_variable()
     }
 
     @frame.effects.push(seen)
@@ -31,6 +31,7 @@ fn Walker.walk_call(edit self, id: FunctionId, arguments: [Expr]) {
 
 fn Walker.argument_role(self, argument: Expr) -> Role? {
   is_reference = @memory.package.kind(argument.type_id) is :pointer | :slice | :map
+  if is_reference and @is_allocated_here(argument) { return :allocated }
   if is_reference and @is_private_reference(argument) { :private } else { @role(argument) }
 }
 
@@ -66,6 +67,8 @@ fn Walker.walk_library(edit self, name: Str, operands: [Expr]) {
       if @memory.package.kind(operand.type_id) is :slice | :map { @touch_inside(:look, operand) }
     }
     :rearranges if operands.all(operand => @is_private_reference(operand)) => {}
+    :makes_generator => {}
+    :draws(has_receiver) => @draw(name, if has_receiver { operands } else { [] })
     :computes | :rearranges | :unknown => @unknown("calls {name}, whose effect isn't known here")
   }
 }
@@ -73,4 +76,22 @@ fn Walker.walk_library(edit self, name: Str, operands: [Expr]) {
 fn Walker.is_plain(self, expr: Expr) -> Bool {
   type = @memory.package.types[expr.type_id]
   type.kind is :integer | :float | :string | :boolean and not type.is_generic
+}
+
+// A generator that the iteration made for itself gives it the same numbers in any order.
+fn Walker.draw(edit self, function: Str, method_operands: [Expr]) {
+  [generator, ..] = method_operands else {
+    name = "{function.cut('.').0}'s generator"
+    @frame.effects.push(Effect {
+      deed: :draw,
+      statement: @frame.statement,
+      line: @frame.line,
+      name,
+    })
+
+    return
+  }
+
+  is_simple = method_operands[1..].all(operand => @is_plain(operand))
+  if not (is_simple and @is_allocated_here(generator)) { @record(:draw, generator) }
 }

@@ -18,7 +18,7 @@ test "a callee's effects are the loop's, under the caller's names" {
   expect findings_of(`g.addTwice(v)`, helpers) == "g.total whole_total"
   expect findings_of(`other := g; other.add(v); _ = g.total`, helpers) == "other.total may_alias"
   expect findings_of(`total += v; gaps[k] = share(v)`, helpers)
-    == "total read_midway, gaps own_entry"
+    == "total read_midway, gaps unsettled_value"
   expect findings_of(`players[who].move()`, helpers) == "players[who].x float_total"
 }
 
@@ -36,7 +36,7 @@ test "a function may call itself, and a longer cycle is unknown" {
 
 test "a call that may be skipped for what came before isn't part of a plain total" {
   expect findings_of(`found = found || mark(v)`, `func mark(v int) bool { n++; return v > 0 }`)
-    == "found running_value, n whole_total"
+    == "found running_value, n unsettled_value"
 }
 
 test "only the library's functions that are known to be harmless are" {
@@ -45,7 +45,7 @@ test "only the library's functions that are known to be harmless are" {
   expect findings_of(`xs := []int{v, n}; sort.Ints(xs); total += slices.Max(xs)`)
     == "total whole_total"
   expect findings_of(`g.names[v] = ""; found = found || slices.Contains(g.names, k)`)
-    == "g.names read_midway, found whole_total"
+    == "g.names read_midway, found unsettled_value"
   expect findings_of(
     each(
       "fmt.Println(k)",

@@ -40,6 +40,7 @@ pub data Access { act: Act, spot: Spot, pin: Pin? = none }
 pub type Deed =
   | access(Access)
   | exit(List<Action>?)  // How it ends the loop, or none if that differs from entry to entry.
+  | draw                 // It draws from a random generator that other iterations use too.
   | unknown(Text)
 
 pub data Effect {

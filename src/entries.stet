@@ -5,7 +5,8 @@ part of walker
 type Role =
   | key
   | value(Pin)
-  | private  // A reference to memory that the iteration made.
+  | allocated  // A reference that the iteration allocated.
+  | private    // Any other reference to the iteration's own memory, such as a local's address.
 
 fn Walker.range_roles(self, range: Range) -> Map<VariableId, Role> {
   Memory { package, ownership } = @memory

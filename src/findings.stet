@@ -10,30 +10,34 @@ pub table Class | label: Str {
   counting      | "counting"
   collecting    | "collecting"
   choosing      | "choosing a winner"
+  drawing       | "drawing random numbers"
   updating      | "updating"
   unknown       | "unknown effect"
 }
 
 // In an explanation, NAME is the finding's name and OTHER is its detail.
-pub table Reason  | verdict: Verdict | explanation: Str {
-  whole_total     | :harmless        | "NAME is a whole-number total or a flag"
-  extreme         | :harmless        | "NAME only keeps the smallest or the largest value"
-  same_value      | :harmless        | "NAME is only ever given one value"
-  removal         | :harmless        | "NAME only has entries deleted"
-  own_entry       | :harmless        | "NAME is only changed in each entry's own place"
-  same_exit       | :harmless        | "NAME is the same, whichever entry ends the loop"
-  float_total     | :depends         | "NAME is a floating-point total, which rounds differently in each order"
-  joined_text     | :depends         | "NAME is joined together in the order of the entries"
-  running_value   | :depends         | "NAME is worked out from its earlier value, one entry after another"
-  last_wins       | :depends         | "NAME keeps the value from whichever entry sets it last"
-  first_match     | :depends         | "NAME comes from whichever matching entry is reached first"
-  cut_short       | :depends         | "NAME only takes in the entries that come before the loop ends early"
-  read_midway     | :depends         | "NAME is read while other entries are still changing it"
-  mixed_changes   | :depends         | "NAME is changed in two ways, and it matters which comes first"
-  changes_own_map | :depends         | "NAME may gain entries, or have later ones changed, during the loop"
-  may_alias       | :unknown         | "NAME may be the same memory as OTHER, which the loop also uses"
-  shared_pointer  | :unknown         | "NAME is changed through a pointer that two keys may share"
-  unknown_effect  | :unknown         | "it OTHER"
+pub table Reason   | verdict: Verdict | explanation: Str {
+  whole_total      | :harmless        | "NAME is a whole-number total or a flag"
+  extreme          | :harmless        | "NAME only keeps the smallest or the largest value"
+  same_value       | :harmless        | "NAME is only ever given one value"
+  removal          | :harmless        | "NAME only has entries deleted"
+  own_entry        | :harmless        | "NAME is only changed in each entry's own place"
+  same_exit        | :harmless        | "NAME is the same, whichever entry ends the loop"
+  float_total      | :depends         | "NAME is a floating-point total, which rounds differently in each order"
+  joined_text      | :depends         | "NAME is joined together in the order of the entries"
+  running_value    | :depends         | "NAME is worked out from its earlier value, one entry after another"
+  last_wins        | :depends         | "NAME keeps the value from whichever entry sets it last"
+  first_match      | :depends         | "NAME comes from whichever matching entry is reached first"
+  cut_short        | :depends         | "NAME only takes in the entries that come before the loop ends early"
+  read_midway      | :depends         | "NAME is read while other entries are still changing it"
+  mixed_changes    | :depends         | "NAME is changed in two ways, and it matters which comes first"
+  changes_own_map  | :depends         | "NAME may gain entries, or have later ones changed, during the loop"
+  shared_generator | :depends         | "NAME deals out its numbers in the order of the entries"
+  drawn_value      | :depends         | "NAME depends on which of the numbers from OTHER each entry gets"
+  unsettled_value  | :depends         | "NAME depends on what the entries before have left in OTHER"
+  may_alias        | :unknown         | "NAME may be the same memory as OTHER, which the loop also uses"
+  shared_pointer   | :unknown         | "NAME is changed through a pointer that two keys may share"
+  unknown_effect   | :unknown         | "it OTHER"
 }
 
 pub data Finding {
@@ -61,9 +65,17 @@ pub fn principal(findings: [Finding]) -> List<Finding> {
   })
 }
 
-// Returns the names of what carries the difference out of the loop.
+// Returns the names of what carries the difference out of the loop. A generator, or a counter
+// that's read as it rises, may well end up the same in every order, so those are a last resort.
 pub fn carriers(findings: [Finding]) -> List<Text> {
-  principal(findings)
-    .filter(finding => finding.reason.verdict == :depends)
-    .map(finding => finding.name)
+  claim result.is_empty() == (verdict(findings) != :depends)
+
+  causes = findings.filter(finding => finding.reason.verdict == :depends)
+  keepers = causes.filter(finding => finding.reason is not (:shared_generator | :read_midway))
+  var names = List<Text>()
+  for finding in if keepers.is_empty() { causes } else { keepers } {
+    names.push_unique(finding.name)
+  }
+
+  names
 }

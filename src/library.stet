@@ -4,6 +4,8 @@ pub type Behavior =
   | computes    // It has no effect, if it's given only numbers, strings and booleans.
   | inspects    // It only reads its operands, and the slices and maps among them.
   | rearranges  // It only changes the slice that it's given.
+  | makes_generator
+  | draws(has_receiver: Bool)
   | unknown
 
 const computing_packages: List<Text> = [
@@ -12,6 +14,10 @@ const computing_packages: List<Text> = [
 
 pub fn behavior(name: Str) -> Behavior {
   if computing_packages.has(name.cut_last('.').0) { return :computes }
+  if name.cut('.') is ("math/rand" | "math/rand/v2" | "crypto/rand", some(function)) {
+    return if function.starts_with("New") { :makes_generator } else { :draws(function.has('.')) }
+  }
+
   match name {
     "errors.New" | "fmt.Errorf" | "fmt.Sprint" | "fmt.Sprintf" | "fmt.Sprintln" => :computes
     "cmp.Compare" | "cmp.Less" | "cmp.Or" | "maps.Clone" | "strings.Join" => :inspects

@@ -3,6 +3,7 @@ import ./findings { Finding }
 import ./memory { Memory }
 import ./rules
 import ./walker { Walker }
+import ./spread
 import ./syntax { Expr, Function, Package, Statement }
 
 pub data Loop { file: Text, line: Int, function: Text, over: Text, findings: List<Finding> }
@@ -39,7 +40,9 @@ fn check_block(
     for expr in statement.exprs() { check_hidden(package, expr, line, edit found) }
     if statement.action is :range(range) and package.kind(range.over.type_id) == :map {
       effects = walker.loop_effects(statement, range)
-      found.push((package.spell(range.over), rules.judge(walker.memory, effects)))
+      var findings = rules.judge(walker.memory, effects)
+      findings.append(spread.further_findings(walker.memory, range, effects, findings))
+      found.push((package.spell(range.over), findings))
     }
 
     for (over, findings) in take found {

@@ -15,7 +15,11 @@ pub type Ownership {
 
 // These only look inside their first operand, and keep no reference to it.
 const inspectors: List<Text> = ["len", "cap", "delete", "clear", "copy"]
-const allocators: List<Text> = ["maps.Clone", "slices.Clone", "slices.Collect", "slices.Sorted"]
+
+const allocators: List<Text> = [
+  "maps.Clone", "slices.Clone", "slices.Collect", "slices.Sorted", "math/rand.NewSource",
+  "math/rand/v2.NewPCG", "math/rand/v2.NewChaCha8",
+]
 
 pub fn Ownership.new(package: Package) -> Ownership {
   var ownership = Ownership {}
@@ -61,6 +65,7 @@ pub fn is_fresh(expr: Expr) -> Bool {
     (:address, [inner]) => inner.form is :literal(_, _)
     (:builtin("append"), [list, ..]) => is_fresh(list)
     (:operator(name), [inner]) => name.starts_with("as ") and is_fresh(inner)
+    (:library("math/rand.New" | "math/rand/v2.New"), [source]) => is_fresh(source)
     (:library(name), _) => allocators.has(name)
     else => false
   }

@@ -12,21 +12,17 @@ pub fn judge(memory: Memory, effects: [Effect]) -> List<Finding> {
 // A read has no finding of its own, since the write that it clashes with has one.
 fn finding_for(memory: Memory, effect: Effect, effects: [Effect]) -> Finding? {
   Effect { line, name, inside, .. } = effect
+  class = class_of(effect)
   match effect.deed {
-    :unknown(what) => Finding {
-      line,
-      class: :unknown,
-      reason: :unknown_effect,
-      detail: what,
-      inside,
-    }
+    :unknown(what) => Finding { line, class, reason: :unknown_effect, detail: what, inside }
+    :draw => Finding { line, class, reason: :shared_generator, name, inside }
     :exit(ending) => {
       reason = try reason_for_exit(ending, effects)
-      Finding { line, class: :choosing, reason, name }
+      Finding { line, class, reason, name }
     }
     :access(access) => {
       alone = try reason_alone(access)
-      finding = Finding { line, class: class_of(access), reason: alone, name, inside }
+      finding = Finding { line, class, reason: alone, name, inside }
       ends_early = effects.any(other => other.deed is :exit(_))
       if ends_early and alone == :last_wins { return Finding { ..finding, reason: :first_match } }
       if alone.verdict != :harmless { return finding }
@@ -65,17 +61,22 @@ fn reason_alone(access: Access) -> Reason? {
   }
 }
 
-fn class_of(access: Access) -> Class {
+pub fn class_of(effect: Effect) -> Class {
+  match effect.deed {
+    :unknown(_) => :unknown
+    :draw => :drawing
+    :exit(_) => :choosing
+    :access(access) => class_of_access(access)
+  }
+}
+
+fn class_of_access(access: Access) -> Class {
+  is_entry = access.spot.base == :entry
   match access.act {
-    :store if access.pin is not none => if access.pin == :pointer or access.pin == :shared_pointer {
-      :updating
-    } else {
-      :collecting
-    }
+    :store | :set(_) if is_entry => :collecting
+    :store | :float_total | :fold if access.pin is not none => :updating
     :combine(operator) if operator.is_extreme => :choosing
-    :float_total | :fold if access.pin is not none => :updating
     :combine(_) | :float_total | :fold => :counting
-    :set(_) if access.spot.base == :entry => :collecting
     :join_text => :collecting
     :store => :choosing
     :set(_) | :remove | :look | :visit => :updating

@@ -1,6 +1,6 @@
 // Builds the Go packages that the tests check.
 import grants
-import ./findings { principal }
+import ./findings { Finding, carriers, principal }
 import ./loops
 import ./syntax { Go, Package, Source }
 
@@ -25,14 +25,17 @@ const game = `
   )
   `
 
-// Checks a function's body, and sums up the first loop's findings as "NAME reason, ...".
-pub fn findings_in(body: Str, helpers: Str = "") -> Text {
+fn first_findings(body: Str, helpers: Str) -> List<Finding> {
   package = read(
     "{game}\nfunc f(runs map[string]int, gaps map[string]float64, players map[string]*Player, "
       + "g *Game) (result any) \{\n{body}\nreturn }\n{helpers}"
   )
-  first = loops.check(package).remove(0)
-  principal(first.findings)
+  loops.check(package).remove(0).findings
+}
+
+// Checks a function's body, and sums up the first loop's findings as "NAME reason, ...".
+pub fn findings_in(body: Str, helpers: Str = "") -> Text {
+  principal(first_findings(body, helpers))
     .map(finding => {
       if finding.name.is_empty() {
         "{finding.reason.name}"
@@ -46,4 +49,8 @@ pub fn findings_in(body: Str, helpers: Str = "") -> Text {
 // The same, for the body of a loop over a map[string]int.
 pub fn findings_of(body: Str, helpers: Str = "") -> Text {
   findings_in("for k, v := range runs \{ _, _ = k, v; {body} }", helpers)
+}
+
+pub fn carriers_of(body: Str, helpers: Str = "") -> List<Text> {
+  carriers(first_findings("for k, v := range runs \{ _, _ = k, v; {body} }", helpers))
 }

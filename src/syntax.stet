@@ -163,3 +163,12 @@ pub fn Expr.appended_to(self, list: Expr) -> [Expr]? {
 pub fn Expr.mentions(self, part: Expr) -> Bool {
   self == part or @operands.any(operand => operand.mentions(part))
 }
+
+// Returns the variable that a place's spelling begins with.
+pub fn Expr.first_variable(self) -> VariableId? {
+  match @form {
+    :variable(id) => id
+    :field(_) | :item | :element | :entry | :dereference | :address => @operands[0].first_variable()
+    else => none
+  }
+}

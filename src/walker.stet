@@ -181,17 +181,8 @@ fn Walker.touch_inside(edit self, act: Act, container: Expr, pin: Pin? = none) {
 fn Walker.record(edit self, take deed: Deed, place: Expr) {
   if place.form is :item | :element | :entry { return @record(deed, place.operands[0]) }
   name = @memory.package.spell(place)
-  root = first_variable(place)
+  root = place.first_variable()
   @frame.effects.push(Effect { deed, statement: @frame.statement, line: @frame.line, name, root })
-}
-
-fn first_variable(place: Expr) -> VariableId? {
-  match place.form {
-    :variable(id) => id
-    :field(_) | :item | :element | :entry | :dereference | :address =>
-      first_variable(place.operands[0])
-    else => none
-  }
 }
 
 fn Walker.unknown(edit self, what: Str) {
@@ -214,10 +205,14 @@ fn Walker.is_private(self, place: Expr) -> Bool {
   place.container() is some(container) and @is_private_reference(container)
 }
 
+fn Walker.is_allocated_here(self, expr: Expr) -> Bool {
+  :variable(id) = expr.form else return is_fresh(expr)
+  @role(expr) == :allocated or (@is_local(id) and @memory.ownership.owner(expr) is not none)
+}
+
 fn Walker.is_private_reference(self, expr: Expr) -> Bool {
   match expr.form {
-    :variable(_) if @role(expr) == :private => true
-    :variable(id) => @is_local(id) and @memory.ownership.owner(expr) is not none
+    :variable(_) => @role(expr) == :private or @is_allocated_here(expr)
     :address => @is_private(expr.operands[0]) or is_fresh(expr)
     :operator("[:]") | :builtin("append") => @is_private_reference(expr.operands[0])
     else => is_fresh(expr)
