@@ -15,16 +15,20 @@ pub table Operator | is_extreme: Bool {
   math_max         | true
 }
 
+pub type Doubt = tie | signed_zero | not_a_number
+
 pub type Act =
   | look
   | visit              // The loop itself goes through the map's entries.
   | combine(Operator)  // `x += e` on whole numbers, `x = max(x, e)` and the like.
   | float_total
   | join_text
-  | fold       // Any other value that's worked out from the old one.
-  | set(Expr)  // A value that's the same in every iteration.
-  | store      // Any other value.
-  | remove     // It deletes a map's entry.
+  | fold                             // Any other value that's worked out from the old one.
+  | set(Expr)                        // A value that's the same in every iteration.
+  | store                            // Any other value.
+  | win(StatementId, position: Int)  // What a contest keeps, where its ranking settles that.
+  | unsettled(Doubt)                 // What a contest keeps otherwise.
+  | remove                           // It deletes a map's entry.
 
 // How an access is tied to the iteration's own entry.
 pub type Pin =
@@ -64,7 +68,7 @@ pub fn Effect.only_looks(self) -> Bool { @deed is :access(access) and not access
 pub fn commute(a: Act, b: Act) -> Bool {
   match a {
     :look | :visit => not b.is_write()
-    :combine(_) | :set(_) | :remove => a == b
-    :float_total | :join_text | :fold | :store => false
+    :combine(_) | :set(_) | :win(_, _) | :remove => a == b
+    :float_total | :join_text | :fold | :store | :unsettled(_) => false
   }
 }

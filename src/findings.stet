@@ -19,6 +19,7 @@ pub table Class | label: Str {
 pub table Reason   | verdict: Verdict | explanation: Str {
   whole_total      | :harmless        | "NAME is a whole-number total or a flag"
   extreme          | :harmless        | "NAME only keeps the smallest or the largest value"
+  settled_winner   | :harmless        | "NAME is settled by the comparison, even where entries tie"
   same_value       | :harmless        | "NAME is only ever given one value"
   removal          | :harmless        | "NAME only has entries deleted"
   own_entry        | :harmless        | "NAME is only changed in each entry's own place"
@@ -27,6 +28,9 @@ pub table Reason   | verdict: Verdict | explanation: Str {
   joined_text      | :depends         | "NAME is joined together in the order of the entries"
   running_value    | :depends         | "NAME is worked out from its earlier value, one entry after another"
   last_wins        | :depends         | "NAME keeps the value from whichever entry sets it last"
+  tie              | :depends         | "NAME is left to the order when entries tie, so compare their keys too"
+  signed_zero      | :depends         | "NAME is left to the order when 0 ties with -0"
+  not_a_number     | :depends         | "NAME is left to the order when a float that's compared is NaN"
   first_match      | :depends         | "NAME comes from whichever matching entry is reached first"
   cut_short        | :depends         | "NAME only takes in the entries that come before the loop ends early"
   read_midway      | :depends         | "NAME is read while other entries are still changing it"
@@ -66,12 +70,15 @@ pub fn principal(findings: [Finding]) -> List<Finding> {
 }
 
 // Returns the names of what carries the difference out of the loop. A generator, or a counter
-// that's read as it rises, may well end up the same in every order, so those are a last resort.
+// that's read as it rises, may well end up the same in every order, and the sign of a zero seldom
+// matters. So those are a last resort.
 pub fn carriers(findings: [Finding]) -> List<Text> {
   claim result.is_empty() == (verdict(findings) != :depends)
 
   causes = findings.filter(finding => finding.reason.verdict == :depends)
-  keepers = causes.filter(finding => finding.reason is not (:shared_generator | :read_midway))
+  keepers = causes.filter(
+    finding => finding.reason is not (:shared_generator | :read_midway | :signed_zero)
+  )
   var names = List<Text>()
   for finding in if keepers.is_empty() { causes } else { keepers } {
     names.push_unique(finding.name)

@@ -57,6 +57,10 @@ fn reason_alone(access: Access) -> Reason? {
     :fold => :running_value
     :set(_) => :same_value
     :store => :last_wins
+    :win(_, _) => :settled_winner
+    :unsettled(:tie) => :tie
+    :unsettled(:signed_zero) => :signed_zero
+    :unsettled(:not_a_number) => :not_a_number
     :remove => :removal
   }
 }
@@ -78,7 +82,7 @@ fn class_of_access(access: Access) -> Class {
     :combine(operator) if operator.is_extreme => :choosing
     :combine(_) | :float_total | :fold => :counting
     :join_text => :collecting
-    :store => :choosing
+    :store | :win(_, _) | :unsettled(_) => :choosing
     :set(_) | :remove | :look | :visit => :updating
   }
 }

@@ -172,3 +172,25 @@ pub fn Expr.first_variable(self) -> VariableId? {
     else => none
   }
 }
+
+// Replaces the first of each pair by the second, wherever it appears.
+pub fn Expr.replaced(self, pairs: [(Expr, Expr)]) -> Expr {
+  if pairs.first_where(pair => pair.0 == self) is some(pair) { return pair.1 }
+  Expr {
+    form: @form,
+    type_id: @type_id,
+    operands: @operands.map(operand => operand.replaced(pairs)),
+  }
+}
+
+// Replaces each of the parts by a constant, which leaves what else the expression depends on.
+pub fn Expr.without(self, parts: [Expr]) -> Expr {
+  @replaced(
+    parts.map(part => (part, Expr { form: :constant("_"), type_id: part.type_id, operands: [] }))
+  )
+}
+
+// Says whether two values of the type that are == can't be told apart, as 0 and -0 can.
+pub fn Package.is_exact(self, type_id: TypeId) -> Bool {
+  @kind(type_id) is :integer | :string | :boolean
+}

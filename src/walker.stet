@@ -1,11 +1,13 @@
 // Goes through a loop's body, and lists its effects.
-part assignments, calls, entries, exits
+part assignments, calls, contests, entries, exits
 
+import ./comparisons { Comparison }
 import ./effects { Access, Act, Deed, Effect, Operator, Pin }
 import ./library
 import ./memory { Memory, Spot }
 import ./ownership { is_fresh }
-import ./syntax { Expr, FunctionId, Range, Span, Statement, StatementId, VariableId }
+import ./ranking { Rank, Test }
+import ./syntax { Arm, Expr, FunctionId, Range, Span, Statement, StatementId, VariableId }
 
 pub type Walker {
   pub readonly memory: read Memory,
@@ -80,7 +82,10 @@ fn Walker.walk_statement(edit self, statement: Statement) {
   match statement.action {
     :assign(targets, values) => @walk_assignment(targets, values)
     :evaluate(expr) => @walk(expr)
-    :branch(arms) => for arm in arms { @walk(arm.condition) }
+    :branch(arms) => {
+      if @walk_contest(arms) { return }
+      for arm in arms { @walk(arm.condition) }
+    }
     :range(range) => @walk_inner_range(range)
     :give_back(values) => @walk_all(values)
     :jump(:to_label) => @unknown("uses goto")

@@ -1,0 +1,135 @@
+// Recognizes `if gap < nearest { nearest = gap; catcher = name }`, in which each entry challenges
+// the best so far. What's kept is the same in every order only if the ranking settles it.
+part of walker
+
+// Returns false, having recorded nothing, if the branch isn't a contest.
+fn Walker.walk_contest(edit self, arms: [Arm]) -> Bool {
+  prizes = prizes_of(arms) else return false
+  acts = @contest_acts(arms, prizes) else return false
+
+  // The contest's own reads of what it holds are accounted for by its writes.
+  held = prizes.map(prize => prize.0)
+  for arm in arms { @walk(arm.condition.without(held)) }
+  for index, (target, value) in prizes {
+    @walk(value)
+    @write(acts[index], target)
+  }
+
+  true
+}
+
+// Lists each target that the arms assign with its new value, if that's all that they do.
+fn prizes_of(arms: [Arm]) -> List<(Expr, Expr)>? {
+  var prizes = List<(Expr, Expr)>()
+  for arm in arms {
+    for statement in arm.body {
+      :assign(targets, values) = statement.action else return none
+      if targets.size != values.size { return none }
+      for index, target in targets { prizes.push_unique((target, values[index])) }
+    }
+  }
+
+  for (target, _) in prizes {
+    if prizes.count(prize => prize.0 == target) > 1 { return none }
+    if prizes.any(prize => prize.1.mentions(target)) { return none }
+  }
+
+  prizes
+}
+
+fn Walker.contest_acts(edit self, arms: [Arm], prizes: List<(Expr, Expr)>) -> List<Act>? {
+  held = prizes.map(prize => prize.0)
+  if held.is_empty() or held.any(target => @is_private(target)) { return none }
+  if held.any(target => @group_of(target) != @group_of(held[0])) { return none }
+
+  var comparison = Comparison.new(@memory.package, prizes), conditions = List<Test>()
+  for arm in arms {
+    condition = if arms.size == 1 { without_filters(arm.condition, held) } else { arm.condition }
+    conditions.push(try comparison.test(condition))
+  }
+
+  columns = comparison.columns
+  replaces = comparison.with_flags(takes_arm(conditions, index => not arms[index].body.is_empty()))
+  ranks = ranking.ranks(replaces, columns.size)
+  if ranks.is_empty() or ranking.answer_on_tie(replaces, ranks) is none { return none }
+
+  // Every entry has to be measured by the same rule, and measuring mustn't change anything.
+  if not columns.all(column => @is_fixed(column.second.without(held))) { return none }
+  if not arms.all(arm => @is_pure(arm.condition)) { return none }
+  if not prizes.all(prize => @is_pure(prize.0) and @is_pure(prize.1)) { return none }
+
+  for number, column in columns {
+    if column.may_be_nan and ranking.answer(replaces, [], number, :unordered) != false {
+      return held.map(_ => :unsettled(:not_a_number))
+    }
+  }
+
+  has_key = ranks.any(rank => @is_exact_key(columns[rank.column].first))
+  var acts = List<Act>()
+  for index, (target, value) in prizes {
+    own = ranks.first_where(rank => columns[rank.column].second == target)
+
+    // An arm may leave a target out only where the new value would equal the old.
+    skips =
+      takes_arm(conditions, at => not arms[at].body.is_empty() and not assigns(arms[at], target))
+    is_skipped = ranking.answer_on_tie(skips, []) != false
+    if is_skipped and not (own is some(rank) and needs_tie(comparison.with_flags(skips), rank)) {
+      return none
+    }
+
+    is_exact = @memory.package.is_exact(target.type_id)
+    acts.push(
+      if own is some(rank) and is_exact and prizes.size == 1 and ranks.size == 1 {
+        :combine(if rank.lower_wins { :min } else { :max })
+      } else if (own is not none and is_exact)
+          or (not is_skipped and (has_key or @is_fixed(value))) {
+        :win(@frame.statement, index)
+      } else {
+        :unsettled(if own is none { :tie } else { :signed_zero })
+      }
+    )
+  }
+
+  acts
+}
+
+fn Walker.is_exact_key(self, expr: Expr) -> Bool {
+  @role(expr) == :key and @memory.package.is_exact(expr.type_id)
+}
+
+// Returns what picks the place that a target names, such as team in best[team]. The targets of one
+// contest must all go by the same.
+fn Walker.group_of(self, target: Expr) -> Expr? {
+  if @is_fixed(target) { return none }
+  match (target.form, target.operands[..]) {
+    (:field(_), [whole]) => @group_of(whole)
+    (:item | :element | :entry, [container, index]) if @is_fixed(container) => index
+    else => target
+  }
+}
+
+// Drops the parts of `a && b` that only decide whether an entry takes part.
+fn without_filters(condition: Expr, held: [Expr]) -> Expr {
+  if condition.form != :operator("&&") { return condition }
+  operands = condition.operands.filter(operand => held.any(target => operand.mentions(target)))
+  Expr { ..condition, operands }
+}
+
+// Returns the test of whether the arm that runs is one of those wanted.
+fn takes_arm(conditions: [Test], is_wanted: fn(Int) -> Bool) -> Test {
+  var test: Test = :always(false)
+  for index, condition in reverse conditions {
+    test = :choose(condition, :always(is_wanted(index)), test)
+  }
+
+  test
+}
+
+fn assigns(arm: Arm, target: Expr) -> Bool {
+  arm.body.any(statement => statement.action is :assign(targets, _) and targets.has(target))
+}
+
+fn needs_tie(test: Test, rank: Rank) -> Bool {
+  ranking.answer(test, [], rank.column, :less) == false
+    and ranking.answer(test, [], rank.column, :greater) == false
+}

@@ -1,0 +1,72 @@
+import ./samples { carriers_of, findings_in, findings_of }
+
+fn findings_of_gaps(body: Str) -> Text { findings_in("for k, d := range gaps \{ _ = k; {body} }") }
+
+test "the best whole number is harmless, but not who had it" {
+  expect findings_of(each(`if v > best { best = v }`, `if k != "" && !(best >= v) { best = v }`))
+    == "best extreme"
+  expect findings_of(each(`if v > best { best = v; who = k }`, `if best <= v { who, best = k, v }`))
+    == "who tie, best settled_winner"
+  expect findings_of(`if runs[k] > g.runs[who] { who = k }`) == "who last_wins"
+  expect findings_of(`if g.runs[k] > g.runs[who] { who = k }`) == "who tie"
+  expect findings_in(
+    `for _, p := range players { if p.runs > g.runs[p.name] { g.runs[p.name] = p.runs } }`
+  ) == "g.runs extreme"
+}
+
+test "the nearest fielder takes the catch, and a tie is left to the order" {
+  expect carriers_of(`if d := gaps[k]; d < nearest { nearest = d; who = k }`) == ["who"]
+  expect findings_of_gaps(`if d < nearest { nearest = d }`) == "nearest signed_zero"
+}
+
+test "a tie that's broken by the key is harmless" {
+  expect findings_of(
+    each(
+      `if v > best || v == best && k < who { best = v; who = k }`,
+      `if v > best { best, who = v, k } else if v == best && k < who { who = k }`,
+      `switch { case v < best: case v > best || k > who: best, who = v, k }`,
+      `if cmp.Or(cmp.Compare(best, v), strings.Compare(k, who)) < 0 { best, who = v, k }`,
+    )
+  ) == "best settled_winner, who settled_winner"
+  expect findings_of(
+    `if !found || v > best || v == best && k < who { found, best, who, n = true, v, k, v*2 }`
+  ) == "found settled_winner, best settled_winner, who settled_winner, n settled_winner"
+  expect findings_of_gaps(`if d < nearest || d == nearest && k < who { nearest = d; who = k }`)
+    == "nearest settled_winner, who settled_winner"
+  expect findings_of(
+    `g.offer(k, v)`,
+    `func (g *Game) offer(k string, v int) { if v > g.best || v == g.best && k < g.catcher { g.best = v; g.catcher = k } }`,
+  ) == "g.best settled_winner, g.catcher settled_winner"
+}
+
+test "a tie-break that leaves something open is flagged" {
+  expect carriers_of(`if v > best || v == best && len(k) < len(who) { best, who = v, k }`)
+    == ["who"]
+  expect carriers_of(
+    each(
+      `if v > best || k < who { best, who = v, k }`,
+      `if v > best && k < who { best, who = v, k }`,
+      `if who == "" || v > best || v == best && k < who { best, who = v, k }`,
+      `if v > best { best = v } else if v == best && k < who { who = k }`,
+    )
+  ) == ["best", "who"]
+  expect findings_of_gaps(
+    each(
+      `if !found || d < nearest || d == nearest && k < who { nearest, who, found = d, k, true }`,
+      `if !(d >= nearest) { nearest = d }`,
+    )
+  ).starts_with("nearest not_a_number")
+}
+
+test "a contest whose rule shifts from entry to entry is flagged" {
+  expect carriers_of(`if v*len(k) > best*len(k) { best = v }`) == ["best"]
+  expect carriers_of(`if v > best { best = v }; n += best`) == ["n"]
+  expect findings_of(`if v > best { best = v }; if v < best { best = v }`) == "best mixed_changes"
+  expect carriers_of(
+    `if v > g.runs[k[:1]] || v == g.runs[k[:1]] && k < who { g.runs[k[:1]], who = v, k }`
+  ) == ["g.runs", "who"]
+  expect carriers_of(
+    `seen := false; if v > best && mark(&seen) { best = v }; if seen { n++ }`,
+    `func mark(b *bool) bool { *b = true; return true }`,
+  ).has("best")
+}
