@@ -17,6 +17,14 @@ fn Walker.walk_pair(edit self, target: Expr, value: Expr) {
     return @combine(operator, target)
   }
 
+  if value.appended_to(target) is some(items) and not @is_private(target) and @is_pure(target) {
+    @walk_all(items)
+
+    // Two entries' lists may be copies of one slice, with the same spare room behind them.
+    if @memory.ownership.owner(target) is none or @pin(target) is not none { @shared_array(target) }
+    return @write(:append(if @is_fixed(target) { target } else { none }, :missing), target)
+  }
+
   @walk(value)
   act: Act = if not value.mentions(target) {
     if @is_fixed(value) { :set(value) } else { :store }

@@ -17,18 +17,26 @@ pub table Operator | is_extreme: Bool {
 
 pub type Doubt = tie | signed_zero | not_a_number
 
+// What happens to a collected list after the loop.
+pub type Sorting =
+  | full
+  | missing  // It may be used before it's sorted.
+  | floats   // It's sorted, but 0 ties with -0, and a NaN may be anywhere.
+  | unclear  // It's sorted by a comparison that isn't understood.
+
 pub type Act =
   | look
   | visit              // The loop itself goes through the map's entries.
   | combine(Operator)  // `x += e` on whole numbers, `x = max(x, e)` and the like.
   | float_total
   | join_text
-  | fold                             // Any other value that's worked out from the old one.
-  | set(Expr)                        // A value that's the same in every iteration.
-  | store                            // Any other value.
-  | win(StatementId, position: Int)  // What a contest keeps, where its ranking settles that.
-  | unsettled(Doubt)                 // What a contest keeps otherwise.
-  | remove                           // It deletes a map's entry.
+  | append(list: Expr?, sorting: Sorting)  // It has no list if that differs from entry to entry.
+  | fold                                   // Any other value that's worked out from the old one.
+  | set(Expr)                              // A value that's the same in every iteration.
+  | store                                  // Any other value.
+  | win(StatementId, position: Int)        // What a contest keeps, where its ranking settles that.
+  | unsettled(Doubt)                       // What a contest keeps otherwise.
+  | remove                                 // It deletes a map's entry.
 
 // How an access is tied to the iteration's own entry.
 pub type Pin =
@@ -69,6 +77,7 @@ pub fn commute(a: Act, b: Act) -> Bool {
   match a {
     :look | :visit => not b.is_write()
     :combine(_) | :set(_) | :win(_, _) | :remove => a == b
+    :append(_, _) => b is :append(_, _)  // Sorting makes up for the order.
     :float_total | :join_text | :fold | :store | :unsettled(_) => false
   }
 }

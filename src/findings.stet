@@ -20,12 +20,15 @@ pub table Reason   | verdict: Verdict | explanation: Str {
   whole_total      | :harmless        | "NAME is a whole-number total or a flag"
   extreme          | :harmless        | "NAME only keeps the smallest or the largest value"
   settled_winner   | :harmless        | "NAME is settled by the comparison, even where entries tie"
+  sorted_list      | :harmless        | "NAME is fully sorted before any other use"
   same_value       | :harmless        | "NAME is only ever given one value"
   removal          | :harmless        | "NAME only has entries deleted"
   own_entry        | :harmless        | "NAME is only changed in each entry's own place"
   same_exit        | :harmless        | "NAME is the same, whichever entry ends the loop"
   float_total      | :depends         | "NAME is a floating-point total, which rounds differently in each order"
   joined_text      | :depends         | "NAME is joined together in the order of the entries"
+  unsorted_list    | :depends         | "NAME is in the order of the entries, and may be used before a sort"
+  sorted_floats    | :depends         | "NAME is sorted by floats, which leave 0, -0 and NaN in no fixed order"
   running_value    | :depends         | "NAME is worked out from its earlier value, one entry after another"
   last_wins        | :depends         | "NAME keeps the value from whichever entry sets it last"
   tie              | :depends         | "NAME is left to the order when entries tie, so compare their keys too"
@@ -41,6 +44,7 @@ pub table Reason   | verdict: Verdict | explanation: Str {
   unsettled_value  | :depends         | "NAME depends on what the entries before have left in OTHER"
   may_alias        | :unknown         | "NAME may be the same memory as OTHER, which the loop also uses"
   shared_pointer   | :unknown         | "NAME is changed through a pointer that two keys may share"
+  unclear_sort     | :unknown         | "NAME is sorted by a comparison that isn't understood"
   unknown_effect   | :unknown         | "it OTHER"
 }
 

@@ -3,8 +3,9 @@ import ./findings { Finding }
 import ./memory { Memory }
 import ./rules
 import ./walker { Walker }
+import ./sorting { natural_sorting, sorting_after }
 import ./spread
-import ./syntax { Expr, Function, Package, Statement }
+import ./syntax { Expr, Function, Package, Range, Statement }
 
 pub data Loop { file: Text, line: Int, function: Text, over: Text, findings: List<Finding> }
 
@@ -39,10 +40,7 @@ fn check_block(
     var found = List<(Text, List<Finding>)>()
     for expr in statement.exprs() { check_hidden(package, expr, line, edit found) }
     if statement.action is :range(range) and package.kind(range.over.type_id) == :map {
-      effects = walker.loop_effects(statement, range)
-      var findings = rules.judge(walker.memory, effects)
-      findings.append(spread.further_findings(walker.memory, range, effects, findings))
-      found.push((package.spell(range.over), findings))
+      found.push((package.spell(range.over), check_range(edit walker, function, statement, range)))
     }
 
     for (over, findings) in take found {
@@ -53,7 +51,34 @@ fn check_block(
   }
 }
 
+fn check_range(
+  edit walker: Walker,
+  function: Function,
+  statement: Statement,
+  range: Range,
+) -> List<Finding> {
+  var effects = walker.loop_effects(statement, range)
+  for edit effect in effects {
+    if edit effect.deed is :access(access) and access.act is :append(some(list), _) {
+      access.act = :append(list, sorting_after(edit walker, function, statement.id, list))
+    }
+  }
+
+  findings = rules.judge(walker.memory, effects)
+  findings + spread.further_findings(walker.memory, range, effects, findings)
+}
+
 fn check_hidden(package: Package, expr: Expr, line: Int, edit found: List<(Text, List<Finding>)>) {
+  if (expr.form, expr.operands[..]) is (:library("slices.Sorted"), [source])
+      and source.form is :library("maps.Keys" | "maps.Values") {
+    map = source.operands[0]
+    reason = rules.reason_for_list(natural_sorting(package, expr.type_id))
+    found.push(
+      (package.spell(map), [Finding { line, class: :collecting, reason, name: "the list" }])
+    )
+    return check_hidden(package, map, line, edit found)
+  }
+
   if expr.form is :library(name) and hidden_loops.has(name) {
     detail = "calls {name}, and where the entries go isn't followed"
     finding = Finding { line, class: :unknown, reason: :unknown_effect, detail }

@@ -1,6 +1,6 @@
 // Judges a loop by its effects. The order can't matter if any two iterations can be swapped, and
 // they can if no write of one clashes with what the other does.
-import ./effects { Access, Act, Effect, commute }
+import ./effects { Access, Act, Effect, Sorting, commute }
 import ./findings { Class, Finding, Reason }
 import ./memory { Memory }
 import ./syntax { Action }
@@ -54,6 +54,7 @@ fn reason_alone(access: Access) -> Reason? {
     :combine(operator) => if operator.is_extreme { :extreme } else { :whole_total }
     :float_total => :float_total
     :join_text => :joined_text
+    :append(_, sorting) => reason_for_list(sorting)
     :fold => :running_value
     :set(_) => :same_value
     :store => :last_wins
@@ -63,6 +64,13 @@ fn reason_alone(access: Access) -> Reason? {
     :unsettled(:not_a_number) => :not_a_number
     :remove => :removal
   }
+}
+
+pub table reason_for_list(sorting: Sorting) -> Reason {
+  :full    => :sorted_list
+  :missing => :unsorted_list
+  :floats  => :sorted_floats
+  :unclear => :unclear_sort
 }
 
 pub fn class_of(effect: Effect) -> Class {
@@ -81,7 +89,7 @@ fn class_of_access(access: Access) -> Class {
     :store | :float_total | :fold if access.pin is not none => :updating
     :combine(operator) if operator.is_extreme => :choosing
     :combine(_) | :float_total | :fold => :counting
-    :join_text => :collecting
+    :join_text | :append(_, _) => :collecting
     :store | :win(_, _) | :unsettled(_) => :choosing
     :set(_) | :remove | :look | :visit => :updating
   }

@@ -542,7 +542,11 @@ func (t *translator) stmt(s ast.Stmt, label string) []Statement {
 		if s.Tok != token.ASSIGN && s.Tok != token.DEFINE {
 			return t.update(s, s.Lhs[0], strings.TrimSuffix(s.Tok.String(), "="), t.expr(s.Rhs[0]))
 		}
-		return t.simple(s, ActionAssign{Values: t.exprs(s.Rhs...), Targets: t.exprs(s.Lhs...)})
+		assign := ActionAssign{Values: t.exprs(s.Rhs...), Targets: t.exprs(s.Lhs...)}
+		if collected := t.collection(s, assign); collected != nil {
+			return collected
+		}
+		return t.simple(s, assign)
 	case *ast.IncDecStmt:
 		return t.update(s, s.X, s.Tok.String()[:1], t.node(FormConstant{"1"}, t.typeOf(s.X)))
 	case *ast.ReturnStmt:
@@ -659,6 +663,29 @@ func mapIterator(e Expr) (over Expr, isValues, ok bool) {
 		return e.Operands[0], e.Form == FormLibrary{"maps.Values"}, true
 	}
 	return e, false, false
+}
+
+// collection spells out `list := slices.Collect(maps.Keys(m))` as the loop that it stands for.
+func (t *translator) collection(s *ast.AssignStmt, assign ActionAssign) []Statement {
+	list, value := assign.Targets[0], assign.Values[0]
+	if s.Tok != token.DEFINE || len(s.Lhs) > 1 || value.Form != (FormLibrary{"slices.Collect"}) || len(value.Operands) == 0 {
+		return nil
+	}
+	over, isValues, ok := mapIterator(value.Operands[0])
+	if !ok {
+		return nil
+	}
+	of := t.typeOf(s.Lhs[0])
+	return append(t.assign(s, list, t.node(FormConstant{"nil"}, of)), t.statement(s, func(Int) Action {
+		item := types.NewVar(token.NoPos, t.source.Types, "item", checked.Core(of).(*types.Slice).Elem())
+		id := t.declare(item, OriginLocal)
+		out := Range{Over: over, Key: &id, Locals: Span{id, id + 1}}
+		if isValues {
+			out.Key, out.Value = nil, &id
+		}
+		out.Body = t.assign(s, list, t.node(FormBuiltin{"append"}, of, list, t.variable(item)))
+		return ActionRange{out}
+	})...)
 }
 
 func (t *translator) rangeLoop(s *ast.RangeStmt, label string) []Statement {

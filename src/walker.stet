@@ -55,6 +55,13 @@ pub fn Walker.expr_effects(edit self, expr: Expr) -> List<Effect> {
   @leave(outer)
 }
 
+// The same, for a statement. Its jumps and returns aren't listed.
+pub fn Walker.statement_effects(edit self, statement: Statement) -> List<Effect> {
+  outer = replace(edit @frame, Frame {})
+  @walk_statement(statement)
+  @leave(outer)
+}
+
 fn Walker.leave(edit self, take outer: Frame) -> List<Effect> {
   inner = replace(edit @frame, outer)
   inner.effects

@@ -1,0 +1,95 @@
+import ./samples { findings_in }
+
+const collect = `for k := range runs { xs = append(xs, k) }`
+
+// COLLECT stands for a loop that fills xs.
+fn findings_around(body: Str) -> Text {
+  findings_in("var xs []string; " + body.replace("COLLECT", collect))
+}
+
+test "a list that's sorted before any other use is accepted" {
+  expect findings_around(
+    "COLLECT; " + each(
+      "sort.Strings(xs)",
+      "slices.Sort(xs); result = xs",
+      "sort.Sort(sort.Reverse(sort.StringSlice(xs)))",
+      `n++; fmt.Println("sorting"); xs = append(xs, "extras"); sort.Strings(xs)`,
+      `if n == 0 { return }; sort.Strings(xs)`,
+      `COLLECT; sort.Strings(xs)`,
+    )
+  ) == "xs sorted_list"
+  expect findings_around(
+    each(
+      `if n > 0 { COLLECT }; sort.Strings(xs)`,
+      `for i := 0; i < n; i++ { COLLECT; if found { break } }; sort.Strings(xs)`,
+      `for range n { xs = nil; COLLECT; sort.Strings(xs); who = xs[0] }`,
+    )
+  ) == "xs sorted_list"
+}
+
+test "a list that may be used first is flagged" {
+  expect findings_around(
+    each(
+      `COLLECT; result = xs`,
+      `COLLECT; who = xs[0]; sort.Strings(xs)`,
+      `COLLECT; n = len(xs); sort.Strings(xs)`,
+      `COLLECT; if found { sort.Strings(xs) }`,
+      `COLLECT; sort.Strings(xs[1:])`,
+      `COLLECT; defer sort.Strings(xs)`,
+      `sort.Strings(xs); COLLECT`,
+      `COLLECT; ys := xs; sort.Strings(ys)`,
+      `COLLECT; if found { return xs }; sort.Strings(xs)`,
+      `COLLECT; if found { goto done }; sort.Strings(xs); done: result = xs`,
+      `if found { COLLECT } else { sort.Strings(xs) }`,
+      `for range n { result = xs; COLLECT }; sort.Strings(xs)`,
+      `for range n { COLLECT; if found { continue }; sort.Strings(xs) }; result = xs`,
+      `switch { case found: COLLECT; fallthrough; default: who = xs[0] }; sort.Strings(xs)`,
+      `peek := func() { who = xs[0] }; COLLECT; peek(); sort.Strings(xs)`,
+      `defer func() { result = xs }(); COLLECT; if found { return }; sort.Strings(xs)`,
+    )
+  ) == "xs unsorted_list"
+  expect findings_in(
+    "",
+    `func h(runs map[string]int) (xs []string) { `
+      + collect
+      + `; if found { return }; sort.Strings(xs); return }`,
+  ) == "xs unsorted_list"
+}
+
+test "a list in a field must stay the same list, and out of others' sight" {
+  fill = `for k := range runs { g.names = append(g.names, k) }; `
+  helpers = `func (g *Game) open() { who = g.names[0] }; func (g *Game) add() { g.total++ }`
+  expect findings_in(fill + `g.add(); sort.Strings(g.names)`, helpers) == "g.names sorted_list"
+  expect findings_in(
+    fill
+      + each("g.open()", "g = &Game\{}", "result = *g", "fmt.Println()")
+      + `; sort.Strings(g.names)`,
+    helpers,
+  ) == "g.names unsorted_list"
+}
+
+test "sorting doesn't make up for what else went wrong" {
+  expect findings_around(
+    `for k := range runs { if len(xs) < 3 { xs = append(xs, k) } }; sort.Strings(xs)`
+  ) == "xs read_midway"
+  expect findings_around(`for k := range runs { xs = append(xs, k); break }; sort.Strings(xs)`)
+    == "xs cut_short"
+  expect findings_around(`xs = g.names[:0]; COLLECT; sort.Strings(xs)`)
+    == "unknown_effect, xs sorted_list"
+  expect findings_in(
+    `var xs []float64; for _, d := range gaps { xs = append(xs, d) }; sort.Float64s(xs)`
+  ) == "xs sorted_floats"
+  expect findings_in(
+    `by := map[int][]string{}; for k, v := range runs { by[v] = append(by[v], k) }`
+  ) == "by unsorted_list, unknown_effect"
+  expect findings_in(`for _, p := range players { p.shots = append(p.shots, 4) }`)
+    == "unknown_effect, p.shots own_entry"
+}
+
+test "the library's ways to collect a map are judged too" {
+  expect findings_in(`for _, k := range slices.Sorted(maps.Keys(runs)) { who = k }`)
+    == "the list sorted_list"
+  expect findings_in(`result = slices.Sorted(maps.Values(gaps))`) == "the list sorted_floats"
+  expect findings_in(`xs := slices.Collect(maps.Keys(runs)); slices.Sort(xs)`) == "xs sorted_list"
+  expect findings_in(`xs := slices.Collect(maps.Values(runs)); n = xs[0]`) == "xs unsorted_list"
+}
