@@ -21,6 +21,7 @@ pub type Doubt = tie | signed_zero | not_a_number
 pub type Sorting =
   | full
   | missing  // It may be used before it's sorted.
+  | ties     // It's sorted, but different items can tie.
   | floats   // It's sorted, but 0 ties with -0, and a NaN may be anywhere.
   | unclear  // It's sorted by a comparison that isn't understood.
 

@@ -28,6 +28,7 @@ pub table Reason   | verdict: Verdict | explanation: Str {
   float_total      | :depends         | "NAME is a floating-point total, which rounds differently in each order"
   joined_text      | :depends         | "NAME is joined together in the order of the entries"
   unsorted_list    | :depends         | "NAME is in the order of the entries, and may be used before a sort"
+  partly_sorted    | :depends         | "NAME is sorted, but items that tie stay in no fixed order"
   sorted_floats    | :depends         | "NAME is sorted by floats, which leave 0, -0 and NaN in no fixed order"
   running_value    | :depends         | "NAME is worked out from its earlier value, one entry after another"
   last_wins        | :depends         | "NAME keeps the value from whichever entry sets it last"

@@ -69,6 +69,7 @@ fn reason_alone(access: Access) -> Reason? {
 pub table reason_for_list(sorting: Sorting) -> Reason {
   :full    => :sorted_list
   :missing => :unsorted_list
+  :ties    => :partly_sorted
   :floats  => :sorted_floats
   :unclear => :unclear_sort
 }

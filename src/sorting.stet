@@ -1,5 +1,6 @@
 // Follows a collected list from the end of its loop, to see whether it's fully sorted before any
 // other use. More may be appended to it on the way.
+import ./comparators { Sort, sorting_by }
 import ./effects { Effect, Sorting }
 import ./memory { Spot }
 import ./syntax { Expr, Function, Package, Statement, StatementId, TypeId }
@@ -113,8 +114,13 @@ fn Search.sort_by(self, edit walker: Walker, call: Expr) -> Sorting? {
     ("sort.Strings" | "sort.Ints" | "sort.Float64s" | "slices.Sort", [list]) if list == @list =>
       natural_sorting(package, list.type_id)
     ("sort.Sort" | "sort.Stable", [order]) => @sort_interface(package, order)
-    ("sort.Slice" | "sort.SliceStable" | "slices.SortFunc" | "slices.SortStableFunc", [list, _])
-      if list == @list => :unclear
+    (
+      "sort.Slice" | "sort.SliceStable" | "slices.SortFunc" | "slices.SortStableFunc",
+      [list, comparator],
+    ) if list == @list => {
+      takes_indexes = name.starts_with("sort.")
+      sorting_by(edit walker, Sort { list, spot: @spot, comparator, takes_indexes })
+    }
     else => none
   }
 }

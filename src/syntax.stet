@@ -194,3 +194,16 @@ pub fn Expr.without(self, parts: [Expr]) -> Expr {
 pub fn Package.is_exact(self, type_id: TypeId) -> Bool {
   @kind(type_id) is :integer | :string | :boolean
 }
+
+pub fn Package.variable(self, id: VariableId) -> Expr {
+  Expr { form: :variable(id), type_id: @variables[id].type_id, operands: [] }
+}
+
+pub fn Expr.field(self, field: Field) -> Expr {
+  Expr { form: :field(field), type_id: field.type_id, operands: [self] }
+}
+
+// A package's variable is numbered where it's first used, so it can be in any span.
+pub fn Package.declares(self, span: Span, id: VariableId) -> Bool {
+  span.first <= id < span.end and @variables[id].origin is not (:global | :imported)
+}

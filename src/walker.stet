@@ -205,10 +205,7 @@ fn Walker.unknown(edit self, what: Str) {
   })
 }
 
-fn Walker.is_local(self, id: VariableId) -> Bool {
-  @frame.locals.first <= id < @frame.locals.end
-    and @memory.package.variables[id].origin is not (:global | :imported)
-}
+fn Walker.is_local(self, id: VariableId) -> Bool { @memory.package.declares(@frame.locals, id) }
 
 // Says whether the place is made anew in each iteration. Another could only reach it by way of
 // shared memory that this one wrote, and that write and that read are effects themselves.

@@ -1,0 +1,136 @@
+// Decides whether a sort's comparison function puts every two different items in order.
+import ./comparisons { Comparison }
+import ./effects { Sorting }
+import ./memory { Spot }
+import ./ranking { Test }
+import ./syntax { Arm, Expr, Function, FunctionId, Package, Statement }
+import ./walker { Walker }
+
+pub data Sort {
+  list: Expr,
+  spot: Spot,
+  comparator: Expr,
+  takes_indexes: Bool,  // As sort.Slice's does. The one for slices.SortFunc takes the items.
+}
+
+type Reader {
+  package: read Package,
+  comparison: Comparison,
+  calls: List<FunctionId> = [],  // Those that are being read, so that recursion is noticed.
+  evaluated: List<Expr> = [],
+}
+
+// Each local variable that has been assigned, with its value.
+type Bindings = List<(Expr, Expr)>
+
+pub fn sorting_by(edit walker: Walker, sort: Sort) -> Sorting {
+  package = walker.memory.package
+  :function(id) = sort.comparator.form else return :unclear
+  function = package.functions[id]
+  item_type = package.types[sort.list.type_id].element else return :unclear
+  parameters = function.parameters.map(parameter => package.variable(parameter))
+  items = parameters.map(parameter => if sort.takes_indexes {
+    Expr { form: :element, type_id: item_type, operands: [sort.list, parameter] }
+  } else {
+    parameter
+  })
+
+  [first, second] = items else return :unclear
+
+  var reader = Reader { package, comparison: Comparison.new(package, [(second, first)]) }
+  goes_first = reader.read(function, function.body, []) else return :unclear
+  if not reader.evaluated.all(expr => walker.is_pure(expr)) { return :unclear }
+
+  // A column mustn't depend on where an item is, or on the list, which changes as it's sorted.
+  columns = reader.comparison.columns
+  for column in columns {
+    rest = column.second.without([second])
+    if parameters.any(parameter => rest.mentions(parameter)) { return :unclear }
+    for effect in walker.expr_effects(rest) {
+      if effect.deed is :access(access) and walker.memory.may_overlap(access.spot, sort.spot) {
+        return :unclear
+      }
+    }
+  }
+
+  ranks = ranking.ranks(goes_first, columns.size)
+  if ranking.answer_on_tie(goes_first, ranks) != false { return :unclear }
+  if columns.any(column => column.may_be_nan) { return :floats }
+  ranked = ranks.map(rank => columns[rank.column].first)
+  if covers(package, ranked, first) { :full } else { :ties }
+}
+
+// Says whether two items that tie in all the ranked columns can't be told apart.
+fn covers(package: Package, ranked: [Expr], part: Expr) -> Bool {
+  type = package.types[part.type_id]
+  if type.kind == :record {
+    return type.fields.all(field => covers(package, ranked, part.field(field)))
+  }
+
+  ranked.has(part) and package.is_exact(part.type_id)
+}
+
+// Returns the test of whether the block puts the first item before the second. It's none unless the
+// block only names values, branches and returns.
+fn Reader.read(edit self, function: Function, block: [Statement], bindings: Bindings) -> Test? {
+  statement = try block.first()
+  rest = block[1..]
+  match statement.action {
+    :give_back([value]) => @read_result(@evaluate(value, bindings))
+    :assign(targets, values) if targets.size == values.size => {
+      var named: Bindings = []
+      for index, target in targets {
+        :variable(id) = target.form else return none
+        if not @package.declares(function.locals, id) { return none }
+        named.insert(0, (target, @evaluate(values[index], bindings)))
+      }
+
+      @read(function, rest, named + bindings)
+    }
+    :branch(arms) | :breakable([Statement { action: :branch(arms), .. }]) =>
+      @read_arms(function, arms, rest, bindings)
+    else => none
+  }
+}
+
+fn Reader.read_arms(
+  edit self,
+  function: Function,
+  arms: [Arm],
+  rest: [Statement],
+  bindings: Bindings,
+) -> Test? {
+  arm = arms.first() else return @read(function, rest, bindings)
+  taken = try @read(function, arm.body, bindings)
+  if arm.condition.form == :constant("true") { return taken }
+  condition = @evaluate(arm.condition, bindings)
+  :choose(
+    try @comparison.test(condition),
+    taken,
+    try @read_arms(function, arms[1..], rest, bindings),
+  )
+}
+
+fn Reader.read_result(edit self, value: Expr) -> Test? {
+  if value.form is :call(id) {
+    if @calls.has(id) { return none }
+    callee = @package.functions[id]
+    var bindings: Bindings = []
+    for position, parameter in callee.parameters {
+      bindings.push((@package.variable(parameter), try value.operands.get(position)))
+    }
+
+    @calls.push(id)
+    test = @read(callee, callee.body, bindings)
+    _ = @calls.pop()
+    return test
+  }
+
+  if @package.kind(value.type_id) == :boolean { return @comparison.test(value) }
+  (try @comparison.sign(value)).negative
+}
+
+fn Reader.evaluate(edit self, expr: Expr, bindings: Bindings) -> Expr {
+  @evaluated.push(expr)
+  expr.replaced(bindings)
+}

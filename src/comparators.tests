@@ -1,0 +1,76 @@
+import ./samples { findings_in }
+
+const helpers = `
+  type Row struct { name string; runs int }
+  func byRuns(a, b Row) int { return cmp.Or(cmp.Compare(b.runs, a.runs), strings.Compare(a.name, b.name)) }
+  func (a Row) beats(b Row) bool { return a.runs > b.runs || a.runs == b.runs && a.name < b.name }
+  func (a Row) loops(b Row) bool { return b.loops(a) }
+  func counted(a Row) string { n++; return a.name }
+  `
+
+fn rows_sorted(sort: Str) -> Text {
+  findings_in(
+    `var xs []Row; for k, v := range runs { xs = append(xs, Row{k[:1], v}) }; ` + sort,
+    helpers,
+  )
+}
+
+fn rows_sorted_by(less: Str) -> Text {
+  rows_sorted("sort.Slice(xs, func(i, j int) bool \{ {less} })")
+}
+
+fn names_sorted_by(compare: Str) -> Text {
+  findings_in(
+    `var xs []string; for k := range runs { xs = append(xs, k) }; `
+      + "slices.SortFunc(xs, func(a, b string) int \{ {compare} })"
+  )
+}
+
+test "a comparison that covers the whole item sorts fully" {
+  expect rows_sorted_by(
+    each(
+      `if xs[i].runs != xs[j].runs { return xs[i].runs > xs[j].runs }; return xs[i].name < xs[j].name`,
+      `a, b := xs[i], xs[j]; if a.runs == b.runs { return a.name < b.name } else { return b.runs < a.runs }`,
+      `return xs[i].beats(xs[j])`,
+      `return xs[j].beats(xs[i])`,
+    )
+  ) == "xs sorted_list"
+  expect rows_sorted(`slices.SortStableFunc(xs, byRuns)`) == "xs sorted_list"
+  expect names_sorted_by(
+    each(
+      `return -strings.Compare(a, b)`,
+      `switch { case a < b: return -1; case a > b: return 1 }; return 0`,
+      `if c := cmp.Compare(gaps[b], gaps[a]); c != 0 { return c }; return cmp.Compare(a, b)`,
+    )
+  ) == "xs sorted_list"
+}
+
+test "a sort that leaves ties isn't full" {
+  expect rows_sorted_by(each(`return xs[i].runs > xs[j].runs`, `return false`))
+    == "xs partly_sorted"
+  expect names_sorted_by(
+    each(
+      `return cmp.Compare(runs[a], runs[b])`,
+      `return strings.Compare(strings.ToLower(a), strings.ToLower(b))`,
+    )
+  ) == "xs partly_sorted"
+  expect names_sorted_by(
+    `if gaps[a] < gaps[b] { return -1 }; if gaps[a] > gaps[b] { return 1 }; return cmp.Compare(a, b)`
+  ) == "xs sorted_floats"
+}
+
+test "a comparison that isn't a ranking is never accepted" {
+  expect rows_sorted_by(
+    each(
+      `return xs[i].runs > xs[j].runs || xs[i].name < xs[j].name`,
+      `return g.names[i] < g.names[j]`,
+      `return xs[i].runs >= xs[j].runs`,
+      `return xs[i].runs%xs[0].runs < xs[j].runs%xs[0].runs`,
+      `return xs[i].runs*i < xs[j].runs*i`,
+      `return xs[i].loops(xs[j])`,
+      `return counted(xs[i]) < counted(xs[j])`,
+      `n = i; return xs[i].beats(xs[j])`,
+    )
+  ) == "xs unclear_sort"
+  expect names_sorted_by(`return len(a) - len(b)`) == "xs unclear_sort"
+}
