@@ -3,7 +3,7 @@ import ./comparisons { Comparison }
 import ./effects { Sorting }
 import ./memory { Spot }
 import ./ranking { Test }
-import ./syntax { Arm, Expr, Function, FunctionId, Package, Statement }
+import ./syntax { Arm, Expr, Field, Function, FunctionId, Package, Statement }
 import ./walker { Walker }
 
 pub data Sort {
@@ -11,6 +11,7 @@ pub data Sort {
   spot: Spot,
   comparator: Expr,
   takes_indexes: Bool,  // As sort.Slice's does. The one for slices.SortFunc takes the items.
+  key_field: Field?,    // No two items have the same value in this field.
 }
 
 type Reader {
@@ -57,6 +58,7 @@ pub fn sorting_by(edit walker: Walker, sort: Sort) -> Sorting {
   if ranking.answer_on_tie(goes_first, ranks) != false { return :unclear }
   if columns.any(column => column.may_be_nan) { return :floats }
   ranked = ranks.map(rank => columns[rank.column].first)
+  if sort.key_field is some(field) and ranked.has(first.field(field)) { return :full }
   if covers(package, ranked, first) { :full } else { :ties }
 }
 

@@ -74,3 +74,32 @@ test "a comparison that isn't a ranking is never accepted" {
   ) == "xs unclear_sort"
   expect names_sorted_by(`return len(a) - len(b)`) == "xs unclear_sort"
 }
+
+// Sorts by name alone. FILL stands for a loop that adds a row for each key.
+fn sorted_by_name(body: Str) -> Text {
+  filled =
+    body.replace("FILL", `for k, v := range runs { if v > 0 { xs = append(xs, Row{k, v}) } }`)
+  findings_in(
+    filled + `; sort.Slice(xs, func(i, j int) bool { return xs[i].name < xs[j].name })`,
+    helpers,
+  )
+}
+
+test "a field that holds each entry's key settles every tie" {
+  expect sorted_by_name(each(`var xs []Row; n++; FILL`, `xs := make([]Row, 0, len(runs)); FILL`))
+    == "xs sorted_list"
+}
+
+test "a key that may be in the list twice doesn't" {
+  expect sorted_by_name(
+    each(
+      `xs := []Row{{"extras", 1}}; FILL`,
+      `var xs []Row; xs = append(xs, Row{}); FILL`,
+      `var xs []Row; FILL; FILL`,
+      `var xs []Row; for range 2 { FILL }`,
+      `var xs []Row; for k := range runs { for i := range 2 { xs = append(xs, Row{k, i}) } }`,
+      `var xs []Row; for k, v := range runs { xs = append(xs, Row{k, v}, Row{k, 0}) }`,
+      `var xs []Row; for k, v := range runs { k = k[:1]; xs = append(xs, Row{k, v}) }`,
+    )
+  ) == "xs partly_sorted"
+}

@@ -79,7 +79,7 @@ fn holder_of(expr: Expr) -> Holder? {
   }
 }
 
-fn has_goto(block: [Statement]) -> Bool {
+pub fn has_goto(block: [Statement]) -> Bool {
   var is_found = false
   for statement in block {
     if statement.action is :jump(:to_label) { return true }

@@ -2,8 +2,9 @@
 // other use. More may be appended to it on the way.
 import ./comparators { Sort, sorting_by }
 import ./effects { Effect, Sorting }
-import ./memory { Spot }
-import ./syntax { Expr, Function, Package, Statement, StatementId, TypeId }
+import ./memory { Memory, Spot }
+import ./ownership { has_goto }
+import ./syntax { Expr, Field, Function, Package, Statement, StatementId, TypeId }
 import ./walker { Walker }
 
 type Search {
@@ -13,12 +14,15 @@ type Search {
   way_there: List<Spot>,  // What's read to find the list, such as g for g.names.
   is_hidden: Bool,        // It's a local that no call can reach.
   may_return: Bool,       // Nothing sees it once the function has returned.
+  has_goto: Bool,
 }
 
-type Trail =
-  | before_loop
-  | unsorted(skips: List<StatementId>)  // A jump may have skipped to the end of these statements.
-  | ended(Sorting)
+type Trail = before_loop | unsorted(Unsorted) | ended(Sorting)
+
+type Unsorted {
+  skips: List<StatementId> = [],  // A jump may have skipped to the end of these statements.
+  key_field: Field?,              // Each item holds a different key of the map in this field.
+}
 
 // No statement has this id, so a jump to it never comes back.
 const out_of_function = 0
@@ -44,16 +48,27 @@ pub fn sorting_after(
     may_return = is_hidden and variable.origin != :result
   }
 
-  search = Search { loop_id, list, spot, way_there, is_hidden, may_return }
+  search = Search {
+    loop_id,
+    list,
+    spot,
+    way_there,
+    is_hidden,
+    may_return,
+    has_goto: has_goto(function.body),
+  }
+
   if search.follow(edit walker, function.body) is :ended(sorting) { sorting } else { :missing }
 }
 
 fn Search.follow(self, edit walker: Walker, block: [Statement]) -> Trail {
   var trail: Trail = :before_loop
-  for statement in block {
+  for index, statement in block {
     trail = match trail {
+      :before_loop if statement.id == @loop_id =>
+        :unsorted(Unsorted { key_field: @key_field(edit walker, block[..index], statement) })
       :before_loop => @leave(edit walker, statement)
-      :unsorted(skips) => @pass(edit walker, statement, skips)
+      :unsorted(state) => @pass(edit walker, statement, state)
       :ended(_) => return trail
     }
   }
@@ -63,32 +78,84 @@ fn Search.follow(self, edit walker: Walker, block: [Statement]) -> Trail {
 
 // Follows the list out of a statement, if the loop is in it.
 fn Search.leave(self, edit walker: Walker, statement: Statement) -> Trail {
-  if statement.id == @loop_id { return :unsorted([]) }
   var trail: Trail = :before_loop
   statement.each_block(block => if trail == :before_loop { trail = @follow(edit walker, block) })
 
   // An outer loop may run any of its statements again, before it ends.
-  if statement.action is :repeat(_) | :range(_) and trail is :unsorted(skips) {
-    trail = @pass(edit walker, statement, skips)
+  if statement.action is :repeat(_) | :range(_) and trail is :unsorted(state) {
+    trail = @pass(edit walker, statement, state)
   }
 
-  :unsorted(skips) = trail else return trail
-  :unsorted(skips.filter(id => id != statement.id))
+  if edit trail is :unsorted(state) { state.skips.retain(id => id != statement.id) }
+  trail
 }
 
-fn Search.pass(self, edit walker: Walker, statement: Statement, skips: List<StatementId>) -> Trail {
-  if statement.action is :evaluate(call) and @sort_by(edit walker, call) is some(sorting) {
-    return :ended(if skips.is_empty() { sorting } else { :missing })
+fn Search.pass(self, edit walker: Walker, statement: Statement, state: Unsorted) -> Trail {
+  if statement.action is :evaluate(call)
+      and @sort_by(edit walker, call, state.key_field) is some(sorting) {
+    return :ended(if state.skips.is_empty() { sorting } else { :missing })
   }
 
   effects = walker.statement_effects(statement)
   if effects.any(effect => @is_use(walker, effect)) { return :ended(:missing) }
-  :unsorted(skips + @jumps_in(statement).filter(id => id < statement.id))
+  :unsorted(Unsorted {
+    skips: state.skips + @jumps_in(statement).filter(id => id < statement.id),
+    key_field: if effects.any(effect => @is_append(effect)) { none } else { state.key_field },
+  })
+}
+
+// Returns the field that holds the key, if the list is empty before the loop, and each entry adds
+// at most one struct literal to it.
+fn Search.key_field(self, edit walker: Walker, before: [Statement], map_loop: Statement) -> Field? {
+  :range(range) = map_loop.action else panic("a loop over a map is a range")
+  key = try range.key
+  Memory { package, ownership } = walker.memory
+  if @has_goto or not ownership.never_changes(key) { return none }
+  if not package.is_exact(package.variables[key].type_id) { return none }
+
+  latest = try before.last_where(statement => {
+    walker.statement_effects(statement).any(effect => @is_use(walker, effect) or @is_append(effect))
+  })
+
+  :assign([target], [value]) = latest.action else return none
+  if target != @list or not is_empty_list(value) { return none }
+
+  if walker.statement_effects(map_loop).count(effect => @is_append(effect)) != 1 { return none }
+  [item] = @items_appended(range.body) else return none
+  :literal(_, fields) = item.form else return none
+  fields.get(try item.operands.find(package.variable(key)))
+}
+
+// Leaves out what inner loops and calls append.
+fn Search.items_appended(self, block: [Statement]) -> List<Expr> {
+  var items = List<Expr>()
+  for statement in block {
+    match statement.action {
+      :assign([target], [value]) if target == @list =>
+        items.extend(value.appended_to(target) else [])
+      :repeat(_) | :range(_) => {}
+      else => statement.each_block(inner => items.append(@items_appended(inner)))
+    }
+  }
+
+  items
+}
+
+fn is_empty_list(value: Expr) -> Bool {
+  match (value.form, value.operands[..]) {
+    (:constant(_) | :literal(_, _), []) => true
+    (:builtin("make"), [size, ..]) => size.form == :constant("0")
+    else => false
+  }
+}
+
+fn Search.is_append(self, effect: Effect) -> Bool {
+  effect.deed is :access(access) and access.act is :append(list, _) and list == @list
 }
 
 fn Search.is_use(self, walker: Walker, effect: Effect) -> Bool {
   :access(access) = effect.deed else return not @is_hidden
-  if access.act is :append(list, _) and list == @list { return false }
+  if @is_append(effect) { return false }
   walker.memory.may_overlap(access.spot, @spot)
     or (access.act.is_write()
       and @way_there.any(spot => walker.memory.may_overlap(access.spot, spot)))
@@ -107,7 +174,7 @@ fn Search.jumps_in(self, statement: Statement) -> List<StatementId> {
 }
 
 // Returns none if the call isn't a sort of the whole list.
-fn Search.sort_by(self, edit walker: Walker, call: Expr) -> Sorting? {
+fn Search.sort_by(self, edit walker: Walker, call: Expr, key_field: Field?) -> Sorting? {
   package = walker.memory.package
   :library(name) = call.form else return none
   match (name[..], call.operands[..]) {
@@ -119,7 +186,7 @@ fn Search.sort_by(self, edit walker: Walker, call: Expr) -> Sorting? {
       [list, comparator],
     ) if list == @list => {
       takes_indexes = name.starts_with("sort.")
-      sorting_by(edit walker, Sort { list, spot: @spot, comparator, takes_indexes })
+      sorting_by(edit walker, Sort { list, spot: @spot, comparator, takes_indexes, key_field })
     }
     else => none
   }
