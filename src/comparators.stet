@@ -45,7 +45,7 @@ pub fn sorting_by(edit walker: Walker, sort: Sort) -> Sorting {
   // A column mustn't depend on where an item is, or on the list, which changes as it's sorted.
   columns = reader.comparison.columns
   for column in columns {
-    rest = column.second.without([second])
+    rest = column.second.without(items[1..])
     if parameters.any(parameter => rest.mentions(parameter)) { return :unclear }
     for effect in walker.expr_effects(rest) {
       if effect.deed is :access(access) and walker.memory.may_overlap(access.spot, sort.spot) {
@@ -87,7 +87,7 @@ fn Reader.read(edit self, function: Function, block: [Statement], bindings: Bind
         named.insert(0, (target, @evaluate(values[index], bindings)))
       }
 
-      @read(function, rest, named + bindings)
+      @read(function, rest, named + copy bindings)
     }
     :branch(arms) | :breakable([Statement { action: :branch(arms), .. }]) =>
       @read_arms(function, arms, rest, bindings)

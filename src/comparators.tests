@@ -103,3 +103,16 @@ test "a key that may be in the list twice doesn't" {
     )
   ) == "xs partly_sorted"
 }
+
+test "a named result can be sorted by a function literal" {
+  function = `
+    func h(runs map[string]int, other []string) (xs []string) {
+      for k := range runs { xs = append(xs, k) }
+      sort.Slice(xs, func(i, j int) bool { return xs[i] < xs[j] })
+      return xs
+    }
+    `
+  expect findings_in("", function) == "xs sorted_list"
+  expect findings_in("", function.replace("return xs\n", "return other\n"))
+    == "unknown_effect, xs sorted_list"
+}

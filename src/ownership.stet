@@ -1,6 +1,6 @@
 // Works out which variables and fields own the map, the slice or the object that they refer to.
 // Two owners never refer to the same one, which tells apart two maps of the same type.
-import ./syntax { Expr, Package, Statement, VariableId }
+import ./syntax { Expr, Function, Package, Statement, VariableId }
 
 // Fields go by their names alone, since one struct type can be converted to another.
 pub type Holder = variable(VariableId) | field(Text)
@@ -25,15 +25,11 @@ pub fn Ownership.new(package: Package) -> Ownership {
   var ownership = Ownership {}
   for id, variable in package.variables {
     if variable.origin == :imported { ownership.addressed.add(id) }
-
-    // A deferred function can see what a return statement puts in a result.
-    is_given = variable.origin is :imported | :parameter
-    if is_given or (variable.origin == :result and variable.is_captured) {
-      ownership.borrowers.add(:variable(id))
-    }
+    if variable.origin is :imported | :parameter { ownership.borrowers.add(:variable(id)) }
   }
 
   for function in package.functions {
+    ownership.scan_returns(package, function, function.body)
     ownership.scan_block(package, function.body, if has_goto(function.body) { 0 } else { none })
   }
 
@@ -87,6 +83,20 @@ pub fn has_goto(block: [Statement]) -> Bool {
   }
 
   is_found
+}
+
+// A deferred function can see what a return statement puts in a result.
+fn Ownership.scan_returns(edit self, package: Package, function: Function, block: [Statement]) {
+  for statement in block {
+    statement.each_block(inner => @scan_returns(package, function, inner))
+    :give_back(values) = statement.action else continue
+    for position, id in function.results {
+      is_kept = values.is_empty()
+        or (values.size == function.results.size
+          and (is_fresh(values[position]) or values[position] == package.variable(id)))
+      if package.variables[id].is_captured and not is_kept { @borrowers.add(:variable(id)) }
+    }
+  }
 }
 
 // What a loop leaks has leaked before its next iteration, so it counts from `repeats_from`.

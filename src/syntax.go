@@ -485,7 +485,7 @@ func (t *translator) define(id Int, name string, at ast.Node, signature *types.S
 		out.Parameters = append(out.Parameters, t.declare(parameter, OriginParameter))
 	}
 	for result := range signature.Results().Variables() {
-		t.declare(result, OriginResult)
+		out.Results = append(out.Results, t.declare(result, OriginResult))
 	}
 	out.Body = t.block(body.List...)
 	out.Locals.End = len(t.out.Variables)

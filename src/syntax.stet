@@ -74,6 +74,7 @@ pub data Function {
   name: Text,
   file: Text,
   parameters: List<VariableId>,
+  results: List<VariableId>,
   locals: Span,
   body: List<Statement>,
 }
