@@ -1,11 +1,61 @@
 // Judges a loop by its effects. The order can't matter if any two iterations can be swapped, and
 // they can if no write of one clashes with what the other does.
 import ./effects { Access, Act, Effect, Sorting, commute }
-import ./findings { Class, Finding, Reason }
+import ./findings { Class, Finding, Reason, verdict }
 import ./memory { Memory }
 import ./syntax { Action }
 
+// What the spec never accepts. A total or a list that each entry has to itself is left out.
+spec fn must_flag(effect: Effect) -> Bool {
+  match effect.deed {
+    :unknown(_) | :draw => true
+    :exit(ending) => ending is none
+    :access(access) => access.pin is none | some(:shared_pointer) and match access.act {
+      :float_total => true
+      :append(_, sorting) => sorting != :full
+      else => false
+    }
+  }
+}
+
+// The loop only reads, and adds to whole numbers that it doesn't otherwise use.
+spec fn is_plain_total(memory: Memory, effects: [Effect]) -> Bool {
+  every a in effects {
+    a.deed is :access(total)
+      and total.act is :look | :visit | :combine(:add)
+      and every b in effects {
+        if b.deed is :access(other)
+            and total.act is :combine(_)
+            and memory.may_overlap(total.spot, other.spot) {
+          other.act == total.act and other.spot.value_type() == total.spot.value_type()
+        }
+      }
+  }
+}
+
+spec fn interferes(memory: Memory, a: Effect, b: Effect) -> Bool {
+  match (a.deed, b.deed) {
+    (:exit(one), :exit(other)) => one != other
+    (:access(write), :exit(_)) => write.act is not (:look | :visit)
+    (:access(write), :access(other)) => write.act is not (:look | :visit)
+      and memory.may_overlap(write.spot, other.spot)
+      and not commute(write.act, other.act)
+      and (write.pin != other.pin or write.pin is none | some(:shared_pointer))
+    else => false
+  }
+}
+
 pub fn judge(memory: Memory, effects: [Effect]) -> List<Finding> {
+  claim if effects.any(effect => must_flag(effect)) { verdict(result) != :harmless }
+  claim if is_plain_total(memory, effects) { verdict(result) == :harmless }
+
+  // In a harmless loop, no iteration can get in another's way, or end it before another's writes.
+  claim if verdict(result) == :harmless {
+    every a in effects {
+      every b in effects { not interferes(memory, a, b) }
+    }
+  }
+
   effects.filter_map(effect => finding_for(memory, effect, effects))
 }
 
