@@ -1,0 +1,18 @@
+#!/bin/sh
+# Has Go itself run made-up loops in every order, and fails if one that $PROGRAM calls harmless has
+# two outcomes. SEED and COUNT choose other loops.
+set -eu
+cp "$(dirname "$0")"/oracle/* .
+export GOCACHE="${GOCACHE:-$PWD/cache}"
+go run generate.go "${SEED:-1}" "${COUNT:-1500}" > loops.txt
+
+mkdir game ordered
+cat game.go.txt loops.txt > game/game.go
+status=0
+"$PROGRAM" game > report.txt || status=$?
+test "$status" = 1
+
+# The same code, with each loop's order under the control of replay.go.
+sed -E 's/range (runs|players) \{/range inOrder(\1) {/' game/game.go > ordered/game.go
+cp replay.go.txt ordered/replay.go
+go run -gcflags='-N -l' ordered/game.go ordered/replay.go

@@ -1,0 +1,98 @@
+//go:build ignore
+
+// Prints the rest of game.go.txt: functions that each have one loop over a map.
+package main
+
+import (
+	"fmt"
+	"math/rand"
+	"os"
+	"regexp"
+	"strconv"
+)
+
+// Each $NAME is replaced by one of its choices.
+var grammar = map[string][]string{
+	"LOOP": {
+		"for k, v := range runs { p := players[k]; $BODY }",
+		"for k, v := range runs { p := &Player{name: k}; $BODY }",
+		"for _, p := range players { k, v := p.name, p.runs; $BODY }",
+		"for k, p := range players { v := len(k); $BODY }",
+	},
+	"BODY":  {"d := g.gaps[k]; _, _, _, _ = k, v, p, d; $STEPS"},
+	"STEPS": {"$STEP", "$STEP", "$STEP; $STEP", "$STEP; $STEP; $STEP"},
+	"STEP": {
+		"$TOTAL $OP= $INT", "$TOTAL += $INT", "$TOTAL++", "a = $INT $OP a", "a = a $OP v $OP $INT",
+		"$TOTAL = $INT", "a = max(a, $INT)", "a = min(a, $INT)", "a, b = a+v, b+$INT",
+		"f += d", "f = math.Min(f, d)", "f = max(f, d)", "p.x += d", "who += k", "who = $TEXT",
+		"found = found || $TEST", "found = true", "found = false", "out[$TEXT] = $INT",
+		"delete($MAP, $TEXT)", "$MAP[k] = $INT", "put($MAP, $TEXT, $INT)", "bump(&$NUMBER, $INT)",
+		"g.add($INT)", "g.offer($TEXT, $INT)", "p.tire()", "g.star.tire()", "p.name = $TEXT",
+		"$APPEND", "$APPEND", "$APPEND", "$CONTEST", "$CONTEST", "$CONTEST", "$CONTEST", "$CONTEST",
+		"if $TEST { $STEP }", "if $TEST { $STEP } else { $STEP }", "if $TEST { $EXIT }",
+		"if $TEST { $STEP; $EXIT }", "for range 2 { $STEP }", "{ v := $INT; _ = v; $STEP }",
+		"switch v { case 1: $STEP; fallthrough; case 2: $STEP }", "k = $TEXT",
+	},
+	"APPEND": {"xs = append(xs, $TEXT)", "rows = append(rows, Row{$TEXT, $INT})", "g.names = append(g.names, k)"},
+	"EXIT":   {"break", "continue", "return $TEXT", `return "hit"`},
+	"CONTEST": {
+		"if v $ORDER a { a = v }", "if d $ORDER f { f = d }", "if v $ORDER a { $PRIZES }",
+		"if v $ORDER out[k[:1]] { out[k[:1]] = v }", "if $TEST && $BEATS { $PRIZES }",
+		"if $BEATS { $PRIZES }", "if $BEATS { $PRIZES }", "if !found || $BEATS { found = true; $PRIZES }",
+		"if v $ORDER a { $PRIZES } else if v $SAME a && k $ORDER who { who = k }",
+		"if $FIRST d $ORDER f || d $SAME f && k $ORDER who { f, who, found = d, k, true }",
+	},
+	"FIRST":  {"", "", "!found ||"},
+	"BEATS":  {"(v $ORDER a || v $SAME a && k $ORDER who)", "(v < a || v == a && k < who)", "(k $ORDER who)"},
+	"PRIZES": {"a, who = v, k", "a, who = v, k", "a, who, b = v, k, $INT", "a = v", "who = k"},
+	"ORDER":  {"<", ">", "<", ">", "<=", ">="},
+	"SAME":   {"==", "==", "==", "!=", "<="},
+	"OP":     {"+", "+", "-", "*", "|", "&", "^", "&^"},
+	"NUMBER": {"a", "b", "g.total", "p.runs"},
+	"TOTAL":  {"$NUMBER", "$NUMBER", "$MAP[$TEXT]", "g.star.runs", "*q", "slots[v&3]"},
+	"MAP":    {"out", "out", "runs", "other"},
+	"INT":    {"v", "v", "v", "v", "3", "len(k)", "$TOTAL", "len($MAP)", "len(xs)", "$CALL"},
+	"CALL":   {"g.peek()", "g.next()", "g.rng.Intn(6)", "rand.New(rand.NewSource(int64(v))).Intn(6)"},
+	"TEXT":   {"k", "k", "k", "k[:1]", `"ab"`, "who", "p.name"},
+	"TEST":   {"v > 1", "v == 1", `k != "ab"`, "$INT < 2", "found"},
+	"AFTER":  {"$USE; $SORT_NAMES; $SORT_ROWS; sort.Strings(g.names)"},
+	"USE":    {"", "", "", "", "b++", "who = show(xs, rows, g.names)", "if a > 0 { return show(b) }"},
+	"SORT_NAMES": {
+		"sort.Strings(xs)", "slices.Sort(xs)", "if a > 0 { sort.Strings(xs) }",
+		"slices.SortFunc(xs, func(x, y string) int { return cmp.Or($COMPARE, $COMPARE) })",
+	},
+	"COMPARE": {"cmp.Compare(y, x)", "cmp.Compare(g.gaps[x], g.gaps[y])", "cmp.Compare(len(x), len(y))"},
+	"SORT_ROWS": {
+		"sort.Slice(rows, func(i, j int) bool { x, y := rows[i], rows[j]; $LESS })",
+	},
+	"LESS": {
+		"return x.name $ORDER y.name", "return x.runs $ORDER y.runs",
+		"if x.runs != y.runs { return x.runs $ORDER y.runs }; return x.name $ORDER y.name",
+		"return x.runs $ORDER y.runs || x.runs $SAME y.runs && x.name $ORDER y.name",
+	},
+	"POINTEE": {"&a", "&g.total", "&g.star.runs", "new(int)", "&slots[1]"},
+}
+
+const function = "func(runs, other map[string]int, players map[string]*Player, g *Game) string { " +
+	"var a, b int; var f float64; var who string; var found bool; var slots [4]int; " +
+	"var xs []string; var rows []Row; out := map[string]int{}; q := $POINTEE; a = len(other) - 2; " +
+	"$LOOP; $AFTER; return show(a, b, f, who, found, slots, xs, rows, out, *q) },"
+
+var name = regexp.MustCompile(`\$[A-Z_]+`)
+
+func expand(text string, rng *rand.Rand) string {
+	return name.ReplaceAllStringFunc(text, func(found string) string {
+		choices := grammar[found[1:]]
+		return expand(choices[rng.Intn(len(choices))], rng)
+	})
+}
+
+func main() {
+	seed, _ := strconv.Atoi(os.Args[1])
+	count, _ := strconv.Atoi(os.Args[2])
+	rng := rand.New(rand.NewSource(int64(seed)))
+	for range count {
+		fmt.Println(expand(function, rng))
+	}
+	fmt.Println("}")
+}
