@@ -8,7 +8,7 @@ pub fn report(loops: [Loop]) -> Text {
     group = loops.filter(found => verdict(found.findings) == wanted)
     for found in group { text.add(describe(found, wanted)) }
     if not group.is_empty() { text.add("\n") }
-    counts.push("{group.size} {wanted.adjective}")
+    counts.push("{group.size.with_commas()} {wanted.adjective}")
   }
 
   text + "{loops.size.with_noun("loop", "loops")} over maps: {counts.join(", ")}\n"

@@ -48,11 +48,9 @@ func bucket(t types.Type) string {
 	case *types.Named:
 		return t.Obj().Name()
 	case *types.Struct:
-		names := ""
-		for i := range t.NumFields() {
-			names += t.Field(i).Name() + ","
+		if t.NumFields() > 0 {
+			return t.Field(0).Name() + "," + strconv.Itoa(t.NumFields())
 		}
-		return names
 	case interface{ Elem() types.Type }:
 		return "*" + bucket(t.Elem())
 	}
