@@ -37,6 +37,27 @@ fn Walker.walk_pair(edit self, target: Expr, value: Expr) {
   @write(act, target)
 }
 
+// Recognizes `xs[i] = e; i++`, which collects into a list that already has its length. Returns
+// false, having recorded nothing, for any other two statements.
+fn Walker.walk_fill(edit self, first: Statement, second: Statement) -> Bool {
+  :assign([target], [value]) = first.action else return false
+  (:element, [list, counter]) = (target.form, target.operands[..]) else return false
+  one = Expr { form: :constant("1"), type_id: counter.type_id, operands: [] }
+  next = Expr { form: :operator("+"), type_id: counter.type_id, operands: [counter, one] }
+  if second.action != :assign([counter], [next]) or counter.form is not :variable(_) {
+    return false
+  }
+
+  if not @frame.is_loop or not @is_fixed(target) or not @is_pure(list) { return false }
+
+  @enter(first)
+  @walk(list)
+  @walk(value)
+  @touch_inside(:fill(list, counter, :missing), list)
+  @touch(:advance(list), counter)
+  true
+}
+
 fn Walker.combine(edit self, operator: Operator, target: Expr) {
   if operator.is_extreme { return @write(:combine(operator), target) }
   match @memory.package.kind(target.type_id) {

@@ -8,7 +8,7 @@ import ./walker { Walker }
 
 pub data Sort {
   list: Expr,
-  spot: Spot,
+  spots: List<Spot>,
   comparator: Expr,
   takes_indexes: Bool,  // As sort.Slice's does. The one for slices.SortFunc takes the items.
   key_field: Field?,    // No two items have the same value in this field.
@@ -48,7 +48,8 @@ pub fn sorting_by(edit walker: Walker, sort: Sort) -> Sorting {
     rest = column.second.without(items[1..])
     if parameters.any(parameter => rest.mentions(parameter)) { return :unclear }
     for effect in walker.expr_effects(rest) {
-      if effect.deed is :access(access) and walker.memory.may_overlap(access.spot, sort.spot) {
+      if effect.deed is :access(access)
+          and sort.spots.any(spot => walker.memory.may_overlap(access.spot, spot)) {
         return :unclear
       }
     }

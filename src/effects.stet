@@ -32,12 +32,14 @@ pub type Act =
   | float_total
   | join_text
   | append(list: Expr?, sorting: Sorting)  // It has no list if that differs from entry to entry.
-  | fold                                   // Any other value that's worked out from the old one.
-  | set(Expr)                              // A value that's the same in every iteration.
-  | store                                  // Any other value.
-  | win(StatementId, position: Int)        // What a contest keeps, where its ranking settles that.
-  | unsettled(Doubt)                       // What a contest keeps otherwise.
-  | remove                                 // It deletes a map's entry.
+  | fill(list: Expr, counter: Expr, sorting: Sorting)  // The first half of `xs[i] = e; i++`.
+  | advance(list: Expr)  // The second half.
+  | fold  // Any other value that's worked out from the old one.
+  | set(Expr)  // A value that's the same in every iteration.
+  | store  // Any other value.
+  | win(StatementId, position: Int)  // What a contest keeps, where its ranking settles that.
+  | unsettled(Doubt)  // What a contest keeps otherwise.
+  | remove  // It deletes a map's entry.
 
 // How an access is tied to the iteration's own entry.
 pub type Pin =
@@ -77,7 +79,7 @@ pub fn Effect.only_looks(self) -> Bool { @deed is :access(access) and not access
 pub fn commute(a: Act, b: Act) -> Bool {
   match a {
     :look | :visit => not b.is_write()
-    :combine(_) | :set(_) | :win(_, _) | :remove => a == b
+    :combine(_) | :set(_) | :win(_, _) | :fill(_, _, _) | :advance(_) | :remove => a == b
     :append(_, _) => b is :append(_, _)  // Sorting makes up for the order.
     :float_total | :join_text | :fold | :store | :unsettled(_) => false
   }

@@ -59,8 +59,13 @@ fn check_range(
 ) -> List<Finding> {
   var effects = walker.loop_effects(statement, range)
   for edit effect in effects {
-    if edit effect.deed is :access(access) and access.act is :append(some(list), _) {
-      access.act = :append(list, sorting_after(edit walker, function, statement.id, list))
+    :access(access) = edit effect.deed else continue
+    access.act = match access.act {
+      :append(some(list), _) =>
+        :append(list, sorting_after(edit walker, function, statement.id, list, false))
+      :fill(list, counter, _) =>
+        :fill(list, counter, sorting_after(edit walker, function, statement.id, list, true))
+      else => continue
     }
   }
 

@@ -12,7 +12,7 @@ spec fn must_flag(effect: Effect) -> Bool {
     :exit(ending) => ending is none
     :access(access) => access.pin is none | some(:shared_pointer) and match access.act {
       :float_total => true
-      :append(_, sorting) => sorting != :full
+      :append(_, sorting) | :fill(_, _, sorting) => sorting != :full
       else => false
     }
   }
@@ -104,7 +104,8 @@ fn reason_alone(access: Access) -> Reason? {
     :combine(operator) => if operator.is_extreme { :extreme } else { :whole_total }
     :float_total => :float_total
     :join_text => :joined_text
-    :append(_, sorting) => reason_for_list(sorting)
+    :append(_, sorting) | :fill(_, _, sorting) => reason_for_list(sorting)
+    :advance(_) => :whole_total
     :fold => :running_value
     :set(_) => :same_value
     :store => :last_wins
@@ -134,13 +135,13 @@ pub fn class_of(effect: Effect) -> Class {
 }
 
 fn class_of_access(access: Access) -> Class {
-  is_entry = access.spot.base == :entry
+  is_item = access.spot.base is :entry | :element and access.spot.path.is_empty()
   match access.act {
-    :store | :set(_) if is_entry => :collecting
+    :store | :set(_) if is_item => :collecting
     :store | :float_total | :fold if access.pin is not none => :updating
     :combine(operator) if operator.is_extreme => :choosing
-    :combine(_) | :float_total | :fold => :counting
-    :join_text | :append(_, _) => :collecting
+    :combine(_) | :advance(_) | :float_total | :fold => :counting
+    :join_text | :append(_, _) | :fill(_, _, _) => :collecting
     :store | :win(_, _) | :unsettled(_) => :choosing
     :set(_) | :remove | :look | :visit => :updating
   }

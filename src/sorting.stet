@@ -10,10 +10,11 @@ import ./walker { Walker }
 type Search {
   loop_id: StatementId,
   list: Expr,
-  spot: Spot,
+  spots: List<Spot>,      // Where the collected order can be seen.
   way_there: List<Spot>,  // What's read to find the list, such as g for g.names.
   is_hidden: Bool,        // It's a local that no call can reach.
   may_return: Bool,       // Nothing sees it once the function has returned.
+  is_filled: Bool,
   has_goto: Bool,
 }
 
@@ -27,20 +28,28 @@ type Unsorted {
 // No statement has this id, so a jump to it never comes back.
 const out_of_function = 0
 
+// A list that `is_filled` had its elements written in place, where another slice may see them.
 pub fn sorting_after(
   edit walker: Walker,
   function: Function,
   loop_id: StatementId,
   list: Expr,
+  is_filled: Bool,
 ) -> Sorting {
   memory = walker.memory
-  spot = memory.spot(list, Int.max_value()) else panic("what's assigned is a place")
+  variable_spot = memory.spot(list, Int.max_value()) else return :missing
+  spots: List<Spot> = if is_filled {
+    [variable_spot, memory.spot_inside(list, Int.max_value()) else panic("a list is a slice")]
+  } else {
+    [variable_spot]
+  }
+
   way_there = walker.expr_effects(list).filter_map(effect => {
     if effect.deed is :access(access) { access.spot } else { none }
   })
 
   var is_hidden = false, may_return = false
-  if spot.base is :variable(id) {
+  if not is_filled and variable_spot.base is :variable(id) {
     variable = memory.package.variables[id]
     is_hidden = variable.origin is not (:global | :imported)
       and not variable.is_captured
@@ -51,10 +60,11 @@ pub fn sorting_after(
   search = Search {
     loop_id,
     list,
-    spot,
+    spots,
     way_there,
     is_hidden,
     may_return,
+    is_filled,
     has_goto: has_goto(function.body),
   }
 
@@ -155,8 +165,8 @@ fn Search.is_append(self, effect: Effect) -> Bool {
 
 fn Search.is_use(self, walker: Walker, effect: Effect) -> Bool {
   :access(access) = effect.deed else return not @is_hidden
-  if @is_append(effect) { return false }
-  walker.memory.may_overlap(access.spot, @spot)
+  if @is_append(effect) and not @is_filled { return false }
+  @spots.any(spot => walker.memory.may_overlap(access.spot, spot))
     or (access.act.is_write()
       and @way_there.any(spot => walker.memory.may_overlap(access.spot, spot)))
 }
@@ -186,7 +196,7 @@ fn Search.sort_by(self, edit walker: Walker, call: Expr, key_field: Field?) -> S
       [list, comparator],
     ) if list == @list => {
       takes_indexes = name.starts_with("sort.")
-      sorting_by(edit walker, Sort { list, spot: @spot, comparator, takes_indexes, key_field })
+      sorting_by(edit walker, Sort { list, spots: @spots, comparator, takes_indexes, key_field })
     }
     else => none
   }

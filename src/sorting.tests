@@ -93,3 +93,20 @@ test "the library's ways to collect a map are judged too" {
   expect findings_in(`xs := slices.Collect(maps.Keys(runs)); slices.Sort(xs)`) == "xs sorted_list"
   expect findings_in(`xs := slices.Collect(maps.Values(runs)); n = xs[0]`) == "xs unsorted_list"
 }
+
+test "a list that's filled in place is collected too" {
+  fill = `xs := make([]string, len(runs)); i := 0; for k := range runs { xs[i] = k; i++; MORE }; `
+  expect findings_in(
+    fill.replace("MORE", "")
+      + each(`sort.Strings(xs)`, `sort.Slice(xs, func(a, b int) bool { return xs[a] > xs[b] })`)
+  ) == "xs sorted_list, i whole_total"
+  expect findings_in(
+    fill.replace("MORE", "")
+      + each(`who = xs[0]; sort.Strings(xs)`, `xs = append(xs, ""); sort.Strings(xs)`)
+  ) == "xs unsorted_list, i whole_total"
+  expect findings_in(fill.replace("MORE", `if k == "" { i++ }`) + `sort.Strings(xs)`)
+    == "i mixed_changes, xs sorted_list"
+  expect findings_in(
+    `xs := g.names; i := 0; for k := range runs { xs[i] = k; i++ }; who = g.names[0]; sort.Strings(xs)`
+  ) == "xs unsorted_list, i whole_total"
+}

@@ -74,7 +74,16 @@ pub fn Walker.is_pure(edit self, expr: Expr) -> Bool {
 
 fn Walker.walk_block(edit self, block: [Statement]) {
   start = @ending_start(block)
-  for statement in block[..start] { @walk_statement(statement) }
+  var at = 0
+  while at < start {
+    if at + 1 < start and @walk_fill(block[at], block[at + 1]) {
+      at += 2
+    } else {
+      @walk_statement(block[at])
+      at += 1
+    }
+  }
+
   @walk_ending(block[start..])
 }
 

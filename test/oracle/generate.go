@@ -33,8 +33,9 @@ var grammar = map[string][]string{
 		"if $TEST { $STEP; $EXIT }", "for range 2 { $STEP }", "{ v := $INT; _ = v; $STEP }",
 		"switch v { case 1: $STEP; fallthrough; case 2: $STEP }", "k = $TEXT",
 	},
-	"APPEND": {"xs = append(xs, $TEXT)", "rows = append(rows, Row{$TEXT, $INT})", "g.names = append(g.names, k)"},
-	"EXIT":   {"break", "continue", "return $TEXT", `return "hit"`},
+	"APPEND": {"xs = append(xs, $TEXT)", "rows = append(rows, Row{$TEXT, $INT})", "g.names = append(g.names, k)",
+		"ys[b] = $TEXT; b++"},
+	"EXIT": {"break", "continue", "return $TEXT", `return "hit"`},
 	"CONTEST": {
 		"if v $ORDER a { a = v }", "if d $ORDER f { f = d }", "if v $ORDER a { $PRIZES }",
 		"if v $ORDER out[k[:1]] { out[k[:1]] = v }", "if $TEST && $BEATS { $PRIZES }",
@@ -55,8 +56,8 @@ var grammar = map[string][]string{
 	"CALL":   {"g.peek()", "g.next()", "g.rng.Intn(6)", "rand.New(rand.NewSource(int64(v))).Intn(6)"},
 	"TEXT":   {"k", "k", "k", "k[:1]", `"ab"`, "who", "p.name"},
 	"TEST":   {"v > 1", "v == 1", `k != "ab"`, "$INT < 2", "found"},
-	"AFTER":  {"$USE; $SORT_NAMES; $SORT_ROWS; sort.Strings(g.names)"},
-	"USE":    {"", "", "", "", "b++", "who = show(xs, rows, g.names)", "if a > 0 { return show(b) }"},
+	"AFTER":  {"$USE; $SORT_NAMES; $SORT_ROWS; sort.Strings(g.names); sort.Strings(ys)"},
+	"USE":    {"", "", "", "", "b++", "who = show(xs, ys, rows, g.names)", "if a > 0 { return show(b) }"},
 	"SORT_NAMES": {
 		"sort.Strings(xs)", "slices.Sort(xs)", "if a > 0 { sort.Strings(xs) }",
 		"slices.SortFunc(xs, func(x, y string) int { return cmp.Or($COMPARE, $COMPARE) })",
@@ -75,8 +76,8 @@ var grammar = map[string][]string{
 
 const function = "func(runs, other map[string]int, players map[string]*Player, g *Game) string { " +
 	"var a, b int; var f float64; var who string; var found bool; var slots [4]int; " +
-	"var xs []string; var rows []Row; out := map[string]int{}; q := $POINTEE; a = len(other) - 2; " +
-	"$LOOP; $AFTER; return show(a, b, f, who, found, slots, xs, rows, out, *q) },"
+	"var xs []string; var rows []Row; ys := make([]string, 16); out := map[string]int{}; q := $POINTEE; a = len(other) - 2; " +
+	"$LOOP; $AFTER; return show(a, b, f, who, found, slots, xs, ys, rows, out, *q) },"
 
 var name = regexp.MustCompile(`\$[A-Z_]+`)
 
