@@ -20,7 +20,8 @@ fn Walker.walk_call(edit self, id: FunctionId, arguments: [Expr]) {
     // The callee's t.total is the caller's team.total.
     if effect.root is some(root)
         and function.parameters.find(root) is some(position)
-        and arguments.get(position) is some(argument) {
+        and arguments.get(position) is some(argument)
+        and argument.first_variable() is not none {
       seen.name = package.spell(argument) + effect.name[package.variables[root].name.size..]
       seen.root = argument.first_variable()
     }

@@ -19,6 +19,8 @@ test "a callee's effects are the loop's, under the caller's names" {
   expect findings_of(`other := g; other.add(v); _ = g.total`, helpers) == "other.total may_alias"
   expect findings_of(`total += v; gaps[k] = share(v)`, helpers)
     == "total read_midway, gaps unsettled_value"
+  expect findings_of(`current().add(v)`, helpers + `; func current() *Game { return nil }`)
+    == "g.total whole_total"
   expect findings_of(`players[who].move()`, helpers) == "players[who].x float_total"
 }
 
