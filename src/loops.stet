@@ -2,10 +2,10 @@
 import ./findings { Finding }
 import ./memory { Memory }
 import ./rules
-import ./walker { Walker }
 import ./sorting { natural_sorting, sorting_after }
 import ./spread
 import ./syntax { Expr, Function, Package, Range, Statement }
+import ./walker { Walker }
 
 pub data Loop { file: Text, line: Int, function: Text, over: Text, findings: List<Finding> }
 

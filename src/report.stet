@@ -15,13 +15,11 @@ pub fn report(loops: [Loop]) -> Text {
 }
 
 fn describe(found: Loop, verdict: Verdict) -> Text {
+  names = carriers(found.findings)
   var text = "{found.file}:{found.line}: {verdict.label}"
-  if verdict == :depends {
-    text.add(", carried out by {carriers(found.findings).join(", ")}")
-  }
-
+  if not names.is_empty() { text.add(", carried out by {names.join(", ")}") }
   text.add(" (over {found.over}, in {found.function})\n")
-  for finding in principal(found.findings) {
+  for finding in principal(found.findings).sorted_by(finding => not names.has(finding.name)) {
     inside = if finding.inside.is_empty() { "" } else { " (in {finding.inside})" }
     text.add("  line {finding.line}{inside}, {finding.class.label}: {explain(finding)}\n")
   }
