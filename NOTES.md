@@ -17,3 +17,38 @@
 5. A plain whole-number total is accepted.
 6. No loop over a map is left out of the report, and each that depends on order names what carries
    the difference out.
+
+## Other rules
+What "harmless" takes for granted:
+- No iteration panics on a bad index or the like, and no other goroutine is using the same memory.
+- Each iteration has its own loop variables, as it has since Go 1.22.
+- Fields aren't filled in by reflection with a map or a slice that something else holds.
+- Nothing looks at the spare capacity behind a collected list, and a counter that indexes one
+  doesn't overflow.
+
+What's checked:
+- Test files are left out. So are files that build constraints exclude on this system, each with a
+  warning.
+- `maps.Keys`, `maps.Values` and `maps.All` count as loops. They're followed in a `range`, in
+  `slices.Sorted(…)` and in `xs := slices.Collect(…)`, and are otherwise unknown, as are
+  `maps.DeleteFunc`, `maps.EqualFunc`, `sync.Map.Range` and reflection's ways through a map.
+- A package that uses cgo is refused, and so is a function that nests over 250 levels deep in the
+  translated tree, which is about 80 nested `if` statements. That's all that Stet takes from Go.
+- If GOROOT has no standard library, Go's usual folders are tried.
+
+How loops are judged:
+- A loop that both depends on order and has an unknown effect is listed as depending on order.
+- A variable that's declared outside the loop counts as seen afterwards, even if nothing reads it.
+- Calls to the package's own functions are followed. These are unknown: calls through a function
+  value or an interface, functions that call each other in a cycle, `go`, `defer`, `goto`, `panic`,
+  channels, printing, and any library function that src/library.stet doesn't list.
+- Two maps, slices or pointers of one type may be the same, unless they're seen to be made
+  separately. A loop that's harmless only if they differ is unknown.
+- A loop may end early only if it changes nothing else, and ends the same way for every entry.
+- A winner's ties are settled by comparing the key. Mark "none yet" with a flag, since a test such
+  as `who == ""` is flagged. A flag beside a float that's compared by `<` is flagged for NaN.
+- `len(xs)` is a use of a list, and appending more isn't. `xs[i] = k; i++` collects, as append does.
+- A list that's only known by a parameter, or that each entry has to itself, may share its array
+  with another, so appending to it is unknown.
+- A sort is full if its comparison covers the whole item, or a field that holds each entry's key. A
+  float column has to go through `cmp.Compare`, and a comparison by `a - b` isn't accepted.
