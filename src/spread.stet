@@ -2,7 +2,7 @@
 // generator causes it, but it's luck that carries it out. This only adds names to a loop that's
 // already flagged, so it can afford to be rough.
 import ./effects { Effect }
-import ./findings { Finding }
+import ./findings { Finding, verdict }
 import ./memory { Memory }
 import ./rules
 import ./syntax { Expr, Range, Span, Statement, StatementId, VariableId }
@@ -21,6 +21,9 @@ pub fn further_findings(
   effects: [Effect],
   findings: [Finding],
 ) -> List<Finding> {
+  claim if verdict(findings) == :harmless { result.is_empty() }
+
+  if verdict(findings) != :depends { return [] }
   unsettled = Set.of(findings.filter(f => f.reason.verdict == :depends).map(f => f.name))
   var spread = Spread { locals: range.locals }
   for effect in effects {
