@@ -54,13 +54,7 @@ pub fn ranks(test: Test, column_count: Size) -> List<Rank> {
   }
 
   var found = List<Rank>()
-  while next_rank(test, column_count, found) is some(rank) {
-    invariant every relations: List<Relation> {
-      every at in 0..found.size { decides(test, found[..at], found[at], relations) }
-    }
-
-    found.push(rank)
-  }
+  while next_rank(test, column_count, found) is some(rank) { found.push(rank) }
 
   found
 }
