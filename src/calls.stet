@@ -69,7 +69,12 @@ fn Walker.walk_library(edit self, name: Str, operands: [Expr]) {
     }
     :rearranges if operands.all(operand => @is_private_reference(operand)) => {}
     :makes_generator => {}
-    :draws(has_receiver) => @draw(name, if has_receiver { operands } else { [] })
+    :draws(has_receiver) => {
+      @draw(name, if has_receiver { operands } else { [] })
+
+      // What Shuffle's function swaps is what keeps the numbers.
+      if operands.last() is some(swap) and swap.form is :function(id) { @walk_call(id, []) }
+    }
     :computes | :rearranges | :unknown => @unknown("calls {name}, whose effect isn't known here")
   }
 }

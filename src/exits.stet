@@ -28,21 +28,29 @@ fn Walker.is_fixed_assignment(edit self, statement: Statement) -> Bool {
     and @is_pure(value)
 }
 
-// Walks an exit, and any fixed assignments that lead up to it.
+// Walks an exit, and any fixed assignments that lead up to it. It's listed once for each name.
 fn Walker.walk_ending(edit self, ending: [Statement]) {
   exit = ending.last() else return
   @enter(exit)
-  values = exit.exprs()
-  @walk_all(values)
-  is_fixed = values.all(value => @is_fixed(value))
-  name = if is_fixed and ending[0].action is :assign([target], _) {
-    @memory.package.spell(target)
-  } else if values.is_empty() {
-    "the way out"
-  } else {
-    "the result"
+  var names = List<Text>()
+  for statement in ending {
+    :assign([target], [value]) = statement.action else continue
+    @locate(target)
+    @walk(value)
+    names.push(@memory.package.spell(target))
   }
 
+  values = exit.exprs()
+  @walk_all(values)
+  if not values.is_empty() {
+    names.push("the result")
+  } else if names.is_empty() or exit.action != :jump(:out_of(@frame.first_statement)) {
+    names.push("the way out")
+  }
+
+  is_fixed = values.all(value => @is_fixed(value))
   deed: Deed = :exit(if is_fixed { ending.map(statement => statement.action) } else { none })
-  @frame.effects.push(Effect { deed, statement: exit.id, line: exit.line, name })
+  for name in names {
+    @frame.effects.push(Effect { deed, statement: exit.id, line: exit.line, name })
+  }
 }

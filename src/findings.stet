@@ -45,6 +45,7 @@ pub table Reason   | verdict: Verdict | explanation: Str {
   unsettled_value  | :depends         | "NAME depends on what the entries before have left in OTHER"
   may_alias        | :unknown         | "NAME may be the same memory as OTHER, which the loop also uses"
   shared_pointer   | :unknown         | "NAME is changed through a pointer that two keys may share"
+  doubtful_value   | :unknown         | "NAME may depend on the order too, if the loop changes OTHER"
   unclear_sort     | :unknown         | "NAME is sorted by a comparison that isn't understood"
   unknown_effect   | :unknown         | "it OTHER"
 }
@@ -81,9 +82,11 @@ pub fn carriers(findings: [Finding]) -> List<Text> {
   claim result.is_empty() == (verdict(findings) != :depends)
 
   causes = findings.filter(finding => finding.reason.verdict == :depends)
-  keepers = causes.filter(
-    finding => finding.reason is not (:shared_generator | :read_midway | :signed_zero)
-  )
+  keepers = causes.filter(finding => {
+    finding.reason is not (:shared_generator | :read_midway | :signed_zero)
+      or findings.any(other => other.reason == :doubtful_value and other.name == finding.name)
+  })
+
   var names = List<Text>()
   for finding in if keepers.is_empty() { causes } else { keepers } {
     names.push_unique(finding.name)

@@ -1,16 +1,18 @@
 // Follows a difference from where it arises to where it's kept. In `luck[k] = rng.Intn(6)` the
 // generator causes it, but it's luck that carries it out. This only adds names to a loop that's
-// already flagged, so it can afford to be rough.
+// already flagged, so it errs towards naming too much.
 import ./effects { Effect }
-import ./findings { Finding, verdict }
+import ./findings { Finding, Reason, verdict }
 import ./memory { Memory }
 import ./rules
-import ./syntax { Expr, Range, Span, Statement, StatementId, VariableId }
+import ./syntax { Expr, Package, Range, Span, Statement, StatementId, VariableId }
 
-type Cause { name: Text, is_draw: Bool = false }
+type Cause { name: Text, reason: Reason }
 
 type Spread {
+  package: read Package,
   locals: Span,
+  writers: Set<StatementId>,  // The statements that a write is listed under.
   statements: Map<StatementId, Cause> = Map(),
   variables: Map<VariableId, Cause> = Map(),
 }
@@ -25,16 +27,56 @@ pub fn further_findings(
 
   if verdict(findings) != :depends { return [] }
   unsettled = Set.of(findings.filter(f => f.reason.verdict == :depends).map(f => f.name))
-  var spread = Spread { locals: range.locals }
+  var sure = List<(Effect, Reason)>(), doubtful = List<(Effect, Reason)>(), mixed = List<Finding>()
   for effect in effects {
-    match effect.deed {
-      :draw => spread.statements[effect.statement] = Cause { name: effect.name, is_draw: true }
-      :access(access) if access.act == :look and unsettled.has(effect.name) => {
-        if effects.any(other => rules.clashes(memory, access, other)) {
-          _ = spread.statements.get_or_insert(effect.statement, Cause { name: effect.name })
-        }
-      }
-      else => {}
+    if effect.deed == :draw { sure.push((effect, :drawn_value)) }
+    :access(access) = effect.deed else continue
+    if not effects.any(other => other.is_write() and disturbs(memory, other, effect)) { continue }
+
+    // A contest reads what it holds, so if something else changes one prize, all are unsettled.
+    is_read = access.act is :look | :visit | :win(_, _) | :unsettled(_)
+    match (is_read, unsettled.has(effect.name)) {
+      (true, true) => sure.push((effect, :unsettled_value))
+      (true, false) => doubtful.push((effect, :doubtful_value))
+      (false, true) => mixed.push(finding_at(effect, Cause { name: "", reason: :mixed_changes }))
+      (false, false) => {}
+    }
+  }
+
+  follow(memory, range, effects, sure) + mixed + follow(memory, range, effects, doubtful)
+}
+
+fn disturbs(memory: Memory, write: Effect, effect: Effect) -> Bool {
+  effect.deed is :access(access) and write != effect and rules.clashes(memory, access, write)
+}
+
+fn finding_at(effect: Effect, cause: Cause) -> Finding {
+  Finding {
+    line: effect.line,
+    class: if cause.reason == :drawn_value { :drawing } else { rules.class_of(effect) },
+    reason: cause.reason,
+    name: effect.name,
+    detail: cause.name,
+    inside: effect.inside,
+  }
+}
+
+// Returns a finding for each write or exit that the differences from these sources can reach.
+fn follow(
+  memory: Memory,
+  range: Range,
+  effects: [Effect],
+  sources: [(Effect, Reason)],
+) -> List<Finding> {
+  if sources.is_empty() { return [] }
+  writers = Set.of(effects.filter(effect => effect.is_write()).map(effect => effect.statement))
+  var spread = Spread { package: memory.package, locals: range.locals, writers }
+  var entries: Cause? = none  // Why the entries themselves differ, if the loop changes its map.
+  for (effect, reason) in sources {
+    cause = Cause { name: effect.name, reason }
+    if effect.deed is :access(access) and access.act == :visit { entries = cause }
+    if reason == :drawn_value or not spread.statements.has(effect.statement) {
+      spread.statements[effect.statement] = cause
     }
   }
 
@@ -42,20 +84,13 @@ pub fn further_findings(
   var known = 0
   while known < spread.statements.size + spread.variables.size {
     known = spread.statements.size + spread.variables.size
-    _ = spread.through(range.body, none)
+    _ = spread.through(range.body, entries)
+    spread.through_own_entry(memory, effects)
   }
 
   effects.filter_map(effect => {
     cause = try spread.statements.get(effect.statement)
-    if not effect.is_write() and effect.deed is not :exit(_) { return none }
-    Finding {
-      line: effect.line,
-      class: if cause.is_draw { :drawing } else { rules.class_of(effect) },
-      reason: if cause.is_draw { :drawn_value } else { :unsettled_value },
-      name: effect.name,
-      detail: cause.name,
-      inside: effect.inside,
-    }
+    if effect.is_write() or effect.deed is :exit(_) { finding_at(effect, cause) } else { none }
   })
 }
 
@@ -67,14 +102,42 @@ fn Spread.through(edit self, block: [Statement], condition: Cause?) -> Cause? {
     if cause is some(found) { @mark(statement, found) }
     if statement.action is :jump(_) { jump = jump else cause }
     statement.each_block(inner => jump = @through(inner, cause) else jump)
+
+    // A jump in an inner loop also decides how often the statements before it run.
+    if statement.action is :repeat(_) | :range(_) and cause is none and jump is some(found) {
+      @mark(statement, found)
+    }
   }
 
   jump
 }
 
+// In `luck[k] = rng.Intn(6); total += luck[k]`, the read clashes with no other iteration.
+fn Spread.through_own_entry(edit self, memory: Memory, effects: [Effect]) {
+  for write in effects {
+    :access(written) = write.deed else continue
+    if not write.is_write() or not written.is_own() { continue }
+    cause = copy @statements.get(write.statement) else continue
+    for other in effects {
+      if other.deed is :access(access)
+          and access.act == :look
+          and memory.may_overlap(access.spot, written.spot) {
+        _ = @statements.get_or_insert(other.statement, cause)
+      }
+    }
+  }
+}
+
 fn Spread.cause_of(self, statement: Statement) -> Cause? {
   if @statements.get(statement.id) is some(cause) { return cause }
-  statement.exprs().filter_map(expr => @cause_in(expr)).pop()
+  var exprs = statement.exprs()
+
+  // A contest's writes are listed under its branch, and not under its assignments.
+  if @writers.has(statement.id) {
+    statement.each_block(block => for inner in block { exprs.append(inner.exprs()) })
+  }
+
+  exprs.filter_map(expr => @cause_in(expr)).pop()
 }
 
 fn Spread.cause_in(self, expr: Expr) -> Cause? {
@@ -87,10 +150,13 @@ fn Spread.mark(edit self, statement: Statement, cause: Cause) {
   assigned = match statement.action {
     :assign(targets, _) => targets.filter_map(target => target.first_variable())
     :range(range) => [range.key, range.value].filter_map(id => id)
+    :evaluate(call) => call.operands
+      .filter(operand => @package.kind(operand.type_id) is :pointer | :slice | :map)
+      .filter_map(operand => operand.first_variable())
     else => []
   }
 
   for id in assigned {
-    if @locals.first <= id < @locals.end { @variables[id] = cause }
+    if @package.declares(@locals, id) { @variables[id] = cause }
   }
 }

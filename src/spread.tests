@@ -35,3 +35,47 @@ test "what's kept from a counter or a home-made generator carries the difference
   expect carriers_of(`gaps[k] = float64(n); n++`) == ["gaps"]
   expect carriers_of(`gaps[k] = float64(g.next())`, dice) == ["g.best", "gaps"]
 }
+
+test "if anything else changes what a contest holds, all of its prizes carry the difference" {
+  expect carriers_of(
+    `if v > 1 { if v > best { best = v } }; if v > best || v == best && k < who { best, who = v, k }`
+  ) == ["best", "who"]
+  expect carriers_of(`if v > best || v == best && k < who { best, who = v, k }; n += best`) == ["n"]
+}
+
+test "a drawn prize carries the difference, though its contest is settled" {
+  expect carriers_of(`r := roll(rng); if k > who { n, who = r, k }`, dice).has("n")
+}
+
+test "a total that's read midway is named too, if it may not end up the same" {
+  expect carriers_of(`who = k; n = min(n, v); _ = n; n += v`) == ["who", "n"]
+  expect carriers_of(`who = k; _ = n; *p += v; n += total`, `var p = &total`) == ["who", "n"]
+}
+
+test "a loop that changes its own map unsettles all that it keeps" {
+  expect carriers_of(`total += v; runs["extras"]++`) == ["runs", "total"]
+}
+
+test "a difference is followed through an entry's own place, a call and an inner loop" {
+  expect carriers_of(`gaps[k] = rng.Float64(); total += int(gaps[k])`, dice) == ["gaps", "total"]
+  expect carriers_of(
+    `x := 0; put(&x, roll(rng)); total += x`,
+    dice + `; func put(p *int, v int) { *p = v }`,
+  ) == ["total"]
+  expect carriers_of(`for range 9 { total++; if roll(rng) == 0 { break } }`, dice) == ["total"]
+  expect carriers_of(`rng.Shuffle(2, func(i, j int) { g.names[i] = g.names[j] })`, dice)
+    == ["g.names"]
+}
+
+test "all that an early exit sets carries the difference" {
+  expect carriers_of(`if v > 9 { n = 1; best = 1; break }; if v < 0 { n = 2; best = 2; break }`)
+    == ["n", "best"]
+  expect carriers_of(`if v > 9 { n = 1; return 1 }; if v < 0 { n = 2; return 2 }`)
+    == ["n", "the result"]
+  expect carriers_of(`total += v; if v > 9 { n = total; break }`) == ["total", "n"]
+}
+
+test "what reads memory that may be changing is unknown, and not a plain total" {
+  expect findings_of(`who = k; *p += v; n += total`, `var p = &total`)
+    == "who last_wins, p may_alias, n doubtful_value"
+}

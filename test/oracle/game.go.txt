@@ -30,6 +30,7 @@ type Game struct {
 	star        *Player
 	gaps        map[string]float64
 	rng         *rand.Rand
+	isOver      bool
 }
 
 func (g *Game) add(runs int) { g.total += runs }
@@ -46,6 +47,14 @@ func (g *Game) offer(name string, runs int) {
 func put(m map[string]int, name string, runs int) { m[name] = runs }
 func bump(n *int, by int)                         { *n += by }
 func show(values ...any) string                   { return fmt.Sprint(values) }
+
+// replay.go takes this apart again.
+func locals(values ...any) (text string) {
+	for _, value := range values {
+		text += fmt.Sprint(value, "\n")
+	}
+	return text
+}
 
 // Each generated function takes one line.
 var loops = []func(runs, other map[string]int, players map[string]*Player, g *Game) string{

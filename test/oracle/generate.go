@@ -57,9 +57,12 @@ var grammar = map[string][]string{
 	"TEXT":   {"k", "k", "k", "k[:1]", `"ab"`, "who", "p.name"},
 	"TEST":   {"v > 1", "v == 1", `k != "ab"`, "$INT < 2", "found"},
 	"AFTER":  {"$USE; $SORT_NAMES; $SORT_ROWS; sort.Strings(g.names); sort.Strings(ys)"},
-	"USE":    {"", "", "", "", "b++", "who = show(xs, ys, rows, g.names)", "if a > 0 { return show(b) }"},
+	"USE":    {"", "", "", "", "b++", "$PEEK", `if g.isOver { return "over" }`},
+	// What this sees of a list stays in that list, so that no other variable carries the difference.
+	"PEEK": {"xs, ys, rows = []string{show(xs)}, []string{show(ys)}, []Row{{name: show(rows)}}; " +
+		"if len(g.names) > 0 { g.names = []string{show(g.names)} }"},
 	"SORT_NAMES": {
-		"sort.Strings(xs)", "slices.Sort(xs)", "if a > 0 { sort.Strings(xs) }",
+		"sort.Strings(xs)", "slices.Sort(xs)", "if g.isOver { sort.Strings(xs) }",
 		"slices.SortFunc(xs, func(x, y string) int { return cmp.Or($COMPARE, $COMPARE) })",
 	},
 	"COMPARE": {"cmp.Compare(y, x)", "cmp.Compare(g.gaps[x], g.gaps[y])", "cmp.Compare(len(x), len(y))"},
@@ -77,7 +80,7 @@ var grammar = map[string][]string{
 const function = "func(runs, other map[string]int, players map[string]*Player, g *Game) string { " +
 	"var a, b int; var f float64; var who string; var found bool; var slots [4]int; " +
 	"var xs []string; var rows []Row; ys := make([]string, 16); out := map[string]int{}; q := $POINTEE; a = len(other) - 2; " +
-	"$LOOP; $AFTER; return show(a, b, f, who, found, slots, xs, ys, rows, out, *q) },"
+	"$LOOP; $AFTER; return locals(a, b, f, who, found, slots, xs, ys, rows, out, *q) },"
 
 var name = regexp.MustCompile(`\$[A-Z_]+`)
 

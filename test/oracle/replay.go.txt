@@ -3,6 +3,7 @@ package main
 import (
 	"fmt"
 	"iter"
+	"maps"
 	"math"
 	"math/rand"
 	"os"
@@ -49,11 +50,15 @@ var matches = []struct {
 	{[4]int{2, 1, 7, 0}, [4]float64{0, math.Copysign(0, -1), 0, 2}, false},
 }
 
-// A loop that panics has no outcome. The checker takes for granted that none does.
-func play(loop, match int) (outcome string, ok bool) {
+// What the generated functions pass to locals.
+var localNames = []string{"a", "b", "f", "who", "found", "slots", "xs", "ys", "rows", "out", "q"}
+
+// play returns each variable's final value. A loop that panics has no outcome, since the checker
+// takes for granted that none does.
+func play(loop, match int) (outcome map[string]string) {
 	defer func() { recover() }()
 	runs, other, players := map[string]int{}, map[string]int{"b": 1}, map[string]*Player{}
-	g := &Game{gaps: map[string]float64{}, rng: rand.New(&counter{})}
+	g := &Game{gaps: map[string]float64{}, rng: rand.New(&counter{}), isOver: match%2 == 0}
 	for i, name := range names {
 		runs[name], g.gaps[name] = matches[match].runs[i], matches[match].gaps[i]
 		players[name] = &Player{name: name, runs: runs[name]}
@@ -62,11 +67,24 @@ func play(loop, match int) (outcome string, ok bool) {
 	if matches[match].isShared {
 		other, players["ab"] = runs, players["bc"]
 	}
-	outcome = show(loops[loop](runs, other, players, g), runs, other, g.total, g.best, g.catcher, g.names)
-	for _, name := range names {
-		outcome += show(*players[name])
+	result := loops[loop](runs, other, players, g)
+
+	outcome = map[string]string{
+		"the result": result, "runs": show(runs), "other": show(other),
+		"g.total": show(g.total), "g.best": show(g.best), "g.catcher": g.catcher, "g.names": show(g.names),
 	}
-	return outcome, true
+	if values := strings.Split(result, "\n"); len(values) > 1 {
+		outcome["the result"] = "no early return"
+		for i, name := range localNames {
+			outcome[name] = values[i]
+		}
+	}
+	for _, name := range names {
+		outcome["p.name"] += show(players[name].name)
+		outcome["p.runs"] += show(players[name].runs)
+		outcome["p.x"] += show(players[name].x)
+	}
+	return outcome
 }
 
 type counter struct{ state int64 }
@@ -74,19 +92,38 @@ type counter struct{ state int64 }
 func (c *counter) Seed(int64)   {}
 func (c *counter) Int63() int64 { c.state += 1 << 32; return c.state }
 
-func differs(loop int) bool {
+// differences lists the variables that two orders leave with different values.
+func differences(loop int) []string {
+	differing := map[string]bool{}
 	for match := range matches {
-		outcomes := map[string]bool{}
+		first := map[string]string{}
 		for _, order = range orders(names) {
-			if outcome, ok := play(loop, match); ok {
-				outcomes[outcome] = true
+			for name, value := range play(loop, match) {
+				if earlier, ok := first[name]; !ok {
+					first[name] = value
+				} else if value != earlier {
+					differing[name] = true
+				}
 			}
 		}
-		if len(outcomes) > 1 {
-			return true
-		}
 	}
-	return false
+	return slices.Sorted(maps.Keys(differing))
+}
+
+var pointee = regexp.MustCompile(`q := &([\w.]+)`)
+
+// memoryOf gives one name to the variables that are the same memory in some match.
+func memoryOf(name, source string) string {
+	if target := pointee.FindStringSubmatch(source); name == "q" && target != nil {
+		name = target[1]
+	}
+	switch name {
+	case "other":
+		return "runs"
+	case "the way out":
+		return "the result"
+	}
+	return strings.Replace(name, "g.star.", "p.", 1)
 }
 
 func read(path string) string {
@@ -97,24 +134,55 @@ func read(path string) string {
 	return string(contents)
 }
 
+var (
+	entry = regexp.MustCompile(`(?m)^game.go:(\d+): (\w+)(?: on order, carried out by (.+))? \(over .*\n((?:  .*\n)*)`)
+	// The heading leaves these out: a zero's sign, and what's only unknown.
+	aside = regexp.MustCompile(`: ([^:\n]+) (?:is left to the order when 0 ties|may be the same memory|may depend|is changed through a pointer|is sorted by a comparison)`)
+)
+
+// unnamed returns those of the differing variables that the report doesn't own up to.
+func unnamed(differing, carriers []string, findings, source string) []string {
+	named := map[string]bool{}
+	for _, name := range carriers {
+		named[memoryOf(name, source)] = true
+	}
+	for _, found := range aside.FindAllStringSubmatch(findings, -1) {
+		named[memoryOf(found[1], source)] = true
+	}
+	return slices.DeleteFunc(slices.Clone(differing), func(name string) bool { return named[memoryOf(name, source)] })
+}
+
 func main() {
-	source := strings.Split(read("game/game.go"), "\n")
-	firstLine := slices.IndexFunc(source, func(line string) bool { return strings.HasPrefix(line, "var loops") }) + 2
-	reported := regexp.MustCompile(`(?m)^game.go:(\d+): (\w+)`).FindAllStringSubmatch(read("report.txt"), -1)
+	lines := strings.Split(read("game/game.go"), "\n")
+	firstLine := slices.IndexFunc(lines, func(line string) bool { return strings.HasPrefix(line, "var loops") }) + 2
+	reported := entry.FindAllStringSubmatch(read("report.txt"), -1)
 	counts := map[string]int{}
 	for _, found := range reported {
 		line, _ := strconv.Atoi(found[1])
-		result := fmt.Sprint(found[2], " differs=", differs(line-firstLine))
-		counts[result]++
-		if result == "harmless differs=true" {
-			fmt.Println("called harmless, but its outcome differs:", source[line-1])
+		verdict, carriers, source := found[2], strings.Split(found[3], ", "), lines[line-1]
+		differing := differences(line - firstLine)
+		counts[fmt.Sprint(verdict, " differs=", len(differing) > 0)]++
+		if len(differing) == 0 {
+			continue
+		}
+		if verdict == "harmless" {
+			counts["wrong"]++
+			fmt.Println("called harmless, but these differ:", differing, "\n"+source)
+		} else if verdict == "depends" {
+			if missed := unnamed(differing, carriers, found[4], source); len(missed) > 0 {
+				counts["wrong"]++
+				fmt.Println("these differ, and aren't named:", missed, "\n"+source, "\n"+found[0])
+			}
+			counts["carriers"] += len(carriers)
+			counts["idle carriers"] += len(unnamed(carriers, differing, "", source))
 		}
 	}
 	fmt.Println(counts)
 
-	// A checker that flagged everything, or loops that never differed, would show nothing.
-	isTelling := min(counts["harmless differs=false"], counts["depends differs=true"]) > len(loops)/10
-	if len(reported) != len(loops) || counts["harmless differs=true"] > 0 || !isTelling {
+	// A checker that flagged or named everything, or loops that never differed, would show nothing.
+	isTelling := min(counts["harmless differs=false"], counts["depends differs=true"]) > len(loops)/10 &&
+		counts["idle carriers"] < counts["carriers"]/2
+	if len(reported) != len(loops) || counts["wrong"] > 0 || !isTelling {
 		os.Exit(1)
 	}
 }
