@@ -99,5 +99,13 @@ fn Walker.draw(edit self, function: Str, method_operands: [Expr]) {
   }
 
   is_simple = method_operands[1..].all(operand => @is_plain(operand))
-  if not (is_simple and @is_allocated_here(generator)) { @record(:draw, generator) }
+  if not (is_simple and @has_own_state(generator)) { @record(:draw, generator) }
+}
+
+fn Walker.has_own_state(self, generator: Expr) -> Bool {
+  Memory { package, ownership } = @memory
+  @is_allocated_here(generator)
+    and not package.uses_unsafe
+    and package.types[generator.type_id].element is some(pointee)
+    and not ownership.is_copied(pointee)
 }

@@ -1,6 +1,6 @@
 // Works out which variables and fields own the map, the slice or the object that they refer to.
 // Two owners never refer to the same one, which tells apart two maps of the same type.
-import ./syntax { Expr, Function, Package, Statement, VariableId }
+import ./syntax { Expr, Function, Package, Statement, TypeId, VariableId }
 
 // Fields go by their names alone, since one struct type can be converted to another.
 pub type Holder = variable(VariableId) | field(Text)
@@ -11,18 +11,21 @@ pub type Ownership {
   first_leaks: Map<Holder, Int> = Map(),
   addressed: Set<VariableId> = Set(),
   assigned: Set<VariableId> = Set(),
+  copied: Set<TypeId> = Set(),  // What a pointer to one of these leads to may be a copy of another.
 }
 
 // These only look inside their first operand, and keep no reference to it.
 const inspectors: List<Text> = ["len", "cap", "delete", "clear", "copy"]
 
-const allocators: List<Text> = [
-  "maps.Clone", "slices.Clone", "slices.Collect", "slices.Sorted", "math/rand.NewSource",
-  "math/rand/v2.NewPCG", "math/rand/v2.NewChaCha8",
+const allocators: List<Text> = ["maps.Clone", "slices.Clone", "slices.Collect", "slices.Sorted"]
+
+// Any other source of random numbers may keep its state anywhere, even if it's new itself.
+const new_sources: List<Text> = [
+  "math/rand.NewSource", "math/rand/v2.NewPCG", "math/rand/v2.NewChaCha8",
 ]
 
 pub fn Ownership.new(package: Package) -> Ownership {
-  var ownership = Ownership {}
+  var ownership = Ownership { copied: Set.of(package.type_arguments) }
   for id, variable in package.variables {
     if variable.origin == :imported { ownership.addressed.add(id) }
     if variable.origin is :imported | :parameter { ownership.borrowers.add(:variable(id)) }
@@ -49,6 +52,9 @@ pub fn Ownership.is_sealed(self, owner: Holder, line: Int) -> Bool {
 
 pub fn Ownership.is_addressed(self, id: VariableId) -> Bool { @addressed.has(id) }
 
+// A copy is shallow, so after `*r = *shared`, r is new but the state behind it isn't.
+pub fn Ownership.is_copied(self, pointee: TypeId) -> Bool { @copied.has(pointee) }
+
 // Says whether a parameter or a range's variable keeps the value that it began with.
 pub fn Ownership.never_changes(self, id: VariableId) -> Bool {
   not @assigned.has(id) and not @addressed.has(id)
@@ -61,8 +67,9 @@ pub fn is_fresh(expr: Expr) -> Bool {
     (:address, [inner]) => inner.form is :literal(_, _)
     (:builtin("append"), [list, ..]) => is_fresh(list)
     (:operator(name), [inner]) => name.starts_with("as ") and is_fresh(inner)
-    (:library("math/rand.New" | "math/rand/v2.New"), [source]) => is_fresh(source)
-    (:library(name), _) => allocators.has(name)
+    (:library("math/rand.New" | "math/rand/v2.New"), [source]) =>
+      source.form is :library(name) and new_sources.has(name)
+    (:library(name), _) => allocators.has(name) or new_sources.has(name)
     else => false
   }
 }
@@ -129,6 +136,7 @@ fn Ownership.scan_assignment(
   for index, target in targets {
     @scan_operands(package, target, line)
     if target.root().form is :variable(id) { @assigned.add(id) }
+    if target.form == :dereference { @copied.add(target.type_id) }
     if is_paired and values[index].appended_to(target) is some(items) {
       for item in items { @scan_value(package, item, line) }
       continue
@@ -158,6 +166,7 @@ fn Ownership.scan_operands(edit self, package: Package, expr: Expr, line: Int) {
     :literal(_, fields) => for index, field in fields {
       if not is_fresh(expr.operands[index]) { @borrowers.add(:field(field.name)) }
     }
+    :builtin("new") => for value in expr.operands { @copied.add(value.type_id) }
     else => {}
   }
 

@@ -30,6 +30,33 @@ test "a generator that each entry makes for itself is harmless" {
   ) == ["total"]
 }
 
+const sources = `
+  type Seeded struct { g *Game }
+  func (s Seeded) Int63() int64 { s.g.best++; return int64(s.g.best) }
+  func (Seeded) Seed(int64) {}
+  type Listed []int64
+  func (s Listed) Int63() int64 { n++; return int64(n) }
+  func (Listed) Seed(int64) {}
+  func become[T any](p, other *T) { *p = *other }
+  `
+
+test "a new generator isn't the entry's own if its state is elsewhere" {
+  made = each(
+    `r := rand.New(Seeded{g})`,
+    `r := rand.New(&Seeded{g})`,
+    `r := rand.New(new(Listed))`,
+    `r := rand.New(slices.Clone(Listed{}))`,
+    `r := new(rand.Rand); *r = *rng`,
+    `r := rand.New(rand.NewSource(1)); *r = *rng`,
+    `r := rand.New(rand.NewSource(1)); same := r; *same = *rng`,
+    `r := rand.New(rand.NewSource(1)); become(r, rng)`,
+    `type R rand.Rand; r := new(rand.Rand); *(*R)(r) = R(*rng)`,
+    `r := new(rand.Rand); *(*[4]int)(unsafe.Pointer(r)) = *(*[4]int)(unsafe.Pointer(rng))`,
+  )
+  draw = each(`r.Intn(100)`, `roll(r)`)
+  expect carriers_of("{made}; gaps[k] = float64({draw})", "{dice}\n{sources}").has("gaps")
+}
+
 test "what's kept from a counter or a home-made generator carries the difference" {
   expect findings_of(`gaps[k] = float64(n); n++`) == "n read_midway, gaps unsettled_value"
   expect carriers_of(`gaps[k] = float64(n); n++`) == ["gaps"]

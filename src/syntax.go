@@ -30,6 +30,11 @@ func Read(sources []Source, goroot string) (Package, error) {
 	}
 	t.out.UsesUnsafe = slices.Contains(p.Types.Imports(), types.Unsafe)
 	t.declarations()
+	for _, instance := range p.Info.Instances {
+		for argument := range instance.TypeArgs.Types() {
+			t.out.TypeArguments = append(t.out.TypeArguments, t.typeID(argument))
+		}
+	}
 	for _, function := range t.out.Functions {
 		if depth(reflect.ValueOf(function)) > maxDepth {
 			return Package{}, Rejected{Message: function.File + ": " + function.Name + " is nested too deeply to check"}

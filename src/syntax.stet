@@ -15,6 +15,7 @@ pub data Package {
   types: List<Type>,
   variables: List<Variable>,
   functions: List<Function>,
+  type_arguments: List<TypeId>,  // All that any type parameter stands for, in no fixed order.
   uses_unsafe: Bool,
   skipped: List<Text>,  // The files that build constraints leave out.
 }

@@ -34,6 +34,7 @@ func Read(sources []Source, goroot string) (*Package, error) {
 		Uses:       map[*ast.Ident]types.Object{},
 		Implicits:  map[ast.Node]types.Object{},
 		Selections: map[*ast.SelectorExpr]*types.Selection{},
+		Instances:  map[*ast.Ident]types.Instance{},
 	}}
 	for _, source := range sources {
 		if !isBuilt(source) {

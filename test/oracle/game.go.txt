@@ -5,6 +5,7 @@ import (
 	"fmt"
 	"math"
 	"math/rand"
+	v2 "math/rand/v2"
 	"slices"
 	"sort"
 )
@@ -30,8 +31,16 @@ type Game struct {
 	star        *Player
 	gaps        map[string]float64
 	rng         *rand.Rand
+	dice        *v2.Rand // Only this kind is copied, since no generator of a copied kind is trusted.
+	seed        int64
 	isOver      bool
 }
+
+// A source that's new each time, and whose state isn't.
+type seeded struct{ g *Game }
+
+func (s seeded) Seed(int64)   {}
+func (s seeded) Int63() int64 { s.g.seed += 1 << 32; return s.g.seed }
 
 func (g *Game) add(runs int) { g.total += runs }
 func (g *Game) peek() int    { return g.total }
@@ -46,6 +55,7 @@ func (g *Game) offer(name string, runs int) {
 
 func put(m map[string]int, name string, runs int) { m[name] = runs }
 func bump(n *int, by int)                         { *n += by }
+func roll(r *rand.Rand) int                       { return r.Intn(100) }
 func show(values ...any) string                   { return fmt.Sprint(values) }
 
 // replay.go takes this apart again.

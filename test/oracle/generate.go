@@ -32,7 +32,15 @@ var grammar = map[string][]string{
 		"if $TEST { $STEP }", "if $TEST { $STEP } else { $STEP }", "if $TEST { $EXIT }",
 		"if $TEST { $STEP; $EXIT }", "for range 2 { $STEP }", "{ v := $INT; _ = v; $STEP }",
 		"switch v { case 1: $STEP; fallthrough; case 2: $STEP }", "k = $TEXT",
+		"{ $DRAW; $KEEP }", "{ $DRAW; $KEEP }",
 	},
+	"DRAW": {
+		"r := $GENERATOR; v := r.Intn(100)", "v := $GENERATOR.Intn(100)", "r := $COPY; v := r.IntN(100)",
+		"r := $GENERATOR; v := roll(r)",
+	},
+	"GENERATOR": {"rand.New(rand.NewSource(int64(v)))", "rand.New(seeded{g})", "rand.New(&seeded{g})", "g.rng"},
+	"COPY":      {"new(v2.Rand); *r = *g.dice", "v2.New(v2.NewPCG(1, 2)); *r = *g.dice"},
+	"KEEP":      {"out[k] = v", "a += v * len(k)", "_ = v; $STEP"},
 	"APPEND": {"xs = append(xs, $TEXT)", "rows = append(rows, Row{$TEXT, $INT})", "g.names = append(g.names, k)",
 		"ys[b] = $TEXT; b++"},
 	"EXIT": {"break", "continue", "return $TEXT", `return "hit"`},

@@ -6,6 +6,7 @@ import (
 	"maps"
 	"math"
 	"math/rand"
+	v2 "math/rand/v2"
 	"os"
 	"regexp"
 	"slices"
@@ -58,7 +59,7 @@ var localNames = []string{"a", "b", "f", "who", "found", "slots", "xs", "ys", "r
 func play(loop, match int) (outcome map[string]string) {
 	defer func() { recover() }()
 	runs, other, players := map[string]int{}, map[string]int{"b": 1}, map[string]*Player{}
-	g := &Game{gaps: map[string]float64{}, rng: rand.New(&counter{}), isOver: match%2 == 0}
+	g := &Game{gaps: map[string]float64{}, rng: rand.New(&counter{}), dice: v2.New(v2.NewPCG(1, 2)), isOver: match%2 == 0}
 	for i, name := range names {
 		runs[name], g.gaps[name] = matches[match].runs[i], matches[match].gaps[i]
 		players[name] = &Player{name: name, runs: runs[name]}
