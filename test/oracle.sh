@@ -1,6 +1,7 @@
 #!/bin/sh
 # Has Go itself run made-up loops in every order, and fails if one that $PROGRAM calls harmless has
-# two outcomes, or if a variable differs and isn't named. SEED and COUNT choose other loops.
+# two outcomes, if a variable differs and isn't named, or if a loop is left out.
+# SEED and COUNT choose other loops.
 set -eu
 cp "$(dirname "$0")"/oracle/* .
 export GOCACHE="${GOCACHE:-$PWD/cache}"

@@ -65,6 +65,3 @@ func locals(values ...any) (text string) {
 	}
 	return text
 }
-
-// Each generated function takes one line.
-var loops = []func(runs, other map[string]int, players map[string]*Player, g *Game) string{

@@ -1,6 +1,7 @@
 //go:build ignore
 
-// Prints the rest of game.go.txt: functions that each have one loop over a map.
+// Prints the rest of game.go.txt: functions that each have a loop over a map, and perhaps more
+// inside it. No line has two, since the report tells them apart by their lines.
 package main
 
 import (
@@ -9,6 +10,7 @@ import (
 	"os"
 	"regexp"
 	"strconv"
+	"strings"
 )
 
 // Each $NAME is replaced by one of its choices.
@@ -32,8 +34,20 @@ var grammar = map[string][]string{
 		"if $TEST { $STEP }", "if $TEST { $STEP } else { $STEP }", "if $TEST { $EXIT }",
 		"if $TEST { $STEP; $EXIT }", "for range 2 { $STEP }", "{ v := $INT; _ = v; $STEP }",
 		"switch v { case 1: $STEP; fallthrough; case 2: $STEP }", "k = $TEXT",
-		"{ $DRAW; $KEEP }", "{ $DRAW; $KEEP }",
+		"{ $DRAW; $KEEP }", "{ $DRAW; $KEEP }", "$INNER", "$INNER", "$INNER", "$INNER",
+		"if $TEST { $JUMP }", "switch { case $TEST: $STEP; $JUMP }", "for range 2 { $STEP; if $TEST { $JUMP } }",
 	},
+	"INNER": {
+		"\nfor k, v := range runs { _, _ = k, v; $STEP }", "\nfor _, v := range runs { _ = v; $STEP }",
+		"\nfor k, p := range players { _, _ = k, p; $STEP; if $TEST { $JUMP } }",
+		"\nfor j := range runs { if j $ORDER k { $JUMP } }; $STEP",
+		"{ v := 0;\nfor j, w := range runs { if j != k { $GATHER } }; $KEEP }",
+		"{ var zs []string;\nfor j := range players { zs = append(zs, j) }; $TIDY; v := len(zs[0]); $KEEP }",
+	},
+	"GATHER": {"v += w", "v = w", "v = w; break", "v = max(v, w)", "out[j] += w", "out[j] = w + len(k)", "out[k] = w"},
+	"TIDY":   {"sort.Strings(zs)", "sort.Strings(zs)", "if $TEST { $JUMP }; sort.Strings(zs)", ""},
+	// A loop labelled all is put around the one labelled this.
+	"JUMP": {"break", "continue", "break this", "continue this", "continue this", "break all", "continue all"},
 	"DRAW": {
 		"r := $GENERATOR; v := r.Intn(100)", "v := $GENERATOR.Intn(100)", "r := $COPY; v := r.IntN(100)",
 		"r := $GENERATOR; v := roll(r)",
@@ -85,10 +99,12 @@ var grammar = map[string][]string{
 	"POINTEE": {"&a", "&g.total", "&g.star.runs", "new(int)", "&slots[1]"},
 }
 
-const function = "func(runs, other map[string]int, players map[string]*Player, g *Game) string { " +
-	"var a, b int; var f float64; var who string; var found bool; var slots [4]int; " +
-	"var xs []string; var rows []Row; ys := make([]string, 16); out := map[string]int{}; q := $POINTEE; a = len(other) - 2; " +
-	"$LOOP; $AFTER; return locals(a, b, f, who, found, slots, xs, ys, rows, out, *q) },"
+const (
+	signature = "(runs, other map[string]int, players map[string]*Player, g *Game) string"
+	before    = "var a, b int; var f float64; var who string; var found bool; var slots [4]int; " +
+		"var xs []string; var rows []Row; ys := make([]string, 16); out := map[string]int{}; q := $POINTEE; a = len(other) - 2"
+	after = "$AFTER; return locals(a, b, f, who, found, slots, xs, ys, rows, out, *q)"
+)
 
 var name = regexp.MustCompile(`\$[A-Z_]+`)
 
@@ -99,12 +115,25 @@ func expand(text string, rng *rand.Rand) string {
 	})
 }
 
+// Go refuses a label that nothing uses.
+func labelled(loop string) string {
+	if strings.Contains(loop, " this") {
+		loop = "this: " + loop
+	}
+	if strings.Contains(loop, " all") {
+		loop = "all: for range 2 {\n" + loop + "; b++ }"
+	}
+	return loop
+}
+
 func main() {
 	seed, _ := strconv.Atoi(os.Args[1])
 	count, _ := strconv.Atoi(os.Args[2])
 	rng := rand.New(rand.NewSource(int64(seed)))
-	for range count {
-		fmt.Println(expand(function, rng))
+	list := ""
+	for number := range count {
+		fmt.Printf("func loop%d%s { %s; %s; %s }\n", number, signature, expand(before, rng), labelled(expand("$LOOP", rng)), expand(after, rng))
+		list += fmt.Sprintf("loop%d,\n", number)
 	}
-	fmt.Println("}")
+	fmt.Printf("var loops = []func%s{\n%s}\n", signature, list)
 }

@@ -9,17 +9,27 @@ import (
 	v2 "math/rand/v2"
 	"os"
 	"regexp"
+	"runtime"
 	"slices"
 	"strconv"
 	"strings"
 )
 
 var names = []string{"a", "ab", "b", "bc"}
-var order []string
+
+// The loop on this line takes this order, and any others keep to one.
+var (
+	variedLine int
+	order      []string
+)
 
 func inOrder[V any](m map[string]V) iter.Seq2[string, V] {
+	keys := names
+	if _, _, line, _ := runtime.Caller(1); line == variedLine {
+		keys = order
+	}
 	return func(yield func(string, V) bool) {
-		for _, name := range order {
+		for _, name := range keys {
 			if value, ok := m[name]; ok && !yield(name, value) {
 				return
 			}
@@ -94,7 +104,8 @@ func (c *counter) Seed(int64)   {}
 func (c *counter) Int63() int64 { c.state += 1 << 32; return c.state }
 
 // differences lists the variables that two orders leave with different values.
-func differences(loop int) []string {
+func differences(loop, line int) []string {
+	variedLine = line
 	differing := map[string]bool{}
 	for match := range matches {
 		first := map[string]string{}
@@ -136,7 +147,7 @@ func read(path string) string {
 }
 
 var (
-	entry = regexp.MustCompile(`(?m)^game.go:(\d+): (\w+)(?: on order, carried out by (.+))? \(over .*\n((?:  .*\n)*)`)
+	entry = regexp.MustCompile(`(?m)^game.go:(\d+): (\w+)(?: on order, carried out by (.+))? \(over .*, in loop(\d+)\)\n((?:  .*\n)*)`)
 	// The heading leaves these out: a zero's sign, and what's only unknown.
 	aside = regexp.MustCompile(`: ([^:\n]+) (?:is left to the order when 0 ties|may be the same memory|may depend|is changed through a pointer|is sorted by a comparison)`)
 )
@@ -154,14 +165,19 @@ func unnamed(differing, carriers []string, findings, source string) []string {
 }
 
 func main() {
-	lines := strings.Split(read("game/game.go"), "\n")
-	firstLine := slices.IndexFunc(lines, func(line string) bool { return strings.HasPrefix(line, "var loops") }) + 2
+	ordered := read("ordered/game.go")
+	lines := strings.Split(ordered, "\n")
+	sources := strings.Split(ordered, "\nfunc loop")[1:]
 	reported := entry.FindAllStringSubmatch(read("report.txt"), -1)
 	counts := map[string]int{}
 	for _, found := range reported {
 		line, _ := strconv.Atoi(found[1])
-		verdict, carriers, source := found[2], strings.Split(found[3], ", "), lines[line-1]
-		differing := differences(line - firstLine)
+		loop, _ := strconv.Atoi(found[4])
+		verdict, carriers, source := found[2], strings.Split(found[3], ", "), sources[loop]
+		isOutermost := strings.HasPrefix(lines[line-1], "func ")
+		lines[line-1] = strings.Replace(lines[line-1], "inOrder", "", 1)
+
+		differing := differences(loop, line)
 		counts[fmt.Sprint(verdict, " differs=", len(differing) > 0)]++
 		if len(differing) == 0 {
 			continue
@@ -169,8 +185,9 @@ func main() {
 		if verdict == "harmless" {
 			counts["wrong"]++
 			fmt.Println("called harmless, but these differ:", differing, "\n"+source)
-		} else if verdict == "depends" {
-			if missed := unnamed(differing, carriers, found[4], source); len(missed) > 0 {
+		} else if verdict == "depends" && isOutermost {
+			// What an outer loop goes on to do with a difference isn't the inner one's to name.
+			if missed := unnamed(differing, carriers, found[5], source); len(missed) > 0 {
 				counts["wrong"]++
 				fmt.Println("these differ, and aren't named:", missed, "\n"+source, "\n"+found[0])
 			}
@@ -178,12 +195,18 @@ func main() {
 			counts["idle carriers"] += len(unnamed(carriers, differing, "", source))
 		}
 	}
+	for _, line := range lines {
+		if strings.Contains(line, "inOrder") {
+			counts["wrong"]++
+			fmt.Println("left out of the report:", line)
+		}
+	}
 	fmt.Println(counts)
 
 	// A checker that flagged or named everything, or loops that never differed, would show nothing.
-	isTelling := min(counts["harmless differs=false"], counts["depends differs=true"]) > len(loops)/10 &&
+	isTelling := min(counts["harmless differs=false"], counts["depends differs=true"]) > len(reported)/10 &&
 		counts["idle carriers"] < counts["carriers"]/2
-	if len(reported) != len(loops) || counts["wrong"] > 0 || !isTelling {
+	if len(reported) != strings.Count(ordered, "inOrder") || counts["wrong"] > 0 || !isTelling {
 		os.Exit(1)
 	}
 }
