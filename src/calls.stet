@@ -49,7 +49,8 @@ fn Walker.summarize(edit self, call: Call) {
   @summaries[call] = [
     Effect { deed: :unknown("is part of a cycle of calls"), statement: 0, line: 0 },
   ]
-  outer = replace(edit @frame, Frame { locals: function.locals, roles, call })
+  Function { locals, is_generic, .. } = function
+  outer = replace(edit @frame, Frame { locals, roles, call, is_generic })
   @walk_block(function.body)
 
   // One unknown effect says as much as many.

@@ -58,3 +58,27 @@ test "only the library's functions that are known to be harmless are" {
     helpers,
   ) == "unknown_effect"
 }
+
+const generics = `
+  func empty[T any]() { kept = []T{} }
+  type Box[T any] struct{}
+  func (Box[T]) label() { type Label int; kept = Label(1) }
+  func rank[N int8 | uint8](v int) { if N(v) > N(best) || N(v) == N(best) && v > best { best = v } }
+  func raise[N ~int](most *N, v N) { if v > *most { *most = v } }
+  func flag[T any](T) { found = true }
+  var kept any
+  `
+
+test "a generic function may do something else for each type that it's given" {
+  expect findings_of(
+    each(
+      `if v > 1 { empty[int]() } else { empty[string]() }`,
+      `if v > 1 { Box[int]{}.label() } else { Box[string]{}.label() }`,
+    ),
+    generics,
+  ) == "kept last_wins"
+  expect findings_of(`if v > 1 { rank[int8](v) } else { rank[uint8](v) }`, generics)
+    == "best last_wins"
+  expect findings_of(`raise(&best, v); flag(k); flag(v)`, generics)
+    == "best extreme, found same_value"
+}

@@ -482,6 +482,7 @@ func (t *translator) newFunction() Int {
 func (t *translator) define(id Int, name string, at ast.Node, signature *types.Signature, body *ast.BlockStmt) {
 	outer, outerTargets := t.function, t.targets
 	out := Function{Name: name, File: t.position(at).Filename, Locals: Span{First: len(t.out.Variables)}}
+	out.IsGeneric = signature.TypeParams().Len() > 0 || signature.RecvTypeParams().Len() > 0
 	t.function, t.targets = out, nil
 	if signature.Recv() != nil {
 		out.Parameters = append(out.Parameters, t.declare(signature.Recv(), OriginParameter))

@@ -74,6 +74,7 @@ pub type Form =
 pub data Function {
   name: Text,
   file: Text,
+  is_generic: Bool,  // It or its receiver has type parameters.
   parameters: List<VariableId>,
   results: List<VariableId>,
   locals: Span,

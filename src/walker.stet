@@ -7,7 +7,9 @@ import ./library
 import ./memory { Memory, Spot }
 import ./ownership { is_fresh }
 import ./ranking { Rank, Test }
-import ./syntax { Arm, Expr, FunctionId, Range, Span, Statement, StatementId, VariableId }
+import ./syntax {
+  Arm, Expr, Form, Function, FunctionId, Range, Span, Statement, StatementId, VariableId,
+}
 
 pub type Walker {
   pub readonly memory: read Memory,
@@ -19,7 +21,8 @@ pub type Walker {
 type Frame {
   locals: Span = Span { first: 0, end: 0 },  // No other iteration can see these variables.
   roles: Map<VariableId, Role> = Map(),
-  call: Call? = none,  // It's set in a function that the loop calls.
+  call: Call? = none,        // It's set in a function that the loop calls.
+  is_generic: Bool = false,  // That function may be given other types by another call.
   is_loop: Bool = false,
   first_statement: StatementId = 0,
   sealed_until: Int = Int.max_value(),  // The line after which an owner's leaks don't matter.
@@ -242,6 +245,17 @@ fn Walker.is_fixed(self, expr: Expr) -> Bool {
   match expr.form {
     :variable(id) => not @is_local(id)
     :function(_) | :unknown(_) => false
+    _ if @frame.is_generic and may_vary_with_types(expr.form) => false
     else => expr.operands.all(operand => @is_fixed(operand))
+  }
+}
+
+// `N(best)` and `[]N{}` are spelled the same whatever N stands for, and so is a constant of a type
+// that's declared with N.
+fn may_vary_with_types(form: Form) -> Bool {
+  match form {
+    :constant(text) => text.contains(" as ")
+    :variable(_) | :field(_) | :item | :element | :entry | :dereference | :address => false
+    else => true
   }
 }

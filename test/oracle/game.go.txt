@@ -58,6 +58,40 @@ func bump(n *int, by int)                         { *n += by }
 func roll(r *rand.Rand) int                       { return r.Intn(100) }
 func show(values ...any) string                   { return fmt.Sprint(values) }
 
+// These stand in for the type parameters, in the functions that have none.
+type (
+	M = map[string]int
+	T = int
+)
+
+// as returns the same pointer or map, where the type parameter turns out to be int.
+func as[To any](value any, otherwise To) To {
+	if same, ok := value.(To); ok {
+		return same
+	}
+	return otherwise
+}
+
+func addTo[N int | int8 | float64](total *N, amount N) { *total += amount }
+func store[K comparable, V any](m map[K]V, key K, v V) { m[key] = v }
+
+func keepMost[N cmp.Ordered](most *N, value N) {
+	if value > *most {
+		*most = value
+	}
+}
+
+// These two differ with the type argument alone.
+var ranked, marked int
+
+func mark[N int8 | int16]() { marked = int(N(100) + 100) }
+
+func rank[N int8 | uint8](value int) {
+	if N(value) > N(ranked) || N(value) == N(ranked) && value > ranked {
+		ranked = value
+	}
+}
+
 // replay.go takes this apart again.
 func locals(values ...any) (text string) {
 	for _, value := range values {

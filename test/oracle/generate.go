@@ -36,7 +36,18 @@ var grammar = map[string][]string{
 		"switch v { case 1: $STEP; fallthrough; case 2: $STEP }", "k = $TEXT",
 		"{ $DRAW; $KEEP }", "{ $DRAW; $KEEP }", "$INNER", "$INNER", "$INNER", "$INNER",
 		"if $TEST { $JUMP }", "switch { case $TEST: $STEP; $JUMP }", "for range 2 { $STEP; if $TEST { $JUMP } }",
+		"$GENERIC", "$GENERIC", "$GENERIC", "$GENERIC", "$GENERIC", "$GENERIC",
 	},
+	"GENERIC": {
+		"$AMOUNT += T($INT)", "$AMOUNT += T(d)", "a += int($AMOUNT)", "$AMOUNT = max($AMOUNT, T(v))",
+		"if T(v) $ORDER t { t = T(v) }", "if T(v) $ORDER t || T(v) == t && k < who { t, who = T(v), k }",
+		"addTo(&$NUMBER, $INT)", "addTo(&f, d)", "keepMost(&$NUMBER, $INT)", "keepMost(&f, d)", "keepMost(&who, k)",
+		"store($MAP, $TEXT, $INT)", "store(tm, $TEXT, T(v))",
+		"if v > 1 { mark[int8]() } else { mark[$WIDTH]() }", "if v > 1 { rank[int8](v) } else { rank[$SIGN](v) }",
+	},
+	"AMOUNT": {"t", "t", "*tp", "tm[$TEXT]"},
+	"WIDTH":  {"int8", "int16"},
+	"SIGN":   {"int8", "uint8"},
 	"INNER": {
 		"\nfor k, v := range runs { _, _ = k, v; $STEP }", "\nfor _, v := range runs { _ = v; $STEP }",
 		"\nfor k, p := range players { _, _ = k, p; $STEP; if $TEST { $JUMP } }",
@@ -100,11 +111,20 @@ var grammar = map[string][]string{
 }
 
 const (
-	signature = "(runs, other map[string]int, players map[string]*Player, g *Game) string"
+	signature = "(runs, other M, players map[string]*Player, g *Game) string"
 	before    = "var a, b int; var f float64; var who string; var found bool; var slots [4]int; " +
-		"var xs []string; var rows []Row; ys := make([]string, 16); out := map[string]int{}; q := $POINTEE; a = len(other) - 2"
-	after = "$AFTER; return locals(a, b, f, who, found, slots, xs, ys, rows, out, *q)"
+		"var xs []string; var rows []Row; ys := make([]string, 16); out := map[string]int{}; " +
+		"var t T; tp, tm := as(&g.total, new(T)), as(map[string]int(runs), map[string]T{}); q := $POINTEE; a = len(other) - 2"
+	after = "$AFTER; return locals(a, b, f, who, found, slots, xs, ys, rows, out, *q, t, *tp, tm)"
 )
+
+// A function's type parameters, and what they're given.
+var generics = [][2]string{
+	{"", ""}, {"", ""}, {"", ""},
+	{"[M ~map[string]int, T ~int | ~int8]", "[M, int]"},
+	{"[M ~map[string]int, T int | float64]", "[M, int]"},
+	{"[M ~map[string]int, T int | float64]", "[M, float64]"},
+}
 
 var name = regexp.MustCompile(`\$[A-Z_]+`)
 
@@ -132,8 +152,10 @@ func main() {
 	rng := rand.New(rand.NewSource(int64(seed)))
 	list := ""
 	for number := range count {
-		fmt.Printf("func loop%d%s { %s; %s; %s }\n", number, signature, expand(before, rng), labelled(expand("$LOOP", rng)), expand(after, rng))
-		list += fmt.Sprintf("loop%d,\n", number)
+		generic := generics[rng.Intn(len(generics))]
+		body := expand(before, rng) + "; " + labelled(expand("$LOOP", rng)) + "; " + expand(after, rng)
+		fmt.Printf("func loop%d%s%s { %s }\n", number, generic[0], signature, body)
+		list += fmt.Sprintf("loop%d%s,\n", number, generic[1])
 	}
 	fmt.Printf("var loops = []func%s{\n%s}\n", signature, list)
 }

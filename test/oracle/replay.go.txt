@@ -62,7 +62,7 @@ var matches = []struct {
 }
 
 // What the generated functions pass to locals.
-var localNames = []string{"a", "b", "f", "who", "found", "slots", "xs", "ys", "rows", "out", "q"}
+var localNames = []string{"a", "b", "f", "who", "found", "slots", "xs", "ys", "rows", "out", "q", "t", "tp", "tm"}
 
 // play returns each variable's final value. A loop that panics has no outcome, since the checker
 // takes for granted that none does.
@@ -78,10 +78,11 @@ func play(loop, match int) (outcome map[string]string) {
 	if matches[match].isShared {
 		other, players["ab"] = runs, players["bc"]
 	}
+	ranked, marked = 0, 0
 	result := loops[loop](runs, other, players, g)
 
 	outcome = map[string]string{
-		"the result": result, "runs": show(runs), "other": show(other),
+		"the result": result, "runs": show(runs), "other": show(other), "ranked": show(ranked), "marked": show(marked),
 		"g.total": show(g.total), "g.best": show(g.best), "g.catcher": g.catcher, "g.names": show(g.names),
 	}
 	if values := strings.Split(result, "\n"); len(values) > 1 {
@@ -130,8 +131,10 @@ func memoryOf(name, source string) string {
 		name = target[1]
 	}
 	switch name {
-	case "other":
+	case "other", "tm":
 		return "runs"
+	case "tp":
+		return "g.total"
 	case "the way out":
 		return "the result"
 	}
