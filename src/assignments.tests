@@ -30,6 +30,8 @@ test "a total that isn't plain is flagged" {
     == "total running_value"
   expect findings_of(`total += v; total *= 2`) == "total mixed_changes"
   expect findings_of(`if total < 100 { total += v }`) == "total read_midway"
+  expect findings_in(`m := map[string]int{}; for k, v := range runs { m[k[:1]] = m[k[1:]] + v }`)
+    == "m last_wins"
   expect findings_of(`text += k`) == "text joined_text"
 }
 

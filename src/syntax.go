@@ -27,6 +27,7 @@ func Read(sources []Source, goroot string) (Package, error) {
 		out:         Package{Skipped: p.Skipped},
 		variableIDs: map[*types.Var]Int{},
 		functionIDs: map[*types.Func]Int{},
+		namesakes:   map[string][]types.Type{},
 	}
 	t.out.UsesUnsafe = slices.Contains(p.Types.Imports(), types.Unsafe)
 	t.declarations()
@@ -70,6 +71,7 @@ type translator struct {
 	shapes      checked.Shapes
 	variableIDs map[*types.Var]Int
 	functionIDs map[*types.Func]Int
+	namesakes   map[string][]types.Type
 	statements  Int      // How many have been numbered.
 	function    Function // The one that's being translated.
 	targets     []target // The statements that a break or a continue can name, outermost first.
@@ -114,6 +116,22 @@ func (t *translator) typeID(of types.Type) Int {
 	}
 	t.out.Types[id] = out
 	return id
+}
+
+// typeName tells apart types that are spelled alike, as those that two blocks declare may be.
+func (t *translator) typeName(of types.Type) string {
+	name := of.String()
+	number := slices.IndexFunc(t.namesakes[name], func(other types.Type) bool { return types.Identical(of, other) })
+	if number < 0 {
+		number = len(t.namesakes[name])
+		t.namesakes[name] = append(t.namesakes[name], of)
+	}
+	return name + strings.Repeat("'", number)
+}
+
+// typeOperand stands for a type that a call is given, which its type id may not tell.
+func (t *translator) typeOperand(of types.Type) Expr {
+	return t.node(FormConstant{t.typeName(of)}, types.Typ[types.String])
 }
 
 func basicKind(info types.BasicInfo) Kind {
@@ -191,7 +209,7 @@ func (t *translator) expr(e ast.Expr) Expr {
 	if value := t.info.Types[e].Value; value != nil {
 		text := value.ExactString()
 		if _, ok := types.Unalias(of).(*types.Named); ok {
-			text += " as " + of.String()
+			text += " as " + t.typeName(of)
 		}
 		return t.node(FormConstant{text}, of)
 	}
@@ -211,7 +229,11 @@ func (t *translator) expr(e ast.Expr) Expr {
 		if _, ok := checked.Core(t.typeOf(e.X)).(*types.Array); ok {
 			whole = t.address(whole, t.typeOf(e.X))
 		}
-		return t.node(FormOperator{"[:]"}, of, append([]Expr{whole}, t.exprs(e.Low, e.High, e.Max)...)...)
+		operands := []Expr{whole}
+		if e.Low == nil {
+			operands = append(operands, t.node(FormConstant{"0"}, types.Typ[types.Int]))
+		}
+		return t.node(FormOperator{"[:]"}, of, append(operands, t.exprs(e.Low, e.High, e.Max)...)...)
 	case *ast.StarExpr:
 		return t.node(FormDereference{}, of, t.expr(e.X))
 	case *ast.UnaryExpr:
@@ -229,7 +251,7 @@ func (t *translator) expr(e ast.Expr) Expr {
 		}
 		return t.node(form, of, left, t.expr(e.Y))
 	case *ast.TypeAssertExpr:
-		return t.node(FormOperator{"assert " + of.String()}, of, t.expr(e.X))
+		return t.node(FormOperator{"assert " + t.typeName(of)}, of, t.expr(e.X))
 	case *ast.CompositeLit:
 		return t.literal(e, of)
 	case *ast.CallExpr:
@@ -353,12 +375,12 @@ func (t *translator) literal(e *ast.CompositeLit, of types.Type) Expr {
 		case isRecord:
 			fields = append(fields, t.field(record.Field(number)))
 		case hasKey:
-			operands = append(operands, t.expr(pair.Key))
-			value = pair.Value
+			operands = append(operands, t.node(FormOperator{":"}, t.typeOf(pair.Value), t.expr(pair.Key), t.expr(pair.Value)))
+			continue
 		}
 		operands = append(operands, t.expr(value))
 	}
-	return t.node(FormLiteral{of.String(), fields}, of, operands...)
+	return t.node(FormLiteral{t.typeName(of), fields}, of, operands...)
 }
 
 // Calls
@@ -373,6 +395,9 @@ func (t *translator) call(e *ast.CallExpr, of types.Type) Expr {
 		operands := t.exprs(e.Args...)
 		if e.Ellipsis.IsValid() {
 			operands[1] = Expr{Form: FormContents{}, TypeID: operands[1].TypeID, Operands: []Expr{operands[1]}}
+		}
+		if callee.Name() == "make" {
+			operands = append(operands, t.typeOperand(of))
 		}
 		return t.node(FormBuiltin{callee.Name()}, of, operands...)
 	case *types.Func:
@@ -408,8 +433,9 @@ func (t *translator) functionCall(e *ast.CallExpr, callee *types.Func, of types.
 			arguments = append(arguments[:last:last], t.node(FormLiteral{}, parameters.At(last).Type(), arguments[last:]...))
 		}
 		// This tells f[A]() from f[B]().
-		if callee.Origin().Signature().TypeParams().Len() > 0 {
-			arguments = append(arguments, t.node(FormConstant{types.ExprString(e.Fun)}, types.Typ[types.String]))
+		name, _ := t.calleeName(e.Fun)
+		for argument := range t.info.Instances[name].TypeArgs.Types() {
+			arguments = append(arguments, t.typeOperand(argument))
 		}
 		return t.node(FormCall{id}, of, append(receiver, arguments...)...)
 	}
@@ -446,7 +472,7 @@ func (t *translator) conversion(value ast.Expr, to types.Type) Expr {
 	} else if mayCopy && checked.Core(t.typeOf(value)) == nil {
 		return t.node(FormUnknown{"converts a value of a type parameter"}, to, operand)
 	}
-	return t.node(FormOperator{"as " + to.String()}, to, operand)
+	return t.node(FormOperator{"as " + t.typeName(to)}, to, operand)
 }
 
 // Functions

@@ -45,6 +45,45 @@ test "constants are folded, and a chain is one expression" {
   expect tree_of(`var a bool; var x = a == a == a`) == "(== (== a a) a)"
 }
 
+// The checker takes equal expressions to have equal values, wherever it compares them.
+test "expressions that can differ are never translated alike" {
+  spellings = [
+    "s[1:]",
+    "s[:1]",
+    "s[1:2]",
+    "s[:1:2]",
+    "A\{1: 2}",
+    "A\{1, 2}",
+    "B\{1, 2}",
+    "make(A, 1)",
+    "make(B, 1)",
+    "new(A)",
+    "new(B)",
+    "A(s)",
+    "B(s)",
+    "a.(A)",
+    "a.(B)",
+    "zero[A]()",
+    "zero[B]()",
+    "N(1)",
+    "1",
+    "1.0",
+    "N(n)",
+    "n",
+    "n - 1",
+    "-n",
+    "^n",
+  ]
+  package = samples.read(
+    `type (A []int; B []int; N int); func zero[T any]() (z T) { return }; `
+      + "func f(s []int, a any, n int) \{ {spellings.map(text => "a = {text}; ").join("")}"
+      + `{ type A []int; type N int; a = A{1, 2}; a = A(s); a = a.(A); a = zero[A](); a = N(1) } }`
+  )
+  values = package.functions[1].body.map(statement => statement.exprs()[1])
+  expect values.size == spellings.size + 5
+  expect Set.of(values).size == values.size
+}
+
 test "types that can describe the same memory share an id" {
   package = samples.read(`type R int; var a [1]R; var b [2]R; var x = []any{R(1), 1, 1.0, a, b}`)
   [runs, whole, float, short, long] =

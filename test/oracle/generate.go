@@ -28,7 +28,7 @@ var grammar = map[string][]string{
 		"$TOTAL = $INT", "a = max(a, $INT)", "a = min(a, $INT)", "a, b = a+v, b+$INT",
 		"f += d", "f = math.Min(f, d)", "f = max(f, d)", "p.x += d", "who += k", "who = $TEXT",
 		"found = found || $TEST", "found = true", "found = false", "out[$TEXT] = $INT",
-		"delete($MAP, $TEXT)", "$MAP[k] = $INT", "put($MAP, $TEXT, $INT)", "bump(&$NUMBER, $INT)",
+		"delete($MAP, $TEXT)", "$MAP[k] = $INT", "out[k[:1]] = out[$SLICE] + v", "put($MAP, $TEXT, $INT)", "bump(&$NUMBER, $INT)",
 		"g.add($INT)", "g.offer($TEXT, $INT)", "p.tire()", "g.star.tire()", "p.name = $TEXT",
 		"$APPEND", "$APPEND", "$APPEND", "$CONTEST", "$CONTEST", "$CONTEST", "$CONTEST", "$CONTEST",
 		"if $TEST { $STEP }", "if $TEST { $STEP } else { $STEP }", "if $TEST { $EXIT }",
@@ -45,6 +45,7 @@ var grammar = map[string][]string{
 		"store($MAP, $TEXT, $INT)", "store(tm, $TEXT, T(v))",
 		"if v > 1 { mark[int8]() } else { mark[$WIDTH]() }", "if v > 1 { rank[int8](v) } else { rank[$SIGN](v) }",
 	},
+	"SLICE":  {"k[:1]", "k[1:]", "k[0:1]"},
 	"AMOUNT": {"t", "t", "*tp", "tm[$TEXT]"},
 	"WIDTH":  {"int8", "int16"},
 	"SIGN":   {"int8", "uint8"},
