@@ -80,7 +80,13 @@ fn Walker.contest_acts(edit self, arms: [Arm], prizes: List<(Expr, Expr)>) -> Li
     is_exact = @memory.package.is_exact(target.type_id)
     acts.push(
       if own is some(rank) and is_exact and prizes.size == 1 and ranks.size == 1 {
-        :combine(if rank.lower_wins { :min } else { :max })
+        // A flag's new value always ranks higher, whether that's true or false.
+        is_flag = @memory.package.kind(target.type_id) == :boolean
+        if is_flag {
+          :set(value)
+        } else {
+          :combine(if rank.lower_wins { :min } else { :max })
+        }
       } else if (own is not none and is_exact)
           or (not is_skipped and (has_key or @is_fixed(value))) {
         :win(@frame.statement, index)

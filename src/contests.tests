@@ -70,3 +70,10 @@ test "a contest whose rule shifts from entry to entry is flagged" {
     `func mark(b *bool) bool { *b = true; return true }`,
   ).has("best")
 }
+
+test "a flag that's tested before it's set is harmless only if it goes one way" {
+  expect findings_of(`if v > 1 && !found { found = true }; if k == "" { found = true }`)
+    == "found same_value"
+  expect findings_of(`if v > 1 { if !found { found = true } } else { if found { found = false } }`)
+    == "found mixed_changes"
+}

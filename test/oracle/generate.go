@@ -27,7 +27,7 @@ var grammar = map[string][]string{
 		"$TOTAL $OP= $INT", "$TOTAL += $INT", "$TOTAL++", "a = $INT $OP a", "a = a $OP v $OP $INT",
 		"$TOTAL = $INT", "a = max(a, $INT)", "a = min(a, $INT)", "a, b = a+v, b+$INT",
 		"f += d", "f = math.Min(f, d)", "f = max(f, d)", "p.x += d", "who += k", "who = $TEXT",
-		"found = found || $TEST", "found = true", "found = false", "out[$TEXT] = $INT",
+		"found = found || $TEST", "found = true", "found = false", "$FLAG", "if v > 1 { $FLAG } else { $FLAG }", "out[$TEXT] = $INT",
 		"delete($MAP, $TEXT)", "$MAP[k] = $INT", "out[k[:1]] = out[$SLICE] + v", "put($MAP, $TEXT, $INT)", "bump(&$NUMBER, $INT)",
 		"g.add($INT)", "g.offer($TEXT, $INT)", "p.tire()", "g.star.tire()", "p.name = $TEXT",
 		"$APPEND", "$APPEND", "$APPEND", "$CONTEST", "$CONTEST", "$CONTEST", "$CONTEST", "$CONTEST",
@@ -77,6 +77,7 @@ var grammar = map[string][]string{
 		"if v $ORDER a { $PRIZES } else if v $SAME a && k $ORDER who { who = k }",
 		"if $FIRST d $ORDER f || d $SAME f && k $ORDER who { f, who, found = d, k, true }",
 	},
+	"FLAG":   {"if !found { found = true }", "if found { found = false }"},
 	"FIRST":  {"", "", "!found ||"},
 	"BEATS":  {"(v $ORDER a || v $SAME a && k $ORDER who)", "(v < a || v == a && k < who)", "(k $ORDER who)"},
 	"PRIZES": {"a, who = v, k", "a, who = v, k", "a, who, b = v, k, $INT", "a = v", "who = k"},
