@@ -58,6 +58,13 @@ fn Walker.contest_acts(edit self, arms: [Arm], prizes: List<(Expr, Expr)>) -> Li
   if not arms.all(arm => @is_pure(arm.condition)) { return none }
   if not prizes.all(prize => @is_pure(prize.0) and @is_pure(prize.1)) { return none }
 
+  // Nor may an entry go on changing what it was measured by, once it has won.
+  for (target, value) in prizes {
+    if not @memory.package.may_hold_reference(target.type_id) { continue }
+    is_measured = arms.any(arm => @reads_by_reference(arm.condition.without(held)))
+    if is_measured and @may_lead_to_private(value) { return none }
+  }
+
   for number, column in columns {
     if column.may_be_nan and ranking.answer(replaces, [], number, :unordered) != false {
       return held.map(_ => :unsettled(:not_a_number))
@@ -97,6 +104,30 @@ fn Walker.contest_acts(edit self, arms: [Arm], prizes: List<(Expr, Expr)>) -> Li
   }
 
   acts
+}
+
+fn Walker.reads_by_reference(edit self, expr: Expr) -> Bool {
+  @expr_effects(expr).any(effect => {
+    effect.deed is :access(access) and access.spot.base is not :variable(_)
+  })
+}
+
+// Writes to an iteration's own memory aren't listed, since whatever hands it to another iteration
+// is. But a contest's reads of what it holds aren't listed either.
+fn Walker.may_lead_to_private(self, value: Expr) -> Bool {
+  if @role(value) is some(:value(_)) { return false }
+  if not @frame.is_loop { return true }
+  Memory { package, ownership } = @memory
+  for id in @frame.locals.first..@frame.locals.end {
+    variable = package.variable(id)
+    is_reference = package.kind(variable.type_id) is :pointer | :slice | :map
+    if @is_local(id)
+        and (ownership.is_addressed(id) or (is_reference and @is_allocated_here(variable))) {
+      return true
+    }
+  }
+
+  false
 }
 
 fn Walker.is_exact_key(self, expr: Expr) -> Bool {

@@ -77,3 +77,35 @@ test "a flag that's tested before it's set is harmless only if it goes one way" 
   expect findings_of(`if v > 1 { if !found { found = true } } else { if found { found = false } }`)
     == "found mixed_changes"
 }
+
+test "a contest that keeps a pointer depends on what that points to" {
+  star = `var star *Player`
+  contest = `if p.runs > star.runs || p.runs == star.runs && k < who { star, who = p, k }`
+  expect findings_in("for k, p := range players \{ {contest} }", star)
+    == "star settled_winner, who settled_winner"
+  expect findings_of("p := players[k]; {contest}", star)
+    == "star settled_winner, who settled_winner"
+  expect findings_of(
+    each(
+      "p := &Player\{runs: v}; {contest}; p.runs = 0",
+      "own := Player\{runs: v}; p := &own; {contest}; own.runs = 0",
+      "p := &Player\{runs: v}; offer(k, p); p.runs = 0",
+    ),
+    "{star}; func offer(k string, p *Player) \{ {contest} }",
+  ) == "star last_wins, who last_wins"
+
+  // The first to hold the lead may be changed by the loop, as well as by the contest.
+  expect findings_of("p := &Player\{runs: v}; {contest}; players[k].runs++", star)
+    .contains("players[k].runs may_alias")
+}
+
+test "a callee may keep the best of the values that it's given" {
+  helpers = `
+    type Score struct { runs int }; type Side struct { top Score; who string }; var side *Side
+    func (s *Side) offer(k string, x Score) {
+      if x.runs > s.top.runs || x.runs == s.top.runs && k < s.who { s.top, s.who = x, k }
+    }
+    `
+  expect findings_of(`side.offer(k, Score{v})`, helpers)
+    == "side.top settled_winner, side.who settled_winner"
+}

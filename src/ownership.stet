@@ -63,7 +63,8 @@ pub fn Ownership.never_changes(self, id: VariableId) -> Bool {
 // Says whether expr gives nil, or a reference that nothing else has.
 pub fn is_fresh(expr: Expr) -> Bool {
   match (expr.form, expr.operands[..]) {
-    (:constant(_) | :literal(_, _) | :builtin("make" | "new"), _) => true
+    (:constant(text), _) => text != "_"  // That stands for any value that has been left out.
+    (:literal(_, _) | :builtin("make" | "new"), _) => true
     (:address, [inner]) => inner.form is :literal(_, _)
     (:builtin("append"), [list, ..]) => is_fresh(list)
     (:operator(name), [inner]) => name.starts_with("as ") and is_fresh(inner)

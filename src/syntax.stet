@@ -198,6 +198,16 @@ pub fn Package.is_exact(self, type_id: TypeId) -> Bool {
   @kind(type_id) is :integer | :string | :boolean
 }
 
+pub fn Package.may_hold_reference(self, type_id: TypeId) -> Bool {
+  type = @types[type_id]
+  match type.kind {
+    :integer | :float | :string | :boolean => false
+    :array => type.element is some(item) and @may_hold_reference(item)
+    :record => type.fields.any(field => @may_hold_reference(field.type_id))
+    :pointer | :slice | :map | :other => true
+  }
+}
+
 pub fn Package.variable(self, id: VariableId) -> Expr {
   Expr { form: :variable(id), type_id: @variables[id].type_id, operands: [] }
 }

@@ -76,7 +76,10 @@ var grammar = map[string][]string{
 		"if $BEATS { $PRIZES }", "if $BEATS { $PRIZES }", "if !found || $BEATS { found = true; $PRIZES }",
 		"if v $ORDER a { $PRIZES } else if v $SAME a && k $ORDER who { who = k }",
 		"if $FIRST d $ORDER f || d $SAME f && k $ORDER who { f, who, found = d, k, true }",
+		"$LEAD", "$LEAD; $NUDGE",
 	},
+	"LEAD":   {"if p.runs $ORDER lead.runs || p.runs == lead.runs && k < who { lead, who = p, k }"},
+	"NUDGE":  {"p.runs = -p.runs - len(k)", "g.star.runs -= len(k)"},
 	"FLAG":   {"if !found { found = true }", "if found { found = false }"},
 	"FIRST":  {"", "", "!found ||"},
 	"BEATS":  {"(v $ORDER a || v $SAME a && k $ORDER who)", "(v < a || v == a && k < who)", "(k $ORDER who)"},
@@ -116,8 +119,8 @@ const (
 	signature = "(runs, other M, players map[string]*Player, g *Game) string"
 	before    = "var a, b int; var f float64; var who string; var found bool; var slots [4]int; " +
 		"var xs []string; var rows []Row; ys := make([]string, 16); out := map[string]int{}; " +
-		"var t T; tp, tm := as(&g.total, new(T)), as(map[string]int(runs), map[string]T{}); q := $POINTEE; a = len(other) - 2"
-	after = "$AFTER; return locals(a, b, f, who, found, slots, xs, ys, rows, out, *q, t, *tp, tm)"
+		"lead := g.star; var t T; tp, tm := as(&g.total, new(T)), as(map[string]int(runs), map[string]T{}); q := $POINTEE; a = len(other) - 2"
+	after = "$AFTER; return locals(a, b, f, who, found, slots, xs, ys, rows, out, *q, t, *tp, tm, lead == g.star)"
 )
 
 // A function's type parameters, and what they're given.
