@@ -68,12 +68,22 @@ fn Walker.combine(edit self, operator: Operator, target: Expr) {
 }
 
 fn Walker.write(edit self, act: Act, target: Expr) {
-  @touch(act, target)
+  @touch(
+    if act is :set(_) | :win(_, _) and @may_overlap_askew(target) { :store } else { act },
+    target,
+  )
   is_shared_entry = target.form == :entry and not @is_private(target) and @pin(target) is none
   if is_shared_entry and @has_float_keys(target.operands[0]) {
     name = @memory.package.spell(target.operands[0])
     @unknown("adds keys to {name} that may be floats, where 0 and -0 replace each other")
   }
+}
+
+// Two pointers to arrays may be one item apart, and then even one value doesn't commute with
+// itself.
+fn Walker.may_overlap_askew(self, target: Expr) -> Bool {
+  type = @memory.package.types[target.type_id]
+  target.form == :dereference and (type.kind == :array or (type.kind == :other and type.is_generic))
 }
 
 fn Walker.has_float_keys(self, map: Expr) -> Bool {

@@ -52,6 +52,11 @@ test "a stored value is harmless only if every entry stores the same" {
     == "result mixed_changes"
 }
 
+test "one array that's stored at two places in a slice may overlap itself" {
+  expect findings_of(`*(*[2]string)(g.names[v:]) = [2]string{"a", "b"}`) == "g.names last_wins"
+  expect findings_of(`grid[v] = [2]int{1, 2}`, `var grid [][2]int`) == "grid same_value"
+}
+
 test "what an iteration makes for itself isn't an effect" {
   expect findings_of(`x := 0.5; x += 1; p := &Player{}; p.runs = v; s := []int{v}; s[0] = v`) == ""
   expect findings_of(`p := players[k]; p.runs = v`) == "p.runs last_wins"

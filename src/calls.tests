@@ -59,6 +59,15 @@ test "only the library's functions that are known to be harmless are" {
   ) == "unknown_effect"
 }
 
+test "a function that's passed to the library among several results is unknown" {
+  pairs = `
+    func tester(k string) (string, func(rune) bool) { return k, func(rune) bool { who = k; return true } }
+    func halves(k string) (string, string) { return k[:1], k[1:] }
+    `
+  expect findings_of(`n += strings.IndexFunc(tester(k))`, pairs) == "unknown_effect, n whole_total"
+  expect findings_of(`n += strings.Index(halves(k))`, pairs) == "n whole_total"
+}
+
 const generics = `
   func empty[T any]() { kept = []T{} }
   type Box[T any] struct{}

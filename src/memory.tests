@@ -39,6 +39,15 @@ test "a field that's given another's map may be that map" {
   expect may_overlap(`t.caught["a"]`, `m["a"]`, "*t = Team\{caught: m}")
 }
 
+test "so may a field that had its map as part of the library's struct" {
+  expect may_overlap(
+    `own.Headers["a"]`,
+    `headers["a"]`,
+    `type Own struct{ Type string; Headers map[string]string; Bytes []byte }; `
+      + `var block pem.Block; headers := map[string]string{}; block.Headers = headers; own := Own(block)`,
+  )
+}
+
 test "types say nothing in a package that uses unsafe" {
   expect may_overlap("p.runs", "t.runs", "_ = unsafe.Pointer(p)")
 }

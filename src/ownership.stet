@@ -167,6 +167,8 @@ fn Ownership.scan_operands(edit self, package: Package, expr: Expr, line: Int) {
     :literal(_, fields) => for index, field in fields {
       if not is_fresh(expr.operands[index]) { @borrowers.add(:field(field.name)) }
     }
+    // The library's struct can be converted to one of this package's, with the same fields.
+    :field(field) if field.is_imported => _ = @borrowers.add(:field(field.name))
     :builtin("new") => for value in expr.operands { @copied.add(value.type_id) }
     else => {}
   }

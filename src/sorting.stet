@@ -54,6 +54,7 @@ pub fn sorting_after(
     is_hidden = variable.origin is not (:global | :imported)
       and not variable.is_captured
       and not memory.ownership.is_addressed(id)
+      and not (variable.origin == :result and may_recover(function.body))
     may_return = is_hidden and variable.origin != :result
   }
 
@@ -69,6 +70,20 @@ pub fn sorting_after(
   }
 
   if search.follow(edit walker, function.body) is :ended(sorting) { sorting } else { :missing }
+}
+
+// A function that recovers from a panic returns its results as they stand.
+fn may_recover(block: [Statement]) -> Bool {
+  var is_found = false
+  for statement in block {
+    if statement.action is :evaluate(call) and call.form == :unknown("defers a call") {
+      return true
+    }
+
+    statement.each_block(inner => is_found = is_found or may_recover(inner))
+  }
+
+  is_found
 }
 
 fn Search.follow(self, edit walker: Walker, block: [Statement]) -> Trail {

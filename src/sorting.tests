@@ -56,6 +56,15 @@ test "a list that may be used first is flagged" {
   ) == "xs unsorted_list"
 }
 
+test "a result may be returned unsorted by a panic that's recovered" {
+  function = `func h(runs map[string]int) (xs []string) { DEFER; `
+    + collect
+    + `; if found { panic(1) }; sort.Strings(xs); return }`
+  expect findings_in("", function.replace("DEFER", "")) == "xs sorted_list"
+  expect findings_in("", function.replace("DEFER", `defer func() { recover() }()`))
+    == "xs unsorted_list"
+}
+
 test "a list in a field must stay the same list, and out of others' sight" {
   fill = `for k := range runs { g.names = append(g.names, k) }; `
   helpers = `func (g *Game) open() { who = g.names[0] }; func (g *Game) add() { g.total++ }`

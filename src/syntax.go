@@ -439,6 +439,11 @@ func (t *translator) functionCall(e *ast.CallExpr, callee *types.Func, of types.
 		}
 		return t.node(FormCall{id}, of, append(receiver, arguments...)...)
 	}
+	// In f(g()), only g's first result has a type id, and the others may be functions.
+	if len(e.Args) == 1 && !hasOnlyBasicResults(t.info.TypeOf(e.Args[0])) {
+		what := "passes several results at once to " + libraryName(callee)
+		arguments[0] = t.node(FormUnknown{what}, t.typeOf(e.Args[0]), arguments[0])
+	}
 	// fmt calls a value's String method, which a type id doesn't tell of.
 	for i, argument := range e.Args {
 		_, isSeveral := t.info.TypeOf(argument).(*types.Tuple)
@@ -447,6 +452,17 @@ func (t *translator) functionCall(e *ast.CallExpr, callee *types.Func, of types.
 		}
 	}
 	return t.node(FormLibrary{libraryName(callee)}, of, append(receiver, arguments...)...)
+}
+
+// hasOnlyBasicResults is true of any type that isn't several results.
+func hasOnlyBasicResults(of types.Type) bool {
+	results, _ := of.(*types.Tuple)
+	for result := range results.Variables() {
+		if _, ok := result.Type().Underlying().(*types.Basic); !ok {
+			return false
+		}
+	}
+	return true
 }
 
 func libraryName(function *types.Func) string {

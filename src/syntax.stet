@@ -142,6 +142,7 @@ pub fn Package.spell(self, expr: Expr) -> Text {
     (:field(field), [base]) => "{@spell(base)}.{field.name}"
     (:item | :element | :entry, [base, index]) => "{@spell(base)}[{@spell(index)}]"
     (:dereference | :address | :contents, [inner]) => @spell(inner)
+    (:operator(name), [inner, ..]) if name == "[:]" or name.starts_with("as ") => @spell(inner)
     (:library(name) | :builtin(name), _) => "{name}(...)"
     else => "..."
   }
