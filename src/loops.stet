@@ -13,6 +13,7 @@ pub data Loop { file: Text, line: Int, function: Text, over: Text, findings: Lis
 const hidden_loops: List<Text> = [
   "maps.All", "maps.Keys", "maps.Values", "maps.DeleteFunc", "maps.EqualFunc", "sync.Map.Range",
   "reflect.Value.MapKeys", "reflect.Value.MapRange", "reflect.Value.Seq", "reflect.Value.Seq2",
+  "reflect.MapIter.Reset",
 ]
 
 // Returns the loops in the order of their files and lines.

@@ -23,3 +23,15 @@ test "every loop over a map is found, wherever it is" {
     "9 hidden s",
   ]
 }
+
+test "so is one behind a method value, or a constraint that leaves only a map" {
+  loops = check(samples.read(`
+    func ranged(cache *sync.Map) { for range cache.Range {} }
+    func kept(cache *struct{ sync.Map }) any { return cache.Range }
+    func named(cache *sync.Map) { (*sync.Map).Range(cache, nil) }
+    func reset(it *reflect.MapIter, m reflect.Value) { it.Reset(m) }
+    type (A []int; B []int; Runs map[int]int)
+    func narrowed[M interface{ Runs | A; ~map[int]int | B }](m M) { for range m {} }
+    `))
+  expect loops.map(found => found.function) == ["ranged", "kept", "named", "reset", "narrowed"]
+}

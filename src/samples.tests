@@ -5,8 +5,8 @@ import ./loops
 import ./syntax { Go, Package, Source }
 
 const usable_imports: List<Text> = [
-  "cmp", "encoding/pem", "fmt", "maps", "math", "math/rand", "slices", "sort", "strings", "sync",
-  "unsafe",
+  "cmp", "encoding/pem", "fmt", "maps", "math", "math/rand", "reflect", "slices", "sort", "strings",
+  "sync", "unsafe",
 ]
 
 // Reads declarations as a package that imports what they use. They begin on line 1.

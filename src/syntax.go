@@ -318,10 +318,16 @@ func (t *translator) selector(e *ast.SelectorExpr, of types.Type) Expr {
 		out, _ := t.fields(e.X, selection.Index())
 		return out
 	}
+	out := t.node(FormOperator{"method " + selection.String()}, of)
 	if selection.Kind() == types.MethodVal {
-		return t.node(FormOperator{"method " + e.Sel.Name}, of, t.receiver(e))
+		out = t.node(FormOperator{"method " + e.Sel.Name}, of, t.receiver(e))
 	}
-	return t.node(FormOperator{"method " + selection.String()}, of)
+	// A library's method is named even if it isn't called here, as in `range cache.Range`.
+	method := selection.Obj().(*types.Func)
+	if method.Pkg() != t.source.Types && !types.IsInterface(method.Signature().Recv().Type()) {
+		out.Operands = append(out.Operands, t.node(FormLibrary{libraryName(method)}, of))
+	}
+	return out
 }
 
 // receiver gives the value that the method is really passed.

@@ -83,10 +83,18 @@ func IsAlwaysInteger(t types.Type) bool {
 
 // allowedTypes lists the underlying types that a constraint allows, unless it allows any.
 func allowedTypes(constraint types.Type) (allowed []types.Type, isAny bool) {
-	switch t := constraint.Underlying().(type) {
+	terms, isAny := allowedTerms(types.NewTerm(false, constraint))
+	for _, term := range terms {
+		allowed = append(allowed, term.Type().Underlying())
+	}
+	return allowed, isAny
+}
+
+func allowedTerms(constraint *types.Term) (allowed []*types.Term, isAny bool) {
+	switch t := constraint.Type().Underlying().(type) {
 	case *types.Union:
-		for i := range t.Len() {
-			more, isAny := allowedTypes(t.Term(i).Type())
+		for term := range t.Terms() {
+			more, isAny := allowedTerms(term)
 			if isAny {
 				return nil, true
 			}
@@ -95,20 +103,39 @@ func allowedTypes(constraint types.Type) (allowed []types.Type, isAny bool) {
 		return allowed, false
 	case *types.Interface:
 		isAny = true
-		for i := range t.NumEmbeddeds() {
-			limit, isOpen := allowedTypes(t.EmbeddedType(i))
+		for embedded := range t.EmbeddedTypes() {
+			limit, isOpen := allowedTerms(types.NewTerm(false, embedded))
 			if isAny {
 				allowed, isAny = limit, isOpen
 			} else if !isOpen {
-				allowed = slices.DeleteFunc(allowed, func(a types.Type) bool {
-					return !slices.ContainsFunc(limit, func(b types.Type) bool { return types.Identical(a, b) })
-				})
+				allowed = common(allowed, limit)
 			}
 		}
 		return allowed, isAny
 	default:
-		return []types.Type{t}, false
+		return []*types.Term{constraint}, false
 	}
+}
+
+// common goes by names as well, since A and B have no type in common even if both are []int.
+func common(these, those []*types.Term) (both []*types.Term) {
+	for _, a := range these {
+		for _, b := range those {
+			if covers(a, b) {
+				both = append(both, b)
+			} else if covers(b, a) {
+				both = append(both, a)
+			}
+		}
+	}
+	return both
+}
+
+func covers(outer, inner *types.Term) bool {
+	if outer.Tilde() {
+		return types.Identical(outer.Type(), inner.Type().Underlying())
+	}
+	return !inner.Tilde() && types.Identical(outer.Type(), inner.Type())
 }
 
 // IsGeneric reports whether a type parameter may appear in t's underlying type.
