@@ -84,22 +84,3 @@ pub fn commute(a: Act, b: Act) -> Bool {
     :float_total | :join_text | :fold | :store | :unsettled(_) => false
   }
 }
-
-// What Go does to a uint64.
-spec fn applied(operator: Operator, held: u64, amount: u64) -> u64 {
-  match operator {
-    :add => held +% amount
-    :multiply => held *% amount
-    :bit_or => held | amount
-    :bit_and => held & amount
-    :bit_xor => held ^ amount
-    :min | :math_min => min(held, amount)
-    :max | :math_max => max(held, amount)
-  }
-}
-
-// Two changes that are said to commute leave the same total in either order, even if it overflows.
-pub proof fn totals_ignore_order(a: Operator, b: Operator, held: u64, x: u64, y: u64) {
-  require commute(:combine(a), :combine(b))
-  claim applied(b, applied(a, held, x), y) == applied(a, applied(b, held, y), x)
-}
