@@ -1,5 +1,6 @@
 // Says whether two places in a Go program may be the same memory. It goes by their types, their
 // fields and their owners, and answers yes when in doubt.
+import ./layout { Meeting, can_overlap, fits, meet, nests }
 import ./ownership { Holder, Ownership }
 import ./syntax { Expr, Package, TypeId, VariableId }
 
@@ -60,6 +61,17 @@ fn Spot.type_at(self, depth: Int) -> TypeId {
 }
 
 pub fn Memory.may_overlap(self, a: Spot, b: Spot) -> Bool {
+  claim if can_overlap(self, a, b) { result }
+
+  // Otherwise a total could be flagged for the reading of any other variable.
+  claim if a.base is :variable(one) and b.base is :variable(other) and one != other { not result }
+
+  prove if can_overlap(self, a, b) {
+    any meeting: Meeting { meet(self, a, b, meeting) or meet(self, b, a, meeting) }
+  } by {
+    unfold can_overlap(self, a, b)
+  }
+
   if @package.uses_unsafe and (a.base is not :variable(_) or b.base is not :variable(_)) {
     return @is_reachable(a) and @is_reachable(b)
   }
@@ -89,7 +101,21 @@ fn Memory.may_be_same_type(self, a: TypeId, b: TypeId) -> Bool {
 
 // Says whether inner may be outer, or a part of it.
 fn Memory.may_cover(self, outer: Spot, inner: Spot) -> Bool {
+  claim every meeting: Meeting {
+    if meet(self, outer, inner, meeting) and outer.base != :entry { result }
+  }
+
+  claim if outer.base is :variable(_) and inner.base is :variable(_) and result {
+    outer.base == inner.base
+  }
+
   for depth in 0..=inner.path.size {
+    invariant every meeting: Meeting {
+      if meet(self, outer, inner, meeting) and outer.base != :entry {
+        not (0 <= meeting.outer_at + outer.path.size - meeting.inner_at < depth)
+      }
+    }
+
     if @may_coincide(outer, outer.path.size, inner, depth) { return true }
   }
 
@@ -100,6 +126,16 @@ fn Memory.may_cover(self, outer: Spot, inner: Spot) -> Bool {
 
 // Says whether the spots may be the same, when each is cut off at its depth.
 fn Memory.may_coincide(self, a: Spot, a_depth: Int, b: Spot, b_depth: Int) -> Bool {
+  claim every meeting: Meeting {
+    Meeting { outer_at, inner_at, .. } = meeting
+    if 0 <= a_depth <= a.path.size and 0 <= b_depth <= b.path.size and a.base != :entry {
+      (if meet(self, a, b, meeting) and outer_at + a_depth == inner_at + b_depth { result })
+        and (if meet(self, b, a, meeting) and outer_at + b_depth == inner_at + a_depth { result })
+    }
+  }
+
+  claim if a.base is :variable(_) and b.base is :variable(_) and result { a.base == b.base }
+
   if not @may_be_same_type(a.type_at(a_depth), b.type_at(b_depth)) { return false }
   if a_depth > 0 and b_depth > 0 {
     return a.path[a_depth - 1].field == b.path[b_depth - 1].field
@@ -117,6 +153,16 @@ fn Memory.may_coincide(self, a: Spot, a_depth: Int, b: Spot, b_depth: Int) -> Bo
 
 // Says whether inner's base may lie strictly inside a value of this type.
 fn Memory.may_hold(self, type_id: TypeId, inner: Spot) -> Bool {
+  claim every parts: List<Step>, from: Int, to: Int {
+    if 0 <= from < to < parts.size
+        and parts[from].type_id == type_id
+        and nests(@package, parts, from, to)
+        and fits(@package, parts[to].type_id, inner.type_id)
+        and (inner.base == :pointee or parts[to].field is none) {
+      result
+    }
+  }
+
   type = @package.types[type_id]
   match type.kind {
     :array => type.element is some(item)

@@ -2,6 +2,7 @@
 // they can if no write of one clashes with what the other does.
 import ./effects { Access, Act, Effect, Sorting, commute }
 import ./findings { Class, Finding, Reason, verdict }
+import ./layout { can_overlap }
 import ./meaning { can_swap }
 import ./memory { Memory }
 import ./syntax { Action }
@@ -39,7 +40,7 @@ spec fn interferes(memory: Memory, a: Effect, b: Effect) -> Bool {
     (:exit(one), :exit(other)) => one != other
     (:access(write), :exit(_)) => write.act is not (:look | :visit)
     (:access(write), :access(other)) => write.act is not (:look | :visit)
-      and memory.may_overlap(write.spot, other.spot)
+      and can_overlap(memory, write.spot, other.spot)
       and not (can_swap(write.act, other.act)
         and write.spot.value_type() == other.spot.value_type())
       and (write.pin != other.pin or write.pin is none | some(:shared_pointer))
