@@ -60,6 +60,7 @@ pub data Finding {
 }
 
 pub fn verdict(findings: [Finding]) -> Verdict {
+  claim (result == :depends) == findings.any(finding => finding.reason.verdict == :depends)
   claim (result == :harmless) == findings.all(finding => finding.reason.verdict == :harmless)
 
   if findings.any(finding => finding.reason.verdict == :depends) { return :depends }

@@ -1,13 +1,22 @@
 // Finds every loop over a map, and has each one judged.
-import ./findings { Finding }
+import ./effects { Effect }
+import ./findings { Finding, verdict }
 import ./memory { Memory }
-import ./rules
+import ./rules { is_fair }
 import ./sorting { natural_sorting, sorting_after }
 import ./spread
-import ./syntax { Expr, Function, Package, Range, Statement }
+import ./syntax { Expr, Function, Package, Range, Statement, StatementId }
 import ./walker { Walker }
 
-pub data Loop { file: Text, line: Int, function: Text, over: Text, findings: List<Finding> }
+pub data Loop {
+  file: Text,
+  line: Int,
+  function: Text,
+  over: Text,
+  findings: List<Finding>,
+  range: StatementId? = none,  // A loop that's hidden in a library call has none.
+  effects: ProofOnly<List<Effect>> = proof_only([]),
+}
 
 // These hand out a map's entries in no fixed order, with no range statement in the package.
 const hidden_loops: List<Text> = [
@@ -16,13 +25,80 @@ const hidden_loops: List<Text> = [
   "reflect.MapIter.Reset",
 ]
 
+// Says whether wanted is the statement, or is inside it at any depth.
+spec fn includes(statement: Statement, wanted: Statement) -> Bool {
+  statement == wanted or match statement.action {
+    :branch(arms) => arms.any(arm => arm.body.any(inner => includes(inner, wanted)))
+    :breakable(body) | :repeat(body) => body.any(inner => includes(inner, wanted))
+    :range(range) => range.body.any(inner => includes(inner, wanted))
+    :assign(_, _) | :evaluate(_) | :jump(_) | :give_back(_) => false
+  }
+}
+
+spec fn ranges_over_map(package: Package, statement: Statement) -> Bool {
+  statement.action is :range(range)
+    and package.types.get(range.over.type_id) is some(type)
+    and type.kind == :map
+}
+
+spec fn hides_loop(expr: Expr) -> Bool {
+  (expr.form is :library(name) and hidden_loops.has(name))
+    or expr.operands.any(operand => hides_loop(operand))
+}
+
+spec fn has_hidden_loop(statement: Statement) -> Bool {
+  match statement.action {
+    :assign(targets, values) => (targets + values).any(expr => hides_loop(expr))
+    :evaluate(expr) => hides_loop(expr)
+    :branch(arms) => arms.any(arm => hides_loop(arm.condition))
+    :range(range) => hides_loop(range.over)
+    :give_back(values) => values.any(expr => hides_loop(expr))
+    :breakable(_) | :repeat(_) | :jump(_) => false
+  }
+}
+
+spec fn lists(loops: [Loop], file: Str, line: Int, range: StatementId?) -> Bool {
+  any found in loops {
+    found.file == file and found.line == line and found.range == range
+  }
+}
+
+// Any loop that the statement itself has is among the loops.
+spec fn covers(loops: [Loop], package: Package, file: Str, statement: Statement) -> Bool {
+  (not ranges_over_map(package, statement) or lists(loops, file, statement.line, statement.id))
+    and (not has_hidden_loop(statement) or lists(loops, file, statement.line, none))
+}
+
+spec fn covers_block(loops: [Loop], package: Package, file: Str, block: [Statement]) -> Bool {
+  every statement in block {
+    every wanted: Statement {
+      if includes(statement, wanted) { covers(loops, package, file, wanted) }
+    }
+  }
+}
+
+spec fn are_fair(memory: Memory, loops: [Loop]) -> Bool {
+  every found in loops {
+    found.range is none or is_fair(memory, found.effects, verdict(found.findings))
+  }
+}
+
 // Returns the loops in the order of their files and lines.
-pub fn check(take package: Package) -> List<Loop> {
-  var loops = List<Loop>()
-  memory = Memory.new(package)
-  var walker = Walker.new(memory)
-  for function in memory.package.functions {
-    check_block(edit walker, function, function.body, edit loops)
+pub fn check(memory: Memory) -> List<Loop> {
+  claim every function in memory.package.functions {
+    covers_block(result, memory.package, function.file, function.body)
+  }
+
+  claim are_fair(memory, result)
+
+  var loops = List<Loop>(), walker = Walker.new(memory)
+  for at, function in memory.package.functions {
+    invariant are_fair(memory, loops)
+    invariant every done in memory.package.functions[..at] {
+      covers_block(loops, memory.package, done.file, done.body)
+    }
+
+    loops.append(check_block(edit walker, memory, function, function.body))
   }
 
   loops.sort_by(found => (found.file[..], found.line))
@@ -31,35 +107,112 @@ pub fn check(take package: Package) -> List<Loop> {
 
 fn check_block(
   edit walker: Walker,
+  memory: Memory,
   function: Function,
   block: [Statement],
-  edit loops: List<Loop>,
-) {
-  package = walker.memory.package
-  for statement in block {
-    line = statement.line
-    var found = List<(Text, List<Finding>)>()
-    for expr in statement.exprs() { check_hidden(package, expr, line, edit found) }
-    if statement.action is :range(range) and package.kind(range.over.type_id) == :map {
-      found.push((package.spell(range.over), check_range(edit walker, function, statement, range)))
-    }
+) -> List<Loop> {
+  claim covers_block(result, memory.package, function.file, block)
+  claim are_fair(memory, result)
 
-    for (over, findings) in take found {
-      loops.push(Loop { file: function.file, line, function: function.name, over, findings })
-    }
+  var loops = List<Loop>()
+  for at, statement in block {
+    invariant are_fair(memory, loops)
+    invariant covers_block(loops, memory.package, function.file, block[..at])
 
-    statement.each_block(inner => check_block(edit walker, function, inner, edit loops))
+    loops.append(check_statement(edit walker, memory, function, statement))
+    loops.append(check_inside(edit walker, memory, function, statement))
+  }
+
+  loops
+}
+
+fn check_inside(
+  edit walker: Walker,
+  memory: Memory,
+  function: Function,
+  statement: Statement,
+) -> List<Loop> {
+  claim every wanted: Statement {
+    if includes(statement, wanted) and wanted != statement {
+      covers(result, memory.package, function.file, wanted)
+    }
+  }
+
+  claim are_fair(memory, result)
+
+  match statement.action {
+    :branch(arms) => {
+      var loops = List<Loop>()
+      for at, arm in arms {
+        invariant are_fair(memory, loops)
+        invariant every done in arms[..at] {
+          covers_block(loops, memory.package, function.file, done.body)
+        }
+
+        loops.append(check_block(edit walker, memory, function, arm.body))
+      }
+
+      loops
+    }
+    :breakable(body) | :repeat(body) => check_block(edit walker, memory, function, body)
+    :range(range) => check_block(edit walker, memory, function, range.body)
+    :assign(_, _) | :evaluate(_) | :jump(_) | :give_back(_) => []
+  }
+}
+
+// Leaves out the statement's blocks.
+fn check_statement(
+  edit walker: Walker,
+  memory: Memory,
+  function: Function,
+  statement: Statement,
+) -> List<Loop> {
+  claim covers(result, memory.package, function.file, statement)
+  claim are_fair(memory, result)
+
+  var loops = check_hidden(memory.package, function, statement.line, statement.exprs())
+  if statement.action is :range(range) and memory.package.kind(range.over.type_id) == :map {
+    loops.push(check_range(edit walker, memory, function, statement, range))
+  }
+
+  loops
+}
+
+spec fn differ_only_in_sorting(found: [Effect], judged: [Effect]) -> Bool {
+  found.size == judged.size and every at in 0..found.size {
+    match (found[at].deed, judged[at].deed) {
+      (:access(a), :access(b)) => a.spot == b.spot and a.pin == b.pin and match (a.act, b.act) {
+        (:append(some(list), _), :append(other, _)) => other == list
+        (:fill(list, counter, _), :fill(other, its, _)) => other == list and its == counter
+        else => a.act == b.act
+      }
+      else => found[at].deed == judged[at].deed
+    }
   }
 }
 
 fn check_range(
   edit walker: Walker,
+  memory: Memory,
   function: Function,
   statement: Statement,
   range: Range,
-) -> List<Finding> {
+) -> Loop {
+  claim result.range == statement.id
+    and result.file == function.file
+    and result.line == statement.line
+  claim is_fair(memory, result.effects, verdict(result.findings))
+
+  // It's judged by all the effects that were found.
+  claim any Walker.loop_effects(_, walked, _) returned found {
+    walked == statement and differ_only_in_sorting(found, result.effects)
+  }
+
   var effects = walker.loop_effects(statement, range)
+  spec found = effects
   for edit effect in effects {
+    invariant differ_only_in_sorting(found, effects)
+
     :access(access) = edit effect.deed else continue
     access.act = match access.act {
       :append(some(list), _) =>
@@ -70,26 +223,60 @@ fn check_range(
     }
   }
 
-  findings = rules.judge(walker.memory, effects)
-  findings + spread.further_findings(walker.memory, range, effects, findings)
+  findings = rules.judge(memory, effects)
+  Loop {
+    file: function.file,
+    line: statement.line,
+    function: function.name,
+    over: memory.package.spell(range.over),
+    findings: findings + spread.further_findings(memory, range, effects, findings),
+    range: statement.id,
+    effects: proof_only(effects),
+  }
 }
 
-fn check_hidden(package: Package, expr: Expr, line: Int, edit found: List<(Text, List<Finding>)>) {
-  if (expr.form, expr.operands[..]) is (:library("slices.Sorted"), [source])
-      and source.form is :library("maps.Keys" | "maps.Values") {
-    map = source.operands[0]
-    reason = rules.reason_for_list(natural_sorting(package, expr.type_id))
-    found.push(
-      (package.spell(map), [Finding { line, class: :collecting, reason, name: "the list" }])
-    )
-    return check_hidden(package, map, line, edit found)
+fn check_hidden(package: Package, function: Function, line: Int, exprs: [Expr]) -> List<Loop> {
+  claim every found in result {
+    found.file == function.file and found.line == line and found.range is none
   }
 
-  if expr.form is :library(name) and hidden_loops.has(name) {
-    detail = "calls {name}, and where the entries go isn't followed"
-    finding = Finding { line, class: :unknown, reason: :unknown_effect, detail }
-    found.push((package.spell(expr.operands.first() else expr), [finding]))
+  claim if exprs.any(expr => hides_loop(expr)) { not result.is_empty() }
+
+  var loops = List<Loop>()
+  for at, expr in exprs {
+    invariant every found in loops {
+      found.file == function.file and found.line == line and found.range is none
+    }
+
+    invariant if exprs[..at].any(done => hides_loop(done)) { not loops.is_empty() }
+
+    if (expr.form, expr.operands[..]) is (:library("slices.Sorted"), [source])
+        and source.form is :library("maps.Keys" | "maps.Values") {
+      reason = rules.reason_for_list(natural_sorting(package, expr.type_id))
+      finding = Finding { line, class: :collecting, reason, name: "the list" }
+      loops.push(hidden_loop(function, package.spell(source.operands[0]), finding))
+      loops.append(check_hidden(package, function, line, source.operands))
+      continue
+    }
+
+    if expr.form is :library(name) and hidden_loops.has(name) {
+      detail = "calls {name}, and where the entries go isn't followed"
+      finding = Finding { line, class: :unknown, reason: :unknown_effect, detail }
+      loops.push(hidden_loop(function, package.spell(expr.operands.first() else expr), finding))
+    }
+
+    loops.append(check_hidden(package, function, line, expr.operands))
   }
 
-  for operand in expr.operands { check_hidden(package, operand, line, edit found) }
+  loops
+}
+
+fn hidden_loop(function: Function, take over: Text, take finding: Finding) -> Loop {
+  Loop {
+    file: function.file,
+    line: finding.line,
+    function: function.name,
+    over,
+    findings: [finding],
+  }
 }

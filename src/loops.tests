@@ -1,7 +1,7 @@
 import ./samples
 
 test "every loop over a map is found, wherever it is" {
-  loops = check(samples.read(`
+  loops = check(Memory.new(samples.read(`
     type Scores map[string]int
     var start = func(s Scores) { for range s {} }
     func (s Scores) each(xs []int, a any) {
@@ -11,7 +11,7 @@ test "every loop over a map is found, wherever it is" {
     func size[M ~map[K]int, K comparable](m M) { for range m {} }
     func both[M interface{ ~[]int | ~map[int]int; ~map[int]int }](m M) { for range m {} }
     func hidden(cache *sync.Map, s Scores) { cache.Range(nil); _ = maps.Values(s) }
-    `))
+    `)))
   expect loops.map(found => "{found.line} {found.function} {found.over}") == [
     "2 var.func s",
     "4 Scores.each s",
@@ -25,13 +25,13 @@ test "every loop over a map is found, wherever it is" {
 }
 
 test "so is one behind a method value, or a constraint that leaves only a map" {
-  loops = check(samples.read(`
+  loops = check(Memory.new(samples.read(`
     func ranged(cache *sync.Map) { for range cache.Range {} }
     func kept(cache *struct{ sync.Map }) any { return cache.Range }
     func named(cache *sync.Map) { (*sync.Map).Range(cache, nil) }
     func reset(it *reflect.MapIter, m reflect.Value) { it.Reset(m) }
     type (A []int; B []int; Runs map[int]int)
     func narrowed[M interface{ Runs | A; ~map[int]int | B }](m M) { for range m {} }
-    `))
+    `)))
   expect loops.map(found => found.function) == ["ranged", "kept", "named", "reset", "narrowed"]
 }

@@ -6,6 +6,7 @@ import settings
 import system
 import ./findings { verdict }
 import ./loops
+import ./memory { Memory }
 import ./report { report }
 import ./syntax { Go, Source }
 
@@ -40,7 +41,7 @@ fn run(folder: Path) -> u8 {
     io.print_error("replay-order: build constraints leave out {name}, so it wasn't checked")
   }
 
-  checked = loops.check(package)
+  checked = loops.check(Memory.new(package))
   io.write_stdout(report(checked))
   if checked.all(found => verdict(found.findings) == :harmless) { 0 } else { 1 }
 }

@@ -1,7 +1,7 @@
 // Judges a loop by its effects. The order can't matter if any two iterations can be swapped, and
 // they can if no write of one clashes with what the other does.
 import ./effects { Access, Act, Effect, Sorting, commute }
-import ./findings { Class, Finding, Reason, verdict }
+import ./findings { Class, Finding, Reason, Verdict, verdict }
 import ./layout { can_overlap }
 import ./meaning { can_swap }
 import ./memory { Memory }
@@ -48,15 +48,20 @@ spec fn interferes(memory: Memory, a: Effect, b: Effect) -> Bool {
   }
 }
 
-pub fn judge(memory: Memory, effects: [Effect]) -> List<Finding> {
-  claim if effects.any(effect => must_flag(effect)) { verdict(result) != :harmless }
-  claim if is_plain_total(memory, effects) { verdict(result) == :harmless }
+// What a loop with these effects may be called.
+pub spec fn is_fair(memory: Memory, effects: [Effect], given: Verdict) -> Bool {
+  opaque
+  if given != :harmless { return not is_plain_total(memory, effects) }
 
-  // In a harmless loop, no iteration can get in another's way, or end it before another's writes.
-  claim if verdict(result) == :harmless {
-    every a in effects {
-      every b in effects { not interferes(memory, a, b) }
-    }
+  // No iteration can get in another's way, or end it before another's writes.
+  every a in effects {
+    not must_flag(a) and every b in effects { not interferes(memory, a, b) }
+  }
+}
+
+pub fn judge(memory: Memory, effects: [Effect]) -> List<Finding> {
+  claim is_fair(memory, effects, verdict(result)) by {
+    unfold is_fair(memory, effects, verdict(result))
   }
 
   effects.filter_map(effect => finding_for(memory, effect, effects))

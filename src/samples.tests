@@ -2,6 +2,7 @@
 import grants
 import ./findings { Finding, carriers, principal }
 import ./loops
+import ./memory { Memory }
 import ./syntax { Go, Package, Source }
 
 const usable_imports: List<Text> = [
@@ -31,7 +32,7 @@ fn first_findings(body: Str, helpers: Str) -> List<Finding> {
     "{game}\nfunc f(runs map[string]int, gaps map[string]float64, players map[string]*Player, "
       + "g *Game) (result any) \{\n{body}\nreturn }\n{helpers}"
   )
-  loops.check(package).remove(0).findings
+  loops.check(Memory.new(package)).remove(0).findings
 }
 
 // Checks a function's body, and sums up the first loop's findings as "NAME reason, ...".

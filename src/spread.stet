@@ -23,7 +23,7 @@ pub fn further_findings(
   effects: [Effect],
   findings: [Finding],
 ) -> List<Finding> {
-  claim if verdict(findings) == :harmless { result.is_empty() }
+  claim if verdict(findings) != :depends { result.is_empty() }
 
   if verdict(findings) != :depends { return [] }
   unsettled = Set.of(findings.filter(f => f.reason.verdict == :depends).map(f => f.name))
