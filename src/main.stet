@@ -35,6 +35,18 @@ fn read_sources(folder: Path) -> List<Source> {
 }
 
 fn run(folder: Path) -> u8 {
+  // It prints the report of the package that it read, and the exit code agrees with that.
+  claim if succeeds {
+    any Go.read(_, _) returned package {
+      any loops.check(memory) returned checked {
+        identical(memory.package, package)
+          and io.printed() == report(checked).join("").bytes
+          and result
+            == if checked.all(found => verdict(found.findings) == :harmless) { 0 } else { 1 }
+      }
+    }
+  }
+
   goroot = grants.readable(settings.path("GOROOT") else "/usr/local/go")
   package = Go.read(read_sources(folder), goroot)
   for name in package.skipped {
@@ -42,11 +54,15 @@ fn run(folder: Path) -> u8 {
   }
 
   checked = loops.check(Memory.new(package))
-  io.write_stdout(report(checked))
+  io.write_stdout(report(checked).join(""))
   if checked.all(found => verdict(found.findings) == :harmless) { 0 } else { 1 }
 }
 
 fn main() -> u8 {
+  claim every run(_) returned code { result == code }
+  claim if run failed _ { result == 2 }
+  claim after cli.read<Options>(_, _, _, _, _) returned _ { run called }
+
   options = cli.read<Options>("replay-order") catch e { return cli.report(e) }
   run(options.package.path()) catch e {
     io.report(2, match e {
