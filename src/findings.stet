@@ -81,6 +81,14 @@ pub fn principal(findings: [Finding]) -> List<Finding> {
 // matters. So those are a last resort.
 pub fn carriers(findings: [Finding]) -> List<Text> {
   claim result.is_empty() == (verdict(findings) != :depends)
+  claim every name in result {
+    any finding in findings { finding.name == name and finding.reason.verdict == :depends }
+  }
+
+  claim every finding in findings {
+    is_last_resort = finding.reason is :shared_generator | :read_midway | :signed_zero
+    if finding.reason.verdict == :depends and not is_last_resort { result.has(finding.name) }
+  }
 
   causes = findings.filter(finding => finding.reason.verdict == :depends)
   keepers = causes.filter(finding => {
@@ -88,8 +96,11 @@ pub fn carriers(findings: [Finding]) -> List<Text> {
       or findings.any(other => other.reason == :doubtful_value and other.name == finding.name)
   })
 
+  chosen = if keepers.is_empty() { causes } else { keepers }
   var names = List<Text>()
-  for finding in if keepers.is_empty() { causes } else { keepers } {
+  for at, finding in chosen {
+    invariant every done in chosen[..at] { names.has(done.name) }
+
     names.push_unique(finding.name)
   }
 
