@@ -32,6 +32,7 @@ What's checked:
 - `maps.Keys`, `maps.Values` and `maps.All` count as loops. They're followed in a `range`, in
   `slices.Sorted(…)` and in `xs := slices.Collect(…)`, and are otherwise unknown, as are
   `maps.DeleteFunc`, `maps.EqualFunc`, `sync.Map.Range` and reflection's ways through a map.
+  A `sync.Map` that's only reached through an interface can't be seen, and isn't listed.
 - A package that uses cgo is refused, and so is a function that nests over 250 levels deep in the
   translated tree, which is about 80 nested `if` statements. That's all that Stet takes from Go.
 - If GOROOT has no standard library, Go's usual folders are tried.
@@ -44,6 +45,14 @@ How loops are judged:
   channels, printing, and any library function that src/library.stet doesn't list.
 - Two maps, slices or pointers of one type may be the same, unless they're seen to be made
   separately. A loop that's harmless only if they differ is unknown.
+- A generator is the iteration's own only if it's made there from `NewSource`, `NewPCG` or
+  `NewChaCha8`. One that's built on the package's own Source counts as shared. So does every
+  generator of a type that the package copies (`*r = *other`, `new(*other)`) or uses as a type
+  argument, and every generator in a package that imports `unsafe`.
+- What a generic function that the loop calls works out for itself, such as `N(best)` or `[]N{}`,
+  is taken to differ from call to call.
+- A winner may be compared through a pointer, as in `p.runs > star.runs`, only if that can't point
+  to memory that an iteration made.
 - A loop may end early only if it changes nothing else, and ends the same way for every entry.
 - A winner's ties are settled by comparing the key. Mark "none yet" with a flag, since a test such
   as `who == ""` is flagged. A flag beside a float that's compared by `<` is flagged for NaN.
@@ -52,3 +61,10 @@ How loops are judged:
   with another, so appending to it is unknown.
 - A sort is full if its comparison covers the whole item, or a field that holds each entry's key. A
   float column has to go through `cmp.Compare`, and a comparison by `a - b` isn't accepted.
+
+What's named as carrying the difference out:
+- All that a difference can reach within the loop, which may be more than really differs. If the
+  loop changes its own map, that's everything that it writes.
+- A generator, a total that's read midway and a zero's sign are named only if nothing else is.
+- What differs only if two names are the same memory isn't a carrier. It's listed under the loop,
+  as something that may depend on the order too.
