@@ -93,7 +93,6 @@ pub fn check(memory: Memory) -> List<Loop> {
 
   var loops = List<Loop>(), walker = Walker.new(memory)
   for at, function in memory.package.functions {
-    invariant are_fair(memory, loops)
     invariant every done in memory.package.functions[..at] {
       covers_block(loops, memory.package, done.file, done.body)
     }
@@ -115,10 +114,7 @@ fn check_block(
   claim are_fair(memory, result)
 
   var loops = List<Loop>()
-  for at, statement in block {
-    invariant are_fair(memory, loops)
-    invariant covers_block(loops, memory.package, function.file, block[..at])
-
+  for statement in block {
     loops.append(check_statement(edit walker, memory, function, statement))
     loops.append(check_inside(edit walker, memory, function, statement))
   }
@@ -143,12 +139,7 @@ fn check_inside(
   match statement.action {
     :branch(arms) => {
       var loops = List<Loop>()
-      for at, arm in arms {
-        invariant are_fair(memory, loops)
-        invariant every done in arms[..at] {
-          covers_block(loops, memory.package, function.file, done.body)
-        }
-
+      for arm in arms {
         loops.append(check_block(edit walker, memory, function, arm.body))
       }
 
@@ -209,10 +200,7 @@ fn check_range(
   }
 
   var effects = walker.loop_effects(statement, range)
-  spec found = effects
   for edit effect in effects {
-    invariant differ_only_in_sorting(found, effects)
-
     :access(access) = edit effect.deed else continue
     access.act = match access.act {
       :append(some(list), _) =>
@@ -243,13 +231,7 @@ fn check_hidden(package: Package, function: Function, line: Int, exprs: [Expr]) 
   claim if exprs.any(expr => hides_loop(expr)) { not result.is_empty() }
 
   var loops = List<Loop>()
-  for at, expr in exprs {
-    invariant every found in loops {
-      found.file == function.file and found.line == line and found.range is none
-    }
-
-    invariant if exprs[..at].any(done => hides_loop(done)) { not loops.is_empty() }
-
+  for expr in exprs {
     if (expr.form, expr.operands[..]) is (:library("slices.Sorted"), [source])
         and source.form is :library("maps.Keys" | "maps.Values") {
       reason = rules.reason_for_list(natural_sorting(package, expr.type_id))

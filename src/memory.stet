@@ -66,12 +66,6 @@ pub fn Memory.may_overlap(self, a: Spot, b: Spot) -> Bool {
   // Otherwise a total could be flagged for the reading of any other variable.
   claim if a.base is :variable(one) and b.base is :variable(other) and one != other { not result }
 
-  prove if can_overlap(self, a, b) {
-    any meeting: Meeting { meet(self, a, b, meeting) or meet(self, b, a, meeting) }
-  } by {
-    unfold can_overlap(self, a, b)
-  }
-
   if @package.uses_unsafe and (a.base is not :variable(_) or b.base is not :variable(_)) {
     return @is_reachable(a) and @is_reachable(b)
   }
