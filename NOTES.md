@@ -65,6 +65,7 @@ How loops are judged:
 What's named as carrying the difference out:
 - All that a difference can reach within the loop, which may be more than really differs. If the
   loop changes its own map, that's everything that it writes.
-- A generator, a total that's read midway and a zero's sign are named only if nothing else is.
+- A generator, a zero's sign, and a total that's read midway but ends up the same are named only if
+  nothing else is.
 - What differs only if two names are the same memory isn't a carrier. It's listed under the loop,
   as something that may depend on the order too.
