@@ -116,3 +116,47 @@ test "a named result can be sorted by a function literal" {
   expect findings_in("", function.replace("return xs\n", "return other\n"))
     == "unknown_effect, xs sorted_list"
 }
+
+const generics = `
+  func by[N int8 | uint8](a, b Row) bool {
+    if N(a.runs) != N(b.runs) { return N(a.runs) < N(b.runs) }
+    return a.beats(b)
+  }
+  func low[N int8 | uint8](a Row) int { return int(N(a.runs)) }
+  func byLow[N int8 | uint8](a, b Row) bool {
+    if low[N](a) != low[N](b) { return low[N](a) < low[N](b) }
+    return a.beats(b)
+  }
+  func less[T cmp.Ordered](a, b T) bool { return a < b }
+  `
+
+fn rows_sorted_with_generics(less: Str) -> Text {
+  findings_in(
+    `var xs []Row; for k, v := range runs { xs = append(xs, Row{k[:1], v}) }; `
+      + "sort.Slice(xs, func(i, j int) bool \{ a, b := xs[i], xs[j]; {less} })",
+    helpers + ";" + generics,
+  )
+}
+
+test "a generic comparison may rank in another way for each type that it's given" {
+  expect rows_sorted_with_generics(
+    each(
+      `if a.name < b.name { return by[int8](a, b) }; return by[uint8](a, b)`,
+      `if a.name < b.name { return byLow[int8](a, b) }; return byLow[uint8](a, b)`,
+    )
+  ) == "xs unclear_sort"
+  expect rows_sorted_with_generics(
+    each(
+      `return by[int8](a, b)`,
+      `if a.runs != b.runs { return less(a.runs, b.runs) }; return less(a.name, b.name)`,
+    )
+  ) == "xs sorted_list"
+}
+
+test "a comparison's variable may change behind a pointer to it" {
+  by_pointers = `if *p != *q { return *p < *q }; return xs[i].beats(xs[j])`
+  expect rows_sorted_by(`x, y := xs[i].runs, xs[j].runs; p, q := &x, &y; x = 0; ` + by_pointers)
+    == "xs unclear_sort"
+  expect rows_sorted_by(`x, y := xs[i].runs, xs[j].runs; p, q := &x, &y; ` + by_pointers)
+    == "xs sorted_list"
+}
