@@ -5,7 +5,7 @@
 set -eu
 cp "$(dirname "$0")"/oracle/* .
 export GOCACHE="${GOCACHE:-$PWD/cache}"
-go run generate.go "${SEED:-1}" "${COUNT:-1500}" > loops.txt
+go run generate.go "${SEED:-1}" "${COUNT:-2000}" > loops.txt
 
 mkdir game ordered
 cat game.go.txt loops.txt > game/game.go

@@ -81,7 +81,7 @@ func keepMost[N cmp.Ordered](most *N, value N) {
 	}
 }
 
-// These two differ with the type argument alone.
+// These differ with the type argument alone.
 var ranked, marked int
 
 func mark[N int8 | int16]() { marked = int(N(100) + 100) }
@@ -90,6 +90,26 @@ func rank[N int8 | uint8](value int) {
 	if N(value) > N(ranked) || N(value) == N(ranked) && value > ranked {
 		ranked = value
 	}
+}
+
+func (r Row) beats(other Row) bool {
+	return r.name < other.name || r.name == other.name && r.runs < other.runs
+}
+
+func ahead[N int8 | uint8](x, y Row) bool {
+	if N(x.runs) != N(y.runs) {
+		return N(x.runs) < N(y.runs)
+	}
+	return x.beats(y)
+}
+
+func low[N int8 | uint8](r Row) int { return int(N(r.runs)) }
+
+func aheadByLow[N int8 | uint8](x, y Row) bool {
+	if low[N](x) != low[N](y) {
+		return low[N](x) < low[N](y)
+	}
+	return x.beats(y)
 }
 
 // replay.go takes this apart again.

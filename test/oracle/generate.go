@@ -22,7 +22,7 @@ var grammar = map[string][]string{
 		"for k, p := range players { v := len(k); $BODY }",
 	},
 	"BODY":  {"d := g.gaps[k]; _, _, _, _ = k, v, p, d; $STEPS"},
-	"STEPS": {"$STEP", "$STEP", "$STEP; $STEP", "$STEP; $STEP; $STEP"},
+	"STEPS": {"$STEP", "$STEP", "$STEP; $STEP", "$STEP; $STEP; $STEP", "$APPEND"}, // The last is judged by its sort alone.
 	"STEP": {
 		"$TOTAL $OP= $INT", "$TOTAL += $INT", "$TOTAL++", "a = $INT $OP a", "a = a $OP v $OP $INT",
 		"$TOTAL = $INT", "a = max(a, $INT)", "a = min(a, $INT)", "a, b = a+v, b+$INT",
@@ -94,8 +94,14 @@ var grammar = map[string][]string{
 	"CALL":   {"g.peek()", "g.next()", "g.rng.Intn(6)", "rand.New(rand.NewSource(int64(v))).Intn(6)"},
 	"TEXT":   {"k", "k", "k", "k[:1]", `"ab"`, "who", "p.name"},
 	"TEST":   {"v > 1", "v == 1", `k != "ab"`, "$INT < 2", "found"},
-	"AFTER":  {"$USE; $SORT_NAMES; $SORT_ROWS; sort.Strings(g.names); sort.Strings(ys)"},
-	"USE":    {"", "", "", "", "b++", "$PEEK", `if g.isOver { return "over" }`},
+	"AFTER": {
+		"$USE; $SORT_NAMES; $SORT_ROWS; sort.Strings(g.names); sort.Strings(ys)",
+		"$USE; $SORT_ROWS; $SORT_NAMES; sort.Strings(g.names); sort.Strings(ys)",
+		"$USE; $SORT_ROWS; sort.Strings(ys); sort.Strings(g.names); $SORT_NAMES",
+		"$USE; sort.Strings(g.names); sort.Strings(ys); $SORT_ROWS; $SORT_NAMES",
+		"$USE; sort.Strings(ys); sort.Strings(g.names); $SORT_NAMES; $SORT_ROWS",
+	},
+	"USE": {"", "", "", "", "b++", "$PEEK", `if g.isOver { return "over" }`},
 	// What this sees of a list stays in that list, so that no other variable carries the difference.
 	"PEEK": {"xs, ys, rows = []string{show(xs)}, []string{show(ys)}, []Row{{name: show(rows)}}; " +
 		"if len(g.names) > 0 { g.names = []string{show(g.names)} }"},
@@ -111,7 +117,11 @@ var grammar = map[string][]string{
 		"return x.name $ORDER y.name", "return x.runs $ORDER y.runs",
 		"if x.runs != y.runs { return x.runs $ORDER y.runs }; return x.name $ORDER y.name",
 		"return x.runs $ORDER y.runs || x.runs $SAME y.runs && x.name $ORDER y.name",
+		"if x.name $ORDER y.name { return $RANKING(x, y) }; return $RANKING(x, y)",
+		"s, t := &x, &y; $REBIND; if s.runs != t.runs { return s.runs < t.runs }; return $RANKING(rows[i], rows[j])",
 	},
+	"RANKING": {"ahead[$SIGN]", "aheadByLow[$SIGN]"},
+	"REBIND":  {"", "x = Row{}", "x, y = y, x", "y = x"},
 	"POINTEE": {"&a", "&g.total", "&g.star.runs", "new(int)", "&slots[1]"},
 }
 
