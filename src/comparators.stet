@@ -1,7 +1,8 @@
 // Decides whether a sort's comparison function puts every two different items in order.
 import ./comparisons { Comparison }
 import ./effects { Sorting }
-import ./memory { Spot }
+import ./memory { Memory, Spot }
+import ./ownership { Ownership }
 import ./ranking { Test }
 import ./syntax { Arm, Expr, Field, Function, FunctionId, Package, Statement }
 import ./walker { Walker }
@@ -16,8 +17,11 @@ pub data Sort {
 
 type Reader {
   package: read Package,
+  ownership: read Ownership,
   comparison: Comparison,
-  calls: List<FunctionId> = [],  // Those that are being read, so that recursion is noticed.
+  calls: List<FunctionId> = [],       // Those that are being read, so that recursion is noticed.
+  generics: Set<FunctionId> = Set(),  // The generic functions that have been read.
+  repeats_generic: Bool = false,
   evaluated: List<Expr> = [],
 }
 
@@ -25,7 +29,7 @@ type Reader {
 type Bindings = List<(Expr, Expr)>
 
 pub fn sorting_by(edit walker: Walker, sort: Sort) -> Sorting {
-  package = walker.memory.package
+  Memory { package, ownership } = walker.memory
   :function(id) = sort.comparator.form else return :unclear
   function = package.functions[id]
   item_type = package.types[sort.list.type_id].element else return :unclear
@@ -38,13 +42,14 @@ pub fn sorting_by(edit walker: Walker, sort: Sort) -> Sorting {
 
   [first, second] = items else return :unclear
 
-  var reader = Reader { package, comparison: Comparison.new(package, [(second, first)]) }
+  var reader = Reader { package, ownership, comparison: Comparison.new(package, [(second, first)]) }
   goes_first = reader.read(function, function.body, []) else return :unclear
   if not reader.evaluated.all(expr => walker.is_pure(expr)) { return :unclear }
 
   // A column mustn't depend on where an item is, or on the list, which changes as it's sorted.
   columns = reader.comparison.columns
   for column in columns {
+    if reader.repeats_generic and is_generic(package, column.second) { return :unclear }
     rest = column.second.without(items[1..])
     if parameters.any(parameter => rest.mentions(parameter)) { return :unclear }
     for effect in walker.expr_effects(rest) {
@@ -61,6 +66,15 @@ pub fn sorting_by(edit walker: Walker, sort: Sort) -> Sorting {
   ranked = ranks.map(rank => columns[rank.column].first)
   if sort.key_field is some(field) and ranked.has(first.field(field)) { return :full }
   if covers(package, ranked, first) { :full } else { :ties }
+}
+
+// `N(a.runs)` is spelled the same whatever N stands for, so in two calls it may be two measures.
+fn is_generic(package: Package, expr: Expr) -> Bool {
+  expr.operands.any(operand => is_generic(package, operand)) or match expr.form {
+    :variable(_) | :field(_) | :item | :element | :entry | :dereference => false
+    :call(id) => package.functions[id].is_generic
+    else => package.types[expr.type_id].is_generic
+  }
 }
 
 // Says whether two items that tie in all the ranked columns can't be told apart.
@@ -85,6 +99,10 @@ fn Reader.read(edit self, function: Function, block: [Statement], bindings: Bind
       for index, target in targets {
         :variable(id) = target.form else return none
         if not @package.declares(function.locals, id) { return none }
+
+        // A pointer that's been taken stands for the value that the variable had then.
+        is_new = @package.variables[id].origin == :local and not bindings.any(b => b.0 == target)
+        if @ownership.is_addressed(id) and not is_new { return none }
         named.insert(0, (target, @evaluate(values[index], bindings)))
       }
 
@@ -118,6 +136,7 @@ fn Reader.read_result(edit self, value: Expr) -> Test? {
   if value.form is :call(id) {
     if @calls.has(id) { return none }
     callee = @package.functions[id]
+    if callee.is_generic and not @generics.add(id) { @repeats_generic = true }
     var bindings: Bindings = []
     for position, parameter in callee.parameters {
       bindings.push((@package.variable(parameter), try value.operands.get(position)))
