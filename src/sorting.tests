@@ -77,6 +77,17 @@ test "a list in a field must stay the same list, and out of others' sight" {
   ) == "g.names unsorted_list"
 }
 
+test "an unknown call may change which list is meant" {
+  body = `var sides [2]Game; INDEX; for k := range runs { LIST = append(LIST, k) }; `
+    + `result.(func())(); sort.Strings(LIST)`
+  source = body.replace("LIST", "sides[i].names")
+  expect findings_in(source.replace("INDEX", `i := 0`)) == "sides[i].names sorted_list"
+  expect findings_in(
+    source.replace("INDEX", each(`i := 0; result = func() { i++ }`, "")),
+    "var i int",
+  ) == "sides[i].names unsorted_list"
+}
+
 test "sorting doesn't make up for what else went wrong" {
   expect findings_around(
     `for k := range runs { if len(xs) < 3 { xs = append(xs, k) } }; sort.Strings(xs)`
