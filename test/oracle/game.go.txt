@@ -24,6 +24,8 @@ type Row struct {
 	runs int
 }
 
+type Side struct{ list []string }
+
 type Game struct {
 	total, best int
 	catcher     string

@@ -68,7 +68,7 @@ var grammar = map[string][]string{
 	"COPY":      {"new(v2.Rand); *r = *g.dice", "v2.New(v2.NewPCG(1, 2)); *r = *g.dice"},
 	"KEEP":      {"out[k] = v", "a += v * len(k)", "_ = v; $STEP"},
 	"APPEND": {"xs = append(xs, $TEXT)", "rows = append(rows, Row{$TEXT, $INT})", "g.names = append(g.names, k)",
-		"ys[b] = $TEXT; b++"},
+		"ys[b] = $TEXT; b++", "sides[side].list = append(sides[side].list, $TEXT)"},
 	"EXIT": {"break", "continue", "return $TEXT", `return "hit"`},
 	"CONTEST": {
 		"if v $ORDER a { a = v }", "if d $ORDER f { f = d }", "if v $ORDER a { $PRIZES }",
@@ -95,13 +95,17 @@ var grammar = map[string][]string{
 	"TEXT":   {"k", "k", "k", "k[:1]", `"ab"`, "who", "p.name"},
 	"TEST":   {"v > 1", "v == 1", `k != "ab"`, "$INT < 2", "found"},
 	"AFTER": {
-		"$USE; $SORT_NAMES; $SORT_ROWS; sort.Strings(g.names); sort.Strings(ys)",
-		"$USE; $SORT_ROWS; $SORT_NAMES; sort.Strings(g.names); sort.Strings(ys)",
-		"$USE; $SORT_ROWS; sort.Strings(ys); sort.Strings(g.names); $SORT_NAMES",
-		"$USE; sort.Strings(g.names); sort.Strings(ys); $SORT_ROWS; $SORT_NAMES",
-		"$USE; sort.Strings(ys); sort.Strings(g.names); $SORT_NAMES; $SORT_ROWS",
+		"$USE; $SORT_NAMES; $SORT_ROWS; $SORT_GAME; $SORT_FILLED; $SORT_SIDE",
+		"$USE; $SORT_ROWS; $SORT_NAMES; $SORT_GAME; $SORT_SIDE; $SORT_FILLED",
+		"$USE; $SORT_ROWS; $SORT_FILLED; $SORT_SIDE; $SORT_GAME; $SORT_NAMES",
+		"$USE; $SORT_GAME; $SORT_SIDE; $SORT_FILLED; $SORT_ROWS; $SORT_NAMES",
+		"$USE; $SORT_FILLED; $SORT_GAME; $SORT_NAMES; $SORT_SIDE; $SORT_ROWS",
+		"$USE; $SORT_SIDE; $SORT_FILLED; $SORT_NAMES; $SORT_ROWS; $SORT_GAME",
 	},
-	"USE": {"", "", "", "", "b++", "$PEEK", `if g.isOver { return "over" }`},
+	"SORT_GAME":   {"sort.Strings(g.names)"},
+	"SORT_FILLED": {"sort.Strings(ys)"},
+	"SORT_SIDE":   {"sort.Strings(sides[side].list)"},
+	"USE":         {"", "", "", "", "b++", "swap()", "$PEEK", `if g.isOver { return "over" }`},
 	// What this sees of a list stays in that list, so that no other variable carries the difference.
 	"PEEK": {"xs, ys, rows = []string{show(xs)}, []string{show(ys)}, []Row{{name: show(rows)}}; " +
 		"if len(g.names) > 0 { g.names = []string{show(g.names)} }"},
@@ -129,8 +133,9 @@ const (
 	signature = "(runs, other M, players map[string]*Player, g *Game) string"
 	before    = "var a, b int; var f float64; var who string; var found bool; var slots [4]int; " +
 		"var xs []string; var rows []Row; ys := make([]string, 16); out := map[string]int{}; " +
+		"var sides [2]Side; side := 0; swap := func() { side = 1 - side }; _ = swap; " +
 		"lead := g.star; var t T; tp, tm := as(&g.total, new(T)), as(map[string]int(runs), map[string]T{}); q := $POINTEE; a = len(other) - 2"
-	after = "$AFTER; return locals(a, b, f, who, found, slots, xs, ys, rows, out, *q, t, *tp, tm, lead == g.star)"
+	after = "$AFTER; return locals(a, b, f, who, found, slots, xs, ys, rows, out, *q, t, *tp, tm, lead == g.star, sides)"
 )
 
 // A function's type parameters, and what they're given.

@@ -62,7 +62,7 @@ var matches = []struct {
 }
 
 // What the generated functions pass to locals.
-var localNames = []string{"a", "b", "f", "who", "found", "slots", "xs", "ys", "rows", "out", "q", "t", "tp", "tm", "lead"}
+var localNames = []string{"a", "b", "f", "who", "found", "slots", "xs", "ys", "rows", "out", "q", "t", "tp", "tm", "lead", "sides[side].list"}
 
 // play returns each variable's final value. A loop that panics has no outcome, since the checker
 // takes for granted that none does.
