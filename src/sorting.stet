@@ -12,7 +12,7 @@ type Search {
   list: Expr,
   spots: List<Spot>,      // Where the collected order can be seen.
   way_there: List<Spot>,  // What's read to find the list, such as g for g.names.
-  is_hidden: Bool,        // It's a local that no call can reach.
+  is_hidden: Bool,        // No call can reach it, or change the way there.
   may_return: Bool,       // Nothing sees it once the function has returned.
   is_filled: Bool,
   has_goto: Bool,
@@ -48,28 +48,30 @@ pub fn sorting_after(
     if effect.deed is :access(access) { access.spot } else { none }
   })
 
-  var is_hidden = false, may_return = false
-  if not is_filled and variable_spot.base is :variable(id) {
-    variable = memory.package.variables[id]
-    is_hidden = variable.origin is not (:global | :imported)
-      and not variable.is_captured
-      and not memory.ownership.is_addressed(id)
-      and not (variable.origin == :result and may_recover(function.body))
-    may_return = is_hidden and variable.origin != :result
-  }
-
+  is_result = variable_spot.base is :variable(id) and memory.package.variables[id].origin == :result
+  is_hidden = (spots + way_there).all(spot => is_out_of_reach(memory, spot))
+    and not (is_result and may_recover(function.body))
   search = Search {
     loop_id,
     list,
     spots,
     way_there,
     is_hidden,
-    may_return,
+    may_return: is_hidden and not is_result,
     is_filled,
     has_goto: has_goto(function.body),
   }
 
   if search.follow(edit walker, function.body) is :ended(sorting) { sorting } else { :missing }
+}
+
+// Says whether the spot is in a local that no call can reach.
+fn is_out_of_reach(memory: Memory, spot: Spot) -> Bool {
+  :variable(id) = spot.base else return false
+  variable = memory.package.variables[id]
+  variable.origin is not (:global | :imported)
+    and not variable.is_captured
+    and not memory.ownership.is_addressed(id)
 }
 
 // A function that recovers from a panic returns its results as they stand.
