@@ -77,6 +77,13 @@ test "a list in a field must stay the same list, and out of others' sight" {
   ) == "g.names unsorted_list"
 }
 
+test "sorting another list isn't a use of this one" {
+  expect findings_in(
+    `var xs []string; for k := range runs { xs = append(xs, k); g.names = append(g.names, k) }; `
+      + `sort.Strings(xs); sort.Strings(g.names)`
+  ) == "xs sorted_list, g.names sorted_list"
+}
+
 test "an unknown call may change which list is meant" {
   body = `var sides [2]Game; INDEX; for k := range runs { LIST = append(LIST, k) }; `
     + `result.(func())(); sort.Strings(LIST)`
