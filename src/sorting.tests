@@ -84,6 +84,46 @@ test "sorting another list isn't a use of this one" {
   ) == "xs sorted_list, g.names sorted_list"
 }
 
+const full_sorts: List<Text> = [
+  `sort.Strings(LIST)`,
+  `slices.Sort(LIST)`,
+  `sort.Sort(sort.Reverse(sort.StringSlice(LIST)))`,
+  `sort.Slice(LIST, func(i, j int) bool { return LIST[i] < LIST[j] })`,
+  `slices.SortFunc(LIST, func(a, b string) int { return cmp.Compare(b, a) })`,
+]
+
+test "two lists are accepted wherever they're kept, and however each is fully sorted" {
+  first = each("xs", "g.names")
+  second = each("ys", "team.names", "all")
+  expect findings_in(
+    `var xs, ys []string; _, _ = xs, ys; `
+      + "for k := range runs \{ {first} = append({first}, k); {second} = append({second}, k) }; "
+      + "{each(full_sorts).replace("LIST", first)}; {each(full_sorts).replace("LIST", second)}",
+    `var all []string; var team struct { names []string }`,
+  ) == "{first} sorted_list, {second} sorted_list"
+}
+
+test "another sort is a use if it can see the list, or move it" {
+  expect findings_in(
+    `for k := range runs { g.names = append(g.names, k) }; `
+      + each(
+        `sort.Strings(g.names[1:])`,
+        `sort.Strings(games[0].names)`,
+        `sort.Slice(games, func(i, j int) bool { return i > j })`,
+        `sort.Slice(all, func(i, j int) bool { return all[i] < g.names[0] })`,
+        `sort.Slice(all, result.(func(i, j int) bool))`,
+        `sort.Slice(result, func(i, j int) bool { return i > j })`,
+        `sort.Sort(result.(sort.Interface))`,
+      )
+      + `; sort.Strings(g.names)`,
+    `var all []string; var games []Game`,
+  ) == "g.names unsorted_list"
+  expect findings_in(
+    `xs := g.names; i := 0; for k := range runs { xs[i] = k; i++ }; `
+      + `sort.Strings(g.names[:1]); sort.Strings(xs)`
+  ) == "xs unsorted_list, i whole_total"
+}
+
 test "an unknown call may change which list is meant" {
   body = `var sides [2]Game; INDEX; for k := range runs { LIST = append(LIST, k) }; `
     + `result.(func())(); sort.Strings(LIST)`
