@@ -56,7 +56,9 @@ How loops are judged:
 - A loop may end early only if it changes nothing else, and ends the same way for every entry.
 - A winner's ties are settled by comparing the key. Mark "none yet" with a flag, since a test such
   as `who == ""` is flagged. A flag beside a float that's compared by `<` is flagged for NaN.
-- `len(xs)` is a use of a list, and appending more isn't. `xs[i] = k; i++` collects, as append does.
+- `len(xs)` is a use of a list. Appending more isn't, and nor is sorting another list. An unknown
+  call is, unless the list is a local that no function literal or pointer can reach.
+- `xs[i] = k; i++` collects, as append does.
 - A list that's only known by a parameter, or that each entry has to itself, may share its array
   with another, so appending to it is unknown.
 - A sort is full if its comparison covers the whole item, or a field that holds each entry's key. A

@@ -123,7 +123,12 @@ fn Search.pass(self, edit walker: Walker, statement: Statement, state: Unsorted)
     return :ended(if state.skips.is_empty() { sorting } else { :missing })
   }
 
-  effects = walker.statement_effects(statement)
+  effects = if statement.action is :evaluate(call) and plain_sort(call) is some(other) {
+    walker.sort_effects(other.list, other.comparator)
+  } else {
+    walker.statement_effects(statement)
+  }
+
   if effects.any(effect => @is_use(walker, effect)) { return :ended(:missing) }
   :unsorted(Unsorted {
     skips: state.skips + @jumps_in(statement).filter(id => id < statement.id),
@@ -202,29 +207,39 @@ fn Search.jumps_in(self, statement: Statement) -> List<StatementId> {
 
 // Returns none if the call isn't a sort of the whole list.
 fn Search.sort_by(self, edit walker: Walker, call: Expr, key_field: Field?) -> Sorting? {
-  package = walker.memory.package
+  PlainSort { list, comparator, takes_indexes } = plain_sort(call) else {
+    is_sort = call.form is :library("sort.Sort" | "sort.Stable")
+    return if is_sort and call.mentions(@list) { :unclear } else { none }
+  }
+
+  if list != @list { return none }
+  function = comparator else return natural_sorting(walker.memory.package, list.type_id)
+  sort = Sort { list, spots: @spots, comparator: function, takes_indexes, key_field }
+  sorting_by(edit walker, sort)
+}
+
+// A call that only rearranges a slice. With no comparator, it goes by the items' own order.
+type PlainSort { list: Expr, comparator: Expr? = none, takes_indexes: Bool = false }
+
+fn plain_sort(call: Expr) -> PlainSort? {
   :library(name) = call.form else return none
   match (name[..], call.operands[..]) {
-    ("sort.Strings" | "sort.Ints" | "sort.Float64s" | "slices.Sort", [list]) if list == @list =>
-      natural_sorting(package, list.type_id)
-    ("sort.Sort" | "sort.Stable", [order]) => @sort_interface(package, order)
+    ("sort.Strings" | "sort.Ints" | "sort.Float64s" | "slices.Sort", [list]) => PlainSort { list }
+    ("sort.Sort" | "sort.Stable", [order]) => PlainSort { list: try naturally_ordered(order) }
     (
       "sort.Slice" | "sort.SliceStable" | "slices.SortFunc" | "slices.SortStableFunc",
       [list, comparator],
-    ) if list == @list => {
-      takes_indexes = name.starts_with("sort.")
-      sorting_by(edit walker, Sort { list, spots: @spots, comparator, takes_indexes, key_field })
-    }
+    ) => PlainSort { list, comparator, takes_indexes: name.starts_with("sort.") }
     else => none
   }
 }
 
-fn Search.sort_interface(self, package: Package, order: Expr) -> Sorting? {
+// Returns the slice behind a sort.Interface, if that's one of the library's own.
+fn naturally_ordered(order: Expr) -> Expr? {
   match (order.form, order.operands[..]) {
-    (:library("sort.Reverse"), [inner]) => @sort_interface(package, inner)
-    (:operator("as sort.StringSlice" | "as sort.IntSlice" | "as sort.Float64Slice"), [list])
-      if list == @list => natural_sorting(package, list.type_id)
-    else => if order.mentions(@list) { :unclear } else { none }
+    (:library("sort.Reverse"), [inner]) => naturally_ordered(inner)
+    (:operator("as sort.StringSlice" | "as sort.IntSlice" | "as sort.Float64Slice"), [list]) => list
+    else => none
   }
 }
 

@@ -116,7 +116,7 @@ test "another sort is a use if it can see the list, or move it" {
         `sort.Sort(result.(sort.Interface))`,
       )
       + `; sort.Strings(g.names)`,
-    `var all []string; var games []Game`,
+    `var all []string; var games []Game; func opener() *Game { return &games[0] }`,
   ) == "g.names unsorted_list"
   expect findings_in(
     `xs := g.names; i := 0; for k := range runs { xs[i] = k; i++ }; `

@@ -65,6 +65,19 @@ pub fn Walker.statement_effects(edit self, statement: Statement) -> List<Effect>
   @leave(outer)
 }
 
+// The same, for the library's sort of a slice.
+pub fn Walker.sort_effects(edit self, list: Expr, comparator: Expr?) -> List<Effect> {
+  outer = replace(edit @frame, Frame {})
+  @walk(list)
+  @touch_inside(:store, list)
+  if comparator is some(function) {
+    @walk(function)
+    if function.form is :function(id) { @walk_call(id, []) } else { @unknown("calls a comparison") }
+  }
+
+  @leave(outer)
+}
+
 fn Walker.leave(edit self, take outer: Frame) -> List<Effect> {
   inner = replace(edit @frame, outer)
   inner.effects
