@@ -1,4 +1,4 @@
-import ./samples { carriers_of, findings_of }
+import ./samples { carriers_of, findings_in, findings_of }
 
 const dice = `
   var rng *rand.Rand
@@ -105,4 +105,28 @@ test "all that an early exit sets carries the difference" {
 test "what reads memory that may be changing is unknown, and not a plain total" {
   expect findings_of(`who = k; *p += v; n += total`, `var p = &total`)
     == "who last_wins, p may_alias, n doubtful_value"
+}
+
+test "a filled list carries the difference if anything else moves its counter" {
+  expect findings_in(
+    `xs := make([]string, 9); for k, v := range runs { xs[n] = k; n++; n += v }; sort.Strings(xs)`
+  ) == "n mixed_changes, xs unsettled_value"
+}
+
+test "all that a call changes carries the difference, even two places of one type" {
+  expect carriers_of(`put(&n, &best, v)`, `func put(a, b *int, v int) { *a = v; *b = -v }`)
+    == ["n", "best"]
+}
+
+test "a difference is followed through a pointer to the iteration's own memory" {
+  expect carriers_of(
+    each(
+      `x := 0; ok := draw(&x); _ = ok; total += x`,
+      `x := 0; if draw(&x) {}; total += x`,
+      `x := 0; p := &x; *p = roll(rng); total += x`,
+      `xs := []int{0}; ys := xs; ys[0] = roll(rng); total += xs[0]`,
+      `xs := []int{0}; _ = copy(xs, rng.Perm(3)); total += xs[0]`,
+    ),
+    dice + `; func draw(p *int) bool { *p = roll(rng); return true }`,
+  ).has("total")
 }
