@@ -60,6 +60,13 @@ func bump(n *int, by int)                         { *n += by }
 func roll(r *rand.Rand) int                       { return r.Intn(100) }
 func show(values ...any) string                   { return fmt.Sprint(values) }
 
+func putBoth(one, other *int, runs int) { *one = runs; *other = -runs }
+
+func rollInto(n *int, r *rand.Rand) bool {
+	*n = roll(r)
+	return true
+}
+
 // These stand in for the type parameters, in the functions that have none.
 type (
 	M = map[string]int

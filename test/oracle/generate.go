@@ -29,7 +29,7 @@ var grammar = map[string][]string{
 		"f += d", "f = math.Min(f, d)", "f = max(f, d)", "p.x += d", "who += k", "who = $TEXT",
 		"found = found || $TEST", "found = true", "found = false", "$FLAG", "if v > 1 { $FLAG } else { $FLAG }", "out[$TEXT] = $INT",
 		"delete($MAP, $TEXT)", "$MAP[k] = $INT", "out[k[:1]] = out[$SLICE] + v", "put($MAP, $TEXT, $INT)", "bump(&$NUMBER, $INT)",
-		"g.add($INT)", "g.offer($TEXT, $INT)", "p.tire()", "g.star.tire()", "p.name = $TEXT",
+		"g.add($INT)", "g.offer($TEXT, $INT)", "putBoth(&$NUMBER, &$NUMBER, $INT)", "p.tire()", "g.star.tire()", "p.name = $TEXT",
 		"$APPEND", "$APPEND", "$APPEND", "$CONTEST", "$CONTEST", "$CONTEST", "$CONTEST", "$CONTEST",
 		"if $TEST { $STEP }", "if $TEST { $STEP } else { $STEP }", "if $TEST { $EXIT }",
 		"if $TEST { $STEP; $EXIT }", "for range 2 { $STEP }", "{ v := $INT; _ = v; $STEP }",
@@ -62,7 +62,8 @@ var grammar = map[string][]string{
 	"JUMP": {"break", "continue", "break this", "continue this", "continue this", "break all", "continue all"},
 	"DRAW": {
 		"r := $GENERATOR; v := r.Intn(100)", "v := $GENERATOR.Intn(100)", "r := $COPY; v := r.IntN(100)",
-		"r := $GENERATOR; v := roll(r)",
+		"r := $GENERATOR; v := roll(r)", "v := 0; _ = rollInto(&v, $GENERATOR)", "v := 0; if rollInto(&v, g.rng) {}",
+		"zs := []int{0}; ws := zs; ws[0] = roll(g.rng); v := zs[0]",
 	},
 	"GENERATOR": {"rand.New(rand.NewSource(int64(v)))", "rand.New(seeded{g})", "rand.New(&seeded{g})", "g.rng"},
 	"COPY":      {"new(v2.Rand); *r = *g.dice", "v2.New(v2.NewPCG(1, 2)); *r = *g.dice"},
