@@ -70,5 +70,6 @@ What's named as carrying the difference out:
   loop changes its own map, that's everything that it writes.
 - A generator, a zero's sign, and a total that's read midway but ends up the same are named only if
   nothing else is.
+- Where one call makes the same change to more than 20 places of one type, only 20 are named.
 - What differs only if two names are the same memory isn't a carrier. It's listed under the loop,
   as something that may depend on the order too.

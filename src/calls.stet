@@ -53,12 +53,24 @@ fn Walker.summarize(edit self, call: Call) {
   outer = replace(edit @frame, Frame { locals, roles, call, is_generic })
   @walk_block(function.body)
 
-  // One unknown effect says as much as many.
-  var effects = @leave(outer), seen = Set<Deed>()
-  effects.retain(
-    effect => seen.add(if effect.deed is :unknown(_) { :unknown("") } else { effect.deed })
-  )
-  @summaries[call] = effects
+  @summaries[call] = without_repeats(@leave(outer))
+}
+
+// Names such as p.left.right can double in number with each call, so there has to be a limit.
+const max_names_per_write = 20
+
+// One unknown effect says as much as many, and so does one read. A write is kept for each name that
+// it goes by, since any of them may carry a difference.
+fn without_repeats(take effects: List<Effect>) -> List<Effect> {
+  var seen = Map<Deed, Set<(Text, VariableId?)>>()
+  effects.retain(effect => {
+    deed: Deed = if effect.deed is :unknown(_) { :unknown("") } else { effect.deed }
+    edit names = seen.get_or_insert(deed, Set())
+    limit = if effect.is_write() { max_names_per_write } else { 1 }
+    names.size < limit and names.add((effect.name, effect.root))
+  })
+
+  effects
 }
 
 fn Walker.walk_library(edit self, name: Str, operands: [Expr]) {

@@ -172,7 +172,7 @@ test "a list that's filled in place is collected too" {
       + each(`who = xs[0]; sort.Strings(xs)`, `xs = append(xs, ""); sort.Strings(xs)`)
   ) == "xs unsorted_list, i whole_total"
   expect findings_in(fill.replace("MORE", `if k == "" { i++ }`) + `sort.Strings(xs)`)
-    == "i mixed_changes, xs sorted_list"
+    == "i mixed_changes, xs unsettled_value"
   expect findings_in(
     `xs := g.names; i := 0; for k := range runs { xs[i] = k; i++ }; who = g.names[0]; sort.Strings(xs)`
   ) == "xs unsorted_list, i whole_total"

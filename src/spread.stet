@@ -4,6 +4,7 @@
 import ./effects { Effect }
 import ./findings { Finding, Reason, verdict }
 import ./memory { Memory }
+import ./ownership { Ownership }
 import ./rules
 import ./syntax { Expr, Package, Range, Span, Statement, StatementId, VariableId }
 
@@ -11,6 +12,7 @@ type Cause { name: Text, reason: Reason }
 
 type Spread {
   package: read Package,
+  ownership: read Ownership,
   locals: Span,
   writers: Set<StatementId>,  // The statements that a write is listed under.
   statements: Map<StatementId, Cause> = Map(),
@@ -34,7 +36,8 @@ pub fn further_findings(
     if not effects.any(other => other.is_write() and disturbs(memory, other, effect)) { continue }
 
     // A contest reads what it holds, so if something else changes one prize, all are unsettled.
-    is_read = access.act is :look | :visit | :win(_, _) | :unsettled(_)
+    // Filling a list reads its counter.
+    is_read = access.act is :look | :visit | :win(_, _) | :unsettled(_) | :advance(_)
     match (is_read, unsettled.has(effect.name)) {
       (true, true) => sure.push((effect, :unsettled_value))
       (true, false) => doubtful.push((effect, :doubtful_value))
@@ -70,7 +73,8 @@ fn follow(
 ) -> List<Finding> {
   if sources.is_empty() { return [] }
   writers = Set.of(effects.filter(effect => effect.is_write()).map(effect => effect.statement))
-  var spread = Spread { package: memory.package, locals: range.locals, writers }
+  Memory { package, ownership } = memory
+  var spread = Spread { package, ownership, locals: range.locals, writers }
   var entries: Cause? = none  // Why the entries themselves differ, if the loop changes its map.
   for (effect, reason) in sources {
     cause = Cause { name: effect.name, reason }
@@ -156,7 +160,34 @@ fn Spread.mark(edit self, statement: Statement, cause: Cause) {
     else => []
   }
 
-  for id in assigned {
+  for id in assigned + @changed_indirectly(statement) {
     if @package.declares(@locals, id) { @variables[id] = cause }
   }
+}
+
+// Writes to the iteration's own memory aren't listed. So a statement that writes through a
+// reference, or passes one on, is taken to change any of that memory that it could reach.
+fn Spread.changed_indirectly(self, statement: Statement) -> List<VariableId> {
+  exprs = statement.exprs()
+  is_indirect = exprs.any(expr => @passes_reference(expr))
+    or (statement.action is :assign(targets, _) and targets.any(t => t.container() is not none))
+  if not is_indirect { return [] }
+
+  var ids = List<VariableId>()
+  for id in @locals.first..@locals.end {
+    variable = @package.variable(id)
+    is_reached = @package.kind(variable.type_id) is :pointer | :slice | :map
+      and @ownership.owner(variable) is some(owner)
+      and (not @ownership.is_sealed(owner, Int.max_value()) or exprs.any(e => e.mentions(variable)))
+    if is_reached or @ownership.is_addressed(id) { ids.push(id) }
+  }
+
+  ids
+}
+
+fn Spread.passes_reference(self, expr: Expr) -> Bool {
+  is_call = expr.form is :call(_) | :library(_) | :builtin("copy") | :unknown(_)
+  expr.operands.any(operand => {
+    (is_call and @package.may_hold_reference(operand.type_id)) or @passes_reference(operand)
+  })
 }
