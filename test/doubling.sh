@@ -24,3 +24,31 @@ func by1(a, b int) int { x, y := a, b
 $(steps 'x ^= x << THIS; y ^= y << THIS')
 return cmp.Or(cmp.Compare(x, y), cmp.Compare(a, b)) }
 END
+
+# The same, by calls.
+check unknown <<END
+$sorted
+$(steps 'func byTHIS(a, b int) int { return byNEXT(a^a<<1, b^b<<1) }')
+func by41(a, b int) int { return cmp.Compare(a, b) }
+END
+
+# A comparison with two ways through each of its calls.
+check unknown <<END
+$sorted
+$(steps 'func byTHIS(a, b int) int { if a < b { return byNEXT(a, b) }; return byNEXT(a, b) }')
+func by41(a, b int) int { return cmp.Compare(a, b) }
+END
+
+# Calls that each make two more, on the two halves of a tree.
+tree="type Node struct { left, right *Node; runs int }
+func f(m map[int]int, n *Node) { for _, v := range m { visit1(n, v) } }
+$(steps 'func visitTHIS(n *Node, v int) { visitNEXT(n.left, v); visitNEXT(n.right, v) }')"
+echo "$tree; func visit41(n *Node, v int) { n.runs += v }" | check harmless
+echo "$tree; func visit41(n *Node, v int) { n.runs = v }" | check depends
+
+# A loop's own variables, each made from two of the one before.
+check depends <<END
+func f(m map[int]int) (last int) { for _, x1 := range m {
+$(steps 'xNEXT := xTHIS ^ xTHIS<<1')
+last = x41 }; return }
+END
