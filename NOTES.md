@@ -63,7 +63,8 @@ How loops are judged:
   with another, so appending to it is unknown.
 - A sort is full if its comparison covers the whole item, or a field that holds each entry's key. A
   float column has to go through `cmp.Compare`, and a comparison by `a - b` isn't accepted. Nor
-  is one that calls a generic function twice and ranks by what that works out, such as `N(a.runs)`.
+  is one that calls a generic function twice and ranks by what that works out, such as `N(a.runs)`,
+  or one that has over 100,000 terms once its variables and calls are written out.
 
 What's named as carrying the difference out:
 - All that a difference can reach within the loop, which may be more than really differs. If the

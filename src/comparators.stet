@@ -23,7 +23,12 @@ type Reader {
   generics: Set<FunctionId> = Set(),  // The generic functions that have been read.
   repeats_generic: Bool = false,
   evaluated: List<Expr> = [],
+  size: Int = 0,  // Of all that's been evaluated, with its variables written out.
 }
+
+// Each `x ^= x << 13` doubles what x stands for, and each branch may double the calls to read.
+// A comparison of a hundred fields stays well below this.
+const max_size = 100_000
 
 // Each local variable that has been assigned, with its value.
 type Bindings = List<(Expr, Expr)>
@@ -93,7 +98,7 @@ fn Reader.read(edit self, function: Function, block: [Statement], bindings: Bind
   statement = try block.first()
   rest = block[1..]
   match statement.action {
-    :give_back([value]) => @read_result(@evaluate(value, bindings))
+    :give_back([value]) => @read_result(try @evaluate(value, bindings))
     :assign(targets, values) if targets.size == values.size => {
       var named: Bindings = []
       for index, target in targets {
@@ -103,7 +108,7 @@ fn Reader.read(edit self, function: Function, block: [Statement], bindings: Bind
         // A pointer that's been taken stands for the value that the variable had then.
         is_new = @package.variables[id].origin == :local and not bindings.any(b => b.0 == target)
         if @ownership.is_addressed(id) and not is_new { return none }
-        named.insert(0, (target, @evaluate(values[index], bindings)))
+        named.insert(0, (target, try @evaluate(values[index], bindings)))
       }
 
       @read(function, rest, named + copy bindings)
@@ -124,7 +129,7 @@ fn Reader.read_arms(
   arm = arms.first() else return @read(function, rest, bindings)
   taken = try @read(function, arm.body, bindings)
   if arm.condition.form == :constant("true") { return taken }
-  condition = @evaluate(arm.condition, bindings)
+  condition = try @evaluate(arm.condition, bindings)
   :choose(
     try @comparison.test(condition),
     taken,
@@ -152,7 +157,12 @@ fn Reader.read_result(edit self, value: Expr) -> Test? {
   (try @comparison.sign(value)).negative
 }
 
-fn Reader.evaluate(edit self, expr: Expr, bindings: Bindings) -> Expr {
+// Returns none once the comparison has grown too large to read.
+fn Reader.evaluate(edit self, expr: Expr, bindings: Bindings) -> Expr? {
+  value = expr.replaced(bindings)
   @evaluated.push(expr)
-  expr.replaced(bindings)
+  @size += size_of(value)
+  if @size > max_size { none } else { value }
 }
+
+fn size_of(expr: Expr) -> Int { 1 + expr.operands.sum(operand => size_of(operand)) }

@@ -45,6 +45,16 @@ test "a comparison that covers the whole item sorts fully" {
   ) == "xs sorted_list"
 }
 
+test "a comparison may go through a hundred fields" {
+  fields = List.filled_by(100, at => "f{at}")
+  tests = fields.map(field => "if c := cmp.Compare(a.{field}, b.{field}); c != 0 \{ return c }; ")
+  expect findings_in(
+    `var xs []Wide; for _, v := range runs { xs = append(xs, Wide{f7: v}) }; `
+      + "slices.SortFunc(xs, func(a, b Wide) int \{ {tests.join("")}return 0 })",
+    "type Wide struct \{ {fields.join(", ")} int }",
+  ) == "xs sorted_list"
+}
+
 test "a sort that leaves ties isn't full" {
   expect rows_sorted_by(each(`return xs[i].runs > xs[j].runs`, `return false`))
     == "xs partly_sorted"
