@@ -54,3 +54,22 @@ test "a loop with an unknown effect is reported, and the exit code is 1" with sc
     }
   })
 }
+
+test "before Go 1.22, a pointer to the loop's variable leads to the last entry" with scenarios {
+  source =
+    "package a\nfunc f(m map[int]int, out map[int]*int) \{ for k, v := range m \{ out[k] = &v } }"
+  files = [("game/a.go", source.bytes), ("game/go.mod", "module a\n\ngo 1.21\n".bytes)]
+  scenarios.run(main, autostart: false, files: files, () => {
+    expect run_command("game") == CommandResult {
+      exit_code: 1,
+      stdout: """
+        a.go:2: unknown (over m, in f)
+          line 2, unknown effect: it may keep a reference to v, which all entries share before Go 1.22
+          line 2, collecting: out is only changed in each entry's own place
+
+        1 loop over maps: 0 order-dependent, 1 unknown, 0 harmless
+
+        """,
+    }
+  })
+}
