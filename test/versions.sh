@@ -1,0 +1,54 @@
+#!/bin/sh
+# Has Go itself say whether a loop's iterations share their variables, for each way to set the
+# language's version. A loop that keeps a reference to one has to be harmless just where they don't,
+# and a plain total has to be harmless everywhere.
+set -eu
+export GOCACHE="${GOCACHE:-$PWD/cache}" GOTOOLCHAIN=local
+mkdir game
+
+for module in '' 'go 1.9' 'go 1.21' '	go 1.21.13 // old' 'go 1.22rc1' 'go 1.22' 'go 1.24.0'; do
+  for constraint in '' '//go:build go1.18' '//go:build go1.21 && !plan9' '//go:build go1.22'; do
+    printf 'module game\r\n// go 1.23\r\n%s\r\n' "$module" > game/go.mod
+    cat > game/game.go <<END
+$constraint
+
+package main
+
+type Player struct{ overs [2]int }
+type Row struct{ p *Player }
+
+func (p *Player) runs() int                  { return p.overs[0] }
+func (p *Player) self() *Player              { return p }
+func put(rows map[int]Row, k int, p *Player) { rows[k] = Row{p} }
+
+var m = map[int]Player{0: {}, 1: {}}
+
+func keepsAddress(out map[int]*Player) { for k, v := range m { out[k] = &v } }
+func keepsKey(out map[*int]bool)       { for k := range m { out[&k] = true } }
+func keepsSlice(out [][]int)           { for k, v := range m { out[k] = v.overs[:] } }
+func keepsReceiver(out []interface{})  { for k, v := range m { out[k] = v.self() } }
+func keepsInCall(out map[int]Row)      { for k, v := range m { put(out, k, &v) } }
+func keepsClosure(out []func() int)    { for k := range m { out[k] = func() int { return k } } }
+
+func plainTotal(n int, by map[int]int) { for _, v := range m { n += v.runs(); by[v.runs()]++ } }
+func plainCopy(out map[int]*Player)    { for k, v := range m { v := v; out[k] = &v } }
+
+func main() {
+	out := map[int]*Player{}
+	if keepsAddress(out); out[0] == out[1] {
+		println("unknown")
+	} else {
+		println("harmless")
+	}
+}
+END
+    expected=$(cd game && go run . 2>&1)
+    "$PROGRAM" game > report.txt || test $? = 1
+    if test "$(grep -c ": $expected (over m, in keeps" report.txt)" != 6 ||
+      test "$(grep -c ': harmless (over m, in plain' report.txt)" != 2; then
+      echo "With '$module' and '$constraint', the loops that keep a reference should be $expected:"
+      cat report.txt
+      exit 1
+    fi
+  done
+done
