@@ -21,7 +21,9 @@
 ## Other rules
 What "harmless" takes for granted:
 - No iteration panics on a bad index or the like, and no other goroutine is using the same memory.
-- Each iteration has its own loop variables, as it has since Go 1.22.
+- Each iteration has its own loop variables, as it has since Go 1.22, unless a go.mod in the
+  package's folder or the file's `//go:build` line names an older Go. There, a loop is unknown if it
+  takes its variable's address or captures it, and also stores any reference.
 - Fields aren't filled in by reflection with a map or a slice that something else holds.
 - Nothing looks at the spare capacity behind a collected list, and a counter that indexes one
   doesn't overflow.

@@ -72,6 +72,31 @@ fn Walker.visit_map(edit self, id: StatementId, line: Int, range: Range) {
   )
 }
 
+// Each iteration gives them new values, so it only matters that they're shared if one is kept.
+fn Walker.check_shared_variables(edit self, range: Range) {
+  Memory { package, ownership } = @memory
+  if not @frame.effects.any(effect => @may_keep_reference(effect)) { return }
+  for id in [range.key, range.value].filter_map(id => id) {
+    Variable { name, is_captured, .. } = package.variables[id]
+    if is_captured or ownership.is_addressed(id) {
+      @unknown("may keep a reference to {name}, which all entries share before Go 1.22")
+    }
+  }
+}
+
+fn Walker.may_keep_reference(self, effect: Effect) -> Bool {
+  :access(Access { act, spot, .. }) = effect.deed else return false
+  package = @memory.package
+  type = package.types[spot.value_type()]
+  kept: List<TypeId?> = if spot.base == :entry {
+    [type.key, type.element]
+  } else {
+    [spot.value_type()]
+  }
+
+  act.is_write() and kept.any(part => part is some(id) and package.may_hold_reference(id))
+}
+
 // The statements that delete from the loop's map, and those that store in it.
 type Changes {
   loop_id: StatementId,

@@ -29,8 +29,8 @@ fn is_source(name: Str) -> Bool {
 }
 
 fn read_sources(folder: Path) -> List<Source> {
-  names = io.list_names(folder).filter(name => is_source(name))
-  if names.is_empty() { fail NoSources {} }
+  names = io.list_names(folder).filter(name => is_source(name) or name == "go.mod")
+  if not names.any(name => is_source(name)) { fail NoSources {} }
   names.map(name => Source { name, contents: io.read("{folder}/{name}") })
 }
 

@@ -72,7 +72,8 @@ type translator struct {
 	variableIDs map[*types.Var]Int
 	functionIDs map[*types.Func]Int
 	namesakes   map[string][]types.Type
-	statements  Int      // How many have been numbered.
+	statements  Int // How many have been numbered.
+	file        *ast.File
 	function    Function // The one that's being translated.
 	targets     []target // The statements that a break or a continue can name, outermost first.
 }
@@ -508,8 +509,8 @@ func (t *translator) declarations() {
 			}
 		}
 	}
-	for _, file := range t.source.Files {
-		for _, declaration := range file.Decls {
+	for _, t.file = range t.source.Files {
+		for _, declaration := range t.file.Decls {
 			if d, ok := declaration.(*ast.FuncDecl); ok && d.Body != nil {
 				function := t.info.Defs[d.Name].(*types.Func)
 				name := strings.TrimPrefix(libraryName(function), function.Pkg().Path()+".")
@@ -746,6 +747,7 @@ func (t *translator) rangeLoop(s *ast.RangeStmt, label string) []Statement {
 	return t.jumpTarget(s, label, true, func(Int) Action {
 		over, isValues, _ := mapIterator(t.expr(s.X))
 		out := Range{Over: over, Locals: Span{First: len(t.out.Variables)}}
+		out.SharesVariables = t.source.SharesLoopVariables(t.file)
 		out.Key = t.rangeVariable(s, s.Key, &out.Body)
 		out.Value = t.rangeVariable(s, s.Value, &out.Body)
 		if isValues {

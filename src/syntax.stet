@@ -2,6 +2,7 @@
 // the code means for a loop's order is decided in Stet.
 import grants
 
+// A Go file, or the go.mod that's beside them.
 pub data Source { name: Text, contents: List<u8> }
 
 // The sources don't parse, don't type-check or aren't self-contained.
@@ -106,6 +107,7 @@ pub data Range {
   over: Expr,
   key: VariableId?,
   value: VariableId?,
+  shares_variables: Bool,  // All iterations have the same key and value, as before Go 1.22.
   locals: Span,
   body: List<Statement>,
 }

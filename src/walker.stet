@@ -8,7 +8,8 @@ import ./memory { Memory, Spot }
 import ./ownership { is_fresh }
 import ./ranking { Rank, Test }
 import ./syntax {
-  Arm, Expr, Form, Function, FunctionId, Range, Span, Statement, StatementId, VariableId,
+  Arm, Expr, Form, Function, FunctionId, Range, Span, Statement, StatementId, TypeId, Variable,
+  VariableId,
 }
 
 pub type Walker {
@@ -48,6 +49,7 @@ pub fn Walker.loop_effects(edit self, statement: Statement, range: Range) -> Lis
   outer = replace(edit @frame, frame)
   @walk_block(range.body)
   @visit_map(id, line, range)
+  if range.shares_variables { @check_shared_variables(range) }
   @leave(outer)
 }
 

@@ -3,13 +3,16 @@ package checked
 
 import (
 	"bytes"
+	"cmp"
 	"errors"
 	"go/ast"
 	"go/build"
 	"go/parser"
 	"go/token"
 	"go/types"
+	"go/version"
 	"io"
+	"regexp"
 	"strings"
 )
 
@@ -24,6 +27,7 @@ type Package struct {
 	Types     *types.Package
 	Info      *types.Info
 	Skipped   []string // The files that build constraints leave out on this system.
+	Version   string   // The language's version by go.mod, or "" if the sources have none.
 }
 
 // Read fails with the first mistake in the sources. goroot is where Go is installed.
@@ -37,6 +41,10 @@ func Read(sources []Source, goroot string) (*Package, error) {
 		Instances:  map[*ast.Ident]types.Instance{},
 	}}
 	for _, source := range sources {
+		if source.Name == "go.mod" {
+			p.Version = moduleVersion(source.Contents)
+			continue
+		}
 		if !isBuilt(source) {
 			p.Skipped = append(p.Skipped, source.Name)
 			continue
@@ -58,6 +66,22 @@ func Read(sources []Source, goroot string) (*Package, error) {
 		return nil, errors.New(message)
 	}
 	return p, nil
+}
+
+var goDirective = regexp.MustCompile(`(?m)^\s*go[ \t]+(\d[\w.]*)`)
+
+func moduleVersion(contents []byte) string {
+	if found := goDirective.FindSubmatch(contents); found != nil {
+		return "go" + string(found[1])
+	}
+	return "go1.16" // As the go command assumes.
+}
+
+// SharesLoopVariables reports whether the file is known to be written for a Go before 1.22, in which
+// all of a loop's iterations have the same variables.
+func (p *Package) SharesLoopVariables(file *ast.File) bool {
+	known := cmp.Or(file.GoVersion, p.Version)
+	return known != "" && version.Compare(known, "go1.22") < 0
 }
 
 // isBuilt keeps a file whose constraints can't be read, so that the parser reports the mistake.
