@@ -28,3 +28,8 @@ test "an owner is sealed until its reference may have been copied" {
   expect standing("m := []int\{1}; again:", "g(0)", "g(m); goto again") == "leaked"
   expect standing("m := []int\{1}", "", "g(func() \{ p = m })") == "leaked"
 }
+
+test "a select evaluates all of its channels before any case runs" {
+  expect standing("m := []int\{1}; var c chan []int; select \{ default:", "", "case c <- m: }")
+    == "leaked"
+}

@@ -177,3 +177,11 @@ test "a list that's filled in place is collected too" {
     `xs := g.names; i := 0; for k := range runs { xs[i] = k; i++ }; who = g.names[0]; sort.Strings(xs)`
   ) == "xs unsorted_list, i whole_total"
 }
+
+test "a for loop's last step isn't part of a fill, since continue runs it alone" {
+  expect findings_in(
+    `xs := []string{"p", "q", "r"}; i := 0; for k, v := range runs { `
+      + `for done := false; !done; i++ { done = true; if v > 9 { continue }; xs[i] = k } }; `
+      + `sort.Strings(xs)`
+  ) == "xs last_wins, i read_midway"
+}
