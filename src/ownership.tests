@@ -33,3 +33,18 @@ test "a select evaluates all of its channels before any case runs" {
   expect standing("m := []int\{1}; var c chan []int; select \{ default:", "", "case c <- m: }")
     == "leaked"
 }
+
+test "a copy that can be made first is seen, however late it's written" {
+  (opening, closing) = each(
+    ("switch \{ default:", "case keep(m) != nil: }"),
+    ("switch keep(nil) \{ default:", "case nil, keep(m): }"),
+    ("switch \{ case p == nil:", "fallthrough; default: keep(m) }"),
+    ("select \{ default:", "case <-keep(m): }"),
+    ("select \{ case <-keep(nil):", "case keep(nil) <- m: }"),
+    ("select \{ default:", "case p = <-keep(m): }"),
+    ("for ; ; keep(m) \{", "}"),
+    ("for range func(func() bool) \{} \{", "keep(m) }"),
+  )
+  expect standing("m := []int\{1}; var keep func([]int) chan []int; {opening}", "", closing)
+    == "leaked"
+}
