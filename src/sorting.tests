@@ -186,7 +186,7 @@ test "a for loop's last step isn't part of a fill, since continue runs it alone"
   ) == "xs last_wins, i read_midway"
 }
 
-test "a store and a step that can run apart are never a fill" {
+test "a store and a step that can run apart are never accepted as a fill" {
   apart = each(
     `for done := false; !done; i++ { done = true; if v > 9 { continue }; xs[i] = k }`,
     `once: for done := false; !done; i++ { done = true; for range v { continue once }; xs[i] = k }`,
@@ -194,9 +194,9 @@ test "a store and a step that can run apart are never a fill" {
     `if xs[i] = k; v > 0 { i++ }`,
     `if v > 0 { xs[i] = k }; i++`,
     `switch v { case 1: xs[i] = k; fallthrough; case 2: i++ }`,
-    `if v > 0 { goto step }; xs[i] = k; step: i++`,
   )
-  expect findings_in(
-    "xs := make([]string, 9); i := 0; for k, v := range runs \{ {apart} }; sort.Strings(xs)"
-  ).starts_with("xs last_wins")
+  body = `xs := make([]string, 9); i := 0; for k, v := range runs { APART }; sort.Strings(xs)`
+  expect findings_in(body.replace("APART", apart)).starts_with("xs last_wins")
+  expect findings_in(body.replace("APART", `if v > 0 { goto step }; xs[i] = k; step: i++`))
+    .starts_with("unknown_effect")
 }

@@ -707,7 +707,13 @@ func (t *translator) forLoop(s *ast.ForStmt, label string) []Statement {
 				return ActionBranch{[]Arm{{isDone, t.simple(s, ActionJump{JumpOutOf{id}})}}}
 			})
 		}
-		return ActionRepeat{append(test, t.block(s.Body, s.Post)...)}
+		body := append(test, t.block(s.Body)...)
+		if s.Post == nil {
+			return ActionRepeat{body}
+		}
+		// It has a block to itself, since a continue runs it without what comes before.
+		post := t.statement(s.Post, func(Int) Action { return ActionBreakable{t.block(s.Post)} })
+		return ActionRepeat{append(body, post...)}
 	})...)
 }
 
@@ -851,11 +857,17 @@ func (t *translator) typeSwitch(s *ast.TypeSwitchStmt, label string) []Statement
 }
 
 func (t *translator) selectCases(s *ast.SelectStmt, label string) []Statement {
-	return append(t.unknown(s, "waits on channels"), t.cases(s, label, false, func() (arms []Arm) {
+	// Every case's channel and value are evaluated before any case runs, so they take its line.
+	out := t.unknown(s, "waits on channels")
+	for _, clause := range s.Body.List {
+		for _, comm := range t.block(clause.(*ast.CommClause).Comm) {
+			comm.Line = t.position(s).Line
+			out = append(out, comm)
+		}
+	}
+	return append(out, t.cases(s, label, false, func() (arms []Arm) {
 		for _, clause := range s.Body.List {
-			clause := clause.(*ast.CommClause)
-			body := append(t.block(clause.Comm), t.block(clause.Body...)...)
-			arms = append(arms, Arm{t.condition(FormOperator{"case"}), body})
+			arms = append(arms, Arm{t.condition(FormOperator{"case"}), t.block(clause.(*ast.CommClause).Body...)})
 		}
 		return arms
 	})...)

@@ -93,7 +93,7 @@ pub type Action =
   | assign(targets: List<Expr>, values: List<Expr>)  // Also `var x T`, `x++` and `x += y`.
   | evaluate(Expr)
   | branch(List<Arm>)           // The first arm that holds runs. An else has the condition "true".
-  | breakable(List<Statement>)  // It's around a switch's branch.
+  | breakable(List<Statement>)  // It's around a switch's branch, or a for loop's last step.
   | repeat(List<Statement>)     // It may run any number of times.
   | range(Range)
   | jump(Jump)

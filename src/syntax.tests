@@ -148,7 +148,7 @@ test "a jump names the statement that it leaves" {
   expect outline_of(`for range m { switch { case n > 0: break; case n < 0: continue } }`)
     == "#1 range m [#2 [if (> n 0) [break #2] else if (< n 0) [continue #1]]]"
   expect outline_of(`for i := 0; i < n; i++ { return }`)
-    == "i = 0; #2 repeat [if (unary ! (< i n)) [break #2]; return; i = (+ i 1)]"
+    == "i = 0; #2 repeat [if (unary ! (< i n)) [break #2]; return; #6 [i = (+ i 1)]]"
 }
 
 test "a switch becomes a branch" {
