@@ -35,3 +35,12 @@ test "so is one behind a method value, or a constraint that leaves only a map" {
     `)))
   expect loops.map(found => found.function) == ["ranged", "kept", "named", "reset", "narrowed"]
 }
+
+test "so is a sync.Map that's reached through an interface" {
+  loops = check(Memory.new(samples.read(`
+    type Store interface { Range(func(key, value any) bool) }
+    var store Store = new(sync.Map)
+    func first() (who any) { store.Range(func(k, _ any) bool { who = k; return false }); return }
+    `)))
+  expect loops.map(found => "{found.over} {verdict(found.findings)}") == ["store unknown"]
+}
