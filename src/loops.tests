@@ -44,3 +44,33 @@ test "so is a sync.Map that's reached through an interface" {
     `)))
   expect loops.map(found => "{found.over} {verdict(found.findings)}") == ["store unknown"]
 }
+
+test "each of the library's methods that goes through a map is listed, however it's reached" {
+  (type, method, signature) = each(
+    ("*sync.Map", "Range", "(visit func(k, v interface\{}) (more bool))"),
+    ("reflect.Value", "MapKeys", "() []reflect.Value"),
+    ("reflect.Value", "MapRange", "() *reflect.MapIter"),
+    ("reflect.Value", "Seq", "() iter.Seq[reflect.Value]"),
+    ("reflect.Value", "Seq2", "() iter.Seq2[reflect.Value, reflect.Value]"),
+    ("*reflect.MapIter", "Reset", "(reflect.Value)"),
+  )
+  way = each(
+    "func f(x {type}) any \{ return x.{method} }",
+    "func f(x struct \{ {type} }) any \{ return x.{method} }",
+    "func f(x I) any \{ return x.{method} }",
+    "func f(x struct \{ I }) any \{ return x.{method} }",
+    "func f[T I](x T) any \{ return x.{method} }",
+    "func f(x any) any \{ return x.(I).{method} }",
+    "func f() any \{ return I.{method} }",
+  )
+  source = "type I interface \{ {method}{signature} }; var _ I = *new({type}); {way}"
+  expect check(Memory.new(samples.read(source))).map(found => verdict(found.findings)) == [:unknown]
+}
+
+test "an interface's method that can't be the library's isn't listed" {
+  expect check(Memory.new(samples.read(`
+    type Deck interface { Reset(); Range(func(int, string) bool); Seq() []int }
+    func f(deck Deck) { deck.Reset(); deck.Range(nil); deck.Seq() }
+    `)))
+    .is_empty()
+}

@@ -6,7 +6,7 @@ import ./memory { Memory }
 import ./syntax { Go, Package, Source }
 
 const usable_imports: List<Text> = [
-  "cmp", "encoding/pem", "fmt", "maps", "math", "math/rand", "reflect", "slices", "sort", "strings",
+  "cmp", "encoding/pem", "fmt", "iter", "maps", "math", "math/rand", "reflect", "slices", "sort", "strings",
   "sync", "unsafe",
 ]
 
