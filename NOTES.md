@@ -34,7 +34,7 @@ What's checked:
 - `maps.Keys`, `maps.Values` and `maps.All` count as loops. They're followed in a `range`, in
   `slices.Sorted(…)` and in `xs := slices.Collect(…)`, and are otherwise unknown, as are
   `maps.DeleteFunc`, `maps.EqualFunc`, `sync.Map.Range` and reflection's ways through a map.
-  A `sync.Map` that's only reached through an interface can't be seen, and isn't listed.
+  So is an interface's method that has the name and the shape of one of those.
 - A package that uses cgo is refused, and so is a function that nests over 250 levels deep in the
   translated tree, which is about 80 nested `if` statements. That's all that Stet takes from Go.
 - If GOROOT has no standard library, Go's usual folders are tried.

@@ -6,8 +6,8 @@ import ./memory { Memory }
 import ./syntax { Go, Package, Source }
 
 const usable_imports: List<Text> = [
-  "cmp", "encoding/pem", "fmt", "iter", "maps", "math", "math/rand", "reflect", "slices", "sort", "strings",
-  "sync", "unsafe",
+  "cmp", "encoding/pem", "fmt", "iter", "maps", "math", "math/rand", "reflect", "slices", "sort",
+  "strings", "sync", "unsafe",
 ]
 
 // Reads declarations as a package that imports what they use. They begin on line 1.

@@ -325,10 +325,36 @@ func (t *translator) selector(e *ast.SelectorExpr, of types.Type) Expr {
 	}
 	// A library's method is named even if it isn't called here, as in `range cache.Range`.
 	method := selection.Obj().(*types.Func)
-	if method.Pkg() != t.source.Types && !types.IsInterface(method.Signature().Recv().Type()) {
+	if types.IsInterface(method.Signature().Recv().Type()) {
+		if name, ok := mapMethodBehind(method); ok {
+			out.Form = FormLibrary{name}
+		}
+	} else if method.Pkg() != t.source.Types {
 		out.Operands = append(out.Operands, t.node(FormLibrary{libraryName(method)}, of))
 	}
 	return out
+}
+
+// mapMethodBehind names the library's way through a map that an interface's method may stand for.
+func mapMethodBehind(method *types.Func) (name string, ok bool) {
+	signature := method.Signature()
+	usesReflect := strings.Contains(signature.String(), "reflect.")
+	switch method.Name() {
+	case "Range":
+		return "sync.Map.Range", signature.Params().Len() == 1 && takesAnyPair(signature.Params().At(0).Type())
+	case "MapKeys", "MapRange", "Seq", "Seq2":
+		return "reflect.Value." + method.Name(), usesReflect
+	case "Reset":
+		return "reflect.MapIter.Reset", usesReflect
+	}
+	return "", false
+}
+
+// A type parameter counts as an interface here, since it may stand for any.
+func takesAnyPair(of types.Type) bool {
+	visit, ok := types.Unalias(of).(*types.Signature)
+	return ok && visit.Params().Len() == 2 &&
+		types.IsInterface(visit.Params().At(0).Type()) && types.IsInterface(visit.Params().At(1).Type())
 }
 
 // receiver gives the value that the method is really passed.
