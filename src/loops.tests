@@ -74,3 +74,11 @@ test "an interface's method that can't be the library's isn't listed" {
     `)))
     .is_empty()
 }
+
+test "a loop in a switch's tag or in the target of += is listed once" {
+  statement = each(`switch FIRST { case "a": case "b": }`, `m[FIRST] += 1`)
+  source = "func f(m map[string]int) \{ {statement} }"
+  expect check(
+    Memory.new(samples.read(source.replace("FIRST", "slices.Sorted(maps.Keys(m))[0]")))
+  ).size == 1
+}
