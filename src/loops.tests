@@ -82,3 +82,29 @@ test "a loop in a switch's tag or in the target of += is listed once" {
     Memory.new(samples.read(source.replace("FIRST", "slices.Sorted(maps.Keys(m))[0]")))
   ).size == 1
 }
+
+test "each loop is listed exactly once, in whatever kind of statement it is" {
+  statement = each(
+    `_ = LOOP`,
+    `var a, b = LOOP, LOOP; _, _ = a, b`,
+    `m[LOOP]++; m[LOOP] <<= LOOP`,
+    `m[LOOP] = m[0] + LOOP`,
+    `if a := LOOP; a > LOOP {} else if LOOP > 0 {} else { return LOOP }`,
+    `for i := LOOP; i < LOOP; i += LOOP { continue }`,
+    `for m[LOOP] = range LOOP {}`,
+    `xs := slices.Collect(maps.Keys(map[int]int{LOOP: 1})); _ = xs`,
+    `switch a := LOOP; a + LOOP { case 1, 2: fallthrough; case LOOP: default: }`,
+    `switch a := any(LOOP).(type) { case int, bool: _ = a; case string: default: }`,
+    `switch any(LOOP).(type) { case int: default: }`,
+    `select { case c <- LOOP: case m[LOOP] = <-c: default: }`,
+    `go println(LOOP); defer println(LOOP); c <- LOOP`,
+  )
+  inner = each(
+    `slices.Sorted(maps.Keys(m))[0]`,
+    `len(slices.Collect(maps.Values(m)))`,
+    `func() (n int) { for range maps.All(m) { n++ }; return }()`,
+  )
+  body = statement.replace("LOOP", inner)
+  package = samples.read("func f(m map[int]int, c chan int) int \{ {body}; return 0 }")
+  expect check(Memory.new(package)).size == body.count("maps.")
+}
