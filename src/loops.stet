@@ -161,12 +161,25 @@ fn check_statement(
   claim covers(result, memory.package, function.file, statement)
   claim are_fair(memory, result)
 
-  var loops = check_hidden(memory.package, function, statement.line, statement.exprs())
+  var loops = check_hidden(memory.package, function, statement.line, written_exprs(statement))
   if statement.action is :range(range) and memory.package.kind(range.over.type_id) == :map {
     loops.push(check_range(edit walker, memory, function, statement, range))
   }
 
   loops
+}
+
+// `x += y` is translated as `x = x + y`, but any loop in x is there only once.
+fn written_exprs(statement: Statement) -> List<Expr> {
+  claim if has_hidden_loop(statement) { result.any(expr => hides_loop(expr)) }
+
+  if statement.action is :assign([target], [value])
+      and value.form is :operator(_)
+      and value.operands.first() == target {
+    return [value]
+  }
+
+  statement.exprs()
 }
 
 spec fn differ_only_in_sorting(found: [Effect], judged: [Effect]) -> Bool {

@@ -824,10 +824,19 @@ func (t *translator) cases(at ast.Node, label string, mayFallThrough bool, arms 
 	})
 }
 
+// tag puts what a switch tests into a variable, since Go evaluates it only once.
+func (t *translator) tag(at ast.Node, e ast.Expr, out *[]Statement) Expr {
+	value, tag := t.expr(e), types.NewVar(token.NoPos, t.source.Types, "tag", t.typeOf(e))
+	t.declare(tag, OriginLocal)
+	*out = append(*out, t.assign(at, t.variable(tag), value)...)
+	return t.variable(tag)
+}
+
 func (t *translator) valueSwitch(s *ast.SwitchStmt, label string) []Statement {
-	out, tag := t.block(s.Init), t.exprs(s.Tag)
-	if tag != nil {
-		out = append(out, t.simple(s, ActionEvaluate{tag[0]})...)
+	out := t.block(s.Init)
+	var tag Expr
+	if s.Tag != nil {
+		tag = t.tag(s, s.Tag, &out)
 	}
 	mayFallThrough := false
 	ast.Inspect(s.Body, func(node ast.Node) bool {
@@ -840,8 +849,8 @@ func (t *translator) valueSwitch(s *ast.SwitchStmt, label string) []Statement {
 			clause := clause.(*ast.CaseClause)
 			tests := t.exprs(clause.List...)
 			for i := range tests {
-				if tag != nil {
-					tests[i] = t.condition(FormOperator{"=="}, tag[0], tests[i])
+				if s.Tag != nil {
+					tests[i] = t.condition(FormOperator{"=="}, tag, tests[i])
 				}
 			}
 			arm := Arm{Body: t.block(clause.Body...)}
@@ -866,8 +875,7 @@ func (t *translator) typeSwitch(s *ast.TypeSwitchStmt, label string) []Statement
 	} else {
 		assertion = s.Assign.(*ast.ExprStmt).X
 	}
-	value := t.expr(ast.Unparen(assertion).(*ast.TypeAssertExpr).X)
-	out = append(out, t.simple(s, ActionEvaluate{value})...)
+	value := t.tag(s, ast.Unparen(assertion).(*ast.TypeAssertExpr).X, &out)
 	return append(out, t.cases(s, label, false, func() (arms []Arm) {
 		for _, clause := range s.Body.List {
 			arm := Arm{Condition: t.condition(FormOperator{"case"}, value)}

@@ -153,11 +153,11 @@ test "a jump names the statement that it leaves" {
 
 test "a switch becomes a branch" {
   expect outline_of(`switch n { default: n--; case 1, 2: }`)
-    == "n; #2 [if (|| (== n 1) (== n 2)) [] else if true [n = (- n 1)]]"
+    == "tag = n; #2 [if (|| (== tag 1) (== tag 2)) [] else if true [n = (- n 1)]]"
   expect outline_of(`switch { case n > 0: fallthrough; default: n-- }`)
     == "#1 repeat [if (case (> n 0)) [] else if true [n = (- n 1)]]"
   expect outline_of(`switch v := a.(type) { case int: n = v }`)
-    == "a; #2 [if (case a) [v = (assert a); n = v]]"
+    == "tag = a; #2 [if (case tag) [v = (assert tag); n = v]]"
 }
 
 test "other ways to range over a map become the plain one" {
