@@ -130,3 +130,11 @@ test "a difference is followed through a pointer to the iteration's own memory" 
     dice + `; func draw(p *int) bool { *p = roll(rng); return true }`,
   ).has("total")
 }
+
+const fielding =
+  `func (g *Game) keeper() *Player { return nil }; func bowler() *Player { return nil }`
+
+test "a carrier that's reached through a call is named by that call" {
+  expect carriers_of(`g.keeper().name = k; bowler().name = k`, fielding)
+    == ["Game.keeper(...).name", "bowler(...).name"]
+}
