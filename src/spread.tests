@@ -138,3 +138,22 @@ test "a carrier that's reached through a call is named by that call" {
   expect carriers_of(`g.keeper().name = k; bowler().name = k`, fielding)
     == ["Game.keeper(...).name", "bowler(...).name"]
 }
+
+test "a carrier's name says where the place is, whatever leads to it" {
+  (place, word) = each(
+    (`bowler()`, "bowler"),
+    (`g.keeper()`, "keeper"),
+    (`(*Game).keeper(g)`, "keeper"),
+    (`result.(*Player)`, "result"),
+    (`result.(func() *Player)()`, "result"),
+    (`result.(interface{ keeper() *Player }).keeper()`, "result.keeper"),
+    (`(<-queue)`, "queue"),
+    (`[]*Player{bowler()}[0]`, "Player"),
+    (`cmp.Or(bowler(), nil)`, "cmp.Or"),
+    (`(*Player)(players[""])`, "players"),
+    (`slices.Clone(team)[1:][0]`, "Clone"),
+  )
+  names = carriers_of("{place}.name = k", "{fielding}; var queue chan *Player; var team []*Player")
+  expect names.size == 1
+  expect names[0].contains(word)
+}
