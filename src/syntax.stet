@@ -144,8 +144,16 @@ pub fn Package.spell(self, expr: Expr) -> Text {
     (:field(field), [base]) => "{@spell(base)}.{field.name}"
     (:item | :element | :entry, [base, index]) => "{@spell(base)}[{@spell(index)}]"
     (:dereference | :address | :contents, [inner]) => @spell(inner)
-    (:operator(name), [inner, ..]) if name == "[:]" or name.starts_with("as ") => @spell(inner)
+    (:operator(name), [inner, ..])
+      if name == "[:]" or name.starts_with("as ") or name.starts_with("assert ") => @spell(inner)
+    (:operator(name), [receiver, ..]) if name.strip_prefix("method ") is some(method) =>
+      "{@spell(receiver)}.{method}"
+    (:operator(name), []) => name.trim_prefix("method ")
     (:library(name) | :builtin(name), _) => "{name}(...)"
+    (:call(id), _) => "{@functions[id].name}(...)"
+    (:unknown(what), [source, ..]) => @spell(source)
+      + if what.starts_with("calls ") { "(...)" } else { "" }
+    (:literal(type_name, _), _) => "{type_name}\{...}"
     else => "..."
   }
 }
