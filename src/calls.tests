@@ -91,3 +91,10 @@ test "a generic function may do something else for each type that it's given" {
   expect findings_of(`raise(&best, v); flag(k); flag(v)`, generics)
     == "best extreme, found same_value"
 }
+
+test "so may one of the library's" {
+  expect findings_of(
+    `if v > 1 { result = slices.Clone[A](g.names) } else { result = slices.Clone[B](g.names) }`,
+    `type (A []string; B []string)`,
+  ) == "result mixed_changes"
+}
