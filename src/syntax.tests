@@ -84,6 +84,21 @@ test "expressions that can differ are never translated alike" {
   expect Set.of(values).size == values.size
 }
 
+test "nor are the library's generic functions, when their results have different types" {
+  (call, one, other) = each(
+    ("cmp.Or[T]()", "int", "N"),
+    ("cmp.Or[T]()", "[1]int", "[2]int"),
+    ("slices.Clone[T](s)", "A", "B"),
+    ("slices.Clone[T, int](s)", "A", "[]int"),
+    ("(maps.Clone[T])(nil)", "M", "map[int]int"),
+  )
+  package = samples.read(
+    `type (A []int; B []int; N int; M map[int]int); var s []int; `
+      + "var x = []any\{{call.replace("T", one)}, {call.replace("T", other)}}"
+  )
+  expect Set.of(last_value(package).operands).size == 2
+}
+
 test "types that can describe the same memory share an id" {
   package = samples.read(`type R int; var a [1]R; var b [2]R; var x = []any{R(1), 1, 1.0, a, b}`)
   [runs, whole, float, short, long] =
