@@ -484,7 +484,23 @@ func (t *translator) functionCall(e *ast.CallExpr, callee *types.Func, of types.
 			arguments[i] = t.node(FormOperator{"as any"}, types.NewInterfaceType(nil, nil), arguments[i])
 		}
 	}
-	return t.node(FormLibrary{libraryName(callee)}, of, append(receiver, arguments...)...)
+	out := t.node(FormLibrary{libraryName(callee)}, of, append(receiver, arguments...)...)
+	if returnsGivenType(e, callee) {
+		return t.node(FormOperator{"as " + t.typeName(of)}, of, out)
+	}
+	return out
+}
+
+// returnsGivenType is true of slices.Clone[A](xs), whose arguments don't tell its result's type.
+func returnsGivenType(e *ast.CallExpr, callee *types.Func) bool {
+	switch ast.Unparen(e.Fun).(type) {
+	case *ast.IndexExpr, *ast.IndexListExpr:
+		if results := callee.Origin().Signature().Results(); results.Len() == 1 {
+			_, isParameter := results.At(0).Type().(*types.TypeParam)
+			return isParameter
+		}
+	}
+	return false
 }
 
 // hasOnlyBasicResults is true of any type that isn't several results.
