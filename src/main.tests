@@ -39,6 +39,18 @@ test "a package's files are checked together, apart from those that aren't built
   })
 }
 
+test "a folder isn't a source, whatever its name" with scenarios {
+  files = [
+    ("game/a.go", "package a"),
+    ("game/assets.go/pitch.txt", "green"),
+    ("game/go.mod/notes.txt", "old"),
+  ]
+  scenarios.run(main, autostart: false, files: files.map(x => (x.0, x.1.bytes)), () => {
+    expect run_command("game")
+      == CommandResult { stdout: "0 loops over maps: 0 order-dependent, 0 unknown, 0 harmless\n" }
+  })
+}
+
 test "a loop with an unknown effect is reported, and the exit code is 1" with scenarios {
   source = "package a\nimport \"maps\"\nvar m map[int]int\nvar keys = maps.Keys(m)"
   scenarios.run(main, autostart: false, files: [("game/a.go", source.bytes)], () => {
