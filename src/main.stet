@@ -29,7 +29,12 @@ fn is_source(name: Str) -> Bool {
 }
 
 fn read_sources(folder: Path) -> List<Source> {
-  names = io.list_names(folder).filter(name => is_source(name) or name == "go.mod")
+  var names = List<Text>()
+  for name in io.list_names(folder) {
+    if not is_source(name) and name != "go.mod" { continue }
+    if io.stat("{folder}/{name}")?.kind != :folder { names.push(name) }
+  }
+
   if not names.any(name => is_source(name)) { fail NoSources {} }
   names.map(name => Source { name, contents: io.read("{folder}/{name}") })
 }
