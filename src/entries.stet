@@ -88,7 +88,7 @@ fn Walker.may_keep_reference(self, effect: Effect) -> Bool {
   :access(Access { act, spot, .. }) = effect.deed else return false
   package = @memory.package
   type = package.types[spot.value_type()]
-  kept: List<TypeId?> = if spot.base == :entry {
+  kept: List<TypeId?> = if spot.base == :entry or act is :append(_, _) {
     [type.key, type.element]
   } else {
     [spot.value_type()]

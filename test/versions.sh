@@ -1,7 +1,7 @@
 #!/bin/sh
 # Has Go itself say whether a loop's iterations share their variables, for each way to set the
 # language's version. A loop that keeps a reference to one has to be harmless just where they don't,
-# and a plain total has to be harmless everywhere.
+# and one that keeps none has to be harmless everywhere.
 set -eu
 export GOCACHE="${GOCACHE:-$PWD/cache}" GOTOOLCHAIN=local
 mkdir game
@@ -14,12 +14,14 @@ $constraint
 
 package main
 
+import "sort"
+
 type Player struct{ overs [2]int }
-type Row struct{ p *Player }
+type Row struct{ key int; p *Player }
 
 func (p *Player) runs() int                  { return p.overs[0] }
 func (p *Player) self() *Player              { return p }
-func put(rows map[int]Row, k int, p *Player) { rows[k] = Row{p} }
+func put(rows map[int]Row, k int, p *Player) { rows[k] = Row{p: p} }
 
 var m = map[int]Player{0: {}, 1: {}}
 
@@ -29,8 +31,15 @@ func keepsSlice(out [][]int)           { for k, v := range m { out[k] = v.overs[
 func keepsReceiver(out []interface{})  { for k, v := range m { out[k] = v.self() } }
 func keepsInCall(out map[int]Row)      { for k, v := range m { put(out, k, &v) } }
 func keepsClosure(out []func() int)    { for k := range m { out[k] = func() int { return k } } }
+func keepsInList() []Row {
+	var rows []Row
+	for k, v := range m { rows = append(rows, Row{key: k, p: &v}) }
+	sort.Slice(rows, func(i, j int) bool { return rows[i].key < rows[j].key })
+	return rows
+}
 
 func plainTotal(n int, by map[int]int) { for _, v := range m { n += v.runs(); by[v.runs()]++ } }
+func plainList() (xs []int)            { for _, v := range m { xs = append(xs, v.runs()) }; sort.Ints(xs); return }
 func plainCopy(out map[int]*Player)    { for k, v := range m { v := v; out[k] = &v } }
 
 func main() {
@@ -44,8 +53,8 @@ func main() {
 END
     expected=$(cd game && go run . 2>&1)
     "$PROGRAM" game > report.txt || test $? = 1
-    if test "$(grep -c ": $expected (over m, in keeps" report.txt)" != 6 ||
-      test "$(grep -c ': harmless (over m, in plain' report.txt)" != 2; then
+    if test "$(grep -c ": $expected (over m, in keeps" report.txt)" != 7 ||
+      test "$(grep -c ': harmless (over m, in plain' report.txt)" != 3; then
       echo "With '$module' and '$constraint', the loops that keep a reference should be $expected:"
       cat report.txt
       exit 1
