@@ -7,7 +7,17 @@
   differently. For the same reason, `if x < best { best = x }` on floats is flagged, and
   `best = min(best, x)` isn't.
 - **What is "self-contained"?** We take it to be one folder that imports only Go's standard
-  library, and whose variables and fields no other package assigns.
+  library, and whose variables and fields no other package assigns or passes back in.
+- **May the checker read the folders above the package?** It doesn't, so it misses a go.mod there and
+  assumes Go 1.22 or later. In a subfolder of an older module, `out[k] = &v` is then wrongly called
+  harmless. Finding that go.mod would take leave to read any file.
+- **Should a file that's built only for another system fail the check?** We say no: it gets a
+  warning, and the exit status can still be 0. So a loop in `pitch_android.go` isn't judged on Linux.
+- **Should a loop be flagged where only a recovered panic, reflection or a list's spare capacity lets
+  the order show?** We say no, since that would flag most loops that divide, index or collect. So
+  `n += 100 / v` is harmless, even if `v` can be 0 and a caller recovers and reads `n`.
+- **Does a loop inside the standard library count?** Only the ones listed below do. `encoding/gob`
+  writes a map in no fixed order, and isn't reported.
 
 ## Rules that must always hold
 1. A loop that's called harmless gives the same outcome in every order.
@@ -35,6 +45,7 @@ What's checked:
   `slices.Sorted(…)` and in `xs := slices.Collect(…)`, and are otherwise unknown, as are
   `maps.DeleteFunc`, `maps.EqualFunc`, `sync.Map.Range` and reflection's ways through a map.
   So is an interface's method that has the name and the shape of one of those.
+- A source that's a link to a file outside the package's folder is refused.
 - A package that uses cgo is refused, and so is a function that nests over 250 levels deep in the
   translated tree, which is about 80 nested `if` statements. That's all that Stet takes from Go.
 - If GOROOT has no standard library, Go's usual folders are tried.
@@ -47,10 +58,11 @@ How loops are judged:
   channels, printing, and any library function that src/library.stet doesn't list.
 - Two maps, slices or pointers of one type may be the same, unless they're seen to be made
   separately. A loop that's harmless only if they differ is unknown.
-- A generator is the iteration's own only if it's made there from `NewSource`, `NewPCG` or
-  `NewChaCha8`. One that's built on the package's own Source counts as shared. So does every
-  generator of a type that the package copies (`*r = *other`, `new(*other)`) or uses as a type
-  argument, and every generator in a package that imports `unsafe`.
+- A generator is the iteration's own only if it's made there in one expression, such as
+  `rand.New(rand.NewSource(seed))`, from `NewSource`, `NewPCG` or `NewChaCha8`. One that's built on
+  the package's own Source counts as shared. So does every generator of a type that the package
+  copies (`*r = *other`, `new(*other)`) or uses as a type argument, and every generator in a package
+  that imports `unsafe`. `Shuffle` and `Read` are flagged on any generator.
 - What a generic function that the loop calls works out for itself, such as `N(best)` or `[]N{}`,
   is taken to differ from call to call.
 - A winner may be compared through a pointer, as in `p.runs > star.runs`, only if that can't point
@@ -63,10 +75,11 @@ How loops are judged:
 - `xs[i] = k; i++` collects, as append does.
 - A list that's only known by a parameter, or that each entry has to itself, may share its array
   with another, so appending to it is unknown.
-- A sort is full if its comparison covers the whole item, or a field that holds each entry's key. A
-  float column has to go through `cmp.Compare`, and a comparison by `a - b` isn't accepted. Nor
-  is one that calls a generic function twice and ranks by what that works out, such as `N(a.runs)`,
-  or one that has over 100,000 terms once its variables and calls are written out.
+- A sort is full if its comparison covers the whole item. A field that holds each entry's key is
+  enough, if the list was declared or emptied before the loop, in the same block. A float column has
+  to go through `cmp.Compare`.
+- A comparison isn't understood if it goes by `a - b`, if it calls a generic function twice and ranks
+  by what that works out (`N(a.runs)`), or if it has over 100,000 terms once it's all written out.
 
 What's named as carrying the difference out:
 - All that a difference can reach within the loop, which may be more than really differs. If the
