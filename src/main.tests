@@ -85,3 +85,45 @@ test "before Go 1.22, a pointer to the loop's variable leads to the last entry" 
     }
   })
 }
+
+const score = """
+  package game
+
+  func Total(runs map[string]int) (n int) \{
+  \tfor _, r := range runs \{
+  \t\tn += r
+  \t}
+  \treturn n
+  }
+
+  """
+
+const catcher = """
+  package game
+
+  func Catcher(near map[string]bool) (who string) \{
+  \tfor name := range near \{
+  \t\twho = name
+  \t}
+  \treturn who
+  }
+
+  """
+
+// Runs the command on a folder named game, which has these files.
+fn run_on(files: [(Str, Str)], options: Str = "") -> CommandResult {
+  for (name, contents) in files { scenarios.write_file("game/{name}", contents) }
+  run_command("{options} game")
+}
+
+fn unnamed_build(names: Str) -> Text {
+  "replay-order: build constraints leave out {names}, "
+    + "so name the build to check with --system OS/ARCH or --tags A,B\n"
+}
+
+test "a package with a file for another system is refused" with scenarios {
+  scenarios.run(main, autostart: false, () => {
+    expect run_on([("score.go", score), ("catch_android.go", catcher)])
+      == CommandResult { exit_code: 2, stderr: unnamed_build("catch_android.go") }
+  })
+}
