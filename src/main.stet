@@ -1,4 +1,4 @@
-// replay-order PACKAGE
+// replay-order [--system OS/ARCH] [--tags A,B] PACKAGE
 import cli
 import grants
 import io
@@ -8,15 +8,19 @@ import ./findings { verdict }
 import ./loops
 import ./memory { Memory }
 import ./report { report }
-import ./syntax { Go, Source }
+import ./syntax { Build, Go, Source }
 
 // Reports which loops over maps in a Go package depend on the order of the entries. Exits with 0 if
 // all are harmless, 1 if any isn't, and 2 if the package can't be checked.
 data Options {
   package: cli.File,  // the package's folder
+  system: Text?,      // check it as Go builds it for this system, and not for this machine's
+  tags: Text?,        // set build tags, as Go's -tags does
 }
 
-Options is cli.Cli { package as "PACKAGE" }
+Options is cli.Cli {
+  package as "PACKAGE", system as "--system OS/ARCH", tags as "--tags A,B"
+}
 
 type NoSources {}
 
@@ -39,10 +43,10 @@ fn read_sources(folder: Path) -> List<Source> {
   names.map(name => Source { name, contents: io.read("{folder}/{name}") })
 }
 
-fn run(folder: Path) -> u8 {
+fn run(folder: Path, build: Build) -> u8 {
   // It prints the report of the package that it read, and the exit code agrees with that.
   claim if succeeds {
-    any Go.read(_, _) returned package {
+    any Go.read(_, _, _) returned package {
       any loops.check(memory) returned checked {
         identical(memory.package, package)
           and io.printed() == report(checked).join("").bytes
@@ -53,7 +57,7 @@ fn run(folder: Path) -> u8 {
   }
 
   goroot = grants.readable(settings.path("GOROOT") else "/usr/local/go")
-  package = Go.read(read_sources(folder), goroot)
+  package = Go.read(read_sources(folder), build, goroot)
   for name in package.skipped {
     io.print_error("replay-order: build constraints leave out {name}, so it wasn't checked")
   }
@@ -64,12 +68,12 @@ fn run(folder: Path) -> u8 {
 }
 
 fn main() -> u8 {
-  claim every run(_) returned code { result == code }
+  claim every run(_, _) returned code { result == code }
   claim if run failed _ { result == 2 }
   claim after cli.read<Options>(_, _, _, _, _) returned _ { run called }
 
   options = cli.read<Options>("replay-order") catch e { return cli.report(e) }
-  run(options.package.path()) catch e {
+  run(options.package.path(), Build { system: options.system, tags: options.tags }) catch e {
     io.report(2, match e {
       syntax.Rejected(rejected) => "replay-order: {system.unquoted_line(rejected.message)}"
       NoSources(_) => "replay-order: {options.package} has no Go files"

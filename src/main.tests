@@ -127,3 +127,116 @@ test "a package with a file for another system is refused" with scenarios {
       == CommandResult { exit_code: 2, stderr: unnamed_build("catch_android.go") }
   })
 }
+
+fn warning(name: Str) -> Text {
+  "replay-order: build constraints leave out {name}, so it wasn't checked\n"
+}
+
+const score_entry = """
+  score.go:4: harmless (over runs, in Total)
+    line 5, counting: n is a whole-number total or a flag
+
+  """
+
+const score_report = score_entry + "\n1 loop over maps: 0 order-dependent, 0 unknown, 1 harmless\n"
+
+// The report of score.go, and of a file with the catcher's loop.
+fn catcher_report(name: Str, line: Int) -> Text {
+  """
+    {name}:{line}: depends on order, carried out by who (over near, in Catcher)
+      line {line + 1}, choosing a winner: who keeps the value from whichever entry sets it last
+
+    {score_entry}
+    2 loops over maps: 1 order-dependent, 0 unknown, 1 harmless
+
+    """
+}
+
+test "a named build's files are checked, and the others only get a warning" with scenarios {
+  files: List<(Str, Str)> = [("score.go", score), ("catch_android.go", catcher)]
+  scenarios.run(main, autostart: false, () => {
+    expect run_on(files, "--system android/arm64")
+      == CommandResult { exit_code: 1, stdout: catcher_report("catch_android.go", 4) }
+    for options in ["--system windows/amd64", "--tags demo", "--tags ''"] {
+      expect run_on(files, options)
+        == CommandResult { stdout: score_report, stderr: warning("catch_android.go") }
+    }
+  })
+}
+
+test "tags choose files" with scenarios {
+  nets = "//go:build practice && !ranked\n\n{catcher}"
+  files: List<(Str, Str)> = [("score.go", score), ("nets.go", nets)]
+  scenarios.run(main, autostart: false, () => {
+    expect run_on(files, "--tags demo,practice")
+      == CommandResult { exit_code: 1, stdout: catcher_report("nets.go", 6) }
+    expect run_on(files, "--tags practice,ranked")
+      == CommandResult { stdout: score_report, stderr: warning("nets.go") }
+  })
+}
+
+test "a loop is judged by the named system's helpers and standard library" with scenarios {
+  files: List<(Str, Str)> = [
+    (
+      "field.go",
+      "package game\n\nfunc Greet(near map[string]bool) \{\n"
+        + "\tfor name := range near \{\n\t\tnote(name)\n\t}\n}\n",
+    ),
+    (
+      "note_js.go",
+      "package game\n\nimport \"syscall/js\"\n\nvar page js.Value\nvar last string\n\n"
+        + "func note(name string) \{ last = name }\n",
+    ),
+    ("note_other.go", "//go:build !js\n\npackage game\n\nfunc note(name string) \{}\n"),
+  ]
+  scenarios.run(main, autostart: false, () => {
+    expect run_on(files, "--system js/wasm") == CommandResult {
+      exit_code: 1,
+      stdout: """
+        field.go:4: depends on order, carried out by last (over near, in Greet)
+          line 5 (in note), choosing a winner: last keeps the value from whichever entry sets it last
+
+        1 loop over maps: 1 order-dependent, 0 unknown, 0 harmless
+
+        """,
+      stderr: warning("note_other.go"),
+    }
+  })
+}
+
+test "one build's standard library isn't taken for another's" with scenarios {
+  source = "package game; import \"math/bits\"; var _ [32]int = [bits.UintSize]int\{}"
+  scenarios.run(main, autostart: false, () => {
+    expect run_on([("a.go", source)], "--system android/arm").exit_code == 0
+    expect run_on([("a.go", source)], "--system android/arm64").exit_code == 2
+  })
+}
+
+test "a system that Go doesn't know is refused" with scenarios {
+  value = each(
+    "androd/arm64",
+    "android/arm46",
+    "arm64/android",
+    "linux/linux",
+    "arm64/arm64",
+    "linux/test",
+    "test/amd64",
+    "unix/amd64",
+    "linux/gc",
+    "gc/amd64",
+    "Linux/amd64",
+    "x_linux/amd64",
+    "linux/amd64.v1",
+    "linux/amd64/v1",
+    "linux/amd64 ",
+    "android",
+    "android/",
+    "/arm64",
+    "/",
+    "",
+  )
+  scenarios.run(main, autostart: false, () => {
+    expect run_on([("score.go", score), ("catch_android.go", catcher)], "--system '{value}'")
+      == refusal("--system \"{value}\" isn't an OS/ARCH that Go knows, such as android/arm64")
+  })
+}

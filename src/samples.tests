@@ -3,7 +3,7 @@ import grants
 import ./findings { Finding, carriers, principal }
 import ./loops
 import ./memory { Memory }
-import ./syntax { Go, Package, Source }
+import ./syntax { Build, Go, Package, Source }
 
 const usable_imports: List<Text> = [
   "cmp", "encoding/pem", "fmt", "iter", "maps", "math", "math/rand", "reflect", "slices", "sort",
@@ -16,7 +16,11 @@ pub fn read(declarations: Str) -> Package {
     .filter(path => declarations.contains("{path.cut_last('/').1 else path}."))
     .map(path => "import \"{path}\"; ")
   contents = "package game; {imports.join("")}{declarations}"
-  Go.read([Source { name: "game.go", contents: contents.into_bytes() }], grants.readable("go"))
+  Go.read(
+    [Source { name: "game.go", contents: contents.into_bytes() }],
+    Build {},
+    grants.readable("go"),
+  )
 }
 
 const game = `

@@ -12,14 +12,18 @@ import (
 	"replayorder/go/checked"
 )
 
-func Read(sources []Source, goroot string) (Package, error) {
+func Read(sources []Source, build Build, goroot string) (Package, error) {
+	b, err := checked.NewBuild(build.System, build.Tags)
+	if err != nil {
+		return Package{}, rejected(err)
+	}
 	var files []checked.Source
 	for _, source := range sources {
 		files = append(files, checked.Source(source))
 	}
-	p, err := checked.Read(files, goroot)
+	p, err := checked.Read(files, b, goroot)
 	if err != nil {
-		return Package{}, Rejected{Message: strings.ToValidUTF8(err.Error(), "?")}
+		return Package{}, rejected(err)
 	}
 	t := translator{
 		source:      p,
@@ -42,6 +46,10 @@ func Read(sources []Source, goroot string) (Package, error) {
 		}
 	}
 	return t.out, nil
+}
+
+func rejected(err error) Rejected {
+	return Rejected{Message: strings.ToValidUTF8(err.Error(), "?")}
 }
 
 // Stet refuses a result in which values nest more than 256 deep.

@@ -5,11 +5,15 @@ import grants
 // A Go file, or the go.mod that's beside them.
 pub data Source { name: Text, contents: List<u8> }
 
-// The sources don't parse, don't type-check or aren't self-contained.
+// What the user gave for --system and --tags. By default it's this machine's system, with no tags.
+pub data Build { system: Text? = none, tags: Text? = none }
+
+// Go doesn't know the system, or the sources don't parse, don't type-check or aren't
+// self-contained.
 pub data Rejected { message: Text }
 
 pub port Go {
-  read(sources: [Source], goroot: grants.Readable) readonly -> Package fails Rejected
+  read(sources: [Source], build: Build, goroot: grants.Readable) readonly -> Package fails Rejected
 }
 
 pub data Package {

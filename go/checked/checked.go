@@ -2,16 +2,13 @@
 package checked
 
 import (
-	"bytes"
 	"cmp"
 	"errors"
 	"go/ast"
-	"go/build"
 	"go/parser"
 	"go/token"
 	"go/types"
 	"go/version"
-	"io"
 	"regexp"
 	"strings"
 )
@@ -26,12 +23,12 @@ type Package struct {
 	Files     []*ast.File
 	Types     *types.Package
 	Info      *types.Info
-	Skipped   []string // The files that build constraints leave out on this system.
+	Skipped   []string // The files that build constraints leave out.
 	Version   string   // The language's version by go.mod, or "" if the sources have none.
 }
 
 // Read fails with the first mistake in the sources. goroot is where Go is installed.
-func Read(sources []Source, goroot string) (*Package, error) {
+func Read(sources []Source, build Build, goroot string) (*Package, error) {
 	p := &Package{Positions: token.NewFileSet(), Info: &types.Info{
 		Types:      map[ast.Expr]types.TypeAndValue{},
 		Defs:       map[*ast.Ident]types.Object{},
@@ -45,7 +42,7 @@ func Read(sources []Source, goroot string) (*Package, error) {
 			p.Version = moduleVersion(source.Contents)
 			continue
 		}
-		if !isBuilt(source) {
+		if !build.includes(source) {
 			p.Skipped = append(p.Skipped, source.Name)
 			continue
 		}
@@ -59,7 +56,7 @@ func Read(sources []Source, goroot string) (*Package, error) {
 		return nil, errors.New("build constraints leave out all of the Go files")
 	}
 
-	config := types.Config{Importer: standardLibrary{goroot: goroot}}
+	config := types.Config{Importer: standardLibrary{goroot: goroot, build: build}, Sizes: build.sizes()}
 	var err error
 	if p.Types, err = config.Check(p.Files[0].Name.Name, p.Positions, p.Files, p.Info); err != nil {
 		message, _, _ := strings.Cut(err.Error(), "\n")
@@ -82,14 +79,4 @@ func moduleVersion(contents []byte) string {
 func (p *Package) SharesLoopVariables(file *ast.File) bool {
 	known := cmp.Or(file.GoVersion, p.Version)
 	return known != "" && version.Compare(known, "go1.22") < 0
-}
-
-// isBuilt keeps a file whose constraints can't be read, so that the parser reports the mistake.
-func isBuilt(source Source) bool {
-	context := build.Default
-	context.OpenFile = func(string) (io.ReadCloser, error) {
-		return io.NopCloser(bytes.NewReader(source.Contents)), nil
-	}
-	matches, err := context.MatchFile(".", source.Name)
-	return matches || err != nil
 }

@@ -3,7 +3,6 @@ package checked
 import (
 	"errors"
 	"go/ast"
-	"go/build"
 	"go/parser"
 	"go/token"
 	"go/types"
@@ -18,12 +17,13 @@ import (
 // the go command, and the sandbox can't start programs.
 type standardLibrary struct {
 	goroot   string
+	build    Build
 	isNested bool // The library itself is importing, so it may use the packages that it vendors.
 }
 
 var (
 	importing sync.Mutex
-	imported  = map[string]*types.Package{} // By folder.
+	imported  = map[[2]string]*types.Package{} // By build and folder.
 )
 
 // Where Go's installer and Linux distributions put it.
@@ -41,14 +41,15 @@ func (l standardLibrary) Import(path string) (*types.Package, error) {
 	if err != nil {
 		return nil, err
 	}
-	if imported[folder] == nil {
+	key := [2]string{l.build.key(), folder}
+	if imported[key] == nil {
 		p, err := l.declarations(path, folder)
 		if err != nil {
 			return nil, err
 		}
-		imported[folder] = p
+		imported[key] = p
 	}
-	return imported[folder], nil
+	return imported[key], nil
 }
 
 func (l standardLibrary) find(path string) (string, error) {
@@ -70,7 +71,7 @@ func (l standardLibrary) find(path string) (string, error) {
 
 // declarations checks a package without its functions' bodies.
 func (l standardLibrary) declarations(path, folder string) (*types.Package, error) {
-	context := build.Default
+	context := l.build.context
 	context.CgoEnabled = false
 	listing, err := context.ImportDir(folder, 0)
 	if err != nil {
@@ -85,7 +86,8 @@ func (l standardLibrary) declarations(path, folder string) (*types.Package, erro
 		}
 		files = append(files, file)
 	}
-	config := types.Config{Importer: standardLibrary{l.goroot, true}, IgnoreFuncBodies: true}
+	l.isNested = true
+	config := types.Config{Importer: l, Sizes: l.build.sizes(), IgnoreFuncBodies: true}
 	return config.Check(path, positions, files, nil)
 }
 
