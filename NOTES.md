@@ -11,8 +11,9 @@
 - **May the checker read the folders above the package?** It doesn't, so it misses a go.mod there and
   assumes Go 1.22 or later. In a subfolder of an older module, `out[k] = &v` is then wrongly called
   harmless. Finding that go.mod would take leave to read any file.
-- **Should a file that's built only for another system fail the check?** We say no: it gets a
-  warning, and the exit status can still be 0. So a loop in `pitch_android.go` isn't judged on Linux.
+- **Is cgo on in a build for another system?** We say no, as Go has it by default, so a file marked
+  `//go:build cgo` is left out unless `--tags cgo` is given. But a phone's build often turns it on, so
+  a file that imports "C" is still refused, where Go would leave it out.
 - **Should a loop be flagged where only a recovered panic, reflection or a list's spare capacity lets
   the order show?** We say no, since that would flag most loops that divide, index or collect. So
   `n += 100 / v` is harmless, even if `v` can be 0 and a caller recovers and reads `n`.
@@ -27,6 +28,8 @@
 5. A plain whole-number total is accepted.
 6. No loop over a map is left out of the report, and each that depends on order names what carries
    the difference out.
+7. Unless the build is named, the exit status is never 0 while a file went unchecked for its build
+   constraints, apart from one that's marked `ignore`.
 
 ## Other rules
 What "harmless" takes for granted:
@@ -39,8 +42,11 @@ What "harmless" takes for granted:
   doesn't overflow.
 
 What's checked:
-- Test files are left out. So are files that build constraints exclude on this system, each with a
-  warning.
+- `--tags ''` names this machine's build with no tags. GOOS, GOARCH and GOFLAGS aren't read.
+- `--system` takes any OS and any ARCH that Go knows in a file's name, even if it has no port for
+  the pair. Tags such as `arm64.v8.0` are Go's defaults for that ARCH.
+- `// +build ignore` and `//go:build ignore && linux` don't mark a file `ignore`.
+- A build that leaves out every file is refused, even if it's named.
 - `maps.Keys`, `maps.Values` and `maps.All` count as loops. They're followed in a `range`, in
   `slices.Sorted(…)` and in `xs := slices.Collect(…)`, and are otherwise unknown, as are
   `maps.DeleteFunc`, `maps.EqualFunc`, `sync.Map.Range` and reflection's ways through a map.

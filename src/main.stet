@@ -8,7 +8,7 @@ import ./findings { verdict }
 import ./loops
 import ./memory { Memory }
 import ./report { report }
-import ./syntax { Build, Go, Source }
+import ./syntax { Build, Go, SkippedFile, Source }
 
 // Reports which loops over maps in a Go package depend on the order of the entries. Exits with 0 if
 // all are harmless, 1 if any isn't, and 2 if the package can't be checked.
@@ -23,6 +23,12 @@ Options is cli.Cli {
 }
 
 type NoSources {}
+type UnnamedBuild { left_out: List<Text> }
+
+fn UnnamedBuild.message(self) -> Text {
+  "build constraints leave out {@left_out.join(", ")}, "
+    + "so name the build to check with --system OS/ARCH or --tags A,B"
+}
 
 // The go command ignores the names that begin with a dot or an underscore.
 fn is_source(name: Str) -> Bool {
@@ -43,6 +49,23 @@ fn read_sources(folder: Path) -> List<Source> {
   names.map(name => Source { name, contents: io.read("{folder}/{name}") })
 }
 
+// Warns of each file that may go unchecked, and fails if there are others.
+fn allow_skipping(files: [SkippedFile], build: Build) {
+  claim fails == (build == Build {} and files.any(file => not file.is_marked_ignore))
+
+  is_named = build.system is not none or build.tags is not none
+  var left_out = List<Text>()
+  for file in files {
+    if is_named or file.is_marked_ignore {
+      io.print_error("replay-order: build constraints leave out {file.name}, so it wasn't checked")
+    } else {
+      left_out.push(file.name)
+    }
+  }
+
+  if not left_out.is_empty() { fail UnnamedBuild { left_out } }
+}
+
 fn run(folder: Path, build: Build) -> u8 {
   // It prints the report of the package that it read, and the exit code agrees with that.
   claim if succeeds {
@@ -56,12 +79,22 @@ fn run(folder: Path, build: Build) -> u8 {
     }
   }
 
-  goroot = grants.readable(settings.path("GOROOT") else "/usr/local/go")
-  package = Go.read(read_sources(folder), build, goroot)
-  for name in package.skipped {
-    io.print_error("replay-order: build constraints leave out {name}, so it wasn't checked")
+  // Unless the build is named, a package is only read if all that's left out is marked ignore.
+  claim before Go.read(sources_read, build_read, _) {
+    any Go.skipped(sources_seen, build_seen) returned files {
+      sources_seen == sources_read
+        and build_seen == build
+        and build_read == build
+        and (build != Build {} or files.all(file => file.is_marked_ignore))
+    }
   }
 
+  goroot = grants.readable(settings.path("GOROOT") else "/usr/local/go")
+  sources = read_sources(folder)
+
+  // This comes first, since a package may not compile without the files that are left out.
+  allow_skipping(Go.skipped(sources, build), build)
+  package = Go.read(sources, build, goroot)
   checked = loops.check(Memory.new(package))
   io.write_stdout(report(checked).join(""))
   if checked.all(found => verdict(found.findings) == :harmless) { 0 } else { 1 }
@@ -77,6 +110,7 @@ fn main() -> u8 {
     io.report(2, match e {
       syntax.Rejected(rejected) => "replay-order: {system.unquoted_line(rejected.message)}"
       NoSources(_) => "replay-order: {options.package} has no Go files"
+      UnnamedBuild(unnamed) => "replay-order: {system.unquoted_line(unnamed.message())}"
       io.Error(problem) => "replay-order: {problem}"
       settings.Invalid(problem) => "replay-order: {problem}"
     })

@@ -240,3 +240,57 @@ test "a system that Go doesn't know is refused" with scenarios {
       == refusal("--system \"{value}\" isn't an OS/ARCH that Go knows, such as android/arm64")
   })
 }
+
+test "each file that's left out is named, even if the rest can't be compiled" with scenarios {
+  rest = each(
+    "package game; var _ = Catcher",
+    "package game; func f() \{",
+    "//go:build ignore\n\npackage main",
+  )
+  files: List<(Str, Str)> = [
+    ("a.go", rest),
+    ("catch_android.go", catcher),
+    ("catch_ios.go", catcher),
+  ]
+  scenarios.run(main, autostart: false, () => {
+    warnings = if rest.contains("ignore") { warning("a.go") } else { "" }
+    expect run_on(files) == CommandResult {
+      exit_code: 2,
+      stderr: warnings + unnamed_build("catch_android.go, catch_ios.go"),
+    }
+  })
+}
+
+test "a file that's marked ignore only gets a warning, and a test file doesn't" with scenarios {
+  name = each("tool.go", "tool_android.go")
+  header = each(
+    "//go:build ignore\n\n",
+    "//go:build ignore\n",
+    "\u{feff}//go:build ignore\r\n\r\n",
+    "// Copyright\n\n/* and\nmore */\n  //go:build\tignore \n// +build ignore\n\n",
+  )
+  files: List<(Str, Str)> = [("score.go", score), ("a_android_test.go", catcher)]
+  scenarios.run(main, autostart: false, () => {
+    expect run_on(files + [(name, header + catcher)])
+      == CommandResult { stdout: score_report, stderr: warning(name) }
+  })
+}
+
+test "no other mention of ignore lets a file go unchecked" with scenarios {
+  source = each(
+    "//go:build ignore && android\n\npackage game",
+    "//go:build ignore || android\n\npackage game",
+    "//go:build !ignore\n\npackage game",
+    "//go:build ignored\n\npackage game",
+    "//go:build ignore\n//go:build android\n\npackage game",
+    "// +build ignore\n\npackage game",
+    "// go:build ignore\n\npackage game",
+    "/*\n//go:build ignore\n*/\n\npackage game",
+    "/* not */ //go:build ignore\n\npackage game",
+    "package game\n\n//go:build ignore\n",
+  )
+  scenarios.run(main, autostart: false, () => {
+    expect run_on([("score.go", score), ("catch_android.go", source)])
+      == CommandResult { exit_code: 2, stderr: unnamed_build("catch_android.go") }
+  })
+}

@@ -12,6 +12,19 @@ import (
 	"replayorder/go/checked"
 )
 
+func Skipped(sources []Source, build Build) (files []SkippedFile, err error) {
+	b, err := checked.NewBuild(build.System, build.Tags)
+	if err != nil {
+		return nil, rejected(err)
+	}
+	for _, source := range sources {
+		if file := checked.Source(source); !file.IsModule() && !b.Includes(file) {
+			files = append(files, SkippedFile{Name: file.Name, IsMarkedIgnore: file.IsMarkedIgnore()})
+		}
+	}
+	return files, nil
+}
+
 func Read(sources []Source, build Build, goroot string) (Package, error) {
 	b, err := checked.NewBuild(build.System, build.Tags)
 	if err != nil {
@@ -28,7 +41,6 @@ func Read(sources []Source, build Build, goroot string) (Package, error) {
 	t := translator{
 		source:      p,
 		info:        p.Info,
-		out:         Package{Skipped: p.Skipped},
 		variableIDs: map[*types.Var]Int{},
 		functionIDs: map[*types.Func]Int{},
 		namesakes:   map[string][]types.Type{},

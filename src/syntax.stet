@@ -8,11 +8,18 @@ pub data Source { name: Text, contents: List<u8> }
 // What the user gave for --system and --tags. By default it's this machine's system, with no tags.
 pub data Build { system: Text? = none, tags: Text? = none }
 
+pub data SkippedFile {
+  name: Text,
+  is_marked_ignore: Bool,  // Its build line is just `//go:build ignore`.
+}
+
 // Go doesn't know the system, or the sources don't parse, don't type-check or aren't
 // self-contained.
 pub data Rejected { message: Text }
 
 pub port Go {
+  // Lists the files that build constraints leave out, which are those that `read` passes over.
+  skipped(sources: [Source], build: Build) readonly -> List<SkippedFile> fails Rejected
   read(sources: [Source], build: Build, goroot: grants.Readable) readonly -> Package fails Rejected
 }
 
@@ -22,7 +29,6 @@ pub data Package {
   functions: List<Function>,
   type_arguments: List<TypeId>,  // All that any type parameter stands for, in no fixed order.
   uses_unsafe: Bool,
-  skipped: List<Text>,  // The files that build constraints leave out.
 }
 
 // These are positions in the Package's lists.

@@ -4,6 +4,9 @@ import (
 	"bytes"
 	"fmt"
 	"go/build"
+	"go/build/constraint"
+	"go/scanner"
+	"go/token"
 	"go/types"
 	"io"
 	"regexp"
@@ -52,7 +55,7 @@ func splitTags(list string) (tags []string) {
 // ARCH if it knows both. The _test keeps an ARCH of "test" from being dropped.
 func isSystem(os, arch string) bool {
 	name := "x_" + os + "_" + arch + "_test.go"
-	return !Build{build.Context{GOARCH: arch}}.includes(Source{Name: name})
+	return !Build{build.Context{GOARCH: arch}}.Includes(Source{Name: name})
 }
 
 // The tags that Go sets by default for an architecture's features.
@@ -97,11 +100,29 @@ func (b Build) key() string {
 	return fmt.Sprintf("%s/%s %q", b.context.GOOS, b.context.GOARCH, b.context.BuildTags)
 }
 
-// includes keeps a file whose constraints can't be read, so that the parser reports the mistake.
-func (b Build) includes(source Source) bool {
+// Includes keeps a file whose constraints can't be read, so that the parser reports the mistake.
+func (b Build) Includes(source Source) bool {
 	b.context.OpenFile = func(string) (io.ReadCloser, error) {
 		return io.NopCloser(bytes.NewReader(source.Contents)), nil
 	}
 	matches, err := b.context.MatchFile(".", source.Name)
 	return matches || err != nil
+}
+
+// IsMarkedIgnore reports whether the file's build line is just `//go:build ignore`. As in go/build,
+// a build line is a comment that comes before any code, and begins its line.
+func (s Source) IsMarkedIgnore() bool {
+	contents := bytes.TrimPrefix(s.Contents, []byte("\uFEFF"))
+	file := token.NewFileSet().AddFile(s.Name, -1, len(contents))
+	var header scanner.Scanner
+	header.Init(file, contents, nil, scanner.ScanComments)
+	var words []string
+	for at, kind, text := header.Scan(); kind == token.COMMENT; at, kind, text = header.Scan() {
+		before := contents[:file.Offset(at)]
+		beginsLine := len(bytes.TrimSpace(before[bytes.LastIndexByte(before, '\n')+1:])) == 0
+		if beginsLine && constraint.IsGoBuild(text) {
+			words = append(words, strings.Fields(text)...)
+		}
+	}
+	return slices.Equal(words, []string{"//go:build", "ignore"})
 }

@@ -18,13 +18,14 @@ type Source struct {
 	Contents []byte
 }
 
+func (s Source) IsModule() bool { return s.Name == "go.mod" }
+
 type Package struct {
 	Positions *token.FileSet
 	Files     []*ast.File
 	Types     *types.Package
 	Info      *types.Info
-	Skipped   []string // The files that build constraints leave out.
-	Version   string   // The language's version by go.mod, or "" if the sources have none.
+	Version   string // The language's version by go.mod, or "" if the sources have none.
 }
 
 // Read fails with the first mistake in the sources. goroot is where Go is installed.
@@ -38,12 +39,11 @@ func Read(sources []Source, build Build, goroot string) (*Package, error) {
 		Instances:  map[*ast.Ident]types.Instance{},
 	}}
 	for _, source := range sources {
-		if source.Name == "go.mod" {
+		if source.IsModule() {
 			p.Version = moduleVersion(source.Contents)
 			continue
 		}
-		if !build.includes(source) {
-			p.Skipped = append(p.Skipped, source.Name)
+		if !build.Includes(source) {
 			continue
 		}
 		file, err := parser.ParseFile(p.Positions, source.Name, source.Contents, parser.SkipObjectResolution)
