@@ -294,3 +294,62 @@ test "no other mention of ignore lets a file go unchecked" with scenarios {
       == CommandResult { exit_code: 2, stderr: unnamed_build("catch_android.go") }
   })
 }
+
+test "where nothing in the folder names a version, loop variables may be shared" with scenarios {
+  files: List<(Str, Str)> = [
+    (
+      "copy.go",
+      """
+        package game
+
+        func Shared(runs map[string]int, out map[string]*int) \{
+        \tfor k, v := range runs \{
+        \t\tout[k] = &v
+        \t}
+        }
+
+        func Copied(runs map[string]int, out map[string]*int) \{
+        \tfor k, v := range runs \{
+        \t\tc := v
+        \t\tout[k] = &c
+        \t}
+        }
+
+        """,
+    ),
+    (
+      "newer.go",
+      """
+        //go:build go1.22
+
+        package game
+
+        func Newer(runs map[string]int, out map[string]*int) \{
+        \tfor k, v := range runs \{
+        \t\tout[k] = &v
+        \t}
+        }
+
+        """,
+    ),
+  ]
+  scenarios.run(main, autostart: false, () => {
+    scenarios.write_file("go.mod", "module cricket\n\ngo 1.21\n")
+    expect run_on(files) == CommandResult {
+      exit_code: 1,
+      stdout: """
+        copy.go:4: unknown (over runs, in Shared)
+          line 4, unknown effect: it may keep a reference to v, which all entries share before Go 1.22
+          line 5, collecting: out is only changed in each entry's own place
+
+        copy.go:10: harmless (over runs, in Copied)
+          line 12, collecting: out is only changed in each entry's own place
+        newer.go:6: harmless (over runs, in Newer)
+          line 7, collecting: out is only changed in each entry's own place
+
+        3 loops over maps: 0 order-dependent, 1 unknown, 2 harmless
+
+        """,
+    }
+  })
+}
