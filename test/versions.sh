@@ -1,16 +1,16 @@
 #!/bin/sh
 # Has Go itself say whether a loop's iterations share their variables, for each way to set the
 # language's version. A loop that keeps a reference to one has to be harmless just where they don't,
-# and one that keeps none has to be harmless everywhere.
+# and one that keeps none has to be harmless everywhere. A go.mod above the package can't be seen,
+# so there the verdicts have to be right for an older module.
 set -eu
 export GOCACHE="${GOCACHE:-$PWD/cache}" GOTOOLCHAIN=local
 mkdir game
 
-for module in '' 'go 1.9' 'go 1.21' '	go 1.21.13 // old' 'go 1.22rc1' 'go 1.22' 'go 1.24.0'; do
-  for constraint in '' '//go:build go1.18' '//go:build go1.21 && !plan9' '//go:build go1.22'; do
-    printf 'module game\r\n// go 1.23\r\n%s\r\n' "$module" > game/go.mod
-    cat > game/game.go <<END
-$constraint
+# Checks a file with the build line $1, in the module that $2 describes.
+compare() {
+  cat > game/game.go <<END
+$1
 
 package main
 
@@ -51,13 +51,23 @@ func main() {
 	}
 }
 END
-    expected=$(cd game && go run . 2>&1)
-    "$PROGRAM" game > report.txt || test $? = 1
-    if test "$(grep -c ": $expected (over m, in keeps" report.txt)" != 7 ||
-      test "$(grep -c ': harmless (over m, in plain' report.txt)" != 3; then
-      echo "With '$module' and '$constraint', the loops that keep a reference should be $expected:"
-      cat report.txt
-      exit 1
-    fi
+  expected=$(cd game && go run . 2>&1)
+  "$PROGRAM" game > report.txt || test $? = 1
+  if test "$(grep -c ": $expected (over m, in keeps" report.txt)" != 7 ||
+    test "$(grep -c ': harmless (over m, in plain' report.txt)" != 3; then
+    echo "With $2 and '$1', the loops that keep a reference should be $expected:"
+    cat report.txt
+    exit 1
+  fi
+}
+
+printf 'module outer\ngo 1.21\n' > go.mod
+for constraint in '' '//go:build go1.18' '//go:build go1.21 && !plan9' '//go:build go1.22' \
+  '//go:build !plan9' '//go:build go1.22 || !plan9' '// +build go1.22'; do
+  for module in '' 'go 1.9' 'go 1.21' '	go 1.21.13 // old' 'go 1.22rc1' 'go 1.22' 'go 1.24.0'; do
+    printf 'module game\r\n// go 1.23\r\n%s\r\n' "$module" > game/go.mod
+    compare "$constraint" "'$module'"
   done
+  rm game/go.mod
+  compare "$constraint" 'an older go.mod above'
 done
