@@ -8,9 +8,6 @@
   `best = min(best, x)` isn't.
 - **What is "self-contained"?** We take it to be one folder that imports only Go's standard
   library, and whose variables and fields no other package assigns or passes back in.
-- **May the checker read the folders above the package?** It doesn't, so it misses a go.mod there and
-  assumes Go 1.22 or later. In a subfolder of an older module, `out[k] = &v` is then wrongly called
-  harmless. Finding that go.mod would take leave to read any file.
 - **Is cgo on in a build for another system?** We say no, as Go has it by default, so a file marked
   `//go:build cgo` is left out unless `--tags cgo` is given. But a phone's build often turns it on, so
   a file that imports "C" is still refused, where Go would leave it out.
@@ -30,13 +27,11 @@
    the difference out.
 7. Unless the build is named, the exit status is never 0 while a file went unchecked for its build
    constraints, apart from one that's marked `ignore`.
+8. A loop is never called harmless on a guess that Go is 1.22 or later.
 
 ## Other rules
 What "harmless" takes for granted:
 - No iteration panics on a bad index or the like, and no other goroutine is using the same memory.
-- Each iteration has its own loop variables, as it has since Go 1.22, unless a go.mod in the
-  package's folder or the file's `//go:build` line names an older Go. There, a loop is unknown if it
-  takes its variable's address or captures it, and also stores any reference.
 - Fields aren't filled in by reflection with a map or a slice that something else holds.
 - Nothing looks at the spare capacity behind a collected list, and a counter that indexes one
   doesn't overflow.
@@ -57,6 +52,9 @@ What's checked:
 - If GOROOT has no standard library, Go's usual folders are tried.
 
 How loops are judged:
+- A file's version of Go is the one that its `//go:build` line needs, or else the one in a go.mod in
+  the package's folder, or else 1.21. Before 1.22, a loop is unknown if it takes its variable's
+  address or captures it, and also stores any reference.
 - A loop that both depends on order and has an unknown effect is listed as depending on order.
 - A variable that's declared outside the loop counts as seen afterwards, even if nothing reads it.
 - Calls to the package's own functions are followed. These are unknown: calls through a function

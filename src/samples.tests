@@ -16,11 +16,11 @@ pub fn read(declarations: Str) -> Package {
     .filter(path => declarations.contains("{path.cut_last('/').1 else path}."))
     .map(path => "import \"{path}\"; ")
   contents = "package game; {imports.join("")}{declarations}"
-  Go.read(
-    [Source { name: "game.go", contents: contents.into_bytes() }],
-    Build {},
-    grants.readable("go"),
-  )
+  sources = [
+    Source { name: "game.go", contents: contents.into_bytes() },
+    Source { name: "go.mod", contents: copy "module game\ngo 1.24".bytes },
+  ]
+  Go.read(sources, Build {}, grants.readable("go"))
 }
 
 const game = `

@@ -8,6 +8,7 @@ export GOCACHE="${GOCACHE:-$PWD/cache}"
 go run generate.go "${SEED:-1}" "${COUNT:-2000}" > loops.txt
 
 mkdir game ordered
+printf 'module game\ngo 1.24\n' > game/go.mod
 cat game.go.txt loops.txt > game/game.go
 status=0
 "$PROGRAM" game > report.txt || status=$?

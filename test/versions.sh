@@ -5,7 +5,8 @@
 # so there the verdicts have to be right for an older module.
 set -eu
 export GOCACHE="${GOCACHE:-$PWD/cache}" GOTOOLCHAIN=local
-mkdir game
+mkdir -p outer/game
+cd outer # Go ignores a go.mod in TMPDIR itself, where a script starts.
 
 # Checks a file with the build line $1, in the module that $2 describes.
 compare() {

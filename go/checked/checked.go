@@ -74,9 +74,8 @@ func moduleVersion(contents []byte) string {
 	return "go1.16" // As the go command assumes.
 }
 
-// SharesLoopVariables reports whether the file is known to be written for a Go before 1.22, in which
-// all of a loop's iterations have the same variables.
+// SharesLoopVariables reports whether the file may be written for a Go before 1.22, in which all of a
+// loop's iterations have the same variables. If nothing names a version, a go.mod above may do so.
 func (p *Package) SharesLoopVariables(file *ast.File) bool {
-	known := cmp.Or(file.GoVersion, p.Version)
-	return known != "" && version.Compare(known, "go1.22") < 0
+	return version.Compare(cmp.Or(file.GoVersion, p.Version, "go1.21"), "go1.22") < 0
 }
