@@ -353,3 +353,41 @@ test "where nothing in the folder names a version, loop variables may be shared"
     }
   })
 }
+
+test "a loop that's written twice is listed twice, and one in the target of += once"
+    with scenarios {
+  first = """
+    package game
+
+    import (
+    \t"maps"
+    \t"slices"
+    )
+
+    func Credit(a, o map[string]int) \{
+    \to[slices.Sorted(maps.Keys(a))[0]] = o[slices.Sorted(maps.Keys(a))[0]] + 1
+    \to[slices.Sorted(maps.Keys(a))[0]] += 1
+    }
+
+    """
+  files: List<(Str, Str)> = [
+    ("tool.go", "//go:build ignore\n\npackage main\n"),
+    ("first.go", first),
+  ]
+  scenarios.run(main, autostart: false, () => {
+    expect run_on(files) == CommandResult {
+      stdout: """
+        first.go:9: harmless (over a, in Credit)
+          line 9, collecting: the list is fully sorted before any other use
+        first.go:9: harmless (over a, in Credit)
+          line 9, collecting: the list is fully sorted before any other use
+        first.go:10: harmless (over a, in Credit)
+          line 10, collecting: the list is fully sorted before any other use
+
+        3 loops over maps: 0 order-dependent, 0 unknown, 3 harmless
+
+        """,
+      stderr: warning("tool.go"),
+    }
+  })
+}
