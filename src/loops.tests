@@ -108,3 +108,30 @@ test "each loop is listed exactly once, in whatever kind of statement it is" {
   package = samples.read("func f(m map[int]int, c chan int) int \{ {body}; return 0 }")
   expect check(Memory.new(package)).size == body.count("maps.")
 }
+
+test "each loop is listed exactly once, whatever an assignment repeats of its target" {
+  statement = each(
+    `PLACE = PLACE`,
+    `PLACE = PLACE + 1`,
+    `PLACE = (PLACE) << PLACE`,
+    `PLACE = 1 - PLACE`,
+    `PLACE = PLACE * 2 * PLACE`,
+    `PLACE = -PLACE`,
+    `PLACE = int(PLACE)`,
+    `PLACE = max(PLACE, 1)`,
+    `PLACE, _ = PLACE + 1, 0`,
+    `PLACE--`,
+    `PLACE += PLACE`,
+    `PLACE &^= PLACE &^ PLACE`,
+    `for PLACE++; ; PLACE = PLACE + 1 {}`,
+  )
+  place = each(`m[LOOP]`, `ps[LOOP].n`, `*qs[m[LOOP] + LOOP]`)
+  inner = each(
+    `slices.Sorted(maps.Keys(m))[0]`,
+    `len(slices.Collect(maps.Values(m)))`,
+    `func() (n int) { for range maps.All(m) { n++ }; return }()`,
+  )
+  body = statement.replace("PLACE", place).replace("LOOP", inner)
+  package = samples.read("func f(m map[int]int, ps []*struct\{ n int }, qs []*int) \{ {body} }")
+  expect check(Memory.new(package)).size == body.count("maps.")
+}
