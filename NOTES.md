@@ -23,8 +23,8 @@
 3. A floating-point total is always flagged.
 4. A collected list is accepted only if it's fully sorted before any other use.
 5. A plain whole-number total is accepted.
-6. No loop over a map is left out of the report, and each that depends on order names what carries
-   the difference out.
+6. Every loop over a map that's written in the checked files is listed exactly once, and each that
+   depends on order names what carries the difference out.
 7. Unless the build is named, the exit status is never 0 while a file went unchecked for its build
    constraints, apart from one that's marked `ignore`.
 8. A loop is never called harmless on a guess that Go is 1.22 or later.

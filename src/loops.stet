@@ -173,8 +173,8 @@ fn check_statement(
 fn written_exprs(statement: Statement) -> List<Expr> {
   claim if has_hidden_loop(statement) { result.any(expr => hides_loop(expr)) }
 
-  if statement.action is :assign([target], [value])
-      and value.form is :operator(_)
+  if statement.is_shorthand
+      and statement.action is :assign([target], [value])
       and value.operands.first() == target {
     return [value]
   }

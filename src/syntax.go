@@ -694,7 +694,9 @@ func (t *translator) stmt(s ast.Stmt, label string) []Statement {
 
 func (t *translator) update(at ast.Node, target ast.Expr, operator string, amount Expr) []Statement {
 	place := t.expr(target)
-	return t.assign(at, place, t.node(FormOperator{operator}, t.typeOf(target), place, amount))
+	out := t.assign(at, place, t.node(FormOperator{operator}, t.typeOf(target), place, amount))
+	out[0].IsShorthand = true
+	return out
 }
 
 func (t *translator) variables(d *ast.GenDecl) (out []Statement) {

@@ -97,7 +97,14 @@ pub data Span { first: VariableId, end: VariableId }
 
 // Statements are numbered in the order that they begin, so an inner one has a larger id.
 pub type StatementId = Int
-pub data Statement { id: StatementId, line: Int, action: Action }
+
+pub data Statement {
+  id: StatementId,
+  line: Int,
+  action: Action,
+  // It's `x += y` or `x++`, so x is written once, though the action has it twice.
+  is_shorthand: Bool,
+}
 
 pub type Action =
   | assign(targets: List<Expr>, values: List<Expr>)  // Also `var x T`, `x++` and `x += y`.
