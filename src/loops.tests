@@ -135,3 +135,11 @@ test "each loop is listed exactly once, whatever an assignment repeats of its ta
   package = samples.read("func f(m map[int]int, ps []*struct\{ n int }, qs []*int) \{ {body} }")
   expect check(Memory.new(package)).size == body.count("maps.")
 }
+
+test "a loop is listed though it can't have any entries, or is never evaluated" {
+  loops = check(Memory.new(samples.read(`
+    func empty() { for range maps.Keys[map[int]int](nil) {} }
+    func measured(m map[int]int) int { return len([1]func(){func() { for range m {} }}) }
+    `)))
+  expect loops.map(found => "{found.line} {found.function}") == ["2 empty", "3 measured.func"]
+}
