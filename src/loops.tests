@@ -143,3 +143,34 @@ test "a loop is listed though it can't have any entries, or is never evaluated" 
     `)))
   expect loops.map(found => "{found.line} {found.function}") == ["2 empty", "3 measured.func"]
 }
+
+test "each loop is listed exactly once, wherever Go works out a constant from it" {
+  declaration = each(
+    `var _ = SIZE + 1`,
+    `const (a = SIZE; b)`,
+    `type T [SIZE]int`,
+    `func f(xs [SIZE]int) { _ = [...]int{SIZE: 1} }`,
+    `func f(m map[int]int) { const c = SIZE; switch 0 { case SIZE: } }`,
+    `func f(m map[int]int) { for range maps.All(m) { m := m; m[0] += int(SIZE) } }`,
+  )
+  size = each(
+    `len([1]func(){func() { _ = LOOP }})`,
+    `unsafe.Sizeof(LOOP)`,
+    `unsafe.Offsetof(struct{ a, b int }{b: LOOP}.b)`,
+    `unsafe.Alignof(func() uintptr { return unsafe.Sizeof(LOOP) + uintptr(LOOP) })`,
+  )
+  inner = each(
+    `slices.Sorted(maps.Keys(m))[0]`,
+    `func() (n int) { for range maps.All(m) { n++ }; return }()`,
+  )
+  source = declaration.replace("SIZE", size).replace("LOOP", inner)
+  expect check(Memory.new(samples.read("var m map[int]int; {source}"))).size
+    == source.count("maps.")
+}
+
+test "each loop is listed exactly once, whatever the library's iterator is given" {
+  statement = each(`for range ENTRIES {}`, `xs := slices.Collect(ENTRIES); _ = xs`, `_ = ENTRIES`)
+  entries = each("maps.Keys", "maps.Values") + "[map[int]int]({each("nil", "m", "M(nil)")})"
+  source = "func f[M ~map[int]int](m M) \{ {statement.replace("ENTRIES", entries)} }"
+  expect check(Memory.new(samples.read(source))).size == 1
+}
