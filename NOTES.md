@@ -46,6 +46,7 @@ What's checked:
   `slices.Sorted(…)` and in `xs := slices.Collect(…)`, and are otherwise unknown, as are
   `maps.DeleteFunc`, `maps.EqualFunc`, `sync.Map.Range` and reflection's ways through a map.
   So is an interface's method that has the name and the shape of one of those.
+- A loop is listed and judged even if it never runs, as in the operand of `unsafe.Sizeof`.
 - A source that's a link to a file outside the package's folder is refused.
 - A package that uses cgo is refused, and so is a function that nests over 250 levels deep in the
   translated tree, which is about 80 nested `if` statements. That's all that Stet takes from Go.

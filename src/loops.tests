@@ -141,7 +141,7 @@ test "a loop is listed though it can't have any entries, or is never evaluated" 
     func empty() { for range maps.Keys[map[int]int](nil) {} }
     func measured(m map[int]int) int { return len([1]func(){func() { for range m {} }}) }
     `)))
-  expect loops.map(found => "{found.line} {found.function}") == ["2 empty", "3 measured.func"]
+  expect loops.map(found => "{found.line} {found.function}") == ["1 empty", "2 measured.func"]
 }
 
 test "each loop is listed exactly once, wherever Go works out a constant from it" {
@@ -150,7 +150,7 @@ test "each loop is listed exactly once, wherever Go works out a constant from it
     `const (a = SIZE; b)`,
     `type T [SIZE]int`,
     `func f(xs [SIZE]int) { _ = [...]int{SIZE: 1} }`,
-    `func f(m map[int]int) { const c = SIZE; switch 0 { case SIZE: } }`,
+    `func f(m map[int]int) { const c = SIZE; switch 0 { case int(SIZE): } }`,
     `func f(m map[int]int) { for range maps.All(m) { m := m; m[0] += int(SIZE) } }`,
   )
   size = each(

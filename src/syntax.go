@@ -573,16 +573,49 @@ func (t *translator) declarations() {
 	}
 	for _, t.file = range t.source.Files {
 		for _, declaration := range t.file.Decls {
-			if d, ok := declaration.(*ast.FuncDecl); ok && d.Body != nil {
+			switch d := declaration.(type) {
+			case *ast.FuncDecl:
 				function := t.info.Defs[d.Name].(*types.Func)
 				name := strings.TrimPrefix(libraryName(function), function.Pkg().Path()+".")
-				t.define(t.functionIDs[function], name, d, function.Signature(), d.Body)
-			} else if d, ok := declaration.(*ast.GenDecl); ok && d.Tok == token.VAR {
-				body := &ast.BlockStmt{List: []ast.Stmt{&ast.DeclStmt{Decl: d}}}
-				t.define(t.newFunction(), "var", d, &types.Signature{}, body)
+				if d.Body != nil {
+					t.define(t.functionIDs[function], name, d, function.Signature(), d.Body)
+				}
+				t.foldedOperands(d, name)
+			case *ast.GenDecl:
+				if d.Tok == token.VAR {
+					t.defineStatement("var", &ast.DeclStmt{Decl: d})
+				}
+				t.foldedOperands(d, d.Tok.String())
 			}
 		}
 	}
+}
+
+// A constant such as unsafe.Sizeof(x) is translated without x, in which a loop may be written. So
+// x becomes a function that nothing calls.
+func (t *translator) foldedOperands(declaration ast.Decl, name string) {
+	for node := range ast.Preorder(declaration) {
+		if call, ok := node.(*ast.CallExpr); ok && t.info.Types[call].Value != nil {
+			if operand := call.Args[0]; t.info.Types[operand].Value == nil && t.mentionsFunction(operand) {
+				t.defineStatement(name, &ast.ExprStmt{X: operand})
+			}
+		}
+	}
+}
+
+func (t *translator) mentionsFunction(e ast.Expr) bool {
+	for node := range ast.Preorder(e) {
+		name, _ := node.(*ast.Ident)
+		_, isNamed := t.info.Uses[name].(*types.Func)
+		if _, isLiteral := node.(*ast.FuncLit); isLiteral || isNamed {
+			return true
+		}
+	}
+	return false
+}
+
+func (t *translator) defineStatement(name string, s ast.Stmt) {
+	t.define(t.newFunction(), name, s, &types.Signature{}, &ast.BlockStmt{List: []ast.Stmt{s}})
 }
 
 func (t *translator) newFunction() Int {
@@ -781,11 +814,14 @@ func (t *translator) forLoop(s *ast.ForStmt, label string) []Statement {
 	})...)
 }
 
-// mapIterator recognizes maps.Keys(m), maps.Values(m) and maps.All(m).
-func mapIterator(e Expr) (over Expr, isValues, ok bool) {
+// mapIterator recognizes maps.Keys(m), maps.Values(m) and maps.All(m), unless m has no map type, as
+// nil hasn't.
+func (t *translator) mapIterator(e Expr) (over Expr, isValues, ok bool) {
 	switch e.Form {
 	case FormLibrary{"maps.Keys"}, FormLibrary{"maps.Values"}, FormLibrary{"maps.All"}:
-		return e.Operands[0], e.Form == FormLibrary{"maps.Values"}, true
+		if t.out.Types[e.Operands[0].TypeID].Kind == KindMap {
+			return e.Operands[0], e.Form == FormLibrary{"maps.Values"}, true
+		}
 	}
 	return e, false, false
 }
@@ -796,7 +832,7 @@ func (t *translator) collection(s *ast.AssignStmt, assign ActionAssign) []Statem
 	if s.Tok != token.DEFINE || len(s.Lhs) > 1 || value.Form != (FormLibrary{"slices.Collect"}) || len(value.Operands) == 0 {
 		return nil
 	}
-	over, isValues, ok := mapIterator(value.Operands[0])
+	over, isValues, ok := t.mapIterator(value.Operands[0])
 	if !ok {
 		return nil
 	}
@@ -815,7 +851,7 @@ func (t *translator) collection(s *ast.AssignStmt, assign ActionAssign) []Statem
 
 func (t *translator) rangeLoop(s *ast.RangeStmt, label string) []Statement {
 	return t.jumpTarget(s, label, true, func(Int) Action {
-		over, isValues, _ := mapIterator(t.expr(s.X))
+		over, isValues, _ := t.mapIterator(t.expr(s.X))
 		out := Range{Over: over, Locals: Span{First: len(t.out.Variables)}}
 		out.SharesVariables = t.source.SharesLoopVariables(t.file)
 		out.Key = t.rangeVariable(s, s.Key, &out.Body)

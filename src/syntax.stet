@@ -81,7 +81,8 @@ pub type Form =
   | library(Text)  // A call such as "math/rand.Rand.Intn", or with no operands the function itself.
   | unknown(Text)  // What it does, as in "starts a goroutine".
 
-// A function, a method, a function literal, or a declaration of package variables.
+// A function, a method, a function literal, a declaration of package variables, or an operand
+// that was folded into a constant.
 pub data Function {
   name: Text,
   file: Text,
