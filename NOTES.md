@@ -1,21 +1,9 @@
 # Notes
 
 ## Open questions about the spec
-- **Is `p.x += p.speed`, done once to each entry's own float, a "floating-point total"?** We say no,
-  since nothing is added up across entries. A float that several entries add to is always flagged.
-- **Is a sorted list of floats "fully sorted"?** We say no, since 0 and -0 tie but print and divide
-  differently. For the same reason, `if x < best { best = x }` on floats is flagged, and
-  `best = min(best, x)` isn't.
-- **What is "self-contained"?** We take it to be one folder that imports only Go's standard
-  library, and whose variables and fields no other package assigns or passes back in.
 - **Is cgo on in a build for another system?** We say no, as Go has it by default, so a file marked
   `//go:build cgo` is left out unless `--tags cgo` is given. But a phone's build often turns it on, so
   a file that imports "C" is still refused, where Go would leave it out.
-- **Should a loop be flagged where only a recovered panic, reflection or a list's spare capacity lets
-  the order show?** We say no, since that would flag most loops that divide, index or collect. So
-  `n += 100 / v` is harmless, even if `v` can be 0 and a caller recovers and reads `n`.
-- **Does a loop inside the standard library count?** Only the ones listed below do. `encoding/gob`
-  writes a map in no fixed order, and isn't reported.
 
 ## Rules that must always hold
 1. A loop that's called harmless gives the same outcome in every order.
@@ -32,11 +20,14 @@
 ## Other rules
 What "harmless" takes for granted:
 - No iteration panics on a bad index or the like, and no other goroutine is using the same memory.
+  So `n += 100 / v` is harmless, even if `v` can be 0 and a caller recovers and reads `n`.
 - Fields aren't filled in by reflection with a map or a slice that something else holds.
 - Nothing looks at the spare capacity behind a collected list, and a counter that indexes one
   doesn't overflow.
 
 What's checked:
+- A self-contained package is one folder that imports only Go's standard library, and whose variables
+  and fields no other package assigns or passes back in.
 - `--tags ''` names this machine's build with no tags. GOOS, GOARCH and GOFLAGS aren't read.
 - `--system` takes any OS and any ARCH that Go knows in a file's name, even if it has no port for
   the pair. Tags such as `arm64.v8.0` are Go's defaults for that ARCH.
@@ -45,7 +36,8 @@ What's checked:
 - `maps.Keys`, `maps.Values` and `maps.All` count as loops. They're followed in a `range`, in
   `slices.Sorted(…)` and in `xs := slices.Collect(…)`, and are otherwise unknown, as are
   `maps.DeleteFunc`, `maps.EqualFunc`, `sync.Map.Range` and reflection's ways through a map.
-  So is an interface's method that has the name and the shape of one of those.
+  So is an interface's method that has the name and the shape of one of those. No other loop inside
+  the standard library is reported.
 - A loop is listed and judged even if it never runs, as in the operand of `unsafe.Sizeof`.
 - A source that's a link to a file outside the package's folder is refused.
 - A package that uses cgo is refused, and so is a function that nests over 250 levels deep in the
@@ -56,6 +48,10 @@ How loops are judged:
 - A file's version of Go is the one that its `//go:build` line needs, or else the one in a go.mod in
   the package's folder, or else 1.21. Before 1.22, a loop is unknown if it takes its variable's
   address or captures it, and also stores any reference.
+- `p.x += p.speed`, done once to each entry's own float, isn't a floating-point total. A float that
+  several entries add to is.
+- A sorted list of floats is flagged, since 0 and -0 tie but print and divide differently. For the
+  same reason, `if x < best { best = x }` on floats is flagged, and `best = min(best, x)` isn't.
 - A loop that both depends on order and has an unknown effect is listed as depending on order.
 - A variable that's declared outside the loop counts as seen afterwards, even if nothing reads it.
 - Calls to the package's own functions are followed. These are unknown: calls through a function
