@@ -3,7 +3,8 @@
 ## Open questions about the spec
 - **Is cgo on in a build for another system?** We say no, as Go has it by default, so a file marked
   `//go:build cgo` is left out unless `--tags cgo` is given. But a phone's build often turns it on, so
-  a file that imports "C" is still refused, where Go would leave it out.
+  a file that imports "C" is still refused, where Go would leave it out. The standard library is
+  always read with cgo off.
 
 ## Rules that must always hold
 1. A loop that's called harmless gives the same outcome in every order.

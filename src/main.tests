@@ -212,6 +212,14 @@ test "one build's standard library isn't taken for another's" with scenarios {
   })
 }
 
+test "the cgo tag chooses the package's files, and not the library's that need C" with scenarios {
+  source = "//go:build cgo\n\npackage game; import _ \"net\""
+  scenarios.run(main, autostart: false, () => {
+    expect run_on([("score.go", score), ("online.go", source)], "--system android/arm64 --tags cgo")
+      == CommandResult { stdout: score_report }
+  })
+}
+
 test "a system that Go doesn't know is refused" with scenarios {
   value = each(
     "androd/arm64",

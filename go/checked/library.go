@@ -9,6 +9,7 @@ import (
 	"io/fs"
 	"os"
 	"path/filepath"
+	"slices"
 	"strings"
 	"sync"
 )
@@ -73,6 +74,7 @@ func (l standardLibrary) find(path string) (string, error) {
 func (l standardLibrary) declarations(path, folder string) (*types.Package, error) {
 	context := l.build.context
 	context.CgoEnabled = false
+	context.BuildTags = slices.DeleteFunc(slices.Clone(context.BuildTags), func(tag string) bool { return tag == "cgo" })
 	listing, err := context.ImportDir(folder, 0)
 	if err != nil {
 		return nil, err
