@@ -1,10 +1,15 @@
 # Notes
 
 ## Open questions about the spec
-- **Is cgo on in a build for another system?** We say no, as Go has it by default, so a file marked
-  `//go:build cgo` is left out unless `--tags cgo` is given. But a phone's build often turns it on, so
-  a file that imports "C" is still refused, where Go would leave it out. The standard library is
-  always read with cgo off.
+- **Is `p.x += speed[k]` a floating-point total, in a loop over `k, p`?** We say no, so it can be
+  accepted. It's a total only if two keys hold one pointer, which the checker can't tell and a person
+  can. Nor does the checker find a total that goes through a temporary, a struct (`at = at.Add(v)`) or
+  a call that it doesn't follow.
+- **Is `var tick = func() {…}` one of the package's functions?** We say no: it's a variable, so a change
+  to it goes unnoticed, like one to a function that's passed in.
+- **Which of two identical declarations was accepted?** Two `func init()` can be alike in every way, and
+  either may move. Each needs its own acceptance, and they're told apart by their order in the report.
+  So if the first is deleted, the second takes its place.
 
 ## Rules that must always hold
 1. A loop that's called harmless gives the same outcome in every order.
@@ -17,6 +22,12 @@
 7. Unless the build is named, the exit status is never 0 while a file went unchecked for its build
    constraints, apart from one that's marked `ignore`.
 8. A loop is never called harmless on a guess that Go is 1.22 or later.
+9. A loop passes only if it's harmless, or a person accepted that very loop and all that they accepted
+   is unchanged.
+10. A floating-point total that the checker finds is never accepted, whatever LIST says.
+11. LIST never hides a loop, and never changes its verdict or what's named as carrying the difference
+    out.
+12. Only `--accept` writes. It writes only LIST, whole or not at all, and keeps every other acceptance.
 
 ## Other rules
 What "harmless" takes for granted:
@@ -32,6 +43,9 @@ What's checked:
 - `--tags ''` names this machine's build with no tags. GOOS, GOARCH and GOFLAGS aren't read.
 - `--system` takes any OS and any ARCH that Go knows in a file's name, even if it has no port for
   the pair. Tags such as `arm64.v8.0` are Go's defaults for that ARCH.
+- cgo is off in a build for another system, so a file marked `//go:build cgo` is left out unless
+  `--tags cgo` is given. A file that imports "C" is still refused, where Go would leave it out. The
+  standard library is always read with cgo off.
 - `// +build ignore` and `//go:build ignore && linux` don't mark a file `ignore`.
 - A build that leaves out every file is refused, even if it's named.
 - `maps.Keys`, `maps.Values` and `maps.All` count as loops. They're followed in a `range`, in
@@ -91,3 +105,25 @@ What's named as carrying the difference out:
 - Where one call makes the same change to more than 20 places of one type, only 20 are named.
 - What differs only if two names are the same memory isn't a carrier. It's listed under the loop,
   as something that may depend on the order too.
+
+Accepting a loop:
+- The place is spelled just as the report has it, so `game/field.go:10` isn't `field.go:10`.
+- A line of LIST is `FINGERPRINT FUNCTION: REASON`. Its reason may be edited by hand. If two lines
+  accept one loop, the last gives the reason, and accepting the loop again leaves just one.
+- LIST is UTF-8, and may have CR LF and a byte-order mark. It's saved with neither. Blank lines stay,
+  and a new acceptance goes at the end. LIST's folder isn't created.
+- Unicode's spaces count as blank in a reason, and its line breaks as line breaks.
+- Accepting a loop that has changed adds a line. The old one stays, with its warning, until it's deleted.
+
+How long an acceptance holds:
+- A group such as `var ( … )` is one declaration. Spare parentheses count as layout.
+- A declaration has changed if a name in it now comes from another import, as when `rand` goes from
+  math/rand to math/rand/v2.
+- A change to a type, a constant or a variable that's declared elsewhere is noticed only if it changes
+  the loop's entry, or which functions are reached.
+- A call through an interface or a type parameter reaches each method with that name and signature.
+- The standard library reaches the exported methods of what it's given, and of all that's inside that.
+  go/checked/reach.go narrows that for fmt, sort and some others. A call into a package that it doesn't
+  list reaches every exported method.
+- A move can lapse an acceptance by changing the loop's entry. The entry of a loop that calls into a
+  cycle depends on which loop was checked first, and types of one name are told apart by their order.
