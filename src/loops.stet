@@ -5,17 +5,31 @@ import ./memory { Memory }
 import ./rules { is_fair }
 import ./sorting { natural_sorting, sorting_after }
 import ./spread
-import ./syntax { Expr, Function, Package, Range, Statement, StatementId }
+import ./syntax { Expr, Function, Package, PieceId, Range, Statement, StatementId }
 import ./walker { Walker }
 
 pub data Loop {
   file: Text,
   line: Int,
+  site: Site,
   function: Text,
   over: Text,
   findings: List<Finding>,
   range: StatementId? = none,  // A loop that's hidden in a library call has none.
   effects: ProofOnly<List<Effect>> = proof_only([]),
+}
+
+// Where a loop is, in terms that no move or change of layout affects.
+pub data Site {
+  declaration: PieceId,
+  statement: Int,  // It's counted from the top of the declaration.
+}
+
+fn site_of(function: Function, statement: Statement) -> Site {
+  Site {
+    declaration: function.declaration.id,
+    statement: statement.id - function.declaration.statements_before,
+  }
 }
 
 // These hand out a map's entries in no fixed order, with no range statement in the package.
@@ -161,7 +175,7 @@ fn check_statement(
   claim covers(result, memory.package, function.file, statement)
   claim are_fair(memory, result)
 
-  var loops = check_hidden(memory.package, function, statement.line, written_exprs(statement))
+  var loops = check_hidden(memory.package, function, statement, written_exprs(statement))
   if statement.action is :range(range) and memory.package.kind(range.over.type_id) == :map {
     loops.push(check_range(edit walker, memory, function, statement, range))
   }
@@ -228,6 +242,7 @@ fn check_range(
   Loop {
     file: function.file,
     line: statement.line,
+    site: site_of(function, statement),
     function: function.name,
     over: memory.package.spell(range.over),
     findings: findings + spread.further_findings(memory, range, effects, findings),
@@ -236,40 +251,53 @@ fn check_range(
   }
 }
 
-fn check_hidden(package: Package, function: Function, line: Int, exprs: [Expr]) -> List<Loop> {
+fn check_hidden(
+  package: Package,
+  function: Function,
+  statement: Statement,
+  exprs: [Expr],
+) -> List<Loop> {
   claim every found in result {
-    found.file == function.file and found.line == line and found.range is none
+    found.file == function.file and found.line == statement.line and found.range is none
   }
 
   claim if exprs.any(expr => hides_loop(expr)) { not result.is_empty() }
 
+  line = statement.line
   var loops = List<Loop>()
   for expr in exprs {
     if (expr.form, expr.operands[..]) is (:library("slices.Sorted"), [source])
         and source.form is :library("maps.Keys" | "maps.Values") {
       reason = rules.reason_for_list(natural_sorting(package, expr.type_id))
       finding = Finding { line, class: :collecting, reason, name: "the list" }
-      loops.push(hidden_loop(function, package.spell(source.operands[0]), finding))
-      loops.append(check_hidden(package, function, line, source.operands))
+      loops.push(hidden_loop(function, statement, package.spell(source.operands[0]), finding))
+      loops.append(check_hidden(package, function, statement, source.operands))
       continue
     }
 
     if expr.form is :library(name) and hidden_loops.has(name) {
       detail = "calls {name}, and where the entries go isn't followed"
       finding = Finding { line, class: :unknown, reason: :unknown_effect, detail }
-      loops.push(hidden_loop(function, package.spell(expr.operands.first() else expr), finding))
+      over = package.spell(expr.operands.first() else expr)
+      loops.push(hidden_loop(function, statement, over, finding))
     }
 
-    loops.append(check_hidden(package, function, line, expr.operands))
+    loops.append(check_hidden(package, function, statement, expr.operands))
   }
 
   loops
 }
 
-fn hidden_loop(function: Function, take over: Text, take finding: Finding) -> Loop {
+fn hidden_loop(
+  function: Function,
+  statement: Statement,
+  take over: Text,
+  take finding: Finding,
+) -> Loop {
   Loop {
     file: function.file,
     line: finding.line,
+    site: site_of(function, statement),
     function: function.name,
     over,
     findings: [finding],

@@ -55,6 +55,12 @@ fn entries(loops: [Loop], wanted: Verdict) -> List<Text> {
   group
 }
 
+// What the loop's entry says, apart from its file and its line numbers.
+pub fn wording(found: Loop) -> Text {
+  findings = found.findings.map(finding => Finding { ..finding, line: 0 })
+  describe(Loop { ..found, file: "", line: 0, findings })
+}
+
 fn describe(found: Loop) -> Text {
   claim announces(result.bytes, found)
 

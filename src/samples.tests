@@ -12,15 +12,18 @@ const usable_imports: List<Text> = [
 
 // Reads declarations as a package that imports what they use. They begin on line 1.
 pub fn read(declarations: Str) -> Package {
+  Go.read(sources_of(declarations), Build {}, grants.readable("go"))
+}
+
+pub fn sources_of(declarations: Str) -> List<Source> {
   imports = usable_imports
     .filter(path => declarations.contains("{path.cut_last('/').1 else path}."))
     .map(path => "import \"{path}\"; ")
   contents = "package game; {imports.join("")}{declarations}"
-  sources = [
+  [
     Source { name: "game.go", contents: contents.into_bytes() },
     Source { name: "go.mod", contents: copy "module game\ngo 1.24".bytes },
   ]
-  Go.read(sources, Build {}, grants.readable("go"))
 }
 
 const game = `

@@ -25,16 +25,31 @@ func Skipped(sources []Source, build Build) (files []SkippedFile, err error) {
 	return files, nil
 }
 
-func Read(sources []Source, build Build, goroot string) (Package, error) {
+func check(sources []Source, build Build, goroot string) (*checked.Package, error) {
 	b, err := checked.NewBuild(build.System, build.Tags)
 	if err != nil {
-		return Package{}, rejected(err)
+		return nil, err
 	}
 	var files []checked.Source
 	for _, source := range sources {
 		files = append(files, checked.Source(source))
 	}
-	p, err := checked.Read(files, b, goroot)
+	return checked.Read(files, b, goroot)
+}
+
+func Outline(sources []Source, build Build, goroot string) (pieces []Piece, err error) {
+	p, err := check(sources, build, goroot)
+	if err != nil {
+		return nil, rejected(err)
+	}
+	for _, piece := range p.Outline() {
+		pieces = append(pieces, Piece(piece))
+	}
+	return pieces, nil
+}
+
+func Read(sources []Source, build Build, goroot string) (Package, error) {
+	p, err := check(sources, build, goroot)
 	if err != nil {
 		return Package{}, rejected(err)
 	}
@@ -94,6 +109,7 @@ type translator struct {
 	namesakes   map[string][]types.Type
 	statements  Int // How many have been numbered.
 	file        *ast.File
+	declaration Declaration
 	function    Function // The one that's being translated.
 	targets     []target // The statements that a break or a continue can name, outermost first.
 }
@@ -587,6 +603,7 @@ func (t *translator) declarations() {
 				}
 				t.foldedOperands(d, d.Tok.String())
 			}
+			t.declaration = Declaration{ID: t.declaration.ID + 1, StatementsBefore: t.statements}
 		}
 	}
 }
@@ -625,7 +642,7 @@ func (t *translator) newFunction() Int {
 
 func (t *translator) define(id Int, name string, at ast.Node, signature *types.Signature, body *ast.BlockStmt) {
 	outer, outerTargets := t.function, t.targets
-	out := Function{Name: name, File: t.position(at).Filename, Locals: Span{First: len(t.out.Variables)}}
+	out := Function{Name: name, File: t.position(at).Filename, Declaration: t.declaration, Locals: Span{First: len(t.out.Variables)}}
 	out.IsGeneric = signature.TypeParams().Len() > 0 || signature.RecvTypeParams().Len() > 0
 	t.function, t.targets = out, nil
 	if signature.Recv() != nil {

@@ -21,7 +21,19 @@ pub port Go {
   // Lists the files that build constraints leave out, which are those that `read` passes over.
   skipped(sources: [Source], build: Build) readonly -> List<SkippedFile> fails Rejected
   read(sources: [Source], build: Build, goroot: grants.Readable) readonly -> Package fails Rejected
+
+  // Lists the top-level declarations of the package that `read` gives.
+  outline(sources: [Source], build: Build, goroot: grants.Readable) readonly -> List<Piece>
+    fails Rejected
 }
+
+pub data Piece {
+  digest: Text,          // Of its syntax, without comments or layout.
+  links: List<PieceId>,  // What it can run directly.
+}
+
+// A position in the outline.
+pub type PieceId = Int
 
 pub data Package {
   types: List<Type>,
@@ -86,12 +98,15 @@ pub type Form =
 pub data Function {
   name: Text,
   file: Text,
-  is_generic: Bool,  // It or its receiver has type parameters.
+  declaration: Declaration,  // The top-level one that it is, or is in.
+  is_generic: Bool,          // It or its receiver has type parameters.
   parameters: List<VariableId>,
   results: List<VariableId>,
   locals: Span,
   body: List<Statement>,
 }
+
+pub data Declaration { id: PieceId, statements_before: Int }
 
 // Variables are numbered as they first appear, so a piece of code declares a run of them.
 pub data Span { first: VariableId, end: VariableId }

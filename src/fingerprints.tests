@@ -1,0 +1,190 @@
+import grants
+import ./loops
+import ./memory { Memory }
+import ./samples
+import ./syntax { Build, Go, Source }
+
+fn prints_in(sources: [Source], build: Build = Build {}) -> List<Text> {
+  goroot = grants.readable("go")
+  checked = loops.check(Memory.new(Go.read(sources, build, goroot)))
+  prints = fingerprints(checked, Go.outline(sources, build, goroot)).filter_map(print => print)
+  expect not prints.is_empty()
+  prints
+}
+
+// Those of the loops that aren't harmless, in the order of their lines.
+fn prints_of(declarations: Str) -> List<Text> { prints_in(samples.sources_of(declarations)) }
+
+fn file(name: Str, declarations: Str) -> Source {
+  Source { name, contents: "package game; {declarations}".into_bytes() }
+}
+
+const announce = `func f(m map[int]int, say func(int)) { for k := range m { say(k) } }`
+
+test "a fingerprint stays the same from one release to the next" {
+  expect prints_of(announce) == ["45ad05822fecf27b2242a1c11081478c"]
+}
+
+test "comments and layout don't matter" {
+  tight = "func f(m map[int]int, say func(...int)) int "
+    + `{ for k := range m { if (k > 0) { say(k, 1); say([]int{k}...) } else { ; } }; return 0 }`
+  loose = `
+    // f says it all.
+    func f(
+      m map[int]int, // by shirt
+      say func(...int),
+    ) (int) {
+      /* each */ for k := range m {
+        if k >
+          0 {
+          say(
+            k,
+            1,
+          )
+
+          say([]int{
+            k,
+          }...)
+        } else {
+        }
+      }
+      return 0
+    }
+    `
+  expect prints_of(loose.replace("\n", each("\n", "\r\n"))) == prints_of(tight)
+}
+
+test "any other change to the declaration does" {
+  statements = [
+    "",
+    "_ = s",
+    "_ = s[n:]",
+    "_ = s[:n]",
+    "_ = s[:n:n]",
+    "_ = (n + n) * n",
+    "_ = n + n*n",
+    "_ = n + n/n",
+    "_ = -n",
+    "_ = +n",
+    "n++",
+    "n--",
+    "\{ n := n; _ = n }",
+    "\{ n = n; _ = n }",
+    "_ = 1",
+    "_ = 2",
+    `_ = "a b"`,
+    `_ = "a  b"`,
+    `_ = "a // b"`,
+    `_ = "a // c"`,
+    "_ = append(s, s)",
+    "_ = append(s, s...)",
+    "type A int",
+    "type A = int",
+    "type A struct \{ a, b int }",
+    "type A struct \{ a b; b int }; type B int",
+    "var _ chan int",
+    "var _ <-chan int",
+    "var _ chan<- int",
+    "for n++; ; \{}",
+    "for ; ; n++ \{}",
+    "if true \{ n++ }; n++",
+    "if true \{ n++; n++ }",
+    "if true \{ n++ } else \{ n++ }",
+    "switch \{ case true: n++; default: }",
+    "switch \{ case true: default: n++ }",
+  ]
+  prints = statements.flat_map(statement => {
+    prints_of(
+      "type b int; "
+        + announce.replace("} }", "}; var (s []any; n int); _, _ = s, n; {statement} }")
+    )
+  })
+
+  expect Set.of(prints).size == statements.size
+}
+
+test "nor does it matter where a declaration is, or what's beside it" {
+  other = `func g(m map[int]int) (last int) { for k := range m { last = k }; return }`
+  helper = `var hook func(); func note() { hook() }`
+  step = `func f(m map[int]int) { for range m { note() }; _ = func() { for range m { note() } } }`
+  before = prints_in([file("a.go", "{step}\n{helper}")])
+  expect prints_in([file("a.go", "{helper}\n{other}"), file("z.go", "\n\n{step}")])[1..] == before
+}
+
+test "a name that comes from another import is a change" {
+  (one, other, call) = each(
+    (`"math/rand"`, `"math/rand/v2"`, "rand.Int()"),
+    (`. "math/rand"`, `. "math/rand/v2"`, "Int()"),
+    (`. "strings"`, `. "bytes"`, "Reader\{}"),
+  )
+  rest = announce.replace("} }", "}; _ = {call} }")
+  expect prints_in([file("a.go", "import {one}; {rest}")])
+    != prints_in([file("a.go", "import {other}; {rest}")])
+}
+
+test "so is a change to what the report says" {
+  total = `func f(m map[int]T, say func()) (n T) { for _, v := range m { say(); n += v }; return }`
+  expect prints_of("type T int; {total}") != prints_of("type T string; {total}")
+  expect prints_of("type T int; {total}") == prints_of("type T uint8; {total}")
+}
+
+test "each loop has its own, however alike they are" {
+  source = each(
+    `func f() { LOOP; LOOP }`,
+    `func f() { LOOP; func() { LOOP }() }`,
+    `func f() { _, _ = maps.Keys(m), maps.Keys(m) }`,
+    `func f() { LOOP }; func g() { LOOP }`,
+    `func init() { LOOP }; func init() { LOOP }`,
+    `var _ = func() { LOOP }; var _ = func() { LOOP }`,
+  )
+  prints = prints_of(
+    "var m map[int]int; var say func(); " + source.replace("LOOP", "for range m \{ say() }")
+  )
+  expect prints is [first, second] and first != second
+}
+
+test "a loop keeps its own when others come and go, or change places with it" {
+  twice = `
+    func f(a A, b B, say func()) {
+      { m := a; for range m { say() } }
+      { m := b; for range m { say() } }
+    }
+    `
+  both = prints_of("type A map[int]int; type B map[int]int; {twice}")
+  expect prints_of("type A []int; type B map[int]int; {twice}") == both[1..]
+  expect prints_of("type A map[int]int; type B []int; {twice}") == both[..1]
+
+  // On one line, a function's own loops are listed before those of its literals.
+  nested = `
+    func f(m map[int]int, say func()) { _ = func() { for range m { say() } }
+      for range m { say() } }
+    `
+  expect prints_of(nested.replace("\n", ";")) == prints_of(nested).reversed()
+}
+
+// Says whether f's loop is changed by an edit to what has EDIT in its body. The statement follows
+// the loop, so the report says nothing of it.
+fn is_reached(statement: Str, declarations: Str) -> Bool {
+  source = announce.replace("} }", "}\n{statement}\n}\n{declarations}")
+  expect source.contains("EDIT")
+  prints_of(source.replace("EDIT", "")) != prints_of(source.replace("EDIT", "println();"))
+}
+
+test "a function that's named is reached, and so on from that" {
+  expect is_reached("g()", `func g() { EDIT }`)
+  expect is_reached("_ = g", `func g() { h() }; func h() { g(); i() }; func i() { EDIT }`)
+  expect is_reached("defer func() \{ go g[int]() }()", `func g[T any]() { EDIT }`)
+  expect is_reached(
+    each("new(A).g()", "_ = A\{}.g", "_ = A.g", "B\{}.g()"),
+    `type A struct{}; type B struct{ A }; func (A) g() { EDIT }`,
+  )
+  expect is_reached("A[int]\{}.g()", `type A[T any] struct{}; func (A[T]) g() { EDIT }`)
+}
+
+test "a caller, a namesake or a variable's value isn't" {
+  expect not is_reached("", `func g() { f(nil, func(int) { EDIT }) }`)
+  expect not is_reached("g := say; g(1)", `func g() { EDIT }`)
+  expect not is_reached("A(0).g()", `type (A int; B int); func (A) g() {}; func (B) g() { EDIT }`)
+  expect not is_reached("A(0).g()", `type A int; func (A) g() {}; func (A) H() { EDIT }`)
+  expect not is_reached("hook()", `var hook = func() { EDIT }`)
+}
