@@ -188,3 +188,50 @@ test "a caller, a namesake or a variable's value isn't" {
   expect not is_reached("A(0).g()", `type A int; func (A) g() {}; func (A) H() { EDIT }`)
   expect not is_reached("hook()", `var hook = func() { EDIT }`)
 }
+
+const effects = `
+  type Effect interface { Tick(int); end() }
+  type Boost struct{}
+  type Timer struct{}
+  type Lasting struct{ Boost; Timer }
+  func (Timer) end() {}
+  var e Effect
+  `
+
+test "a method is reached through an interface or a type parameter" {
+  statement = each(
+    "e.Tick(1)",
+    "_ = e.Tick",
+    "_ = Effect.Tick",
+    "struct\{ Effect }\{e}.Tick(1)",
+    "any(e).(interface\{ Tick(n int) }).Tick(1)",
+    "tick(Lasting\{})",
+    "give[int](Boost\{}, 1)",
+  )
+  helpers = `
+    func tick[E Effect](e E) { e.Tick(1) }
+    func give[N any](to interface{ Tick(N) }, n N) { to.Tick(n) }
+    `
+  method = each(
+    `func (Boost) Tick(int) { EDIT }`,
+    `func (Boost) Tick(int) { g() }; func g() { EDIT }`,
+    `func (Boost) Tick(int) {}; type Slow[N any] struct{}; func (*Slow[N]) Tick(N) { EDIT }`,
+  )
+  expect is_reached(statement, "{effects}\n{helpers}\n{method}")
+}
+
+test "one with another name or signature isn't, nor a function with its name" {
+  other = each(
+    `func (Boost) Name() { EDIT }`,
+    `func (Boost) end() { EDIT }`,
+    `func (Timer) Tick(string) { EDIT }`,
+    `func Tick(int) { EDIT }`,
+  )
+  expect not is_reached("e.Tick(1)", "{effects}\nfunc (Boost) Tick(int) \{}\n{other}")
+}
+
+test "a new method behind an interface is a change, and a new type alone isn't" {
+  step = "{effects}\nfunc Step(m map[int]Effect) \{ for _, e := range m \{ e.Tick(1) } }"
+  expect prints_of("{step}; func (Boost) Tick(int) \{}") != prints_of(step)
+  expect prints_of("{step}; type Other struct \{ Effect }") == prints_of(step)
+}

@@ -22,11 +22,13 @@ pub port Go {
   skipped(sources: [Source], build: Build) readonly -> List<SkippedFile> fails Rejected
   read(sources: [Source], build: Build, goroot: grants.Readable) readonly -> Package fails Rejected
 
-  // Lists the top-level declarations of the package that `read` gives.
+  // Lists the top-level declarations of the package that `read` gives, and then any junctions.
   outline(sources: [Source], build: Build, goroot: grants.Readable) readonly -> List<Piece>
     fails Rejected
 }
 
+// A top-level declaration. Or with an empty digest it's a junction, such as an interface's method,
+// which only holds links that many declarations may share.
 pub data Piece {
   digest: Text,          // Of its syntax, without comments or layout.
   links: List<PieceId>,  // What it can run directly.

@@ -3,9 +3,11 @@ package checked
 import (
 	"go/ast"
 	"go/types"
+	"slices"
 )
 
-// A Piece is a top-level declaration, with links to the pieces that it can run.
+// A Piece is a top-level declaration, with links to the pieces that it can run. One with no digest
+// is a junction, which only holds links that many declarations may share.
 type Piece struct {
 	Digest string
 	Links  []int
@@ -15,11 +17,13 @@ type outliner struct {
 	*Package
 	pieces    []Piece
 	functions map[*types.Func]int
+	methods   map[string][]*types.Func // By name.
+	junctions map[any]int
 }
 
-// Outline lists the declarations, in the order of their files.
+// Outline lists the declarations, in the order of their files, and then the junctions.
 func (p *Package) Outline() []Piece {
-	o := outliner{Package: p, functions: map[*types.Func]int{}}
+	o := outliner{Package: p, functions: map[*types.Func]int{}, methods: map[string][]*types.Func{}, junctions: map[any]int{}}
 	var declarations []ast.Decl
 	for _, file := range p.Files {
 		declarations = append(declarations, file.Decls...)
@@ -27,23 +31,32 @@ func (p *Package) Outline() []Piece {
 	for id, declaration := range declarations {
 		o.pieces = append(o.pieces, Piece{Digest: p.digest(declaration)})
 		if d, ok := declaration.(*ast.FuncDecl); ok {
-			o.functions[p.Info.Defs[d.Name].(*types.Func)] = id
+			function := p.Info.Defs[d.Name].(*types.Func)
+			o.functions[function] = id
+			if d.Recv != nil {
+				o.methods[d.Name.Name] = append(o.methods[d.Name.Name], function)
+			}
 		}
 	}
 	for id, declaration := range declarations {
-		o.pieces[id].Links = o.links(declaration)
+		o.link(id, o.reachedFrom(declaration))
 	}
 	return o.pieces
 }
 
-func (o *outliner) links(declaration ast.Decl) (links []int) {
-	for node := range ast.Preorder(declaration) {
-		name, _ := node.(*ast.Ident)
-		if function, ok := o.Info.Uses[name].(*types.Func); ok {
-			if id, ok := o.functions[function.Origin()]; ok {
-				links = append(links, id)
-			}
-		}
+// junction gives the piece for a key, and asks for its links only the first time.
+func (o *outliner) junction(key any, links func() []int) int {
+	id, ok := o.junctions[key]
+	if !ok {
+		id = len(o.pieces)
+		o.junctions[key] = id
+		o.pieces = append(o.pieces, Piece{})
+		o.link(id, links())
 	}
-	return links
+	return id
+}
+
+func (o *outliner) link(from int, to []int) {
+	slices.Sort(to)
+	o.pieces[from].Links = slices.Compact(to)
 }
