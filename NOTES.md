@@ -123,7 +123,7 @@ How long an acceptance holds:
   the loop's entry, or which functions are reached.
 - A call through an interface or a type parameter reaches each method with that name and signature.
 - The standard library reaches the exported methods of what it's given, and of all that's inside that.
-  go/checked/reach.go narrows that for fmt, sort and some others. A call into a package that it doesn't
-  list reaches every exported method.
+  go/checked/given.go narrows that for fmt, sort and some others. A call into a package that it doesn't
+  list reaches every exported method. A function value that takes `any` counts as the library's.
 - A move can lapse an acceptance by changing the loop's entry. The entry of a loop that calls into a
   cycle depends on which loop was checked first, and types of one name are told apart by their order.

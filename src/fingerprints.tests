@@ -235,3 +235,63 @@ test "a new method behind an interface is a change, and a new type alone isn't" 
   expect prints_of("{step}; func (Boost) Tick(int) \{}") != prints_of(step)
   expect prints_of("{step}; type Other struct \{ Effect }") == prints_of(step)
 }
+
+const players = `
+  type Player struct { runs int }
+  type Team struct { Captain *Player }
+  type Umpire struct{}
+  var (p Player; ps []Player; u Umpire)
+  `
+
+test "what the library is given doesn't bring in methods that it can't call" {
+  (statement, method) = each(
+    ("fmt.Println(1, u)", `func (Player) String() string { EDIT return "" }`),
+    ("fmt.Println(p)", `func (Player) Bat() { EDIT }`),
+    ("fmt.Println(any(p))", `func (Player) Bat() { EDIT }`),
+    ("sort.Slice(ps, nil)", `func (Player) String() string { EDIT return "" }`),
+    ("sort.Sort(sort.IntSlice(nil))", `func (Player) Less(i, j int) bool { EDIT return true }`),
+    ("_ = slices.Clone(ps)", `func (Player) Bat() { EDIT }`),
+    ("new(rand.Rand).Intn(6)", `func (Player) Bat() { EDIT }`),
+    ("new(sync.Map).Store(1, p)", `func (Player) Bat() { EDIT }`),
+    ("new(strings.Builder).WriteString(\"\")", `func (Player) Bat() { EDIT }`),
+    ("_ = reflect.ValueOf(p)", `func (Player) bat() { EDIT }`),
+    ("var visit func(Player); visit(p)", `func (Player) Bat() { EDIT }`),
+    ("var visit func(any); visit(u)", `func (Player) Bat() { EDIT }`),
+    ("visit(p, nil)", `func visit[T any](x T, f func(T)) { f(x) }; func (Player) Bat() { EDIT }`),
+  )
+  expect not is_reached(statement, "{players}\n{method}")
+}
+
+test "a method that the library may call is reached" {
+  statement = each(
+    "fmt.Println(p)",
+    "fmt.Println([]map[int]Team\{})",
+    "var x any; fmt.Println(x)",
+    "show := fmt.Println; show(p)",
+    "var show func(string, ...any); show(\"\", 1, p)",
+    "var log interface\{ Print(any) }; log.Print(p)",
+    "var show func(fmt.Stringer); show(p)",
+    "_ = reflect.TypeOf(0)",
+    "panic(p)",
+  )
+  expect is_reached(statement, "{players}\nfunc (Player) String() string \{ EDIT return \"\" }")
+}
+
+test "a loop's fingerprint is the same in every build that has the same code" {
+  source = `
+    import ("bufio"; "encoding/json"; "fmt"; "os"; "sync"; "time")
+    type Out struct { at time.Time; lock sync.Mutex }
+    func (*Out) Error() string { return "" }
+    func (*Out) String() string { return "" }
+    func (*Out) Write([]byte) (int, error) { return 0, nil }
+    type Player struct{}
+    func (Player) Bat() {}
+    func (Player) String() string { return "" }
+    func a(m map[int]int) { for k := range m { fmt.Fprintln(os.Stderr, k, time.Now()) } }
+    func b(m map[int]int) { for range m { os.Stdout.WriteString("") } }
+    func c(m map[int]int) { for k := range m { json.NewEncoder(bufio.NewWriter(os.Stdout)).Encode(k) } }
+    `
+  sources = [file("a.go", source), file("b_windows.go", "func Windows() \{}")]
+  system = each("android/arm", "ios/arm64", "windows/amd64", "js/wasm")
+  expect prints_in(sources, Build { system }) == prints_in(sources, Build { system: "linux/amd64" })
+}

@@ -458,7 +458,7 @@ func (t *translator) call(e *ast.CallExpr, of types.Type) Expr {
 	if t.info.Types[e.Fun].IsType() {
 		return t.conversion(e.Args[0], of)
 	}
-	name, selector := t.calleeName(e.Fun)
+	name, selector := checked.CalleeName(e.Fun)
 	switch callee := t.info.Uses[name].(type) {
 	case *types.Builtin:
 		operands := t.exprs(e.Args...)
@@ -480,20 +480,6 @@ func (t *translator) call(e *ast.CallExpr, of types.Type) Expr {
 	return t.node(FormUnknown{what}, of, append(t.exprs(e.Fun), t.exprs(e.Args...)...)...)
 }
 
-func (t *translator) calleeName(callee ast.Expr) (*ast.Ident, *ast.SelectorExpr) {
-	switch e := ast.Unparen(callee).(type) {
-	case *ast.Ident:
-		return e, nil
-	case *ast.SelectorExpr:
-		return e.Sel, e
-	case *ast.IndexExpr:
-		return t.calleeName(e.X)
-	case *ast.IndexListExpr:
-		return t.calleeName(e.X)
-	}
-	return nil, nil
-}
-
 func (t *translator) functionCall(e *ast.CallExpr, callee *types.Func, of types.Type, receiver []Expr) Expr {
 	arguments := t.exprs(e.Args...)
 	if id, ok := t.functionIDs[callee.Origin()]; ok {
@@ -502,7 +488,7 @@ func (t *translator) functionCall(e *ast.CallExpr, callee *types.Func, of types.
 			arguments = append(arguments[:last:last], t.node(FormLiteral{}, parameters.At(last).Type(), arguments[last:]...))
 		}
 		// This tells f[A]() from f[B]().
-		name, _ := t.calleeName(e.Fun)
+		name, _ := checked.CalleeName(e.Fun)
 		for argument := range t.info.Instances[name].TypeArgs.Types() {
 			arguments = append(arguments, t.typeOperand(argument))
 		}

@@ -17,13 +17,18 @@ type outliner struct {
 	*Package
 	pieces    []Piece
 	functions map[*types.Func]int
-	methods   map[string][]*types.Func // By name.
+	methods   map[string][]*types.Func // By name. They include the library's.
+	concrete  []types.Type
 	junctions map[any]int
 }
 
 // Outline lists the declarations, in the order of their files, and then the junctions.
 func (p *Package) Outline() []Piece {
 	o := outliner{Package: p, functions: map[*types.Func]int{}, methods: map[string][]*types.Func{}, junctions: map[any]int{}}
+	o.concrete = p.concreteTypes()
+	for _, method := range p.importedMethods() {
+		o.addMethod(method)
+	}
 	var declarations []ast.Decl
 	for _, file := range p.Files {
 		declarations = append(declarations, file.Decls...)
@@ -34,7 +39,7 @@ func (p *Package) Outline() []Piece {
 			function := p.Info.Defs[d.Name].(*types.Func)
 			o.functions[function] = id
 			if d.Recv != nil {
-				o.methods[d.Name.Name] = append(o.methods[d.Name.Name], function)
+				o.addMethod(function)
 			}
 		}
 	}
@@ -42,6 +47,10 @@ func (p *Package) Outline() []Piece {
 		o.link(id, o.reachedFrom(declaration))
 	}
 	return o.pieces
+}
+
+func (o *outliner) addMethod(method *types.Func) {
+	o.methods[method.Id()] = append(o.methods[method.Id()], method)
 }
 
 // junction gives the piece for a key, and asks for its links only the first time.
