@@ -1,9 +1,9 @@
 // What the checker can say about a loop.
 
-pub table Verdict | label: Str         | adjective: Str {
-  depends         | "depends on order" | "order-dependent"
-  unknown         | "unknown"          | "unknown"
-  harmless        | "harmless"         | "harmless"
+pub table Verdict | label: Str {
+  depends         | "depends on order"
+  unknown         | "unknown"
+  harmless        | "harmless"
 }
 
 pub table Class | label: Str {

@@ -9,6 +9,10 @@ import ./syntax { Piece, PieceId }
 
 const fingerprint_bytes = 16
 
+pub fn is_fingerprint(text: Str) -> Bool {
+  text.size == 2 * fingerprint_bytes and text.bytes.all(c => c is '0'..='9' | 'a'..='f')
+}
+
 // Returns one for each loop, and no two are the same. A harmless loop needs none.
 pub fn fingerprints(loops: [Loop], outline: [Piece]) -> List<Text?> {
   claim result.size == loops.size

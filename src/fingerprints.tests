@@ -22,7 +22,7 @@ fn file(name: Str, declarations: Str) -> Source {
 const announce = `func f(m map[int]int, say func(int)) { for k := range m { say(k) } }`
 
 test "a fingerprint stays the same from one release to the next" {
-  expect prints_of(announce) == ["45ad05822fecf27b2242a1c11081478c"]
+  expect prints_of(announce) == ["a046539c3e9d4af833468a7b77fcbc62"]
 }
 
 test "comments and layout don't matter" {

@@ -1,25 +1,31 @@
-// replay-order [--system OS/ARCH] [--tags A,B] PACKAGE
+// replay-order [--system OS/ARCH] [--tags A,B] [--reviewed LIST] PACKAGE
 import cli
 import grants
 import io
 import settings
 import system
-import ./findings { verdict }
+import ./acceptances { Acceptance, BadLine }
+import ./fingerprints { fingerprints }
 import ./loops
 import ./memory { Memory }
 import ./report { report }
+import ./review { review, unused }
 import ./syntax { Build, Go, SkippedFile, Source }
 
 // Reports which loops over maps in a Go package depend on the order of the entries. Exits with 0 if
-// all are harmless, 1 if any isn't, and 2 if the package can't be checked.
+// all are harmless or accepted, 1 if any isn't, and 2 if the package can't be checked.
 data Options {
-  package: cli.File,  // the package's folder
-  system: Text?,      // check it as Go builds it for this system, and not for this machine's
-  tags: Text?,        // set build tags, as Go's -tags does
+  package: cli.File,    // the package's folder
+  system: Text?,        // check it as Go builds it for this system, and not for this machine's
+  tags: Text?,          // set build tags, as Go's -tags does
+  reviewed: cli.File?,  // the file that lists the loops that you've accepted
 }
 
 Options is cli.Cli {
-  package as "PACKAGE", system as "--system OS/ARCH", tags as "--tags A,B"
+  package as "PACKAGE",
+  system as "--system OS/ARCH",
+  tags as "--tags A,B",
+  reviewed as "--reviewed LIST"
 }
 
 type NoSources {}
@@ -66,15 +72,21 @@ fn allow_skipping(files: [SkippedFile], build: Build) {
   if not left_out.is_empty() { fail UnnamedBuild { left_out } }
 }
 
-fn run(folder: Path, build: Build) -> u8 {
+fn read_acceptances(list: Path) -> List<Acceptance> {
+  acceptances.parse(io.read(list)).filter_map(line => line)
+}
+
+fn run(folder: Path, build: Build, list: Path?) -> u8 {
   // It prints the report of the package that it read, and the exit code agrees with that.
   claim if succeeds {
     any Go.read(_, _, _) returned package {
       any loops.check(memory) returned checked {
-        identical(memory.package, package)
-          and io.printed() == report(checked).join("").bytes
-          and result
-            == if checked.all(found => verdict(found.findings) == :harmless) { 0 } else { 1 }
+        any review(reviewed, _, _) returned entries {
+          identical(memory.package, package)
+            and identical(reviewed, checked)
+            and io.printed() == report(entries).join("").bytes
+            and result == if entries.all(entry => entry.passes()) { 0 } else { 1 }
+        }
       }
     }
   }
@@ -96,21 +108,37 @@ fn run(folder: Path, build: Build) -> u8 {
   allow_skipping(Go.skipped(sources, build), build)
   package = Go.read(sources, build, goroot)
   checked = loops.check(Memory.new(package))
-  io.write_stdout(report(checked).join(""))
-  if checked.all(found => verdict(found.findings) == :harmless) { 0 } else { 1 }
+  var prints: List<Text?> = List.filled(checked.size, none), accepted = List<Acceptance>()
+  if list is some(path) {
+    prints = fingerprints(checked, Go.outline(sources, build, goroot))
+    accepted = read_acceptances(path)
+  }
+
+  entries = review(checked, prints, accepted)
+  for Acceptance { key, reason } in unused(accepted, entries) {
+    io.print_error("replay-order: an acceptance in {key.function} holds for no loop: \"{reason}\"")
+  }
+
+  io.write_stdout(report(entries).join(""))
+  if entries.all(entry => entry.passes()) { 0 } else { 1 }
 }
 
 fn main() -> u8 {
-  claim every run(_, _) returned code { result == code }
+  claim every run(_, _, _) returned code { result == code }
   claim if run failed _ { result == 2 }
   claim after cli.read<Options>(_, _, _, _, _) returned _ { run called }
 
   options = cli.read<Options>("replay-order") catch e { return cli.report(e) }
-  run(options.package.path(), Build { system: options.system, tags: options.tags }) catch e {
+  build = Build { system: options.system, tags: options.tags }
+  run(options.package.path(), build, options.reviewed?.path()) catch e {
     io.report(2, match e {
       syntax.Rejected(rejected) => "replay-order: {system.unquoted_line(rejected.message)}"
       NoSources(_) => "replay-order: {options.package} has no Go files"
       UnnamedBuild(unnamed) => "replay-order: {system.unquoted_line(unnamed.message())}"
+      BadLine(bad) => {
+        list = options.reviewed else panic("only a list has lines")
+        "replay-order: {list}: line {bad.number} is neither blank nor an acceptance"
+      }
       io.Error(problem) => "replay-order: {problem}"
       settings.Invalid(problem) => "replay-order: {problem}"
     })

@@ -399,3 +399,62 @@ test "a loop that's written twice is listed twice, and one in the target of += o
     }
   })
 }
+
+// The fingerprint of the catcher's loop.
+const catcher_print = "3cdcbce24a3dfffebc471cf92f5f564d"
+
+const accepted_catcher = """
+  catch.go:4: accepted: depends on order, carried out by who (over near, in Catcher)
+    line 5, choosing a winner: who keeps the value from whichever entry sets it last
+    reason: Only one is near
+
+  {score_entry}
+  2 loops over maps: 0 order-dependent, 0 unknown, 1 harmless, 1 accepted
+
+  """
+
+fn run_reviewed(list: Str) -> CommandResult {
+  scenarios.write_file("reviewed.txt", list)
+  outcome = run_on([("score.go", score), ("catch.go", catcher)], "--reviewed reviewed.txt")
+  expect scenarios.read_file("reviewed.txt") == list
+  outcome
+}
+
+fn lapsed(function: Str, reason: Str) -> Text {
+  "replay-order: an acceptance in {function} holds for no loop: \"{reason}\"\n"
+}
+
+test "a loop is accepted while its line is in the list" with scenarios {
+  line = "{catcher_print} Catcher: Only one is near"
+  scenarios.run(main, autostart: false, () => {
+    for list in [line, "\r\n{line}\r\n", "{catcher_print} Catcher: An older reason\n{line}\n"] {
+      expect run_reviewed(list) == CommandResult { stdout: accepted_catcher }
+    }
+
+    expect run_reviewed("") == CommandResult { exit_code: 1, stdout: catcher_report("catch.go", 4) }
+  })
+}
+
+test "an acceptance that holds for no loop only gets a warning" with scenarios {
+  reason = `It's "C:\nets", मैच`
+  others = "{"0".repeat(32)} Catcher: {reason}\n{catcher_print} Total: Edited by hand\n"
+  stderr = lapsed("Catcher", reason) + lapsed("Total", "Edited by hand")
+  scenarios.run(main, autostart: false, () => {
+    expect run_reviewed(others)
+      == CommandResult { exit_code: 1, stdout: catcher_report("catch.go", 4), stderr }
+    expect run_reviewed("{others}{catcher_print} Catcher: Only one is near\n")
+      == CommandResult { stdout: accepted_catcher, stderr }
+  })
+}
+
+test "a list that's missing, or has a conflict marker, is refused" with scenarios {
+  scenarios.run(main, autostart: false, () => {
+    expect run_on([("score.go", score)], "--reviewed reviewed.txt")
+      == refusal("\"reviewed.txt\": no such file or folder")
+    expect scenarios.read_file("reviewed.txt") is none
+    expect run_reviewed("<<<<<<< HEAD\n=======\n>>>>>>> nets\n")
+      == refusal("reviewed.txt: line 1 is neither blank nor an acceptance")
+    expect run_reviewed("{catcher_print} Catcher: Only one is near\n\n=======\n")
+      == refusal("reviewed.txt: line 3 is neither blank nor an acceptance")
+  })
+}
