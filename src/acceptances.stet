@@ -32,3 +32,22 @@ fn parse_line(line: Str) -> Acceptance? {
   if not is_reason(reason) { return none }
   Acceptance { key: LoopKey { fingerprint, function }, reason }
 }
+
+pub fn format(lines: [Acceptance?]) -> Text {
+  var text = ""
+  for line in lines {
+    if line is some(Acceptance { key, reason }) {
+      text.add("{key.fingerprint} {key.function}: {reason}")
+    }
+
+    text.add("\n")
+  }
+
+  text
+}
+
+// It takes the place of any for the same loop, and otherwise goes at the end.
+pub fn with_acceptance(lines: [Acceptance?], added: Acceptance) -> List<Acceptance?> {
+  at = lines.find_where(line => line?.key == added.key) else lines.size
+  lines[..at] + [added] + lines[at..].filter(line => line?.key != added.key)
+}

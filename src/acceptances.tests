@@ -32,3 +32,15 @@ test "any other line is refused by its number" {
   expect parse("{print} Step: fine\n\n{line}\n") fails BadLine { number: 3 }
   expect parse(concat(["{print} Step: ", [0xff]])) fails BadLine { number: 1 }
 }
+
+test "what's saved reads back" (reasons: List<Text?>) {
+  lines =
+    reasons.map(reason => if reason is some(text) and is_reason(text) { step(text) } else { none })
+  expect parse(format(lines)) == lines
+}
+
+test "accepting a loop again leaves one line for it, where the first was" {
+  other = Acceptance { key: LoopKey { fingerprint: print, function: "Other" }, reason: "Kept" }
+  expect with_acceptance([none, step("a"), other, step("b")], step("c")) == [none, step("c"), other]
+  expect with_acceptance([other, none], step("c")) == [other, none, step("c")]
+}

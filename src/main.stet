@@ -1,32 +1,44 @@
-// replay-order [--system OS/ARCH] [--tags A,B] [--reviewed LIST] PACKAGE
+// replay-order [--system OS/ARCH] [--tags A,B]
+//   [--reviewed LIST [--accept FILE:LINE --because REASON]] PACKAGE
 import cli
 import grants
 import io
 import settings
 import system
-import ./acceptances { Acceptance, BadLine }
+import ./acceptances { Acceptance, BadLine, LoopKey, is_reason, with_acceptance }
 import ./fingerprints { fingerprints }
 import ./loops
 import ./memory { Memory }
 import ./report { report }
-import ./review { review, unused }
+import ./review { BadPlace, keys_at, review, unused }
 import ./syntax { Build, Go, SkippedFile, Source }
 
 // Reports which loops over maps in a Go package depend on the order of the entries. Exits with 0 if
 // all are harmless or accepted, 1 if any isn't, and 2 if the package can't be checked.
 data Options {
-  package: cli.File,    // the package's folder
-  system: Text?,        // check it as Go builds it for this system, and not for this machine's
-  tags: Text?,          // set build tags, as Go's -tags does
-  reviewed: cli.File?,  // the file that lists the loops that you've accepted
+  package: cli.File,      // the package's folder
+  system: Text?,          // check it as Go builds it for this system, and not for this machine's
+  tags: Text?,            // set build tags, as Go's -tags does
+  reviewed: cli.File?,    // the file that lists the loops that you've accepted
+  accept: Text?,          // add the loops at this place in the report to LIST
+  because: cli.AnyText?,  // why they're safe
 }
+  where accept is none or (reviewed is not none and because is not none),
+    "--accept needs --reviewed and --because",
+    because is none or accept is not none, "--because needs --accept",
+    because is none or is_reason(because?.text() else ""),
+    "--because needs a reason that isn't blank and has no line break"
 
 Options is cli.Cli {
   package as "PACKAGE",
   system as "--system OS/ARCH",
   tags as "--tags A,B",
-  reviewed as "--reviewed LIST"
+  reviewed as "--reviewed LIST",
+  accept as "--accept FILE:LINE",
+  because as "--because REASON"
 }
+
+data Request { place: Text, reason: Text }
 
 type NoSources {}
 type UnnamedBuild { left_out: List<Text> }
@@ -76,7 +88,19 @@ fn read_acceptances(list: Path) -> List<Acceptance> {
   acceptances.parse(io.read(list)).filter_map(line => line)
 }
 
-fn run(folder: Path, build: Build, list: Path?) -> u8 {
+// Returns all the acceptances that the list now has.
+fn save_acceptances(list: Path, keys: [LoopKey], reason: Str) -> List<Acceptance> {
+  var lines = List<Acceptance?>()
+  io.update(list, contents => {
+    lines = acceptances.parse(contents else [])
+    for key in keys { lines = with_acceptance(lines, Acceptance { key, reason }) }
+    acceptances.format(lines).into_bytes()
+  })
+
+  lines.filter_map(line => line)
+}
+
+fn run(folder: Path, build: Build, list: Path?, request: Request?) -> u8 {
   // It prints the report of the package that it read, and the exit code agrees with that.
   claim if succeeds {
     any Go.read(_, _, _) returned package {
@@ -111,7 +135,11 @@ fn run(folder: Path, build: Build, list: Path?) -> u8 {
   var prints: List<Text?> = List.filled(checked.size, none), accepted = List<Acceptance>()
   if list is some(path) {
     prints = fingerprints(checked, Go.outline(sources, build, goroot))
-    accepted = read_acceptances(path)
+    accepted = match request {
+      none => read_acceptances(path)
+      some(Request { place, reason }) =>
+        save_acceptances(path, keys_at(place, checked, prints), reason)
+    }
   }
 
   entries = review(checked, prints, accepted)
@@ -124,13 +152,18 @@ fn run(folder: Path, build: Build, list: Path?) -> u8 {
 }
 
 fn main() -> u8 {
-  claim every run(_, _, _) returned code { result == code }
+  claim every run(_, _, _, _) returned code { result == code }
   claim if run failed _ { result == 2 }
   claim after cli.read<Options>(_, _, _, _, _) returned _ { run called }
 
   options = cli.read<Options>("replay-order") catch e { return cli.report(e) }
   build = Build { system: options.system, tags: options.tags }
-  run(options.package.path(), build, options.reviewed?.path()) catch e {
+  request: Request? = match (options.accept, options.because) {
+    (some(place), some(reason)) => Request { place, reason: reason.text() }
+    else => none
+  }
+
+  run(options.package.path(), build, options.reviewed?.path(), request) catch e {
     io.report(2, match e {
       syntax.Rejected(rejected) => "replay-order: {system.unquoted_line(rejected.message)}"
       NoSources(_) => "replay-order: {options.package} has no Go files"
@@ -139,6 +172,7 @@ fn main() -> u8 {
         list = options.reviewed else panic("only a list has lines")
         "replay-order: {list}: line {bad.number} is neither blank nor an acceptance"
       }
+      BadPlace(bad) => "replay-order: {system.unquoted_line(bad.message())}"
       io.Error(problem) => "replay-order: {problem}"
       settings.Invalid(problem) => "replay-order: {problem}"
     })

@@ -458,3 +458,130 @@ test "a list that's missing, or has a conflict marker, is refused" with scenario
       == refusal("reviewed.txt: line 3 is neither blank nor an acceptance")
   })
 }
+
+fn accept(place: Str, reason: Str = "Read it") -> Text {
+  "--reviewed reviewed.txt --accept '{place}' --because '{reason}'"
+}
+
+const boost = """
+  package game
+
+  type Effect interface\{ Tick() }
+
+  type Boost struct\{ left int }
+
+  func (b *Boost) Tick() \{ b.left-- }
+
+  """
+
+const step = """
+
+  func Step(effects map[string]Effect) \{
+  \tfor _, e := range effects \{
+  \t\te.Tick()
+  \t}
+  }
+
+  """
+
+const pace = """
+  package game
+
+  func Pace(speeds map[string]float64) (x float64) \{
+  \tfor name, v := range speeds \{
+  \t\tif name == "captain" \{
+  \t\t\tx = v
+  \t\t} else \{
+  \t\t\tx += v
+  \t\t}
+  \t}
+  \treturn x
+  }
+
+  """
+
+test "a refusal prints no report, and leaves the list as it was" with scenarios {
+  before: Text? = each(none, "\r\n{catcher_print} Catcher: Only one is near")
+  mixed = "package game; func f(m map[int]float64, say func(), x float64) "
+    + "\{ for range m \{ say() }; for _, v := range m \{ x += v } }"
+  files: List<(Str, Str)> = [
+    ("score.go", score),
+    ("catch.go", catcher),
+    ("pace.go", pace),
+    ("mixed.go", mixed),
+    ("tool.go", "//go:build ignore\n{catcher}"),
+  ]
+  (both, one_line) =
+    ("--accept needs --reviewed and --because", "isn't blank and has no line break")
+  no_loop = "this build has no loop over a map there"
+  cases: List<(Text, Text)> = [
+    ("--accept catch.go:4", both),
+    ("--accept catch.go:4 --because Fine", both),
+    ("--accept catch.go:4 --reviewed reviewed.txt", both),
+    ("--because Fine", "--because needs --accept"),
+    ("--because Fine --reviewed reviewed.txt", "--because needs --accept"),
+    (accept("catch.go:4", ""), one_line),
+    (accept("catch.go:4", " \t\u{a0}"), one_line),
+    (accept("catch.go:4", "One\nTwo"), one_line),
+    (accept("catch.go:4", "One\r"), one_line),
+    (accept("catch.go:4", "One\u{2028}Two"), one_line),
+    (accept("catch.go:5"), "\"catch.go:5\": {no_loop}"),
+    (accept("catch.go"), "\"catch.go\": {no_loop}"),
+    (accept("game/catch.go:4"), "\"game/catch.go:4\": {no_loop}"),
+    (accept("tool.go:5"), "\"tool.go:5\": {no_loop}"),
+    (accept("score.go:4"), "\"score.go:4\": what's there is harmless already"),
+    (accept("pace.go:4", "There is only one captain"), "\"pace.go:4\": a floating-point total"),
+    (accept("mixed.go:1"), "\"mixed.go:1\": a floating-point total"),
+  ]
+  scenarios.run(main, autostart: false, () => {
+    if before is some(list) { scenarios.write_file("reviewed.txt", list) }
+    for (options, message) in cases {
+      outcome = run_on(files, options)
+      expect outcome is CommandResult { exit_code: 2, stdout: "", .. }
+      expect outcome.stderr.contains(message)
+      expect scenarios.read_file("reviewed.txt") == before
+    }
+
+    scenarios.write_file("reviewed.txt", "\n=======\n")
+    expect run_on([], accept("catch.go:4")) == CommandResult {
+      exit_code: 2,
+      stderr: warning("tool.go")
+        + "replay-order: reviewed.txt: line 2 is neither blank nor an acceptance\n",
+    }
+
+    expect scenarios.read_file("reviewed.txt") == "\n=======\n"
+  })
+}
+
+test "accepting again replaces the reason, and keeps another build's acceptance" with scenarios {
+  other = "{"0".repeat(32)} Phone: For Android\n\n"
+  scenarios.run(main, autostart: false, () => {
+    scenarios.write_file("reviewed.txt", other)
+    first = run_on([("score.go", score), ("catch.go", catcher)], accept("catch.go:4", "-x: first"))
+    expect first.stdout.contains("  reason: -x: first\n")
+    expect run_on([], accept("catch.go:4", "Only one is near"))
+      == CommandResult { stdout: accepted_catcher, stderr: lapsed("Phone", "For Android") }
+    expect scenarios.read_file("reviewed.txt")
+      == "{other}{catcher_print} Catcher: Only one is near\n"
+  })
+}
+
+fn write_two_loops() {
+  scenarios.write_file("game/field.go", boost + step)
+  scenarios.write_file("game/catch.go", catcher)
+}
+
+test "two people can accept at once" with scenarios {
+  scenarios.run(main, autostart: false, () => {
+    write_two_loops()
+    scenarios.check_concurrent("{accept("field.go:10")} game", "{accept("catch.go:4")} game")
+  })
+}
+
+test "the list is saved whole or not at all" with scenarios {
+  scenarios.run(main, autostart: false, () => {
+    write_two_loops()
+    _ = run_on([], accept("field.go:10"))
+    scenarios.check_all_or_nothing("{accept("catch.go:4")} game")
+  })
+}

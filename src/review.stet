@@ -21,7 +21,30 @@ fn key_of(found: Loop, fingerprint: Text?) -> LoopKey? {
   LoopKey { fingerprint: try fingerprint, function: found.function }
 }
 
-// Each loop has its fingerprint at the same position.
+pub table Problem | explanation: Str {
+  no_loop         | "this build has no loop over a map there"
+  only_harmless   | "what's there is harmless already"
+  float_total     | "a floating-point total is never accepted"
+}
+
+pub data BadPlace { place: Text, problem: Problem }
+
+pub fn BadPlace.message(self) -> Text { "can't accept \"{@place}\": {@problem.explanation}" }
+
+// Returns what to accept at FILE:LINE. Here and below, each loop has its fingerprint's position.
+pub fn keys_at(place: Str, loops: [Loop], fingerprints: [Text?]) -> List<LoopKey> {
+  var keys = List<LoopKey>(), problem = Problem.no_loop
+  for at, found in loops {
+    if "{found.file}:{found.line}" != place { continue }
+    if has_float_total(found) { fail BadPlace { place, problem: :float_total } }
+    if key_of(found, fingerprints[at]) is some(key) { keys.push(key) }
+    problem = :only_harmless
+  }
+
+  if keys.is_empty() { fail BadPlace { place, problem } }
+  keys
+}
+
 pub fn review(loops: [Loop], fingerprints: [Text?], list: [Acceptance]) -> List<Entry> {
   var by_key = Map<LoopKey, Acceptance>()
   for acceptance in list { by_key[acceptance.key] = acceptance }
