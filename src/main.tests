@@ -585,3 +585,218 @@ test "the list is saved whole or not at all" with scenarios {
     scenarios.check_all_or_nothing("{accept("catch.go:4")} game")
   })
 }
+
+const moved_step = """
+  package game
+
+  // Step moves every effect on.
+  func Step(effects map[string]Effect) \{
+  \t// One ball at a time.
+  \tfor _, e := range effects \{ e.Tick() }
+  }
+
+  """
+
+const names_function = """
+
+  func names(runs map[string]int) (ns []string) \{
+  \tfor n := range runs \{
+  \t\tns = append(ns, n)
+  \t}
+  \treturn ns
+  }
+
+  """
+
+test "an acceptance outlasts a move, and not a change to what the loop does" with scenarios {
+  (ticks, sorts) = ("Each effect only changes itself", "Every caller sorts the list")
+  reviewed = "--reviewed reviewed.txt"
+  scenarios.run(main, autostart: false, () => {
+    scenarios.write_file("game/score.go", score.replace("game\n", "game\n{names_function}"))
+    expect run_on([("field.go", boost + step)], accept("field.go:10", ticks)) == CommandResult {
+      exit_code: 1,
+      stdout: """
+        score.go:4: depends on order, carried out by ns (over runs, in names)
+          line 5, collecting: ns is in the order of the entries, and may be used before a sort
+
+        field.go:10: accepted: unknown (over effects, in Step)
+          line 11, unknown effect: it calls e.Tick, which could be any function
+          reason: Each effect only changes itself
+
+        score.go:11: harmless (over runs, in Total)
+          line 12, counting: n is a whole-number total or a flag
+
+        3 loops over maps: 1 order-dependent, 0 unknown, 1 harmless, 1 accepted
+
+        """,
+    }
+
+    expect run_on([], accept("score.go:4", sorts)) == CommandResult {
+      stdout: """
+        field.go:10: accepted: unknown (over effects, in Step)
+          line 11, unknown effect: it calls e.Tick, which could be any function
+          reason: Each effect only changes itself
+        score.go:4: accepted: depends on order, carried out by ns (over runs, in names)
+          line 5, collecting: ns is in the order of the entries, and may be used before a sort
+          reason: Every caller sorts the list
+
+        score.go:11: harmless (over runs, in Total)
+          line 12, counting: n is a whole-number total or a flag
+
+        3 loops over maps: 0 order-dependent, 0 unknown, 1 harmless, 2 accepted
+
+        """,
+    }
+
+    saved = scenarios.read_file("reviewed.txt") else panic("it was saved")
+    expect saved.lines().map(line => line.cut(' ').1) == ["Step: {ticks}", "names: {sorts}"]
+
+    doubled = score.replace("n += r", "n += 2 * r") + names_function
+    moved: List<(Str, Str)> = [("field.go", boost), ("step.go", moved_step), ("score.go", doubled)]
+    expect run_on(moved, reviewed) == CommandResult {
+      stdout: """
+        score.go:11: accepted: depends on order, carried out by ns (over runs, in names)
+          line 12, collecting: ns is in the order of the entries, and may be used before a sort
+          reason: Every caller sorts the list
+        step.go:6: accepted: unknown (over effects, in Step)
+          line 6, unknown effect: it calls e.Tick, which could be any function
+          reason: Each effect only changes itself
+
+        score.go:4: harmless (over runs, in Total)
+          line 5, counting: n is a whole-number total or a flag
+
+        3 loops over maps: 0 order-dependent, 0 unknown, 1 harmless, 2 accepted
+
+        """,
+    }
+
+    leaky = boost.replace("func (b", "var last *Boost\n\nfunc (b").replace("--", "--; last = b")
+    expect run_on([("field.go", leaky)], reviewed) == CommandResult {
+      exit_code: 1,
+      stdout: """
+        step.go:6: unknown (over effects, in Step)
+          line 6, unknown effect: it calls e.Tick, which could be any function
+
+        score.go:11: accepted: depends on order, carried out by ns (over runs, in names)
+          line 12, collecting: ns is in the order of the entries, and may be used before a sort
+          reason: Every caller sorts the list
+
+        score.go:4: harmless (over runs, in Total)
+          line 5, counting: n is a whole-number total or a flag
+
+        3 loops over maps: 0 order-dependent, 1 unknown, 1 harmless, 1 accepted
+
+        """,
+      stderr: lapsed("Step", ticks),
+    }
+
+    cut_short = doubled.replace("ns, n)\n", "ns, n)\n\t\tif runs[n] > 100 \{\n\t\t\tbreak\n\t\t}\n")
+    expect run_on([("field.go", boost), ("score.go", cut_short)], reviewed) == CommandResult {
+      exit_code: 1,
+      stdout: """
+        score.go:11: depends on order, carried out by ns (over runs, in names)
+          line 12, collecting: ns is in the order of the entries, and may be used before a sort
+
+        step.go:6: accepted: unknown (over effects, in Step)
+          line 6, unknown effect: it calls e.Tick, which could be any function
+          reason: Each effect only changes itself
+
+        score.go:4: harmless (over runs, in Total)
+          line 5, counting: n is a whole-number total or a flag
+
+        3 loops over maps: 1 order-dependent, 0 unknown, 1 harmless, 1 accepted
+
+        """,
+      stderr: lapsed("names", sorts),
+    }
+
+    expect scenarios.read_file("reviewed.txt") == saved
+  })
+}
+
+test "a nested loop needs its own acceptance" with scenarios {
+  source = """
+    package game
+
+    func Announce(teams map[string]map[string]int, say func(string)) \{
+    \tfor _, team := range teams \{
+    \t\tfor name := range team \{
+    \t\t\tsay(name)
+    \t\t}
+    \t}
+    }
+
+    """
+  scenarios.run(main, autostart: false, () => {
+    expect run_on([("say.go", source)], accept("say.go:4", "Only commentary")) == CommandResult {
+      exit_code: 1,
+      stdout: """
+        say.go:5: unknown (over team, in Announce)
+          line 6, unknown effect: it calls say, which could be any function
+
+        say.go:4: accepted: unknown (over teams, in Announce)
+          line 6, unknown effect: it calls say, which could be any function
+          reason: Only commentary
+
+        2 loops over maps: 0 order-dependent, 1 unknown, 0 harmless, 1 accepted
+
+        """,
+    }
+  })
+}
+
+fn headings(outcome: CommandResult) -> List<Text> {
+  outcome.stdout.lines().filter(line => line.contains(".go:")).map(line => line.cut_text(" (").0)
+}
+
+test "each loop on a line is accepted, and only those, however they're laid out later"
+    with scenarios {
+  source = "package game; func f(m map[int]int, say func()) \{"
+    + "for range m \{ say() }|for range m \{}|for range m \{ say() }\nfor range m \{ say() } }"
+  scenarios.run(main, autostart: false, () => {
+    _ = run_on([("a.go", source.replace("|", ";"))], accept("a.go:1"))
+    expect headings(run_on([("a.go", source.replace("|", "\n"))], "--reviewed reviewed.txt")) == [
+      "a.go:4: unknown",
+      "a.go:1: accepted: unknown",
+      "a.go:3: accepted: unknown",
+      "a.go:2: harmless",
+    ]
+    one_line = source.replace("|", ";").replace("\n", ";")
+    expect headings(run_on([("a.go", one_line)], "--reviewed reviewed.txt")) == [
+      "a.go:1: unknown",
+      "a.go:1: accepted: unknown",
+      "a.go:1: accepted: unknown",
+      "a.go:1: harmless",
+    ]
+  })
+}
+
+test "an acceptance lapses if a total turns to floats, though the entry is the same"
+    with scenarios {
+  scenarios.run(main, autostart: false, () => {
+    scenarios.write_file("game/pace.go", pace.replace("float64", "Speed"))
+    whole = run_on([("type.go", "package game; type Speed int")], accept("pace.go:4"))
+    expect whole.exit_code == 0
+    floats = run_on([("type.go", "package game; type Speed float64")], "--reviewed reviewed.txt")
+    expect floats.exit_code == 1 and floats.stderr == lapsed("Pace", "Read it")
+    expect floats.stdout.lines()[..2] == whole.stdout.replace("accepted: ", "").lines()[..2]
+  })
+}
+
+test "a build whose helper differs needs its own acceptance, in the same list" with scenarios {
+  files: List<(Str, Str)> = [
+    (
+      "a.go",
+      "package game; var say func(); func f(m map[int]int) \{ for range m \{ say() }; done() }",
+    ),
+    ("b.go", "//go:build !demo\npackage game; func done() \{}"),
+    ("c.go", "//go:build demo\npackage game; func done() \{ say() }"),
+  ]
+  scenarios.run(main, autostart: false, () => {
+    expect run_on(files, "--tags '' {accept("a.go:1")}").exit_code == 0
+    expect run_on([], "--system ios/arm64 --reviewed reviewed.txt").exit_code == 0
+    expect run_on([], "--tags demo --reviewed reviewed.txt").exit_code == 1
+    expect run_on([], "--tags demo {accept("a.go:1")}").exit_code == 0
+    expect run_on([], "--tags '' --reviewed reviewed.txt").exit_code == 0
+  })
+}
