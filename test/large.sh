@@ -19,3 +19,12 @@ status=0
 test "$status" = 1
 test "$(tail -n 1 report.txt)" = '10,000 loops over maps: 5,000 order-dependent, 0 unknown, 5,000 harmless'
 test "$(grep -c 'carried out by who (' report.txt)" = 5000
+
+# One loop is accepted, beside 10,000 acceptances that hold for none.
+awk 'BEGIN { for (i = 0; i < 10000; i++) printf "%032d Game.over%d: For another build\n", i, i }' > list.txt
+place=$(head -n 1 report.txt | cut -d : -f 1,2)
+status=0
+"$PROGRAM" --reviewed list.txt --accept "$place" --because Read game > report.txt 2> warnings.txt || status=$?
+test "$status" = 1
+test "$(tail -n 1 report.txt)" = '10,000 loops over maps: 4,999 order-dependent, 0 unknown, 5,000 harmless, 1 accepted'
+test "$(wc -l < list.txt) $(wc -l < warnings.txt)" = '10001 10000'
