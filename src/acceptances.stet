@@ -48,6 +48,11 @@ pub fn format(lines: [Acceptance?]) -> Text {
 
 // It takes the place of any for the same loop, and otherwise goes at the end.
 pub fn with_acceptance(lines: [Acceptance?], added: Acceptance) -> List<Acceptance?> {
+  claim every acceptance: Acceptance {
+    result.has(acceptance)
+      == if acceptance.key == added.key { acceptance == added } else { lines.has(acceptance) }
+  }
+
   at = lines.find_where(line => line?.key == added.key) else lines.size
   lines[..at] + [added] + lines[at..].filter(line => line?.key != added.key)
 }

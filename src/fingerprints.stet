@@ -48,10 +48,25 @@ fn code_digest(outline: [Piece], declaration: PieceId) -> Text {
   codec.hex(hash.digest())
 }
 
+spec fn has_links(found: [PieceId], outline: [Piece], id: PieceId) -> Bool {
+  outline.get(id) is some(piece) and every link in piece.links { found.has(link) }
+}
+
 fn reached(outline: [Piece], start: PieceId) -> List<PieceId> {
+  // Nothing that can be run is left out, however many links away it is.
+  claim result.has(start) and every id in result { has_links(result, outline, id) }
+
   var found: List<PieceId> = [start], seen = Set.of([start]), at = 0
   while at < found.size {
-    for link in outline[found[at]].links {
+    invariant found.has(start) and every id in seen { found.has(id) }
+    invariant 0 <= at <= found.size and every id in found[..at] { has_links(found, outline, id) }
+
+    links = outline[found[at]].links
+    spec before = found
+    for done, link in links {
+      invariant found.starts_with(before) and every id in seen { found.has(id) }
+      invariant every id in links[..done] { found.has(id) }
+
       if seen.add(link) { found.push(link) }
     }
 

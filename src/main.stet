@@ -6,6 +6,7 @@ import io
 import settings
 import system
 import ./acceptances { Acceptance, BadLine, LoopKey, is_reason, with_acceptance }
+import ./findings { verdict }
 import ./fingerprints { fingerprints }
 import ./loops
 import ./memory { Memory }
@@ -114,6 +115,22 @@ fn run(folder: Path, build: Build, list: Path?, request: Request?) -> u8 {
       }
     }
   }
+
+  // With no list, only harmless loops pass. With any list, a floating-point total doesn't.
+  claim if succeeds {
+    any loops.check(_) returned checked {
+      is_harmless = checked.all(found => verdict(found.findings) == :harmless)
+      has_total = checked.any(found => found.findings.any(its => its.reason == :float_total))
+      (not is_harmless or result == 0)
+        and (not has_total or result == 1)
+        and (is_harmless or list is not none or result == 1)
+    }
+  }
+
+  // Only --accept writes, and only to the list.
+  claim never uses files except [files.read, io.update]
+  claim before io.update(path, _, _, _) { list == path and request is not none }
+  claim io.update.calls.size <= 1
 
   // Unless the build is named, a package is only read if all that's left out is marked ignore.
   claim before Go.read(sources_read, build_read, _) {

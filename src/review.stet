@@ -45,12 +45,42 @@ pub fn keys_at(place: Str, loops: [Loop], fingerprints: [Text?]) -> List<LoopKey
   keys
 }
 
+// The loop isn't harmless, has no floating-point total, and is the one that the key names.
+spec fn can_accept(key: LoopKey, found: Loop, fingerprint: Text?) -> Bool {
+  fingerprint == key.fingerprint
+    and found.function == key.function
+    and found.findings.any(finding => finding.reason.verdict != :harmless)
+    and found.findings.all(finding => finding.reason != :float_total)
+}
+
+spec fn is_reviewed(entry: Entry, fingerprint: Text?, list: [Acceptance]) -> Bool {
+  match entry.acceptance {
+    some(given) => list.has(given) and can_accept(given.key, entry.found, fingerprint)
+    none => every listed in list { not can_accept(listed.key, entry.found, fingerprint) }
+  }
+}
+
 pub fn review(loops: [Loop], fingerprints: [Text?], list: [Acceptance]) -> List<Entry> {
+  // No loop is lost or changed, and each is accepted just when the list has its fingerprint.
+  claim result.size == loops.size and every at, entry in result {
+    identical(entry.found, loops[at]) and is_reviewed(entry, fingerprints.get(at) else none, list)
+  }
+
   var by_key = Map<LoopKey, Acceptance>()
-  for acceptance in list { by_key[acceptance.key] = acceptance }
+  for at, acceptance in list {
+    invariant every key, given in by_key { given.key == key and list.has(given) }
+    invariant every done in list[..at] { by_key.has(done.key) }
+
+    by_key[acceptance.key] = acceptance
+  }
 
   var entries = List<Entry>()
   for at, found in loops {
+    invariant entries.size == at and every done, entry in entries {
+      identical(entry.found, loops[done])
+        and is_reviewed(entry, fingerprints.get(done) else none, list)
+    }
+
     acceptance = if key_of(found, fingerprints[at]) is some(key) { by_key.get(key) } else { none }
     entries.push(Entry { found, acceptance })
   }
