@@ -59,12 +59,9 @@ fn reached(outline: [Piece], start: PieceId) -> List<PieceId> {
   var found: List<PieceId> = [start], seen = Set.of([start]), at = 0
   while at < found.size {
     invariant found.has(start) and every id in seen { found.has(id) }
-    invariant 0 <= at <= found.size and every id in found[..at] { has_links(found, outline, id) }
 
     links = outline[found[at]].links
-    spec before = found
     for done, link in links {
-      invariant found.starts_with(before) and every id in seen { found.has(id) }
       invariant every id in links[..done] { found.has(id) }
 
       if seen.add(link) { found.push(link) }

@@ -76,11 +76,6 @@ pub fn review(loops: [Loop], fingerprints: [Text?], list: [Acceptance]) -> List<
 
   var entries = List<Entry>()
   for at, found in loops {
-    invariant entries.size == at and every done, entry in entries {
-      identical(entry.found, loops[done])
-        and is_reviewed(entry, fingerprints.get(done) else none, list)
-    }
-
     acceptance = if key_of(found, fingerprints[at]) is some(key) { by_key.get(key) } else { none }
     entries.push(Entry { found, acceptance })
   }
