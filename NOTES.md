@@ -125,5 +125,6 @@ How long an acceptance holds:
 - The standard library reaches the exported methods of what it's given, and of all that's inside that.
   go/checked/given.go narrows that for fmt, sort and some others. A call into a package that it doesn't
   list reaches every exported method. A function value that takes `any` counts as the library's.
-- A move can lapse an acceptance by changing the loop's entry. The entry of a loop that calls into a
-  cycle depends on which loop was checked first, and types of one name are told apart by their order.
+- A move or a new layout lapses an acceptance in the rare cases where it changes the loop's entry. The
+  entry of a loop that calls into a cycle depends on which loop was checked first, types of one name
+  are told apart by their order, and what's on the loop's own line may count as coming before it.
