@@ -1,15 +1,13 @@
 # Notes
 
 ## Open questions about the spec
-- **Is `p.x += speed[k]` a floating-point total, in a loop over `k, p`?** We say no, so it can be
-  accepted. It's a total only if two keys hold one pointer, which the checker can't tell and a person
-  can. Nor does the checker find a total that goes through a temporary, a struct (`at = at.Add(v)`) or
-  a call that it doesn't follow.
-- **Is `var tick = func() {…}` one of the package's functions?** We say no: it's a variable, so a change
-  to it goes unnoticed, like one to a function that's passed in.
-- **Which of two identical declarations was accepted?** Two `func init()` can be alike in every way, and
-  either may move. Each needs its own acceptance, and they're told apart by their order in the report.
-  So if the first is deleted, the second takes its place.
+- **May a loop log an `error`, or any other interface?** We say no: it's unknown, though the ticket
+  names no exception. Logging it calls a method that could do anything, and rule 2 comes first. So is a
+  loop that logs a value whose `String` method changes something, or whose package may send the log to
+  its own code.
+- **Is a log line between a loop and its sort a use of the list?** If the loop doesn't log, it has to
+  be reported as it was, so the line counts as an unknown call does, and a list in a field is flagged.
+  If the loop logs, the line is a use only if it shows the list. We'd rather have that for both.
 
 ## Rules that must always hold
 1. A loop that's called harmless gives the same outcome in every order.
@@ -28,6 +26,9 @@
 11. LIST never hides a loop, and never changes its verdict or what's named as carrying the difference
     out.
 12. Only `--accept` writes. It writes only LIST, whole or not at all, and keeps every other acceptance.
+13. A loop that's flagged for something besides logging stays flagged, with the same carriers.
+14. That logging is allowed changes nothing for a loop that doesn't log: neither its entry nor its
+    fingerprint.
 
 ## Other rules
 What "harmless" takes for granted:
@@ -36,6 +37,7 @@ What "harmless" takes for granted:
 - Fields aren't filled in by reflection with a map or a slice that something else holds.
 - Nothing looks at the spare capacity behind a collected list, and a counter that indexes one
   doesn't overflow.
+- The game never reads its log back, and no other package sends the log to code that changes the game.
 
 What's checked:
 - A self-contained package is one folder that imports only Go's standard library, and whose variables
@@ -65,13 +67,16 @@ How loops are judged:
   address or captures it, and also stores any reference.
 - `p.x += p.speed`, done once to each entry's own float, isn't a floating-point total. A float that
   several entries add to is.
+- `p.x += speed[k]`, in a loop over `k, p`, isn't a floating-point total, so it can be accepted. Nor does
+  the checker find a total that goes through a temporary, a struct (`at = at.Add(v)`) or a call that it
+  doesn't follow.
 - A sorted list of floats is flagged, since 0 and -0 tie but print and divide differently. For the
   same reason, `if x < best { best = x }` on floats is flagged, and `best = min(best, x)` isn't.
 - A loop that both depends on order and has an unknown effect is listed as depending on order.
 - A variable that's declared outside the loop counts as seen afterwards, even if nothing reads it.
 - Calls to the package's own functions are followed. These are unknown: calls through a function
   value or an interface, functions that call each other in a cycle, `go`, `defer`, `goto`, `panic`,
-  channels, printing, and any library function that src/library.stet doesn't list.
+  channels, printing other than logging, and any library function that src/library.stet doesn't list.
 - Two maps, slices or pointers of one type may be the same, unless they're seen to be made
   separately. A loop that's harmless only if they differ is unknown.
 - A generator is the iteration's own only if it's made there in one expression, such as
@@ -83,7 +88,7 @@ How loops are judged:
   is taken to differ from call to call.
 - A winner may be compared through a pointer, as in `p.runs > star.runs`, only if that can't point
   to memory that an iteration made.
-- A loop may end early only if it changes nothing else, and ends the same way for every entry.
+- A loop may end early only if it changes nothing but the log, and ends the same way for every entry.
 - A winner's ties are settled by comparing the key. Mark "none yet" with a flag, since a test such
   as `who == ""` is flagged. A flag beside a float that's compared by `<` is flagged for NaN.
 - `len(xs)` is a use of a list. Appending more isn't, and nor is sorting another list. An unknown
@@ -96,6 +101,23 @@ How loops are judged:
   to go through `cmp.Compare`.
 - A comparison isn't understood if it goes by `a - b`, if it calls a generic function twice and ranks
   by what that works out (`N(a.runs)`), or if it has over 100,000 terms once it's all written out.
+
+Logging:
+- A statement that only reads and logs may stand anywhere, even among a winner's assignments, between
+  `found = true` and `break`, or between `xs[i] = k` and `i++`.
+- Logging a value reads all that it holds in slices and maps, and what it points to. As in fmt, a
+  pointer inside it isn't followed. Such a read is reported only if nothing else flags the loop.
+- Whatever the verb, logging a value counts as calling every `String`, `Error`, `GoString` and `Format`
+  method of it and of what it holds. The package's own may only read and log. The library's are unknown,
+  apart from package time's.
+- A helper's `any` or `...any` parameter is judged by what each call passes, if the helper does nothing
+  with it but log it or hand it to another such helper.
+- The log may be sent to an `*os.File`, to `io.Discard`, or to an `io.MultiWriter` of those that's
+  written in the call. Any other `SetOutput` that may be the standard logger's, and any
+  `slog.SetDefault`, makes all of the package's logging unknown.
+- `log.Print` is logging only where it's called by name. As a function value it's unknown.
+- A sort's comparison that logs isn't understood.
+- Logging a map or a slice counts as handing it on, so it may then be the same as another of its type.
 
 What's named as carrying the difference out:
 - All that a difference can reach within the loop, which may be more than really differs. If the
@@ -121,6 +143,12 @@ How long an acceptance holds:
   math/rand to math/rand/v2.
 - A change to a type, a constant or a variable that's declared elsewhere is noticed only if it changes
   the loop's entry, or which functions are reached.
+- `var tick = func() {…}` is a variable, and not one of the package's functions, so a change to it goes
+  unnoticed.
+- Two identical declarations, such as two `func init()`, each need an acceptance, and are told apart by
+  their order in the report. If the first is deleted, the second takes its place.
+- A flagged loop that logs has the logging line in its entry, so an acceptance from before there was
+  such a line has lapsed.
 - A call through an interface or a type parameter reaches each method with that name and signature.
 - The standard library reaches the exported methods of what it's given, and of all that's inside that.
   go/checked/given.go narrows that for fmt, sort and some others. A call into a package that it doesn't
