@@ -56,6 +56,7 @@ pub type Deed =
   | access(Access)
   | exit(List<Action>?)  // How it ends the loop, or none if that differs from entry to entry.
   | draw                 // It draws from a random generator that other iterations use too.
+  | log                  // It writes to the log.
   | unknown(Text)
 
 pub data Effect {

@@ -12,6 +12,7 @@ pub table Class | label: Str {
   choosing      | "choosing a winner"
   drawing       | "drawing random numbers"
   updating      | "updating"
+  logging       | "logging"
   unknown       | "unknown effect"
 }
 
@@ -25,6 +26,7 @@ pub table Reason   | verdict: Verdict | explanation: Str {
   removal          | :harmless        | "NAME only has entries deleted"
   own_entry        | :harmless        | "NAME is only changed in each entry's own place"
   same_exit        | :harmless        | "NAME is the same, whichever entry ends the loop"
+  logging          | :harmless        | "it writes to the log"
   float_total      | :depends         | "NAME is a floating-point total, which rounds differently in each order"
   joined_text      | :depends         | "NAME is joined together in the order of the entries"
   unsorted_list    | :depends         | "NAME is in the order of the entries, and may be used before a sort"

@@ -269,7 +269,7 @@ test "a method that the library may call is reached" {
     "var x any; fmt.Println(x)",
     "show := fmt.Println; show(p)",
     "var show func(string, ...any); show(\"\", 1, p)",
-    "var log interface\{ Print(any) }; log.Print(p)",
+    "var out interface\{ Print(any) }; out.Print(p)",
     "var show func(fmt.Stringer); show(p)",
     "_ = reflect.TypeOf(0)",
     "panic(p)",

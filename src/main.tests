@@ -800,3 +800,239 @@ test "a build whose helper differs needs its own acceptance, in the same list" w
     expect run_on([], "--tags '' --reviewed reviewed.txt").exit_code == 0
   })
 }
+
+test "a loop that logs and adds up runs is harmless" with scenarios {
+  source = """
+    package game
+
+    import "log"
+
+    func Total(runs map[string]int) int \{
+    \ttotal := 0
+    \tfor name, n := range runs \{
+    \t\tlog.Printf("%s scored %d", name, n)
+    \t\ttotal += n
+    \t}
+    \treturn total
+    }
+
+    """
+  scenarios.run(main, autostart: false, () => {
+    expect run_on([("a.go", source)]) == CommandResult {
+      stdout: """
+        a.go:7: harmless (over runs, in Total)
+          line 9, counting: total is a whole-number total or a flag
+          line 8, logging: it writes to the log
+
+        1 loop over maps: 0 order-dependent, 0 unknown, 1 harmless
+
+        """,
+    }
+  })
+}
+
+test "there's one line for logging, which comes last and is for the first call" with scenarios {
+  source = """
+    package game
+
+    import (
+    \tdebug "log"
+    \t"sort"
+    )
+
+    func trace(name string) \{ debug.Println("saw", name) }
+
+    func Names(runs map[string]int) []string \{
+    \tvar names []string
+    \tfor name, n := range runs \{
+    \t\ttrace(name)
+    \t\tnames = append(names, name)
+    \t\tdebug.Print(n)
+    \t}
+    \tsort.Strings(names)
+    \treturn names
+    }
+
+    func Dump(runs map[string]int) \{
+    \tfor name, n := range runs \{
+    \t\tdebug.Print(name)
+    \t\tdebug.Printf("%d", n)
+    \t}
+    }
+
+    """
+  scenarios.run(main, autostart: false, () => {
+    expect run_on([("a.go", source)]) == CommandResult {
+      stdout: """
+        a.go:12: harmless (over runs, in Names)
+          line 14, collecting: names is fully sorted before any other use
+          line 13 (in trace), logging: it writes to the log
+        a.go:22: harmless (over runs, in Dump)
+          line 23, logging: it writes to the log
+
+        2 loops over maps: 0 order-dependent, 0 unknown, 2 harmless
+
+        """,
+    }
+  })
+}
+
+test "a loop may log and then end early" with scenarios {
+  source = """
+    package game
+
+    import "log"
+
+    func Valid(runs map[string]int) bool \{
+    \tfor name, n := range runs \{
+    \t\tif n < 0 \{
+    \t\t\tlog.Printf("%s has %d runs", name, n)
+    \t\t\treturn false
+    \t\t}
+    \t}
+    \treturn true
+    }
+
+    """
+  scenarios.run(main, autostart: false, () => {
+    expect run_on([("a.go", source)]) == CommandResult {
+      stdout: """
+        a.go:6: harmless (over runs, in Valid)
+          line 9, choosing a winner: the result is the same, whichever entry ends the loop
+          line 8, logging: it writes to the log
+
+        1 loop over maps: 0 order-dependent, 0 unknown, 1 harmless
+
+        """,
+    }
+  })
+}
+
+test "a loop that logs is still flagged for what else it does" with scenarios {
+  source = """
+    package game
+
+    import "log"
+
+    func Spin(spin map[string]float64) (total float64) \{
+    \tfor name, s := range spin \{
+    \t\tlog.Println(name, s)
+    \t\ttotal += s
+    \t}
+    \treturn total
+    }
+
+    func Catcher(gap map[string]int) string \{
+    \tfor name, d := range gap \{
+    \t\tif d < 2 \{
+    \t\t\tlog.Println(name, "takes it")
+    \t\t\treturn name
+    \t\t}
+    \t}
+    \treturn ""
+    }
+
+    """
+  scenarios.run(main, autostart: false, () => {
+    expect run_on([("a.go", source)]) == CommandResult {
+      exit_code: 1,
+      stdout: """
+        a.go:6: depends on order, carried out by total (over spin, in Spin)
+          line 8, counting: total is a floating-point total, which rounds differently in each order
+          line 7, logging: it writes to the log
+        a.go:14: depends on order, carried out by the result (over gap, in Catcher)
+          line 17, choosing a winner: the result comes from whichever matching entry is reached first
+          line 16, logging: it writes to the log
+
+        2 loops over maps: 2 order-dependent, 0 unknown, 0 harmless
+
+        """,
+    }
+  })
+}
+
+test "log.Fatal, a logger's methods and other printing are unknown" with scenarios {
+  source = """
+    package game
+
+    import (
+    \t"fmt"
+    \t"log"
+    )
+
+    func Check(runs map[string]int, out *log.Logger) \{
+    \tfor name := range runs \{
+    \t\tlog.Print(name)
+    \t\tlog.Fatal(name)
+    \t}
+    \tfor name := range runs \{
+    \t\tout.Print(name)
+    \t}
+    \tfor name := range runs \{
+    \t\tfmt.Println(name)
+    \t}
+    }
+
+    """
+  scenarios.run(main, autostart: false, () => {
+    expect run_on([("a.go", source)]) == CommandResult {
+      exit_code: 1,
+      stdout: """
+        a.go:9: unknown (over runs, in Check)
+          line 11, unknown effect: it calls log.Fatal, whose effect isn't known here
+          line 10, logging: it writes to the log
+        a.go:13: unknown (over runs, in Check)
+          line 14, unknown effect: it calls log.Logger.Print, whose effect isn't known here
+        a.go:16: unknown (over runs, in Check)
+          line 17, unknown effect: it calls fmt.Println, whose effect isn't known here
+
+        3 loops over maps: 0 order-dependent, 3 unknown, 0 harmless
+
+        """,
+    }
+  })
+}
+
+test "a loop that only logs no longer needs its acceptance, and another's still holds"
+    with scenarios {
+  source = """
+    package game
+
+    import "log"
+
+    func Dump(runs map[string]int) \{
+    \tfor name := range runs \{
+    \t\tlog.Print(name)
+    \t}
+    }
+
+    func Announce(runs map[string]int, say func(string)) \{
+    \tfor name := range runs \{
+    \t\tsay(name)
+    \t}
+    }
+
+    """
+  scenarios.run(main, autostart: false, () => {
+    list = """
+      1045b1445ad55fd4623187ef33996c78 Dump: Debugging
+      bffb651260c4c47dbc964877f3c96d6e Announce: Only commentary
+
+      """
+    scenarios.write_file("reviewed.txt", list)
+    expect run_on([("a.go", source)], "--reviewed reviewed.txt") == CommandResult {
+      stdout: """
+        a.go:12: accepted: unknown (over runs, in Announce)
+          line 13, unknown effect: it calls say, which could be any function
+          reason: Only commentary
+
+        a.go:6: harmless (over runs, in Dump)
+          line 7, logging: it writes to the log
+
+        2 loops over maps: 0 order-dependent, 0 unknown, 1 harmless, 1 accepted
+
+        """,
+      stderr: lapsed("Dump", "Debugging"),
+    }
+  })
+}

@@ -11,6 +11,7 @@ import ./syntax { Action }
 spec fn must_flag(effect: Effect) -> Bool {
   match effect.deed {
     :unknown(_) | :draw => true
+    :log => false
     :exit(ending) => ending is none
     :access(access) => access.pin is none | some(:shared_pointer) and match access.act {
       :float_total => true
@@ -64,7 +65,14 @@ pub fn judge(memory: Memory, effects: [Effect]) -> List<Finding> {
     unfold is_fair(memory, effects, verdict(result))
   }
 
-  effects.filter_map(effect => finding_for(memory, effect, effects))
+  effects.filter_map(effect => finding_for(memory, effect, effects)) + first_logging(effects)
+}
+
+// However many calls write to the log, only the first has a finding.
+fn first_logging(effects: [Effect]) -> List<Finding> {
+  logs = effects.filter(effect => effect.deed == :log)
+  Effect { line, inside, .. } = logs.min_by(effect => effect.statement) else return []
+  [Finding { line, class: :logging, reason: :logging, inside }]
 }
 
 // A read has no finding of its own, since the write that it clashes with has one.
@@ -74,6 +82,7 @@ fn finding_for(memory: Memory, effect: Effect, effects: [Effect]) -> Finding? {
   match effect.deed {
     :unknown(what) => Finding { line, class, reason: :unknown_effect, detail: what, inside }
     :draw => Finding { line, class, reason: :shared_generator, name, inside }
+    :log => none
     :exit(ending) => {
       reason = try reason_for_exit(ending, effects)
       Finding { line, class, reason, name }
@@ -137,6 +146,7 @@ pub fn class_of(effect: Effect) -> Class {
   match effect.deed {
     :unknown(_) => :unknown
     :draw => :drawing
+    :log => :logging
     :exit(_) => :choosing
     :access(access) => class_of_access(access)
   }

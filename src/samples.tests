@@ -6,8 +6,8 @@ import ./memory { Memory }
 import ./syntax { Build, Go, Package, Source }
 
 const usable_imports: List<Text> = [
-  "cmp", "encoding/pem", "fmt", "iter", "maps", "math", "math/rand", "reflect", "slices", "sort",
-  "strings", "sync", "unsafe",
+  "cmp", "encoding/pem", "fmt", "io", "iter", "log", "log/slog", "maps", "math", "math/rand", "os",
+  "reflect", "slices", "sort", "strings", "sync", "time", "unsafe",
 ]
 
 // Reads declarations as a package that imports what they use. They begin on line 1.
@@ -17,13 +17,19 @@ pub fn read(declarations: Str) -> Package {
 
 pub fn sources_of(declarations: Str) -> List<Source> {
   imports = usable_imports
-    .filter(path => declarations.contains("{path.cut_last('/').1 else path}."))
+    .filter(path => uses_package(declarations, path.cut_last('/').1 else path))
     .map(path => "import \"{path}\"; ")
   contents = "package game; {imports.join("")}{declarations}"
   [
     Source { name: "game.go", contents: contents.into_bytes() },
     Source { name: "go.mod", contents: copy "module game\ngo 1.24".bytes },
   ]
+}
+
+// `slog.Info` doesn't use log.
+fn uses_package(declarations: Str, name: Str) -> Bool {
+  before = declarations.split_text("{name}.")
+  before[..before.size - 1].any(text => not (text.bytes.last() is some(c) and c.is_letter()))
 }
 
 const game = `

@@ -61,6 +61,7 @@ func Read(sources []Source, build Build, goroot string) (Package, error) {
 		namesakes:   map[string][]types.Type{},
 	}
 	t.out.UsesUnsafe = slices.Contains(p.Types.Imports(), types.Unsafe)
+	t.out.MayRedirectLog = p.MayRedirectLog()
 	t.declarations()
 	for _, instance := range p.Info.Instances {
 		for argument := range instance.TypeArgs.Types() {
@@ -499,6 +500,9 @@ func (t *translator) functionCall(e *ast.CallExpr, callee *types.Func, of types.
 		what := "passes several results at once to " + libraryName(callee)
 		arguments[0] = t.node(FormUnknown{what}, t.typeOf(e.Args[0]), arguments[0])
 	}
+	if t.source.IsLogging(callee) && !slices.ContainsFunc(e.Args, t.mayRunMethods) {
+		return t.node(FormLog{}, of, arguments...)
+	}
 	// fmt calls a value's String method, which a type id doesn't tell of.
 	for i, argument := range e.Args {
 		_, isSeveral := t.info.TypeOf(argument).(*types.Tuple)
@@ -511,6 +515,11 @@ func (t *translator) functionCall(e *ast.CallExpr, callee *types.Func, of types.
 		return t.node(FormOperator{"as " + t.typeName(of)}, of, out)
 	}
 	return out
+}
+
+func (t *translator) mayRunMethods(logged ast.Expr) bool {
+	_, isBasic := types.Unalias(t.info.TypeOf(logged)).(*types.Basic)
+	return !isBasic
 }
 
 // returnsGivenType is true of slices.Clone[A](xs), whose arguments don't tell its result's type.

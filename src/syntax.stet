@@ -43,6 +43,7 @@ pub data Package {
   functions: List<Function>,
   type_arguments: List<TypeId>,  // All that any type parameter stands for, in no fixed order.
   uses_unsafe: Bool,
+  may_redirect_log: Bool,  // To something other than a file, such as a writer of its own.
 }
 
 // These are positions in the Package's lists.
@@ -93,6 +94,7 @@ pub type Form =
   | call(FunctionId)  // The receiver is the first operand.
   | function(FunctionId)  // A function of this package as a value.
   | library(Text)  // A call such as "math/rand.Rand.Intn", or with no operands the function itself.
+  | log  // A call of log.Print, log.Printf or log.Println.
   | unknown(Text)  // What it does, as in "starts a goroutine".
 
 // A function, a method, a function literal, a declaration of package variables, or an operand

@@ -25,6 +25,7 @@ fn tree(package: Package, expr: Expr) -> Text {
     :dereference => "*"
     :address => "&"
     :contents => "contents"
+    :log => "log"
   }
 
   "({head}{expr.operands.map(operand => " {tree(package, operand)}").join("")})"

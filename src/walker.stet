@@ -1,5 +1,5 @@
 // Goes through a loop's body, and lists its effects.
-part assignments, calls, contests, entries, exits
+part assignments, calls, contests, entries, exits, logging
 
 import ./comparisons { Comparison }
 import ./effects { Access, Act, Deed, Effect, Operator, Pin }
@@ -155,6 +155,7 @@ fn Walker.walk(edit self, expr: Expr) {
     :builtin(name) => @walk_builtin(name, expr.operands)
     :call(id) => @walk_call(id, expr.operands)
     :library(name) => @walk_library(name, expr.operands)
+    :log => @walk_log(expr.operands)
     :unknown(what) => {
       @walk_all(expr.operands)
       @unknown(what)
