@@ -105,6 +105,8 @@ How loops are judged:
 Logging:
 - A statement that only reads and logs may stand anywhere, even among a winner's assignments, between
   `found = true` and `break`, or between `xs[i] = k` and `i++`.
+  But a loop that's flagged anyway keeps the carriers that it had before logging was allowed, so there
+  such a statement may still cause more names to be blamed.
 - Logging a value reads all that it holds in slices and maps, and what it points to. As in fmt, a
   pointer inside it isn't followed. Such a read is reported only if nothing else flags the loop.
 - Whatever the verb, logging a value counts as calling every `String`, `Error`, `GoString` and `Format`
@@ -116,7 +118,7 @@ Logging:
   written in the call. Any other `SetOutput` that may be the standard logger's, and any
   `slog.SetDefault`, makes all of the package's logging unknown.
 - `log.Print` is logging only where it's called by name. As a function value it's unknown.
-- A sort's comparison that logs isn't understood.
+- A sort's comparison that has a log statement isn't understood.
 - Logging a map or a slice counts as handing it on, so it may then be the same as another of its type.
 
 What's named as carrying the difference out:

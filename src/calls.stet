@@ -2,13 +2,15 @@
 part of walker
 
 // A function, and what's known about each of its parameters.
-type Call { function: FunctionId, roles: List<Role?> }
+// Each kind of look has its own summaries, so that a second look can't change another loop's entry.
+type Call { function: FunctionId, roles: List<Role?>, examines_logging: Bool }
 
 fn Walker.walk_call(edit self, id: FunctionId, arguments: [Expr]) {
   @walk_all(arguments)
   package = @memory.package
   function = package.functions[id]
-  call = Call { function: id, roles: arguments.map(argument => @argument_role(argument)) }
+  roles = arguments.map(argument => @argument_role(argument))
+  call = Call { function: id, roles, examines_logging: @examines_logging }
 
   // A function that calls itself in the same way adds nothing to its own effects.
   if @frame.call == call { return }

@@ -3,7 +3,8 @@
 part of walker
 
 // Returns false, having recorded nothing, if the branch isn't a contest.
-fn Walker.walk_contest(edit self, arms: [Arm]) -> Bool {
+fn Walker.walk_contest(edit self, written: [Arm]) -> Bool {
+  (arms, logs) = @without_logging(written) else return false
   prizes = prizes_of(arms) else return false
   acts = @contest_acts(arms, prizes) else return false
 
@@ -15,7 +16,31 @@ fn Walker.walk_contest(edit self, arms: [Arm]) -> Bool {
     @write(acts[index], target)
   }
 
+  for statement in logs { @walk_statement(statement) }
   true
+}
+
+// Parts the arms' assignments from their logging, if that's all that they do.
+fn Walker.without_logging(edit self, written: [Arm]) -> (List<Arm>, List<Statement>)? {
+  var arms = List<Arm>(), logs = List<Statement>()
+  for at, arm in written {
+    var body = List<Statement>()
+    for statement in arm.body {
+      if statement.action is :assign(_, _) {
+        body.push(statement)
+      } else if @only_logs(statement) {
+        logs.push(statement)
+      } else {
+        return none
+      }
+    }
+
+    is_else = at == written.size - 1 and arm.condition.form == :constant("true")
+    if is_else and body.is_empty() and not arm.body.is_empty() { continue }
+    arms.push(Arm { condition: arm.condition, body })
+  }
+
+  (arms, logs)
 }
 
 // Lists each target that the arms assign with its new value, if that's all that they do.

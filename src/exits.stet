@@ -15,7 +15,10 @@ fn Walker.is_exit(self, statement: Statement) -> Bool {
 fn Walker.ending_start(edit self, block: [Statement]) -> Int {
   if not (block.last() is some(last) and @is_exit(last)) { return block.size }
   var start = block.size - 1
-  while start > 0 and @is_fixed_assignment(block[start - 1]) { start -= 1 }
+  while start > 0 and (@is_fixed_assignment(block[start - 1]) or @only_logs(block[start - 1])) {
+    start -= 1
+  }
+
   start
 }
 
@@ -28,13 +31,19 @@ fn Walker.is_fixed_assignment(edit self, statement: Statement) -> Bool {
     and @is_pure(value)
 }
 
-// Walks an exit, and any fixed assignments that lead up to it. It's listed once for each name.
-fn Walker.walk_ending(edit self, ending: [Statement]) {
-  exit = ending.last() else return
+// Walks an exit, and any fixed assignments and logging that lead up to it. It's listed once for
+// each name.
+fn Walker.walk_ending(edit self, statements: [Statement]) {
+  exit = statements.last() else return
+  var ending = List<Action>()
+  for statement in statements {
+    if @only_logs(statement) { @walk_statement(statement) } else { ending.push(statement.action) }
+  }
+
   @enter(exit)
   var names = List<Text>()
-  for statement in ending {
-    :assign([target], [value]) = statement.action else continue
+  for action in ending {
+    :assign([target], [value]) = action else continue
     @locate(target)
     @walk(value)
     names.push(@memory.package.spell(target))
@@ -49,7 +58,7 @@ fn Walker.walk_ending(edit self, ending: [Statement]) {
   }
 
   is_fixed = values.all(value => @is_fixed(value))
-  deed: Deed = :exit(if is_fixed { ending.map(statement => statement.action) } else { none })
+  deed: Deed = :exit(if is_fixed { ending } else { none })
   for name in names {
     @frame.effects.push(Effect { deed, statement: exit.id, line: exit.line, name })
   }

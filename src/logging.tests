@@ -1,6 +1,6 @@
 import ./loops
 import ./memory { Memory }
-import ./samples { findings_of }
+import ./samples { carriers_of, findings_in, findings_of }
 
 test "only calls of Print, Printf and Println are logging" {
   expect findings_of(each(`log.Print(k, nil)`, `log.Printf("%d", v)`, `(log.Println)()`))
@@ -66,4 +66,87 @@ test "a log that may go anywhere else can change the game" {
       `slog.SetDefault(slog.New(slog.NewTextHandler(w, nil)))`,
     )
   ) == "unknown_effect, logging"
+}
+
+const tracing = `
+  var debug bool
+  func trace(k string) { if debug { log.Print(k) } }
+  func score(v int) int { log.Print(v); return 2 * v }
+  func tally(k string) { log.Print(k); n++ }
+  `
+
+// Puts each kind of log line in the place of LOG.
+fn with_logging(code: Str) -> Text {
+  code.replace("LOG", each(`log.Print(k)`, `trace(k); trace(k)`, `if debug { log.Print(k) }`))
+}
+
+test "a winner may be logged" {
+  contest = each(
+    `if v > best { LOG; best = v }`,
+    `if k != "" && v > best { best = v } else { LOG }`,
+    `if v > best { best = v } else if v == best { LOG }`,
+  )
+  expect findings_of(with_logging(contest), tracing) == "best extreme, logging"
+}
+
+test "a winner's ties may be settled by the key, with logging" {
+  contest = with_logging(`if v > best || v == best && k < who { best = v; LOG; who = k }`)
+  expect findings_of(contest, tracing) == "best settled_winner, who settled_winner, logging"
+}
+
+test "an ending is the same whatever it logs" {
+  search = with_logging(`if v > 9 { found = true; LOG; break }; if v < 0 { found = true; break }`)
+  expect findings_of(search, tracing) == "found same_exit, logging"
+}
+
+test "a list may be filled with logging between the steps" {
+  fill =
+    `xs := make([]string, 9); i := 0; for k := range runs { xs[i] = k; LOG; i++ }; sort.Strings(xs)`
+  expect findings_in(with_logging(fill), tracing) == "xs sorted_list, i whole_total, logging"
+}
+
+test "a function that logs may be part of a total, a contest or an ending" {
+  expect findings_of(`found = found || score(v) > 0`, tracing) == "found whole_total, logging"
+  expect findings_of(`if score(v) > best { best = score(v) }`, tracing) == "best extreme, logging"
+  expect findings_of(`if v > 9 { n = score(1); break }`, tracing) == "n same_exit, logging"
+}
+
+test "a line that does more than log isn't passed over" {
+  expect carriers_of(`if v > best { best = v; log.Print(best) }`) == ["best"]
+  expect carriers_of(`if v > best { best = v; tally(k) }`, tracing) == ["best", "n"]
+  expect carriers_of(`if v > best { best = v; if debug { trace(k); continue } }`, tracing)
+    == ["best"]
+  expect carriers_of(`if v > 9 { found = true; tally(k); break }`, tracing) == ["found", "n"]
+  expect carriers_of(`total += v; if v > 9 { log.Print(k); break }`) == ["total"]
+
+  // The last arm never runs, so it settles no tie.
+  dead = `if v > best { best, who = v, k } else if true { trace(k) } else if v == best && k < who { who = k }`
+  expect carriers_of(dead, tracing).has("who")
+}
+
+test "a loop that's flagged anyway has the carriers that it had before logging was allowed" {
+  expect carriers_of(`if v > best { best, who = v, k; log.Print(k) }`) == ["best", "who"]
+  expect carriers_of(`sum += 0.1; if v > best { best = v; log.Print(k) }`) == ["sum", "best"]
+}
+
+test "logging isn't a use of the list of a loop that logs, unless it shows the list" {
+  collect = `for k := range runs { log.Print(k); g.names = append(g.names, k) }`
+  before_sort = each("for range 2 \{ {collect} }", "{collect}; log.Print(1)")
+  expect findings_in("{before_sort}; sort.Strings(g.names)") == "g.names sorted_list, logging"
+  expect findings_in("{collect}; log.Print(g.names[0]); sort.Strings(g.names)")
+    == "g.names unsorted_list, logging"
+}
+
+test "a loop that doesn't log is judged as it was, whatever is logged around it" {
+  expect findings_in(
+    `for k := range runs { g.names = append(g.names, k) }; log.Print(1); sort.Strings(g.names)`
+  ) == "g.names unsorted_list"
+  expect findings_in(
+    `var xs []int; for _, v := range runs { xs = append(xs, v) }; log.Print(1); sort.Ints(xs)`
+  ) == "xs sorted_list"
+  expect findings_in(
+    `var xs []int; for _, v := range runs { xs = append(xs, v) }; `
+      + `slices.SortFunc(xs, func(a, b int) int { return cmp.Or(cmp.Compare(score(a), score(b)), cmp.Compare(a, b)) })`,
+    tracing,
+  ) == "xs unclear_sort"
 }

@@ -209,7 +209,32 @@ spec fn differ_only_in_sorting(found: [Effect], judged: [Effect]) -> Bool {
   }
 }
 
+// At first a log line is a statement like any other, which may keep a contest or a sort from being
+// recognized. A loop that logs gets a second look, which sees past such lines. If both looks flag
+// it, the first one's carriers stand.
 fn check_range(
+  edit walker: Walker,
+  memory: Memory,
+  function: Function,
+  statement: Statement,
+  range: Range,
+) -> Loop {
+  claim result.range == statement.id
+    and result.file == function.file
+    and result.line == statement.line
+  claim is_fair(memory, result.effects, verdict(result.findings))
+
+  first = look_at_range(edit walker, memory, function, statement, range)
+  if not first.findings.any(finding => finding.reason == :logging) { return first }
+
+  walker.examines_logging = true
+  second = look_at_range(edit walker, memory, function, statement, range)
+  walker.examines_logging = false
+  if verdict(first.findings) == :harmless or verdict(second.findings) == :harmless { return second }
+  first
+}
+
+fn look_at_range(
   edit walker: Walker,
   memory: Memory,
   function: Function,

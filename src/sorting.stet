@@ -186,6 +186,7 @@ fn Search.is_append(self, effect: Effect) -> Bool {
 }
 
 fn Search.is_use(self, walker: Walker, effect: Effect) -> Bool {
+  if walker.overlooks(effect) { return false }
   :access(access) = effect.deed else return not @is_hidden
   if @is_append(effect) and not @is_filled { return false }
   @spots.any(spot => walker.memory.may_overlap(access.spot, spot))

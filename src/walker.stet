@@ -8,12 +8,13 @@ import ./memory { Memory, Spot }
 import ./ownership { is_fresh }
 import ./ranking { Rank, Test }
 import ./syntax {
-  Arm, Expr, Form, Function, FunctionId, Range, Span, Statement, StatementId, TypeId, Variable,
-  VariableId,
+  Action, Arm, Expr, Form, Function, FunctionId, Range, Span, Statement, StatementId, TypeId,
+  Variable, VariableId,
 }
 
 pub type Walker {
   pub readonly memory: read Memory,
+  pub examines_logging: Bool = false,  // It's set for the second look at a loop that logs.
   frame: Frame = Frame {},
   summaries: Map<Call, List<Effect>> = Map(),
 }
@@ -87,15 +88,17 @@ fn Walker.leave(edit self, take outer: Frame) -> List<Effect> {
 
 // Says whether it makes no difference how many times expr is evaluated.
 pub fn Walker.is_pure(edit self, expr: Expr) -> Bool {
-  @expr_effects(expr).all(effect => effect.only_looks())
+  @expr_effects(expr).all(effect => effect.only_looks() or @overlooks(effect))
 }
 
 fn Walker.walk_block(edit self, block: [Statement]) {
   start = @ending_start(block)
   var at = 0
   while at < start {
-    if at + 1 < start and @walk_fill(block[at], block[at + 1]) {
-      at += 2
+    next = @next_step(block[..start], at)
+    if next < start and @walk_fill(block[at], block[next]) {
+      for statement in block[at + 1..next] { @walk_statement(statement) }
+      at = next + 1
     } else {
       @walk_statement(block[at])
       at += 1
@@ -103,6 +106,14 @@ fn Walker.walk_block(edit self, block: [Statement]) {
   }
 
   @walk_ending(block[start..])
+}
+
+// Passes over any logging between an assignment and the statement that may go with it.
+fn Walker.next_step(edit self, block: [Statement], at: Int) -> Int {
+  var next = at + 1
+  if block[at].action is not :assign(_, _) { return next }
+  while next < block.size and @only_logs(block[next]) { next += 1 }
+  next
 }
 
 fn Walker.enter(edit self, statement: Statement) {
