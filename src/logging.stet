@@ -11,6 +11,53 @@ fn Walker.walk_log(edit self, operands: [Expr]) {
   @frame.effects.push(Effect { deed: :log, statement: @frame.statement, line: @frame.line })
 }
 
+fn Walker.walk_logged(edit self, value: Expr, formatting: Formatting) {
+  @walk(value)
+  if formatting == :unknown {
+    @unknown(
+      "logs {@memory.package.spell(value)}, which may call a method whose effect isn't known here"
+    )
+  }
+
+  if not @examines_logging { return }
+  var seen = Set<TypeId>()
+  type = @memory.package.types[value.type_id]
+  if type.kind == :pointer and type.element is some(type_id) {
+    place = if value.form == :address {
+      value.operands[0]
+    } else {
+      Expr { form: :dereference, type_id, operands: [value] }
+    }
+
+    @touch_located(:look, place)
+    @read_contents(place, edit seen)
+  } else {
+    @read_contents(value, edit seen)
+  }
+}
+
+// Reads each slice and map that a value is or holds. A pointer inside it is shown as an address.
+fn Walker.read_contents(edit self, value: Expr, edit seen: Set<TypeId>) {
+  package = @memory.package
+  type = package.types[value.type_id]
+  if type.kind is :slice | :map { @touch_inside(:look, value) }
+  if not seen.add(value.type_id) { return }
+  for field in type.fields {
+    if package.may_hold_reference(field.type_id) { @read_contents(value.field(field), edit seen) }
+  }
+
+  form: Form = match type.kind {
+    :array => :item
+    :slice => :element
+    :map => :entry
+    else => return
+  }
+
+  type_id = type.element else panic("an array, a slice or a map has elements")
+  index = Expr { form: :constant("_"), type_id, operands: [] }
+  @read_contents(Expr { form, type_id, operands: [copy value, index] }, edit seen)
+}
+
 pub fn Walker.overlooks(self, effect: Effect) -> Bool { @examines_logging and effect.deed == :log }
 
 // Says whether the statement can be left out of a pattern that it interrupts, as `trace(k)` or

@@ -150,3 +150,69 @@ test "a loop that doesn't log is judged as it was, whatever is logged around it"
     tracing,
   ) == "xs unclear_sort"
 }
+
+const values = `
+  type Over int
+  type Tree[T any] struct { label T; branches []Tree[T]; parent *Tree[T] }
+  type Club struct { games []Game; last *Game }
+  var club Club
+  func halves(k string) (string, Over) { return k, 1 }
+  `
+
+test "any value without methods may be logged, and so may a time" {
+  value = each(
+    "Over(v)",
+    "runs",
+    "players[k]",
+    "*players[k]",
+    "[]Player\{\{name: k}}",
+    "Tree[string]\{}",
+    "halves(k)",
+    "time.Duration(v), time.Time\{}",
+  )
+  expect findings_of("total += v; log.Print({value})", values) == "total whole_total, logging"
+  expect findings_in(`for _, p := range players { p.runs /= 2; log.Print(p) }`)
+    == "p.runs own_entry, logging"
+}
+
+test "a total that's logged midway is read midway, whatever it's inside" {
+  expect findings_of("g.total += v; log.Print({each("g", "*g", "&g.total")})")
+    == "g.total read_midway, logging"
+  expect findings_in(
+    "for k := range gaps \{ g.runs[k[:1]]++; log.Print({each("g.runs", "g", "*g")}) }"
+  ) == "g.runs read_midway, logging"
+  expect findings_in(`for k := range gaps { club.games[0].runs[k[:1]]++; log.Print(club) }`, values)
+    == "club.games[0].runs read_midway, logging"
+  expect findings_of(`g.total += v; log.Print([]*Game{g})`) == "g.total whole_total, logging"
+}
+
+test "a list that's logged before its sort is used" {
+  append = "g.names = append(g.names, k)"
+  code = each(
+    "for k := range runs \{ {append}; log.Print(g) }",
+    "for k := range runs \{ {append}; log.Print(k) }; log.Print(g)",
+  )
+  expect findings_in("{code}; sort.Strings(g.names)")
+    == if code.ends_with("}") {
+      "g.names read_midway, logging"
+    } else {
+      "g.names unsorted_list, logging"
+    }
+}
+
+test "what's inside a logged value adds no carrier to a loop that's flagged anyway" {
+  expect carriers_of(`g.total += rand.Intn(6); n++; g.best++; log.Print(g)`) == ["g.total"]
+  expect carriers_of(`g.total += v; log.Print(g); fmt.Print(k)`) == []
+}
+
+test "a value that may call any method is unknown" {
+  value = each(
+    "result",
+    "[]error\{}",
+    "[]any\{k}...",
+    "&Tree[any]\{}",
+    "struct\{ fmt.Stringer }\{}",
+    "reflect.Value\{}",
+  )
+  expect findings_of("log.Print({value})", values) == "unknown_effect, logging"
+}

@@ -210,8 +210,8 @@ spec fn differ_only_in_sorting(found: [Effect], judged: [Effect]) -> Bool {
 }
 
 // At first a log line is a statement like any other, which may keep a contest or a sort from being
-// recognized. A loop that logs gets a second look, which sees past such lines. If both looks flag
-// it, the first one's carriers stand.
+// recognized. A loop that logs gets a second look, which sees past such lines and into the
+// values that they show. If both looks flag it, the first one's carriers stand.
 fn check_range(
   edit walker: Walker,
   memory: Memory,

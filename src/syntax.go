@@ -56,6 +56,7 @@ func Read(sources []Source, build Build, goroot string) (Package, error) {
 	t := translator{
 		source:      p,
 		info:        p.Info,
+		formats:     p.Formats(),
 		variableIDs: map[*types.Var]Int{},
 		functionIDs: map[*types.Func]Int{},
 		namesakes:   map[string][]types.Type{},
@@ -103,6 +104,7 @@ func depth(value reflect.Value) (deepest int) {
 type translator struct {
 	source      *checked.Package
 	info        *types.Info
+	formats     *checked.Formats
 	out         Package
 	shapes      checked.Shapes
 	variableIDs map[*types.Var]Int
@@ -500,7 +502,10 @@ func (t *translator) functionCall(e *ast.CallExpr, callee *types.Func, of types.
 		what := "passes several results at once to " + libraryName(callee)
 		arguments[0] = t.node(FormUnknown{what}, t.typeOf(e.Args[0]), arguments[0])
 	}
-	if t.source.IsLogging(callee) && !slices.ContainsFunc(e.Args, t.mayRunMethods) {
+	if t.source.IsLogging(callee) {
+		for i, argument := range e.Args {
+			arguments[i] = t.logged(argument, arguments[i])
+		}
 		return t.node(FormLog{}, of, arguments...)
 	}
 	// fmt calls a value's String method, which a type id doesn't tell of.
@@ -517,9 +522,13 @@ func (t *translator) functionCall(e *ast.CallExpr, callee *types.Func, of types.
 	return out
 }
 
-func (t *translator) mayRunMethods(logged ast.Expr) bool {
-	_, isBasic := types.Unalias(t.info.TypeOf(logged)).(*types.Basic)
-	return !isBasic
+// logged adds what the log may run to format a value, which its type id doesn't tell.
+func (t *translator) logged(e ast.Expr, value Expr) Expr {
+	formatting := FormattingUnknown
+	if t.formats.IsPlain(t.info.TypeOf(e)) {
+		formatting = FormattingPlain
+	}
+	return Expr{Form: FormLogged{formatting}, TypeID: value.TypeID, Operands: []Expr{value}}
 }
 
 // returnsGivenType is true of slices.Clone[A](xs), whose arguments don't tell its result's type.

@@ -95,7 +95,11 @@ pub type Form =
   | function(FunctionId)  // A function of this package as a value.
   | library(Text)  // A call such as "math/rand.Rand.Intn", or with no operands the function itself.
   | log  // A call of log.Print, log.Printf or log.Println.
+  | logged(Formatting)  // Its operand, as the log is given it.
   | unknown(Text)  // What it does, as in "starts a goroutine".
+
+// What the log may run to turn a value into text.
+pub type Formatting = plain | unknown
 
 // A function, a method, a function literal, a declaration of package variables, or an operand
 // that was folded into a constant.
@@ -180,7 +184,7 @@ pub fn Package.spell(self, expr: Expr) -> Text {
     (:variable(id), _) => @variables[id].name
     (:field(field), [base]) => "{@spell(base)}.{field.name}"
     (:item | :element | :entry, [base, index]) => "{@spell(base)}[{@spell(index)}]"
-    (:dereference | :address | :contents, [inner]) => @spell(inner)
+    (:dereference | :address | :contents | :logged(_), [inner]) => @spell(inner)
     (:operator(name), [inner, ..])
       if name == "[:]" or name.starts_with("as ") or name.starts_with("assert ") => @spell(inner)
     (:operator(name), [receiver, ..]) if name.strip_prefix("method ") is some(method) =>
@@ -219,7 +223,8 @@ pub fn Expr.mentions(self, part: Expr) -> Bool {
 pub fn Expr.first_variable(self) -> VariableId? {
   match @form {
     :variable(id) => id
-    :field(_) | :item | :element | :entry | :dereference | :address => @operands[0].first_variable()
+    :field(_) | :item | :element | :entry | :dereference | :address | :logged(_) =>
+      @operands[0].first_variable()
     else => none
   }
 }

@@ -26,6 +26,7 @@ fn tree(package: Package, expr: Expr) -> Text {
     :address => "&"
     :contents => "contents"
     :log => "log"
+    :logged(_) => "logged"
   }
 
   "({head}{expr.operands.map(operand => " {tree(package, operand)}").join("")})"

@@ -8,8 +8,8 @@ import ./memory { Memory, Spot }
 import ./ownership { is_fresh }
 import ./ranking { Rank, Test }
 import ./syntax {
-  Action, Arm, Expr, Form, Function, FunctionId, Range, Span, Statement, StatementId, TypeId,
-  Variable, VariableId,
+  Action, Arm, Expr, Form, Formatting, Function, FunctionId, Range, Span, Statement, StatementId,
+  TypeId, Variable, VariableId,
 }
 
 pub type Walker {
@@ -167,6 +167,7 @@ fn Walker.walk(edit self, expr: Expr) {
     :call(id) => @walk_call(id, expr.operands)
     :library(name) => @walk_library(name, expr.operands)
     :log => @walk_log(expr.operands)
+    :logged(formatting) => @walk_logged(expr.operands[0], formatting)
     :unknown(what) => {
       @walk_all(expr.operands)
       @unknown(what)
@@ -213,6 +214,10 @@ fn Walker.locate(edit self, place: Expr) {
 
 fn Walker.touch(edit self, act: Act, place: Expr) {
   @locate(place)
+  @touch_located(act, place)
+}
+
+fn Walker.touch_located(edit self, act: Act, place: Expr) {
   if @is_private(place) { return }
   spot = @memory.spot(place, @frame.sealed_until) else return
   @record(:access(Access { act, spot, pin: @pin(place) }), place)
