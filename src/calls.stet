@@ -7,6 +7,10 @@ type Call { function: FunctionId, roles: List<Role?>, examines_logging: Bool }
 
 fn Walker.walk_call(edit self, id: FunctionId, arguments: [Expr]) {
   @walk_all(arguments)
+  @follow_call(id, arguments)
+}
+
+fn Walker.follow_call(edit self, id: FunctionId, arguments: [Expr]) {
   package = @memory.package
   function = package.functions[id]
   roles = arguments.map(argument => @argument_role(argument))

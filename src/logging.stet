@@ -13,13 +13,35 @@ fn Walker.walk_log(edit self, operands: [Expr]) {
 
 fn Walker.walk_logged(edit self, value: Expr, formatting: Formatting) {
   @walk(value)
-  if formatting == :unknown {
-    @unknown(
-      "logs {@memory.package.spell(value)}, which may call a method whose effect isn't known here"
-    )
+  if @examines_logging { @read_logged(value) }
+  is_known = match formatting {
+    :runs(methods) => not @examines_logging or @follow_methods(methods, value)
+    :unknown => false
   }
 
-  if not @examines_logging { return }
+  if not is_known {
+    name = @memory.package.spell(value)
+    @unknown("logs {name}, which may call a method whose effect isn't known here")
+  }
+}
+
+// Records what the methods read. Returns false if they may do more than read and log, since the
+// verb decides which of them run, and on what.
+fn Walker.follow_methods(edit self, methods: [FunctionId], value: Expr) -> Bool {
+  package = @memory.package
+  start = @frame.effects.size
+  for id in methods {
+    receiver = package.variables[package.functions[id].parameters[0]]
+    is_on_entry = @role(value) is some(:value(_)) and receiver.type_id == value.type_id
+    @follow_call(id, if is_on_entry { [copy value] } else { [] })
+  }
+
+  effects = @frame.effects.split_off(start)
+  @frame.effects.append(effects.filter(effect => effect.only_looks()))
+  effects.all(effect => effect.only_looks() or effect.deed == :log)
+}
+
+fn Walker.read_logged(edit self, value: Expr) {
   var seen = Set<TypeId>()
   type = @memory.package.types[value.type_id]
   if type.kind == :pointer and type.element is some(type_id) {

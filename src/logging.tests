@@ -216,3 +216,66 @@ test "a value that may call any method is unknown" {
   )
   expect findings_of("log.Print({value})", values) == "unknown_effect, logging"
 }
+
+const methods = `
+  type Side int
+  func (s Side) String() string { return []string{"home", "away"}[s] }
+  func (p *Player) String() string { log.Print(1); return fmt.Sprintf("%s %d", p.name, p.runs) }
+  type Share int
+  func (s Share) String() string { return fmt.Sprint(int(s) / total) }
+  type Loud int
+  func (l Loud) String() string { n++; return "" }
+  type Fault[T any] struct{}
+  func (*Fault[T]) Error() string { best = rand.Intn(6); return "" }
+  type Odd int
+  func (Odd) GoString() string { found = true; return "" }
+  type Own int
+  func (Own) Format(fmt.State, rune) { who = text }
+  type Cached struct{ Text string }
+  func (c *Cached) String() string { c.Text += "."; return c.Text }
+  var cached *Cached
+  func pair() (int, Loud) { return 0, 0 }
+  `
+
+test "a method that only reads may format what's logged" {
+  value = each("Side(v)", "[]Side\{}", "players[k]", "Fault[int]\{}", "Share(v)")
+  expect findings_of("best += v; log.Print({value})", methods) == "best whole_total, logging"
+  expect findings_in(`for _, p := range players { p.runs /= 2; log.Print(p) }`, methods)
+    == "p.runs own_entry, logging"
+  expect findings_of(`total += v; log.Print(Share(v))`, methods) == "total read_midway, logging"
+}
+
+test "a method that does more is an unknown effect, wherever its value is" {
+  value = each(
+    "Loud(v)",
+    "Odd(v), k",
+    "k, Own(v)",
+    "&Fault[int]\{}",
+    "struct\{ Loud }\{}",
+    "&struct\{ All [2]map[Loud]int }\{}",
+    "[]*Cached\{cached}",
+    "pair()",
+  )
+  expect findings_of("log.Println({value})", methods) == "unknown_effect, logging"
+}
+
+test "such a method is reported in a loop that's flagged anyway" {
+  expect findings_of(`who = k; log.Print(Loud(v))`, methods)
+    == "who last_wins, unknown_effect, logging"
+}
+
+test "following a method doesn't change the entry of a loop that doesn't log" {
+  source = `
+    type Side int; var who int; var m map[int]int
+    func (Side) String() string { pong(); return "" }
+    func ping() { pong() }
+    func pong() { who = who * who + 1; ping() }
+    func a() { for range m { log.Print(LOGGED) } }
+    func b() { for range m { ping() } }
+    `
+  entries = ["1", "Side(1)"].map(value => {
+    loops.check(Memory.new(samples.read(source.replace("LOGGED", value))))[1].findings
+  })
+
+  expect entries[0] == entries[1]
+}

@@ -231,7 +231,8 @@ fn check_range(
   second = look_at_range(edit walker, memory, function, statement, range)
   walker.examines_logging = false
   if verdict(first.findings) == :harmless or verdict(second.findings) == :harmless { return second }
-  first
+  unknowns = second.findings.filter(finding => finding.reason == :unknown_effect)
+  Loop { ..first, findings: first.findings + unknowns }
 }
 
 fn look_at_range(

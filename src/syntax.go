@@ -524,11 +524,19 @@ func (t *translator) functionCall(e *ast.CallExpr, callee *types.Func, of types.
 
 // logged adds what the log may run to format a value, which its type id doesn't tell.
 func (t *translator) logged(e ast.Expr, value Expr) Expr {
-	formatting := FormattingUnknown
-	if t.formats.IsPlain(t.info.TypeOf(e)) {
-		formatting = FormattingPlain
+	return Expr{Form: FormLogged{t.formatting(e)}, TypeID: value.TypeID, Operands: []Expr{value}}
+}
+
+func (t *translator) formatting(e ast.Expr) Formatting {
+	var methods []Int
+	for _, method := range t.formats.Methods(t.info.TypeOf(e)) {
+		id, ok := t.functionIDs[method]
+		if !ok {
+			return FormattingUnknown{}
+		}
+		methods = append(methods, id)
 	}
-	return Expr{Form: FormLogged{formatting}, TypeID: value.TypeID, Operands: []Expr{value}}
+	return FormattingRuns{methods}
 }
 
 // returnsGivenType is true of slices.Clone[A](xs), whose arguments don't tell its result's type.

@@ -99,7 +99,9 @@ pub type Form =
   | unknown(Text)  // What it does, as in "starts a goroutine".
 
 // What the log may run to turn a value into text.
-pub type Formatting = plain | unknown
+pub type Formatting =
+  | runs(List<FunctionId>)  // The package's own methods, such as String.
+  | unknown
 
 // A function, a method, a function literal, a declaration of package variables, or an operand
 // that was folded into a constant.

@@ -5,7 +5,7 @@ import "go/types"
 // Formats works out what fmt may run when it prints a value, with any verb.
 type Formats struct {
 	*Package
-	known map[formatted]bool
+	known map[formatted][]*types.Func
 }
 
 // One pointer type is made for each place where it's written, so it goes by what it points to.
@@ -14,33 +14,34 @@ type formatted struct {
 	isPointer bool
 }
 
-func (p *Package) Formats() *Formats { return &Formats{p, map[formatted]bool{}} }
+func (p *Package) Formats() *Formats { return &Formats{p, map[formatted][]*types.Func{}} }
 
-// IsPlain reports whether printing a value runs no method, apart from package time's.
-func (f *Formats) IsPlain(of types.Type) bool {
+// Methods lists what printing a value may call, apart from package time's methods, which only
+// compute. It has nil for an interface, which may hold a value with any.
+func (f *Formats) Methods(of types.Type) []*types.Func {
 	key := formatted{of: types.Unalias(of)}
 	if pointer, ok := key.of.(*types.Pointer); ok {
 		key = formatted{types.Unalias(pointer.Elem()), true}
 	}
 	if _, ok := f.known[key]; !ok {
-		f.known[key] = f.isPlain(of)
+		f.known[key] = f.methods(of)
 	}
 	return f.known[key]
 }
 
-func (f *Formats) isPlain(of types.Type) bool {
+func (f *Formats) methods(of types.Type) (methods []*types.Func) {
 	for _, part := range printedParts(of) {
 		if types.IsInterface(part) {
-			return false
+			return []*types.Func{nil}
 		}
 		for _, name := range []string{"Error", "Format", "GoString", "String"} {
 			found, _, _ := types.LookupFieldOrMethod(part, false, nil, name)
 			if method, ok := found.(*types.Func); ok && !f.declaredIn(method, "time") {
-				return false
+				methods = append(methods, method.Origin())
 			}
 		}
 	}
-	return true
+	return methods
 }
 
 // printedParts lists a value's type, and those of all that it holds. Only the outermost pointer is
