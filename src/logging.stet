@@ -13,16 +13,26 @@ fn Walker.walk_log(edit self, operands: [Expr]) {
 
 fn Walker.walk_logged(edit self, value: Expr, formatting: Formatting) {
   @walk(value)
+  if formatting == :passed_on and @is_argument(value) { return }
   if @examines_logging { @read_logged(value) }
   is_known = match formatting {
     :runs(methods) => not @examines_logging or @follow_methods(methods, value)
-    :unknown => false
+    :passed_on | :unknown => false
   }
 
   if not is_known {
     name = @memory.package.spell(value)
     @unknown("logs {name}, which may call a method whose effect isn't known here")
   }
+}
+
+// Says whether the value is a parameter whose argument has been walked. It hasn't if the loop is in
+// the helper itself, or if the library calls the helper.
+fn Walker.is_argument(self, value: Expr) -> Bool {
+  @frame.call is some(call)
+    and value.form is :variable(id)
+    and @memory.package.functions[call.function].parameters.find(id) is some(position)
+    and position < call.roles.size
 }
 
 // Records what the methods read. Returns false if they may do more than read and log, since the

@@ -279,3 +279,48 @@ test "following a method doesn't change the entry of a loop that doesn't log" {
 
   expect entries[0] == entries[1]
 }
+
+const helpers = `
+  func debugf(format string, args ...any) { if found { log.Printf("debug: "+format, args...) } }
+  func (g *Game) note(what any) { debugf("%v %d", what, 1) }
+  func swapped(args ...any) { args[0] = Loud(1); log.Print(args...) }
+  func swapping(args ...any) { swapped(args...); log.Print(args...) }
+  func replaced(what any) { what = Loud(1); log.Print(what) }
+  func show[T any](what T) { log.Print(what) }
+  func named() (string, Loud) { return "", 0 }
+  func boxed() (string, *struct{ Inner Loud }) { return "", nil }
+  `
+
+test "a helper that passes values on to the log is judged by what each call gives it" {
+  code = "{methods}\n{helpers}"
+  call = each(`debugf("")`, `debugf("%s %d", k, v)`, `g.note(Side(v))`)
+  expect findings_of("total += v; {call}", code) == "total whole_total, logging"
+  expect findings_of(`if v > best { best = v; g.note(k) }`, code) == "best extreme, logging"
+  expect findings_of(`g.total += v; debugf("%v", g)`, code) == "g.total read_midway, logging"
+}
+
+test "a helper is unknown if it may log a value whose method does more than read" {
+  call = each(
+    `g.note(Loud(v))`,
+    `debugf("%v", result)`,
+    `debugf("%v", []any{Loud(v)}...)`,
+    `debugf(named())`,
+    `debugf(boxed())`,
+    `swapped(k)`,
+    `swapping(k)`,
+    `replaced(k)`,
+    `show(Loud(v))`,
+  )
+  expect findings_of(call, "{methods}\n{helpers}") == "unknown_effect, logging"
+}
+
+test "a loop inside a helper doesn't know what the helper was given" {
+  package = samples.read(`func f(m map[int]int, what any) { for range m { log.Print(what) } }`)
+  expect loops.check(Memory.new(package))[0].findings[0].detail
+    == "logs what, which may call a method whose effect isn't known here"
+}
+
+test "a loop doesn't log just because it makes a function that would" {
+  later = `func later(what any) func() { return func() { log.Print(what) } }`
+  expect findings_of(`total += v; _ = later(result)`, later) == "total whole_total"
+}

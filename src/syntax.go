@@ -57,6 +57,7 @@ func Read(sources []Source, build Build, goroot string) (Package, error) {
 		source:      p,
 		info:        p.Info,
 		formats:     p.Formats(),
+		helpers:     p.Helpers(),
 		variableIDs: map[*types.Var]Int{},
 		functionIDs: map[*types.Func]Int{},
 		namesakes:   map[string][]types.Type{},
@@ -105,6 +106,7 @@ type translator struct {
 	source      *checked.Package
 	info        *types.Info
 	formats     *checked.Formats
+	helpers     *checked.Helpers
 	out         Package
 	shapes      checked.Shapes
 	variableIDs map[*types.Var]Int
@@ -486,6 +488,11 @@ func (t *translator) call(e *ast.CallExpr, of types.Type) Expr {
 func (t *translator) functionCall(e *ast.CallExpr, callee *types.Func, of types.Type, receiver []Expr) Expr {
 	arguments := t.exprs(e.Args...)
 	if id, ok := t.functionIDs[callee.Origin()]; ok {
+		for i, argument := range e.Args {
+			if t.helpers.Logs(callee, i, t.info.TypeOf(argument)) {
+				arguments[i] = t.logged(argument, arguments[i])
+			}
+		}
 		parameters := callee.Signature().Params()
 		if last := parameters.Len() - 1; callee.Signature().Variadic() && !e.Ellipsis.IsValid() && len(arguments) >= last {
 			arguments = append(arguments[:last:last], t.node(FormLiteral{}, parameters.At(last).Type(), arguments[last:]...))
@@ -528,6 +535,13 @@ func (t *translator) logged(e ast.Expr, value Expr) Expr {
 }
 
 func (t *translator) formatting(e ast.Expr) Formatting {
+	name, _ := e.(*ast.Ident)
+	if variable, ok := t.info.Uses[name].(*types.Var); ok && t.helpers.IsLogged(variable) {
+		return FormattingPassedOn{}
+	}
+	if !hasOnlyBasicResults(t.info.TypeOf(e)) {
+		return FormattingUnknown{}
+	}
 	var methods []Int
 	for _, method := range t.formats.Methods(t.info.TypeOf(e)) {
 		id, ok := t.functionIDs[method]

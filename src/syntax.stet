@@ -95,12 +95,14 @@ pub type Form =
   | function(FunctionId)  // A function of this package as a value.
   | library(Text)  // A call such as "math/rand.Rand.Intn", or with no operands the function itself.
   | log  // A call of log.Print, log.Printf or log.Println.
-  | logged(Formatting)  // Its operand, as the log is given it.
+  | logged(Formatting)  // Its operand, as the log or a helper that logs it is given it.
   | unknown(Text)  // What it does, as in "starts a goroutine".
 
 // What the log may run to turn a value into text.
 pub type Formatting =
   | runs(List<FunctionId>)  // The package's own methods, such as String.
+  // It's a parameter that's only logged, so each call has marked its argument as logged.
+  | passed_on
   | unknown
 
 // A function, a method, a function literal, a declaration of package variables, or an operand
