@@ -1,11 +1,11 @@
 #!/bin/sh
 # Has Go itself run made-up loops in every order, and fails if one that $PROGRAM calls harmless has
 # two outcomes, if a variable differs and isn't named, or if a loop is left out.
-# SEED and COUNT choose other loops.
+# SEED and COUNT choose other loops, and any arguments are log lines to put in them.
 set -eu
 cp "$(dirname "$0")"/oracle/* .
 export GOCACHE="${GOCACHE:-$PWD/cache}"
-go run generate.go "${SEED:-1}" "${COUNT:-2000}" > loops.txt
+go run generate.go "${SEED:-1}" "${COUNT:-2000}" "$@" > loops.txt
 
 mkdir game ordered
 printf 'module game\ngo 1.24\n' > game/go.mod

@@ -3,6 +3,7 @@ package main
 import (
 	"cmp"
 	"fmt"
+	"log"
 	"math"
 	"math/rand"
 	v2 "math/rand/v2"
@@ -120,6 +121,22 @@ func aheadByLow[N int8 | uint8](x, y Row) bool {
 	}
 	return x.beats(y)
 }
+
+var (
+	debug bool
+	heard int
+)
+
+func debugf(format string, args ...any) { log.Printf(format, args...) }
+
+// Logging a Quiet changes nothing, and logging a Loud does.
+type (
+	Quiet int
+	Loud  int
+)
+
+func (q Quiet) String() string { return fmt.Sprint(int(q) + marked) }
+func (l Loud) String() string  { heard = int(l); return "" }
 
 // replay.go takes this apart again.
 func locals(values ...any) (text string) {

@@ -167,14 +167,33 @@ func labelled(loop string) string {
 	return loop
 }
 
+var gap = regexp.MustCompile(`(?:\{|;) (?:case)?| \}`)
+
+// logging puts some of these statements among those of a loop's body.
+func logging(loop string, statements []string, rng *rand.Rand) string {
+	body := strings.Index(loop, "d := ")
+	return loop[:body] + gap.ReplaceAllStringFunc(loop[body:], func(found string) string {
+		if len(statements) == 0 || strings.HasSuffix(found, "case") || rng.Intn(3) > 0 {
+			return found
+		}
+		statement := statements[rng.Intn(len(statements))]
+		if found == " }" {
+			return "; " + statement + found
+		}
+		return found + statement + "; "
+	})
+}
+
+// The arguments are a seed, a count, and any statements that log. Those change nothing else.
 func main() {
 	seed, _ := strconv.Atoi(os.Args[1])
 	count, _ := strconv.Atoi(os.Args[2])
 	rng := rand.New(rand.NewSource(int64(seed)))
+	logRNG := rand.New(rand.NewSource(int64(seed)))
 	list := ""
 	for number := range count {
 		generic := generics[rng.Intn(len(generics))]
-		body := expand(before, rng) + "; " + labelled(expand("$LOOP", rng)) + "; " + expand(after, rng)
+		body := expand(before, rng) + "; " + labelled(logging(expand("$LOOP", rng), os.Args[3:], logRNG)) + "; " + expand(after, rng)
 		fmt.Printf("func loop%d%s%s { %s }\n", number, generic[0], signature, body)
 		list += fmt.Sprintf("loop%d%s,\n", number, generic[1])
 	}

@@ -2,7 +2,9 @@ package main
 
 import (
 	"fmt"
+	"io"
 	"iter"
+	"log"
 	"maps"
 	"math"
 	"math/rand"
@@ -78,12 +80,13 @@ func play(loop, match int) (outcome map[string]string) {
 	if matches[match].isShared {
 		other, players["ab"] = runs, players["bc"]
 	}
-	ranked, marked = 0, 0
+	ranked, marked, heard = 0, 0, 0
 	result := loops[loop](runs, other, players, g)
 
 	outcome = map[string]string{
 		"the result": result, "runs": show(runs), "other": show(other), "ranked": show(ranked), "marked": show(marked),
 		"g.total": show(g.total), "g.best": show(g.best), "g.catcher": g.catcher, "g.names": show(g.names),
+		"heard": show(heard),
 	}
 	if values := strings.Split(result, "\n"); len(values) > 1 {
 		outcome["the result"] = "no early return"
@@ -157,7 +160,8 @@ var (
 
 // unnamed returns those of the differing variables that the report doesn't own up to.
 func unnamed(differing, carriers []string, findings, source string) []string {
-	named := map[string]bool{}
+	// What a String method changes is reported as an unknown effect.
+	named := map[string]bool{"heard": strings.Contains(findings, "unknown effect: it logs []main.Loud")}
 	for _, name := range carriers {
 		named[memoryOf(name, source)] = true
 	}
@@ -168,6 +172,8 @@ func unnamed(differing, carriers []string, findings, source string) []string {
 }
 
 func main() {
+	log.SetOutput(struct{ io.Writer }{io.Discard}) // With io.Discard itself, log formats nothing.
+	log.SetFlags(0)
 	ordered := read("ordered/game.go")
 	lines := strings.Split(ordered, "\n")
 	sources := strings.Split(ordered, "\nfunc loop")[1:]
