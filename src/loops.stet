@@ -211,7 +211,7 @@ spec fn differ_only_in_sorting(found: [Effect], judged: [Effect]) -> Bool {
 
 // At first a log line is a statement like any other, which may keep a contest or a sort from being
 // recognized. A loop that logs gets a second look, which sees past such lines and into the
-// values that they show. If both looks flag it, the first one's carriers stand.
+// values that they show.
 fn check_range(
   edit walker: Walker,
   memory: Memory,
@@ -224,12 +224,37 @@ fn check_range(
     and result.line == statement.line
   claim is_fair(memory, result.effects, verdict(result.findings))
 
+  // It's judged by all the effects that were found.
+  claim any Walker.loop_effects(_, walked, _) returned found {
+    walked == statement and differ_only_in_sorting(found, result.effects)
+  }
+
   first = look_at_range(edit walker, memory, function, statement, range)
   if not first.findings.any(finding => finding.reason == :logging) { return first }
 
   walker.examines_logging = true
   second = look_at_range(edit walker, memory, function, statement, range)
   walker.examines_logging = false
+  settle(first, second)
+}
+
+// If both looks flag a loop, the first one's carriers stand.
+fn settle(take first: Loop, take second: Loop) -> Loop {
+  claim identical(result, second)
+    or (identical(result, Loop { ..first, findings: result.findings })
+      and verdict(first.findings) != :harmless
+      and verdict(result.findings) != :harmless)
+  claim (verdict(result.findings) == :harmless) == (verdict(second.findings) == :harmless)
+  claim if verdict(first.findings) != :harmless and verdict(second.findings) != :harmless {
+    first.findings.all(finding => result.findings.has(finding))
+      and result.findings.all(its => first.findings.has(its) or its.reason == :unknown_effect)
+  }
+
+  // A person who accepts the loop isn't left unaware of an unknown effect.
+  claim every finding in second.findings {
+    if finding.reason == :unknown_effect { result.findings.has(finding) }
+  }
+
   if verdict(first.findings) == :harmless or verdict(second.findings) == :harmless { return second }
   unknowns = second.findings.filter(finding => finding.reason == :unknown_effect)
   Loop { ..first, findings: first.findings + unknowns }

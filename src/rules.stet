@@ -21,18 +21,19 @@ spec fn must_flag(effect: Effect) -> Bool {
   }
 }
 
-// The loop only reads, and adds to whole numbers that it doesn't otherwise use.
+// The loop only reads, logs, and adds to whole numbers that it doesn't otherwise use.
 spec fn is_plain_total(memory: Memory, effects: [Effect]) -> Bool {
   every a in effects {
-    a.deed is :access(total)
-      and total.act is :look | :visit | :combine(:add)
-      and every b in effects {
-        if b.deed is :access(other)
-            and total.act is :combine(_)
-            and memory.may_overlap(total.spot, other.spot) {
-          other.act == total.act and other.spot.value_type() == total.spot.value_type()
-        }
-      }
+    a.deed == :log
+      or (a.deed is :access(total)
+        and total.act is :look | :visit | :combine(:add)
+        and every b in effects {
+          if b.deed is :access(other)
+              and total.act is :combine(_)
+              and memory.may_overlap(total.spot, other.spot) {
+            other.act == total.act and other.spot.value_type() == total.spot.value_type()
+          }
+        })
   }
 }
 
@@ -64,6 +65,14 @@ pub fn judge(memory: Memory, effects: [Effect]) -> List<Finding> {
   claim is_fair(memory, effects, verdict(result)) by {
     unfold is_fair(memory, effects, verdict(result))
   }
+
+  // There's one finding for logging if the loop logs, and it comes last.
+  claim every at, finding in result {
+    (finding.reason == :logging)
+      == (at == result.size - 1 and effects.any(effect => effect.deed == :log))
+  }
+
+  claim if effects.any(effect => effect.deed == :log) { not result.is_empty() }
 
   effects.filter_map(effect => finding_for(memory, effect, effects)) + first_logging(effects)
 }
