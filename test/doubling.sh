@@ -5,7 +5,7 @@ set -eu
 # Reads a package with one loop, whose verdict has to be $1.
 check() {
   mkdir -p game
-  { echo 'package game; import ("cmp"; "slices"); var _, _ = cmp.Less[int], slices.Sort[[]int]'; cat; } > game/game.go
+  { echo 'package game; import ("cmp"; "log"; "slices"); var _, _, _ = cmp.Less[int], log.Flags, slices.Sort[[]int]'; cat; } > game/game.go
   timeout 8 "$PROGRAM" game > report.txt || test $? = 1
   head -n 1 report.txt | grep -q "^game.go:[0-9]*: $1"
 }
@@ -51,4 +51,11 @@ check depends <<END
 func f(m map[int]int) (last int) { for _, x1 := range m {
 $(steps 'xNEXT := xTHIS ^ xTHIS<<1')
 last = x41 }; return }
+END
+
+# A logged value whose type holds two of the next, by way of helpers that each call the next twice.
+check harmless <<END
+func f(m map[int]int, all T1) (n int) { for _, v := range m { if v > n { n = v; say1(all) } }; return }
+$(steps 'type TTHIS struct { left, right []TNEXT }; func sayTHIS(v any) { sayNEXT(v); sayNEXT(v) }')
+type T41 bool; func say41(v any) { log.Print(v) }
 END

@@ -28,3 +28,12 @@ status=0
 test "$status" = 1
 test "$(tail -n 1 report.txt)" = '10,000 loops over maps: 4,999 order-dependent, 0 unknown, 5,000 harmless, 1 accepted'
 test "$(wc -l < list.txt) $(wc -l < warnings.txt)" = '10001 10000'
+
+# Each loop logs its new leader, and so gets a second look.
+sed 's/^import "sort"/import ("log"; "sort")/; s/best, who = v, k/&; log.Print(k)/' game/game.go > logging.go
+mv logging.go game/game.go
+status=0
+"$PROGRAM" game > report.txt || status=$?
+test "$status" = 1
+test "$(tail -n 1 report.txt)" = '10,000 loops over maps: 5,000 order-dependent, 0 unknown, 5,000 harmless'
+test "$(grep -c ', logging: ' report.txt)" = 10000
