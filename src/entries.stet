@@ -63,7 +63,8 @@ fn Walker.visit_map(edit self, id: StatementId, line: Int, range: Range) {
   }
 
   var is_removed = false
-  may_add = changes.may_put_back(range.body, edit is_removed) or @has_float_keys(range.over)
+  may_add =
+    changes.may_put_back(edit self, range.body, edit is_removed) or @has_float_keys(range.over)
   @frame.line = line
   @frame.statement = id
   @record(
@@ -104,7 +105,12 @@ type Changes {
   stores: Set<StatementId> = Set(),
 }
 
-fn Changes.may_put_back(self, block: [Statement], edit is_removed: Bool) -> Bool {
+fn Changes.may_put_back(
+  self,
+  edit walker: Walker,
+  block: [Statement],
+  edit is_removed: Bool,
+) -> Bool {
   for statement in block {
     // In an inner loop, any statement may come after any other.
     is_loop = statement.action is :repeat(_) | :range(_)
@@ -114,8 +120,10 @@ fn Changes.may_put_back(self, block: [Statement], edit is_removed: Bool) -> Bool
     var is_put_back = false, is_removed_after = is_removed
     statement.each_block(inner => {
       var is_removed_inside = is_removed
-      is_put_back = @may_put_back(inner, edit is_removed_inside) or is_put_back
-      if not @ends_iteration(inner) { is_removed_after = is_removed_after or is_removed_inside }
+      is_put_back = @may_put_back(edit walker, inner, edit is_removed_inside) or is_put_back
+      if not @ends_iteration(edit walker, inner) {
+        is_removed_after = is_removed_after or is_removed_inside
+      }
     })
 
     if is_put_back { return true }
@@ -126,10 +134,11 @@ fn Changes.may_put_back(self, block: [Statement], edit is_removed: Bool) -> Bool
 }
 
 // A block in which something else may jump first doesn't count.
-fn Changes.ends_iteration(self, block: [Statement]) -> Bool {
+fn Changes.ends_iteration(self, edit walker: Walker, block: [Statement]) -> Bool {
   last = block.last() else return false
-  last.action == :jump(:next_of(@loop_id))
-    and block[..block.size - 1].all(statement => statement.action is :assign(_, _) | :evaluate(_))
+  last.action == :jump(:next_of(@loop_id)) and block[..block.size - 1].all(statement => {
+    statement.action is :assign(_, _) | :evaluate(_) or walker.only_logs(statement)
+  })
 }
 
 fn Changes.removes_inside(self, statement: Statement) -> Bool {

@@ -324,3 +324,8 @@ test "a loop doesn't log just because it makes a function that would" {
   later = `func later(what any) func() { return func() { log.Print(what) } }`
   expect findings_of(`total += v; _ = later(result)`, later) == "total whole_total"
 }
+
+test "an entry that's deleted and logged isn't put back" {
+  decay = with_logging(`if v == 0 { delete(runs, k); LOG; continue }; runs[k] = v - 1`)
+  expect findings_of(decay, tracing) == "runs own_entry, logging"
+}
