@@ -1,4 +1,5 @@
-// What's known about the functions of Go's standard library. Any other has an unknown effect.
+// What's known about the functions of Go's standard library. Any other has an unknown effect,
+// apart from the logging that logging.stet deals with.
 
 pub type Behavior =
   | computes    // It has no effect, if it's given only numbers, strings and booleans.
