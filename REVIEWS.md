@@ -163,3 +163,189 @@ README.md or NOTES.md names each of these. Each was run, and could hurt.
   log and the sort of a list in a field.
 
 Also seen: given `--accept` twice, it accepts only the last place, and doesn't say so.
+
+## 2027-01-07, second review, at eeec794
+The code is as it was at the first review, so its five bugs still stand. This one looked elsewhere.
+
+Tried: about 100 hand-written loops, on sorts, winners, totals, draws and the naming of carriers. These
+found nothing more:
+- About 2,000 programs from Go's own `test` folder. No report had fewer loops than go/types counts.
+  Twelve were refused, for cgo, nesting or a bad import. One crashed it with a stack overflow and exit
+  101, but Go's compiler refuses that one too (fixedbugs/bug398.go).
+- Every system in `go tool dist list`, and 25 tags. A tag was refused only where `go build` fails too.
+- 70 accepted places in 16 standard packages. All held after the files were renamed and reordered, after
+  new comments, blank lines and CR LF, and after an unrelated function was added.
+- Odd file and folder names, links, a pipe named `p.go`, a wrong GOROOT and a full standard output.
+- A 10 MB table of bytes (6 s), a `switch` with 5,000 cases (1 s), and 20 loops that each reach 1,000
+  functions (26 s, the slowest).
+
+Each input below is `game/a.go`, beside a go.mod that says `go 1.24`, and was run as `tmp/main game`.
+
+### Bugs, worst first
+**1. A loop that surely depends on order is called unknown, and its carrier is shown as safe.** Users
+are likelier to be hurt by this than by any of the others.
+
+```go
+package main
+
+type Card struct{ runs int }
+
+func Fall(cards map[string]*Card, side *Card) map[string]int {
+	fellAt := map[string]int{}
+	for name, c := range cards {
+		side.runs += c.runs
+		fellAt[name] = side.runs
+	}
+	return fellAt
+}
+
+func main() { println(Fall(map[string]*Card{"a": {1}, "b": {2}}, &Card{})["a"]) }
+```
+
+Right: depends on order, carried out by `fellAt` (SPEC.md, and rule 6 of NOTES.md). The total is read
+midway, with no memory shared, and 200 runs printed 1 in 177 and 3 in 23. It does name `fellAt` if the
+loop's two statements are swapped.
+It did: `a.go:7: unknown`, "side.runs may be the same memory as c.runs", and "fellAt is only changed in
+each entry's own place". So a person checks that `side` is never one of the cards, accepts the loop, and
+gets exit 0.
+
+**2. A loop with two outcomes is called harmless, where the `range` expression adds to the list.** This
+one is rare.
+
+```go
+package main
+
+import "sort"
+
+type Row struct {
+	name string
+	runs int
+}
+
+type Card struct{ rows []Row }
+
+func (c *Card) begin() map[string]int {
+	c.rows = append(c.rows, Row{"extras", 4}, Row{"extras", 1})
+	return map[string]int{"a": 0, "b": 0, "c": 0, "d": 0, "f": 0, "g": 0, "h": 0, "i": 0, "j": 0, "k": 0, "l": 0}
+}
+
+func main() {
+	c := &Card{}
+	c.rows = nil
+	for name, n := range c.begin() {
+		c.rows = append(c.rows, Row{name, n})
+	}
+	sort.Slice(c.rows, func(i, j int) bool { return c.rows[i].name < c.rows[j].name })
+	println(c.rows[4].runs)
+}
+```
+
+Right: flagged, with exit 1 (rules 1 and 4). Two rows tie, and 200 runs printed 1 in 164 and 4 in 36.
+It did: `a.go:20: harmless`, "c.rows is fully sorted before any other use", and exit 0. With
+`m := c.begin()` before the loop, it says "depends on order".
+
+**3. The same, where the built-in `min` or `max` meets a NaN.** It shows in a game that checksums the
+bits of its floats.
+
+```go
+package main
+
+import "math"
+
+func main() {
+	nearest := 100.0
+	for _, gap := range map[string]float64{"a": 1.5, "b": math.NaN(), "c": 2.25} {
+		nearest = min(nearest, gap)
+	}
+	println(math.Float64bits(nearest))
+}
+```
+
+Right: flagged (rule 1), or else named among what "harmless" takes for granted. NOTES.md offers this very
+line as the safe form. The result is always a NaN, but on amd64 200 runs printed three different numbers
+(153, 26 and 21 times). With `math.Min` they printed one.
+It did: `a.go:7: harmless`, "nearest only keeps the smallest or the largest value", and exit 0.
+
+**4. After a shuffle, the wrong variable is named as the carrier.**
+
+```go
+package main
+
+import "math/rand"
+
+func main() {
+	rng, total := rand.New(rand.NewSource(1)), 0
+	for _, xi := range map[string][3]int{"India": {1, 2, 3}, "Nepal": {10, 20, 30}} {
+		rng.Shuffle(len(xi), func(i, j int) { xi[i], xi[j] = xi[j], xi[i] })
+		total += xi[0]
+	}
+	println(total)
+}
+```
+
+Right: carried out by `total` (rule 6). 200 runs printed 31 in 178 and 13 in 22.
+It did: "carried out by xi", which doesn't outlast an iteration, and "total is a whole-number total or
+a flag". With `[]int` for `[3]int`, it names `total`. It also misses `out` in `xs := []int{1, 2, 3};
+rng.Shuffle(3, …); out[k] = xs[0]`.
+
+**5. A plain whole-number total in a generic struct "depends on order".**
+
+```go
+package game
+
+type Side[ID comparable] struct {
+	runs         map[ID]int
+	bonus, total int
+}
+
+func (s *Side[ID]) Sum() {
+	for _, n := range s.runs {
+		s.total += n + s.bonus
+	}
+}
+```
+
+Right: harmless, with exit 0 (SPEC.md, and rule 5). Nothing reads the total, and with `string` for `ID`
+and no type parameter it says so.
+It did: `a.go:9: depends on order, carried out by s.total`, "s.total is read while other entries are
+still changing it", and exit 1. So does `for id := range s.runs { s.total += s.runs[id] }`.
+
+**6. Sorts and winners that leave no tie are said to leave ties,** as with a map of grid positions.
+
+```go
+package game
+
+import "sort"
+
+func Cells(field map[[2]int]string) (cells [][2]int) {
+	for at := range field {
+		cells = append(cells, at)
+	}
+	sort.Slice(cells, func(i, j int) bool {
+		a, b := cells[i], cells[j]
+		return a[0] < b[0] || a[0] == b[0] && a[1] < b[1]
+	})
+	return cells
+}
+```
+
+Right: harmless, with exit 0. NOTES.md says that "a sort is full if its comparison covers the whole
+item", and no data can make these tie. With `type Pos struct{ x, y int }` for `[2]int`, it says so.
+It did: `a.go:6: depends on order`, "cells is sorted, but items that tie stay in no fixed order", and
+exit 1. These get the same words:
+- the `Pos` version with `a, b := &cells[i], &cells[j]`, and a sort by `rows[i].Less(&rows[j])` where
+  `Less` has a pointer receiver and compares every field;
+- a sort by the field that holds the key, which NOTES.md says is enough, if the row is first named
+  (`r := Row{k, v}; rows = append(rows, r)`) or if `rows` is a named result.
+
+Likewise, README.md calls a winner harmless if its ties are broken by the key. But over a `map[Pos]int`,
+`if n > best || n == best && (k.x < at.x || k.x == at.x && k.y < at.y) { best, at = n, k }` gives "at is
+left to the order when entries tie, so compare their keys too".
+
+### Named gaps, for the owner to decide
+- **This machine's own system can't be checked with cgo off.** NOTES.md only turns cgo off for another
+  system. So on linux/amd64, a file marked `//go:build !cgo` with an order-dependent loop is left out by
+  `CGO_ENABLED=0 tmp/main --system linux/amd64 game`, and by `--tags '!cgo'`, with a warning and exit 0.
+  `CGO_ENABLED=0 go build` compiles it.
+
+Also seen: given `--system` twice, it checks only the last.
