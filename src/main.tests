@@ -1036,3 +1036,40 @@ test "a loop that only logs no longer needs its acceptance, and another's still 
     }
   })
 }
+
+const go_mod: (Str, Str) = ("go.mod", "module game\n\ngo 1.24\n")
+
+test "a closure's map may be the one that a bare return handed out" with scenarios {
+  source = """
+    package main
+
+    func newBoard() (board map[string]int, add func(map[string]int)) \{
+    \tboard = map[string]int\{"a": 1, "b": 2}
+    \tadd = func(from map[string]int) \{
+    \t\tfor _, n := range from \{
+    \t\t\tboard["b"] += n
+    \t\t}
+    \t}
+    \treturn
+    }
+
+    func main() \{
+    \tboard, add := newBoard()
+    \tadd(board)
+    \tprintln(board["b"])
+    }
+
+    """
+  scenarios.run(main, autostart: false, () => {
+    expect run_on([("a.go", source), go_mod]) == CommandResult {
+      exit_code: 1,
+      stdout: """
+        a.go:6: unknown (over from, in newBoard.func)
+          line 7, counting: board may be the same memory as from, which the loop also uses
+
+        1 loop over maps: 0 order-dependent, 1 unknown, 0 harmless
+
+        """,
+    }
+  })
+}
