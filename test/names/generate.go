@@ -1,0 +1,122 @@
+//go:build ignore
+
+// Prints a program whose functions each make a reference, get b from it, and run one loop on both.
+// The program says which of them have two outcomes.
+package main
+
+import (
+	"fmt"
+	"strings"
+)
+
+// Each case has its own names, in which # is its number. Its reference has the type REF.
+type kind struct{ base, ref, fresh string }
+
+var kinds = []kind{
+	{"map[int]byte", "Tape#", "Tape#{0: 1, 1: 1}"},
+	{"[]byte", "Tape#", "Tape#{1, 1}"},
+	{"[2]byte", "*Tape#", "&Tape#{1, 1}"},
+}
+
+const (
+	loop         = "for k := range turns { HELD[k] += b[0] }; outcome = HELD[1]"
+	declarations = `
+type Tape# BASE
+type Side# struct{ tape# REF }
+var global#, kept# REF
+func (t REF) self#() REF { return t }
+`
+)
+
+// A holder is given the new reference, and goes by this name.
+type holder struct{ setup, name string }
+
+var holders = []holder{
+	{"a := FRESH", "a"},
+	{"global# = FRESH", "global#"},
+	{"side := &Side#{FRESH}", "side.tape#"},
+}
+
+// These work for any holder. The first few make a b that's separate.
+var ways = []string{
+	"b := same(FRESH)",
+	"_ = len(HELD); _ = HELD == nil; for range HELD[0] {}; b := same(FRESH)",
+	"b := HELD",
+	"var _, b = 0, HELD",
+	"b := same(HELD)",
+	"b := last(nil, HELD)",
+	"b := HELD.self#()",
+	"get := HELD.self#; b := get()",
+	"b := (REF).self#(HELD)",
+	"b := (REF)(HELD)",
+	"b := *(&HELD)",
+	"b := any(HELD).(REF)",
+	"var b REF; switch found := any(HELD).(type) { case REF: b = found }",
+	"b := func() REF { return HELD }()",
+	"b := struct{ inner# REF }{HELD}.inner#",
+	"b := map[int]REF{0: HELD}[0]",
+	"var b REF; for _, b = range []REF{HELD} {}",
+	"b := append([]REF(nil), HELD)[0]",
+	"c := make(chan REF, 1); c <- HELD; b := <-c",
+	"c := make(chan REF, 1); select { case c <- HELD: }; b := <-c",
+	"func() { defer func(t REF) { kept# = t }(HELD) }(); b := kept#",
+	"func() { defer func() { kept# = recover().(REF) }(); panic(HELD) }(); b := kept#",
+	"b := same(FRESH); HELD = b",
+	"b := same(FRESH); set(&HELD, b)",
+}
+
+// A function that has the results a and run ends in one of these ways, and run has the loop.
+var endings = []string{
+	"return",
+	"return a, run",
+	"return FRESH, run",
+	"return same(FRESH), run",
+	"return func() (REF, func(REF)) { return a, run }()",
+	"defer func() { a = FRESH }(); return nil, run",
+	"defer func() { recover() }(); panic(0)",
+}
+
+const prelude = `package main
+
+var turns = map[int]bool{0: true, 1: true}
+
+func same[T any](value T) T { return value }
+func last[T any](values ...T) T { return values[len(values)-1] }
+func set[T any](place *T, value T) { *place = value }
+
+// Go takes the second turn first in one run out of eight.
+func report(name string, play func() byte) {
+	first, word := play(), "same"
+	for range 500 {
+		if play() != first {
+			word = "differs"
+		}
+	}
+	println(name, word)
+}
+`
+
+var calls []string
+
+func add(k kind, held, body string) {
+	text := declarations + "func case#() (outcome byte) { " + body + "; return }\n"
+	text = strings.ReplaceAll(text, "LOOP", loop)
+	text = strings.NewReplacer("BASE", k.base, "REF", k.ref, "FRESH", k.fresh, "HELD", held).Replace(text)
+	fmt.Print(strings.ReplaceAll(text, "#", fmt.Sprint(len(calls))))
+	calls = append(calls, fmt.Sprintf("report(\"case%d\", case%[1]d)\n", len(calls)))
+}
+
+func main() {
+	fmt.Print(prelude)
+	for _, k := range kinds {
+		for _, h := range holders {
+			for _, way := range ways {
+				add(k, h.name, h.setup+"; "+way+"; LOOP")
+			}
+		}
+		for _, ending := range endings {
+			add(k, "a", "made, run := func() (a REF, run func(REF)) { a = FRESH; run = func(b REF) { LOOP }; "+ending+" }(); run(made)")
+		}
+	}
+	fmt.Printf("func main() {\n%s}\n", strings.Join(calls, ""))
+}
