@@ -29,6 +29,7 @@
 13. A loop that's flagged for something besides logging stays flagged, with the same carriers.
 14. That logging is allowed changes nothing for a loop that doesn't log: neither its entry nor its
     fingerprint.
+15. A loop is never called harmless when two names for the same memory give it two outcomes.
 
 ## Other rules
 What "harmless" takes for granted:
@@ -79,6 +80,8 @@ How loops are judged:
   channels, printing other than logging, and any library function that src/library.stet doesn't list.
 - Two maps, slices or pointers of one type may be the same, unless they're seen to be made
   separately. A loop that's harmless only if they differ is unknown.
+- To a loop in a function literal, a named result of the function around it has been handed out already,
+  however that function ends.
 - A generator is the iteration's own only if it's made there in one expression, such as
   `rand.New(rand.NewSource(seed))`, from `NewSource`, `NewPCG` or `NewChaCha8`. One that's built on
   the package's own Source counts as shared. So does every generator of a type that the package

@@ -53,7 +53,7 @@ fn Walker.pin(self, place: Expr) -> Pin? {
 // Adds the loop's own reading of the map. An iteration may change its own entry, but not put it
 // back after deleting it, since Go may then visit it again. Writing at a NaN key adds one too.
 fn Walker.visit_map(edit self, id: StatementId, line: Int, range: Range) {
-  map = @memory.spot_inside(range.over, line) else panic("the loop is over a map")
+  map = @memory.spot_inside(range.over, @frame.sealed_until) else panic("the loop is over a map")
   var changes = Changes { loop_id: id }
   for effect in @frame.effects {
     :access(access) = effect.deed else continue

@@ -225,7 +225,7 @@ fn check_range(
   claim is_fair(memory, result.effects, verdict(result.findings))
 
   // It's judged by all the effects that were found.
-  claim any Walker.loop_effects(_, walked, _) returned found {
+  claim any Walker.loop_effects(_, _, walked, _) returned found {
     walked == statement and differ_only_in_sorting(found, result.effects)
   }
 
@@ -273,11 +273,11 @@ fn look_at_range(
   claim is_fair(memory, result.effects, verdict(result.findings))
 
   // It's judged by all the effects that were found.
-  claim any Walker.loop_effects(_, walked, _) returned found {
+  claim any Walker.loop_effects(_, _, walked, _) returned found {
     walked == statement and differ_only_in_sorting(found, result.effects)
   }
 
-  var effects = walker.loop_effects(statement, range)
+  var effects = walker.loop_effects(function, statement, range)
   for edit effect in effects {
     :access(access) = edit effect.deed else continue
     access.act = match access.act {

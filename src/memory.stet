@@ -1,7 +1,7 @@
 // Says whether two places in a Go program may be the same memory. It goes by their types, their
 // fields and their owners, and answers yes when in doubt.
 import ./layout { Meeting, can_overlap, fits, meet, nests }
-import ./ownership { Holder, Ownership }
+import ./ownership { Holder, Ownership, Until }
 import ./syntax { Expr, Package, TypeId, VariableId }
 
 pub data Memory { package: Package, ownership: Ownership }
@@ -26,12 +26,12 @@ pub fn Memory.new(take package: Package) -> Memory {
 }
 
 // Returns none for a value that isn't in memory, such as a field of a call's result.
-pub fn Memory.spot(self, place: Expr, line: Int) -> Spot? {
+pub fn Memory.spot(self, place: Expr, until: Until = Until {}) -> Spot? {
   match place.form {
     :variable(id) => Spot { base: :variable(id), type_id: place.type_id }
-    :dereference | :element | :entry => @spot_inside(place.operands[0], line)
+    :dereference | :element | :entry => @spot_inside(place.operands[0], until)
     :field(_) | :item => {
-      var spot = try @spot(place.operands[0], line)
+      var spot = try @spot(place.operands[0], until)
       field: Text? = if place.form is :field(named) { named.name } else { none }
       if spot.base != :entry { spot.path.push(Step { field, type_id: place.type_id }) }
       spot
@@ -41,7 +41,7 @@ pub fn Memory.spot(self, place: Expr, line: Int) -> Spot? {
 }
 
 // Returns what a pointer, a slice or a map refers to, and none for any other value.
-pub fn Memory.spot_inside(self, container: Expr, line: Int) -> Spot? {
+pub fn Memory.spot_inside(self, container: Expr, until: Until = Until {}) -> Spot? {
   type = @package.types[container.type_id]
   spot = match type.kind {
     :pointer => Spot { base: :pointee, type_id: try type.element }
@@ -51,7 +51,7 @@ pub fn Memory.spot_inside(self, container: Expr, line: Int) -> Spot? {
   }
 
   owner = @ownership.owner(container) else return spot
-  Spot { ..spot, owner, is_sealed: @ownership.is_sealed(owner, line) }
+  Spot { ..spot, owner, is_sealed: @ownership.is_sealed(owner, until) }
 }
 
 pub fn Spot.value_type(self) -> TypeId { @type_at(@path.size) }

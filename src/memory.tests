@@ -12,7 +12,8 @@ const declarations = `
 fn may_overlap(a: Str, b: Str, extra: Str = "") -> Bool {
   memory = Memory.new(samples.read("{declarations}\n{extra}\n_, _ = {a}, {b} }"))
   last = memory.package.functions[0].body.last() else panic("the body isn't empty")
-  [first, second] = last.exprs()[2..].filter_map(place => memory.spot(place, last.line))
+  [first, second] = last.exprs()[2..]
+      .filter_map(place => memory.spot(place, Until { line: last.line }))
     else panic("both are places")
   answer = memory.may_overlap(first, second)
   if answer != memory.may_overlap(second, first) { panic("the order matters") }

@@ -1,14 +1,21 @@
 // Works out which variables and fields own the map, the slice or the object that they refer to.
 // Two owners never refer to the same one, which tells apart two maps of the same type.
-import ./syntax { Expr, Function, Package, Statement, TypeId, VariableId }
+import ./syntax { Expr, Function, Package, Span, Statement, TypeId, VariableId }
 
 // Fields go by their names alone, since one struct type can be converted to another.
 pub type Holder = variable(VariableId) | field(Text)
+
+// The time until a statement has ended, or by default any time at all.
+pub data Until {
+  line: Int = Int.max_value(),
+  locals: Span? = none,  // Those of the statement's function.
+}
 
 pub type Ownership {
   borrowers: Set<Holder> = Set(),  // They may be given a reference that something else has too.
   // From which line something else may have their reference.
   first_leaks: Map<Holder, Int> = Map(),
+  captured_results: Set<VariableId> = Set(),
   addressed: Set<VariableId> = Set(),
   assigned: Set<VariableId> = Set(),
   copied: Set<TypeId> = Set(),  // What a pointer to one of these leads to may be a copy of another.
@@ -29,6 +36,7 @@ pub fn Ownership.new(package: Package) -> Ownership {
   for id, variable in package.variables {
     if variable.origin == :imported { ownership.addressed.add(id) }
     if variable.origin is :imported | :parameter { ownership.borrowers.add(:variable(id)) }
+    if variable.origin == :result and variable.is_captured { ownership.captured_results.add(id) }
   }
 
   for function in package.functions {
@@ -45,9 +53,14 @@ pub fn Ownership.owner(self, expr: Expr) -> Holder? {
   if @borrowers.has(holder) { none } else { holder }
 }
 
-// Says whether nothing else can have the owner's reference until the statement at line has ended.
-pub fn Ownership.is_sealed(self, owner: Holder, line: Int) -> Bool {
-  if @first_leaks.get(owner) is some(leak) { leak > line } else { true }
+// Says whether nothing else can have the owner's reference in that time.
+pub fn Ownership.is_sealed(self, owner: Holder, until: Until) -> Bool {
+  // The caller gets a result however its function ends, and a function literal may run after that.
+  if owner is :variable(id) and @captured_results.has(id) {
+    if not (until.locals is some(own) and own.first <= id < own.end) { return false }
+  }
+
+  if @first_leaks.get(owner) is some(leak) { leak > until.line } else { true }
 }
 
 pub fn Ownership.is_addressed(self, id: VariableId) -> Bool { @addressed.has(id) }

@@ -1,4 +1,4 @@
-import ./samples
+import ./samples { findings_in }
 
 // Says how the variable m stands at line 2.
 fn standing(line_1: Str, line_2: Str = "", line_3: Str = "") -> Str {
@@ -8,7 +8,7 @@ fn standing(line_1: Str, line_2: Str = "", line_3: Str = "") -> Str {
   id = package.variables.find_where(variable => variable.name == "m") else panic("there's an m")
   expr = Expr { form: :variable(id), type_id: package.variables[id].type_id, operands: [] }
   owner = ownership.owner(expr) else return "borrower"
-  if ownership.is_sealed(owner, 2) { "sealed" } else { "leaked" }
+  if ownership.is_sealed(owner, Until { line: 2 }) { "sealed" } else { "leaked" }
 }
 
 test "a variable owns what's made for it, while it's given nothing else" {
@@ -47,4 +47,10 @@ test "a copy that can be made first is seen, however late it's written" {
   )
   expect standing("m := []int\{1}; var keep func([]int) chan []int; {opening}", "", closing)
     == "leaked"
+}
+
+test "a result isn't handed out while its own function runs" {
+  function = `func h(runs map[string]int) (out map[string]int) { out = map[string]int{}; `
+    + `defer func() { n = len(out) }(); for k, v := range runs { out[k[:1]] += v }; return }`
+  expect findings_in("", function) == "out whole_total"
 }

@@ -37,9 +37,9 @@ pub fn sorting_after(
   is_filled: Bool,
 ) -> Sorting {
   memory = walker.memory
-  variable_spot = memory.spot(list, Int.max_value()) else return :missing
+  variable_spot = memory.spot(list) else return :missing
   spots: List<Spot> = if is_filled {
-    [variable_spot, memory.spot_inside(list, Int.max_value()) else panic("a list is a slice")]
+    [variable_spot, memory.spot_inside(list) else panic("a list is a slice")]
   } else {
     [variable_spot]
   }

@@ -4,7 +4,7 @@
 import ./effects { Effect }
 import ./findings { Finding, Reason, verdict }
 import ./memory { Memory }
-import ./ownership { Ownership }
+import ./ownership { Ownership, Until }
 import ./rules
 import ./syntax { Expr, Package, Range, Span, Statement, StatementId, VariableId }
 
@@ -178,7 +178,7 @@ fn Spread.changed_indirectly(self, statement: Statement) -> List<VariableId> {
     variable = @package.variable(id)
     is_reached = @package.kind(variable.type_id) is :pointer | :slice | :map
       and @ownership.owner(variable) is some(owner)
-      and (not @ownership.is_sealed(owner, Int.max_value()) or exprs.any(e => e.mentions(variable)))
+      and (not @ownership.is_sealed(owner, Until {}) or exprs.any(e => e.mentions(variable)))
     if is_reached or @ownership.is_addressed(id) { ids.push(id) }
   }
 

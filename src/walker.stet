@@ -5,7 +5,7 @@ import ./comparisons { Comparison }
 import ./effects { Access, Act, Deed, Effect, Operator, Pin }
 import ./library
 import ./memory { Memory, Spot }
-import ./ownership { is_fresh }
+import ./ownership { Until, is_fresh }
 import ./ranking { Rank, Test }
 import ./syntax {
   Action, Arm, Expr, Form, Formatting, Function, FunctionId, Range, Span, Statement, StatementId,
@@ -27,7 +27,7 @@ type Frame {
   is_generic: Bool = false,  // That function may be given other types by another call.
   is_loop: Bool = false,
   first_statement: StatementId = 0,
-  sealed_until: Int = Int.max_value(),  // The line after which an owner's leaks don't matter.
+  sealed_until: Until = Until {},  // After that, an owner's leaks don't matter.
   statement: StatementId = 0,
   line: Int = 0,
   effects: List<Effect> = [],
@@ -35,14 +35,19 @@ type Frame {
 
 pub fn Walker.new(memory: Memory) -> Walker { Walker { memory } }
 
-pub fn Walker.loop_effects(edit self, statement: Statement, range: Range) -> List<Effect> {
+pub fn Walker.loop_effects(
+  edit self,
+  function: Function,
+  statement: Statement,
+  range: Range,
+) -> List<Effect> {
   Statement { id, line, .. } = statement
   frame = Frame {
     locals: range.locals,
     roles: @range_roles(range),
     is_loop: true,
     first_statement: id,
-    sealed_until: line,
+    sealed_until: Until { line, locals: function.locals },
     statement: id,
     line,
   }
