@@ -1073,3 +1073,40 @@ test "a closure's map may be the one that a bare return handed out" with scenari
     }
   })
 }
+
+test "an embedded pointer may be in the map, if its method is called through an interface"
+    with scenarios {
+  source = """
+    package main
+
+    type Player struct\{ runs int }
+
+    func (p *Player) Join(side map[int]*Player) \{ side[len(side)] = p }
+
+    type Captain struct\{ *Player }
+
+    func main() \{
+    \tside, captain := map[int]*Player\{}, Captain\{&Player\{runs: 10}}
+    \tfor _, member := range []interface\{ Join(map[int]*Player) }\{captain, &Player\{}} \{
+    \t\tmember.Join(side)
+    \t}
+    \tfor _, p := range side \{
+    \t\tp.runs += captain.runs
+    \t}
+    \tprintln(side[1].runs)
+    }
+
+    """
+  scenarios.run(main, autostart: false, () => {
+    expect run_on([("a.go", source), go_mod]) == CommandResult {
+      exit_code: 1,
+      stdout: """
+        a.go:14: unknown (over side, in main)
+          line 15, counting: p.runs may be the same memory as captain.Player.runs, which the loop also uses
+
+        1 loop over maps: 0 order-dependent, 1 unknown, 0 harmless
+
+        """,
+    }
+  })
+}
