@@ -25,6 +25,11 @@ type Tape# BASE
 type Side# struct{ tape# REF }
 var global#, kept# REF
 func (t REF) self#() REF { return t }
+func (t REF) String() string { kept# = t; return "" }
+type Team# struct{ REF }
+type Club# struct{ *Team# }
+type Box#[T any] struct{ REF }
+type Teller# interface{ self#() REF }
 `
 )
 
@@ -37,7 +42,7 @@ var holders = []holder{
 	{"side := &Side#{FRESH}", "side.tape#"},
 }
 
-// These work for any holder. The first few make a b that's separate.
+// These work for any holder. The first two make a b that's separate.
 var ways = []string{
 	"b := same(FRESH)",
 	"_ = len(HELD); _ = HELD == nil; for range HELD[0] {}; b := same(FRESH)",
@@ -65,6 +70,39 @@ var ways = []string{
 	"b := same(FRESH); set(&HELD, b)",
 }
 
+// These hold it in an embedded field, and are named x.
+var embedders = []holder{
+	{"x := Team#{FRESH}", "x.Tape#"},
+	{"x := &Team#{FRESH}", "x.Tape#"},
+	{"x := Club#{&Team#{FRESH}}", "x.Tape#"},
+	{"x := struct{ REF }{FRESH}", "x.Tape#"},
+	{"x := Box#[int]{FRESH}", "x.Tape#"},
+}
+
+// All but the first call a promoted method without naming the field.
+var promotions = []string{
+	"b := same(FRESH)",
+	"b := x.self#()",
+	"b := Teller#(x).self#()",
+	"get := Teller#(x).self#; b := get()",
+	"b := Teller#.self#(x)",
+	"b := struct{ Teller# }{x}.self#()",
+	"b := any(x).(interface{ self#() REF }).self#()",
+	"_ = fmt.Sprint(x); b := kept#",
+	"_ = fmt.Sprint([]any{x}); b := kept#",
+}
+
+// These are whole functions. A method that's promoted through a pointer gets a place inside it.
+var others = []struct{ held, body string }{
+	{"x.Tape#", "x := Team#{FRESH}; b := Team#.self#(x); LOOP"},
+	{"x.Tape#", "x := Club#{&Team#{FRESH}}; b := (*Club#).self#(&x); LOOP"},
+	{"x.Tape#", "x := Team#{FRESH}; b := tell#(x); LOOP; DECLARE func tell#[T Teller#](t T) REF { return t.self#() }"},
+	{"x.Slot#", "x := &struct{ Slot# }{Slot#{1, 1}}; b := Slot#{1, 1}; interface{ put#(Slot#) }(x).put#(b); LOOP; " +
+		"DECLARE type Slot# []byte; func (s *Slot#) put#(to Slot#) { *s = to }"},
+	{"x.Pair#", "x := struct{ *Outer# }{&Outer#{Pair#{1, 1}}}; b := interface{ at#() *Pair# }(x).at#(); LOOP; " +
+		"DECLARE type Pair# [2]byte; type Outer# struct{ Pair# }; func (p *Pair#) at#() *Pair# { return p }"},
+}
+
 // A function that has the results a and run ends in one of these ways, and run has the loop.
 var endings = []string{
 	"return",
@@ -77,6 +115,8 @@ var endings = []string{
 }
 
 const prelude = `package main
+
+import "fmt"
 
 var turns = map[int]bool{0: true, 1: true}
 
@@ -98,8 +138,10 @@ func report(name string, play func() byte) {
 
 var calls []string
 
+// What follows DECLARE goes outside the function.
 func add(k kind, held, body string) {
-	text := declarations + "func case#() (outcome byte) { " + body + "; return }\n"
+	body, outside, _ := strings.Cut(body, "DECLARE")
+	text := declarations + "func case#() (outcome byte) { " + body + "; return }\n" + outside + "\n"
 	text = strings.ReplaceAll(text, "LOOP", loop)
 	text = strings.NewReplacer("BASE", k.base, "REF", k.ref, "FRESH", k.fresh, "HELD", held).Replace(text)
 	fmt.Print(strings.ReplaceAll(text, "#", fmt.Sprint(len(calls))))
@@ -113,6 +155,14 @@ func main() {
 			for _, way := range ways {
 				add(k, h.name, h.setup+"; "+way+"; LOOP")
 			}
+		}
+		for _, h := range embedders {
+			for _, way := range promotions {
+				add(k, h.name, h.setup+"; "+way+"; LOOP")
+			}
+		}
+		for _, other := range others {
+			add(k, other.held, other.body)
 		}
 		for _, ending := range endings {
 			add(k, "a", "made, run := func() (a REF, run func(REF)) { a = FRESH; run = func(b REF) { LOOP }; "+ending+" }(); run(made)")
