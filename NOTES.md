@@ -82,6 +82,8 @@ How loops are judged:
   separately. A loop that's harmless only if they differ is unknown.
 - To a loop in a function literal, a named result of the function around it has been handed out already,
   however that function ends.
+- An embedded field is handed to any method that it promotes, if an interface or the library may call
+  that method. Which those are is told as it is for an acceptance.
 - A generator is the iteration's own only if it's made there in one expression, such as
   `rand.New(rand.NewSource(seed))`, from `NewSource`, `NewPCG` or `NewChaCha8`. One that's built on
   the package's own Source counts as shared. So does every generator of a type that the package

@@ -39,6 +39,7 @@ pub fn Ownership.new(package: Package) -> Ownership {
     if variable.origin == :result and variable.is_captured { ownership.captured_results.add(id) }
   }
 
+  for receiver in package.hidden_receivers { ownership.scan_value(package, receiver, 0) }
   for function in package.functions {
     ownership.scan_returns(package, function, function.body)
     ownership.scan_block(package, function.body, if has_goto(function.body) { 0 } else { none })

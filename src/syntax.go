@@ -65,6 +65,9 @@ func Read(sources []Source, build Build, goroot string) (Package, error) {
 	t.out.UsesUnsafe = slices.Contains(p.Types.Imports(), types.Unsafe)
 	t.out.MayRedirectLog = p.MayRedirectLog()
 	t.declarations()
+	for _, method := range p.Promotions() {
+		t.promote(method)
+	}
 	for _, instance := range p.Info.Instances {
 		for argument := range instance.TypeArgs.Types() {
 			t.out.TypeArguments = append(t.out.TypeArguments, t.typeID(argument))
@@ -341,8 +344,7 @@ func (t *translator) throughPointer(value Expr, of types.Type) (Expr, types.Type
 }
 
 // fields follows a selection's path of field numbers, which includes the embedded fields.
-func (t *translator) fields(base ast.Expr, path []int) (Expr, types.Type) {
-	out, of := t.expr(base), t.typeOf(base)
+func (t *translator) fields(out Expr, of types.Type, path []int) (Expr, types.Type) {
 	for _, number := range path {
 		out, of = t.throughPointer(out, of)
 		field := checked.Core(of).(*types.Struct).Field(number)
@@ -357,12 +359,14 @@ func (t *translator) selector(e *ast.SelectorExpr, of types.Type) Expr {
 		return t.name(e.Sel, of)
 	}
 	if selection.Kind() == types.FieldVal {
-		out, _ := t.fields(e.X, selection.Index())
+		out, _ := t.fields(t.expr(e.X), t.typeOf(e.X), selection.Index())
 		return out
 	}
 	out := t.node(FormOperator{"method " + selection.String()}, of)
 	if selection.Kind() == types.MethodVal {
 		out = t.node(FormOperator{"method " + e.Sel.Name}, of, t.receiver(e))
+	} else {
+		t.promote(selection)
 	}
 	// A library's method is named even if it isn't called here, as in `range cache.Range`.
 	method := selection.Obj().(*types.Func)
@@ -400,9 +404,18 @@ func takesAnyPair(of types.Type) bool {
 
 // receiver gives the value that the method is really passed.
 func (t *translator) receiver(e *ast.SelectorExpr) Expr {
-	selection := t.info.Selections[e]
+	return t.receiverIn(t.expr(e.X), t.typeOf(e.X), t.info.Selections[e])
+}
+
+// promote notes what a method is passed, when it's called on a value that isn't known here.
+func (t *translator) promote(method *types.Selection) {
+	value := t.node(FormConstant{"_"}, method.Recv())
+	t.out.HiddenReceivers = append(t.out.HiddenReceivers, t.receiverIn(value, method.Recv(), method))
+}
+
+func (t *translator) receiverIn(value Expr, of types.Type, selection *types.Selection) Expr {
 	path := selection.Index()
-	out, of := t.fields(e.X, path[:len(path)-1])
+	out, of := t.fields(value, of, path[:len(path)-1])
 	if types.IsInterface(of) {
 		return out
 	}

@@ -42,6 +42,9 @@ pub data Package {
   variables: List<Variable>,
   functions: List<Function>,
   type_arguments: List<TypeId>,  // All that any type parameter stands for, in no fixed order.
+  // What a promoted method is given where no call spells it out, such as `_.Player` when a
+  // Captain's method is called through an interface. They're in no fixed order.
+  hidden_receivers: List<Expr>,
   uses_unsafe: Bool,
   may_redirect_log: Bool,  // To something other than a file, such as a writer of its own.
 }

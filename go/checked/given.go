@@ -83,6 +83,7 @@ func (o *outliner) calledOn(of types.Type, calls string) (links []int) {
 		} else if !slices.Contains(strings.Fields(calls), method.Name()) {
 			continue
 		}
+		o.dispatched[method] = true
 		links = append(links, o.named(method, nil)...)
 	}
 	return links

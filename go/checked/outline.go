@@ -15,26 +15,46 @@ type Piece struct {
 
 type outliner struct {
 	*Package
-	pieces    []Piece
-	functions map[*types.Func]int
-	methods   map[string][]*types.Func // By name. They include the library's.
-	concrete  []types.Type
-	junctions map[any]int
+	pieces     []Piece
+	functions  map[*types.Func]int
+	methods    map[string][]*types.Func // By name. They include the library's.
+	concrete   []types.Type
+	junctions  map[any]int
+	dispatched map[*types.Func]bool // The methods that an interface or the library may call.
 }
 
 // Outline lists the declarations, in the order of their files, and then the junctions.
 func (p *Package) Outline() []Piece {
-	o := outliner{Package: p, functions: map[*types.Func]int{}, methods: map[string][]*types.Func{}, junctions: map[any]int{}}
+	pieces := p.linked().pieces
+	for id, declaration := range p.declarations() {
+		pieces[id].Digest = p.digest(declaration)
+	}
+	return pieces
+}
+
+func (p *Package) declarations() (all []ast.Decl) {
+	for _, file := range p.Files {
+		all = append(all, file.Decls...)
+	}
+	return all
+}
+
+// linked works out the pieces' links, and leaves out their digests.
+func (p *Package) linked() *outliner {
+	o := &outliner{
+		Package:    p,
+		functions:  map[*types.Func]int{},
+		methods:    map[string][]*types.Func{},
+		junctions:  map[any]int{},
+		dispatched: map[*types.Func]bool{},
+	}
 	o.concrete = p.concreteTypes()
 	for _, method := range p.importedMethods() {
 		o.addMethod(method)
 	}
-	var declarations []ast.Decl
-	for _, file := range p.Files {
-		declarations = append(declarations, file.Decls...)
-	}
+	declarations := p.declarations()
+	o.pieces = make([]Piece, len(declarations))
 	for id, declaration := range declarations {
-		o.pieces = append(o.pieces, Piece{Digest: p.digest(declaration)})
 		if d, ok := declaration.(*ast.FuncDecl); ok {
 			function := p.Info.Defs[d.Name].(*types.Func)
 			o.functions[function] = id
@@ -46,7 +66,7 @@ func (p *Package) Outline() []Piece {
 	for id, declaration := range declarations {
 		o.link(id, o.reachedFrom(declaration))
 	}
-	return o.pieces
+	return o
 }
 
 func (o *outliner) addMethod(method *types.Func) {

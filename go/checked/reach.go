@@ -125,6 +125,7 @@ func (o *outliner) implementations(abstract *types.Func) int {
 			if !mayBeIdentical(method.Type(), abstract.Type()) {
 				continue
 			}
+			o.dispatched[method] = true
 			if id, ok := o.functions[method]; ok {
 				links = append(links, id)
 			} else {

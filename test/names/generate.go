@@ -25,7 +25,6 @@ type Tape# BASE
 type Side# struct{ tape# REF }
 var global#, kept# REF
 func (t REF) self#() REF { return t }
-func (t REF) String() string { kept# = t; return "" }
 type Team# struct{ REF }
 type Club# struct{ *Team# }
 type Box#[T any] struct{ REF }
@@ -79,6 +78,8 @@ var embedders = []holder{
 	{"x := Box#[int]{FRESH}", "x.Tape#"},
 }
 
+const stringer = `; DECLARE func (t REF) String() string { kept# = t; return "" }`
+
 // All but the first call a promoted method without naming the field.
 var promotions = []string{
 	"b := same(FRESH)",
@@ -88,18 +89,18 @@ var promotions = []string{
 	"b := Teller#.self#(x)",
 	"b := struct{ Teller# }{x}.self#()",
 	"b := any(x).(interface{ self#() REF }).self#()",
-	"_ = fmt.Sprint(x); b := kept#",
-	"_ = fmt.Sprint([]any{x}); b := kept#",
+	"_ = fmt.Sprint(x); b := kept#" + stringer,
+	"_ = fmt.Sprint([]any{x}); b := kept#" + stringer,
 }
 
 // These are whole functions. A method that's promoted through a pointer gets a place inside it.
 var others = []struct{ held, body string }{
-	{"x.Tape#", "x := Team#{FRESH}; b := Team#.self#(x); LOOP"},
-	{"x.Tape#", "x := Club#{&Team#{FRESH}}; b := (*Club#).self#(&x); LOOP"},
-	{"x.Tape#", "x := Team#{FRESH}; b := tell#(x); LOOP; DECLARE func tell#[T Teller#](t T) REF { return t.self#() }"},
-	{"x.Slot#", "x := &struct{ Slot# }{Slot#{1, 1}}; b := Slot#{1, 1}; interface{ put#(Slot#) }(x).put#(b); LOOP; " +
+	{"x.Tape#", "x := Team#{FRESH}; b := Team#.self#(x)"},
+	{"x.Tape#", "x := Club#{&Team#{FRESH}}; b := (*Club#).self#(&x)"},
+	{"x.Tape#", "x := Team#{FRESH}; b := tell#(x); DECLARE func tell#[T Teller#](t T) REF { return t.self#() }"},
+	{"x.Slot#", "x := &struct{ Slot# }{Slot#{1, 1}}; b := Slot#{1, 1}; interface{ put#(Slot#) }(x).put#(b); " +
 		"DECLARE type Slot# []byte; func (s *Slot#) put#(to Slot#) { *s = to }"},
-	{"x.Pair#", "x := struct{ *Outer# }{&Outer#{Pair#{1, 1}}}; b := interface{ at#() *Pair# }(x).at#(); LOOP; " +
+	{"x.Pair#", "x := struct{ *Outer# }{&Outer#{Pair#{1, 1}}}; b := interface{ at#() *Pair# }(x).at#(); " +
 		"DECLARE type Pair# [2]byte; type Outer# struct{ Pair# }; func (p *Pair#) at#() *Pair# { return p }"},
 }
 
@@ -138,9 +139,13 @@ func report(name string, play func() byte) {
 
 var calls []string
 
-// What follows DECLARE goes outside the function.
+// The loop comes last, unless the body has a place for it. What follows DECLARE goes outside the
+// function.
 func add(k kind, held, body string) {
-	body, outside, _ := strings.Cut(body, "DECLARE")
+	body, outside, _ := strings.Cut(body, "; DECLARE")
+	if !strings.Contains(body, "LOOP") {
+		body += "; LOOP"
+	}
 	text := declarations + "func case#() (outcome byte) { " + body + "; return }\n" + outside + "\n"
 	text = strings.ReplaceAll(text, "LOOP", loop)
 	text = strings.NewReplacer("BASE", k.base, "REF", k.ref, "FRESH", k.fresh, "HELD", held).Replace(text)
@@ -153,12 +158,12 @@ func main() {
 	for _, k := range kinds {
 		for _, h := range holders {
 			for _, way := range ways {
-				add(k, h.name, h.setup+"; "+way+"; LOOP")
+				add(k, h.name, h.setup+"; "+way)
 			}
 		}
 		for _, h := range embedders {
 			for _, way := range promotions {
-				add(k, h.name, h.setup+"; "+way+"; LOOP")
+				add(k, h.name, h.setup+"; "+way)
 			}
 		}
 		for _, other := range others {
