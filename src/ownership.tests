@@ -54,3 +54,11 @@ test "a result isn't handed out while its own function runs" {
     + `defer func() { n = len(out) }(); for k, v := range runs { out[k[:1]] += v }; return }`
   expect findings_in("", function) == "out whole_total"
 }
+
+test "a slice that's converted to a type parameter may still be that slice" {
+  view = `type Tape struct{ bytes []byte }; `
+    + `func View[T ~[]byte | ~string](t *Tape) T { return T(t.bytes) }`
+  body = `t := &Tape{[]byte{1, 1}}; view := View[[]byte](t); `
+    + `for k := range map[int]bool{0: true, 1: true} { view[k] += t.bytes[0] }`
+  expect findings_in(body, view) == "view may_alias"
+}
