@@ -98,10 +98,22 @@ var others = []struct{ held, body string }{
 	{"x.Tape#", "x := Team#{FRESH}; b := Team#.self#(x)"},
 	{"x.Tape#", "x := Club#{&Team#{FRESH}}; b := (*Club#).self#(&x)"},
 	{"x.Tape#", "x := Team#{FRESH}; b := tell#(x); DECLARE func tell#[T Teller#](t T) REF { return t.self#() }"},
+	{"x.tape#", "x := &Side#{FRESH}; b := view#[REF](x); DECLARE func view#[T REF](x *Side#) T { return T(x.tape#) }"},
 	{"x.Slot#", "x := &struct{ Slot# }{Slot#{1, 1}}; b := Slot#{1, 1}; interface{ put#(Slot#) }(x).put#(b); " +
 		"DECLARE type Slot# []byte; func (s *Slot#) put#(to Slot#) { *s = to }"},
 	{"x.Pair#", "x := struct{ *Outer# }{&Outer#{Pair#{1, 1}}}; b := interface{ at#() *Pair# }(x).at#(); " +
 		"DECLARE type Pair# [2]byte; type Outer# struct{ Pair# }; func (p *Pair#) at#() *Pair# { return p }"},
+}
+
+// A slice is converted to a type parameter with one of these constraints. The last two copy it.
+var conversions = []struct{ constraint, argument string }{
+	{"~[]byte", "[]byte"},
+	{"~[]byte | ~string", "[]byte"},
+	{"[]byte | [2]byte", "[]byte"},
+	{"*[2]byte", "*[2]byte"},
+	{"*[2]byte | [2]byte", "*[2]byte"},
+	{"[2]byte", "[2]byte"},
+	{"~string", "string"},
 }
 
 // A function that has the results a and run ends in one of these ways, and run has the loop.
@@ -172,6 +184,10 @@ func main() {
 		for _, ending := range endings {
 			add(k, "a", "made, run := func() (a REF, run func(REF)) { a = FRESH; run = func(b REF) { LOOP }; "+ending+" }(); run(made)")
 		}
+	}
+	for _, c := range conversions {
+		add(kinds[1], "x.tape#", "x := &Side#{FRESH}; b := view#["+c.argument+"](x); "+
+			"DECLARE func view#[T "+c.constraint+"](x *Side#) T { return T(x.tape#) }")
 	}
 	fmt.Printf("func main() {\n%s}\n", strings.Join(calls, ""))
 }
