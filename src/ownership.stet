@@ -183,6 +183,10 @@ fn Ownership.scan_operands(edit self, package: Package, expr: Expr, line: Int) {
     }
     // The library's struct can be converted to one of this package's, with the same fields.
     :field(field) if field.is_imported => _ = @borrowers.add(:field(field.name))
+    // A conversion to a type parameter may copy a slice's contents, or else keep the slice.
+    :operator(_) if package.kind(expr.type_id) == :other => for operand in expr.operands {
+      if operand.form == :contents { @leak(package, operand.operands[0], line) }
+    }
     :builtin("new") => for value in expr.operands { @copied.add(value.type_id) }
     else => {}
   }
