@@ -1110,3 +1110,37 @@ test "an embedded pointer may be in the map, if its method is called through an 
     }
   })
 }
+
+test "a doubt about shared memory doesn't hide the carrier of a total that's read midway"
+    with scenarios {
+  source = """
+    package main
+
+    type Card struct\{ runs int }
+
+    func Fall(cards map[string]*Card, side *Card) map[string]int \{
+    \tfellAt := map[string]int\{}
+    \tfor name, c := range cards \{
+    \t\tside.runs += c.runs
+    \t\tfellAt[name] = side.runs
+    \t}
+    \treturn fellAt
+    }
+
+    func main() \{ println(Fall(map[string]*Card\{"a": \{1}, "b": \{2}}, &Card\{})["a"]) }
+
+    """
+  scenarios.run(main, autostart: false, () => {
+    expect run_on([("a.go", source), go_mod]) == CommandResult {
+      exit_code: 1,
+      stdout: """
+        a.go:7: depends on order, carried out by side.runs, fellAt (over cards, in Fall)
+          line 8, counting: side.runs is read while other entries are still changing it
+          line 9, collecting: fellAt depends on what the entries before have left in side.runs
+
+        1 loop over maps: 1 order-dependent, 0 unknown, 0 harmless
+
+        """,
+    }
+  })
+}
