@@ -40,7 +40,7 @@ const game = `
   )
   `
 
-fn first_findings(body: Str, helpers: Str) -> List<Finding> {
+pub fn first_findings(body: Str, helpers: Str) -> List<Finding> {
   package = read(
     "{game}\nfunc f(runs map[string]int, gaps map[string]float64, players map[string]*Player, "
       + "g *Game) (result any) \{\n{body}\nreturn }\n{helpers}"

@@ -1,4 +1,5 @@
-import ./samples { carriers_of, findings_in, findings_of }
+import ./findings { carriers }
+import ./samples { carriers_of, findings_in, findings_of, first_findings }
 
 const dice = `
   var rng *rand.Rand
@@ -156,4 +157,52 @@ test "a carrier's name says where the place is, whatever leads to it" {
   names = carriers_of("{place}.name = k", "{fielding}; var queue chan *Player; var team []*Player")
   expect names.size == 1
   expect names[0].contains(word)
+}
+
+const cards = `
+  type Card struct{ runs, balls int }
+  func after(other, side *Card) int { _ = other.runs; return side.runs }
+  `
+
+// Returns the carriers of a loop in which side, rival and each c may be the same card.
+fn carriers_among_cards(body: Str) -> List<Text> {
+  function =
+    `func h(cards map[string]*Card, side, rival *Card, out map[string]int, kept map[string]Card) { `
+      + "for name, c := range cards \{ _, _ = name, c; {body} } }"
+  carriers(first_findings("", "{cards}\n{function}"))
+}
+
+test "no doubt about shared memory hides a carrier, wherever in the loop it arises" {
+  (first, second, carrier) = each(
+    ("side.runs += len(name)", "out[name] = side.runs", "out"),
+    ("out[name] = side.runs", "side.runs++", "out"),
+    ("side.runs++", "out[name] = after(rival, side)", "out"),
+    ("side.runs++", "kept[name] = *side", "kept"),
+    ("*side = Card\{runs: len(name)}", "out[name] = side.runs", "out"),
+    ("side.runs += len(name)", "side.runs *= 2", "side.runs"),
+    ("side.runs++", "if side.runs > 3 \{ total += len(name) }", "total"),
+    ("side.runs++", "c.balls = side.runs", "c.balls"),
+    ("c.balls = len(name)", "if len(name) > 3 \{ break }", "c.balls"),
+  )
+  doubt = each("", "_ = c.runs", "_ = *rival", "rival.runs = 0", "_ = after(rival, c)")
+  body =
+    each("{doubt}; {first}; {second}", "{first}; {doubt}; {second}", "{first}; {second}; {doubt}")
+  expect carriers_among_cards(body).has(carrier)
+}
+
+test "a doubt alone makes nothing a carrier" {
+  expect carriers_among_cards(
+    each(
+      `side.runs += c.runs; out[name] = rival.runs`,
+      `side.runs++; kept[name] = *rival`,
+      `c.runs = len(name); out[name] = c.runs`,
+    )
+  ) == []
+}
+
+test "nor does a doubt about a sort hide a carrier" {
+  (rest, carrier) = each((`gaps[k] = float64(len(xs))`, "gaps"), (`if v > 9 { break }`, "xs"))
+  body = "var xs []string; for k, v := range runs \{ _ = v; xs = append(xs, k); {rest} }; "
+    + `slices.SortFunc(xs, result.(func(a, b string) int))`
+  expect carriers(first_findings(body, "")).has(carrier)
 }
