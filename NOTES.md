@@ -30,6 +30,7 @@
 14. That logging is allowed changes nothing for a loop that doesn't log: neither its entry nor its
     fingerprint.
 15. A loop is never called harmless when two names for the same memory give it two outcomes.
+16. A doubt about shared memory never hides a variable that surely carries the difference out.
 
 ## Other rules
 What "harmless" takes for granted:
@@ -73,7 +74,8 @@ How loops are judged:
   doesn't follow.
 - A sorted list of floats is flagged, since 0 and -0 tie but print and divide differently. For the
   same reason, `if x < best { best = x }` on floats is flagged, and `best = min(best, x)` isn't.
-- A loop that both depends on order and has an unknown effect is listed as depending on order.
+- A loop that depends on order is listed so, even if it also has an unknown effect, a doubt about shared
+  memory or a sort that isn't understood.
 - A variable that's declared outside the loop counts as seen afterwards, even if nothing reads it.
 - Calls to the package's own functions are followed. These are unknown: calls through a function
   value or an interface, functions that call each other in a cycle, `go`, `defer`, `goto`, `panic`,
@@ -131,7 +133,8 @@ What's named as carrying the difference out:
   loop changes its own map, that's everything that it writes.
 - A generator, a zero's sign, and a total that's read midway but ends up the same are named only if
   nothing else is.
-- Where one call makes the same change to more than 20 places of one type, only 20 are named.
+- Where one call makes the same change to more than 20 places of one type, only 20 are named. Where it
+  reads more than 20, the rest are taken to be other names for those.
 - What differs only if two names are the same memory isn't a carrier. It's listed under the loop,
   as something that may depend on the order too.
 

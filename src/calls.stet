@@ -63,16 +63,16 @@ fn Walker.summarize(edit self, call: Call) {
 }
 
 // Names such as p.left.right can double in number with each call, so there has to be a limit.
-const max_names_per_write = 20
+const max_names_per_access = 20
 
-// One unknown effect says as much as many, and so does one read. A write is kept for each name that
-// it goes by, since any of them may carry a difference.
+// One unknown effect says as much as many. An access is kept for each name that it goes by, since
+// any write may carry a difference, and only a read's name tells whether it surely sees one.
 fn without_repeats(take effects: List<Effect>) -> List<Effect> {
   var seen = Map<Deed, Set<(Text, VariableId?)>>()
   effects.retain(effect => {
     deed: Deed = if effect.deed is :unknown(_) { :unknown("") } else { effect.deed }
     edit names = seen.get_or_insert(deed, Set())
-    limit = if effect.is_write() { max_names_per_write } else { 1 }
+    limit = if effect.deed is :access(_) { max_names_per_access } else { 1 }
     names.size < limit and names.add((effect.name, effect.root))
   })
 

@@ -101,10 +101,15 @@ fn finding_for(memory: Memory, effect: Effect, effects: [Effect]) -> Finding? {
       finding = Finding { line, class, reason: alone, name, inside }
       ends_early = effects.any(other => other.deed is :exit(_))
       if ends_early and alone == :last_wins { return Finding { ..finding, reason: :first_match } }
-      if alone.verdict != :harmless { return finding }
+      if alone.verdict == :depends { return finding }
       if ends_early { return Finding { ..finding, reason: :cut_short } }
-      other = effects.first_where(other => clashes(memory, access, other)) else return finding
-      Finding { ..finding, reason: reason_for_clash(effect, other), detail: other.name }
+
+      // Whatever else reaches an entry's pointee does so by another name, so no clash is sure.
+      if alone == :shared_pointer { return finding }
+      other = gravest_clash(memory, effect, access, effects) else return finding
+      reason = reason_for_clash(effect, other)
+      if reason.verdict == alone.verdict { return finding }
+      Finding { ..finding, reason, detail: other.name }
     }
   }
 }
@@ -182,6 +187,14 @@ pub fn clashes(memory: Memory, access: Access, effect: Effect) -> Bool {
   (access.act.is_write() or other.act.is_write())
     and not is_alike
     and memory.may_overlap(access.spot, other.spot)
+}
+
+// Prefers a clash that's sure to one that takes two names to be the same memory.
+fn gravest_clash(memory: Memory, write: Effect, access: Access, effects: [Effect]) -> Effect? {
+  first = try effects.find_where(other => clashes(memory, access, other))
+  effects[first..].first_where(other => {
+    reason_for_clash(write, other).verdict == :depends and clashes(memory, access, other)
+  }) else effects[first]
 }
 
 fn reason_for_clash(write: Effect, other: Effect) -> Reason {

@@ -38,7 +38,15 @@ pub fn further_findings(
     // A contest reads what it holds, so if something else changes one prize, all are unsettled.
     // Filling a list reads its counter.
     is_read = access.act is :look | :visit | :win(_, _) | :unsettled(_) | :advance(_)
-    match (is_read, unsettled.has(effect.name)) {
+    is_sure = unsettled.has(effect.name)
+      or (is_read and effects.any(other => {
+        other.is_write()
+          and are_nested(other.name, effect.name)
+          and unsettled.has(other.name)
+          and disturbs(memory, other, effect)
+      }))
+
+    match (is_read, is_sure) {
       (true, true) => sure.push((effect, :unsettled_value))
       (true, false) => doubtful.push((effect, :doubtful_value))
       (false, true) => mixed.push(finding_at(effect, Cause { name: "", reason: :mixed_changes }))
@@ -51,6 +59,12 @@ pub fn further_findings(
 
 fn disturbs(memory: Memory, write: Effect, effect: Effect) -> Bool {
   effect.deed is :access(access) and write != effect and rules.clashes(memory, access, write)
+}
+
+// Says whether one name is for a part of the other, as side.runs is of side.
+fn are_nested(a: Str, b: Str) -> Bool {
+  rest = a.strip_prefix(b) else (b.strip_prefix(a) else return false)
+  rest.starts_with(".") or rest.starts_with("[")
 }
 
 fn finding_at(effect: Effect, cause: Cause) -> Finding {
