@@ -1144,3 +1144,61 @@ test "a doubt about shared memory doesn't hide the carrier of a total that's rea
     }
   })
 }
+
+test "a loop may log its key while it updates each entry through its pointer" with scenarios {
+  source = """
+    package game
+
+    import "log"
+
+    type Player struct \{
+    \tx, speed float64
+    \truns     int
+    }
+
+    func Move(players map[string]*Player) \{
+    \tfor name, p := range players \{
+    \t\tlog.Printf("moving %s", name)
+    \t\tp.x += p.speed
+    \t}
+    }
+
+    func Bank(players map[string]*Player) (total int) \{
+    \tfor name, p := range players \{
+    \t\tlog.Print(name)
+    \t\ttotal += p.runs
+    \t\tp.runs = 0
+    \t}
+    \treturn total
+    }
+
+    func Push(players map[string]*Player, by map[string]float64) \{
+    \tfor name, p := range players \{
+    \t\tlog.Print(name)
+    \t\tp.x += by[name]
+    \t}
+    }
+
+    """
+  scenarios.run(main, autostart: false, () => {
+    expect run_on([("a.go", source), go_mod]) == CommandResult {
+      exit_code: 1,
+      stdout: """
+        a.go:27: unknown (over players, in Push)
+          line 29, updating: p.x is changed through a pointer that two keys may share
+          line 28, logging: it writes to the log
+
+        a.go:11: harmless (over players, in Move)
+          line 13, updating: p.x is only changed in each entry's own place
+          line 12, logging: it writes to the log
+        a.go:18: harmless (over players, in Bank)
+          line 20, counting: total is a whole-number total or a flag
+          line 21, updating: p.runs is only changed in each entry's own place
+          line 19, logging: it writes to the log
+
+        3 loops over maps: 0 order-dependent, 1 unknown, 2 harmless
+
+        """,
+    }
+  })
+}
