@@ -329,3 +329,78 @@ test "an entry that's deleted and logged isn't put back" {
   decay = with_logging(`if v == 0 { delete(runs, k); LOG; continue }; runs[k] = v - 1`)
   expect findings_of(decay, tracing) == "runs own_entry, logging"
 }
+
+const keyed = `
+  var by map[string]float64
+  func trace(k string) { if found { log.Print(k) } }
+  func debugf(format string, args ...any) { log.Printf(format, args...) }
+  func (p *Player) move(k string) { trace("moving " + k); p.x += p.speed }
+  func (p *Player) push(k string) { trace(k); p.x += by[k] }
+  func pace(k string) float64 { trace(k); return 2 }
+  func boost(k string) (x float64) { trace(k); x = by[k]; return }
+  func both(k string) (string, float64) { return k, by[k] }
+  func second(k string, x float64, rest ...int) float64 { trace(k); return x }
+  func third(k string, rest ...float64) float64 { trace(k); return rest[0] }
+  func far(k string, steps int) float64 { if steps > 0 { return far(k, steps-1) }; return by[k] }
+  `
+
+test "a key that only goes to the log leaves a loop as it is without the key" {
+  update = each(`p.x += p.speed`, `total += p.runs; p.runs = 0`)
+  logging = each(
+    `log.Printf("moving %s", k)`,
+    `log.Print(strings.ToUpper(k), by[k], p.x)`,
+    `trace(k)`,
+    `debugf("%s", k)`,
+    `if k == who { log.Print("the captain") } else { trace(k) }`,
+    `switch k { case "a", "b": trace("an opener") }`,
+    `if x, ok := by[k]; ok { log.Print(x) }`,
+    `label := "player " + k; log.Print(label)`,
+    `label := "player"; if k == who { label = "captain" }; log.Print(label)`,
+    `for _, letter := range k { log.Print(letter) }`,
+  )
+  body = each("{logging}; {update}", "{update}; {logging}", "if p.isOut \{ {logging}; {update} }")
+  expect findings_in("for k, p := range players \{ {body} }", keyed)
+    == findings_in("for _, p := range players \{ {update} }", keyed) + ", logging"
+}
+
+test "a function that makes the update may log the key too" {
+  body = each(`p.move(k)`, `p.move("a" + k)`, `p.x += pace(k)`)
+  expect findings_in("for k, p := range players \{ {body} }", keyed) == "p.x own_entry, logging"
+}
+
+test "a key that reaches the update in any way can tell apart two entries with one pointer" {
+  update = each(
+    `p.x += by[k]`,
+    `x := by[k]; log.Print(x); p.x += x`,
+    `x := 1.0; if k == who { x = 2 }; p.x += x`,
+    `x, y := 1.0, 1.0; for range 3 { p.x += x; x = y; y = by[k] }`,
+    `var xs [1]float64; xs[0] = by[k]; p.x += xs[0]`,
+    `xs := []float64{1}; ys := xs; xs[0] = by[k]; p.x += ys[0]`,
+    `xs := []float64{1}; _ = append(xs[:0], by[k]); p.x += xs[0]`,
+    `x := 1.0; at := &x; x = by[k]; p.x += *at`,
+    `if k == who { log.Print(k); p.x += 1 } else { p.x *= 3 }`,
+    `if k == who { log.Print(k); continue }; p.x += p.speed`,
+    `switch k { case "a": p.x += 1 }`,
+    `for range k { p.x += p.speed }`,
+    `x := 1.0; for _, letter := range k { x = float64(letter) }; p.x += x`,
+    `p.push(k)`,
+    `p.x += boost(k)`,
+    `p.x += second(both(k))`,
+    `p.x += third(both(k))`,
+    `p.x += far(k, 1)`,
+    `log.Print(mark(p, k))`,
+  )
+  mark = `func mark(p *Player, k string) int { p.x += by[k]; return 0 }`
+  expect findings_in("for k, p := range players \{ log.Print(k); {update} }", "{keyed}\n{mark}")
+    .contains("p.x shared_pointer")
+}
+
+test "nor may the key go to anything else that the entry's place is read for" {
+  body = each(
+    `gaps[k] = p.x; p.x = 0`,
+    `total += len(k) * p.runs; p.runs = 0`,
+    `if k == who { total += p.runs }; p.runs = 0`,
+  )
+  expect findings_in("for k, p := range players \{ log.Print(k); {body} }")
+    .contains("shared_pointer")
+}

@@ -1,6 +1,7 @@
 #!/bin/sh
 # Puts log lines all through the loops that oracle.sh makes up. A loop that's called harmless still
-# has to have one outcome, and lines that show no variable mustn't decide whether it's harmless.
+# has to have one outcome, and lines that show no variable, or only a key that the loop has no other
+# use for, mustn't decide whether it's harmless.
 set -eu
 export GOCACHE="${GOCACHE:-$PWD/cache}" COUNT="${COUNT:-1000}"
 sh "$(dirname "$0")/oracle.sh" 'log.Print(k)' 'log.Println(v, Quiet(v))' 'debugf("%s", k)' \

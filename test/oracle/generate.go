@@ -169,8 +169,12 @@ func labelled(loop string) string {
 
 var gap = regexp.MustCompile(`(?:\{|;) (?:case)?| \}`)
 
-// logging puts some of these statements among those of a loop's body.
+// logging puts some of these statements among those of a loop's body. A loop that has no use for its
+// key logs that too.
 func logging(loop string, statements []string, rng *rand.Rand) string {
+	if len(statements) > 0 {
+		loop = strings.Replace(loop, "for _, p := range players {", `for key, p := range players { debugf("%s", key);`, 1)
+	}
 	body := strings.Index(loop, "d := ")
 	return loop[:body] + gap.ReplaceAllStringFunc(loop[body:], func(found string) string {
 		if len(statements) == 0 || strings.HasSuffix(found, "case") || rng.Intn(3) > 0 {
