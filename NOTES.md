@@ -114,6 +114,9 @@ Logging:
   `found = true` and `break`, or between `xs[i] = k` and `i++`.
   But a loop that's flagged anyway keeps the carriers that it had before logging was allowed, so there
   such a statement may still cause more names to be blamed.
+- A key that only goes to the log doesn't count as used, in a loop that changes what its entries point
+  to. It may get there by local variables, by an `if` or a `switch` that does nothing else, and by the
+  parameters of functions that aren't recursive. `_ = k` is a use, and so is `&k`.
 - Logging a value reads all that it holds in slices and maps, and what it points to. As in fmt, a
   pointer inside it isn't followed. Such a read is reported only if nothing else flags the loop.
 - Whatever the verb, logging a value counts as calling every `String`, `Error`, `GoString` and `Format`

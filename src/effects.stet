@@ -45,8 +45,8 @@ pub type Act =
 pub type Pin =
   | key         // It's a map's entry at the loop's key.
   | slot(Expr)  // It's this slice's or array's item at the loop's key.
-  // It's inside what the loop's value points to, and the loop ignores the key. Two entries may hold
-  // one pointer, but then nothing tells their iterations apart.
+  // It's inside what the loop's value points to, and the loop does no more with the key than log
+  // it. Two entries may hold one pointer, but then nothing else tells their iterations apart.
   | pointer
   | shared_pointer  // The same, in a loop that uses the key.
 

@@ -8,7 +8,7 @@ type Role =
   | allocated  // A reference that the iteration allocated.
   | private    // Any other reference to the iteration's own memory, such as a local's address.
 
-fn Walker.range_roles(self, range: Range) -> Map<VariableId, Role> {
+fn Walker.range_roles(edit self, range: Range) -> Map<VariableId, Role> {
   Memory { package, ownership } = @memory
   var roles = Map<VariableId, Role>()
   if range.key is some(key) and ownership.never_changes(key) { roles[key] = :key }
@@ -17,11 +17,16 @@ fn Walker.range_roles(self, range: Range) -> Map<VariableId, Role> {
   if range.value is some(value) and ownership.never_changes(value) and not package.uses_unsafe {
     type = package.types[package.variables[value].type_id]
     if type.kind == :pointer and type.element is some(target) and package.kind(target) == :record {
-      roles[value] = :value(if range.key is none { :pointer } else { :shared_pointer })
+      roles[value] = :value(if @ignores_key(range) { :pointer } else { :shared_pointer })
     }
   }
 
   roles
+}
+
+fn Walker.ignores_key(edit self, range: Range) -> Bool {
+  key = range.key else return true
+  @examines_logging and @only_reaches_log(key, range.locals, range.body)
 }
 
 fn Walker.role(self, expr: Expr) -> Role? {

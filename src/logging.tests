@@ -339,7 +339,7 @@ const keyed = `
   func pace(k string) float64 { trace(k); return 2 }
   func boost(k string) (x float64) { trace(k); x = by[k]; return }
   func both(k string) (string, float64) { return k, by[k] }
-  func second(k string, x float64, rest ...int) float64 { trace(k); return x }
+  func second(k any, x float64, rest ...int) float64 { log.Print(k); return x }
   func third(k string, rest ...float64) float64 { trace(k); return rest[0] }
   func far(k string, steps int) float64 { if steps > 0 { return far(k, steps-1) }; return by[k] }
   `
@@ -364,7 +364,7 @@ test "a key that only goes to the log leaves a loop as it is without the key" {
 }
 
 test "a function that makes the update may log the key too" {
-  body = each(`p.move(k)`, `p.move("a" + k)`, `p.x += pace(k)`)
+  body = each(`p.move(k)`, `p.move("a" + k)`, `p.x += pace(k)`, `p.x += second(k, 2)`)
   expect findings_in("for k, p := range players \{ {body} }", keyed) == "p.x own_entry, logging"
 }
 

@@ -1,5 +1,5 @@
 // Goes through a loop's body, and lists its effects.
-part assignments, calls, contests, entries, exits, logging
+part assignments, calls, contests, entries, exits, flows, logging
 
 import ./comparisons { Comparison }
 import ./effects { Access, Act, Deed, Effect, Operator, Pin }
@@ -17,6 +17,7 @@ pub type Walker {
   pub examines_logging: Bool = false,  // It's set for the second look at a loop that logs.
   frame: Frame = Frame {},
   summaries: Map<Call, List<Effect>> = Map(),
+  logged_parameters: Map<VariableId, Bool> = Map(),  // Whether each only goes to the log.
 }
 
 // The piece of code that's being walked.
