@@ -1202,3 +1202,50 @@ test "a loop may log its key while it updates each entry through its pointer" wi
     }
   })
 }
+
+test "a plain total in a generic struct is harmless" with scenarios {
+  source = """
+    package game
+
+    type Side[ID comparable] struct \{
+    \truns         map[ID]int
+    \tbonus, total int
+    }
+
+    func (s *Side[ID]) Sum() \{
+    \tfor _, n := range s.runs \{
+    \t\ts.total += n + s.bonus
+    \t}
+    }
+
+    func (s *Side[ID]) SumByKey() \{
+    \tfor id := range s.runs \{
+    \t\ts.total += s.runs[id]
+    \t}
+    }
+
+    func (s *Side[ID]) Double() \{
+    \tfor _, n := range s.runs \{
+    \t\ts.total += n + s.total
+    \t}
+    }
+
+    """
+  scenarios.run(main, autostart: false, () => {
+    expect run_on([("a.go", source), go_mod]) == CommandResult {
+      exit_code: 1,
+      stdout: """
+        a.go:21: depends on order, carried out by s.total (over s.runs, in Side.Double)
+          line 22, counting: s.total is read while other entries are still changing it
+
+        a.go:9: harmless (over s.runs, in Side.Sum)
+          line 10, counting: s.total is a whole-number total or a flag
+        a.go:15: harmless (over s.runs, in Side.SumByKey)
+          line 16, counting: s.total is a whole-number total or a flag
+
+        3 loops over maps: 1 order-dependent, 0 unknown, 2 harmless
+
+        """,
+    }
+  })
+}
