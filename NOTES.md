@@ -82,6 +82,9 @@ How loops are judged:
   channels, printing other than logging, and any library function that src/library.stet doesn't list.
 - Two maps, slices or pointers of one type may be the same, unless they're seen to be made
   separately. A loop that's harmless only if they differ is unknown.
+- A type parameter may stand for any type, but a generic struct, map or slice is still one. A field
+  whose type is a type parameter is taken to share memory with a generic struct only if the package
+  takes an address in a field of that name.
 - To a loop in a function literal, a named result of the function around it has been handed out already,
   however that function ends.
 - An embedded field is handed to any method that it promotes, if an interface or the library may call

@@ -83,7 +83,7 @@ fn Walker.write(edit self, act: Act, target: Expr) {
 // itself.
 fn Walker.may_overlap_askew(self, target: Expr) -> Bool {
   type = @memory.package.types[target.type_id]
-  target.form == :dereference and (type.kind == :array or (type.kind == :other and type.is_generic))
+  target.form == :dereference and (type.kind == :array or type.may_be_any())
 }
 
 fn Walker.has_float_keys(self, map: Expr) -> Bool {

@@ -16,12 +16,42 @@ pub data Allocation {
 // Where two spots begin, among an allocation's parts.
 pub data Meeting { allocation: Allocation, outer_at: Int, inner_at: Int }
 
+// Giving type arguments to one of the types, or to both, can make them the same. Then it does so
+// for their keys and their elements too.
 pub spec fn fits(package: Package, a: TypeId, b: TypeId) -> Bool {
-  a == b or is_generic(package, a) or is_generic(package, b)
+  a == b
+    or (fits_outside(package, a, b)
+      and package.types.get(a) is some(one)
+      and package.types.get(b) is some(other)
+      and (if one.key is some(x) and other.key is some(y) { fits_outside(package, x, y) })
+      and (if one.element is some(x) and other.element is some(y) { fits_outside(package, x, y) }))
 }
 
-spec fn is_generic(package: Package, type_id: TypeId) -> Bool {
-  package.types.get(type_id) is some(type) and type.is_generic
+// A type parameter can become anything. Any other type keeps its kind and its fields' names.
+spec fn fits_outside(package: Package, a: TypeId, b: TypeId) -> Bool {
+  if a == b or is_parameter(package, a) or is_parameter(package, b) { return true }
+  one = package.types.get(a) else return false
+  other = package.types.get(b) else return false
+  (one.is_generic or other.is_generic)
+    and one.kind == other.kind
+    and one.fields.size == other.fields.size
+    and every at in 0..one.fields.size { one.fields[at].name == other.fields[at].name }
+}
+
+spec fn is_parameter(package: Package, type_id: TypeId) -> Bool {
+  package.types.get(type_id) is some(type) and type.is_generic and type.kind == :other
+}
+
+// Only the package's own & gives a pointer into a field. The model just holds a generic struct to
+// that, where it's inside a field whose type is a type parameter.
+spec fn can_lead_through(memory: Memory, spot: Spot, part: Step) -> Bool {
+  if part.field is some(name)
+      and is_parameter(memory.package, part.type_id)
+      and memory.package.types.get(spot.type_id) is some(base)
+      and base.is_generic
+      and base.kind == :record {
+    memory.ownership.is_pointed_into(name)
+  }
 }
 
 // A type parameter may stand for a type with any parts.
@@ -64,6 +94,7 @@ pub spec fn lies_at(memory: Memory, spot: Spot, allocation: Allocation, at: Int)
       :pointee => can_be_pointed_to
       :element => can_be_pointed_to and at > 0 and parts[at].field is none
     }
+    and (every depth in 1..=at { can_lead_through(memory, spot, parts[depth]) })
     and (spot.owner is none or (spot.owner == owner and variable is none))
     and (not spot.is_sealed or is_sealed)
     and (not is_sealed or spot.owner == owner)

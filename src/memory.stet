@@ -89,8 +89,32 @@ fn Memory.is_reachable(self, spot: Spot) -> Bool {
   if spot.base is :variable(id) { @ownership.is_addressed(id) } else { true }
 }
 
-fn Memory.may_be_same_type(self, a: TypeId, b: TypeId) -> Bool {
-  a == b or @package.types[a].is_generic or @package.types[b].is_generic
+// Says whether some type arguments could make the types the same. It looks two levels deep.
+pub fn Memory.may_be_same_type(self, a: TypeId, b: TypeId) -> Bool {
+  claim if fits(@package, a, b) { result }
+
+  one = @package.types[a]
+  other = @package.types[b]
+  @are_alike(a, b) and @are_alike(one.key, other.key) and @are_alike(one.element, other.element)
+}
+
+fn Memory.are_alike(self, first: TypeId?, second: TypeId?) -> Bool {
+  (some(a), some(b)) = (first, second) else return true
+  one = @package.types[a]
+  other = @package.types[b]
+  if a == b or one.may_be_any() or other.may_be_any() { return true }
+  (one.is_generic or other.is_generic)
+    and one.kind == other.kind
+    and one.fields.map(field => field.name[..]) == other.fields.map(field => field.name[..])
+}
+
+// Says whether inner's base may be outer, or lie inside it. A field whose type is a type parameter
+// could hold any generic struct, even its own, so this goes by whether anything points there.
+fn Memory.may_begin_in(self, outer: Spot, inner: Spot) -> Bool {
+  some(Step { field: some(name), type_id }) = outer.path.last() else return true
+  base = @package.types[inner.type_id]
+  not (@package.types[type_id].may_be_any() and base.is_generic and base.kind == :record)
+    or @ownership.is_pointed_into(name)
 }
 
 // Says whether inner may be outer, or a part of it.
@@ -103,6 +127,7 @@ fn Memory.may_cover(self, outer: Spot, inner: Spot) -> Bool {
     outer.base == inner.base
   }
 
+  may_begin = @may_begin_in(outer, inner)
   for depth in 0..=inner.path.size {
     invariant every meeting: Meeting {
       if meet(self, outer, inner, meeting) and outer.base != :entry {
@@ -110,10 +135,13 @@ fn Memory.may_cover(self, outer: Spot, inner: Spot) -> Bool {
       }
     }
 
-    if @may_coincide(outer, outer.path.size, inner, depth) { return true }
+    if (depth > 0 or may_begin) and @may_coincide(outer, outer.path.size, inner, depth) {
+      return true
+    }
   }
 
-  inner.base is :pointee | :element
+  may_begin
+    and inner.base is :pointee | :element
     and @is_reachable(outer)
     and @may_hold(outer.value_type(), inner)
 }
@@ -165,6 +193,6 @@ fn Memory.may_hold(self, type_id: TypeId, inner: Spot) -> Bool {
       (inner.base == :pointee and @may_be_same_type(field.type_id, inner.type_id))
         or @may_hold(field.type_id, inner)
     })
-    else => type.is_generic and type.kind == :other
+    else => type.may_be_any()
   }
 }

@@ -17,6 +17,7 @@ pub type Ownership {
   first_leaks: Map<Holder, Int> = Map(),
   captured_results: Set<VariableId> = Set(),
   addressed: Set<VariableId> = Set(),
+  pointed_into: Set<Text> = Set(),  // The fields that a pointer or a slice may lead to or into.
   assigned: Set<VariableId> = Set(),
   copied: Set<TypeId> = Set(),  // What a pointer to one of these leads to may be a copy of another.
 }
@@ -65,6 +66,8 @@ pub fn Ownership.is_sealed(self, owner: Holder, until: Until) -> Bool {
 }
 
 pub fn Ownership.is_addressed(self, id: VariableId) -> Bool { @addressed.has(id) }
+
+pub fn Ownership.is_pointed_into(self, field: Str) -> Bool { @pointed_into.has(field) }
 
 // A copy is shallow, so after `*r = *shared`, r is new but the state behind it isn't.
 pub fn Ownership.is_copied(self, pointee: TypeId) -> Bool { @copied.has(pointee) }
@@ -174,6 +177,7 @@ fn Ownership.scan_operands(edit self, package: Package, expr: Expr, line: Int) {
   match expr.form {
     :address => {
       place = expr.operands[0]
+      @point_into(place)
       if place.root().form is :variable(id) { @addressed.add(id) }
       if holder_of(place) is some(holder) { @borrowers.add(holder) }
       if place.container() is some(container) { @leak(package, container, line) }
@@ -201,6 +205,11 @@ fn Ownership.scan_operands(edit self, package: Package, expr: Expr, line: Int) {
     if index > 0 or not is_inspecting { @leak(package, operand, line) }
     @scan_operands(package, operand, line)
   }
+}
+
+fn Ownership.point_into(edit self, place: Expr) {
+  if place.form is :field(field) { @pointed_into.add(field.name) }
+  if place.form is :field(_) | :item { @point_into(place.operands[0]) }
 }
 
 fn Ownership.leak(edit self, package: Package, expr: Expr, line: Int) {

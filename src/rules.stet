@@ -37,6 +37,7 @@ spec fn is_plain_total(memory: Memory, effects: [Effect]) -> Bool {
   }
 }
 
+// Only numbers, strings and flags are combined, and one of those is never part of another.
 spec fn interferes(memory: Memory, a: Effect, b: Effect) -> Bool {
   match (a.deed, b.deed) {
     (:exit(one), :exit(other)) => one != other
@@ -44,7 +45,7 @@ spec fn interferes(memory: Memory, a: Effect, b: Effect) -> Bool {
     (:access(write), :access(other)) => write.act is not (:look | :visit)
       and can_overlap(memory, write.spot, other.spot)
       and not (can_swap(write.act, other.act)
-        and write.spot.value_type() == other.spot.value_type())
+        and (write.spot.value_type() == other.spot.value_type() or write.act is :combine(_)))
       and (write.pin != other.pin or write.pin is none | some(:shared_pointer))
     else => false
   }
@@ -183,10 +184,18 @@ fn class_of_access(access: Access) -> Class {
 pub fn clashes(memory: Memory, access: Access, effect: Effect) -> Bool {
   :access(other) = effect.deed else return false
   if access.is_own() and access.pin == other.pin { return false }
-  is_alike = commute(access.act, other.act) and access.spot.value_type() == other.spot.value_type()
+  is_alike = commute(access.act, other.act) and have_one_type(memory, access, other)
   (access.act.is_write() or other.act.is_write())
     and not is_alike
     and memory.may_overlap(access.spot, other.spot)
+}
+
+// Each generic function has its own names for types. But two numbers that overlap are one number.
+fn have_one_type(memory: Memory, a: Access, b: Access) -> Bool {
+  a.spot.value_type() == b.spot.value_type()
+    or (a.act is :combine(_)
+      and not memory.package.uses_unsafe
+      and memory.may_be_same_type(a.spot.value_type(), b.spot.value_type()))
 }
 
 // Prefers a clash that's sure to one that takes two names to be the same memory.

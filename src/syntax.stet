@@ -67,6 +67,9 @@ pub data Type {
   fields: List<Field>,
 }
 
+// It's a type parameter of no one kind, or else a generic function, channel or interface.
+pub fn Type.may_be_any(self) -> Bool { @is_generic and @kind == :other }
+
 pub data Field { name: Text, type_id: TypeId, is_imported: Bool }
 
 pub type Origin = global | imported | parameter | result | local
