@@ -1249,3 +1249,58 @@ test "a plain total in a generic struct is harmless" with scenarios {
     }
   })
 }
+
+test "an acceptance outlasts a new loop that enters the same cycle of calls elsewhere"
+    with scenarios {
+  before = """
+    package game
+
+    func ping(n int) \{
+    \tif n > 0 \{
+    \t\tpong(n - 1)
+    \t}
+    }
+
+    func pong(n int) \{
+    \tif n > 0 \{
+    \t\tping(n - 1)
+    \t}
+    }
+
+    func Bat(runs map[string]int) \{
+    \tfor _, n := range runs \{
+    \t\tping(n)
+    \t}
+    }
+
+    """
+  bowl = "func Bowl(runs map[string]int) \{\n\tfor _, n := range runs \{\n\t\tpong(n)\n\t}\n}\n\n"
+  after = before.replace("func Bat", bowl + "func Bat")
+  scenarios.run(main, autostart: false, () => {
+    expect run_on([("a.go", before), go_mod], accept("a.go:16", "It only counts down"))
+      == CommandResult {
+        stdout: """
+          a.go:16: accepted: unknown (over runs, in Bat)
+            line 17 (in ping), unknown effect: it is part of a cycle of calls
+            reason: It only counts down
+
+          1 loop over maps: 0 order-dependent, 0 unknown, 0 harmless, 1 accepted
+
+          """,
+      }
+
+    expect run_on([("a.go", after)], accept("a.go:16", "So does this one")) == CommandResult {
+      stdout: """
+        a.go:16: accepted: unknown (over runs, in Bowl)
+          line 17 (in pong), unknown effect: it is part of a cycle of calls
+          reason: So does this one
+        a.go:22: accepted: unknown (over runs, in Bat)
+          line 23 (in ping), unknown effect: it is part of a cycle of calls
+          reason: It only counts down
+
+        2 loops over maps: 0 order-dependent, 0 unknown, 0 harmless, 2 accepted
+
+        """,
+    }
+  })
+}
