@@ -174,3 +174,50 @@ test "each loop is listed exactly once, whatever the library's iterator is given
   source = "func f[M ~map[int]int](m M) \{ {statement.replace("ENTRIES", entries)} }"
   expect check(Memory.new(samples.read(source))).size == 1
 }
+
+type Callee = a | b | c | d
+type Step = call(Callee) | log_call(Callee) | count | store | say
+
+fn go_steps(steps: [Step], place: Str) -> Text {
+  steps
+    .map(step => match step {
+      :call(callee) => "{callee.name}(k); "
+      :log_call(callee) => "log.Print({callee.name}(k)); "
+      :count => "{place}.total++; "
+      :store => "{place}.last = k; "
+      :say => "{place}.say(); "
+    })
+    .join("")
+}
+
+// Each function has its own line, and so has each loop, whether or not the other loops are there.
+fn findings_among(callees: [List<Step>; 4], bodies: [List<Step>?]) -> List<List<Finding>> {
+  var source = "type Tally struct \{ total int; last string; say func() }; var own Tally\n"
+  for at, callee in Callee.all {
+    place = "{callee.name}s"
+    source.add("var {place} Tally; func {callee.name}(k string) int \{ ")
+    source.add("{go_steps(callees[at], place)}return 0 }\n")
+  }
+
+  for at, body in bodies {
+    if body is some(steps) {
+      source.add("func f{at}(m map[string]*Tally) \{ for k, p := range m \{ ")
+      source.add("{go_steps(steps, "own")}p.total /= 2; log.Print(k) } }")
+    }
+
+    source.add("\n")
+  }
+
+  check(Memory.new(samples.read(source))).map(found => found.findings)
+}
+
+test "a loop's findings are the same whatever other loops there are" (
+  callees: [List<Step>; 4],
+  bodies: [List<Step>; 3],
+) {
+  together = findings_among(callees, bodies.map(body => some(body)))
+  for at, body in bodies {
+    alone = List.filled<List<Step>?>(at, none) + [some(body)]
+    expect findings_among(callees, alone) == [together[at]]
+  }
+}
