@@ -31,6 +31,8 @@
     fingerprint.
 15. A loop is never called harmless when two names for the same memory give it two outcomes.
 16. A doubt about shared memory never hides a variable that surely carries the difference out.
+17. A committed acceptance keeps holding in a new version of the checker, unless a fix changes its
+    loop's entry.
 
 ## Other rules
 What "harmless" takes for granted:
@@ -169,6 +171,6 @@ How long an acceptance holds:
 - The standard library reaches the exported methods of what it's given, and of all that's inside that.
   go/checked/given.go narrows that for fmt, sort and some others. A call into a package that it doesn't
   list reaches every exported method. A function value that takes `any` counts as the library's.
-- A move or a new layout lapses an acceptance in the rare cases where it changes the loop's entry. The
-  entry of a loop that calls into a cycle depends on which loop was checked first, types of one name
-  are told apart by their order, and what's on the loop's own line may count as coming before it.
+- A move or a new layout lapses an acceptance in the rare cases where it changes the loop's entry. Types
+  of one name are told apart by their order, and what's on the loop's own line may count as coming
+  before it.

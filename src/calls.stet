@@ -5,6 +5,17 @@ part of walker
 // Each kind of look has its own summaries, so that a second look can't change another loop's entry.
 type Call { function: FunctionId, roles: List<Role?>, examines_logging: Bool }
 
+type Summary {
+  effects: List<Effect>,
+  meets_cycle: Bool,  // Then the effects depend on where the cycle was first entered.
+}
+
+// Lets the next loop enter each cycle of calls in its own way, as if no other loop had been
+// checked.
+fn Walker.forget_cycles(edit self) {
+  for call in replace(edit @cyclic_calls, []) { _ = @summaries.swap_remove(call) }
+}
+
 fn Walker.walk_call(edit self, id: FunctionId, arguments: [Expr]) {
   @walk_all(arguments)
   @follow_call(id, arguments)
@@ -19,7 +30,8 @@ fn Walker.follow_call(edit self, id: FunctionId, arguments: [Expr]) {
   // A function that calls itself in the same way adds nothing to its own effects.
   if @frame.call == call { return }
   if not @summaries.has(call) { @summarize(call) }
-  for effect in @summaries[call] {
+  if @summaries[call].meets_cycle { @meets_cycle = true }
+  for effect in @summaries[call].effects {
     var seen = Effect { ..effect, statement: @frame.statement, line: @frame.line }
     if seen.inside.is_empty() { seen.inside = function.name }
 
@@ -52,14 +64,16 @@ fn Walker.summarize(edit self, call: Call) {
   }
 
   // This is what a call gets that comes back here before the summary is finished.
-  @summaries[call] = [
-    Effect { deed: :unknown("is part of a cycle of calls"), statement: 0, line: 0 },
-  ]
+  unfinished = Effect { deed: :unknown("is part of a cycle of calls"), statement: 0, line: 0 }
+  @summaries[call] = Summary { effects: [unfinished], meets_cycle: true }
+  caller_meets_cycle = replace(edit @meets_cycle, false)
   Function { locals, is_generic, .. } = function
   outer = replace(edit @frame, Frame { locals, roles, call, is_generic })
   @walk_block(function.body)
 
-  @summaries[call] = without_repeats(@leave(outer))
+  meets_cycle = replace(edit @meets_cycle, caller_meets_cycle)
+  if meets_cycle { @cyclic_calls.push(call) }
+  @summaries[call] = Summary { effects: without_repeats(@leave(outer)), meets_cycle }
 }
 
 // Names such as p.left.right can double in number with each call, so there has to be a limit.

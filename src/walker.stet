@@ -16,7 +16,9 @@ pub type Walker {
   pub readonly memory: read Memory,
   pub examines_logging: Bool = false,  // It's set for the second look at a loop that logs.
   frame: Frame = Frame {},
-  summaries: Map<Call, List<Effect>> = Map(),
+  summaries: Map<Call, Summary> = Map(),
+  cyclic_calls: List<Call> = [],                     // Those whose summaries meet a cycle.
+  meets_cycle: Bool = false,                         // The summary that's being made does.
   logged_parameters: Map<VariableId, Bool> = Map(),  // Whether each only goes to the log.
 }
 
@@ -43,9 +45,13 @@ pub fn Walker.loop_effects(
   range: Range,
 ) -> List<Effect> {
   Statement { id, line, .. } = statement
+
+  // Finding the roles may follow calls out of turn, so that comes before the cycles are forgotten.
+  roles = @range_roles(range)
+  @forget_cycles()
   frame = Frame {
     locals: range.locals,
-    roles: @range_roles(range),
+    roles,
     is_loop: true,
     first_statement: id,
     sealed_until: Until { line, locals: function.locals },
