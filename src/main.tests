@@ -1304,3 +1304,48 @@ test "an acceptance outlasts a new loop that enters the same cycle of calls else
     }
   })
 }
+
+test "a log line before the sort is a use of the list only if it shows the list" with scenarios {
+  source = """
+    package game
+
+    import (
+    \t"log"
+    \t"sort"
+    )
+
+    type Game struct\{ names []string }
+
+    func (g *Game) List(runs map[string]int) \{
+    \tfor name := range runs \{
+    \t\tg.names = append(g.names, name)
+    \t}
+    \tlog.Print("sorting")
+    \tsort.Strings(g.names)
+    }
+
+    func (g *Game) Show(runs map[string]int) \{
+    \tfor name := range runs \{
+    \t\tg.names = append(g.names, name)
+    \t}
+    \tlog.Print(g.names)
+    \tsort.Strings(g.names)
+    }
+
+    """
+  scenarios.run(main, autostart: false, () => {
+    expect run_on([("a.go", source), go_mod]) == CommandResult {
+      exit_code: 1,
+      stdout: """
+        a.go:19: depends on order, carried out by g.names (over runs, in Game.Show)
+          line 20, collecting: g.names is in the order of the entries, and may be used before a sort
+
+        a.go:11: harmless (over runs, in Game.List)
+          line 12, collecting: g.names is fully sorted before any other use
+
+        2 loops over maps: 1 order-dependent, 0 unknown, 1 harmless
+
+        """,
+    }
+  })
+}
