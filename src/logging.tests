@@ -137,10 +137,10 @@ test "logging isn't a use of the list of a loop that logs, unless it shows the l
     == "g.names unsorted_list, logging"
 }
 
-test "a loop that doesn't log is judged as it was, whatever is logged around it" {
+test "a loop that doesn't log is judged as it was, apart from log lines before its sort" {
   expect findings_in(
     `for k := range runs { g.names = append(g.names, k) }; log.Print(1); sort.Strings(g.names)`
-  ) == "g.names unsorted_list"
+  ) == "g.names sorted_list"
   expect findings_in(
     `var xs []int; for _, v := range runs { xs = append(xs, v) }; log.Print(1); sort.Ints(xs)`
   ) == "xs sorted_list"
@@ -403,4 +403,62 @@ test "nor may the key go to anything else that the entry's place is read for" {
   )
   expect findings_in("for k, p := range players \{ log.Print(k); {body} }")
     .contains("shared_pointer")
+}
+
+const around_sort = `
+  var all, ranks []string
+  func debugf(format string, args ...any) { log.Printf(format, args...) }
+  func report(g *Game) { log.Print(g.names, all) }
+  type Count int
+  func (Count) String() string { return fmt.Sprint(total) }
+  type First struct{ g *Game }
+  func (f First) String() string { return f.g.names[0] + all[0] }
+  `
+
+test "a log line is a use of a list just when it may show the list, whether or not the loop logs" {
+  (list, collect) = each(
+    ("g.names", `for k := range runs { LOG; g.names = append(g.names, k) }`),
+    ("all", `for k := range runs { LOG; all = append(all, k) }`),
+    ("all", `all = make([]string, 9); i := 0; for k := range runs { LOG; all[i] = k; i++ }`),
+  )
+  (line, is_use) = each(
+    (`log.Print("sorting")`, false),
+    (`log.Printf("%d of %v", g.total, runs)`, false),
+    (`debugf("sorting %d", n)`, false),
+    (`if found { log.Println(Count(n)) }`, false),
+    (`for _, p := range players { log.Print(p.name) }`, false),
+    (`slices.SortFunc(ranks, func(a, b string) int { log.Print(a); return 0 })`, false),
+    ("log.Print({list})", true),
+    ("log.Print({list}[0])", true),
+    ("debugf(\"%v\", {list})", true),
+    (`log.Print(g, all)`, true),
+    (`debugf("%v %v", g, all)`, true),
+    (`report(g)`, true),
+    (`log.Print(First{g})`, true),
+    (`log.Print(result)`, true),
+    (`log.Fatal("sorting")`, true),
+  )
+  body = "{collect.replace("LOG", each("", "log.Print(k)"))}; {line}; sort.Strings({list})"
+  expect findings_in(body, around_sort)
+    .starts_with("{list} {if is_use { "un" } else { "" }}sorted_list")
+}
+
+test "nor does a log line hide that a list was empty before its loop" {
+  body = `rows = nil; log.Print("collecting"); for k, v := range runs { rows = append(rows, Row{k, v}) }; `
+    + `slices.SortFunc(rows, func(a, b Row) int { return cmp.Compare(a.name, b.name) })`
+  expect findings_in(body, `type Row struct{ name string; runs int }; var rows []Row`)
+    == "rows sorted_list"
+}
+
+test "a log line before the sort may use the list, if the log may go to the package's own code" {
+  body = `for k := range runs { g.names = append(g.names, k) }; log.Print(1); sort.Strings(g.names)`
+  expect findings_in(body, `func setUp(w io.Writer) { log.SetOutput(w) }`)
+    == "g.names unsorted_list"
+}
+
+test "a log line before the sort adds a carrier only to a flagged loop that logs, as it always has" {
+  body = `for k := range runs { LOG; who = k; g.names = append(g.names, k) }; log.Print(1); sort.Strings(g.names)`
+  expect findings_in(body.replace("LOG", "")) == "who last_wins, g.names sorted_list"
+  expect findings_in(body.replace("LOG", "log.Print(k)"))
+    == "who last_wins, g.names unsorted_list, logging"
 }
