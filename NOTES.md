@@ -1,13 +1,10 @@
 # Notes
 
 ## Open questions about the spec
-- **May a loop log an `error`, or any other interface?** We say no: it's unknown, though the ticket
-  names no exception. Logging it calls a method that could do anything, and rule 2 comes first. So is a
-  loop that logs a value whose `String` method changes something, or whose package may send the log to
-  its own code.
-- **Is a log line between a loop and its sort a use of the list?** If the loop doesn't log, it has to
-  be reported as it was, so the line counts as an unknown call does, and a list in a field is flagged.
-  If the loop logs, the line is a use only if it shows the list. We'd rather have that for both.
+- **Should a loop that logs, and is flagged anyway, still have its list blamed for a log line before the
+  sort?** The line is no use of the list, but rule 13 says that such a loop keeps its carriers, and only
+  rule 14 was given an exception. So we kept rule 13, and the list is still named. It changes no verdict
+  to or from harmless. Dropping the name would be truer, and would lapse those loops' acceptances.
 
 ## Rules that must always hold
 1. A loop that's called harmless gives the same outcome in every order.
@@ -28,7 +25,7 @@
 12. Only `--accept` writes. It writes only LIST, whole or not at all, and keeps every other acceptance.
 13. A loop that's flagged for something besides logging stays flagged, with the same carriers.
 14. That logging is allowed changes nothing for a loop that doesn't log: neither its entry nor its
-    fingerprint.
+    fingerprint. The exception is a log line before a sort, which is a use of the list only if it shows it.
 15. A loop is never called harmless when two names for the same memory give it two outcomes.
 16. A doubt about shared memory never hides a variable that surely carries the difference out.
 17. A committed acceptance keeps holding in a new version of the checker, unless a fix changes its
@@ -122,6 +119,8 @@ Logging:
 - A key that only goes to the log doesn't count as used, in a loop that changes what its entries point
   to. It may get there by local variables, by an `if` or a `switch` that does nothing else, and by the
   parameters of functions that aren't recursive. `_ = k` is a use, and so is `&k`.
+- Logging an `error` or any other interface is unknown, since its method could do anything. So is logging
+  a value whose `String` method changes something. Before a sort, such a line counts as any unknown call.
 - Logging a value reads all that it holds in slices and maps, and what it points to. As in fmt, a
   pointer inside it isn't followed. Such a read is reported only if nothing else flags the loop.
 - Whatever the verb, logging a value counts as calling every `String`, `Error`, `GoString` and `Format`

@@ -90,7 +90,7 @@ fn Walker.read_contents(edit self, value: Expr, edit seen: Set<TypeId>) {
   @read_contents(Expr { form, type_id, operands: [copy value, index] }, edit seen)
 }
 
-pub fn Walker.overlooks(self, effect: Effect) -> Bool { @examines_logging and effect.deed == :log }
+fn Walker.overlooks(self, effect: Effect) -> Bool { @examines_logging and effect.deed == :log }
 
 // Says whether the statement can be left out of a pattern that it interrupts, as `trace(k)` or
 // `if debug { log.Print(k) }` can. It still has to be walked, for what it reads.

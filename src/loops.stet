@@ -278,13 +278,22 @@ fn look_at_range(
   }
 
   var effects = walker.loop_effects(function, statement, range)
+
+  // A loop that logs and is flagged anyway has to keep its carriers, so it waits for its second
+  // look.
+  examines_logging = walker.examines_logging or not effects.any(effect => effect.deed == :log)
   for edit effect in effects {
     :access(access) = edit effect.deed else continue
     access.act = match access.act {
-      :append(some(list), _) =>
-        :append(list, sorting_after(edit walker, function, statement.id, list, false))
-      :fill(list, counter, _) =>
-        :fill(list, counter, sorting_after(edit walker, function, statement.id, list, true))
+      :append(some(list), _) => :append(
+        list,
+        sorting_after(edit walker, function, statement.id, list, false, examines_logging),
+      )
+      :fill(list, counter, _) => :fill(
+        list,
+        counter,
+        sorting_after(edit walker, function, statement.id, list, true, examines_logging),
+      )
       else => continue
     }
   }

@@ -16,6 +16,7 @@ type Search {
   may_return: Bool,       // Nothing sees it once the function has returned.
   is_filled: Bool,
   has_goto: Bool,
+  examines_logging: Bool,  // A log line is a use only if it may show the list.
 }
 
 type Trail = before_loop | unsorted(Unsorted) | ended(Sorting)
@@ -35,6 +36,7 @@ pub fn sorting_after(
   loop_id: StatementId,
   list: Expr,
   is_filled: Bool,
+  examines_logging: Bool,
 ) -> Sorting {
   memory = walker.memory
   variable_spot = memory.spot(list) else return :missing
@@ -60,6 +62,7 @@ pub fn sorting_after(
     may_return: is_hidden and not is_result,
     is_filled,
     has_goto: has_goto(function.body),
+    examines_logging,
   }
 
   if search.follow(edit walker, function.body) is :ended(sorting) { sorting } else { :missing }
@@ -123,17 +126,30 @@ fn Search.pass(self, edit walker: Walker, statement: Statement, state: Unsorted)
     return :ended(if state.skips.is_empty() { sorting } else { :missing })
   }
 
-  effects = if statement.action is :evaluate(call) and plain_sort(call) is some(other) {
-    walker.sort_effects(other.list, other.comparator)
-  } else {
-    walker.statement_effects(statement)
-  }
-
+  other_sort = if statement.action is :evaluate(call) { plain_sort(call) } else { none }
+  effects = @effects_of(edit walker, statement, other_sort)
   if effects.any(effect => @is_use(walker, effect)) { return :ended(:missing) }
   :unsorted(Unsorted {
     skips: state.skips + @jumps_in(statement).filter(id => id < statement.id),
     key_field: if effects.any(effect => @is_append(effect)) { none } else { state.key_field },
   })
+}
+
+fn Search.effects_of(
+  self,
+  edit walker: Walker,
+  statement: Statement,
+  sort: PlainSort? = none,
+) -> List<Effect> {
+  outer = replace(edit walker.examines_logging, @examines_logging)
+  effects = if sort is some(other) {
+    walker.sort_effects(other.list, other.comparator)
+  } else {
+    walker.statement_effects(statement)
+  }
+
+  walker.examines_logging = outer
+  effects
 }
 
 // Returns the field that holds the key, if the list is empty before the loop, and each entry adds
@@ -146,7 +162,7 @@ fn Search.key_field(self, edit walker: Walker, before: [Statement], map_loop: St
   if not package.is_exact(package.variables[key].type_id) { return none }
 
   latest = try before.last_where(statement => {
-    walker.statement_effects(statement).any(effect => @is_use(walker, effect) or @is_append(effect))
+    @effects_of(edit walker, statement).any(effect => @is_use(walker, effect) or @is_append(effect))
   })
 
   :assign([target], [value]) = latest.action else return none
@@ -186,7 +202,7 @@ fn Search.is_append(self, effect: Effect) -> Bool {
 }
 
 fn Search.is_use(self, walker: Walker, effect: Effect) -> Bool {
-  if walker.overlooks(effect) { return false }
+  if @examines_logging and effect.deed == :log { return false }
   :access(access) = effect.deed else return not @is_hidden
   if @is_append(effect) and not @is_filled { return false }
   @spots.any(spot => walker.memory.may_overlap(access.spot, spot))

@@ -14,7 +14,7 @@ import ./syntax {
 
 pub type Walker {
   pub readonly memory: read Memory,
-  pub examines_logging: Bool = false,  // It's set for the second look at a loop that logs.
+  pub examines_logging: Bool = false,  // It's set for a second look at a loop, and before a sort.
   frame: Frame = Frame {},
   summaries: Map<Call, Summary> = Map(),
   cyclic_calls: List<Call> = [],                     // Those whose summaries meet a cycle.
