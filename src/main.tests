@@ -1349,3 +1349,38 @@ test "a log line before the sort is a use of the list only if it shows the list"
     }
   })
 }
+
+const sides = """
+  package game
+
+  import (
+  \t"maps"
+  \t"slices"
+  )
+
+  func Sides(home, away map[string]int) [][]string \{
+  \treturn [][]string\{
+  \t\tslices.Sorted(maps.Keys(home)),
+  \t\tslices.Collect(maps.Keys(away)),
+  \t}
+  }
+
+  """
+
+test "each maps.Keys in a statement is listed at its own line" with scenarios {
+  scenarios.run(main, autostart: false, () => {
+    expect run_on([("b.go", sides), go_mod]) == CommandResult {
+      exit_code: 1,
+      stdout: """
+        b.go:11: unknown (over away, in Sides)
+          line 11, unknown effect: it calls maps.Keys, and where the entries go isn't followed
+
+        b.go:10: harmless (over home, in Sides)
+          line 10, collecting: the list is fully sorted before any other use
+
+        2 loops over maps: 0 order-dependent, 1 unknown, 1 harmless
+
+        """,
+    }
+  })
+}
