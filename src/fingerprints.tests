@@ -54,6 +54,15 @@ test "comments and layout don't matter" {
   expect prints_of(loose.replace("\n", each("\n", "\r\n"))) == prints_of(tight)
 }
 
+test "nor does it matter which lines the library's ways through a map are on" {
+  source = `func f(m, o map[int]int) (xs []int) { for k := range m { `
+    + `o[slices.Sorted(|maps.Keys(m))[0]] = o[slices.Sorted(|maps.Keys(m))[0]] + 1; `
+    + `if k > 0 { xs = slices.Collect(|maps.Keys(o)) } else { xs = slices.Collect(|maps.Keys(o)) } }; `
+    + `ys := slices.Collect(|maps.Values(m)); return ys }`
+  expect prints_of(source.replace("|", "\n")).sorted()
+    == prints_of(source.replace("|", "")).sorted()
+}
+
 test "any other change to the declaration does" {
   statements = [
     "",

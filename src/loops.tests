@@ -83,22 +83,24 @@ test "a loop in a switch's tag or in the target of += is listed once" {
   ).size == 1
 }
 
+const statements: List<Text> = [
+  `_ = LOOP`,
+  `var a, b = LOOP, LOOP; _, _ = a, b`,
+  `m[LOOP]++; m[LOOP] <<= LOOP`,
+  `m[LOOP] = m[0] + LOOP`,
+  `if a := LOOP; a > LOOP {} else if LOOP > 0 {} else { return LOOP }`,
+  `for i := LOOP; i < LOOP; i += LOOP { continue }`,
+  `for m[LOOP] = range LOOP {}`,
+  `xs := slices.Collect(maps.Keys(map[int]int{LOOP: 1})); _ = xs`,
+  `switch a := LOOP; a + LOOP { case 1, 2: fallthrough; case LOOP: default: }`,
+  `switch a := any(LOOP).(type) { case int, bool: _ = a; case string: default: }`,
+  `switch any(LOOP).(type) { case int: default: }`,
+  `select { case c <- LOOP: case m[LOOP] = <-c: default: }`,
+  `go println(LOOP); defer println(LOOP); c <- LOOP`,
+]
+
 test "each loop is listed exactly once, in whatever kind of statement it is" {
-  statement = each(
-    `_ = LOOP`,
-    `var a, b = LOOP, LOOP; _, _ = a, b`,
-    `m[LOOP]++; m[LOOP] <<= LOOP`,
-    `m[LOOP] = m[0] + LOOP`,
-    `if a := LOOP; a > LOOP {} else if LOOP > 0 {} else { return LOOP }`,
-    `for i := LOOP; i < LOOP; i += LOOP { continue }`,
-    `for m[LOOP] = range LOOP {}`,
-    `xs := slices.Collect(maps.Keys(map[int]int{LOOP: 1})); _ = xs`,
-    `switch a := LOOP; a + LOOP { case 1, 2: fallthrough; case LOOP: default: }`,
-    `switch a := any(LOOP).(type) { case int, bool: _ = a; case string: default: }`,
-    `switch any(LOOP).(type) { case int: default: }`,
-    `select { case c <- LOOP: case m[LOOP] = <-c: default: }`,
-    `go println(LOOP); defer println(LOOP); c <- LOOP`,
-  )
+  statement = each(statements)
   inner = each(
     `slices.Sorted(maps.Keys(m))[0]`,
     `len(slices.Collect(maps.Values(m)))`,
@@ -107,6 +109,44 @@ test "each loop is listed exactly once, in whatever kind of statement it is" {
   body = statement.replace("LOOP", inner)
   package = samples.read("func f(m map[int]int, c chan int) int \{ {body}; return 0 }")
   expect check(Memory.new(package)).size == body.count("maps.")
+}
+
+test "each use of the library's ways through a map is listed at its own line" {
+  statement = each(
+    statements + [
+      `m[LOOP], m[LOOP] = LOOP, max(LOOP, slices.Max([]int{LOOP}))`,
+      `switch { default: _ = LOOP; case LOOP > 0: _ = LOOP; case LOOP < 0: }`,
+    ]
+  )
+  inner = each(
+    "slices.Sorted(\nmaps.Keys(MAP))[0]",
+    "len(slices.Collect(\nmaps.Values(MAP)))",
+    "len(reflect.ValueOf(MAP).\nMapKeys())",
+    "count(any(MAP).(interface\{ Range(func(k, v any) bool) }).\nRange)",
+    "count(cache.\nRange)",
+    "count(\nmaps.All[map[int]int])",
+    "func() int \{ xs := slices.Collect(\nmaps.Keys(MAP)); return xs[0] }()",
+  )
+
+  // The loop on line 2 is over m2, and so on. The statement's own is left on line 1.
+  var body = "", lines = List<Int>()
+  for at, part in statement.split_text("LOOP") {
+    if at > 0 {
+      lines.push(at + 1)
+      body.add(inner.replace("MAP", "m{at + 1}"))
+    }
+
+    body.add(part)
+  }
+
+  package = samples.read(
+    "var m2, m3, m4, m5, m6 map[int]int; var cache sync.Map; func count(any) int \{ return 0 }; "
+      + "func f(m map[int]int, c chan int) int \{ {body}; return 0 }"
+  )
+  loops = check(Memory.new(package)).filter(found => found.line > 1)
+  expect loops.map(found => found.line) == lines
+  expect loops.all(found => found.findings.all(finding => finding.line == found.line))
+  expect not inner.contains("s(MAP)") or loops.all(found => found.over == "m{found.line}")
 }
 
 test "each loop is listed exactly once, whatever an assignment repeats of its target" {

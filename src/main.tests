@@ -1384,3 +1384,15 @@ test "each maps.Keys in a statement is listed at its own line" with scenarios {
     }
   })
 }
+
+test "an acceptance holds for a loop that was listed at its statement's line" with scenarios {
+  scenarios.run(main, autostart: false, () => {
+    scenarios.write_file(
+      "reviewed.txt",
+      "b656050e4b0d5d5a298ced1f274151cf Sides: The caller sorts it\n",
+    )
+    outcome = run_on([("b.go", sides)], "--reviewed reviewed.txt")
+    expect headings(outcome) == ["b.go:11: accepted: unknown", "b.go:10: harmless"]
+    expect outcome.exit_code == 0 and outcome.stderr == ""
+  })
+}
