@@ -55,7 +55,8 @@ What's checked:
   `slices.Sorted(…)` and in `xs := slices.Collect(…)`, and are otherwise unknown, as are
   `maps.DeleteFunc`, `maps.EqualFunc`, `sync.Map.Range` and reflection's ways through a map.
   So is an interface's method that has the name and the shape of one of those. No other loop inside
-  the standard library is reported.
+  the standard library is reported. Each is listed at the line of its function's name, unless it's what
+  a `range` goes over.
 - A loop is listed and judged even if it never runs, as in the operand of `unsafe.Sizeof`.
 - A source that's a link to a file outside the package's folder is refused.
 - A package that uses cgo is refused, and so is a function that nests over 250 levels deep in the

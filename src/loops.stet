@@ -80,7 +80,8 @@ spec fn lists(loops: [Loop], file: Str, line: Int, range: StatementId?) -> Bool 
 // Any loop that the statement itself has is among the loops.
 spec fn covers(loops: [Loop], package: Package, file: Str, statement: Statement) -> Bool {
   (not ranges_over_map(package, statement) or lists(loops, file, statement.line, statement.id))
-    and (not has_hidden_loop(statement) or lists(loops, file, statement.line, none))
+    and (not has_hidden_loop(statement)
+      or statement.library_lines.any(line => lists(loops, file, line, none)))
 }
 
 spec fn covers_block(loops: [Loop], package: Package, file: Str, block: [Statement]) -> Bool {
@@ -175,7 +176,9 @@ fn check_statement(
   claim covers(result, memory.package, function.file, statement)
   claim are_fair(memory, result)
 
-  var loops = check_hidden(memory.package, function, statement, written_exprs(statement))
+  var uses_seen = 0
+  var loops =
+    check_hidden(memory.package, function, statement, written_exprs(statement), edit uses_seen)
   if statement.action is :range(range) and memory.package.kind(range.over.type_id) == :map {
     loops.push(check_range(edit walker, memory, function, statement, range))
   }
@@ -316,33 +319,37 @@ fn check_hidden(
   function: Function,
   statement: Statement,
   exprs: [Expr],
+  edit uses_seen: Int,  // How many of the statement's library_lines have been passed.
 ) -> List<Loop> {
   claim every found in result {
-    found.file == function.file and found.line == statement.line and found.range is none
+    found.file == function.file and statement.library_lines.has(found.line) and found.range is none
   }
 
   claim if exprs.any(expr => hides_loop(expr)) { not result.is_empty() }
 
-  line = statement.line
   var loops = List<Loop>()
   for expr in exprs {
     if (expr.form, expr.operands[..]) is (:library("slices.Sorted"), [source])
         and source.form is :library("maps.Keys" | "maps.Values") {
+      line = statement.library_lines[uses_seen + 1]
+      uses_seen += 2
       reason = rules.reason_for_list(natural_sorting(package, expr.type_id))
       finding = Finding { line, class: :collecting, reason, name: "the list" }
       loops.push(hidden_loop(function, statement, package.spell(source.operands[0]), finding))
-      loops.append(check_hidden(package, function, statement, source.operands))
+      loops.append(check_hidden(package, function, statement, source.operands, edit uses_seen))
       continue
     }
 
     if expr.form is :library(name) and hidden_loops.has(name) {
+      line = statement.library_lines[uses_seen]
       detail = "calls {name}, and where the entries go isn't followed"
       finding = Finding { line, class: :unknown, reason: :unknown_effect, detail }
       over = package.spell(expr.operands.first() else expr)
       loops.push(hidden_loop(function, statement, over, finding))
     }
 
-    loops.append(check_hidden(package, function, statement, expr.operands))
+    if expr.form is :library(_) { uses_seen += 1 }
+    loops.append(check_hidden(package, function, statement, expr.operands, edit uses_seen))
   }
 
   loops

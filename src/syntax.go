@@ -61,6 +61,7 @@ func Read(sources []Source, build Build, goroot string) (Package, error) {
 		variableIDs: map[*types.Var]Int{},
 		functionIDs: map[*types.Func]Int{},
 		namesakes:   map[string][]types.Type{},
+		names:       map[*Expr]*ast.Ident{},
 	}
 	t.out.UsesUnsafe = slices.Contains(p.Types.Imports(), types.Unsafe)
 	t.out.MayRedirectLog = p.MayRedirectLog()
@@ -115,7 +116,8 @@ type translator struct {
 	variableIDs map[*types.Var]Int
 	functionIDs map[*types.Func]Int
 	namesakes   map[string][]types.Type
-	statements  Int // How many have been numbered.
+	names       map[*Expr]*ast.Ident // Where each use of the library is written, by its identity.
+	statements  Int                  // How many have been numbered.
 	file        *ast.File
 	declaration Declaration
 	function    Function // The one that's being translated.
@@ -227,6 +229,28 @@ func (t *translator) node(form Form, of types.Type, operands ...Expr) Expr {
 	return Expr{Form: form, TypeID: t.typeID(of), Operands: operands}
 }
 
+// library makes a use of one of the library's functions. Its line isn't part of it, since two
+// expressions that are spelled alike have to be equal wherever they are.
+func (t *translator) library(at *ast.Ident, name string, of types.Type, operands ...Expr) Expr {
+	out := t.node(FormLibrary{name}, of, append(make([]Expr, 0, len(operands)+1), operands...)...)
+	t.names[identity(out)] = at
+	return out
+}
+
+// identity is the same for all copies of one use of the library, which has room for an operand even
+// if it has none.
+func identity(use Expr) *Expr { return &use.Operands[:1][0] }
+
+func (t *translator) libraryLines(exprs ...Expr) (lines []Int) {
+	for _, e := range exprs {
+		if _, ok := e.Form.(FormLibrary); ok {
+			lines = append(lines, t.position(t.names[identity(e)]).Line)
+		}
+		lines = append(lines, t.libraryLines(e.Operands...)...)
+	}
+	return lines
+}
+
 // typeOf gives the type of v in `v, ok := m[k]`.
 func (t *translator) typeOf(e ast.Expr) types.Type {
 	of := t.info.TypeOf(e)
@@ -323,7 +347,7 @@ func (t *translator) name(e *ast.Ident, of types.Type) Expr {
 		if id, ok := t.functionIDs[object.Origin()]; ok {
 			return t.node(FormFunction{id}, of)
 		}
-		return t.node(FormLibrary{libraryName(object)}, of)
+		return t.library(e, libraryName(object), of)
 	}
 	return t.node(FormConstant{e.Name}, of)
 }
@@ -372,10 +396,10 @@ func (t *translator) selector(e *ast.SelectorExpr, of types.Type) Expr {
 	method := selection.Obj().(*types.Func)
 	if types.IsInterface(method.Signature().Recv().Type()) {
 		if name, ok := mapMethodBehind(method); ok {
-			out.Form = FormLibrary{name}
+			return t.library(e.Sel, name, of, out.Operands...)
 		}
 	} else if method.Pkg() != t.source.Types {
-		out.Operands = append(out.Operands, t.node(FormLibrary{libraryName(method)}, of))
+		out.Operands = append(out.Operands, t.library(e.Sel, libraryName(method), of))
 	}
 	return out
 }
@@ -499,6 +523,7 @@ func (t *translator) call(e *ast.CallExpr, of types.Type) Expr {
 }
 
 func (t *translator) functionCall(e *ast.CallExpr, callee *types.Func, of types.Type, receiver []Expr) Expr {
+	name, _ := checked.CalleeName(e.Fun)
 	arguments := t.exprs(e.Args...)
 	if id, ok := t.functionIDs[callee.Origin()]; ok {
 		for i, argument := range e.Args {
@@ -511,7 +536,6 @@ func (t *translator) functionCall(e *ast.CallExpr, callee *types.Func, of types.
 			arguments = append(arguments[:last:last], t.node(FormLiteral{}, parameters.At(last).Type(), arguments[last:]...))
 		}
 		// This tells f[A]() from f[B]().
-		name, _ := checked.CalleeName(e.Fun)
 		for argument := range t.info.Instances[name].TypeArgs.Types() {
 			arguments = append(arguments, t.typeOperand(argument))
 		}
@@ -535,7 +559,7 @@ func (t *translator) functionCall(e *ast.CallExpr, callee *types.Func, of types.
 			arguments[i] = t.node(FormOperator{"as any"}, types.NewInterfaceType(nil, nil), arguments[i])
 		}
 	}
-	out := t.node(FormLibrary{libraryName(callee)}, of, append(receiver, arguments...)...)
+	out := t.library(name, libraryName(callee), of, append(receiver, arguments...)...)
 	if returnsGivenType(e, callee) {
 		return t.node(FormOperator{"as " + t.typeName(of)}, of, out)
 	}
@@ -710,7 +734,28 @@ func (t *translator) position(at ast.Node) token.Position {
 func (t *translator) statement(at ast.Node, action func(id Int) Action) []Statement {
 	t.statements++
 	id := t.statements
-	return []Statement{{ID: id, Line: t.position(at).Line, Action: action(id)}}
+	out := Statement{ID: id, Line: t.position(at).Line, Action: action(id)}
+	out.LibraryLines = t.libraryLines(ownExprs(out.Action)...)
+	return []Statement{out}
+}
+
+// ownExprs is Statement.exprs in syntax.stet.
+func ownExprs(action Action) (exprs []Expr) {
+	switch action := action.(type) {
+	case ActionAssign:
+		return slices.Concat(action.Targets, action.Values)
+	case ActionEvaluate:
+		return []Expr{action.Value}
+	case ActionBranch:
+		for _, arm := range action.Value {
+			exprs = append(exprs, arm.Condition)
+		}
+	case ActionRange:
+		return []Expr{action.Value.Over}
+	case ActionGiveBack:
+		return action.Value
+	}
+	return exprs
 }
 
 func (t *translator) simple(at ast.Node, action Action) []Statement {
@@ -784,7 +829,7 @@ func (t *translator) stmt(s ast.Stmt, label string) []Statement {
 func (t *translator) update(at ast.Node, target ast.Expr, operator string, amount Expr) []Statement {
 	place := t.expr(target)
 	out := t.assign(at, place, t.node(FormOperator{operator}, t.typeOf(target), place, amount))
-	out[0].IsShorthand = true
+	out[0].IsShorthand, out[0].LibraryLines = true, t.libraryLines(place, amount)
 	return out
 }
 
@@ -892,15 +937,15 @@ func (t *translator) collection(s *ast.AssignStmt, assign ActionAssign) []Statem
 	if !ok {
 		return nil
 	}
-	of := t.typeOf(s.Lhs[0])
-	return append(t.assign(s, list, t.node(FormConstant{"nil"}, of)), t.statement(s, func(Int) Action {
+	of, at := t.typeOf(s.Lhs[0]), t.names[identity(value.Operands[0])]
+	return append(t.assign(s, list, t.node(FormConstant{"nil"}, of)), t.statement(at, func(Int) Action {
 		item := types.NewVar(token.NoPos, t.source.Types, "item", checked.Core(of).(*types.Slice).Elem())
 		id := t.declare(item, OriginLocal)
 		out := Range{Over: over, Key: &id, Locals: Span{id, id + 1}}
 		if isValues {
 			out.Key, out.Value = nil, &id
 		}
-		out.Body = t.assign(s, list, t.node(FormBuiltin{"append"}, of, list, t.variable(item)))
+		out.Body = t.assign(at, list, t.node(FormBuiltin{"append"}, of, list, t.variable(item)))
 		return ActionRange{out}
 	})...)
 }

@@ -138,6 +138,9 @@ pub data Statement {
   action: Action,
   // It's `x += y` or `x++`, so x is written once, though the action has it twice.
   is_shorthand: Bool,
+  // The line of each `library` form that's written in its own expressions, with each before its
+  // operands.
+  library_lines: List<Int>,
 }
 
 pub type Action =
