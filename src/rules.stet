@@ -62,9 +62,28 @@ pub spec fn is_fair(memory: Memory, effects: [Effect], given: Verdict) -> Bool {
   }
 }
 
+// The loop changes a place that its entries share, and reads it by the very same name.
+spec fn is_read_midway(memory: Memory, write: Effect, look: Effect) -> Bool {
+  write.name == look.name
+    and write.deed is :access(written)
+    and look.deed is :access(seen)
+    and written.act is not (:look | :visit)
+    and seen.act == :look
+    and written.pin is none
+    and seen.pin is none
+    and can_overlap(memory, written.spot, seen.spot)
+}
+
 pub fn judge(memory: Memory, effects: [Effect]) -> List<Finding> {
   claim is_fair(memory, effects, verdict(result)) by {
     unfold is_fair(memory, effects, verdict(result))
+  }
+
+  // No doubt hides a sure read, whatever else the loop does and in whatever order.
+  claim every write in effects {
+    if effects.any(look => is_read_midway(memory, write, look)) {
+      result.any(finding => finding.name == write.name and finding.reason.verdict == :depends)
+    }
   }
 
   // There's one finding for logging if the loop logs, and it comes last.
