@@ -100,6 +100,7 @@ test "a loop in a generic struct is judged as it is without the type parameters"
     `s.cards[id].who`,
     `s.cards[id].runs`,
     `len(s.order)`,
+    `slices.Contains(s.order, id)`,
     `s.say != nil`,
     `s.extras.total`,
     `s.overs[0]`,
@@ -144,6 +145,21 @@ test "a generic struct may be inside another's field, once the package points th
       `func g(a *Box[[1]Box[int]]) { f(a, &a.item[:][0]) }`,
       `func g(a *Box[struct{ inner Box[int] }]) { f(a, &a.item.inner) }`,
       `func (b *Box[T]) at() *T { return &b.item }`,
+    )
+  )
+}
+
+test "so it may be inside the elements of a slice that the package made" {
+  source = `type Box[T any] struct{ items []T; count int }; `
+    + `func f[T, U any](a *Box[T], b *Box[U]) { _ = any(a.items); _, _ = a.items[0], b.count }; `
+  expect not overlap_in(source + `func g(ns []int) { _ = &ns[0] }`)
+  expect overlap_in(
+    source + each(
+      `func g(a *Box[Box[int]]) { f(a, &a.items[0]) }`,
+      `func g(a *Box[Box[int]]) { f(a, &(*[1]Box[int])(a.items)[0]) }`,
+      `func g(a *Box[struct{ inner Box[int] }]) { f(a, &a.items[0].inner) }`,
+      `func (b *Box[T]) at() *T { return &b.items[0] }`,
+      `func (b *Box[T]) set(items []T) { b.items = items }`,
     )
   )
 }
