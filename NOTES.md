@@ -83,8 +83,9 @@ How loops are judged:
 - Two maps, slices or pointers of one type may be the same, unless they're seen to be made
   separately. A loop that's harmless only if they differ is unknown.
 - A type parameter may stand for any type, but a generic struct, map or slice is still one. A field
-  whose type is a type parameter is taken to share memory with a generic struct only if the package
-  takes an address in a field of that name.
+  or an element whose type is a type parameter may share memory with a generic struct only if the package
+  takes an address there, or if the element's slice isn't seen to be made by the package. So beside
+  `s.total += n`, reading `s.order[0]` is still flagged if `s.order` was passed in.
 - To a loop in a function literal, a named result of the function around it has been handed out already,
   however that function ends.
 - An embedded field is handed to any method that it promotes, if an interface or the library may call

@@ -42,15 +42,17 @@ spec fn is_parameter(package: Package, type_id: TypeId) -> Bool {
   package.types.get(type_id) is some(type) and type.is_generic and type.kind == :other
 }
 
-// Only the package's own & gives a pointer into a field. The model just holds a generic struct to
-// that, where it's inside a field whose type is a type parameter.
-spec fn can_lead_through(memory: Memory, spot: Spot, part: Step) -> Bool {
-  if part.field is some(name)
-      and is_parameter(memory.package, part.type_id)
+// Only the package's own & gives a pointer into a field, or into an item of a slice that it made.
+// The model just holds a generic struct to that, where it's inside a value of a type parameter.
+spec fn can_lead_through(memory: Memory, spot: Spot, part: Step, is_owned: Bool) -> Bool {
+  if is_parameter(memory.package, part.type_id)
       and memory.package.types.get(spot.type_id) is some(base)
       and base.is_generic
       and base.kind == :record {
-    memory.ownership.is_pointed_into(name)
+    match part.field {
+      some(name) => memory.ownership.is_pointed_into(name)
+      none => not is_owned or spot.base != :pointee or memory.may_be_in_pointed_item(spot.type_id)
+    }
   }
 }
 
@@ -94,7 +96,9 @@ pub spec fn lies_at(memory: Memory, spot: Spot, allocation: Allocation, at: Int)
       :pointee => can_be_pointed_to
       :element => can_be_pointed_to and at > 0 and parts[at].field is none
     }
-    and (every depth in 1..=at { can_lead_through(memory, spot, parts[depth]) })
+    and (every depth in 1..=at {
+      can_lead_through(memory, spot, parts[depth], owner is not none)
+    })
     and (spot.owner is none or (spot.owner == owner and variable is none))
     and (not spot.is_sealed or is_sealed)
     and (not is_sealed or spot.owner == owner)

@@ -108,13 +108,25 @@ fn Memory.are_alike(self, first: TypeId?, second: TypeId?) -> Bool {
     and one.fields.map(field => field.name[..]) == other.fields.map(field => field.name[..])
 }
 
-// Says whether inner's base may be outer, or lie inside it. A field whose type is a type parameter
-// could hold any generic struct, even its own, so this goes by whether anything points there.
+// Says whether inner's base may be outer, or lie inside it. A type parameter could hold any generic
+// struct, so in the package's own fields and slices this goes by whether anything points there.
 fn Memory.may_begin_in(self, outer: Spot, inner: Spot) -> Bool {
-  some(Step { field: some(name), type_id }) = outer.path.last() else return true
   base = @package.types[inner.type_id]
-  not (@package.types[type_id].may_be_any() and base.is_generic and base.kind == :record)
-    or @ownership.is_pointed_into(name)
+  is_generic_struct = base.is_generic and base.kind == :record
+  if not (is_generic_struct and @package.types[outer.value_type()].may_be_any()) { return true }
+  match outer.path.last() {
+    some(Step { field: some(name), .. }) => @ownership.is_pointed_into(name)
+    none if outer.base == :element and outer.owner is not none and inner.base == :pointee =>
+      @may_be_in_pointed_item(inner.type_id)
+    else => true
+  }
+}
+
+// Says whether the package points into the items of any slice or array that may hold this type.
+pub fn Memory.may_be_in_pointed_item(self, type_id: TypeId) -> Bool {
+  @ownership.pointed_items.any(item => {
+    @may_be_same_type(item, type_id) or @may_hold(item, Spot { base: :pointee, type_id })
+  })
 }
 
 // Says whether inner may be outer, or a part of it.

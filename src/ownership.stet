@@ -18,6 +18,8 @@ pub type Ownership {
   captured_results: Set<VariableId> = Set(),
   addressed: Set<VariableId> = Set(),
   pointed_into: Set<Text> = Set(),  // The fields that a pointer or a slice may lead to or into.
+  // The same, for the types of slices' and arrays' items.
+  pub readonly pointed_items: Set<TypeId> = Set(),
   assigned: Set<VariableId> = Set(),
   copied: Set<TypeId> = Set(),  // What a pointer to one of these leads to may be a copy of another.
 }
@@ -209,6 +211,7 @@ fn Ownership.scan_operands(edit self, package: Package, expr: Expr, line: Int) {
 
 fn Ownership.point_into(edit self, place: Expr) {
   if place.form is :field(field) { @pointed_into.add(field.name) }
+  if place.form is :item | :element { @pointed_items.add(place.type_id) }
   if place.form is :field(_) | :item { @point_into(place.operands[0]) }
 }
 
