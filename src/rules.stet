@@ -54,6 +54,11 @@ spec fn interferes(memory: Memory, a: Effect, b: Effect) -> Bool {
 // What a loop with these effects may be called.
 pub spec fn is_fair(memory: Memory, effects: [Effect], given: Verdict) -> Bool {
   opaque
+  if effects.any(write => effects.any(look => is_read_midway(memory, write, look)))
+      and given != :depends {
+    return false
+  }
+
   if given != :harmless { return not is_plain_total(memory, effects) }
 
   // No iteration can get in another's way, or end it before another's writes.
