@@ -5,6 +5,9 @@
   sort?** The line is no use of the list, but rule 13 says that such a loop keeps its carriers, and only
   rule 14 was given an exception. So we kept rule 13, and the list is still named. It changes no verdict
   to or from harmless. Dropping the name would be truer, and would lapse those loops' acceptances.
+- **Does rule 15 reach a second name that comes from reflection, or from a list's spare capacity?** We
+  say no, since "harmless" has always taken those for granted (see below). Ruling them out would flag safe
+  loops in any game that prints its structs, or that sorts two lists in fields of one name.
 
 ## Rules that must always hold
 1. A loop that's called harmless gives the same outcome in every order.
@@ -25,7 +28,8 @@
 12. Only `--accept` writes. It writes only LIST, whole or not at all, and keeps every other acceptance.
 13. A loop that's flagged for something besides logging stays flagged, with the same carriers.
 14. That logging is allowed changes nothing for a loop that doesn't log: neither its entry nor its
-    fingerprint. The exception is a log line before a sort, which is a use of the list only if it shows it.
+    fingerprint. The exception is a log line before a sort, which is a use of the list only if it shows
+    it.
 15. A loop is never called harmless when two names for the same memory give it two outcomes.
 16. A doubt about shared memory never hides a variable that surely carries the difference out.
 17. A committed acceptance keeps holding in a new version of the checker, unless a fix changes its
@@ -35,7 +39,8 @@
 What "harmless" takes for granted:
 - No iteration panics on a bad index or the like, and no other goroutine is using the same memory.
   So `n += 100 / v` is harmless, even if `v` can be 0 and a caller recovers and reads `n`.
-- Fields aren't filled in by reflection with a map or a slice that something else holds.
+- Reflection gives no field's map, slice or pointer a second name, by filling the field in or by reading
+  it out. That includes a `String` method that keeps its receiver, when fmt calls it on a named field.
 - Nothing looks at the spare capacity behind a collected list, and a counter that indexes one
   doesn't overflow.
 - The game never reads its log back, and no other package sends the log to code that changes the game.
@@ -143,7 +148,7 @@ What's named as carrying the difference out:
 - A generator, a zero's sign, and a total that's read midway but ends up the same are named only if
   nothing else is.
 - Where one call makes the same change to more than 20 places of one type, only 20 are named. Where it
-  reads more than 20, the rest are taken to be other names for those.
+  reads one field by more than 20 names, a read by a later one may only count as a doubt.
 - What differs only if two names are the same memory isn't a carrier. It's listed under the loop,
   as something that may depend on the order too.
 
