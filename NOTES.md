@@ -1,59 +1,43 @@
 # Notes
 
-## Open questions about the spec
-- **Should a loop that logs, and is flagged anyway, still have its list blamed for a log line before the
-  sort?** The line is no use of the list, but rule 13 says that such a loop keeps its carriers, and only
-  rule 14 was given an exception. So we kept rule 13, and the list is still named. It changes no verdict
-  to or from harmless. Dropping the name would be truer, and would lapse those loops' acceptances.
-- **Does rule 15 reach a second name that comes from reflection, or from a list's spare capacity?** We
-  say no, since "harmless" has always taken those for granted (see below). Ruling them out would flag safe
-  loops in any game that prints its structs, or that sorts two lists in fields of one name.
-
 ## Rules that must always hold
-1. A loop that's called harmless gives the same outcome in every order.
+README.md's limits name the known cases that break rules 1, 4 and 6.
+
+1. A loop that's called harmless gives the same outcome in every order. That's so even where two names
+   lead to the same memory, and it never rests on a guess that Go is 1.22 or later.
 2. A loop with an unknown effect is never called harmless.
-3. A floating-point total is always flagged.
-4. A collected list is accepted only if it's fully sorted before any other use.
-5. A plain whole-number total is accepted.
-6. Every loop over a map that's written in the checked files is listed exactly once, and each that
-   depends on order names what carries the difference out.
-7. Unless the build is named, the exit status is never 0 while a file went unchecked for its build
+3. A floating-point total is always flagged. One that the checker recognizes is never accepted, whatever
+   LIST, the file that `--reviewed` names, says.
+4. A collected list is harmless only if it's fully sorted before any other use.
+5. A plain whole-number total is harmless.
+6. Every loop over a map that's written in the checked files is listed exactly once. Each that depends on
+   order names what carries the difference out, and no doubt about shared memory hides a sure carrier.
+7. Logging never excuses anything else that a loop does, and never takes a carrier off a flagged loop.
+8. Unless the build is named, the exit status is never 0 while a file went unchecked for its build
    constraints, apart from one that's marked `ignore`.
-8. A loop is never called harmless on a guess that Go is 1.22 or later.
 9. A loop passes only if it's harmless, or a person accepted that very loop and all that they accepted
-   is unchanged.
-10. A floating-point total that the checker finds is never accepted, whatever LIST says.
-11. LIST never hides a loop, and never changes its verdict or what's named as carrying the difference
-    out.
-12. Only `--accept` writes. It writes only LIST, whole or not at all, and keeps every other acceptance.
-13. A loop that's flagged for something besides logging stays flagged, with the same carriers.
-14. That logging is allowed changes nothing for a loop that doesn't log: neither its entry nor its
-    fingerprint. The exception is a log line before a sort, which is a use of the list only if it shows
-    it.
-15. A loop is never called harmless when two names for the same memory give it two outcomes.
-16. A doubt about shared memory never hides a variable that surely carries the difference out.
-17. A committed acceptance keeps holding in a new version of the checker, unless a fix changes its
+   is unchanged. LIST never hides a loop, and never changes its verdict or its carriers.
+10. Only `--accept` writes. It writes only LIST, whole or not at all, and keeps every other acceptance.
+11. A committed acceptance keeps holding in a new version of the checker, unless a fix changes its
     loop's entry.
 
 ## Other rules
 What "harmless" takes for granted:
 - No iteration panics on a bad index or the like, and no other goroutine is using the same memory.
-  So `n += 100 / v` is harmless, even if `v` can be 0 and a caller recovers and reads `n`.
 - Reflection gives no field's map, slice or pointer a second name, by filling the field in or by reading
   it out. That includes a `String` method that keeps its receiver, when fmt calls it on a named field.
 - Nothing looks at the spare capacity behind a collected list, and a counter that indexes one
   doesn't overflow.
+- No other package assigns the package's variables and fields, or passes them back in.
 - The game never reads its log back, and no other package sends the log to code that changes the game.
 
 What's checked:
-- A self-contained package is one folder that imports only Go's standard library, and whose variables
-  and fields no other package assigns or passes back in.
 - `--tags ''` names this machine's build with no tags. GOOS, GOARCH and GOFLAGS aren't read.
 - `--system` takes any OS and any ARCH that Go knows in a file's name, even if it has no port for
   the pair. Tags such as `arm64.v8.0` are Go's defaults for that ARCH.
 - cgo is off in a build for another system, so a file marked `//go:build cgo` is left out unless
-  `--tags cgo` is given. A file that imports "C" is still refused, where Go would leave it out. The
-  standard library is always read with cgo off.
+  `--tags cgo` is given. A file that imports "C" is refused in every build, even where Go would leave it
+  out. The standard library is always read with cgo off.
 - `// +build ignore` and `//go:build ignore && linux` don't mark a file `ignore`.
 - A build that leaves out every file is refused, even if it's named.
 - `maps.Keys`, `maps.Values` and `maps.All` count as loops. They're followed in a `range`, in
@@ -64,8 +48,8 @@ What's checked:
   a `range` goes over.
 - A loop is listed and judged even if it never runs, as in the operand of `unsafe.Sizeof`.
 - A source that's a link to a file outside the package's folder is refused.
-- A package that uses cgo is refused, and so is a function that nests over 250 levels deep in the
-  translated tree, which is about 80 nested `if` statements. That's all that Stet takes from Go.
+- A function is refused if it nests over 250 levels deep in the translated tree, which is about 80 nested
+  `if` statements.
 - If GOROOT has no standard library, Go's usual folders are tried.
 
 How loops are judged:
@@ -74,11 +58,11 @@ How loops are judged:
   address or captures it, and also stores any reference.
 - `p.x += p.speed`, done once to each entry's own float, isn't a floating-point total. A float that
   several entries add to is.
-- `p.x += speed[k]`, in a loop over `k, p`, isn't a floating-point total, so it can be accepted. Nor does
-  the checker find a total that goes through a temporary, a struct (`at = at.Add(v)`) or a call that it
-  doesn't follow.
+- `p.x += speed[k]`, in a loop over `k, p`, isn't a floating-point total, so it can be accepted. Nor is a
+  total recognized inside a call that the checker doesn't follow.
 - A sorted list of floats is flagged, since 0 and -0 tie but print and divide differently. For the
-  same reason, `if x < best { best = x }` on floats is flagged, and `best = min(best, x)` isn't.
+  same reason, `if x < best { best = x }` on floats is flagged, and `best = min(best, x)` isn't, though
+  the bits of a NaN that it keeps can differ.
 - A loop that depends on order is listed so, even if it also has an unknown effect, a doubt about shared
   memory or a sort that isn't understood.
 - A variable that's declared outside the loop counts as seen afterwards, even if nothing reads it.
@@ -105,29 +89,32 @@ How loops are judged:
 - A winner may be compared through a pointer, as in `p.runs > star.runs`, only if that can't point
   to memory that an iteration made.
 - A loop may end early only if it changes nothing but the log, and ends the same way for every entry.
-- A winner's ties are settled by comparing the key. Mark "none yet" with a flag, since a test such
-  as `who == ""` is flagged. A flag beside a float that's compared by `<` is flagged for NaN.
+- A winner's ties are settled by comparing the key, if that's a whole number or a string. Mark "none yet"
+  with a flag, since a test such as `who == ""` is flagged. A flag beside a float that's compared by `<`
+  is flagged for NaN.
 - `len(xs)` is a use of a list. Appending more isn't, and nor is sorting another list. An unknown
   call is, unless the list is a local that no function literal or pointer can reach.
 - `xs[i] = k; i++` collects, as append does.
 - A list that's only known by a parameter, or that each entry has to itself, may share its array
   with another, so appending to it is unknown.
-- A sort is full if its comparison covers the whole item. A field that holds each entry's key is
-  enough, if the list was declared or emptied before the loop, in the same block. A float column has
-  to go through `cmp.Compare`.
+- A sort is full if its comparison covers the whole item, which has to be a whole number, a string or a
+  struct of those. A field that holds each entry's key is enough, if the row is written as a literal in
+  the `append`, and a statement before the loop, in the same block, declares or empties the list. A float
+  column has to go through `cmp.Compare`.
 - A comparison isn't understood if it goes by `a - b`, if it calls a generic function twice and ranks
   by what that works out (`N(a.runs)`), or if it has over 100,000 terms once it's all written out.
 
 Logging:
-- A statement that only reads and logs may stand anywhere, even among a winner's assignments, between
-  `found = true` and `break`, or between `xs[i] = k` and `i++`.
-  But a loop that's flagged anyway keeps the carriers that it had before logging was allowed, so there
-  such a statement may still cause more names to be blamed.
+- A call that only reads and logs, or a plain `if` around such calls, may stand among a winner's
+  assignments, between `found = true` and `break`, or between `xs[i] = k` and `i++`. Any other statement
+  there gets the loop flagged, even if it only logs.
+- In a loop that logs and is flagged anyway, carriers are named as if a log line were a statement like any
+  other. So a winner with a log line among its assignments is blamed too, and so is a list with one before
+  its sort, unless the list is a local that nothing else can reach.
 - A key that only goes to the log doesn't count as used, in a loop that changes what its entries point
   to. It may get there by local variables, by an `if` or a `switch` that does nothing else, and by the
   parameters of functions that aren't recursive. `_ = k` is a use, and so is `&k`.
-- Logging an `error` or any other interface is unknown, since its method could do anything. So is logging
-  a value whose `String` method changes something. Before a sort, such a line counts as any unknown call.
+- Before a sort, a log line whose effect is unknown counts as any unknown call.
 - Logging a value reads all that it holds in slices and maps, and what it points to. As in fmt, a
   pointer inside it isn't followed. Such a read is reported only if nothing else flags the loop.
 - Whatever the verb, logging a value counts as calling every `String`, `Error`, `GoString` and `Format`
@@ -144,7 +131,8 @@ Logging:
 
 What's named as carrying the difference out:
 - All that a difference can reach within the loop, which may be more than really differs. If the
-  loop changes its own map, that's everything that it writes.
+  loop changes its own map, that's everything that it writes. A difference isn't always followed out of
+  a `Shuffle`.
 - A generator, a zero's sign, and a total that's read midway but ends up the same are named only if
   nothing else is.
 - Where one call makes the same change to more than 20 places of one type, only 20 are named. Where it
@@ -167,12 +155,8 @@ How long an acceptance holds:
   math/rand to math/rand/v2.
 - A change to a type, a constant or a variable that's declared elsewhere is noticed only if it changes
   the loop's entry, or which functions are reached.
-- `var tick = func() {…}` is a variable, and not one of the package's functions, so a change to it goes
-  unnoticed.
 - Two identical declarations, such as two `func init()`, each need an acceptance, and are told apart by
   their order in the report. If the first is deleted, the second takes its place.
-- A flagged loop that logs has the logging line in its entry, so an acceptance from before there was
-  such a line has lapsed.
 - A call through an interface or a type parameter reaches each method with that name and signature.
 - The standard library reaches the exported methods of what it's given, and of all that's inside that.
   go/checked/given.go narrows that for fmt, sort and some others. A call into a package that it doesn't
