@@ -1,18 +1,39 @@
 // These tests run the real main on a simulated machine.
 import server/scenarios { CommandResult, run_command }
 
+with scenarios
+
+const go_mod: (Str, Str) = ("go.mod", "module game\n\ngo 1.24\n")
+
+// The commands in the scene share a disk, which is empty at first.
+fn on_one_machine(scene: fn()) { scenarios.run(main, autostart: false, scene) }
+
+// Within a scene, writes these files into the folder `game`, and runs the command on that.
+fn run_on(files: [(Str, Str)], options: Str = "") -> CommandResult {
+  for (name, contents) in files { scenarios.write_file("game/{name}", contents) }
+  run_command("{options} game")
+}
+
+// The same, on a machine of its own.
+fn run_once(files: [(Str, Str)], options: Str = "") -> CommandResult {
+  var outcome = CommandResult {}
+  on_one_machine(() => outcome = run_on(files, options))
+  outcome
+}
+
 fn refusal(message: Str) -> CommandResult {
   CommandResult { exit_code: 2, stderr: "replay-order: {message}\n" }
 }
 
-test "a package that can't be checked is refused" with scenarios {
-  files = [
+test "a package that can't be checked is refused" {
+  files: List<(Str, Str)> = [
     ("syntax/a.go", "package a\nfunc f() \{"),
     ("types/a.go", "package a\nvar x int = y"),
     ("imports/a.go", "package a\nimport _ \"example.com/dice\""),
     ("empty/a_test.go", "package a"),
   ]
-  scenarios.run(main, autostart: false, files: files.map(x => (x.0, x.1.bytes)), () => {
+  on_one_machine(() => {
+    for (path, contents) in files { scenarios.write_file(path, contents) }
     expect run_command("syntax") == refusal("a.go:2:11: expected '}', found 'EOF'")
     expect run_command("types") == refusal("a.go:2:13: undefined: y")
     expect run_command("imports") == refusal(
@@ -24,66 +45,57 @@ test "a package that can't be checked is refused" with scenarios {
   })
 }
 
-test "a package's files are checked together, apart from those that aren't built" with scenarios {
-  files = [
-    ("game/a.go", "package a\nimport \"math/rand\"\nvar x = rand.Intn(faces)"),
-    ("game/b.go", "package a\nconst faces = 6"),
-    ("game/b_test.go", "not Go"),
-    ("game/tool.go", "//go:build ignore\n\npackage main"),
+test "a package's files are checked together, apart from those that aren't built" {
+  files: List<(Str, Str)> = [
+    ("a.go", "package a\nimport \"math/rand\"\nvar x = rand.Intn(faces)"),
+    ("b.go", "package a\nconst faces = 6"),
+    ("b_test.go", "not Go"),
+    ("tool.go", "//go:build ignore\n\npackage main"),
   ]
-  scenarios.run(main, autostart: false, files: files.map(x => (x.0, x.1.bytes)), () => {
-    expect run_command("game") == CommandResult {
-      stdout: "0 loops over maps: 0 order-dependent, 0 unknown, 0 harmless\n",
-      stderr: "replay-order: build constraints leave out tool.go, so it wasn't checked\n",
-    }
-  })
+  expect run_once(files) == CommandResult {
+    stdout: "0 loops over maps: 0 order-dependent, 0 unknown, 0 harmless\n",
+    stderr: "replay-order: build constraints leave out tool.go, so it wasn't checked\n",
+  }
 }
 
-test "a folder isn't a source, whatever its name" with scenarios {
-  files = [
-    ("game/a.go", "package a"),
-    ("game/assets.go/pitch.txt", "green"),
-    ("game/go.mod/notes.txt", "old"),
+test "a folder isn't a source, whatever its name" {
+  files: List<(Str, Str)> = [
+    ("a.go", "package a"),
+    ("assets.go/pitch.txt", "green"),
+    ("go.mod/notes.txt", "old"),
   ]
-  scenarios.run(main, autostart: false, files: files.map(x => (x.0, x.1.bytes)), () => {
-    expect run_command("game")
-      == CommandResult { stdout: "0 loops over maps: 0 order-dependent, 0 unknown, 0 harmless\n" }
-  })
+  expect run_once(files)
+    == CommandResult { stdout: "0 loops over maps: 0 order-dependent, 0 unknown, 0 harmless\n" }
 }
 
-test "a loop with an unknown effect is reported, and the exit code is 1" with scenarios {
+test "a loop with an unknown effect is reported, and the exit code is 1" {
   source = "package a\nimport \"maps\"\nvar m map[int]int\nvar keys = maps.Keys(m)"
-  scenarios.run(main, autostart: false, files: [("game/a.go", source.bytes)], () => {
-    expect run_command("game") == CommandResult {
-      exit_code: 1,
-      stdout: """
-        a.go:4: unknown (over m, in var)
-          line 4, unknown effect: it calls maps.Keys, and where the entries go isn't followed
+  expect run_once([("a.go", source)]) == CommandResult {
+    exit_code: 1,
+    stdout: """
+      a.go:4: unknown (over m, in var)
+        line 4, unknown effect: it calls maps.Keys, and where the entries go isn't followed
 
-        1 loop over maps: 0 order-dependent, 1 unknown, 0 harmless
+      1 loop over maps: 0 order-dependent, 1 unknown, 0 harmless
 
-        """,
-    }
-  })
+      """,
+  }
 }
 
-test "before Go 1.22, a pointer to the loop's variable leads to the last entry" with scenarios {
+test "before Go 1.22, a pointer to the loop's variable leads to the last entry" {
   source =
     "package a\nfunc f(m map[int]int, out map[int]*int) \{ for k, v := range m \{ out[k] = &v } }"
-  files = [("game/a.go", source.bytes), ("game/go.mod", "module a\n\ngo 1.21\n".bytes)]
-  scenarios.run(main, autostart: false, files: files, () => {
-    expect run_command("game") == CommandResult {
-      exit_code: 1,
-      stdout: """
-        a.go:2: unknown (over m, in f)
-          line 2, unknown effect: it may keep a reference to v, which all entries share before Go 1.22
-          line 2, collecting: out is only changed in each entry's own place
+  expect run_once([("a.go", source), ("go.mod", "module a\n\ngo 1.21\n")]) == CommandResult {
+    exit_code: 1,
+    stdout: """
+      a.go:2: unknown (over m, in f)
+        line 2, unknown effect: it may keep a reference to v, which all entries share before Go 1.22
+        line 2, collecting: out is only changed in each entry's own place
 
-        1 loop over maps: 0 order-dependent, 1 unknown, 0 harmless
+      1 loop over maps: 0 order-dependent, 1 unknown, 0 harmless
 
-        """,
-    }
-  })
+      """,
+  }
 }
 
 const score = """
@@ -110,22 +122,14 @@ const catcher = """
 
   """
 
-// Runs the command on a folder named game, which has these files.
-fn run_on(files: [(Str, Str)], options: Str = "") -> CommandResult {
-  for (name, contents) in files { scenarios.write_file("game/{name}", contents) }
-  run_command("{options} game")
-}
-
 fn unnamed_build(names: Str) -> Text {
   "replay-order: build constraints leave out {names}, "
     + "so name the build to check with --system OS/ARCH or --tags A,B\n"
 }
 
-test "a package with a file for another system is refused" with scenarios {
-  scenarios.run(main, autostart: false, () => {
-    expect run_on([("score.go", score), ("catch_android.go", catcher)])
-      == CommandResult { exit_code: 2, stderr: unnamed_build("catch_android.go") }
-  })
+test "a package with a file for another system is refused" {
+  expect run_once([("score.go", score), ("catch_android.go", catcher)])
+    == CommandResult { exit_code: 2, stderr: unnamed_build("catch_android.go") }
 }
 
 fn warning(name: Str) -> Text {
@@ -152,30 +156,26 @@ fn catcher_report(name: Str, line: Int) -> Text {
     """
 }
 
-test "a named build's files are checked, and the others only get a warning" with scenarios {
+test "a named build's files are checked, and the others only get a warning" {
   files: List<(Str, Str)> = [("score.go", score), ("catch_android.go", catcher)]
-  scenarios.run(main, autostart: false, () => {
-    expect run_on(files, "--system android/arm64")
-      == CommandResult { exit_code: 1, stdout: catcher_report("catch_android.go", 4) }
-    for options in ["--system windows/amd64", "--tags demo", "--tags ''"] {
-      expect run_on(files, options)
-        == CommandResult { stdout: score_report, stderr: warning("catch_android.go") }
-    }
-  })
+  expect run_once(files, "--system android/arm64")
+    == CommandResult { exit_code: 1, stdout: catcher_report("catch_android.go", 4) }
+  for options in ["--system windows/amd64", "--tags demo", "--tags ''"] {
+    expect run_once(files, options)
+      == CommandResult { stdout: score_report, stderr: warning("catch_android.go") }
+  }
 }
 
-test "tags choose files" with scenarios {
+test "tags choose files" {
   nets = "//go:build practice && !ranked\n\n{catcher}"
   files: List<(Str, Str)> = [("score.go", score), ("nets.go", nets)]
-  scenarios.run(main, autostart: false, () => {
-    expect run_on(files, "--tags demo,practice")
-      == CommandResult { exit_code: 1, stdout: catcher_report("nets.go", 6) }
-    expect run_on(files, "--tags practice,ranked")
-      == CommandResult { stdout: score_report, stderr: warning("nets.go") }
-  })
+  expect run_once(files, "--tags demo,practice")
+    == CommandResult { exit_code: 1, stdout: catcher_report("nets.go", 6) }
+  expect run_once(files, "--tags practice,ranked")
+    == CommandResult { stdout: score_report, stderr: warning("nets.go") }
 }
 
-test "a loop is judged by the named system's helpers and standard library" with scenarios {
+test "a loop is judged by the named system's helpers and standard library" {
   files: List<(Str, Str)> = [
     (
       "field.go",
@@ -189,38 +189,34 @@ test "a loop is judged by the named system's helpers and standard library" with 
     ),
     ("note_other.go", "//go:build !js\n\npackage game\n\nfunc note(name string) \{}\n"),
   ]
-  scenarios.run(main, autostart: false, () => {
-    expect run_on(files, "--system js/wasm") == CommandResult {
-      exit_code: 1,
-      stdout: """
-        field.go:4: depends on order, carried out by last (over near, in Greet)
-          line 5 (in note), choosing a winner: last keeps the value from whichever entry sets it last
+  expect run_once(files, "--system js/wasm") == CommandResult {
+    exit_code: 1,
+    stdout: """
+      field.go:4: depends on order, carried out by last (over near, in Greet)
+        line 5 (in note), choosing a winner: last keeps the value from whichever entry sets it last
 
-        1 loop over maps: 1 order-dependent, 0 unknown, 0 harmless
+      1 loop over maps: 1 order-dependent, 0 unknown, 0 harmless
 
-        """,
-      stderr: warning("note_other.go"),
-    }
-  })
+      """,
+    stderr: warning("note_other.go"),
+  }
 }
 
-test "one build's standard library isn't taken for another's" with scenarios {
+test "one build's standard library isn't taken for another's" {
   source = "package game; import \"math/bits\"; var _ [32]int = [bits.UintSize]int\{}"
-  scenarios.run(main, autostart: false, () => {
+  on_one_machine(() => {
     expect run_on([("a.go", source)], "--system android/arm").exit_code == 0
     expect run_on([("a.go", source)], "--system android/arm64").exit_code == 2
   })
 }
 
-test "the cgo tag chooses the package's files, and not the library's that need C" with scenarios {
+test "the cgo tag chooses the package's files, and not the library's that need C" {
   source = "//go:build cgo\n\npackage game; import _ \"net\""
-  scenarios.run(main, autostart: false, () => {
-    expect run_on([("score.go", score), ("online.go", source)], "--system android/arm64 --tags cgo")
-      == CommandResult { stdout: score_report }
-  })
+  expect run_once([("score.go", score), ("online.go", source)], "--system android/arm64 --tags cgo")
+    == CommandResult { stdout: score_report }
 }
 
-test "a system that Go doesn't know is refused" with scenarios {
+test "a system that Go doesn't know is refused" {
   value = each(
     "androd/arm64",
     "android/arm46",
@@ -243,13 +239,11 @@ test "a system that Go doesn't know is refused" with scenarios {
     "/",
     "",
   )
-  scenarios.run(main, autostart: false, () => {
-    expect run_on([("score.go", score), ("catch_android.go", catcher)], "--system '{value}'")
-      == refusal("--system \"{value}\" isn't an OS/ARCH that Go knows, such as android/arm64")
-  })
+  expect run_once([("score.go", score), ("catch_android.go", catcher)], "--system '{value}'")
+    == refusal("--system \"{value}\" isn't an OS/ARCH that Go knows, such as android/arm64")
 }
 
-test "each file that's left out is named, even if the rest can't be compiled" with scenarios {
+test "each file that's left out is named, even if the rest can't be compiled" {
   rest = each(
     "package game; var _ = Catcher",
     "package game; func f() \{",
@@ -260,16 +254,14 @@ test "each file that's left out is named, even if the rest can't be compiled" wi
     ("catch_android.go", catcher),
     ("catch_ios.go", catcher),
   ]
-  scenarios.run(main, autostart: false, () => {
-    warnings = if rest.contains("ignore") { warning("a.go") } else { "" }
-    expect run_on(files) == CommandResult {
-      exit_code: 2,
-      stderr: warnings + unnamed_build("catch_android.go, catch_ios.go"),
-    }
-  })
+  warnings = if rest.contains("ignore") { warning("a.go") } else { "" }
+  expect run_once(files) == CommandResult {
+    exit_code: 2,
+    stderr: warnings + unnamed_build("catch_android.go, catch_ios.go"),
+  }
 }
 
-test "a file that's marked ignore only gets a warning, and a test file doesn't" with scenarios {
+test "a file that's marked ignore only gets a warning, and a test file doesn't" {
   name = each("tool.go", "tool_android.go")
   header = each(
     "//go:build ignore\n\n",
@@ -278,13 +270,11 @@ test "a file that's marked ignore only gets a warning, and a test file doesn't" 
     "// Copyright\n\n/* and\nmore */\n  //go:build\tignore \n// +build ignore\n\n",
   )
   files: List<(Str, Str)> = [("score.go", score), ("a_android_test.go", catcher)]
-  scenarios.run(main, autostart: false, () => {
-    expect run_on(files + [(name, header + catcher)])
-      == CommandResult { stdout: score_report, stderr: warning(name) }
-  })
+  expect run_once(files + [(name, header + catcher)])
+    == CommandResult { stdout: score_report, stderr: warning(name) }
 }
 
-test "no other mention of ignore lets a file go unchecked" with scenarios {
+test "no other mention of ignore lets a file go unchecked" {
   source = each(
     "//go:build ignore && android\n\npackage game",
     "//go:build ignore || android\n\npackage game",
@@ -297,13 +287,11 @@ test "no other mention of ignore lets a file go unchecked" with scenarios {
     "/* not */ //go:build ignore\n\npackage game",
     "package game\n\n//go:build ignore\n",
   )
-  scenarios.run(main, autostart: false, () => {
-    expect run_on([("score.go", score), ("catch_android.go", source)])
-      == CommandResult { exit_code: 2, stderr: unnamed_build("catch_android.go") }
-  })
+  expect run_once([("score.go", score), ("catch_android.go", source)])
+    == CommandResult { exit_code: 2, stderr: unnamed_build("catch_android.go") }
 }
 
-test "where nothing in the folder names a version, loop variables may be shared" with scenarios {
+test "where nothing in the folder names a version, loop variables may be shared" {
   files: List<(Str, Str)> = [
     (
       "copy.go",
@@ -341,7 +329,7 @@ test "where nothing in the folder names a version, loop variables may be shared"
         """,
     ),
   ]
-  scenarios.run(main, autostart: false, () => {
+  on_one_machine(() => {
     scenarios.write_file("go.mod", "module cricket\n\ngo 1.21\n")
     expect run_on(files) == CommandResult {
       exit_code: 1,
@@ -362,8 +350,7 @@ test "where nothing in the folder names a version, loop variables may be shared"
   })
 }
 
-test "a loop that's written twice is listed twice, and one in the target of += once"
-    with scenarios {
+test "a loop that's written twice is listed twice, and one in the target of += once" {
   first = """
     package game
 
@@ -382,22 +369,20 @@ test "a loop that's written twice is listed twice, and one in the target of += o
     ("tool.go", "//go:build ignore\n\npackage main\n"),
     ("first.go", first),
   ]
-  scenarios.run(main, autostart: false, () => {
-    expect run_on(files) == CommandResult {
-      stdout: """
-        first.go:9: harmless (over a, in Credit)
-          line 9, collecting: the list is fully sorted before any other use
-        first.go:9: harmless (over a, in Credit)
-          line 9, collecting: the list is fully sorted before any other use
-        first.go:10: harmless (over a, in Credit)
-          line 10, collecting: the list is fully sorted before any other use
+  expect run_once(files) == CommandResult {
+    stdout: """
+      first.go:9: harmless (over a, in Credit)
+        line 9, collecting: the list is fully sorted before any other use
+      first.go:9: harmless (over a, in Credit)
+        line 9, collecting: the list is fully sorted before any other use
+      first.go:10: harmless (over a, in Credit)
+        line 10, collecting: the list is fully sorted before any other use
 
-        3 loops over maps: 0 order-dependent, 0 unknown, 3 harmless
+      3 loops over maps: 0 order-dependent, 0 unknown, 3 harmless
 
-        """,
-      stderr: warning("tool.go"),
-    }
-  })
+      """,
+    stderr: warning("tool.go"),
+  }
 }
 
 // The fingerprint of the catcher's loop.
@@ -413,10 +398,15 @@ const accepted_catcher = """
 
   """
 
+// Checks score.go and catch.go against this list, which has to be left as it was.
 fn run_reviewed(list: Str) -> CommandResult {
-  scenarios.write_file("reviewed.txt", list)
-  outcome = run_on([("score.go", score), ("catch.go", catcher)], "--reviewed reviewed.txt")
-  expect scenarios.read_file("reviewed.txt") == list
+  var outcome = CommandResult {}
+  on_one_machine(() => {
+    scenarios.write_file("reviewed.txt", list)
+    outcome = run_on([("score.go", score), ("catch.go", catcher)], "--reviewed reviewed.txt")
+    expect scenarios.read_file("reviewed.txt") == list
+  })
+
   outcome
 }
 
@@ -424,39 +414,36 @@ fn lapsed(function: Str, reason: Str) -> Text {
   "replay-order: an acceptance in {function} holds for no loop: \"{reason}\"\n"
 }
 
-test "a loop is accepted while its line is in the list" with scenarios {
+test "a loop is accepted while its line is in the list" {
   line = "{catcher_print} Catcher: Only one is near"
-  scenarios.run(main, autostart: false, () => {
-    for list in [line, "\r\n{line}\r\n", "{catcher_print} Catcher: An older reason\n{line}\n"] {
-      expect run_reviewed(list) == CommandResult { stdout: accepted_catcher }
-    }
+  for list in [line, "\r\n{line}\r\n", "{catcher_print} Catcher: An older reason\n{line}\n"] {
+    expect run_reviewed(list) == CommandResult { stdout: accepted_catcher }
+  }
 
-    expect run_reviewed("") == CommandResult { exit_code: 1, stdout: catcher_report("catch.go", 4) }
-  })
+  expect run_reviewed("") == CommandResult { exit_code: 1, stdout: catcher_report("catch.go", 4) }
 }
 
-test "an acceptance that holds for no loop only gets a warning" with scenarios {
+test "an acceptance that holds for no loop only gets a warning" {
   reason = `It's "C:\nets", मैच`
   others = "{"0".repeat(32)} Catcher: {reason}\n{catcher_print} Total: Edited by hand\n"
   stderr = lapsed("Catcher", reason) + lapsed("Total", "Edited by hand")
-  scenarios.run(main, autostart: false, () => {
-    expect run_reviewed(others)
-      == CommandResult { exit_code: 1, stdout: catcher_report("catch.go", 4), stderr }
-    expect run_reviewed("{others}{catcher_print} Catcher: Only one is near\n")
-      == CommandResult { stdout: accepted_catcher, stderr }
-  })
+  expect run_reviewed(others)
+    == CommandResult { exit_code: 1, stdout: catcher_report("catch.go", 4), stderr }
+  expect run_reviewed("{others}{catcher_print} Catcher: Only one is near\n")
+    == CommandResult { stdout: accepted_catcher, stderr }
 }
 
-test "a list that's missing, or has a conflict marker, is refused" with scenarios {
-  scenarios.run(main, autostart: false, () => {
+test "a list that's missing, or has a conflict marker, is refused" {
+  on_one_machine(() => {
     expect run_on([("score.go", score)], "--reviewed reviewed.txt")
       == refusal("\"reviewed.txt\": no such file or folder")
     expect scenarios.read_file("reviewed.txt") is none
-    expect run_reviewed("<<<<<<< HEAD\n=======\n>>>>>>> nets\n")
-      == refusal("reviewed.txt: line 1 is neither blank nor an acceptance")
-    expect run_reviewed("{catcher_print} Catcher: Only one is near\n\n=======\n")
-      == refusal("reviewed.txt: line 3 is neither blank nor an acceptance")
   })
+
+  expect run_reviewed("<<<<<<< HEAD\n=======\n>>>>>>> nets\n")
+    == refusal("reviewed.txt: line 1 is neither blank nor an acceptance")
+  expect run_reviewed("{catcher_print} Catcher: Only one is near\n\n=======\n")
+    == refusal("reviewed.txt: line 3 is neither blank nor an acceptance")
 }
 
 fn accept(place: Str, reason: Str = "Read it") -> Text {
@@ -500,7 +487,7 @@ const pace = """
 
   """
 
-test "a refusal prints no report, and leaves the list as it was" with scenarios {
+test "a refusal prints no report, and leaves the list as it was" {
   before: Text? = each(none, "\r\n{catcher_print} Catcher: Only one is near")
   mixed = "package game; func f(m map[int]float64, say func(), x float64) "
     + "\{ for range m \{ say() }; for _, v := range m \{ x += v } }"
@@ -533,7 +520,7 @@ test "a refusal prints no report, and leaves the list as it was" with scenarios 
     (accept("pace.go:4", "There is only one captain"), "\"pace.go:4\": a floating-point total"),
     (accept("mixed.go:1"), "\"mixed.go:1\": a floating-point total"),
   ]
-  scenarios.run(main, autostart: false, () => {
+  on_one_machine(() => {
     if before is some(list) { scenarios.write_file("reviewed.txt", list) }
     for (options, message) in cases {
       outcome = run_on(files, options)
@@ -553,9 +540,9 @@ test "a refusal prints no report, and leaves the list as it was" with scenarios 
   })
 }
 
-test "accepting again replaces the reason, and keeps another build's acceptance" with scenarios {
+test "accepting again replaces the reason, and keeps another build's acceptance" {
   other = "{"0".repeat(32)} Phone: For Android\n\n"
-  scenarios.run(main, autostart: false, () => {
+  on_one_machine(() => {
     scenarios.write_file("reviewed.txt", other)
     first = run_on([("score.go", score), ("catch.go", catcher)], accept("catch.go:4", "-x: first"))
     expect first.stdout.contains("  reason: -x: first\n")
@@ -571,15 +558,15 @@ fn write_two_loops() {
   scenarios.write_file("game/catch.go", catcher)
 }
 
-test "two people can accept at once" with scenarios {
-  scenarios.run(main, autostart: false, () => {
+test "two people can accept at once" {
+  on_one_machine(() => {
     write_two_loops()
     scenarios.check_concurrent("{accept("field.go:10")} game", "{accept("catch.go:4")} game")
   })
 }
 
-test "the list is saved whole or not at all" with scenarios {
-  scenarios.run(main, autostart: false, () => {
+test "the list is saved whole or not at all" {
+  on_one_machine(() => {
     write_two_loops()
     _ = run_on([], accept("field.go:10"))
     scenarios.check_all_or_nothing("{accept("catch.go:4")} game")
@@ -608,10 +595,10 @@ const names_function = """
 
   """
 
-test "an acceptance outlasts a move, and not a change to what the loop does" with scenarios {
+test "an acceptance outlasts a move, and not a change to what the loop does" {
   (ticks, sorts) = ("Each effect only changes itself", "Every caller sorts the list")
   reviewed = "--reviewed reviewed.txt"
-  scenarios.run(main, autostart: false, () => {
+  on_one_machine(() => {
     scenarios.write_file("game/score.go", score.replace("game\n", "game\n{names_function}"))
     expect run_on([("field.go", boost + step)], accept("field.go:10", ticks)) == CommandResult {
       exit_code: 1,
@@ -714,7 +701,7 @@ test "an acceptance outlasts a move, and not a change to what the loop does" wit
   })
 }
 
-test "a nested loop needs its own acceptance" with scenarios {
+test "a nested loop needs its own acceptance" {
   source = """
     package game
 
@@ -727,7 +714,7 @@ test "a nested loop needs its own acceptance" with scenarios {
     }
 
     """
-  scenarios.run(main, autostart: false, () => {
+  on_one_machine(() => {
     expect run_on([("say.go", source)], accept("say.go:4", "Only commentary")) == CommandResult {
       exit_code: 1,
       stdout: """
@@ -749,11 +736,10 @@ fn headings(outcome: CommandResult) -> List<Text> {
   outcome.stdout.lines().filter(line => line.contains(".go:")).map(line => line.cut_text(" (").0)
 }
 
-test "each loop on a line is accepted, and only those, however they're laid out later"
-    with scenarios {
+test "each loop on a line is accepted, and only those, however they're laid out later" {
   source = "package game; func f(m map[int]int, say func()) \{"
     + "for range m \{ say() }|for range m \{}|for range m \{ say() }\nfor range m \{ say() } }"
-  scenarios.run(main, autostart: false, () => {
+  on_one_machine(() => {
     _ = run_on([("a.go", source.replace("|", ";"))], accept("a.go:1"))
     expect headings(run_on([("a.go", source.replace("|", "\n"))], "--reviewed reviewed.txt")) == [
       "a.go:4: unknown",
@@ -771,9 +757,8 @@ test "each loop on a line is accepted, and only those, however they're laid out 
   })
 }
 
-test "an acceptance lapses if a total turns to floats, though the entry is the same"
-    with scenarios {
-  scenarios.run(main, autostart: false, () => {
+test "an acceptance lapses if a total turns to floats, though the entry is the same" {
+  on_one_machine(() => {
     scenarios.write_file("game/pace.go", pace.replace("float64", "Speed"))
     whole = run_on([("type.go", "package game; type Speed int")], accept("pace.go:4"))
     expect whole.exit_code == 0
@@ -783,7 +768,7 @@ test "an acceptance lapses if a total turns to floats, though the entry is the s
   })
 }
 
-test "a build whose helper differs needs its own acceptance, in the same list" with scenarios {
+test "a build whose helper differs needs its own acceptance, in the same list" {
   files: List<(Str, Str)> = [
     (
       "a.go",
@@ -792,7 +777,7 @@ test "a build whose helper differs needs its own acceptance, in the same list" w
     ("b.go", "//go:build !demo\npackage game; func done() \{}"),
     ("c.go", "//go:build demo\npackage game; func done() \{ say() }"),
   ]
-  scenarios.run(main, autostart: false, () => {
+  on_one_machine(() => {
     expect run_on(files, "--tags '' {accept("a.go:1")}").exit_code == 0
     expect run_on([], "--system ios/arm64 --reviewed reviewed.txt").exit_code == 0
     expect run_on([], "--tags demo --reviewed reviewed.txt").exit_code == 1
@@ -801,7 +786,7 @@ test "a build whose helper differs needs its own acceptance, in the same list" w
   })
 }
 
-test "a loop that logs and adds up runs is harmless" with scenarios {
+test "a loop that logs and adds up runs is harmless" {
   source = """
     package game
 
@@ -817,21 +802,19 @@ test "a loop that logs and adds up runs is harmless" with scenarios {
     }
 
     """
-  scenarios.run(main, autostart: false, () => {
-    expect run_on([("a.go", source)]) == CommandResult {
-      stdout: """
-        a.go:7: harmless (over runs, in Total)
-          line 9, counting: total is a whole-number total or a flag
-          line 8, logging: it writes to the log
+  expect run_once([("a.go", source)]) == CommandResult {
+    stdout: """
+      a.go:7: harmless (over runs, in Total)
+        line 9, counting: total is a whole-number total or a flag
+        line 8, logging: it writes to the log
 
-        1 loop over maps: 0 order-dependent, 0 unknown, 1 harmless
+      1 loop over maps: 0 order-dependent, 0 unknown, 1 harmless
 
-        """,
-    }
-  })
+      """,
+  }
 }
 
-test "there's one line for logging, which comes last and is for the first call" with scenarios {
+test "there's one line for logging, which comes last and is for the first call" {
   source = """
     package game
 
@@ -861,23 +844,21 @@ test "there's one line for logging, which comes last and is for the first call" 
     }
 
     """
-  scenarios.run(main, autostart: false, () => {
-    expect run_on([("a.go", source)]) == CommandResult {
-      stdout: """
-        a.go:12: harmless (over runs, in Names)
-          line 14, collecting: names is fully sorted before any other use
-          line 13 (in trace), logging: it writes to the log
-        a.go:22: harmless (over runs, in Dump)
-          line 23, logging: it writes to the log
+  expect run_once([("a.go", source)]) == CommandResult {
+    stdout: """
+      a.go:12: harmless (over runs, in Names)
+        line 14, collecting: names is fully sorted before any other use
+        line 13 (in trace), logging: it writes to the log
+      a.go:22: harmless (over runs, in Dump)
+        line 23, logging: it writes to the log
 
-        2 loops over maps: 0 order-dependent, 0 unknown, 2 harmless
+      2 loops over maps: 0 order-dependent, 0 unknown, 2 harmless
 
-        """,
-    }
-  })
+      """,
+  }
 }
 
-test "a loop may log and then end early" with scenarios {
+test "a loop may log and then end early" {
   source = """
     package game
 
@@ -894,21 +875,19 @@ test "a loop may log and then end early" with scenarios {
     }
 
     """
-  scenarios.run(main, autostart: false, () => {
-    expect run_on([("a.go", source)]) == CommandResult {
-      stdout: """
-        a.go:6: harmless (over runs, in Valid)
-          line 9, choosing a winner: the result is the same, whichever entry ends the loop
-          line 8, logging: it writes to the log
+  expect run_once([("a.go", source)]) == CommandResult {
+    stdout: """
+      a.go:6: harmless (over runs, in Valid)
+        line 9, choosing a winner: the result is the same, whichever entry ends the loop
+        line 8, logging: it writes to the log
 
-        1 loop over maps: 0 order-dependent, 0 unknown, 1 harmless
+      1 loop over maps: 0 order-dependent, 0 unknown, 1 harmless
 
-        """,
-    }
-  })
+      """,
+  }
 }
 
-test "a loop that logs is still flagged for what else it does" with scenarios {
+test "a loop that logs is still flagged for what else it does" {
   source = """
     package game
 
@@ -933,25 +912,23 @@ test "a loop that logs is still flagged for what else it does" with scenarios {
     }
 
     """
-  scenarios.run(main, autostart: false, () => {
-    expect run_on([("a.go", source)]) == CommandResult {
-      exit_code: 1,
-      stdout: """
-        a.go:6: depends on order, carried out by total (over spin, in Spin)
-          line 8, counting: total is a floating-point total, which rounds differently in each order
-          line 7, logging: it writes to the log
-        a.go:14: depends on order, carried out by the result (over gap, in Catcher)
-          line 17, choosing a winner: the result comes from whichever matching entry is reached first
-          line 16, logging: it writes to the log
+  expect run_once([("a.go", source)]) == CommandResult {
+    exit_code: 1,
+    stdout: """
+      a.go:6: depends on order, carried out by total (over spin, in Spin)
+        line 8, counting: total is a floating-point total, which rounds differently in each order
+        line 7, logging: it writes to the log
+      a.go:14: depends on order, carried out by the result (over gap, in Catcher)
+        line 17, choosing a winner: the result comes from whichever matching entry is reached first
+        line 16, logging: it writes to the log
 
-        2 loops over maps: 2 order-dependent, 0 unknown, 0 harmless
+      2 loops over maps: 2 order-dependent, 0 unknown, 0 harmless
 
-        """,
-    }
-  })
+      """,
+  }
 }
 
-test "log.Fatal, a logger's methods and other printing are unknown" with scenarios {
+test "log.Fatal, a logger's methods and other printing are unknown" {
   source = """
     package game
 
@@ -974,27 +951,24 @@ test "log.Fatal, a logger's methods and other printing are unknown" with scenari
     }
 
     """
-  scenarios.run(main, autostart: false, () => {
-    expect run_on([("a.go", source)]) == CommandResult {
-      exit_code: 1,
-      stdout: """
-        a.go:9: unknown (over runs, in Check)
-          line 11, unknown effect: it calls log.Fatal, whose effect isn't known here
-          line 10, logging: it writes to the log
-        a.go:13: unknown (over runs, in Check)
-          line 14, unknown effect: it calls log.Logger.Print, whose effect isn't known here
-        a.go:16: unknown (over runs, in Check)
-          line 17, unknown effect: it calls fmt.Println, whose effect isn't known here
+  expect run_once([("a.go", source)]) == CommandResult {
+    exit_code: 1,
+    stdout: """
+      a.go:9: unknown (over runs, in Check)
+        line 11, unknown effect: it calls log.Fatal, whose effect isn't known here
+        line 10, logging: it writes to the log
+      a.go:13: unknown (over runs, in Check)
+        line 14, unknown effect: it calls log.Logger.Print, whose effect isn't known here
+      a.go:16: unknown (over runs, in Check)
+        line 17, unknown effect: it calls fmt.Println, whose effect isn't known here
 
-        3 loops over maps: 0 order-dependent, 3 unknown, 0 harmless
+      3 loops over maps: 0 order-dependent, 3 unknown, 0 harmless
 
-        """,
-    }
-  })
+      """,
+  }
 }
 
-test "a loop that only logs no longer needs its acceptance, and another's still holds"
-    with scenarios {
+test "a loop that only logs no longer needs its acceptance, and another's still holds" {
   source = """
     package game
 
@@ -1013,7 +987,7 @@ test "a loop that only logs no longer needs its acceptance, and another's still 
     }
 
     """
-  scenarios.run(main, autostart: false, () => {
+  on_one_machine(() => {
     list = """
       1045b1445ad55fd4623187ef33996c78 Dump: Debugging
       bffb651260c4c47dbc964877f3c96d6e Announce: Only commentary
@@ -1037,9 +1011,7 @@ test "a loop that only logs no longer needs its acceptance, and another's still 
   })
 }
 
-const go_mod: (Str, Str) = ("go.mod", "module game\n\ngo 1.24\n")
-
-test "a closure's map may be the one that a bare return handed out" with scenarios {
+test "a closure's map may be the one that a bare return handed out" {
   source = """
     package main
 
@@ -1060,22 +1032,19 @@ test "a closure's map may be the one that a bare return handed out" with scenari
     }
 
     """
-  scenarios.run(main, autostart: false, () => {
-    expect run_on([("a.go", source), go_mod]) == CommandResult {
-      exit_code: 1,
-      stdout: """
-        a.go:6: unknown (over from, in newBoard.func)
-          line 7, counting: board may be the same memory as from, which the loop also uses
+  expect run_once([("a.go", source), go_mod]) == CommandResult {
+    exit_code: 1,
+    stdout: """
+      a.go:6: unknown (over from, in newBoard.func)
+        line 7, counting: board may be the same memory as from, which the loop also uses
 
-        1 loop over maps: 0 order-dependent, 1 unknown, 0 harmless
+      1 loop over maps: 0 order-dependent, 1 unknown, 0 harmless
 
-        """,
-    }
-  })
+      """,
+  }
 }
 
-test "an embedded pointer may be in the map, if its method is called through an interface"
-    with scenarios {
+test "an embedded pointer may be in the map, if its method is called through an interface" {
   source = """
     package main
 
@@ -1097,22 +1066,19 @@ test "an embedded pointer may be in the map, if its method is called through an 
     }
 
     """
-  scenarios.run(main, autostart: false, () => {
-    expect run_on([("a.go", source), go_mod]) == CommandResult {
-      exit_code: 1,
-      stdout: """
-        a.go:14: unknown (over side, in main)
-          line 15, counting: p.runs may be the same memory as captain.Player.runs, which the loop also uses
+  expect run_once([("a.go", source), go_mod]) == CommandResult {
+    exit_code: 1,
+    stdout: """
+      a.go:14: unknown (over side, in main)
+        line 15, counting: p.runs may be the same memory as captain.Player.runs, which the loop also uses
 
-        1 loop over maps: 0 order-dependent, 1 unknown, 0 harmless
+      1 loop over maps: 0 order-dependent, 1 unknown, 0 harmless
 
-        """,
-    }
-  })
+      """,
+  }
 }
 
-test "a doubt about shared memory doesn't hide the carrier of a total that's read midway"
-    with scenarios {
+test "a doubt about shared memory doesn't hide the carrier of a total that's read midway" {
   source = """
     package main
 
@@ -1130,22 +1096,20 @@ test "a doubt about shared memory doesn't hide the carrier of a total that's rea
     func main() \{ println(Fall(map[string]*Card\{"a": \{1}, "b": \{2}}, &Card\{})["a"]) }
 
     """
-  scenarios.run(main, autostart: false, () => {
-    expect run_on([("a.go", source), go_mod]) == CommandResult {
-      exit_code: 1,
-      stdout: """
-        a.go:7: depends on order, carried out by side.runs, fellAt (over cards, in Fall)
-          line 8, counting: side.runs is read while other entries are still changing it
-          line 9, collecting: fellAt depends on what the entries before have left in side.runs
+  expect run_once([("a.go", source), go_mod]) == CommandResult {
+    exit_code: 1,
+    stdout: """
+      a.go:7: depends on order, carried out by side.runs, fellAt (over cards, in Fall)
+        line 8, counting: side.runs is read while other entries are still changing it
+        line 9, collecting: fellAt depends on what the entries before have left in side.runs
 
-        1 loop over maps: 1 order-dependent, 0 unknown, 0 harmless
+      1 loop over maps: 1 order-dependent, 0 unknown, 0 harmless
 
-        """,
-    }
-  })
+      """,
+  }
 }
 
-test "a loop may log its key while it updates each entry through its pointer" with scenarios {
+test "a loop may log its key while it updates each entry through its pointer" {
   source = """
     package game
 
@@ -1180,30 +1144,28 @@ test "a loop may log its key while it updates each entry through its pointer" wi
     }
 
     """
-  scenarios.run(main, autostart: false, () => {
-    expect run_on([("a.go", source), go_mod]) == CommandResult {
-      exit_code: 1,
-      stdout: """
-        a.go:27: unknown (over players, in Push)
-          line 29, updating: p.x is changed through a pointer that two keys may share
-          line 28, logging: it writes to the log
+  expect run_once([("a.go", source), go_mod]) == CommandResult {
+    exit_code: 1,
+    stdout: """
+      a.go:27: unknown (over players, in Push)
+        line 29, updating: p.x is changed through a pointer that two keys may share
+        line 28, logging: it writes to the log
 
-        a.go:11: harmless (over players, in Move)
-          line 13, updating: p.x is only changed in each entry's own place
-          line 12, logging: it writes to the log
-        a.go:18: harmless (over players, in Bank)
-          line 20, counting: total is a whole-number total or a flag
-          line 21, updating: p.runs is only changed in each entry's own place
-          line 19, logging: it writes to the log
+      a.go:11: harmless (over players, in Move)
+        line 13, updating: p.x is only changed in each entry's own place
+        line 12, logging: it writes to the log
+      a.go:18: harmless (over players, in Bank)
+        line 20, counting: total is a whole-number total or a flag
+        line 21, updating: p.runs is only changed in each entry's own place
+        line 19, logging: it writes to the log
 
-        3 loops over maps: 0 order-dependent, 1 unknown, 2 harmless
+      3 loops over maps: 0 order-dependent, 1 unknown, 2 harmless
 
-        """,
-    }
-  })
+      """,
+  }
 }
 
-test "a plain total in a generic struct is harmless" with scenarios {
+test "a plain total in a generic struct is harmless" {
   source = """
     package game
 
@@ -1231,27 +1193,24 @@ test "a plain total in a generic struct is harmless" with scenarios {
     }
 
     """
-  scenarios.run(main, autostart: false, () => {
-    expect run_on([("a.go", source), go_mod]) == CommandResult {
-      exit_code: 1,
-      stdout: """
-        a.go:21: depends on order, carried out by s.total (over s.runs, in Side.Double)
-          line 22, counting: s.total is read while other entries are still changing it
+  expect run_once([("a.go", source), go_mod]) == CommandResult {
+    exit_code: 1,
+    stdout: """
+      a.go:21: depends on order, carried out by s.total (over s.runs, in Side.Double)
+        line 22, counting: s.total is read while other entries are still changing it
 
-        a.go:9: harmless (over s.runs, in Side.Sum)
-          line 10, counting: s.total is a whole-number total or a flag
-        a.go:15: harmless (over s.runs, in Side.SumByKey)
-          line 16, counting: s.total is a whole-number total or a flag
+      a.go:9: harmless (over s.runs, in Side.Sum)
+        line 10, counting: s.total is a whole-number total or a flag
+      a.go:15: harmless (over s.runs, in Side.SumByKey)
+        line 16, counting: s.total is a whole-number total or a flag
 
-        3 loops over maps: 1 order-dependent, 0 unknown, 2 harmless
+      3 loops over maps: 1 order-dependent, 0 unknown, 2 harmless
 
-        """,
-    }
-  })
+      """,
+  }
 }
 
-test "an acceptance outlasts a new loop that enters the same cycle of calls elsewhere"
-    with scenarios {
+test "an acceptance outlasts a new loop that enters the same cycle of calls elsewhere" {
   before = """
     package game
 
@@ -1276,7 +1235,7 @@ test "an acceptance outlasts a new loop that enters the same cycle of calls else
     """
   bowl = "func Bowl(runs map[string]int) \{\n\tfor _, n := range runs \{\n\t\tpong(n)\n\t}\n}\n\n"
   after = before.replace("func Bat", bowl + "func Bat")
-  scenarios.run(main, autostart: false, () => {
+  on_one_machine(() => {
     expect run_on([("a.go", before), go_mod], accept("a.go:16", "It only counts down"))
       == CommandResult {
         stdout: """
@@ -1305,7 +1264,7 @@ test "an acceptance outlasts a new loop that enters the same cycle of calls else
   })
 }
 
-test "a log line before the sort is a use of the list only if it shows the list" with scenarios {
+test "a log line before the sort is a use of the list only if it shows the list" {
   source = """
     package game
 
@@ -1333,21 +1292,19 @@ test "a log line before the sort is a use of the list only if it shows the list"
     }
 
     """
-  scenarios.run(main, autostart: false, () => {
-    expect run_on([("a.go", source), go_mod]) == CommandResult {
-      exit_code: 1,
-      stdout: """
-        a.go:19: depends on order, carried out by g.names (over runs, in Game.Show)
-          line 20, collecting: g.names is in the order of the entries, and may be used before a sort
+  expect run_once([("a.go", source), go_mod]) == CommandResult {
+    exit_code: 1,
+    stdout: """
+      a.go:19: depends on order, carried out by g.names (over runs, in Game.Show)
+        line 20, collecting: g.names is in the order of the entries, and may be used before a sort
 
-        a.go:11: harmless (over runs, in Game.List)
-          line 12, collecting: g.names is fully sorted before any other use
+      a.go:11: harmless (over runs, in Game.List)
+        line 12, collecting: g.names is fully sorted before any other use
 
-        2 loops over maps: 1 order-dependent, 0 unknown, 1 harmless
+      2 loops over maps: 1 order-dependent, 0 unknown, 1 harmless
 
-        """,
-    }
-  })
+      """,
+  }
 }
 
 const sides = """
@@ -1367,26 +1324,24 @@ const sides = """
 
   """
 
-test "each maps.Keys in a statement is listed at its own line" with scenarios {
-  scenarios.run(main, autostart: false, () => {
-    expect run_on([("b.go", sides), go_mod]) == CommandResult {
-      exit_code: 1,
-      stdout: """
-        b.go:11: unknown (over away, in Sides)
-          line 11, unknown effect: it calls maps.Keys, and where the entries go isn't followed
+test "each maps.Keys in a statement is listed at its own line" {
+  expect run_once([("b.go", sides), go_mod]) == CommandResult {
+    exit_code: 1,
+    stdout: """
+      b.go:11: unknown (over away, in Sides)
+        line 11, unknown effect: it calls maps.Keys, and where the entries go isn't followed
 
-        b.go:10: harmless (over home, in Sides)
-          line 10, collecting: the list is fully sorted before any other use
+      b.go:10: harmless (over home, in Sides)
+        line 10, collecting: the list is fully sorted before any other use
 
-        2 loops over maps: 0 order-dependent, 1 unknown, 1 harmless
+      2 loops over maps: 0 order-dependent, 1 unknown, 1 harmless
 
-        """,
-    }
-  })
+      """,
+  }
 }
 
-test "an acceptance holds for a loop that was listed at its statement's line" with scenarios {
-  scenarios.run(main, autostart: false, () => {
+test "an acceptance holds for a loop that was listed at its statement's line" {
+  on_one_machine(() => {
     scenarios.write_file(
       "reviewed.txt",
       "b656050e4b0d5d5a298ced1f274151cf Sides: The caller sorts it\n",
