@@ -1,4 +1,4 @@
-import ./samples { findings_in, findings_of }
+import ./samples { findings_in, findings_in_package, findings_of }
 
 test "plain whole-number totals are accepted" {
   expect findings_of(each("total += v", "total++", "total = v + total - n", "total *= v"))
@@ -21,8 +21,10 @@ test "floating-point totals are always flagged" {
 
 test "a generic total is accepted only if it can't be a float" {
   adder = `[T ALLOWED](m map[int]T) (t T) { for _, v := range m { t += v }; return }`
-  expect findings_in("", "func add" + adder.replace("ALLOWED", "~int | ~uint8")) == "t whole_total"
-  expect findings_in("", "func add" + adder.replace("ALLOWED", "int | float64")) == "t float_total"
+  expect findings_in_package("func add" + adder.replace("ALLOWED", "~int | ~uint8"))
+    == "t whole_total"
+  expect findings_in_package("func add" + adder.replace("ALLOWED", "int | float64"))
+    == "t float_total"
 }
 
 test "a total that isn't plain is flagged" {

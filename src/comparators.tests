@@ -1,4 +1,4 @@
-import ./samples { findings_in }
+import ./samples { findings_in, findings_in_package }
 
 const helpers = `
   type Row struct { name string; runs int }
@@ -122,8 +122,8 @@ test "a named result can be sorted by a function literal" {
       return xs
     }
     `
-  expect findings_in("", function) == "xs sorted_list"
-  expect findings_in("", function.replace("return xs\n", "return other\n"))
+  expect findings_in_package(function) == "xs sorted_list"
+  expect findings_in_package(function.replace("return xs\n", "return other\n"))
     == "unknown_effect, xs sorted_list"
 }
 

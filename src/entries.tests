@@ -1,4 +1,4 @@
-import ./samples { findings_in, findings_of }
+import ./samples { findings_in, findings_in_package, findings_of }
 
 test "each key's own place in another map or a slice is harmless" {
   expect findings_of(`gaps[k] += float64(v)`) == "gaps own_entry"
@@ -12,8 +12,9 @@ test "a place isn't an entry's own if another may use it" {
   expect findings_of(`gaps[k] = gaps[who]`) == "gaps read_midway"
   expect findings_of(`k = k[:1]; gaps[k] = float64(v)`) == "gaps last_wins"
   expect findings_in(`m := map[int]string{}; for k, v := range runs { m[v] = k }`) == "m last_wins"
-  expect findings_in("", `func h(m map[int]int, a, b []int) { for k := range m { a[k] = b[k] } }`)
-    == "a may_alias"
+  expect findings_in_package(
+    `func h(m map[int]int, a, b []int) { for k := range m { a[k] = b[k] } }`
+  ) == "a may_alias"
 }
 
 test "an iteration may change or delete its own entry, but not put it back" {

@@ -124,7 +124,7 @@ test "a line that does more than log isn't passed over" {
   expect carriers_of(dead, tracing).has("who")
 }
 
-test "a loop that's flagged anyway has the carriers that it had before logging was allowed" {
+test "in a loop that's flagged anyway, a winner with a log line is named as a carrier too" {
   expect carriers_of(`if v > best { best, who = v, k; log.Print(k) }`) == ["best", "who"]
   expect carriers_of(`sum += 0.1; if v > best { best = v; log.Print(k) }`) == ["sum", "best"]
 }
@@ -137,7 +137,7 @@ test "logging isn't a use of the list of a loop that logs, unless it shows the l
     == "g.names unsorted_list, logging"
 }
 
-test "a loop that doesn't log is judged as it was, apart from log lines before its sort" {
+test "a loop that doesn't log may have a log line before its sort, but not in its comparison" {
   expect findings_in(
     `for k := range runs { g.names = append(g.names, k) }; log.Print(1); sort.Strings(g.names)`
   ) == "g.names sorted_list"
@@ -456,7 +456,7 @@ test "a log line before the sort may use the list, if the log may go to the pack
     == "g.names unsorted_list"
 }
 
-test "a log line before the sort adds a carrier only to a flagged loop that logs, as it always has" {
+test "a log line before the sort adds a carrier only to a flagged loop that logs" {
   body = `for k := range runs { LOG; who = k; g.names = append(g.names, k) }; log.Print(1); sort.Strings(g.names)`
   expect findings_in(body.replace("LOG", "")) == "who last_wins, g.names sorted_list"
   expect findings_in(body.replace("LOG", "log.Print(k)"))

@@ -1,4 +1,4 @@
-import ./samples { findings_in }
+import ./samples { findings_in_package }
 
 const declarations = `
   type Player struct{ runs, balls int; overs [4]int }
@@ -80,7 +80,7 @@ fn findings_in_side(body: Str, is_generic: Bool) -> Text {
     source.replace("[ID, N]", "") + "; type ID = string; type N = int"
   }
 
-  findings_in("", package)
+  findings_in_package(package)
 }
 
 test "a loop in a generic struct is judged as it is without the type parameters" {

@@ -1,4 +1,4 @@
-import ./samples { findings_in }
+import ./samples { findings_in, findings_in_package }
 
 // Says how the variable m stands at line 2.
 fn standing(line_1: Str, line_2: Str = "", line_3: Str = "") -> Str {
@@ -52,7 +52,7 @@ test "a copy that can be made first is seen, however late it's written" {
 test "a result isn't handed out while its own function runs" {
   function = `func h(runs map[string]int) (out map[string]int) { out = map[string]int{}; `
     + `defer func() { n = len(out) }(); for k, v := range runs { out[k[:1]] += v }; return }`
-  expect findings_in("", function) == "out whole_total"
+  expect findings_in_package(function) == "out whole_total"
 }
 
 test "a slice that's converted to a type parameter may still be that slice" {

@@ -40,17 +40,21 @@ const game = `
   )
   `
 
-pub fn first_findings(body: Str, helpers: Str) -> List<Finding> {
-  package = read(
-    "{game}\nfunc f(runs map[string]int, gaps map[string]float64, players map[string]*Player, "
-      + "g *Game) (result any) \{\n{body}\nreturn }\n{helpers}"
-  )
-  loops.check(Memory.new(package)).remove(0).findings
+// Checks the declarations beside the game's, and returns the findings of their first loop.
+fn first_findings_in_package(declarations: Str) -> List<Finding> {
+  loops.check(Memory.new(read("{game}\n{declarations}"))).remove(0).findings
 }
 
-// Checks a function's body, and sums up the first loop's findings as "NAME reason, ...".
-pub fn findings_in(body: Str, helpers: Str = "") -> Text {
-  principal(first_findings(body, helpers))
+// The body comes before the helpers, so its loop is the first even if they have loops too.
+pub fn first_findings(body: Str, helpers: Str) -> List<Finding> {
+  first_findings_in_package(
+    "func f(runs map[string]int, gaps map[string]float64, players map[string]*Player, "
+      + "g *Game) (result any) \{\n{body}\nreturn }\n{helpers}"
+  )
+}
+
+fn summary(findings: [Finding]) -> Text {
+  principal(findings)
     .map(finding => {
       if finding.name.is_empty() {
         "{finding.reason.name}"
@@ -60,6 +64,15 @@ pub fn findings_in(body: Str, helpers: Str = "") -> Text {
     })
     .join(", ")
 }
+
+// Sums up the first loop's findings as "NAME reason, ...". It takes whole declarations, for a loop
+// whose function needs a signature of its own, such as one with a named list or a type parameter.
+pub fn findings_in_package(declarations: Str) -> Text {
+  summary(first_findings_in_package(declarations))
+}
+
+// The same, for a function's body.
+pub fn findings_in(body: Str, helpers: Str = "") -> Text { summary(first_findings(body, helpers)) }
 
 // The same, for the body of a loop over a map[string]int.
 pub fn findings_of(body: Str, helpers: Str = "") -> Text {

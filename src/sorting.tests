@@ -1,4 +1,4 @@
-import ./samples { findings_in }
+import ./samples { findings_in, findings_in_package }
 
 const collect = `for k := range runs { xs = append(xs, k) }`
 
@@ -48,11 +48,10 @@ test "a list that may be used first is flagged" {
       `defer func() { result = xs }(); COLLECT; if found { return }; sort.Strings(xs)`,
     )
   ) == "xs unsorted_list"
-  expect findings_in(
-    "",
+  expect findings_in_package(
     `func h(runs map[string]int) (xs []string) { `
       + collect
-      + `; if found { return }; sort.Strings(xs); return }`,
+      + `; if found { return }; sort.Strings(xs); return }`
   ) == "xs unsorted_list"
 }
 
@@ -60,8 +59,8 @@ test "a result may be returned unsorted by a panic that's recovered" {
   function = `func h(runs map[string]int) (xs []string) { DEFER; `
     + collect
     + `; if found { panic(1) }; sort.Strings(xs); return }`
-  expect findings_in("", function.replace("DEFER", "")) == "xs sorted_list"
-  expect findings_in("", function.replace("DEFER", `defer func() { recover() }()`))
+  expect findings_in_package(function.replace("DEFER", "")) == "xs sorted_list"
+  expect findings_in_package(function.replace("DEFER", `defer func() { recover() }()`))
     == "xs unsorted_list"
 }
 

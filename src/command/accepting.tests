@@ -54,7 +54,7 @@ test "an acceptance that holds for no loop only gets a warning" {
     == CommandResult { stdout: accepted_catcher, stderr }
 }
 
-test "a loop that only logs no longer needs its acceptance, and another's still holds" {
+test "an acceptance of a harmless loop gets a warning, and another's holds beside it" {
   source = """
     package game
 

@@ -187,7 +187,7 @@ test "an acceptance outlasts a new loop that enters the same cycle of calls else
   })
 }
 
-test "an acceptance holds for a loop that was listed at its statement's line" {
+test "a committed acceptance holds for a maps.Keys on a later line of its statement" {
   on_one_machine(() => {
     scenarios.write_file(
       "reviewed.txt",
