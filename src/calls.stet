@@ -2,8 +2,8 @@
 part of walker
 
 // A function, and what's known about each of its parameters.
-// Each kind of look has its own summaries, so that a second look can't change another loop's entry.
-type Call { function: FunctionId, roles: List<Role?>, examines_logging: Bool }
+// Each view has its own summaries, so that one loop's second look can't change another's entry.
+type Call { function: FunctionId, roles: List<Role?>, log_view: LogView }
 
 type Summary {
   effects: List<Effect>,
@@ -25,7 +25,7 @@ fn Walker.follow_call(edit self, id: FunctionId, arguments: [Expr]) {
   package = @memory.package
   function = package.functions[id]
   roles = arguments.map(argument => @argument_role(argument))
-  call = Call { function: id, roles, examines_logging: @examines_logging }
+  call = Call { function: id, roles, log_view: @frame.log_view }
 
   // A function that calls itself in the same way adds nothing to its own effects.
   if @frame.call == call { return }
@@ -68,7 +68,7 @@ fn Walker.summarize(edit self, call: Call) {
   @summaries[call] = Summary { effects: [unfinished], meets_cycle: true }
   caller_meets_cycle = replace(edit @meets_cycle, false)
   Function { locals, is_generic, .. } = function
-  outer = replace(edit @frame, Frame { locals, roles, call, is_generic })
+  outer = replace(edit @frame, Frame { log_view: call.log_view, locals, roles, call, is_generic })
   @walk_block(function.body)
 
   meets_cycle = replace(edit @meets_cycle, caller_meets_cycle)

@@ -5,7 +5,7 @@ import ./memory { Memory, Spot }
 import ./ownership { Ownership }
 import ./ranking { Test }
 import ./syntax { Arm, Expr, Field, Function, FunctionId, Package, Statement }
-import ./walker { Walker }
+import ./walker { LogView, Walker }
 
 pub data Sort {
   list: Expr,
@@ -33,7 +33,7 @@ const max_size = 100_000
 // Each local variable that has been assigned, with its value.
 type Bindings = List<(Expr, Expr)>
 
-pub fn sorting_by(edit walker: Walker, sort: Sort) -> Sorting {
+pub fn sorting_by(edit walker: Walker, sort: Sort, log_view: LogView) -> Sorting {
   Memory { package, ownership } = walker.memory
   :function(id) = sort.comparator.form else return :unclear
   function = package.functions[id]
@@ -49,7 +49,7 @@ pub fn sorting_by(edit walker: Walker, sort: Sort) -> Sorting {
 
   var reader = Reader { package, ownership, comparison: Comparison.new(package, [(second, first)]) }
   goes_first = reader.read(function, function.body, []) else return :unclear
-  if not reader.evaluated.all(expr => walker.is_pure(expr)) { return :unclear }
+  if not reader.evaluated.all(expr => walker.is_pure_in(expr, log_view)) { return :unclear }
 
   // A column mustn't depend on where an item is, or on the list, which changes as it's sorted.
   columns = reader.comparison.columns
@@ -57,7 +57,7 @@ pub fn sorting_by(edit walker: Walker, sort: Sort) -> Sorting {
     if reader.repeats_generic and is_generic(package, column.second) { return :unclear }
     rest = column.second.without(items[1..])
     if parameters.any(parameter => rest.mentions(parameter)) { return :unclear }
-    for effect in walker.expr_effects(rest) {
+    for effect in walker.expr_effects(rest, log_view) {
       if effect.deed is :access(access)
           and sort.spots.any(spot => walker.memory.may_overlap(access.spot, spot)) {
         return :unclear

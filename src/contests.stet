@@ -132,7 +132,7 @@ fn Walker.contest_acts(edit self, arms: [Arm], prizes: List<(Expr, Expr)>) -> Li
 }
 
 fn Walker.reads_by_reference(edit self, expr: Expr) -> Bool {
-  @expr_effects(expr).any(effect => {
+  @expr_effects(expr, @frame.log_view).any(effect => {
     effect.deed is :access(access) and access.spot.base is not :variable(_)
   })
 }

@@ -26,7 +26,7 @@ fn Walker.range_roles(edit self, range: Range) -> Map<VariableId, Role> {
 
 fn Walker.ignores_key(edit self, range: Range) -> Bool {
   key = range.key else return true
-  @examines_logging and @only_reaches_log(key, range.locals, range.body)
+  @sees_through_logs() and @only_reaches_log(key, range.locals, range.body)
 }
 
 fn Walker.role(self, expr: Expr) -> Role? {

@@ -2,6 +2,16 @@
 // of a loop's outcome.
 part of walker
 
+// How a walk takes a log line. looks.stet says which view each walk has.
+pub type LogView =
+  | plain    // It's an effect like any other, so it may keep a pattern from being recognized.
+  | through  // The walk sees past the line, and into the values that it shows.
+
+// Says whether the effect doesn't count, either as a change or as a use of a list.
+pub fn LogView.overlooks(self, effect: Effect) -> Bool { self == :through and effect.deed == :log }
+
+fn Walker.sees_through_logs(self) -> Bool { @frame.log_view == :through }
+
 fn Walker.walk_log(edit self, operands: [Expr]) {
   @walk_all(operands)
   if @memory.package.may_redirect_log {
@@ -14,9 +24,9 @@ fn Walker.walk_log(edit self, operands: [Expr]) {
 fn Walker.walk_logged(edit self, value: Expr, formatting: Formatting) {
   @walk(value)
   if formatting == :passed_on and @is_argument(value) { return }
-  if @examines_logging { @read_logged(value) }
+  if @sees_through_logs() { @read_logged(value) }
   is_known = match formatting {
-    :runs(methods) => not @examines_logging or @follow_methods(methods, value)
+    :runs(methods) => not @sees_through_logs() or @follow_methods(methods, value)
     :passed_on | :unknown => false
   }
 
@@ -90,13 +100,12 @@ fn Walker.read_contents(edit self, value: Expr, edit seen: Set<TypeId>) {
   @read_contents(Expr { form, type_id, operands: [copy value, index] }, edit seen)
 }
 
-fn Walker.overlooks(self, effect: Effect) -> Bool { @examines_logging and effect.deed == :log }
-
 // Says whether the statement can be left out of a pattern that it interrupts, as `trace(k)` or
 // `if debug { log.Print(k) }` can. It still has to be walked, for what it reads.
 fn Walker.only_logs(edit self, statement: Statement) -> Bool {
-  @examines_logging and match statement.action {
-    :evaluate(call) => @is_pure(call) and @expr_effects(call).any(effect => effect.deed == :log)
+  @sees_through_logs() and match statement.action {
+    :evaluate(call) =>
+      @is_pure(call) and @expr_effects(call, :through).any(effect => effect.deed == :log)
     :branch(arms) => arms.any(arm => not arm.body.is_empty())
       and arms.all(arm => arm.body.all(inner => @only_logs(inner)) and @is_pure(arm.condition))
     else => false

@@ -1,11 +1,11 @@
 // Finds every loop over a map, and has each one judged.
 import ./effects { Effect }
 import ./findings { Finding, verdict }
+import ./looks { check_range }
 import ./memory { Memory }
 import ./rules { is_fair }
-import ./sorting { natural_sorting, sorting_after }
-import ./spread
-import ./syntax { Expr, Function, Package, PieceId, Range, Statement, StatementId }
+import ./sorting { natural_sorting }
+import ./syntax { Expr, Function, Package, PieceId, Statement, StatementId }
 import ./walker { Walker }
 
 pub data Loop {
@@ -25,7 +25,7 @@ pub data Site {
   statement: Int,  // It's counted from the top of the declaration.
 }
 
-fn site_of(function: Function, statement: Statement) -> Site {
+pub fn site_of(function: Function, statement: Statement) -> Site {
   Site {
     declaration: function.declaration.id,
     statement: statement.id - function.declaration.statements_before,
@@ -197,121 +197,6 @@ fn written_exprs(statement: Statement) -> List<Expr> {
   }
 
   statement.exprs()
-}
-
-spec fn differ_only_in_sorting(found: [Effect], judged: [Effect]) -> Bool {
-  found.size == judged.size and every at in 0..found.size {
-    match (found[at].deed, judged[at].deed) {
-      (:access(a), :access(b)) => a.spot == b.spot and a.pin == b.pin and match (a.act, b.act) {
-        (:append(some(list), _), :append(other, _)) => other == list
-        (:fill(list, counter, _), :fill(other, its, _)) => other == list and its == counter
-        else => a.act == b.act
-      }
-      else => found[at].deed == judged[at].deed
-    }
-  }
-}
-
-// At first a log line is a statement like any other, which may keep a contest or a sort from being
-// recognized. A loop that logs gets a second look, which sees past such lines and into the
-// values that they show.
-fn check_range(
-  edit walker: Walker,
-  memory: Memory,
-  function: Function,
-  statement: Statement,
-  range: Range,
-) -> Loop {
-  claim result.range == statement.id
-    and result.file == function.file
-    and result.line == statement.line
-  claim is_fair(memory, result.effects, verdict(result.findings))
-
-  // It's judged by all the effects that were found.
-  claim any Walker.loop_effects(_, _, walked, _) returned found {
-    walked == statement and differ_only_in_sorting(found, result.effects)
-  }
-
-  first = look_at_range(edit walker, memory, function, statement, range)
-  if not first.findings.any(finding => finding.reason == :logging) { return first }
-
-  walker.examines_logging = true
-  second = look_at_range(edit walker, memory, function, statement, range)
-  walker.examines_logging = false
-  settle(first, second)
-}
-
-// If both looks flag a loop, the first one's carriers stand.
-fn settle(take first: Loop, take second: Loop) -> Loop {
-  claim identical(result, second)
-    or (identical(result, Loop { ..first, findings: result.findings })
-      and verdict(first.findings) != :harmless
-      and verdict(result.findings) != :harmless)
-  claim (verdict(result.findings) == :harmless) == (verdict(second.findings) == :harmless)
-  claim if verdict(first.findings) != :harmless and verdict(second.findings) != :harmless {
-    first.findings.all(finding => result.findings.has(finding))
-      and result.findings.all(its => first.findings.has(its) or its.reason == :unknown_effect)
-  }
-
-  // A person who accepts the loop isn't left unaware of an unknown effect.
-  claim every finding in second.findings {
-    if finding.reason == :unknown_effect { result.findings.has(finding) }
-  }
-
-  if verdict(first.findings) == :harmless or verdict(second.findings) == :harmless { return second }
-  unknowns = second.findings.filter(finding => finding.reason == :unknown_effect)
-  Loop { ..first, findings: first.findings + unknowns }
-}
-
-fn look_at_range(
-  edit walker: Walker,
-  memory: Memory,
-  function: Function,
-  statement: Statement,
-  range: Range,
-) -> Loop {
-  claim result.range == statement.id
-    and result.file == function.file
-    and result.line == statement.line
-  claim is_fair(memory, result.effects, verdict(result.findings))
-
-  // It's judged by all the effects that were found.
-  claim any Walker.loop_effects(_, _, walked, _) returned found {
-    walked == statement and differ_only_in_sorting(found, result.effects)
-  }
-
-  var effects = walker.loop_effects(function, statement, range)
-
-  // A loop that logs and is flagged anyway has to keep its carriers, so it waits for its second
-  // look.
-  examines_logging = walker.examines_logging or not effects.any(effect => effect.deed == :log)
-  for edit effect in effects {
-    :access(access) = edit effect.deed else continue
-    access.act = match access.act {
-      :append(some(list), _) => :append(
-        list,
-        sorting_after(edit walker, function, statement.id, list, false, examines_logging),
-      )
-      :fill(list, counter, _) => :fill(
-        list,
-        counter,
-        sorting_after(edit walker, function, statement.id, list, true, examines_logging),
-      )
-      else => continue
-    }
-  }
-
-  findings = rules.judge(memory, effects)
-  Loop {
-    file: function.file,
-    line: statement.line,
-    site: site_of(function, statement),
-    function: function.name,
-    over: memory.package.spell(range.over),
-    findings: findings + spread.further_findings(memory, range, effects, findings),
-    range: statement.id,
-    effects: proof_only(effects),
-  }
 }
 
 fn check_hidden(

@@ -2,6 +2,7 @@
 // other use. More may be appended to it on the way.
 import ./comparators { Sort, sorting_by }
 import ./effects { Effect, Sorting }
+import ./looks { Look }
 import ./memory { Memory, Spot }
 import ./ownership { has_goto }
 import ./syntax { Expr, Field, Function, Package, Statement, StatementId, TypeId }
@@ -16,7 +17,7 @@ type Search {
   may_return: Bool,       // Nothing sees it once the function has returned.
   is_filled: Bool,
   has_goto: Bool,
-  examines_logging: Bool,  // A log line is a use only if it may show the list.
+  look: Look,
 }
 
 type Trail = before_loop | unsorted(Unsorted) | ended(Sorting)
@@ -35,8 +36,8 @@ pub fn sorting_after(
   function: Function,
   loop_id: StatementId,
   list: Expr,
+  look: Look,
   is_filled: Bool,
-  examines_logging: Bool,
 ) -> Sorting {
   memory = walker.memory
   variable_spot = memory.spot(list) else return :missing
@@ -46,7 +47,7 @@ pub fn sorting_after(
     [variable_spot]
   }
 
-  way_there = walker.expr_effects(list).filter_map(effect => {
+  way_there = walker.expr_effects(list, look.in_loop).filter_map(effect => {
     if effect.deed is :access(access) { access.spot } else { none }
   })
 
@@ -62,7 +63,7 @@ pub fn sorting_after(
     may_return: is_hidden and not is_result,
     is_filled,
     has_goto: has_goto(function.body),
-    examines_logging,
+    look,
   }
 
   if search.follow(edit walker, function.body) is :ended(sorting) { sorting } else { :missing }
@@ -127,29 +128,16 @@ fn Search.pass(self, edit walker: Walker, statement: Statement, state: Unsorted)
   }
 
   other_sort = if statement.action is :evaluate(call) { plain_sort(call) } else { none }
-  effects = @effects_of(edit walker, statement, other_sort)
+  effects = match other_sort {
+    some(sort) => walker.sort_effects(sort.list, sort.comparator, @look.around_loop)
+    none => walker.statement_effects(statement, @look.around_loop)
+  }
+
   if effects.any(effect => @is_use(walker, effect)) { return :ended(:missing) }
   :unsorted(Unsorted {
     skips: state.skips + @jumps_in(statement).filter(id => id < statement.id),
     key_field: if effects.any(effect => @is_append(effect)) { none } else { state.key_field },
   })
-}
-
-fn Search.effects_of(
-  self,
-  edit walker: Walker,
-  statement: Statement,
-  sort: PlainSort? = none,
-) -> List<Effect> {
-  outer = replace(edit walker.examines_logging, @examines_logging)
-  effects = if sort is some(other) {
-    walker.sort_effects(other.list, other.comparator)
-  } else {
-    walker.statement_effects(statement)
-  }
-
-  walker.examines_logging = outer
-  effects
 }
 
 // Returns the field that holds the key, if the list is empty before the loop, and each entry adds
@@ -162,13 +150,15 @@ fn Search.key_field(self, edit walker: Walker, before: [Statement], map_loop: St
   if not package.is_exact(package.variables[key].type_id) { return none }
 
   latest = try before.last_where(statement => {
-    @effects_of(edit walker, statement).any(effect => @is_use(walker, effect) or @is_append(effect))
+    effects = walker.statement_effects(statement, @look.around_loop)
+    effects.any(effect => @is_use(walker, effect) or @is_append(effect))
   })
 
   :assign([target], [value]) = latest.action else return none
   if target != @list or not is_empty_list(value) { return none }
 
-  if walker.statement_effects(map_loop).count(effect => @is_append(effect)) != 1 { return none }
+  loop_effects = walker.statement_effects(map_loop, @look.in_loop)
+  if loop_effects.count(effect => @is_append(effect)) != 1 { return none }
   [item] = @items_appended(range.body) else return none
   :literal(_, fields) = item.form else return none
   fields.get(try item.operands.find(package.variable(key)))
@@ -202,7 +192,7 @@ fn Search.is_append(self, effect: Effect) -> Bool {
 }
 
 fn Search.is_use(self, walker: Walker, effect: Effect) -> Bool {
-  if @examines_logging and effect.deed == :log { return false }
+  if @look.around_loop.overlooks(effect) { return false }
   :access(access) = effect.deed else return not @is_hidden
   if @is_append(effect) and not @is_filled { return false }
   @spots.any(spot => walker.memory.may_overlap(access.spot, spot))
@@ -232,7 +222,7 @@ fn Search.sort_by(self, edit walker: Walker, call: Expr, key_field: Field?) -> S
   if list != @list { return none }
   function = comparator else return natural_sorting(walker.memory.package, list.type_id)
   sort = Sort { list, spots: @spots, comparator: function, takes_indexes, key_field }
-  sorting_by(edit walker, sort)
+  sorting_by(edit walker, sort, @look.in_loop)
 }
 
 // A call that only rearranges a slice. With no comparator, it goes by the items' own order.

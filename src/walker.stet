@@ -14,8 +14,7 @@ import ./syntax {
 
 pub type Walker {
   pub readonly memory: read Memory,
-  pub examines_logging: Bool = false,  // It's set for a second look at a loop, and before a sort.
-  frame: Frame = Frame {},
+  frame: Frame = Frame { log_view: :plain },
   summaries: Map<Call, Summary> = Map(),
   cyclic_calls: List<Call> = [],                     // Those whose summaries meet a cycle.
   meets_cycle: Bool = false,                         // The summary that's being made does.
@@ -24,6 +23,7 @@ pub type Walker {
 
 // The piece of code that's being walked.
 type Frame {
+  log_view: LogView,
   locals: Span = Span { first: 0, end: 0 },  // No other iteration can see these variables.
   roles: Map<VariableId, Role> = Map(),
   call: Call? = none,        // It's set in a function that the loop calls.
@@ -43,15 +43,12 @@ pub fn Walker.loop_effects(
   function: Function,
   statement: Statement,
   range: Range,
+  log_view: LogView,
 ) -> List<Effect> {
   Statement { id, line, .. } = statement
-
-  // Finding the roles may follow calls out of turn, so that comes before the cycles are forgotten.
-  roles = @range_roles(range)
-  @forget_cycles()
   frame = Frame {
+    log_view,
     locals: range.locals,
-    roles,
     is_loop: true,
     first_statement: id,
     sealed_until: Until { line, locals: function.locals },
@@ -60,6 +57,10 @@ pub fn Walker.loop_effects(
   }
 
   outer = replace(edit @frame, frame)
+
+  // Finding the roles may follow calls out of turn, so that comes before the cycles are forgotten.
+  @frame.roles = @range_roles(range)
+  @forget_cycles()
   @walk_block(range.body)
   @visit_map(id, line, range)
   if range.shares_variables { @check_shared_variables(range) }
@@ -67,22 +68,31 @@ pub fn Walker.loop_effects(
 }
 
 // Lists all that an expression does, even to local variables.
-pub fn Walker.expr_effects(edit self, expr: Expr) -> List<Effect> {
-  outer = replace(edit @frame, Frame {})
+pub fn Walker.expr_effects(edit self, expr: Expr, log_view: LogView) -> List<Effect> {
+  outer = replace(edit @frame, Frame { log_view })
   @walk(expr)
   @leave(outer)
 }
 
 // The same, for a statement. Its jumps and returns aren't listed.
-pub fn Walker.statement_effects(edit self, statement: Statement) -> List<Effect> {
-  outer = replace(edit @frame, Frame {})
+pub fn Walker.statement_effects(
+  edit self,
+  statement: Statement,
+  log_view: LogView,
+) -> List<Effect> {
+  outer = replace(edit @frame, Frame { log_view })
   @walk_statement(statement)
   @leave(outer)
 }
 
 // The same, for the library's sort of a slice.
-pub fn Walker.sort_effects(edit self, list: Expr, comparator: Expr?) -> List<Effect> {
-  outer = replace(edit @frame, Frame {})
+pub fn Walker.sort_effects(
+  edit self,
+  list: Expr,
+  comparator: Expr?,
+  log_view: LogView,
+) -> List<Effect> {
+  outer = replace(edit @frame, Frame { log_view })
   @walk(list)
   @touch_inside(:store, list)
   if comparator is some(function) {
@@ -99,9 +109,12 @@ fn Walker.leave(edit self, take outer: Frame) -> List<Effect> {
 }
 
 // Says whether it makes no difference how many times expr is evaluated.
-pub fn Walker.is_pure(edit self, expr: Expr) -> Bool {
-  @expr_effects(expr).all(effect => effect.only_looks() or @overlooks(effect))
+pub fn Walker.is_pure_in(edit self, expr: Expr, log_view: LogView) -> Bool {
+  @expr_effects(expr, log_view).all(effect => effect.only_looks() or log_view.overlooks(effect))
 }
+
+// The same, in the view of the walk that's under way.
+fn Walker.is_pure(edit self, expr: Expr) -> Bool { @is_pure_in(expr, @frame.log_view) }
 
 fn Walker.walk_block(edit self, block: [Statement]) {
   start = @ending_start(block)
