@@ -1,4 +1,5 @@
 import ./samples
+import ./syntax { Expr }
 
 test "every loop over a map is found, wherever it is" {
   loops = check(Memory.new(samples.read(`
@@ -147,6 +148,38 @@ test "each use of the library's ways through a map is listed at its own line" {
   expect loops.map(found => found.line) == lines
   expect loops.all(found => found.findings.all(finding => finding.line == found.line))
   expect not inner.contains("s(MAP)") or loops.all(found => found.over == "m{found.line}")
+}
+
+// Lists the functions of maps and the methods of reflect.Value in an expression, outermost first.
+fn library_uses(expr: Expr) -> List<Text> {
+  inner = expr.operands.flat_map(operand => library_uses(operand))
+  :library(name) = expr.form else return inner
+  if name.starts_with("maps.") or name.starts_with("reflect.Value.") {
+    [name] + inner
+  } else {
+    inner
+  }
+}
+
+fn expect_own_hidden_loops(block: [Statement]) {
+  for statement in block {
+    expect statement.hidden_loops.map(its => its.function)
+      == statement.exprs().flat_map(expr => library_uses(expr))
+    statement.each_block(inner => expect_own_hidden_loops(inner))
+  }
+}
+
+// A fingerprint says which statement a loop is in, so no inner or earlier statement may take it.
+test "a hidden loop belongs to the statement that it's written in, and they keep their order" {
+  // The translation of `x += y` has x twice, which the next test is about.
+  statement = each(statements.filter(its => not its.contains("]++")))
+  inner = each(
+    `len(reflect.ValueOf(maps.Keys(m)).MapKeys()[slices.Sorted(maps.Values(m))[0]].MapKeys())`,
+    `len([]any{maps.All(m), func() { _ = maps.Keys(m) }, maps.Values(m)})`,
+  )
+  body = statement.replace("LOOP", inner)
+  package = samples.read("func f(m map[int]int, c chan int) int \{ {body}; return 0 }")
+  for function in package.functions { expect_own_hidden_loops(function.body) }
 }
 
 test "each loop is listed exactly once, whatever an assignment repeats of its target" {

@@ -2,6 +2,7 @@
 package main
 
 import (
+	"cmp"
 	"go/ast"
 	"go/token"
 	"go/types"
@@ -61,7 +62,6 @@ func Read(sources []Source, build Build, goroot string) (Package, error) {
 		variableIDs: map[*types.Var]Int{},
 		functionIDs: map[*types.Func]Int{},
 		namesakes:   map[string][]types.Type{},
-		names:       map[*Expr]*ast.Ident{},
 	}
 	t.out.UsesUnsafe = slices.Contains(p.Types.Imports(), types.Unsafe)
 	t.out.MayRedirectLog = p.MayRedirectLog()
@@ -116,8 +116,8 @@ type translator struct {
 	variableIDs map[*types.Var]Int
 	functionIDs map[*types.Func]Int
 	namesakes   map[string][]types.Type
-	names       map[*Expr]*ast.Ident // Where each use of the library is written, by its identity.
-	statements  Int                  // How many have been numbered.
+	pending     []pendingLoop // Those of the statement that's being translated.
+	statements  Int           // How many have been numbered.
 	file        *ast.File
 	declaration Declaration
 	function    Function // The one that's being translated.
@@ -229,28 +229,6 @@ func (t *translator) node(form Form, of types.Type, operands ...Expr) Expr {
 	return Expr{Form: form, TypeID: t.typeID(of), Operands: operands}
 }
 
-// library makes a use of one of the library's functions. Its line isn't part of it, since two
-// expressions that are spelled alike have to be equal wherever they are.
-func (t *translator) library(at *ast.Ident, name string, of types.Type, operands ...Expr) Expr {
-	out := t.node(FormLibrary{name}, of, append(make([]Expr, 0, len(operands)+1), operands...)...)
-	t.names[identity(out)] = at
-	return out
-}
-
-// identity is the same for all copies of one use of the library, which has room for an operand even
-// if it has none.
-func identity(use Expr) *Expr { return &use.Operands[:1][0] }
-
-func (t *translator) libraryLines(exprs ...Expr) (lines []Int) {
-	for _, e := range exprs {
-		if _, ok := e.Form.(FormLibrary); ok {
-			lines = append(lines, t.position(t.names[identity(e)]).Line)
-		}
-		lines = append(lines, t.libraryLines(e.Operands...)...)
-	}
-	return lines
-}
-
 // typeOf gives the type of v in `v, ok := m[k]`.
 func (t *translator) typeOf(e ast.Expr) types.Type {
 	of := t.info.TypeOf(e)
@@ -347,7 +325,7 @@ func (t *translator) name(e *ast.Ident, of types.Type) Expr {
 		if id, ok := t.functionIDs[object.Origin()]; ok {
 			return t.node(FormFunction{id}, of)
 		}
-		return t.library(e, libraryName(object), of)
+		return t.library(e, e, libraryName(object), of)
 	}
 	return t.node(FormConstant{e.Name}, of)
 }
@@ -396,10 +374,10 @@ func (t *translator) selector(e *ast.SelectorExpr, of types.Type) Expr {
 	method := selection.Obj().(*types.Func)
 	if types.IsInterface(method.Signature().Recv().Type()) {
 		if name, ok := mapMethodBehind(method); ok {
-			return t.library(e.Sel, name, of, out.Operands...)
+			return t.library(e, e.Sel, name, of, out.Operands...)
 		}
 	} else if method.Pkg() != t.source.Types {
-		out.Operands = append(out.Operands, t.library(e.Sel, libraryName(method), of))
+		out.Operands = append(out.Operands, t.library(e.Sel, e.Sel, libraryName(method), of))
 	}
 	return out
 }
@@ -559,7 +537,7 @@ func (t *translator) functionCall(e *ast.CallExpr, callee *types.Func, of types.
 			arguments[i] = t.node(FormOperator{"as any"}, types.NewInterfaceType(nil, nil), arguments[i])
 		}
 	}
-	out := t.library(name, libraryName(callee), of, append(receiver, arguments...)...)
+	out := t.library(e, name, libraryName(callee), of, append(receiver, arguments...)...)
 	if returnsGivenType(e, callee) {
 		return t.node(FormOperator{"as " + t.typeName(of)}, of, out)
 	}
@@ -735,27 +713,8 @@ func (t *translator) statement(at ast.Node, action func(id Int) Action) []Statem
 	t.statements++
 	id := t.statements
 	out := Statement{ID: id, Line: t.position(at).Line, Action: action(id)}
-	out.LibraryLines = t.libraryLines(ownExprs(out.Action)...)
+	out.HiddenLoops = t.takePending()
 	return []Statement{out}
-}
-
-// ownExprs is Statement.exprs in syntax.stet.
-func ownExprs(action Action) (exprs []Expr) {
-	switch action := action.(type) {
-	case ActionAssign:
-		return slices.Concat(action.Targets, action.Values)
-	case ActionEvaluate:
-		return []Expr{action.Value}
-	case ActionBranch:
-		for _, arm := range action.Value {
-			exprs = append(exprs, arm.Condition)
-		}
-	case ActionRange:
-		return []Expr{action.Value.Over}
-	case ActionGiveBack:
-		return action.Value
-	}
-	return exprs
 }
 
 func (t *translator) simple(at ast.Node, action Action) []Statement {
@@ -770,11 +729,13 @@ func (t *translator) unknown(at ast.Node, what string, operands ...ast.Expr) []S
 	return t.simple(at, ActionEvaluate{t.node(FormUnknown{what}, types.Typ[types.Invalid], t.exprs(operands...)...)})
 }
 
-func (t *translator) block(list ...ast.Stmt) (out []Statement) {
-	for _, s := range list {
-		out = append(out, t.stmt(s, "")...)
-	}
-	return out
+func (t *translator) block(list ...ast.Stmt) []Statement {
+	return t.apart(func() (out []Statement) {
+		for _, s := range list {
+			out = append(out, t.stmt(s, "")...)
+		}
+		return out
+	})
 }
 
 func (t *translator) stmt(s ast.Stmt, label string) []Statement {
@@ -828,9 +789,7 @@ func (t *translator) stmt(s ast.Stmt, label string) []Statement {
 
 func (t *translator) update(at ast.Node, target ast.Expr, operator string, amount Expr) []Statement {
 	place := t.expr(target)
-	out := t.assign(at, place, t.node(FormOperator{operator}, t.typeOf(target), place, amount))
-	out[0].IsShorthand, out[0].LibraryLines = true, t.libraryLines(place, amount)
-	return out
+	return t.assign(at, place, t.node(FormOperator{operator}, t.typeOf(target), place, amount))
 }
 
 func (t *translator) variables(d *ast.GenDecl) (out []Statement) {
@@ -902,7 +861,8 @@ func (t *translator) forLoop(s *ast.ForStmt, label string) []Statement {
 		if s.Cond != nil {
 			test = t.statement(s, func(Int) Action {
 				isDone := t.condition(FormOperator{"unary !"}, t.expr(s.Cond))
-				return ActionBranch{[]Arm{{isDone, t.simple(s, ActionJump{JumpOutOf{id}})}}}
+				leave := t.apart(func() []Statement { return t.simple(s, ActionJump{JumpOutOf{id}}) })
+				return ActionBranch{[]Arm{{isDone, leave}}}
 			})
 		}
 		body := append(test, t.block(s.Body)...)
@@ -915,49 +875,43 @@ func (t *translator) forLoop(s *ast.ForStmt, label string) []Statement {
 	})...)
 }
 
-// mapIterator recognizes maps.Keys(m), maps.Values(m) and maps.All(m), unless m has no map type, as
-// nil hasn't.
-func (t *translator) mapIterator(e Expr) (over Expr, isValues, ok bool) {
-	switch e.Form {
-	case FormLibrary{"maps.Keys"}, FormLibrary{"maps.Values"}, FormLibrary{"maps.All"}:
-		if t.out.Types[e.Operands[0].TypeID].Kind == KindMap {
-			return e.Operands[0], e.Form == FormLibrary{"maps.Values"}, true
-		}
-	}
-	return e, false, false
-}
-
 // collection spells out `list := slices.Collect(maps.Keys(m))` as the loop that it stands for.
 func (t *translator) collection(s *ast.AssignStmt, assign ActionAssign) []Statement {
 	list, value := assign.Targets[0], assign.Values[0]
 	if s.Tok != token.DEFINE || len(s.Lhs) > 1 || value.Form != (FormLibrary{"slices.Collect"}) || len(value.Operands) == 0 {
 		return nil
 	}
-	over, isValues, ok := t.mapIterator(value.Operands[0])
+	iterator, ok := t.takeIterator(value.Operands[0])
 	if !ok {
 		return nil
 	}
-	of, at := t.typeOf(s.Lhs[0]), t.names[identity(value.Operands[0])]
-	return append(t.assign(s, list, t.node(FormConstant{"nil"}, of)), t.statement(at, func(Int) Action {
+	of := t.typeOf(s.Lhs[0])
+	empty := t.apart(func() []Statement { return t.assign(s, list, t.node(FormConstant{"nil"}, of)) })
+	return append(empty, t.statement(iterator.name, func(Int) Action {
 		item := types.NewVar(token.NoPos, t.source.Types, "item", checked.Core(of).(*types.Slice).Elem())
 		id := t.declare(item, OriginLocal)
-		out := Range{Over: over, Key: &id, Locals: Span{id, id + 1}}
-		if isValues {
+		out := Range{Over: iterator.Over, Key: &id, Locals: Span{id, id + 1}}
+		if iterator.Function == "maps.Values" {
 			out.Key, out.Value = nil, &id
 		}
-		out.Body = t.assign(at, list, t.node(FormBuiltin{"append"}, of, list, t.variable(item)))
+		longer := t.node(FormBuiltin{"append"}, of, list, t.variable(item))
+		out.Body = t.apart(func() []Statement { return t.assign(iterator.name, list, longer) })
 		return ActionRange{out}
 	})...)
 }
 
 func (t *translator) rangeLoop(s *ast.RangeStmt, label string) []Statement {
 	return t.jumpTarget(s, label, true, func(Int) Action {
-		over, isValues, _ := t.mapIterator(t.expr(s.X))
+		over := t.expr(s.X)
+		iterator, ok := t.takeIterator(over)
+		if ok {
+			over = iterator.Over
+		}
 		out := Range{Over: over, Locals: Span{First: len(t.out.Variables)}}
 		out.SharesVariables = t.source.SharesLoopVariables(t.file)
 		out.Key = t.rangeVariable(s, s.Key, &out.Body)
 		out.Value = t.rangeVariable(s, s.Value, &out.Body)
-		if isValues {
+		if iterator.Function == "maps.Values" {
 			out.Key, out.Value = nil, out.Key
 		}
 		out.Body = append(out.Body, t.block(s.Body)...)
@@ -977,7 +931,8 @@ func (t *translator) rangeVariable(s *ast.RangeStmt, e ast.Expr, body *[]Stateme
 	}
 	item := types.NewVar(token.NoPos, t.source.Types, "item", t.typeOf(e))
 	id := t.declare(item, OriginLocal)
-	*body = append(*body, t.assign(s, t.expr(e), t.variable(item))...)
+	assign := t.apart(func() []Statement { return t.assign(s, t.expr(e), t.variable(item)) })
+	*body = append(*body, assign...)
 	return &id
 }
 
@@ -1080,4 +1035,74 @@ func (t *translator) selectCases(s *ast.SelectStmt, label string) []Statement {
 		}
 		return arms
 	})...)
+}
+
+// Hidden loops
+//
+// Each is noted as its expression is translated, and is pending until the statement that it's
+// written in is finished and takes it.
+
+// These hand out a map's entries in no fixed order. hidden.stet has its own list, to check this by.
+var hidingFunctions = []string{
+	"maps.All", "maps.Keys", "maps.Values", "maps.DeleteFunc", "maps.EqualFunc", "sync.Map.Range",
+	"reflect.Value.MapKeys", "reflect.Value.MapRange", "reflect.Value.Seq", "reflect.Value.Seq2",
+	"reflect.MapIter.Reset",
+}
+
+type pendingLoop struct {
+	HiddenLoop
+	whole ast.Node // The use, with its operands.
+	name  *ast.Ident
+}
+
+// library makes a use of one of the library's functions, and notes any loop that it hides.
+func (t *translator) library(whole ast.Node, name *ast.Ident, function string, of types.Type, operands ...Expr) Expr {
+	out := t.node(FormLibrary{function}, of, operands...)
+	if slices.Contains(hidingFunctions, function) {
+		loop := HiddenLoop{Function: function, Line: t.position(name).Line, Over: out}
+		if len(operands) > 0 {
+			loop.Over = operands[0]
+		}
+		t.pending = append(t.pending, pendingLoop{loop, whole, name})
+	} else if function == "slices.Sorted" && len(operands) == 1 && isIterator(operands[0]) {
+		t.pending[len(t.pending)-1].SortedInto = pointerTo(out.TypeID)
+	}
+	return out
+}
+
+// An iterator is noted after its operands, so when it has just been translated it's the last pending.
+func isIterator(e Expr) bool {
+	return e.Form == FormLibrary{"maps.Keys"} || e.Form == FormLibrary{"maps.Values"} || e.Form == FormLibrary{"maps.All"}
+}
+
+// takeIterator is for a caller that turns the iterator it has just translated into a range, so the
+// loop isn't hidden after all. It refuses one whose operand has no map type, as nil hasn't.
+func (t *translator) takeIterator(e Expr) (iterator pendingLoop, ok bool) {
+	if !isIterator(e) || t.out.Types[e.Operands[0].TypeID].Kind != KindMap {
+		return pendingLoop{}, false
+	}
+	last := len(t.pending) - 1
+	iterator, t.pending = t.pending[last], t.pending[:last]
+	return iterator, true
+}
+
+// takePending gives the loops in the order that they're written, with each before its operands.
+func (t *translator) takePending() (loops []HiddenLoop) {
+	slices.SortFunc(t.pending, func(a, b pendingLoop) int {
+		return cmp.Or(cmp.Compare(a.whole.Pos(), b.whole.Pos()), cmp.Compare(b.whole.End(), a.whole.End()))
+	})
+	for _, loop := range t.pending {
+		loops = append(loops, loop.HiddenLoop)
+	}
+	t.pending = nil
+	return loops
+}
+
+// apart makes statements while another is unfinished, without letting them take its pending loops.
+func (t *translator) apart(translate func() []Statement) []Statement {
+	outer := t.pending
+	t.pending = nil
+	out := translate()
+	t.pending = outer
+	return out
 }

@@ -136,11 +136,17 @@ pub data Statement {
   id: StatementId,
   line: Int,
   action: Action,
-  // It's `x += y` or `x++`, so x is written once, though the action has it twice.
-  is_shorthand: Bool,
-  // The line of each `library` form that's written in its own expressions, with each before its
-  // operands.
-  library_lines: List<Int>,
+  hidden_loops: List<HiddenLoop>,  // Those in its own expressions, in the order they're written.
+}
+
+// A use of a library function, such as maps.Keys, that hands out a map's entries with no range
+// statement in the package. It isn't part of an Expr, since two expressions that are spelled alike
+// have to be equal whatever lines they're on.
+pub data HiddenLoop {
+  function: Text,
+  line: Int,             // That of the function's name.
+  over: Expr,            // The first operand, or the function itself if it has none.
+  sorted_into: TypeId?,  // The list's type, if the entries go straight to slices.Sorted.
 }
 
 pub type Action =
