@@ -55,7 +55,7 @@ fn Flow.take_in(edit self, edit walker: Walker, statement: Statement) -> Bool {
   match statement.action {
     :assign(targets, _) => {
       // `_ = k` is a use, as it is in a loop that doesn't log.
-      named = targets.filter(target => target.form != :constant("_"))
+      named = targets.filter(target => target.form != :blank)
       if named.is_empty() { return false }
       for target in named {
         :variable(id) = target.form else return false

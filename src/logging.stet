@@ -96,7 +96,7 @@ fn Walker.read_contents(edit self, value: Expr, edit seen: Set<TypeId>) {
   }
 
   type_id = type.element else panic("an array, a slice or a map has elements")
-  index = Expr { form: :constant("_"), type_id, operands: [] }
+  index = Expr { form: :stand_in(:any_index), type_id, operands: [] }
   @read_contents(Expr { form, type_id, operands: [copy value, index] }, edit seen)
 }
 

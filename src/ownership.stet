@@ -82,11 +82,10 @@ pub fn Ownership.never_changes(self, id: VariableId) -> Bool {
 // Says whether expr gives nil, or a reference that nothing else has.
 pub fn is_fresh(expr: Expr) -> Bool {
   match (expr.form, expr.operands[..]) {
-    (:constant(text), _) => text != "_"  // That stands for any value that has been left out.
-    (:literal(_, _) | :builtin("make" | "new"), _) => true
+    (:constant(_) | :literal(_, _) | :builtin("make" | "new"), _) => true
     (:address, [inner]) => inner.form is :literal(_, _)
     (:builtin("append"), [list, ..]) => is_fresh(list)
-    (:operator(name), [inner]) => name.starts_with("as ") and is_fresh(inner)
+    (:conversion(_), [inner]) => is_fresh(inner)
     (:library("math/rand.New" | "math/rand/v2.New"), [source]) =>
       source.form is :library(name) and new_sources.has(name)
     (:library(name), _) => allocators.has(name) or new_sources.has(name)
@@ -190,7 +189,7 @@ fn Ownership.scan_operands(edit self, package: Package, expr: Expr, line: Int) {
     // The library's struct can be converted to one of this package's, with the same fields.
     :field(field) if field.is_imported => _ = @borrowers.add(:field(field.name))
     // A conversion to a type parameter may copy a slice's contents, or else keep the slice.
-    :operator(_) if package.kind(expr.type_id) == :other => for operand in expr.operands {
+    :conversion(_) if package.kind(expr.type_id) == :other => for operand in expr.operands {
       if operand.form == :contents { @leak(package, operand.operands[0], line) }
     }
     :builtin("new") => for value in expr.operands { @copied.add(value.type_id) }

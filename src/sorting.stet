@@ -82,7 +82,7 @@ fn is_out_of_reach(memory: Memory, spot: Spot) -> Bool {
 fn may_recover(block: [Statement]) -> Bool {
   var is_found = false
   for statement in block {
-    if statement.action is :evaluate(call) and call.form == :unknown("defers a call") {
+    if statement.action is :evaluate(call) and call.form is :unknown(:deferred_call, _) {
       return true
     }
 
@@ -245,7 +245,7 @@ fn plain_sort(call: Expr) -> PlainSort? {
 fn naturally_ordered(order: Expr) -> Expr? {
   match (order.form, order.operands[..]) {
     (:library("sort.Reverse"), [inner]) => naturally_ordered(inner)
-    (:operator("as sort.StringSlice" | "as sort.IntSlice" | "as sort.Float64Slice"), [list]) => list
+    (:conversion("sort.StringSlice" | "sort.IntSlice" | "sort.Float64Slice"), [list]) => list
     else => none
   }
 }

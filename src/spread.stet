@@ -200,7 +200,7 @@ fn Spread.changed_indirectly(self, statement: Statement) -> List<VariableId> {
 }
 
 fn Spread.passes_reference(self, expr: Expr) -> Bool {
-  is_call = expr.form is :call(_) | :library(_) | :log | :builtin("copy") | :unknown(_)
+  is_call = expr.form is :call(_) | :library(_) | :log | :builtin("copy") | :unknown(_, _)
   expr.operands.any(operand => {
     (is_call and @package.may_hold_reference(operand.type_id)) or @passes_reference(operand)
   })

@@ -288,7 +288,7 @@ func (t *translator) expr(e ast.Expr) Expr {
 		case token.AND:
 			return t.address(t.expr(e.X), t.typeOf(e.X))
 		case token.ARROW:
-			return t.node(FormUnknown{"receives from a channel"}, of, t.expr(e.X))
+			return t.node(FormUnknown{Deed: UnknownReceive}, of, t.expr(e.X))
 		}
 		return t.node(FormOperator{"unary " + e.Op.String()}, of, t.expr(e.X))
 	case *ast.BinaryExpr:
@@ -298,7 +298,7 @@ func (t *translator) expr(e ast.Expr) Expr {
 		}
 		return t.node(form, of, left, t.expr(e.Y))
 	case *ast.TypeAssertExpr:
-		return t.node(FormOperator{"assert " + t.typeName(of)}, of, t.expr(e.X))
+		return t.node(FormAssertion{t.typeName(of)}, of, t.expr(e.X))
 	case *ast.CompositeLit:
 		return t.literal(e, of)
 	case *ast.CallExpr:
@@ -308,15 +308,15 @@ func (t *translator) expr(e ast.Expr) Expr {
 		t.define(id, strings.TrimSuffix(t.function.Name, ".func")+".func", e, t.typeOf(e).(*types.Signature), e.Body)
 		return t.node(FormFunction{id}, of)
 	}
-	return t.node(FormUnknown{"uses syntax that isn't understood"}, of)
+	return t.node(FormUnknown{Deed: UnknownNewSyntax}, of)
 }
 
 func (t *translator) name(e *ast.Ident, of types.Type) Expr {
+	if e.Name == "_" {
+		return t.node(FormBlank{}, of)
+	}
 	switch object := t.info.ObjectOf(e).(type) {
 	case *types.Var:
-		if e.Name == "_" {
-			break
-		}
 		if _, isDeclared := t.variableIDs[object]; !isDeclared && t.info.Defs[e] != nil && object.Parent() != t.source.Types.Scope() {
 			t.declare(object, OriginLocal)
 		}
@@ -364,9 +364,9 @@ func (t *translator) selector(e *ast.SelectorExpr, of types.Type) Expr {
 		out, _ := t.fields(t.expr(e.X), t.typeOf(e.X), selection.Index())
 		return out
 	}
-	out := t.node(FormOperator{"method " + selection.String()}, of)
+	out := t.node(FormMethod{selection.String()}, of)
 	if selection.Kind() == types.MethodVal {
-		out = t.node(FormOperator{"method " + e.Sel.Name}, of, t.receiver(e))
+		out = t.node(FormMethod{e.Sel.Name}, of, t.receiver(e))
 	} else {
 		t.promote(selection)
 	}
@@ -411,7 +411,7 @@ func (t *translator) receiver(e *ast.SelectorExpr) Expr {
 
 // promote notes what a method is passed, when it's called on a value that isn't known here.
 func (t *translator) promote(method *types.Selection) {
-	value := t.node(FormConstant{"_"}, method.Recv())
+	value := t.node(FormStandIn{StandInAnyReceiver}, method.Recv())
 	t.out.HiddenReceivers = append(t.out.HiddenReceivers, t.receiverIn(value, method.Recv(), method))
 }
 
@@ -433,7 +433,7 @@ func (t *translator) index(e *ast.IndexExpr, of types.Type) Expr {
 		return t.expr(e.X)
 	}
 	base, baseType := t.throughPointer(t.expr(e.X), t.typeOf(e.X))
-	var form Form = FormUnknown{"indexes a value of a type parameter"}
+	var form Form = FormUnknown{Deed: UnknownGenericIndex}
 	switch checked.Core(baseType).(type) {
 	case *types.Array:
 		form = FormItem{}
@@ -496,8 +496,7 @@ func (t *translator) call(e *ast.CallExpr, of types.Type) Expr {
 			return t.functionCall(e, callee, of, []Expr{t.receiver(selector)})
 		}
 	}
-	what := "calls " + types.ExprString(e.Fun) + ", which could be any function"
-	return t.node(FormUnknown{what}, of, append(t.exprs(e.Fun), t.exprs(e.Args...)...)...)
+	return t.node(FormUnknown{UnknownAnyCall, types.ExprString(e.Fun)}, of, append(t.exprs(e.Fun), t.exprs(e.Args...)...)...)
 }
 
 func (t *translator) functionCall(e *ast.CallExpr, callee *types.Func, of types.Type, receiver []Expr) Expr {
@@ -521,8 +520,7 @@ func (t *translator) functionCall(e *ast.CallExpr, callee *types.Func, of types.
 	}
 	// In f(g()), only g's first result has a type id, and the others may be functions.
 	if len(e.Args) == 1 && !hasOnlyBasicResults(t.info.TypeOf(e.Args[0])) {
-		what := "passes several results at once to " + libraryName(callee)
-		arguments[0] = t.node(FormUnknown{what}, t.typeOf(e.Args[0]), arguments[0])
+		arguments[0] = t.node(FormUnknown{UnknownSeveralResults, libraryName(callee)}, t.typeOf(e.Args[0]), arguments[0])
 	}
 	if t.source.IsLogging(callee) {
 		for i, argument := range e.Args {
@@ -534,12 +532,12 @@ func (t *translator) functionCall(e *ast.CallExpr, callee *types.Func, of types.
 	for i, argument := range e.Args {
 		_, isSeveral := t.info.TypeOf(argument).(*types.Tuple)
 		if callee.Pkg().Path() == "fmt" && (isSeveral || types.NewMethodSet(t.typeOf(argument)).Len() > 0) {
-			arguments[i] = t.node(FormOperator{"as any"}, types.NewInterfaceType(nil, nil), arguments[i])
+			arguments[i] = t.node(FormConversion{"any"}, types.NewInterfaceType(nil, nil), arguments[i])
 		}
 	}
 	out := t.library(e, name, libraryName(callee), of, append(receiver, arguments...)...)
 	if returnsGivenType(e, callee) {
-		return t.node(FormOperator{"as " + t.typeName(of)}, of, out)
+		return t.node(FormConversion{t.typeName(of)}, of, out)
 	}
 	return out
 }
@@ -612,9 +610,9 @@ func (t *translator) conversion(value ast.Expr, to types.Type) Expr {
 	if mayCopy && from.Kind == KindSlice {
 		operand = Expr{Form: FormContents{}, TypeID: operand.TypeID, Operands: []Expr{operand}}
 	} else if mayCopy && checked.Core(t.typeOf(value)) == nil {
-		return t.node(FormUnknown{"converts a value of a type parameter"}, to, operand)
+		return t.node(FormUnknown{Deed: UnknownGenericConversion}, to, operand)
 	}
-	return t.node(FormOperator{"as " + t.typeName(to)}, to, operand)
+	return t.node(FormConversion{t.typeName(to)}, to, operand)
 }
 
 // Functions
@@ -725,8 +723,8 @@ func (t *translator) assign(at ast.Node, target, value Expr) []Statement {
 	return t.simple(at, ActionAssign{Targets: []Expr{target}, Values: []Expr{value}})
 }
 
-func (t *translator) unknown(at ast.Node, what string, operands ...ast.Expr) []Statement {
-	return t.simple(at, ActionEvaluate{t.node(FormUnknown{what}, types.Typ[types.Invalid], t.exprs(operands...)...)})
+func (t *translator) unknown(at ast.Node, deed Unknown, operands ...ast.Expr) []Statement {
+	return t.simple(at, ActionEvaluate{t.node(FormUnknown{Deed: deed}, types.Typ[types.Invalid], t.exprs(operands...)...)})
 }
 
 func (t *translator) block(list ...ast.Stmt) []Statement {
@@ -764,11 +762,11 @@ func (t *translator) stmt(s ast.Stmt, label string) []Statement {
 	case *ast.ReturnStmt:
 		return t.simple(s, ActionGiveBack{t.exprs(s.Results...)})
 	case *ast.GoStmt:
-		return t.unknown(s, "starts a goroutine", s.Call)
+		return t.unknown(s, UnknownGoroutine, s.Call)
 	case *ast.DeferStmt:
-		return t.unknown(s, "defers a call", s.Call)
+		return t.unknown(s, UnknownDeferredCall, s.Call)
 	case *ast.SendStmt:
-		return t.unknown(s, "sends on a channel", s.Chan, s.Value)
+		return t.unknown(s, UnknownSend, s.Chan, s.Value)
 	case *ast.BranchStmt:
 		return t.jump(s)
 	case *ast.IfStmt:
@@ -784,7 +782,7 @@ func (t *translator) stmt(s ast.Stmt, label string) []Statement {
 	case *ast.SelectStmt:
 		return t.selectCases(s, label)
 	}
-	return t.unknown(s, "uses syntax that isn't understood")
+	return t.unknown(s, UnknownNewSyntax)
 }
 
 func (t *translator) update(at ast.Node, target ast.Expr, operator string, amount Expr) []Statement {
@@ -1022,7 +1020,7 @@ func (t *translator) typeSwitch(s *ast.TypeSwitchStmt, label string) []Statement
 
 func (t *translator) selectCases(s *ast.SelectStmt, label string) []Statement {
 	// Every case's channel and value are evaluated before any case runs, so they take its line.
-	out := t.unknown(s, "waits on channels")
+	out := t.unknown(s, UnknownSelect)
 	for _, clause := range s.Body.List {
 		for _, comm := range t.block(clause.(*ast.CommClause).Comm) {
 			comm.Line = t.position(s).Line

@@ -85,7 +85,9 @@ pub data Variable {
 pub data Expr { form: Form, type_id: TypeId, operands: List<Expr> }
 
 pub type Form =
-  | constant(Text)  // Also "nil", "zero" for a zero value, and "_".
+  | constant(Text)  // Also "nil", and "zero" for a zero value.
+  | blank           // Go's `_`, as the target of an assignment.
+  | stand_in(StandIn)
   | variable(VariableId)
   | field(Field)  // of a struct
   | item          // of an array, then the index
@@ -93,8 +95,11 @@ pub type Form =
   | entry         // of a map, then the key
   | dereference
   | address
-  | contents  // All of a slice's elements, as in `xs...` and `string(xs)`.
+  | contents        // All of a slice's elements, as in `xs...` and `string(xs)`.
   | operator(Text)  // It only computes. A chain such as `a + b + c` is one Expr.
+  | conversion(type_name: Text)
+  | assertion(type_name: Text)
+  | method(Text)  // A method as a value. Any receiver is the first operand.
   | literal(type_name: Text, fields: List<Field>)  // A struct's has the field of each operand.
   | builtin(Text)
   | call(FunctionId)  // The receiver is the first operand.
@@ -102,7 +107,27 @@ pub type Form =
   | library(Text)  // A call such as "math/rand.Rand.Intn", or with no operands the function itself.
   | log  // A call of log.Print, log.Printf or log.Println.
   | logged(Formatting)  // Its operand, as the log or a helper that logs it is given it.
-  | unknown(Text)  // What it does, as in "starts a goroutine".
+  | unknown(deed: Unknown, name: Text)
+
+// A value that isn't in the source. Nothing is known of it but its type.
+pub type StandIn =
+  | left_out      // It takes the place of a part that `without` has removed.
+  | any_index     // It picks any item of what's logged.
+  | any_receiver  // It's whatever a promoted method is called on.
+
+// What the checker can't follow. In the report's words, NAME is the form's name.
+pub table Unknown    | words: Str {
+  any_call           | "calls NAME, which could be any function"
+  several_results    | "passes several results at once to NAME"
+  deferred_call      | "defers a call"
+  goroutine          | "starts a goroutine"
+  send               | "sends on a channel"
+  receive            | "receives from a channel"
+  select             | "waits on channels"
+  generic_index      | "indexes a value of a type parameter"
+  generic_conversion | "converts a value of a type parameter"
+  new_syntax         | "uses syntax that isn't understood"
+}
 
 // What the log may run to turn a value into text.
 pub type Formatting =
@@ -200,19 +225,18 @@ pub fn Package.kind(self, type_id: TypeId) -> Kind { @types[type_id].kind }
 pub fn Package.spell(self, expr: Expr) -> Text {
   match (expr.form, expr.operands[..]) {
     (:constant(value), _) => value
+    (:blank | :stand_in(_), _) => "_"
     (:variable(id), _) => @variables[id].name
     (:field(field), [base]) => "{@spell(base)}.{field.name}"
     (:item | :element | :entry, [base, index]) => "{@spell(base)}[{@spell(index)}]"
     (:dereference | :address | :contents | :logged(_), [inner]) => @spell(inner)
-    (:operator(name), [inner, ..])
-      if name == "[:]" or name.starts_with("as ") or name.starts_with("assert ") => @spell(inner)
-    (:operator(name), [receiver, ..]) if name.strip_prefix("method ") is some(method) =>
-      "{@spell(receiver)}.{method}"
-    (:operator(name), []) => name.trim_prefix("method ")
+    (:operator("[:]") | :conversion(_) | :assertion(_), [inner, ..]) => @spell(inner)
+    (:method(name), [receiver, ..]) => "{@spell(receiver)}.{name}"
+    (:method(name), []) => name
     (:library(name) | :builtin(name), _) => "{name}(...)"
     (:call(id), _) => "{@functions[id].name}(...)"
-    (:unknown(what), [source, ..]) => @spell(source)
-      + if what.starts_with("calls ") { "(...)" } else { "" }
+    (:unknown(:any_call, _), [callee, ..]) => "{@spell(callee)}(...)"
+    (:unknown(_, _), [source, ..]) => @spell(source)
     (:literal(type_name, _), _) => "{type_name}\{...}"
     else => "..."
   }
@@ -258,10 +282,12 @@ pub fn Expr.replaced(self, pairs: [(Expr, Expr)]) -> Expr {
   }
 }
 
-// Replaces each of the parts by a constant, which leaves what else the expression depends on.
+// Replaces each of the parts by a stand-in, which leaves what else the expression depends on.
 pub fn Expr.without(self, parts: [Expr]) -> Expr {
   @replaced(
-    parts.map(part => (part, Expr { form: :constant("_"), type_id: part.type_id, operands: [] }))
+    parts.map(
+      part => (part, Expr { form: :stand_in(:left_out), type_id: part.type_id, operands: [] })
+    )
   )
 }
 

@@ -1,3 +1,5 @@
+import ./loops
+import ./memory { Memory }
 import ./samples
 
 fn last_value(package: Package) -> Expr {
@@ -13,9 +15,13 @@ fn tree_of(declarations: Str) -> Text {
 
 fn tree(package: Package, expr: Expr) -> Text {
   head = match expr.form {
-    :variable(_) | :constant(_) => return package.spell(expr)
+    :variable(_) | :constant(_) | :blank | :stand_in(_) => return package.spell(expr)
     :field(field) => ".{field.name}"
-    :operator(name) | :builtin(name) | :library(name) | :unknown(name) => name
+    :operator(name) | :builtin(name) | :library(name) => name
+    :conversion(type_name) => "as {type_name}"
+    :assertion(type_name) => "assert {type_name}"
+    :method(name) => "method {name}"
+    :unknown(deed, name) => deed.words.replace("NAME", name)
     :literal(_, fields) => "literal{fields.map(field => " {field.name}").join("")}"
     :call(_) => "call"
     :function(_) => "function"
@@ -117,6 +123,25 @@ test "a call says what it calls, and passes the receiver first" {
     == "(as string (contents (append s (contents s))))"
   expect tree_of(`var e error; var x = e.Error()`)
     == "(calls e.Error, which could be any function (method Error e))"
+}
+
+// Acceptances are made from the report's words, so these can't change without lapsing some.
+test "each thing that can't be followed has its words" {
+  (statement, words) = each(
+    (`say(1)`, "calls say, which could be any function"),
+    (`fmt.Print(two())`, "passes several results at once to fmt.Print"),
+    (`defer two()`, "defers a call"),
+    (`go two()`, "starts a goroutine"),
+    (`c <- 1`, "sends on a channel"),
+    (`<-c`, "receives from a channel"),
+    (`select {}`, "waits on channels"),
+    (`_ = t[0]`, "indexes a value of a type parameter"),
+    (`_ = string(t)`, "converts a value of a type parameter"),
+  )
+  helper = "func two() (int, error) \{ return 0, nil }"
+  function = "func h[T ~string | ~[]byte](m map[int]int, say func(int), c chan int, t T)"
+  package = samples.read("{function} \{ for range m \{ {statement} } }; {helper}")
+  expect loops.check(Memory.new(package))[0].findings[0].detail == words
 }
 
 test "a function literal is a function of its own, and marks what it captures" {

@@ -187,15 +187,17 @@ fn Walker.walk(edit self, expr: Expr) {
       @walk_all(expr.operands)
       @touch_inside(:look, expr.operands[0])
     }
-    :constant(_) | :operator(_) | :literal(_, _) | :function(_) => @walk_all(expr.operands)
+    :constant(_) | :blank | :stand_in(_) | :function(_) => {}
+    :operator(_) | :conversion(_) | :assertion(_) | :method(_) | :literal(_, _) =>
+      @walk_all(expr.operands)
     :builtin(name) => @walk_builtin(name, expr.operands)
     :call(id) => @walk_call(id, expr.operands)
     :library(name) => @walk_library(name, expr.operands)
     :log => @walk_log(expr.operands)
     :logged(formatting) => @walk_logged(expr.operands[0], formatting)
-    :unknown(what) => {
+    :unknown(deed, name) => {
       @walk_all(expr.operands)
-      @unknown(what)
+      @unknown(deed.words.replace("NAME", name))
     }
   }
 }
@@ -301,7 +303,7 @@ fn Walker.is_private_reference(self, expr: Expr) -> Bool {
 fn Walker.is_fixed(self, expr: Expr) -> Bool {
   match expr.form {
     :variable(id) => not @is_local(id)
-    :function(_) | :unknown(_) => false
+    :function(_) | :unknown(_, _) => false
     _ if @frame.is_generic and may_vary_with_types(expr.form) => false
     else => expr.operands.all(operand => @is_fixed(operand))
   }
@@ -312,6 +314,7 @@ fn Walker.is_fixed(self, expr: Expr) -> Bool {
 fn may_vary_with_types(form: Form) -> Bool {
   match form {
     :constant(text) => text.contains(" as ")
+    :blank | :stand_in(_) => false
     :variable(_) | :field(_) | :item | :element | :entry | :dereference | :address => false
     else => true
   }
