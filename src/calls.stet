@@ -119,17 +119,8 @@ fn Walker.is_plain(self, expr: Expr) -> Bool {
 
 // A generator that the iteration made for itself gives it the same numbers in any order.
 fn Walker.draw(edit self, function: Str, method_operands: [Expr]) {
-  [generator, ..] = method_operands else {
-    name = "{function.cut('.').0}'s generator"
-    @frame.effects.push(Effect {
-      deed: :draw,
-      statement: @frame.statement,
-      line: @frame.line,
-      name,
-    })
-
-    return
-  }
+  [generator, ..] =
+    method_operands else return @add_effect(:draw, "{function.cut('.').0}'s generator")
 
   is_simple = method_operands[1..].all(operand => @is_plain(operand))
   if not (is_simple and @has_own_state(generator)) { @record(:draw, generator) }

@@ -82,7 +82,7 @@ fn Walker.visit_map(edit self, id: StatementId, line: Int, range: Range) {
 fn Walker.check_shared_variables(edit self, range: Range) {
   Memory { package, ownership } = @memory
   if not @frame.effects.any(effect => @may_keep_reference(effect)) { return }
-  for id in [range.key, range.value].filter_map(id => id) {
+  for id in range.variables() {
     Variable { name, is_captured, .. } = package.variables[id]
     if is_captured or ownership.is_addressed(id) {
       @unknown("may keep a reference to {name}, which all entries share before Go 1.22")
@@ -119,7 +119,11 @@ fn Changes.may_put_back(
   for statement in block {
     // In an inner loop, any statement may come after any other.
     is_loop = statement.action is :repeat(_) | :range(_)
-    if @removals.has(statement.id) or (is_loop and @removes_inside(statement)) { is_removed = true }
+    if @removals.has(statement.id)
+        or (is_loop and statement.has(inner => @removals.has(inner.id))) {
+      is_removed = true
+    }
+
     if is_removed and @stores.has(statement.id) { return true }
 
     var is_put_back = false, is_removed_after = is_removed
@@ -144,10 +148,4 @@ fn Changes.ends_iteration(self, edit walker: Walker, block: [Statement]) -> Bool
   last.action == :jump(:next_of(@loop_id)) and block[..block.size - 1].all(statement => {
     statement.action is :assign(_, _) | :evaluate(_) or walker.only_logs(statement)
   })
-}
-
-fn Changes.removes_inside(self, statement: Statement) -> Bool {
-  var is_found = @removals.has(statement.id)
-  statement.each_block(block => is_found = is_found or block.any(inner => @removes_inside(inner)))
-  is_found
 }

@@ -59,7 +59,5 @@ fn Walker.walk_ending(edit self, statements: [Statement]) {
 
   is_fixed = values.all(value => @is_fixed(value))
   deed: Deed = :exit(if is_fixed { ending } else { none })
-  for name in names {
-    @frame.effects.push(Effect { deed, statement: exit.id, line: exit.line, name })
-  }
+  for name in names { @add_effect(deed, name) }
 }

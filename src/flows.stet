@@ -62,7 +62,7 @@ fn Flow.take_in(edit self, edit walker: Walker, statement: Statement) -> Bool {
         @reached.add(id)
       }
     }
-    :range(range) => @reached.extend([range.key, range.value].filter_map(id => id))
+    :range(range) => @reached.extend(range.variables())
     :branch(_) | :breakable(_) | :repeat(_) => {}
     :evaluate(_) | :jump(_) | :give_back(_) => return false
   }

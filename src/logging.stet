@@ -18,7 +18,7 @@ fn Walker.walk_log(edit self, operands: [Expr]) {
     @unknown("uses a log that the package may send somewhere other than a file")
   }
 
-  @frame.effects.push(Effect { deed: :log, statement: @frame.statement, line: @frame.line })
+  @add_effect(:log)
 }
 
 fn Walker.walk_logged(edit self, value: Expr, formatting: Formatting) {

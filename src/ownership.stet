@@ -102,13 +102,7 @@ fn holder_of(expr: Expr) -> Holder? {
 }
 
 pub fn has_goto(block: [Statement]) -> Bool {
-  var is_found = false
-  for statement in block {
-    if statement.action is :jump(:to_label) { return true }
-    statement.each_block(inner => is_found = is_found or has_goto(inner))
-  }
-
-  is_found
+  block.any(statement => statement.has(inner => inner.action is :jump(:to_label)))
 }
 
 // A deferred function can see what a return statement puts in a result.
@@ -133,7 +127,7 @@ fn Ownership.scan_block(edit self, package: Package, block: [Statement], repeats
       :assign(targets, values) => @scan_assignment(package, targets, values, line)
       :range(range) => {
         @scan_operands(package, range.over, line)
-        for id in [range.key, range.value].filter_map(id => id) { @borrowers.add(:variable(id)) }
+        for id in range.variables() { @borrowers.add(:variable(id)) }
       }
       else => for expr in statement.exprs() { @scan_value(package, expr, line) }
     }

@@ -80,16 +80,9 @@ fn is_out_of_reach(memory: Memory, spot: Spot) -> Bool {
 
 // A function that recovers from a panic returns its results as they stand.
 fn may_recover(block: [Statement]) -> Bool {
-  var is_found = false
-  for statement in block {
-    if statement.action is :evaluate(call) and call.form is :unknown(:deferred_call, _) {
-      return true
-    }
-
-    statement.each_block(inner => is_found = is_found or may_recover(inner))
-  }
-
-  is_found
+  block.any(statement => statement.has(inner => {
+    inner.action is :evaluate(call) and call.form is :unknown(:deferred_call, _)
+  }))
 }
 
 fn Search.follow(self, edit walker: Walker, block: [Statement]) -> Trail {

@@ -167,7 +167,7 @@ fn Spread.mark(edit self, statement: Statement, cause: Cause) {
   @statements[statement.id] = cause
   assigned = match statement.action {
     :assign(targets, _) => targets.filter_map(target => target.first_variable())
-    :range(range) => [range.key, range.value].filter_map(id => id)
+    :range(range) => range.variables()
     :evaluate(call) => call.operands
       .filter(operand => @package.kind(operand.type_id) is :pointer | :slice | :map)
       .filter_map(operand => operand.first_variable())

@@ -197,6 +197,9 @@ pub data Range {
   body: List<Statement>,
 }
 
+// Returns the key and the value, or whichever of them the loop names.
+pub fn Range.variables(self) -> List<VariableId> { [@key, @value].filter_map(id => id) }
+
 // Calls visit on each block that's directly inside the statement.
 pub fn Statement.each_block(self, visit: fn([Statement])) {
   match @action {
@@ -205,6 +208,13 @@ pub fn Statement.each_block(self, visit: fn([Statement])) {
     :range(range) => visit(range.body)
     :assign(_, _) | :evaluate(_) | :jump(_) | :give_back(_) => {}
   }
+}
+
+// Says whether the statement, or one that's inside it at any depth, is wanted.
+pub fn Statement.has(self, is_wanted: fn(Statement) -> Bool) -> Bool {
+  var is_found = is_wanted(self)
+  @each_block(block => is_found = is_found or block.any(inner => inner.has(is_wanted)))
+  is_found
 }
 
 // Returns the statement's own expressions, without those of its blocks.

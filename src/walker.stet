@@ -263,17 +263,14 @@ fn Walker.touch_inside(edit self, act: Act, container: Expr, pin: Pin? = none) {
 // An entry or an element goes by the name of its map or slice.
 fn Walker.record(edit self, take deed: Deed, place: Expr) {
   if place.form is :item | :element | :entry { return @record(deed, place.operands[0]) }
-  name = @memory.package.spell(place)
-  root = place.first_variable()
-  @frame.effects.push(Effect { deed, statement: @frame.statement, line: @frame.line, name, root })
+  @add_effect(deed, @memory.package.spell(place), place.first_variable())
 }
 
-fn Walker.unknown(edit self, what: Str) {
-  @frame.effects.push(Effect {
-    deed: :unknown(what),
-    statement: @frame.statement,
-    line: @frame.line,
-  })
+fn Walker.unknown(edit self, what: Str) { @add_effect(:unknown(what)) }
+
+// Lists an effect of the statement that's being walked.
+fn Walker.add_effect(edit self, take deed: Deed, take name: Text = "", root: VariableId? = none) {
+  @frame.effects.push(Effect { deed, statement: @frame.statement, line: @frame.line, name, root })
 }
 
 fn Walker.is_local(self, id: VariableId) -> Bool { @memory.package.declares(@frame.locals, id) }
