@@ -2,14 +2,28 @@
 // the best so far. What's kept is the same in every order only if the ranking settles it.
 part of walker
 
+// A branch whose conditions rank each entry against what's held.
+type Contest {
+  arms: [Arm],
+  prizes: [(Expr, Expr)],  // Each target that the arms assign, with its new value.
+  held: [Expr],            // Those targets.
+  comparison: Comparison,
+  conditions: List<Test>,  // One for each arm.
+  replaces: Test,          // Whether the entry takes the place of what's held.
+  ranks: List<Rank>,
+}
+
 // Returns false, having recorded nothing, if the branch isn't a contest.
 fn Walker.walk_contest(edit self, written: [Arm]) -> Bool {
   (arms, logs) = @without_logging(written) else return false
   prizes = prizes_of(arms) else return false
-  acts = @contest_acts(arms, prizes) else return false
+  held = prizes.map(prize => prize.0)
+  if not @are_shared_together(held) { return false }
+  contest = recognize_contest(@memory.package, arms, prizes, held) else return false
+  if not @is_fair_contest(contest) { return false }
+  acts = @prize_acts(contest) else return false
 
   // The contest's own reads of what it holds are accounted for by its writes.
-  held = prizes.map(prize => prize.0)
   for arm in arms { @walk(arm.condition.without(held)) }
   for index, (target, value) in prizes {
     @walk(value)
@@ -62,73 +76,94 @@ fn prizes_of(arms: [Arm]) -> List<(Expr, Expr)>? {
   prizes
 }
 
-fn Walker.contest_acts(edit self, arms: [Arm], prizes: List<(Expr, Expr)>) -> List<Act>? {
-  held = prizes.map(prize => prize.0)
-  if held.is_empty() or held.any(target => @is_private(target)) { return none }
-  if held.any(target => @group_of(target) != @group_of(held[0])) { return none }
+// Says whether there are targets, which outlast the iteration and are all picked in the same way.
+fn Walker.are_shared_together(self, held: [Expr]) -> Bool {
+  not held.is_empty()
+    and held.all(target => not @is_private(target) and @group_of(target) == @group_of(held[0]))
+}
 
-  var comparison = Comparison.new(@memory.package, prizes), conditions = List<Test>()
+// Returns none unless the arms' conditions rank the entries.
+fn recognize_contest(
+  package: Package,
+  arms: [Arm],
+  prizes: [(Expr, Expr)],
+  held: [Expr],
+) -> Contest? {
+  var comparison = Comparison.new(package, prizes), conditions = List<Test>()
   for arm in arms {
     condition = if arms.size == 1 { without_filters(arm.condition, held) } else { arm.condition }
     conditions.push(try comparison.test(condition))
   }
 
-  columns = comparison.columns
   replaces = comparison.with_flags(takes_arm(conditions, index => not arms[index].body.is_empty()))
-  ranks = ranking.ranks(replaces, columns.size)
+  ranks = ranking.ranks(replaces, comparison.columns.size)
   if ranks.is_empty() or ranking.answer_on_tie(replaces, ranks) is none { return none }
+  Contest { arms, prizes, held, comparison, conditions, replaces, ranks }
+}
+
+fn Walker.is_fair_contest(edit self, contest: Contest) -> Bool {
+  Contest { arms, prizes, held, comparison, .. } = contest
 
   // Every entry has to be measured by the same rule, and measuring mustn't change anything.
-  if not columns.all(column => @is_fixed(column.second.without(held))) { return none }
-  if not arms.all(arm => @is_pure(arm.condition)) { return none }
-  if not prizes.all(prize => @is_pure(prize.0) and @is_pure(prize.1)) { return none }
+  if not comparison.columns.all(column => @is_fixed(column.second.without(held))) { return false }
+  if not arms.all(arm => @is_pure(arm.condition)) { return false }
+  if not prizes.all(prize => @is_pure(prize.0) and @is_pure(prize.1)) { return false }
 
   // Nor may an entry go on changing what it was measured by, once it has won.
   for (target, value) in prizes {
     if not @memory.package.may_hold_reference(target.type_id) { continue }
     is_measured = arms.any(arm => @reads_by_reference(arm.condition.without(held)))
-    if is_measured and @may_lead_to_private(value) { return none }
+    if is_measured and @may_lead_to_private(value) { return false }
   }
 
-  for number, column in columns {
-    if column.may_be_nan and ranking.answer(replaces, [], number, :unordered) != false {
-      return held.map(_ => :unsettled(:not_a_number))
+  true
+}
+
+// Says what the contest does to each prize, or returns none if an arm wrongly leaves one out.
+fn Walker.prize_acts(self, contest: Contest) -> List<Act>? {
+  if contest.may_turn_on_nan() { return contest.held.map(_ => :unsettled(:not_a_number)) }
+  var acts = List<Act>()
+  for index in 0..contest.prizes.size { acts.push(try @prize_act(contest, index)) }
+  acts
+}
+
+fn Contest.may_turn_on_nan(self) -> Bool {
+  for number, column in @comparison.columns {
+    if column.may_be_nan and ranking.answer(@replaces, [], number, :unordered) != false {
+      return true
     }
+  }
+
+  false
+}
+
+fn Walker.prize_act(self, contest: Contest, index: Int) -> Act? {
+  Contest { arms, prizes, comparison, conditions, ranks, .. } = contest
+  (target, value) = prizes[index]
+  columns = comparison.columns
+  own = ranks.first_where(rank => columns[rank.column].second == target)
+
+  // An arm may leave a target out only where the new value would equal the old.
+  skips =
+    takes_arm(conditions, at => not arms[at].body.is_empty() and not assigns(arms[at], target))
+  is_skipped = ranking.answer_on_tie(skips, []) != false
+  if is_skipped and not (own is some(rank) and needs_tie(comparison.with_flags(skips), rank)) {
+    return none
+  }
+
+  is_exact = @memory.package.is_exact(target.type_id)
+  if own is some(rank) and is_exact and prizes.size == 1 and ranks.size == 1 {
+    // A flag's new value always ranks higher, whether that's true or false.
+    if @memory.package.kind(target.type_id) == :boolean { return :set(value) }
+    return :combine(if rank.lower_wins { :min } else { :max })
   }
 
   has_key = ranks.any(rank => @is_exact_key(columns[rank.column].first))
-  var acts = List<Act>()
-  for index, (target, value) in prizes {
-    own = ranks.first_where(rank => columns[rank.column].second == target)
-
-    // An arm may leave a target out only where the new value would equal the old.
-    skips =
-      takes_arm(conditions, at => not arms[at].body.is_empty() and not assigns(arms[at], target))
-    is_skipped = ranking.answer_on_tie(skips, []) != false
-    if is_skipped and not (own is some(rank) and needs_tie(comparison.with_flags(skips), rank)) {
-      return none
-    }
-
-    is_exact = @memory.package.is_exact(target.type_id)
-    acts.push(
-      if own is some(rank) and is_exact and prizes.size == 1 and ranks.size == 1 {
-        // A flag's new value always ranks higher, whether that's true or false.
-        is_flag = @memory.package.kind(target.type_id) == :boolean
-        if is_flag {
-          :set(value)
-        } else {
-          :combine(if rank.lower_wins { :min } else { :max })
-        }
-      } else if (own is not none and is_exact)
-          or (not is_skipped and (has_key or @is_fixed(value))) {
-        :win(@frame.statement, index)
-      } else {
-        :unsettled(if own is none { :tie } else { :signed_zero })
-      }
-    )
+  if (own is not none and is_exact) or (not is_skipped and (has_key or @is_fixed(value))) {
+    return :win(@frame.statement, index)
   }
 
-  acts
+  :unsettled(if own is none { :tie } else { :signed_zero })
 }
 
 fn Walker.reads_by_reference(edit self, expr: Expr) -> Bool {

@@ -8,8 +8,8 @@ import ./memory { Memory, Spot }
 import ./ownership { Until, is_fresh }
 import ./ranking { Rank, Test }
 import ./syntax {
-  Action, Arm, Expr, Form, Formatting, Function, FunctionId, Range, Span, Statement, StatementId,
-  TypeId, Variable, VariableId,
+  Action, Arm, Expr, Form, Formatting, Function, FunctionId, Package, Range, Span, Statement,
+  StatementId, TypeId, Variable, VariableId,
 }
 
 pub type Walker {
