@@ -23,6 +23,9 @@ fn Walker.only_reaches_log(edit self, id: VariableId, locals: Span, body: [State
   })
 }
 
+// Says whether the parameter's value makes no difference to anything but the log, however it's
+// computed with on the way. go/checked/logparameters.go asks something else: whether an `any` is
+// handed to the log untouched, so that its argument's type tells which methods may run.
 fn Walker.only_logs_parameter(edit self, function: Function, id: VariableId) -> Bool {
   if @logged_parameters.get(id) is some(answer) { return answer }
   @logged_parameters[id] = false  // This ends a cycle.

@@ -55,13 +55,13 @@ func Read(sources []Source, build Build, goroot string) (Package, error) {
 		return Package{}, rejected(err)
 	}
 	t := translator{
-		source:      p,
-		info:        p.Info,
-		formats:     p.Formats(),
-		helpers:     p.Helpers(),
-		variableIDs: map[*types.Var]Int{},
-		functionIDs: map[*types.Func]Int{},
-		namesakes:   map[string][]types.Type{},
+		source:        p,
+		info:          p.Info,
+		formats:       p.Formats(),
+		logParameters: p.LogParameters(),
+		variableIDs:   map[*types.Var]Int{},
+		functionIDs:   map[*types.Func]Int{},
+		namesakes:     map[string][]types.Type{},
 	}
 	t.out.UsesUnsafe = slices.Contains(p.Types.Imports(), types.Unsafe)
 	t.out.MayRedirectLog = p.MayRedirectLog()
@@ -107,21 +107,21 @@ func depth(value reflect.Value) (deepest int) {
 }
 
 type translator struct {
-	source      *checked.Package
-	info        *types.Info
-	formats     *checked.Formats
-	helpers     *checked.Helpers
-	out         Package
-	shapes      checked.Shapes
-	variableIDs map[*types.Var]Int
-	functionIDs map[*types.Func]Int
-	namesakes   map[string][]types.Type
-	pending     []pendingLoop // Those of the statement that's being translated.
-	statements  Int           // How many have been numbered.
-	file        *ast.File
-	declaration Declaration
-	function    Function // The one that's being translated.
-	targets     []target // The statements that a break or a continue can name, outermost first.
+	source        *checked.Package
+	info          *types.Info
+	formats       *checked.Formats
+	logParameters *checked.LogParameters
+	out           Package
+	shapes        checked.Shapes
+	variableIDs   map[*types.Var]Int
+	functionIDs   map[*types.Func]Int
+	namesakes     map[string][]types.Type
+	pending       []pendingLoop // Those of the statement that's being translated.
+	statements    Int           // How many have been numbered.
+	file          *ast.File
+	declaration   Declaration
+	function      Function // The one that's being translated.
+	targets       []target // The statements that a break or a continue can name, outermost first.
 }
 
 type target struct {
@@ -504,7 +504,7 @@ func (t *translator) functionCall(e *ast.CallExpr, callee *types.Func, of types.
 	arguments := t.exprs(e.Args...)
 	if id, ok := t.functionIDs[callee.Origin()]; ok {
 		for i, argument := range e.Args {
-			if t.helpers.Logs(callee, i, t.info.TypeOf(argument)) {
+			if t.logParameters.Logs(callee, i, t.info.TypeOf(argument)) {
 				arguments[i] = t.logged(argument, arguments[i])
 			}
 		}
@@ -549,7 +549,7 @@ func (t *translator) logged(e ast.Expr, value Expr) Expr {
 
 func (t *translator) formatting(e ast.Expr) Formatting {
 	name, _ := e.(*ast.Ident)
-	if variable, ok := t.info.Uses[name].(*types.Var); ok && t.helpers.IsLogged(variable) {
+	if variable, ok := t.info.Uses[name].(*types.Var); ok && t.logParameters.IsPassedOn(variable) {
 		return FormattingPassedOn{}
 	}
 	if !hasOnlyBasicResults(t.info.TypeOf(e)) {

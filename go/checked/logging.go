@@ -6,15 +6,6 @@ import (
 	"slices"
 )
 
-// importedName is like "log.Print" or "(*log.Logger).Print". It's empty for the package's own
-// functions, since the package may itself be named log.
-func (p *Package) importedName(object types.Object) string {
-	if function, ok := object.(*types.Func); ok && function.Pkg() != p.Types {
-		return function.FullName()
-	}
-	return ""
-}
-
 // IsLogging is true of the functions that only write to the standard log.
 func (p *Package) IsLogging(function *types.Func) bool {
 	return slices.Contains([]string{"log.Print", "log.Printf", "log.Println"}, p.importedName(function))
@@ -69,14 +60,4 @@ func (p *Package) isFile(writer ast.Expr) bool {
 	name, _ := CalleeName(writer)
 	object := p.Info.Uses[name]
 	return p.declaredIn(object, "io", "io/ioutil") && object.Name() == "Discard"
-}
-
-func (p *Package) isImported(of types.Type, path, name string) bool {
-	named, ok := types.Unalias(of).(*types.Named)
-	return ok && p.declaredIn(named.Obj(), path) && named.Obj().Name() == name
-}
-
-// declaredIn reports whether the object comes from one of these packages of the standard library.
-func (p *Package) declaredIn(object types.Object, paths ...string) bool {
-	return object != nil && object.Pkg() != nil && object.Pkg() != p.Types && slices.Contains(paths, object.Pkg().Path())
 }

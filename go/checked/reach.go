@@ -23,21 +23,6 @@ func (o *outliner) reachedFrom(declaration ast.Decl) (links []int) {
 	return links
 }
 
-// CalleeName finds the name in `f`, `x.f` or `f[T]`.
-func CalleeName(callee ast.Expr) (*ast.Ident, *ast.SelectorExpr) {
-	switch e := ast.Unparen(callee).(type) {
-	case *ast.Ident:
-		return e, nil
-	case *ast.SelectorExpr:
-		return e.Sel, e
-	case *ast.IndexExpr:
-		return CalleeName(e.X)
-	case *ast.IndexListExpr:
-		return CalleeName(e.X)
-	}
-	return nil, nil
-}
-
 // named lists what a function's name leads to. There's no call if it's only used as a value.
 func (o *outliner) named(function *types.Func, call *ast.CallExpr) (links []int) {
 	if id, ok := o.functions[function.Origin()]; ok {
@@ -110,12 +95,6 @@ func (o *outliner) passedAs(parameter types.Type, arguments []ast.Expr) (links [
 		}
 	}
 	return links
-}
-
-// isAbstract is true of an interface's method, and so of a type parameter's.
-func isAbstract(function *types.Func) bool {
-	receiver := function.Signature().Recv()
-	return receiver != nil && types.IsInterface(receiver.Type())
 }
 
 // implementations doesn't ask for the interface's other methods, which embedding may supply.

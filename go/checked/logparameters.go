@@ -7,26 +7,31 @@ import (
 	"slices"
 )
 
-// Helpers finds the interface parameters that are only logged, as args is in
-// `func debugf(format string, args ...any) { log.Printf(format, args...) }`.
-type Helpers struct {
-	takers   map[*types.Var][]*types.Var // For each use, the parameter that it's passed as, or nil.
-	isLogged map[*types.Var]bool
+// LogParameters finds the interface parameters that are only ever handed to the log, whole, as args
+// is in `func debugf(format string, args ...any) { log.Printf(format, args...) }`. Such a parameter's
+// type doesn't tell which methods the log may run, so each call's argument is translated as logged.
+//
+// `only_logs_parameter` in flows.stet asks something else: whether a parameter's value can affect
+// anything but the log. That's for a loop's key, and lets a parameter of any type be computed with,
+// as in `log.Print("moving " + k)`.
+type LogParameters struct {
+	takers     map[*types.Var][]*types.Var // For each use, the parameter that it's passed as, or nil.
+	isPassedOn map[*types.Var]bool
 }
 
-func (p *Package) Helpers() *Helpers {
-	h := &Helpers{map[*types.Var][]*types.Var{}, map[*types.Var]bool{}}
+func (p *Package) LogParameters() *LogParameters {
+	l := &LogParameters{map[*types.Var][]*types.Var{}, map[*types.Var]bool{}}
 	for _, file := range p.Files {
 		for _, declaration := range file.Decls {
 			if d, ok := declaration.(*ast.FuncDecl); ok && d.Body != nil {
-				h.scan(p, d)
+				l.scan(p, d)
 			}
 		}
 	}
-	return h
+	return l
 }
 
-func (h *Helpers) scan(p *Package, d *ast.FuncDecl) {
+func (l *LogParameters) scan(p *Package, d *ast.FuncDecl) {
 	parameters := slices.Collect(p.Info.Defs[d.Name].(*types.Func).Signature().Params().Variables())
 	if parameters = slices.DeleteFunc(parameters, hasKnownType); len(parameters) == 0 {
 		return
@@ -47,12 +52,12 @@ func (h *Helpers) scan(p *Package, d *ast.FuncDecl) {
 			for i, argument := range node.Args {
 				passedAs[argument] = parameterAt(callee, i)
 				if p.IsLogging(callee) {
-					h.isLogged[parameterAt(callee, i)] = true
+					l.isPassedOn[parameterAt(callee, i)] = true
 				}
 			}
 		case *ast.Ident:
 			if used, ok := p.Info.Uses[node].(*types.Var); ok && slices.Contains(parameters, used) {
-				h.takers[used] = append(h.takers[used], passedAs[node])
+				l.takers[used] = append(l.takers[used], passedAs[node])
 			}
 		}
 	}
@@ -73,24 +78,24 @@ func parameterAt(function *types.Func, argument int) *types.Var {
 	return parameters.At(min(argument, parameters.Len()-1))
 }
 
-// IsLogged reports whether the parameter is logged, and nothing else is done with it.
-func (h *Helpers) IsLogged(parameter *types.Var) bool {
-	if _, ok := h.isLogged[parameter]; !ok && h.takers[parameter] != nil {
-		h.isLogged[parameter] = false // This ends a cycle.
-		h.isLogged[parameter] = !slices.ContainsFunc(h.takers[parameter], func(taker *types.Var) bool { return !h.IsLogged(taker) })
+// IsPassedOn reports whether the parameter is handed to the log, and nothing else is done with it.
+func (l *LogParameters) IsPassedOn(parameter *types.Var) bool {
+	if _, ok := l.isPassedOn[parameter]; !ok && l.takers[parameter] != nil {
+		l.isPassedOn[parameter] = false // This ends a cycle.
+		l.isPassedOn[parameter] = !slices.ContainsFunc(l.takers[parameter], func(taker *types.Var) bool { return !l.IsPassedOn(taker) })
 	}
-	return h.isLogged[parameter]
+	return l.isPassedOn[parameter]
 }
 
 // Logs reports whether the function logs its argument at this position, or for several results any
 // one of them.
-func (h *Helpers) Logs(function *types.Func, position int, argument types.Type) bool {
+func (l *LogParameters) Logs(function *types.Func, position int, argument types.Type) bool {
 	if results, ok := argument.(*types.Tuple); ok {
 		for i := range results.Len() {
-			if h.IsLogged(parameterAt(function, i)) {
+			if l.IsPassedOn(parameterAt(function, i)) {
 				return true
 			}
 		}
 	}
-	return h.IsLogged(parameterAt(function, position))
+	return l.IsPassedOn(parameterAt(function, position))
 }
