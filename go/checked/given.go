@@ -46,7 +46,7 @@ var anything = types.NewInterfaceType(nil, nil).Complete()
 
 // given links to the methods that are called by these names, of a value and of all that it holds.
 // With no names, it only links to what the library's own structs in it wrap.
-func (o *outliner) given(of types.Type, calls string) int {
+func (g *graph) given(of types.Type, calls string) int {
 	type key struct {
 		of    types.Type
 		calls string
@@ -55,48 +55,48 @@ func (o *outliner) given(of types.Type, calls string) int {
 	if wanted, ok := of.Underlying().(*types.Interface); ok && wanted.NumMethods() == 0 {
 		of = anything
 	}
-	return o.junction(key{of, calls}, func() []int {
-		links := o.calledOn(of, calls)
-		for _, part := range o.held(of) {
+	return g.junction(key{of, calls}, func() []int {
+		links := g.calledOn(of, calls)
+		for _, part := range g.held(of) {
 			if calls != "" || !types.IsInterface(part) {
-				links = append(links, o.given(part, calls))
+				links = append(links, g.given(part, calls))
 			}
 		}
 		return links
 	})
 }
 
-func (o *outliner) calledOn(of types.Type, calls string) (links []int) {
+func (g *graph) calledOn(of types.Type, calls string) (links []int) {
 	var methods []*types.Func
 	switch of := of.(type) {
 	case *types.Interface:
 		methods = slices.Collect(of.Methods())
 	case *types.Named:
-		if of.Obj().Pkg() != o.Types {
-			return o.wrappedBy(of)
+		if of.Obj().Pkg() != g.Types {
+			return g.wrappedBy(of)
 		}
 		methods = slices.Collect(of.Origin().Methods())
 	}
 	for _, method := range methods {
 		if calls == everyExported && method.Exported() {
-			links = append(links, o.given(method.Signature().Results(), calls))
+			links = append(links, g.given(method.Signature().Results(), calls))
 		} else if !slices.Contains(strings.Fields(calls), method.Name()) {
 			continue
 		}
-		o.dispatched[method] = true
-		links = append(links, o.named(method, nil)...)
+		g.dispatched[method] = true
+		links = append(links, g.named(method, nil)...)
 	}
 	return links
 }
 
 // wrappedBy lists the methods of the interfaces in a library's struct, which its own methods call.
-func (o *outliner) wrappedBy(named *types.Named) (links []int) {
+func (g *graph) wrappedBy(named *types.Named) (links []int) {
 	if record, ok := named.Origin().Underlying().(*types.Struct); ok {
 		for field := range record.Fields() {
 			// An error is only kept, or else asked for its text by another Error method.
 			if inner, ok := field.Type().Underlying().(*types.Interface); ok && field.Type().String() != "error" {
 				for method := range inner.Methods() {
-					links = append(links, o.implementations(method))
+					links = append(links, g.implementations(method))
 				}
 			}
 		}
@@ -105,7 +105,7 @@ func (o *outliner) wrappedBy(named *types.Named) (links []int) {
 }
 
 // held lists the types that a value may hold directly.
-func (o *outliner) held(of types.Type) (parts []types.Type) {
+func (g *graph) held(of types.Type) (parts []types.Type) {
 	switch of := of.(type) {
 	case *types.Named:
 		if of.String() == "reflect.Value" {
@@ -115,7 +115,7 @@ func (o *outliner) held(of types.Type) (parts []types.Type) {
 	case *types.TypeParam:
 		return []types.Type{of.Underlying()}
 	case *types.Interface:
-		for _, concrete := range o.concrete {
+		for _, concrete := range g.concrete {
 			if hasMethodsOf(concrete, of) {
 				parts = append(parts, concrete)
 			}

@@ -16,8 +16,8 @@ func (p *Package) Promotions() (promoted []*types.Selection) {
 	if len(promoted) == 0 {
 		return nil
 	}
-	dispatched := p.linked().dispatched
+	calls := p.graph()
 	return slices.DeleteFunc(promoted, func(method *types.Selection) bool {
-		return !dispatched[method.Obj().(*types.Func).Origin()]
+		return !calls.mayDispatch(method.Obj().(*types.Func))
 	})
 }

@@ -6,17 +6,17 @@ import (
 )
 
 // reachedFrom lists what a declaration names, or can reach through an interface.
-func (o *outliner) reachedFrom(declaration ast.Decl) (links []int) {
+func (g *graph) reachedFrom(declaration ast.Decl) (links []int) {
 	calls := map[*ast.Ident]*ast.CallExpr{}
 	for node := range ast.Preorder(declaration) {
 		switch node := node.(type) {
 		case *ast.CallExpr:
 			name, _ := CalleeName(node.Fun)
 			calls[name] = node
-			links = append(links, o.passedToUnknown(node, o.Info.Uses[name])...)
+			links = append(links, g.passedToUnknown(node, g.Info.Uses[name])...)
 		case *ast.Ident:
-			if function, ok := o.Info.Uses[node].(*types.Func); ok {
-				links = append(links, o.named(function, calls[node])...)
+			if function, ok := g.Info.Uses[node].(*types.Func); ok {
+				links = append(links, g.named(function, calls[node])...)
 			}
 		}
 	}
@@ -24,50 +24,50 @@ func (o *outliner) reachedFrom(declaration ast.Decl) (links []int) {
 }
 
 // named lists what a function's name leads to. There's no call if it's only used as a value.
-func (o *outliner) named(function *types.Func, call *ast.CallExpr) (links []int) {
-	if id, ok := o.functions[function.Origin()]; ok {
+func (g *graph) named(function *types.Func, call *ast.CallExpr) (links []int) {
+	if id, ok := g.functions[function.Origin()]; ok {
 		return []int{id}
 	}
 	if isAbstract(function) {
-		return []int{o.implementations(function)}
+		return []int{g.implementations(function)}
 	}
 	habit, isListed := habits[function.Pkg().Path()]
 	if !isListed {
-		return []int{o.given(anything, everyExported)}
+		return []int{g.given(anything, everyExported)}
 	}
 	if habit.calls == "" {
 		return nil
 	}
 	if habit.goesFurther {
-		return []int{o.given(anything, habit.calls)}
+		return []int{g.given(anything, habit.calls)}
 	}
 	if receiver := function.Signature().Recv(); receiver != nil {
-		links = append(links, o.given(receiver.Type(), habit.calls))
+		links = append(links, g.given(receiver.Type(), habit.calls))
 	}
 	if call == nil {
-		return append(links, o.given(function.Signature().Params(), habit.calls))
+		return append(links, g.given(function.Signature().Params(), habit.calls))
 	}
 	for _, argument := range call.Args {
-		links = append(links, o.given(o.Info.TypeOf(argument), habit.calls))
+		links = append(links, g.given(g.Info.TypeOf(argument), habit.calls))
 	}
 	return links
 }
 
 // passedToUnknown lists what's reached by way of the interfaces that a call passes on, if what it
 // calls has no body to follow. It could be fmt.Println.
-func (o *outliner) passedToUnknown(call *ast.CallExpr, callee types.Object) (links []int) {
+func (g *graph) passedToUnknown(call *ast.CallExpr, callee types.Object) (links []int) {
 	if _, ok := callee.(*types.Builtin); ok {
 		if callee.Name() == "panic" {
-			return []int{o.given(o.Info.TypeOf(call.Args[0]), printing)}
+			return []int{g.given(g.Info.TypeOf(call.Args[0]), printing)}
 		}
 		return nil
 	}
-	if function, ok := callee.(*types.Func); ok && !isAbstract(function) || o.Info.Types[call.Fun].IsType() {
+	if function, ok := callee.(*types.Func); ok && !isAbstract(function) || g.Info.Types[call.Fun].IsType() {
 		return nil
 	}
-	signature, ok := Core(o.Info.TypeOf(call.Fun)).(*types.Signature)
+	signature, ok := Core(g.Info.TypeOf(call.Fun)).(*types.Signature)
 	if !ok {
-		return []int{o.given(anything, everyExported)}
+		return []int{g.given(anything, everyExported)}
 	}
 	// The arguments after a parameter's own are counted too, to allow for `...any` and `f(g())`.
 	for i := range signature.Params().Len() {
@@ -75,41 +75,41 @@ func (o *outliner) passedToUnknown(call *ast.CallExpr, callee types.Object) (lin
 		if list, ok := parameter.(*types.Slice); ok {
 			parameter = list.Elem()
 		}
-		links = append(links, o.passedAs(parameter, call.Args[max(0, min(i, len(call.Args)-1)):])...)
+		links = append(links, g.passedAs(parameter, call.Args[max(0, min(i, len(call.Args)-1)):])...)
 	}
 	return links
 }
 
-func (o *outliner) passedAs(parameter types.Type, arguments []ast.Expr) (links []int) {
+func (g *graph) passedAs(parameter types.Type, arguments []ast.Expr) (links []int) {
 	wanted, ok := parameter.Underlying().(*types.Interface)
 	if _, isGeneric := parameter.(*types.TypeParam); !ok || isGeneric {
 		return nil
 	}
 	for method := range wanted.Methods() {
-		links = append(links, o.implementations(method))
+		links = append(links, g.implementations(method))
 	}
 	// No function of the library's has one of the package's own interfaces as a parameter.
-	if named, ok := types.Unalias(parameter).(*types.Named); !ok || named.Obj().Pkg() != o.Types {
+	if named, ok := types.Unalias(parameter).(*types.Named); !ok || named.Obj().Pkg() != g.Types {
 		for _, argument := range arguments {
-			links = append(links, o.given(o.Info.TypeOf(argument), everyExported))
+			links = append(links, g.given(g.Info.TypeOf(argument), everyExported))
 		}
 	}
 	return links
 }
 
 // implementations doesn't ask for the interface's other methods, which embedding may supply.
-func (o *outliner) implementations(abstract *types.Func) int {
-	return o.junction(abstract, func() (links []int) {
-		for _, method := range o.methods[abstract.Id()] {
+func (g *graph) implementations(abstract *types.Func) int {
+	return g.junction(abstract, func() (links []int) {
+		for _, method := range g.methods[abstract.Id()] {
 			if !mayBeIdentical(method.Type(), abstract.Type()) {
 				continue
 			}
-			o.dispatched[method] = true
-			if id, ok := o.functions[method]; ok {
+			g.dispatched[method] = true
+			if id, ok := g.functions[method]; ok {
 				links = append(links, id)
 			} else {
 				// A *rand.Rand may be behind the interface, and the package's Source behind that.
-				links = append(links, o.given(method.Signature().Recv().Type(), ""))
+				links = append(links, g.given(method.Signature().Recv().Type(), ""))
 			}
 		}
 		return links
