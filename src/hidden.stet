@@ -6,8 +6,8 @@ import ./rules { reason_for_list }
 import ./sorting { natural_sorting }
 import ./syntax { Expr, Function, HiddenLoop, Package, Statement }
 
-// A statement that uses one of these has to be listed. No proof reaches syntax.go, which has its
-// own list, so `check_hidden` makes sure that it passed over no such statement.
+// A statement that uses one of these has to be listed. No proof reaches the Go side, which goes by
+// its own list in go/checked/hidden.go, so `check_hidden` makes sure that it passed over none.
 const hiding_functions: List<Text> = [
   "maps.All", "maps.Keys", "maps.Values", "maps.DeleteFunc", "maps.EqualFunc", "sync.Map.Range",
   "reflect.Value.MapKeys", "reflect.Value.MapRange", "reflect.Value.Seq", "reflect.Value.Seq2",

@@ -1,4 +1,16 @@
-// The Go side of syntax.stet. stet adds its types and a main function to this package.
+// The Go side of syntax.stet. stet adds its types and a main function to this package, which it
+// builds from this one file. So all that makes one of those types has to be here, and what only asks
+// go/types a question is in go/checked. The sections are, in order:
+//
+//   - Entry points: the port's operations.
+//   - The translator: what it keeps while it works.
+//   - Types and variables
+//   - Expressions
+//   - Calls
+//   - Functions: the declarations, where a translation begins.
+//   - Statements
+//   - Branches and loops
+//   - Hidden loops: maps.Keys and its kin.
 package main
 
 import (
@@ -6,12 +18,14 @@ import (
 	"go/ast"
 	"go/token"
 	"go/types"
-	"reflect"
 	"slices"
 	"strings"
 
 	"replayorder/go/checked"
+	"replayorder/go/nesting"
 )
+
+// Entry points
 
 func Skipped(sources []Source, build Build) (files []SkippedFile, err error) {
 	b, err := checked.NewBuild(build.System, build.Tags)
@@ -24,18 +38,6 @@ func Skipped(sources []Source, build Build) (files []SkippedFile, err error) {
 		}
 	}
 	return files, nil
-}
-
-func check(sources []Source, build Build, goroot string) (*checked.Package, error) {
-	b, err := checked.NewBuild(build.System, build.Tags)
-	if err != nil {
-		return nil, err
-	}
-	var files []checked.Source
-	for _, source := range sources {
-		files = append(files, checked.Source(source))
-	}
-	return checked.Read(files, b, goroot)
 }
 
 func Outline(sources []Source, build Build, goroot string) (pieces []Piece, err error) {
@@ -54,57 +56,32 @@ func Read(sources []Source, build Build, goroot string) (Package, error) {
 	if err != nil {
 		return Package{}, rejected(err)
 	}
-	t := translator{
-		source:        p,
-		info:          p.Info,
-		formats:       p.Formats(),
-		logParameters: p.LogParameters(),
-		variableIDs:   map[*types.Var]Int{},
-		functionIDs:   map[*types.Func]Int{},
-		namesakes:     map[string][]types.Type{},
-	}
-	t.out.UsesUnsafe = slices.Contains(p.Types.Imports(), types.Unsafe)
-	t.out.MayRedirectLog = p.MayRedirectLog()
-	t.declarations()
-	for _, method := range p.Promotions() {
-		t.promote(method)
-	}
-	for _, instance := range p.Info.Instances {
-		for argument := range instance.TypeArgs.Types() {
-			t.out.TypeArguments = append(t.out.TypeArguments, t.typeID(argument))
-		}
-	}
-	for _, function := range t.out.Functions {
-		if depth(reflect.ValueOf(function)) > maxDepth {
+	out := translate(p)
+	for _, function := range out.Functions {
+		if nesting.IsTooDeep(function) {
 			return Package{}, Rejected{Message: function.File + ": " + function.Name + " is nested too deeply to check"}
 		}
 	}
-	return t.out, nil
+	return out, nil
+}
+
+func check(sources []Source, build Build, goroot string) (*checked.Package, error) {
+	b, err := checked.NewBuild(build.System, build.Tags)
+	if err != nil {
+		return nil, err
+	}
+	var files []checked.Source
+	for _, source := range sources {
+		files = append(files, checked.Source(source))
+	}
+	return checked.Read(files, b, goroot)
 }
 
 func rejected(err error) Rejected {
 	return Rejected{Message: strings.ToValidUTF8(err.Error(), "?")}
 }
 
-// Stet refuses a result in which values nest more than 256 deep.
-const maxDepth = 250
-
-func depth(value reflect.Value) (deepest int) {
-	switch value.Kind() {
-	case reflect.Interface:
-		return depth(value.Elem())
-	case reflect.Slice:
-		for i := range value.Len() {
-			deepest = max(deepest, depth(value.Index(i)))
-		}
-	case reflect.Struct:
-		for i := range value.NumField() {
-			deepest = max(deepest, depth(value.Field(i)))
-		}
-		deepest++
-	}
-	return deepest
-}
+// The translator
 
 type translator struct {
 	source        *checked.Package
@@ -115,7 +92,7 @@ type translator struct {
 	shapes        checked.Shapes
 	variableIDs   map[*types.Var]Int
 	functionIDs   map[*types.Func]Int
-	namesakes     map[string][]types.Type
+	typeNames     checked.TypeNames
 	pending       []pendingLoop // Those of the statement that's being translated.
 	statements    Int           // How many have been numbered.
 	file          *ast.File
@@ -128,6 +105,30 @@ type target struct {
 	id     Int
 	label  string
 	isLoop bool
+}
+
+func translate(p *checked.Package) Package {
+	t := translator{
+		source:        p,
+		info:          p.Info,
+		formats:       p.Formats(),
+		logParameters: p.LogParameters(),
+		variableIDs:   map[*types.Var]Int{},
+		functionIDs:   map[*types.Func]Int{},
+		typeNames:     checked.TypeNames{},
+	}
+	t.out.UsesUnsafe = slices.Contains(p.Types.Imports(), types.Unsafe)
+	t.out.MayRedirectLog = p.MayRedirectLog()
+	t.declarations()
+	for _, method := range p.Promotions() {
+		t.promote(method)
+	}
+	for _, instance := range p.Info.Instances {
+		for argument := range instance.TypeArgs.Types() {
+			t.out.TypeArguments = append(t.out.TypeArguments, t.typeID(argument))
+		}
+	}
+	return t.out
 }
 
 // Types and variables
@@ -165,20 +166,9 @@ func (t *translator) typeID(of types.Type) Int {
 	return id
 }
 
-// typeName tells apart types that are spelled alike, as those that two blocks declare may be.
-func (t *translator) typeName(of types.Type) string {
-	name := of.String()
-	number := slices.IndexFunc(t.namesakes[name], func(other types.Type) bool { return types.Identical(of, other) })
-	if number < 0 {
-		number = len(t.namesakes[name])
-		t.namesakes[name] = append(t.namesakes[name], of)
-	}
-	return name + strings.Repeat("'", number)
-}
-
 // typeOperand stands for a type that a call is given, which its type id may not tell.
 func (t *translator) typeOperand(of types.Type) Expr {
-	return t.node(FormConstant{t.typeName(of)}, types.Typ[types.String])
+	return t.node(FormConstant{t.typeNames.Of(of)}, types.Typ[types.String])
 }
 
 func basicKind(info types.BasicInfo) Kind {
@@ -229,18 +219,6 @@ func (t *translator) node(form Form, of types.Type, operands ...Expr) Expr {
 	return Expr{Form: form, TypeID: t.typeID(of), Operands: operands}
 }
 
-// typeOf gives the type of v in `v, ok := m[k]`.
-func (t *translator) typeOf(e ast.Expr) types.Type {
-	of := t.info.TypeOf(e)
-	if tuple, ok := of.(*types.Tuple); ok && tuple.Len() > 0 {
-		return tuple.At(0).Type()
-	}
-	if of == nil {
-		return types.Typ[types.Invalid]
-	}
-	return types.Default(of)
-}
-
 // exprs leaves out the expressions that are missing, and those that are types.
 func (t *translator) exprs(list ...ast.Expr) (out []Expr) {
 	for _, e := range list {
@@ -252,11 +230,11 @@ func (t *translator) exprs(list ...ast.Expr) (out []Expr) {
 }
 
 func (t *translator) expr(e ast.Expr) Expr {
-	of := t.typeOf(e)
+	of := t.source.TypeOf(e)
 	if value := t.info.Types[e].Value; value != nil {
 		text := value.ExactString()
 		if _, ok := types.Unalias(of).(*types.Named); ok {
-			text += " as " + t.typeName(of)
+			text += " as " + t.typeNames.Of(of)
 		}
 		return t.node(FormConstant{text}, of)
 	}
@@ -273,8 +251,8 @@ func (t *translator) expr(e ast.Expr) Expr {
 		return t.expr(e.X)
 	case *ast.SliceExpr:
 		whole := t.expr(e.X)
-		if _, ok := checked.Core(t.typeOf(e.X)).(*types.Array); ok {
-			whole = t.address(whole, t.typeOf(e.X))
+		if _, ok := checked.Core(t.source.TypeOf(e.X)).(*types.Array); ok {
+			whole = t.address(whole, t.source.TypeOf(e.X))
 		}
 		operands := []Expr{whole}
 		if e.Low == nil {
@@ -286,7 +264,7 @@ func (t *translator) expr(e ast.Expr) Expr {
 	case *ast.UnaryExpr:
 		switch e.Op {
 		case token.AND:
-			return t.address(t.expr(e.X), t.typeOf(e.X))
+			return t.address(t.expr(e.X), t.source.TypeOf(e.X))
 		case token.ARROW:
 			return t.node(FormUnknown{Deed: UnknownReceive}, of, t.expr(e.X))
 		}
@@ -298,14 +276,14 @@ func (t *translator) expr(e ast.Expr) Expr {
 		}
 		return t.node(form, of, left, t.expr(e.Y))
 	case *ast.TypeAssertExpr:
-		return t.node(FormAssertion{t.typeName(of)}, of, t.expr(e.X))
+		return t.node(FormAssertion{t.typeNames.Of(of)}, of, t.expr(e.X))
 	case *ast.CompositeLit:
 		return t.literal(e, of)
 	case *ast.CallExpr:
 		return t.call(e, of)
 	case *ast.FuncLit:
 		id := t.newFunction()
-		t.define(id, strings.TrimSuffix(t.function.Name, ".func")+".func", e, t.typeOf(e).(*types.Signature), e.Body)
+		t.define(id, strings.TrimSuffix(t.function.Name, ".func")+".func", e, t.source.TypeOf(e).(*types.Signature), e.Body)
 		return t.node(FormFunction{id}, of)
 	}
 	return t.node(FormUnknown{Deed: UnknownNewSyntax}, of)
@@ -325,7 +303,7 @@ func (t *translator) name(e *ast.Ident, of types.Type) Expr {
 		if id, ok := t.functionIDs[object.Origin()]; ok {
 			return t.node(FormFunction{id}, of)
 		}
-		return t.library(e, e, libraryName(object), of)
+		return t.library(e, e, checked.LibraryName(object), of)
 	}
 	return t.node(FormConstant{e.Name}, of)
 }
@@ -361,7 +339,7 @@ func (t *translator) selector(e *ast.SelectorExpr, of types.Type) Expr {
 		return t.name(e.Sel, of)
 	}
 	if selection.Kind() == types.FieldVal {
-		out, _ := t.fields(t.expr(e.X), t.typeOf(e.X), selection.Index())
+		out, _ := t.fields(t.expr(e.X), t.source.TypeOf(e.X), selection.Index())
 		return out
 	}
 	out := t.node(FormMethod{selection.String()}, of)
@@ -373,40 +351,18 @@ func (t *translator) selector(e *ast.SelectorExpr, of types.Type) Expr {
 	// A library's method is named even if it isn't called here, as in `range cache.Range`.
 	method := selection.Obj().(*types.Func)
 	if types.IsInterface(method.Signature().Recv().Type()) {
-		if name, ok := mapMethodBehind(method); ok {
+		if name, ok := checked.MapMethodBehind(method); ok {
 			return t.library(e, e.Sel, name, of, out.Operands...)
 		}
 	} else if method.Pkg() != t.source.Types {
-		out.Operands = append(out.Operands, t.library(e.Sel, e.Sel, libraryName(method), of))
+		out.Operands = append(out.Operands, t.library(e.Sel, e.Sel, checked.LibraryName(method), of))
 	}
 	return out
 }
 
-// mapMethodBehind names the library's way through a map that an interface's method may stand for.
-func mapMethodBehind(method *types.Func) (name string, ok bool) {
-	signature := method.Signature()
-	usesReflect := strings.Contains(signature.String(), "reflect.")
-	switch method.Name() {
-	case "Range":
-		return "sync.Map.Range", signature.Params().Len() == 1 && takesAnyPair(signature.Params().At(0).Type())
-	case "MapKeys", "MapRange", "Seq", "Seq2":
-		return "reflect.Value." + method.Name(), usesReflect
-	case "Reset":
-		return "reflect.MapIter.Reset", usesReflect
-	}
-	return "", false
-}
-
-// A type parameter counts as an interface here, since it may stand for any.
-func takesAnyPair(of types.Type) bool {
-	visit, ok := types.Unalias(of).(*types.Signature)
-	return ok && visit.Params().Len() == 2 &&
-		types.IsInterface(visit.Params().At(0).Type()) && types.IsInterface(visit.Params().At(1).Type())
-}
-
 // receiver gives the value that the method is really passed.
 func (t *translator) receiver(e *ast.SelectorExpr) Expr {
-	return t.receiverIn(t.expr(e.X), t.typeOf(e.X), t.info.Selections[e])
+	return t.receiverIn(t.expr(e.X), t.source.TypeOf(e.X), t.info.Selections[e])
 }
 
 // promote notes what a method is passed, when it's called on a value that isn't known here.
@@ -432,7 +388,7 @@ func (t *translator) index(e *ast.IndexExpr, of types.Type) Expr {
 	if t.info.Types[e.Index].IsType() {
 		return t.expr(e.X)
 	}
-	base, baseType := t.throughPointer(t.expr(e.X), t.typeOf(e.X))
+	base, baseType := t.throughPointer(t.expr(e.X), t.source.TypeOf(e.X))
 	var form Form = FormUnknown{Deed: UnknownGenericIndex}
 	switch checked.Core(baseType).(type) {
 	case *types.Array:
@@ -464,12 +420,12 @@ func (t *translator) literal(e *ast.CompositeLit, of types.Type) Expr {
 		case isRecord:
 			fields = append(fields, t.field(record.Field(number)))
 		case hasKey:
-			operands = append(operands, t.node(FormOperator{":"}, t.typeOf(pair.Value), t.expr(pair.Key), t.expr(pair.Value)))
+			operands = append(operands, t.node(FormOperator{":"}, t.source.TypeOf(pair.Value), t.expr(pair.Key), t.expr(pair.Value)))
 			continue
 		}
 		operands = append(operands, t.expr(value))
 	}
-	return t.node(FormLiteral{t.typeName(of), fields}, of, operands...)
+	return t.node(FormLiteral{t.typeNames.Of(of), fields}, of, operands...)
 }
 
 // Calls
@@ -519,8 +475,8 @@ func (t *translator) functionCall(e *ast.CallExpr, callee *types.Func, of types.
 		return t.node(FormCall{id}, of, append(receiver, arguments...)...)
 	}
 	// In f(g()), only g's first result has a type id, and the others may be functions.
-	if len(e.Args) == 1 && !hasOnlyBasicResults(t.info.TypeOf(e.Args[0])) {
-		arguments[0] = t.node(FormUnknown{UnknownSeveralResults, libraryName(callee)}, t.typeOf(e.Args[0]), arguments[0])
+	if len(e.Args) == 1 && !checked.HasOnlyBasicResults(t.info.TypeOf(e.Args[0])) {
+		arguments[0] = t.node(FormUnknown{UnknownSeveralResults, checked.LibraryName(callee)}, t.source.TypeOf(e.Args[0]), arguments[0])
 	}
 	if t.source.IsLogging(callee) {
 		for i, argument := range e.Args {
@@ -531,13 +487,13 @@ func (t *translator) functionCall(e *ast.CallExpr, callee *types.Func, of types.
 	// fmt calls a value's String method, which a type id doesn't tell of.
 	for i, argument := range e.Args {
 		_, isSeveral := t.info.TypeOf(argument).(*types.Tuple)
-		if callee.Pkg().Path() == "fmt" && (isSeveral || types.NewMethodSet(t.typeOf(argument)).Len() > 0) {
+		if callee.Pkg().Path() == "fmt" && (isSeveral || types.NewMethodSet(t.source.TypeOf(argument)).Len() > 0) {
 			arguments[i] = t.node(FormConversion{"any"}, types.NewInterfaceType(nil, nil), arguments[i])
 		}
 	}
-	out := t.library(e, name, libraryName(callee), of, append(receiver, arguments...)...)
-	if returnsGivenType(e, callee) {
-		return t.node(FormConversion{t.typeName(of)}, of, out)
+	out := t.library(e, name, checked.LibraryName(callee), of, append(receiver, arguments...)...)
+	if checked.ReturnsGivenType(e, callee) {
+		return t.node(FormConversion{t.typeNames.Of(of)}, of, out)
 	}
 	return out
 }
@@ -552,7 +508,7 @@ func (t *translator) formatting(e ast.Expr) Formatting {
 	if variable, ok := t.info.Uses[name].(*types.Var); ok && t.logParameters.IsPassedOn(variable) {
 		return FormattingPassedOn{}
 	}
-	if !hasOnlyBasicResults(t.info.TypeOf(e)) {
+	if !checked.HasOnlyBasicResults(t.info.TypeOf(e)) {
 		return FormattingUnknown{}
 	}
 	var methods []Int
@@ -566,53 +522,16 @@ func (t *translator) formatting(e ast.Expr) Formatting {
 	return FormattingRuns{methods}
 }
 
-// returnsGivenType is true of slices.Clone[A](xs), whose arguments don't tell its result's type.
-func returnsGivenType(e *ast.CallExpr, callee *types.Func) bool {
-	switch ast.Unparen(e.Fun).(type) {
-	case *ast.IndexExpr, *ast.IndexListExpr:
-		if results := callee.Origin().Signature().Results(); results.Len() == 1 {
-			_, isParameter := results.At(0).Type().(*types.TypeParam)
-			return isParameter
-		}
-	}
-	return false
-}
-
-// hasOnlyBasicResults is true of any type that isn't several results.
-func hasOnlyBasicResults(of types.Type) bool {
-	results, _ := of.(*types.Tuple)
-	for result := range results.Variables() {
-		if _, ok := result.Type().Underlying().(*types.Basic); !ok {
-			return false
-		}
-	}
-	return true
-}
-
-func libraryName(function *types.Func) string {
-	name := function.Name()
-	if receiver := function.Signature().Recv(); receiver != nil {
-		of := types.Unalias(receiver.Type())
-		if pointer, ok := of.(*types.Pointer); ok {
-			of = types.Unalias(pointer.Elem())
-		}
-		if named, ok := of.(*types.Named); ok {
-			name = named.Obj().Name() + "." + name
-		}
-	}
-	return function.Pkg().Path() + "." + name
-}
-
 func (t *translator) conversion(value ast.Expr, to types.Type) Expr {
 	operand := t.expr(value)
 	from, into := t.out.Types[operand.TypeID], t.out.Types[t.typeID(to)]
 	mayCopy := into.Kind == KindString || into.Kind == KindArray || checked.Core(to) == nil
 	if mayCopy && from.Kind == KindSlice {
 		operand = Expr{Form: FormContents{}, TypeID: operand.TypeID, Operands: []Expr{operand}}
-	} else if mayCopy && checked.Core(t.typeOf(value)) == nil {
+	} else if mayCopy && checked.Core(t.source.TypeOf(value)) == nil {
 		return t.node(FormUnknown{Deed: UnknownGenericConversion}, to, operand)
 	}
-	return t.node(FormConversion{t.typeName(to)}, to, operand)
+	return t.node(FormConversion{t.typeNames.Of(to)}, to, operand)
 }
 
 // Functions
@@ -631,7 +550,7 @@ func (t *translator) declarations() {
 			switch d := declaration.(type) {
 			case *ast.FuncDecl:
 				function := t.info.Defs[d.Name].(*types.Func)
-				name := strings.TrimPrefix(libraryName(function), function.Pkg().Path()+".")
+				name := strings.TrimPrefix(checked.LibraryName(function), function.Pkg().Path()+".")
 				if d.Body != nil {
 					t.define(t.functionIDs[function], name, d, function.Signature(), d.Body)
 				}
@@ -650,24 +569,9 @@ func (t *translator) declarations() {
 // A constant such as unsafe.Sizeof(x) is translated without x, in which a loop may be written. So
 // x becomes a function that nothing calls.
 func (t *translator) foldedOperands(declaration ast.Decl, name string) {
-	for node := range ast.Preorder(declaration) {
-		if call, ok := node.(*ast.CallExpr); ok && t.info.Types[call].Value != nil {
-			if operand := call.Args[0]; t.info.Types[operand].Value == nil && t.mentionsFunction(operand) {
-				t.defineStatement(name, &ast.ExprStmt{X: operand})
-			}
-		}
+	for _, operand := range t.source.FoldedOperands(declaration) {
+		t.defineStatement(name, &ast.ExprStmt{X: operand})
 	}
-}
-
-func (t *translator) mentionsFunction(e ast.Expr) bool {
-	for node := range ast.Preorder(e) {
-		name, _ := node.(*ast.Ident)
-		_, isNamed := t.info.Uses[name].(*types.Func)
-		if _, isLiteral := node.(*ast.FuncLit); isLiteral || isNamed {
-			return true
-		}
-	}
-	return false
 }
 
 func (t *translator) defineStatement(name string, s ast.Stmt) {
@@ -681,7 +585,7 @@ func (t *translator) newFunction() Int {
 
 func (t *translator) define(id Int, name string, at ast.Node, signature *types.Signature, body *ast.BlockStmt) {
 	outer, outerTargets := t.function, t.targets
-	out := Function{Name: name, File: t.position(at).Filename, Declaration: t.declaration, Locals: Span{First: len(t.out.Variables)}}
+	out := Function{Name: name, File: t.source.Position(at).Filename, Declaration: t.declaration, Locals: Span{First: len(t.out.Variables)}}
 	out.IsGeneric = signature.TypeParams().Len() > 0 || signature.RecvTypeParams().Len() > 0
 	t.function, t.targets = out, nil
 	if signature.Recv() != nil {
@@ -699,18 +603,13 @@ func (t *translator) define(id Int, name string, at ast.Node, signature *types.S
 	t.function, t.targets = outer, outerTargets
 }
 
-// position ignores //line comments, so that lines rise through a file.
-func (t *translator) position(at ast.Node) token.Position {
-	return t.source.Positions.PositionFor(at.Pos(), false)
-}
-
 // Statements
 
 // statement takes its number before the statements inside it are made.
 func (t *translator) statement(at ast.Node, action func(id Int) Action) []Statement {
 	t.statements++
 	id := t.statements
-	out := Statement{ID: id, Line: t.position(at).Line, Action: action(id)}
+	out := Statement{ID: id, Line: t.source.Position(at).Line, Action: action(id)}
 	out.HiddenLoops = t.takePending()
 	return []Statement{out}
 }
@@ -758,7 +657,7 @@ func (t *translator) stmt(s ast.Stmt, label string) []Statement {
 		}
 		return t.simple(s, assign)
 	case *ast.IncDecStmt:
-		return t.update(s, s.X, s.Tok.String()[:1], t.node(FormConstant{"1"}, t.typeOf(s.X)))
+		return t.update(s, s.X, s.Tok.String()[:1], t.node(FormConstant{"1"}, t.source.TypeOf(s.X)))
 	case *ast.ReturnStmt:
 		return t.simple(s, ActionGiveBack{t.exprs(s.Results...)})
 	case *ast.GoStmt:
@@ -787,7 +686,7 @@ func (t *translator) stmt(s ast.Stmt, label string) []Statement {
 
 func (t *translator) update(at ast.Node, target ast.Expr, operator string, amount Expr) []Statement {
 	place := t.expr(target)
-	return t.assign(at, place, t.node(FormOperator{operator}, t.typeOf(target), place, amount))
+	return t.assign(at, place, t.node(FormOperator{operator}, t.source.TypeOf(target), place, amount))
 }
 
 func (t *translator) variables(d *ast.GenDecl) (out []Statement) {
@@ -800,7 +699,7 @@ func (t *translator) variables(d *ast.GenDecl) (out []Statement) {
 		for _, name := range spec.Names {
 			assign.Targets = append(assign.Targets, t.expr(name))
 			if spec.Values == nil {
-				assign.Values = append(assign.Values, t.node(FormConstant{"zero"}, t.typeOf(name)))
+				assign.Values = append(assign.Values, t.node(FormConstant{"zero"}, t.source.TypeOf(name)))
 			}
 		}
 		out = append(out, t.simple(spec, assign)...)
@@ -883,7 +782,7 @@ func (t *translator) collection(s *ast.AssignStmt, assign ActionAssign) []Statem
 	if !ok {
 		return nil
 	}
-	of := t.typeOf(s.Lhs[0])
+	of := t.source.TypeOf(s.Lhs[0])
 	empty := t.apart(func() []Statement { return t.assign(s, list, t.node(FormConstant{"nil"}, of)) })
 	return append(empty, t.statement(iterator.name, func(Int) Action {
 		item := types.NewVar(token.NoPos, t.source.Types, "item", checked.Core(of).(*types.Slice).Elem())
@@ -927,7 +826,7 @@ func (t *translator) rangeVariable(s *ast.RangeStmt, e ast.Expr, body *[]Stateme
 	if s.Tok == token.DEFINE {
 		return pointerTo(t.declare(t.info.Defs[name].(*types.Var), OriginLocal))
 	}
-	item := types.NewVar(token.NoPos, t.source.Types, "item", t.typeOf(e))
+	item := types.NewVar(token.NoPos, t.source.Types, "item", t.source.TypeOf(e))
 	id := t.declare(item, OriginLocal)
 	assign := t.apart(func() []Statement { return t.assign(s, t.expr(e), t.variable(item)) })
 	*body = append(*body, assign...)
@@ -954,7 +853,7 @@ func (t *translator) cases(at ast.Node, label string, mayFallThrough bool, arms 
 
 // tag puts what a switch tests into a variable, since Go evaluates it only once.
 func (t *translator) tag(at ast.Node, e ast.Expr, out *[]Statement) Expr {
-	value, tag := t.expr(e), types.NewVar(token.NoPos, t.source.Types, "tag", t.typeOf(e))
+	value, tag := t.expr(e), types.NewVar(token.NoPos, t.source.Types, "tag", t.source.TypeOf(e))
 	t.declare(tag, OriginLocal)
 	*out = append(*out, t.assign(at, t.variable(tag), value)...)
 	return t.variable(tag)
@@ -966,12 +865,7 @@ func (t *translator) valueSwitch(s *ast.SwitchStmt, label string) []Statement {
 	if s.Tag != nil {
 		tag = t.tag(s, s.Tag, &out)
 	}
-	mayFallThrough := false
-	ast.Inspect(s.Body, func(node ast.Node) bool {
-		jump, ok := node.(*ast.BranchStmt)
-		mayFallThrough = mayFallThrough || ok && jump.Tok == token.FALLTHROUGH
-		return true
-	})
+	mayFallThrough := checked.MayFallThrough(s)
 	return append(out, t.cases(s, label, mayFallThrough, func() (arms []Arm) {
 		for _, clause := range s.Body.List {
 			clause := clause.(*ast.CaseClause)
@@ -1023,7 +917,7 @@ func (t *translator) selectCases(s *ast.SelectStmt, label string) []Statement {
 	out := t.unknown(s, UnknownSelect)
 	for _, clause := range s.Body.List {
 		for _, comm := range t.block(clause.(*ast.CommClause).Comm) {
-			comm.Line = t.position(s).Line
+			comm.Line = t.source.Position(s).Line
 			out = append(out, comm)
 		}
 	}
@@ -1040,13 +934,6 @@ func (t *translator) selectCases(s *ast.SelectStmt, label string) []Statement {
 // Each is noted as its expression is translated, and is pending until the statement that it's
 // written in is finished and takes it.
 
-// These hand out a map's entries in no fixed order. hidden.stet has its own list, to check this by.
-var hidingFunctions = []string{
-	"maps.All", "maps.Keys", "maps.Values", "maps.DeleteFunc", "maps.EqualFunc", "sync.Map.Range",
-	"reflect.Value.MapKeys", "reflect.Value.MapRange", "reflect.Value.Seq", "reflect.Value.Seq2",
-	"reflect.MapIter.Reset",
-}
-
 type pendingLoop struct {
 	HiddenLoop
 	whole ast.Node // The use, with its operands.
@@ -1056,8 +943,8 @@ type pendingLoop struct {
 // library makes a use of one of the library's functions, and notes any loop that it hides.
 func (t *translator) library(whole ast.Node, name *ast.Ident, function string, of types.Type, operands ...Expr) Expr {
 	out := t.node(FormLibrary{function}, of, operands...)
-	if slices.Contains(hidingFunctions, function) {
-		loop := HiddenLoop{Function: function, Line: t.position(name).Line, Over: out}
+	if checked.HidesLoop(function) {
+		loop := HiddenLoop{Function: function, Line: t.source.Position(name).Line, Over: out}
 		if len(operands) > 0 {
 			loop.Over = operands[0]
 		}

@@ -1,4 +1,13 @@
-// Package checked parses and type-checks one self-contained package.
+// Package checked parses and type-checks one self-contained package, and answers src/syntax.go's
+// questions about it.
+//
+//   - Reading it: checked.go, builds.go (which files) and library.go (its imports).
+//   - Its types, names and source: shapes.go, names.go and source.go.
+//   - The library's ways through a map: hidden.go.
+//   - Logging: logging.go (which calls, and where to), formatting.go (what printing a value runs)
+//     and logparameters.go (helpers that pass values on).
+//   - What each declaration can run: graph.go, whose links come from reach.go and given.go.
+//     promotions.go uses it for every report, and outline.go and digest.go for acceptances.
 package checked
 
 import (

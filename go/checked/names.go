@@ -4,6 +4,7 @@ import (
 	"go/ast"
 	"go/types"
 	"slices"
+	"strings"
 )
 
 // CalleeName finds the name in `f`, `x.f` or `f[T]`.
@@ -19,6 +20,21 @@ func CalleeName(callee ast.Expr) (*ast.Ident, *ast.SelectorExpr) {
 		return CalleeName(e.X)
 	}
 	return nil, nil
+}
+
+// LibraryName is like "math/rand.Intn" or "math/rand.Rand.Intn", as the Stet side knows it.
+func LibraryName(function *types.Func) string {
+	name := function.Name()
+	if receiver := function.Signature().Recv(); receiver != nil {
+		of := types.Unalias(receiver.Type())
+		if pointer, ok := of.(*types.Pointer); ok {
+			of = types.Unalias(pointer.Elem())
+		}
+		if named, ok := of.(*types.Named); ok {
+			name = named.Obj().Name() + "." + name
+		}
+	}
+	return function.Pkg().Path() + "." + name
 }
 
 // importedName is like "log.Print" or "(*log.Logger).Print". It's empty for the package's own
@@ -44,4 +60,17 @@ func (p *Package) isImported(of types.Type, path, name string) bool {
 // declaredIn reports whether the object comes from one of these packages of the standard library.
 func (p *Package) declaredIn(object types.Object, paths ...string) bool {
 	return object != nil && object.Pkg() != nil && object.Pkg() != p.Types && slices.Contains(paths, object.Pkg().Path())
+}
+
+// TypeNames tells apart types that are spelled alike, as those that two blocks declare may be.
+type TypeNames map[string][]types.Type
+
+func (namesakes TypeNames) Of(t types.Type) string {
+	name := t.String()
+	number := slices.IndexFunc(namesakes[name], func(other types.Type) bool { return types.Identical(t, other) })
+	if number < 0 {
+		number = len(namesakes[name])
+		namesakes[name] = append(namesakes[name], t)
+	}
+	return name + strings.Repeat("'", number)
 }
